@@ -47,6 +47,18 @@ pub fn Point.light(self, levels: [Level]) -> Int {
   total
 }
 
+// Returns the circuit that gives this point the most light.
+pub fn Point.strongest_circuit(self, levels: [Level]) -> Size {
+  var strongest: Size = 0
+  for circuit, share in @shares {
+    if share.total() * levels[circuit] > @shares[strongest].total() * levels[strongest] {
+      strongest = circuit
+    }
+  }
+
+  strongest
+}
+
 fn Point.direct_light(self, levels: [Level]) -> Int {
   var total = 0
   for circuit, share in @shares { total += share.direct * levels[circuit] }

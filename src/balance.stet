@@ -1,0 +1,156 @@
+// The rules that staff rely on. Other code proposes dimmer levels, and this module decides which
+// levels are used and what is said about them.
+import ./light { Level, Lux, Point, Reading, exact_light, exact_microlux, microlux }
+
+pub type Threshold = Lux where 0 <= it <= 1_000_000
+pub type Points = List<Point> where it.size > 0
+
+// A work, and the most light that any point of it may get.
+pub data Limit { name: Text, max_lux: Threshold, points: Points }
+
+// The earlier kinds come first when goals compete. A display is a work that should be seen well.
+pub type Kind = walkway | label | display
+
+// Something that should get at least this much light at each of its points.
+pub data Goal { name: Text, kind: Kind, min_lux: Threshold, points: Points }
+
+pub data Circuit { name: Text, lamp_count: Size, lumens: Size }
+
+// All that has to be known about a room to set its dimmers.
+pub data Survey { circuits: List<Circuit>, limits: List<Limit>, goals: List<Goal> }
+
+pub spec fn is_respected(limit: Limit, levels: [Level]) -> Bool {
+  every point in limit.points { exact_light(point, levels) <= exact_microlux(limit.max_lux) }
+}
+
+pub spec fn is_safe(limits: [Limit], levels: [Level]) -> Bool {
+  every limit in limits { is_respected(limit, levels) }
+}
+
+pub spec fn is_underlit(goal: Goal, levels: [Level]) -> Bool {
+  any point in goal.points { exact_light(point, levels) < exact_microlux(goal.min_lux) }
+}
+
+spec fn is_no_higher(lower: [Level], higher: [Level]) -> Bool {
+  lower.size == higher.size and every circuit in 0..lower.size { lower[circuit] <= higher[circuit] }
+}
+
+// Lowers the circuit that gives this point the most light, a percent at a time, until it's safe.
+fn dim_for_point(point: Point, max_lux: Threshold, edit levels: List<Level>) {
+  claim exact_light(point, levels) <= exact_microlux(max_lux)
+  claim is_no_higher(levels, old levels)
+  claim if exact_light(point, old levels) <= exact_microlux(max_lux) { levels == old levels }
+
+  while point.light(levels) > microlux(max_lux) {
+    invariant is_no_higher(levels, old levels)
+    invariant if exact_light(point, old levels) <= exact_microlux(max_lux) { levels == old levels }
+
+    levels[point.strongest_circuit(levels)] -= 1
+  }
+}
+
+fn dim_for_work(limit: Limit, edit levels: List<Level>) {
+  claim is_respected(limit, levels)
+  claim is_no_higher(levels, old levels)
+  claim if is_respected(limit, old levels) { levels == old levels }
+
+  for at, point in limit.points {
+    invariant is_no_higher(levels, old levels)
+    invariant if is_respected(limit, old levels) { levels == old levels }
+    invariant every done in 0..at {
+      exact_light(limit.points[done], levels) <= exact_microlux(limit.max_lux)
+    }
+
+    spec before = levels
+    dim_for_point(point, limit.max_lux, edit levels)
+    prove every done in 0..at {
+      exact_light(limit.points[done], levels) <= exact_light(limit.points[done], before)
+    } by {
+      light.dimmer_is_darker(limit.points[done], levels, before)
+    }
+  }
+}
+
+proof fn dimmer_is_respected(limit: Limit, lower: [Level], higher: [Level]) {
+  require is_no_higher(lower, higher), is_respected(limit, higher)
+  claim is_respected(limit, lower)
+
+  prove every point in limit.points { exact_light(point, lower) <= exact_light(point, higher) } by {
+    light.dimmer_is_darker(point, lower, higher)
+  }
+}
+
+// Returns the proposal, with any dimmers turned down that have to be to protect the works.
+pub fn dim_to_limits(limits: [Limit], proposal: [Level]) -> List<Level> {
+  claim is_safe(limits, result)
+  claim is_no_higher(result, proposal)
+  claim if is_safe(limits, proposal) { result == proposal }
+
+  var levels = copy proposal
+  for at, limit in limits {
+    invariant is_no_higher(levels, proposal)
+    invariant if is_safe(limits, proposal) { levels == proposal }
+    invariant every done in 0..at { is_respected(limits[done], levels) }
+
+    spec before = levels
+    dim_for_work(limit, edit levels)
+    prove every done in 0..at { is_respected(limits[done], levels) } by {
+      dimmer_is_respected(limits[done], levels, before)
+    }
+  }
+
+  levels
+}
+
+pub fn Limit.brightest_point(self, levels: [Level]) -> read Point {
+  claim @points.has(result)
+  claim every point in @points { exact_light(point, levels) <= exact_light(result, levels) }
+
+  @points.max_by(point => point.light(levels)) else panic("there's always a point")
+}
+
+pub fn Goal.dimmest_point(self, levels: [Level]) -> read Point {
+  claim @points.has(result)
+  claim every point in @points { exact_light(point, levels) >= exact_light(result, levels) }
+
+  @points.min_by(point => point.light(levels)) else panic("there's always a point")
+}
+
+// The light at a work's brightest point.
+pub fn Limit.reading(self, levels: [Level]) -> Reading {
+  claim every point in @points { exact_light(point, levels) <= exact_microlux(result.total) }
+  claim is_respected(self, levels) == (result.total <= @max_lux)
+  claim result.direct + result.reflected == result.total
+
+  @brightest_point(levels).reading_rounded_up(levels)
+}
+
+// The light at a goal's dimmest point.
+pub fn Goal.reading(self, levels: [Level]) -> Reading {
+  claim every point in @points { exact_light(point, levels) >= exact_microlux(result.total) }
+  claim is_underlit(self, levels) == (result.total < @min_lux)
+  claim result.direct + result.reflected == result.total
+
+  @dimmest_point(levels).reading_rounded_down(levels)
+}
+
+pub fn Goal.is_met(self, levels: [Level]) -> Bool {
+  claim result == not is_underlit(self, levels)
+
+  @reading(levels).total >= @min_lux
+}
+
+// Returns the positions of the goals that get too little light.
+pub fn underlit_goals(goals: [Goal], levels: [Level]) -> List<Size> {
+  claim every at in 0..goals.size { result.has(at) == is_underlit(goals[at], levels) }
+
+  var underlit = List<Size>()
+  for at, goal in goals {
+    invariant every listed in underlit { listed < at }
+    invariant every done in 0..at { underlit.has(done) == is_underlit(goals[done], levels) }
+
+    if not goal.is_met(levels) { underlit.push(at) }
+  }
+
+  underlit
+}

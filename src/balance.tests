@@ -1,0 +1,40 @@
+import ./surveys { goal, point, work }
+
+test "a level is rounded down to protect a work, and may reach its limit exactly" {
+  expect dim_to_limits([work("drawing", 50, [300])], [100]) == [16]
+  expect dim_to_limits([work("drawing", 50, [200])], [100]) == [25]
+}
+
+test "a work that may get no light turns off only the circuits that reach it" {
+  expect dim_to_limits([work("photograph", 0, [1, 0])], [100, 100]) == [0, 100]
+}
+
+test "every point of every work is protected" {
+  drawing = Limit { name: "drawing", max_lux: 50, points: [point([100, 0, 0]), point([0, 500, 0])] }
+  expect dim_to_limits([drawing, work("print", 30, [0, 0, 100])], [90, 90, 90]) == [50, 10, 30]
+}
+
+test "any proposal can be made safe" (
+  lux: [[u16; 3]; 2],
+  max_lux: Threshold,
+  proposal: [Level; 3],
+) {
+  works = lux.map(row => work("drawing", max_lux, row.map(each => Int(each))))
+  levels = dim_to_limits(works, proposal)
+  expect works.all(limit => limit.reading(levels).total <= max_lux)
+}
+
+test "a work is read at its brightest point, and a goal at its dimmest" {
+  points: Points = [point([20]), point([90]), point([10]), point([30])]
+  expect Limit { name: "drawing", max_lux: 50, points }.reading([50]).total == 45
+  expect Goal { name: "1", kind: :label, min_lux: 50, points }.reading([50]).total == 5
+}
+
+test "a goal that gets exactly its minimum isn't underlit" {
+  goals = [
+    goal(:label, "1", 50, [100]),
+    goal(:label, "2", 50.1, [100]),
+    goal(:walkway, "w", 1, [0]),
+  ]
+  expect underlit_goals(goals, [50]) == [1, 2]
+}

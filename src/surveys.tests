@@ -1,0 +1,16 @@
+// Helpers that make up a survey for a test, with no room behind it.
+import ./balance { Goal, Kind, Limit, Threshold }
+import ./light { Point, Share }
+
+// A point that gets this many lux from each circuit at 100%, all of it directly.
+pub fn point(lux_at_full: [Int]) -> Point {
+  Point { shares: lux_at_full.map(lux => Share { direct: lux * 10_000, reflected: 0 }) }
+}
+
+pub fn work(name: Str, max_lux: Threshold, lux_at_full: [Int]) -> Limit {
+  Limit { name, max_lux, points: [point(lux_at_full)] }
+}
+
+pub fn goal(kind: Kind, name: Str, min_lux: Threshold, lux_at_full: [Int]) -> Goal {
+  Goal { name, kind, min_lux, points: [point(lux_at_full)] }
+}
