@@ -1,0 +1,9 @@
+// Helpers for tests that compare floats.
+
+pub fn is_near(actual: F64, expected: F64, within: F64 = 1e-9) -> Bool {
+  (actual - expected).abs() <= within
+}
+
+pub fn is_within_percent(actual: F64, expected: F64, percent: F64) -> Bool {
+  is_near(actual, expected, expected * percent / 100.0)
+}

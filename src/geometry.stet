@@ -1,0 +1,163 @@
+// Flat shapes in space, in meters. x runs east, y runs north and z runs up.
+import math { tau }
+import vectors { Vec3, vec3 }
+
+pub type Vector = Vec3<F64>
+
+// The corners of a flat, convex shape, in order around it.
+pub type Polygon = List<Vector>
+
+// A point that's closer than this to a plane is on it.
+pub const tolerance = 1e-9
+
+pub const upward: Vector = vec3(0.0, 0.0, 1.0)
+
+// The normal has a length of 1, and points to the plane's front.
+pub data Plane { normal: Vector, offset: F64 }
+
+pub fn Plane.through(point: Vector, normal: Vector) -> Plane {
+  Plane { normal, offset: normal.dot(point) }
+}
+
+// The distance is negative behind the plane.
+pub fn Plane.distance(self, point: Vector) -> F64 { @normal.dot(point) - @offset }
+
+pub fn Plane.flipped(self) -> Plane { Plane { normal: @normal.scale(-1.0), offset: -@offset } }
+
+pub fn Plane.has_in_front(self, point: Vector) -> Bool { @distance(point) > tolerance }
+
+pub fn Plane.has_behind(self, point: Vector) -> Bool { @distance(point) < -tolerance }
+
+pub fn Plane.crosses(self, polygon: [Vector]) -> Bool {
+  polygon.any(corner => @has_in_front(corner)) and polygon.any(corner => @has_behind(corner))
+}
+
+// Returns the part of the polygon that's in front of the plane, which may be empty.
+pub fn Plane.clip(self, polygon: [Vector]) -> Polygon {
+  var kept = Polygon()
+  if not polygon.any(corner => @has_in_front(corner)) { return kept }
+  for at, corner in polygon {
+    next = polygon[(at + 1) % polygon.size]
+    if not @has_behind(corner) { kept.push(corner) }
+    if @crosses([corner, next]) {
+      kept.push(corner.mix(next, @distance(corner) / (@distance(corner) - @distance(next))))
+    }
+  }
+
+  kept
+}
+
+// A region is the space in front of all its planes. This is a quick test, and a polygon that passes
+// by one of the region's corners may be outside it even if this returns false.
+pub fn is_plainly_outside(polygon: [Vector], region: [Plane]) -> Bool {
+  region.any(plane => not polygon.any(corner => plane.has_in_front(corner)))
+}
+
+// Returns the part of the polygon that's in the region, and adds the rest to `outside` in pieces.
+pub fn carve(take polygon: Polygon, region: [Plane], edit outside: List<Polygon>) -> Polygon? {
+  var inside = polygon
+  for at, plane in region {
+    if is_plainly_outside(inside, region[at..]) {
+      outside.push(inside)
+      return none
+    }
+
+    if plane.crosses(inside) {
+      outside.push(plane.flipped().clip(inside))
+      inside = plane.clip(inside)
+    }
+  }
+
+  inside
+}
+
+fn triangle_area(a: Vector, b: Vector, c: Vector) -> F64 { (b - a).cross(c - a).length() / 2.0 }
+
+pub fn area(polygon: [Vector]) -> F64 {
+  var total = 0.0
+  for at in 2..polygon.size {
+    total += triangle_area(polygon[0], polygon[at - 1], polygon[at])
+  }
+
+  total
+}
+
+// The mean of the corners, which is always inside the polygon.
+pub fn center(polygon: [Vector]) -> Vector {
+  var total = Vec3.zero<F64>()
+  for corner in polygon { total = total + corner }
+  total.scale(1.0 / F64(polygon.size))
+}
+
+// The form factor: how much of a point's view the polygon fills, from 0 to 1, with each direction
+// weighted by its cosine to the normal. This is Lambert's formula, which is exact if none of the
+// polygon is behind the point.
+pub fn form_factor(point: Vector, normal: Vector, polygon: [Vector]) -> F64 {
+  var total = 0.0, previous = polygon[polygon.size - 1] - point
+  for corner in polygon {
+    ray = corner - point
+    perpendicular = previous.cross(ray)
+    length = perpendicular.length()
+    if length > 0.0 {
+      total += length.atan2(previous.dot(ray)) * normal.dot(perpendicular) / length
+    }
+
+    previous = ray
+  }
+
+  total.abs() / tau
+}
+
+// `across` and `up` have a length of 1, and run right and up for someone who faces its front.
+pub data Rectangle { origin: Vector, across: Vector, up: Vector, width: F64, height: F64 }
+
+// A rectangle that stands on the floor. Its front is on the right, going from `start` to `end`.
+pub fn Rectangle.upright(start: Vector, end: Vector, height: F64) -> Rectangle {
+  across = (end - start).normalize() else panic("a rectangle has a width")
+  Rectangle { origin: start, across, up: upward, width: (end - start).length(), height }
+}
+
+pub fn Rectangle.normal(self) -> Vector { @across.cross(@up) }
+
+pub fn Rectangle.plane(self) -> Plane { Plane.through(@origin, @normal()) }
+
+pub fn Rectangle.at(self, x: F64, y: F64) -> Vector { @origin + @across.scale(x) + @up.scale(y) }
+
+pub fn Rectangle.center(self) -> Vector { @at(@width / 2.0, @height / 2.0) }
+
+pub fn Rectangle.corners(self) -> [Vector; 4] {
+  [@origin, @at(@width, 0.0), @at(@width, @height), @at(0.0, @height)]
+}
+
+// The same rectangle, seen from behind.
+pub fn Rectangle.back(self) -> Rectangle {
+  Rectangle { ..self, origin: @at(@width, 0.0), across: @across.scale(-1.0) }
+}
+
+// Moves each edge outward by the margin, or inward if that's negative.
+pub fn Rectangle.grown(self, margin: F64) -> Rectangle {
+  Rectangle {
+    ..self,
+    origin: @at(-margin, -margin),
+    width: @width + 2.0 * margin,
+    height: @height + 2.0 * margin,
+  }
+}
+
+// The region that's straight in front of the rectangle, or straight behind it.
+pub fn Rectangle.outline(self) -> [Plane; 4] {
+  far_corner = @at(@width, @height)
+  [
+    Plane.through(@origin, @across),
+    Plane.through(@origin, @up),
+    Plane.through(far_corner, @across).flipped(),
+    Plane.through(far_corner, @up).flipped(),
+  ]
+}
+
+pub fn Rectangle.nearest_point(self, point: Vector) -> Vector {
+  offset = point - @origin
+  @at(offset.dot(@across).clamp(0.0, @width), offset.dot(@up).clamp(0.0, @height))
+}
+
+pub fn Rectangle.distance(self, point: Vector) -> F64 { (point - @nearest_point(point)).length() }
