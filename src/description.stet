@@ -1,0 +1,113 @@
+// The JSON file in which staff describe a gallery. Each value's own range is checked here, and how
+// the parts fit together is checked as they're placed in the room.
+import json { Json }
+import vectors { vec3 }
+import ./balance { Threshold }
+import ./geometry { Vector }
+
+pub type Name = Text where not it.is_blank(), "can't be blank"
+
+// The bounds on lengths keep rounding errors far below geometry's tolerance.
+pub type Coordinate = F64 where 0.0 <= it <= 1000.0, "must be from 0 to 1000 meters"
+pub type Length = F64 where 0.01 <= it <= 1000.0, "must be from 0.01 to 1000 meters"
+
+// Light would bounce forever in a room that reflected all of it.
+pub type Reflectance = F64 where 0.0 <= it <= 0.99, "must be from 0 to 0.99"
+
+pub type Lumens = Int where 1 <= it <= 1_000_000
+pub type Beam = F64 where 1.0 <= it <= 170.0, "must be from 1 to 170 degrees"
+pub type FloorPosition = [Coordinate; 2]
+pub type Position = [Coordinate; 3]
+
+pub table Facing | x: F64 | y: F64 {
+  north          | 0.0    | 1.0
+  south          | 0.0    | -1.0
+  east           | 1.0    | 0.0
+  west           | -1.0   | 0.0
+}
+
+pub data Reflectances {
+  floor: Reflectance,
+  ceiling: Reflectance,
+  walls: Reflectance,
+  north_wall: Reflectance?,
+  south_wall: Reflectance?,
+  east_wall: Reflectance?,
+  west_wall: Reflectance?,
+}
+
+pub data Room { width: Length, depth: Length, height: Length, reflectance: Reflectances }
+
+// With no height, a partition reaches the ceiling.
+pub data Partition {
+  name: Name,
+  from: FloorPosition,
+  to: FloorPosition,
+  height: Length?,
+  reflectance: Reflectance,
+}
+
+pub data Spotlight { circuit: Name, at: Position, aim: Position, lumens: Lumens, beam: Beam }
+
+pub data Work {
+  name: Name,
+  at: Position,
+  facing: Facing,
+  size: [Length; 2],
+  max_lux: Threshold,
+  min_lux: Threshold?,
+}
+
+pub data Label { name: Name, at: Position, facing: Facing, size: [Length; 2], min_lux: Threshold }
+
+pub data Walkway {
+  name: Name,
+  from: FloorPosition,
+  to: FloorPosition,
+  width: Length,
+  min_lux: Threshold,
+}
+
+// Works have no default, so that leaving them out can't pass for having none to protect.
+pub data Gallery {
+  room: Room,
+  partitions: List<Partition> = [],
+  spotlights: List<Spotlight>,
+  works: List<Work>,
+  labels: List<Label> = [],
+  walkways: List<Walkway> = [],
+}
+
+pub Gallery is Json
+
+// Something in a description that staff have to correct.
+pub data Mistake { message: Text }
+
+pub fn Facing.direction(self) -> Vector { vec3(@x, @y, 0.0) }
+
+pub fn in_space(position: Position) -> Vector { vec3(position[0], position[1], position[2]) }
+
+pub fn on_floor(position: FloorPosition) -> Vector { vec3(position[0], position[1], 0.0) }
+
+fn check_names_differ(kind: Str, names: [Text]) {
+  var seen = Set<Text>()
+  for name in names {
+    if seen.has(name) { fail Mistake { message: "two {kind} are named \"{name}\"" } }
+    seen.add(name)
+  }
+}
+
+pub fn parse(source: [u8]) -> Gallery {
+  gallery = json.decode_strict<Gallery>(source) catch e { fail Mistake { message: "{e}" } }
+  check_names_differ("partitions", gallery.partitions.map(partition => partition.name))
+  check_names_differ("works", gallery.works.map(work => work.name))
+  check_names_differ("labels", gallery.labels.map(label => label.name))
+  check_names_differ("walkways", gallery.walkways.map(walkway => walkway.name))
+  for work in gallery.works {
+    if work.min_lux is some(min_lux) and min_lux > work.max_lux {
+      fail Mistake { message: "work \"{work.name}\" has a min_lux that's above its max_lux" }
+    }
+  }
+
+  gallery
+}

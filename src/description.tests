@@ -1,0 +1,44 @@
+const alcove: Str = embed "../examples/alcove.json"
+
+fn mistake_after(original: Str, replacement: Str) -> Text {
+  _ = parse(alcove.replace(original, replacement)) catch mistake { return mistake.message }
+  "no mistake"
+}
+
+test "a description is read" {
+  gallery = parse(alcove)
+  expect gallery.room.width == 4.0 and gallery.partitions.is_empty()
+  expect gallery.spotlights.map(lamp => lamp.circuit) == ["label", "floor"]
+  expect gallery.works[0].max_lux == 50 and gallery.works[0].min_lux is none
+}
+
+test "a value that's out of range is refused, with where it is" {
+  expect mistake_after(`"walls": 0.6`, `"walls": 60`)
+    == `"room.reflectance.walls": must be from 0 to 0.99`
+  expect mistake_after(`"beam": 15`, `"beam": 0`)
+    == `"spotlights[0].beam": must be from 1 to 170 degrees`
+  expect mistake_after(`"max_lux": 50`, `"max_lux": -1`)
+    == `"works[0].max_lux": must be 0 to 1000000`
+  expect mistake_after(`"max_lux": 50`, `"max_lux": 49.96`)
+    == `"works[0].max_lux": must have at most 1 digits after the point`
+  expect mistake_after(`"width": 4`, `"width": 1e999`) == `"room.width": is out of range`
+}
+
+test "a limit can't be left out, misspelled or given twice" {
+  expect mistake_after(`, "max_lux": 50`, "") == `"works[0].max_lux": is needed`
+  expect mistake_after(`"max_lux": 50`, `"max_lux": 50, "maxlux": 30`)
+    == `"works[0]": line 11: maxlux isn't allowed here. Did you mean max_lux?`
+  expect mistake_after(`"max_lux": 50`, `"max_lux": 50, "max_lux": 500`)
+    == `"works[0].max_lux": appears twice`
+}
+
+test "a work's minimum can't be above its limit" {
+  expect mistake_after(`"max_lux": 50`, `"max_lux": 50, "min_lux": 50`) == "no mistake"
+  expect mistake_after(`"max_lux": 50`, `"max_lux": 50, "min_lux": 50.1`)
+    == `work "Heron" has a min_lux that's above its max_lux`
+}
+
+test "two labels can't share a name" {
+  twin = `{"name": "1", "at": [1, 3, 1], "facing": "south", "size": [1, 1], "min_lux": 9},`
+  expect mistake_after(`"labels": [`, `"labels": [` + twin) == `two labels are named "1"`
+}
