@@ -53,6 +53,10 @@ pub fn is_plainly_outside(polygon: [Vector], region: [Plane]) -> Bool {
   region.any(plane => not polygon.any(corner => plane.has_in_front(corner)))
 }
 
+pub fn is_wholly_inside(polygon: [Vector], region: [Plane]) -> Bool {
+  region.all(plane => polygon.all(corner => plane.has_in_front(corner)))
+}
+
 // Returns the part of the polygon that's in the region, and adds the rest to `outside` in pieces.
 pub fn carve(take polygon: Polygon, region: [Plane], edit outside: List<Polygon>) -> Polygon? {
   var inside = polygon
@@ -115,6 +119,12 @@ pub data Rectangle { origin: Vector, across: Vector, up: Vector, width: F64, hei
 pub fn Rectangle.upright(start: Vector, end: Vector, height: F64) -> Rectangle {
   across = (end - start).normalize() else panic("a rectangle has a width")
   Rectangle { origin: start, across, up: upward, width: (end - start).length(), height }
+}
+
+// A rectangle that faces up, and lies to the left, going from `start` to `end`.
+pub fn Rectangle.level(start: Vector, end: Vector, depth: F64) -> Rectangle {
+  standing = Rectangle.upright(start, end, depth)
+  Rectangle { ..standing, up: upward.cross(standing.across) }
 }
 
 pub fn Rectangle.normal(self) -> Vector { @across.cross(@up) }
