@@ -1,0 +1,85 @@
+// Divides the room's surfaces into patches, each of which is taken to be evenly lit.
+import ./description { Length, Mistake, Reflectance }
+import ./geometry { Plane, Polygon, Rectangle, Vector }
+import ./room { Room, Surface }
+
+// There's a form factor for every pair of patches, which at this size take 1.6 GB.
+pub const max_patches = 20_000
+
+pub data Patch { corners: Polygon, center: Vector, plane: Plane, reflectance: Reflectance }
+
+fn cell_count(length: F64, patch_size: Length) -> Int {
+  // The tolerance stops a rounding error from adding a row where the patches fit exactly.
+  (length / patch_size - geometry.tolerance).ceil().to_int() else panic("lengths are bounded")
+}
+
+fn grid(shape: Rectangle, patch_size: Length) -> List<Polygon> {
+  (columns, rows) = (cell_count(shape.width, patch_size), cell_count(shape.height, patch_size))
+  (width, height) = (shape.width / F64(columns), shape.height / F64(rows))
+  var cells = List<Polygon>()
+  for row in 0..rows {
+    for column in 0..columns {
+      cell = Rectangle {
+        ..shape,
+        origin: shape.at(F64(column) * width, F64(row) * height),
+        width,
+        height,
+      }
+
+      cells.push(copy cell.corners()[..])
+    }
+  }
+
+  cells
+}
+
+// A patch that ran under a partition would carry light from one side to the other. So would one
+// that spanned a narrow gap beside it, which is why the cut reaches a little past its edges.
+fn cut_along(take cells: List<Polygon>, partition: Rectangle, reach: F64) -> List<Polygon> {
+  (plane, outline) = (partition.plane(), partition.grown(reach).outline())
+  var pieces = List<Polygon>()
+  for cell in take cells {
+    if plane.crosses(cell) and not geometry.is_plainly_outside(cell, outline) {
+      pieces.push(plane.clip(cell))
+      pieces.push(plane.flipped().clip(cell))
+    } else {
+      pieces.push(cell)
+    }
+  }
+
+  pieces
+}
+
+fn divide_surface(surface: Surface, partitions: [Rectangle], patch_size: Length) -> List<Patch> {
+  var cells = grid(surface.shape, patch_size)
+  for partition in partitions { cells = cut_along(cells, partition, patch_size / 2.0) }
+  cells.map(corners => Patch {
+    corners,
+    center: geometry.center(corners),
+    plane: surface.shape.plane(),
+    reflectance: surface.reflectance,
+  })
+}
+
+fn check_count(count: Int, patch_size: Length) {
+  if count > max_patches {
+    fail Mistake {
+      message: "this room needs more than {max_patches} patches of {patch_size} m: use a larger --patch-size",
+    }
+  }
+}
+
+pub fn divide(gallery: Room, patch_size: Length) -> List<Patch> {
+  // The grids are counted first, since they might not fit in memory.
+  check_count(
+    gallery.surfaces.sum(
+      surface => cell_count(surface.shape.width, patch_size)
+        * cell_count(surface.shape.height, patch_size)
+    ),
+    patch_size,
+  )
+  patches =
+    gallery.surfaces.flat_map(surface => divide_surface(surface, gallery.partitions, patch_size))
+  check_count(patches.size, patch_size)
+  patches
+}

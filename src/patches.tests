@@ -1,0 +1,27 @@
+import ./figures { is_near }
+import ./rooms { Screen, partition, screened_room, small_room_with }
+
+test "an empty room is divided into a grid" {
+  expect divide(small_room_with([]), 1.0).size == 2 * 16 + 4 * 12
+  expect divide(small_room_with([]), 0.9).size == 2 * 25 + 4 * 20
+  expect divide(small_room_with([]), 1000.0).size == 6
+}
+
+test "the patches have the same area as the surfaces" (screens: [Screen; 3]) {
+  gallery = screened_room(screens)
+  expect is_near(
+    divide(gallery, 0.9).sum(patch => geometry.area(patch.corners)),
+    gallery.surfaces.sum(surface => surface.shape.width * surface.shape.height),
+  )
+}
+
+test "no patch is on both sides of a partition that divides the room" {
+  gallery = small_room_with([partition("slant", [1.3, 0.0], [2.9, 4.0], none)])
+  expect not divide(gallery, 1.0).any(patch => gallery.partitions[0].plane().crosses(patch.corners))
+}
+
+test "patches that wouldn't fit in memory are refused" {
+  expect divide(small_room_with([]), 0.01) fails Mistake {
+    message: "this room needs more than 20000 patches of 0.01 m: use a larger --patch-size",
+  }
+}
