@@ -1,0 +1,152 @@
+// Turns a description into a survey: what one percent of each circuit gives to each measuring point
+// of each work, label and walkway.
+import parallel
+import ./balance { Circuit, Goal, Kind, Limit, Points, Survey, Threshold }
+import ./description { Gallery, Length, Mistake }
+import ./geometry { Rectangle, Vector }
+import ./lamp { Lamp }
+import ./light { Gain, Point, Share }
+import ./patches
+import ./placement
+import ./radiosity { Lamps, Solution }
+import ./room { Room, millimeter }
+
+// The greatest distances between measuring points, in meters, unless that takes too many steps.
+const wall_spacing = 0.05
+const floor_spacing = 0.25
+const max_steps = 100
+
+// A dimmer's light is taken to be in proportion to its level.
+const microlux_per_percent_of_lux = 10_000.0
+
+// Where something is measured. The title is for messages.
+data Site { title: Text, normal: Vector, positions: List<Vector> }
+
+data LimitSite { name: Text, max_lux: Threshold, site: Site }
+data GoalSite { name: Text, kind: Kind, min_lux: Threshold, site: Site }
+
+fn step_count(length: F64, spacing: F64) -> Int {
+  (length / spacing).ceil().to_int_clamped(1, max_steps)
+}
+
+// Points are kept just inside the edges, so that none is in an adjoining wall.
+fn grid_site(title: Str, shape: Rectangle, spacing: F64) -> Site {
+  inner = shape.grown(-millimeter)
+  (columns, rows) = (step_count(inner.width, spacing), step_count(inner.height, spacing))
+  var positions = List<Vector>()
+  for row in 0..=rows {
+    for column in 0..=columns {
+      positions.push(
+        inner.at(inner.width * F64(column) / F64(columns), inner.height * F64(row) / F64(rows))
+      )
+    }
+  }
+
+  Site { title, normal: shape.normal(), positions }
+}
+
+// A narrow beam could fall between the points of the grid, so a work is also measured as near as it
+// gets to each lamp's hot spot.
+fn work_site(title: Str, shape: Rectangle, lamps: [Lamp]) -> Site {
+  var site = grid_site(title, shape, wall_spacing)
+  for each in lamps {
+    hot_spot = each.hot_spot(shape.plane()) else continue
+    site.positions.push_unique(shape.grown(-millimeter).nearest_point(hot_spot))
+  }
+
+  site
+}
+
+fn gain(title: Str, lux: F64) -> Gain {
+  if (lux * microlux_per_percent_of_lux).ceil().to_int() is some(number)
+      and Gain.of(number) is some(fits) {
+    return fits
+  }
+
+  fail Mistake { message: "{title} could get over 100 million lux: a lamp is too close to it" }
+}
+
+fn measure(solution: Solution, site: Site) -> Points {
+  parallel.map(site.positions, position => Point {
+    shares: solution.light_at(position, site.normal).map(lux => Share {
+      direct: gain(site.title, lux.direct),
+      reflected: gain(site.title, lux.reflected),
+    }),
+  })
+}
+
+// Circuits are in the order in which the description first names them.
+fn wire(gallery: Gallery, space: Room) -> (List<Circuit>, List<Lamps>) {
+  var circuits = List<Circuit>(), lamps = List<Lamps>()
+  for at, spotlight in gallery.spotlights {
+    number = circuits.find_where(circuit => circuit.name == spotlight.circuit) else circuits.size
+    if number == circuits.size {
+      circuits.push(Circuit { name: spotlight.circuit, lamp_count: 0, lumens: 0 })
+      lamps.push([])
+    }
+
+    circuits[number].lamp_count += 1
+    circuits[number].lumens += spotlight.lumens
+    lamps[number].push(lamp.place(spotlight, at + 1, space))
+  }
+
+  (circuits, lamps)
+}
+
+fn plan_sites(gallery: Gallery, space: Room, lamps: [Lamp]) -> (List<LimitSite>, List<GoalSite>) {
+  var limit_sites = List<LimitSite>(), goal_sites = List<GoalSite>()
+  for work in gallery.works {
+    title = "work \"{work.name}\""
+    shape = placement.hang(space, title, work.at, work.facing, work.size)
+    limit_sites.push(LimitSite {
+      name: work.name,
+      max_lux: work.max_lux,
+      site: work_site(title, shape, lamps),
+    })
+
+    if work.min_lux is some(min_lux) {
+      site = Site { title, normal: shape.normal(), positions: [shape.center()] }
+      goal_sites.push(GoalSite { name: work.name, kind: :display, min_lux, site })
+    }
+  }
+
+  for label in gallery.labels {
+    title = "label \"{label.name}\""
+    site = grid_site(
+      title,
+      placement.hang(space, title, label.at, label.facing, label.size),
+      wall_spacing,
+    )
+    goal_sites.push(GoalSite { name: label.name, kind: :label, min_lux: label.min_lux, site })
+  }
+
+  for walkway in gallery.walkways {
+    title = "walkway \"{walkway.name}\""
+    site = grid_site(title, placement.lay(space, title, walkway), floor_spacing)
+    goal_sites.push(GoalSite { name: walkway.name, kind: :walkway, min_lux: walkway.min_lux, site })
+  }
+
+  (limit_sites, goal_sites)
+}
+
+// Everything is placed before the slow work begins, so that a mistake is reported at once.
+pub fn of(gallery: Gallery, patch_size: Length) -> Survey {
+  space = room.build(gallery.room, gallery.partitions)
+  (circuits, lamps) = wire(gallery, space)
+  (limit_sites, goal_sites) = plan_sites(gallery, space, lamps.flat_map(each => each))
+  solution = radiosity.solve(space, patches.divide(space, patch_size), lamps)
+  Survey {
+    circuits,
+    limits: limit_sites.map(each => Limit {
+      name: each.name,
+      max_lux: each.max_lux,
+      points: measure(solution, each.site),
+    }),
+    goals: goal_sites.map(each => Goal {
+      name: each.name,
+      kind: each.kind,
+      min_lux: each.min_lux,
+      points: measure(solution, each.site),
+    }),
+  }
+}

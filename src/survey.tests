@@ -1,0 +1,73 @@
+import math { pi }
+import ./description { Label, Position, Spotlight, Walkway, Work }
+import ./figures { is_within_percent }
+import ./rooms { small_room }
+
+fn spotlight(circuit: Str, at: Position, aim: Position, beam: F64) -> Spotlight {
+  Spotlight { circuit, at, aim, lumens: 1000, beam }
+}
+
+// A black room, so that all the light is direct and can be worked out by hand.
+fn black_gallery(spotlights: [Spotlight]) -> Gallery {
+  Gallery {
+    room: small_room(0.0),
+    spotlights,
+    works: [
+      Work {
+        name: "w",
+        at: [2.0, 4.0, 1.5],
+        facing: :south,
+        size: [1.0, 1.0],
+        max_lux: 50,
+        min_lux: 30,
+      },
+    ],
+    labels: [
+      Label { name: "1", at: [0.0, 2.0, 1.5], facing: :east, size: [0.2, 0.1], min_lux: 100 },
+    ],
+    walkways: [
+      Walkway { name: "aisle", from: [1.0, 2.0], to: [3.0, 2.0], width: 2.0, min_lux: 20 },
+    ],
+  }
+}
+
+fn lux(point: Point, levels: [light.Level]) -> F64 { F64(point.light(levels)) / 1e6 }
+
+test "lamps that name the same circuit share it" {
+  lamps = ["b", "a", "b"].map(name => spotlight(name, [2.0, 2.0, 3.0], [2.0, 2.0, 0.0], 60.0))
+  surveyed = of(black_gallery(lamps), 2.0)
+  expect surveyed.circuits == [
+    Circuit { name: "b", lamp_count: 2, lumens: 2000 },
+    Circuit { name: "a", lamp_count: 1, lumens: 1000 },
+  ]
+  floor = surveyed.goals[2].points[0]
+  expect is_within_percent(lux(floor, [30, 0]), lux(floor, [0, 60]), 0.001)
+}
+
+test "every minimum becomes a goal" {
+  expect of(black_gallery([]), 2.0).goals.map(goal => "{goal.kind} {goal.name} {goal.min_lux}")
+    == ["display w 30.0", "label 1 100.0", "walkway aisle 20.0"]
+}
+
+test "a walkway is measured out to its corners" {
+  downlight = spotlight("a", [2.0, 2.0, 2.0], [2.0, 2.0, 0.0], 120.0)
+  walkway = of(black_gallery([downlight]), 2.0).goals[2]
+
+  // A corner is √6 m from the lamp, which is 2 m above it.
+  expected = 1000.0 / pi * 4.0 / 36.0
+  expect is_within_percent(lux(walkway.dimmest_point([100]), [100]), expected, 0.2)
+}
+
+test "a beam that's narrower than the grid is still found on a work" {
+  pin = spotlight("a", [2.025, 3.5, 1.525], [2.025, 4.0, 1.525], 2.0)
+  work = of(black_gallery([pin]), 2.0).limits[0]
+  peak_candela = 1000.0 * (0.5.ln() / (pi / 180.0).cos().ln() + 1.0) / (2.0 * pi)
+  expect is_within_percent(lux(work.brightest_point([100]), [100]), peak_candela / 0.25, 0.001)
+}
+
+test "light that's too strong to count is refused" {
+  touching = spotlight("a", [2.0, 3.998, 1.5], [2.0, 4.0, 1.5], 10.0)
+  expect of(black_gallery([touching]), 2.0) fails Mistake {
+    message: `work "w" could get over 100 million lux: a lamp is too close to it`,
+  }
+}
