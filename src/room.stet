@@ -102,8 +102,9 @@ pub fn Room.view_from(self, eye: Vector) -> View {
   View { shadows: @partitions.filter_map(partition => shadow(partition, eye)) }
 }
 
+// A shadow includes its edges, or a ray could pass through the joint between two partitions.
 pub fn View.sees(self, point: Vector) -> Bool {
-  not @shadows.any(region => region.all(plane => plane.has_in_front(point)))
+  @shadows.all(region => region.any(plane => plane.has_behind(point)))
 }
 
 // Adds up a measure, such as an area, over the parts of the polygon that no partition hides.

@@ -68,3 +68,11 @@ test "from the floor, the visible surfaces fill the view exactly once" (screens:
 
   expect is_near(filled, 1.0)
 }
+
+test "no light gets through the joint between two partitions" {
+  halves = [
+    partition("a", [2.0, 0.0], [2.0, 2.0], none),
+    partition("b", [2.0, 2.0], [2.0, 4.0], none),
+  ]
+  expect not small_room_with(halves).view_from(vec3(0.0, 2.0, 1.5)).sees(vec3(3.0, 2.0, 2.0))
+}
