@@ -138,12 +138,21 @@ fn Corner.step_to(edit self, broken: Constraint) -> Bool {
   true
 }
 
-// Moves to the cheapest point that meets the bounds and the constraints.
-pub fn Corner.settle(edit self, edit constraints: Constraints) -> Outcome {
+fn Corner.settle_by(edit self, find_broken: fn([F64]) -> Constraint?) -> Outcome {
   for _ in 0..=max_steps_per_variable * @variables.size {
-    broken = @most_broken_bound() else constraints.find_broken(@values) else return :optimal
+    broken = @most_broken_bound() else find_broken(@values) else return :optimal
     if not @step_to(broken) { return :infeasible }
   }
 
   :stalled
+}
+
+// Moves to the cheapest point that meets the bounds and the constraints.
+pub fn Corner.settle(edit self, edit constraints: Constraints) -> Outcome {
+  @settle_by(values => constraints.find_broken(values))
+}
+
+// Goes part of the way, and much faster, by heeding only the constraints that have mattered before.
+pub fn Corner.settle_roughly(edit self, constraints: Constraints) -> Outcome {
+  @settle_by(values => most_broken(constraints.watched, values))
 }

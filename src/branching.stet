@@ -1,0 +1,101 @@
+// Finds whole numbers for a linear program's variables, by branch and bound.
+import ./simplex { Constraint, Constraints, Corner, Variable }
+
+// A value that's this near to a whole number is taken for it.
+const whole_tolerance = 1e-7
+
+pub data Problem {
+  variables: List<Variable>,
+  constraints: List<Constraint>,
+
+  // The variables that have to be whole numbers.
+  whole: List<Size>,
+
+  // An answer is only worth looking for if it would be cheaper by more than this.
+  least_saving: F64,
+}
+
+// `is_best` is false if the search was cut short, and a cheaper answer may exist.
+pub data Answer { values: List<F64>, cost: F64, is_best: Bool }
+
+type Search { constraints: Constraints, least_saving: F64, best: Answer, trials_left: Int }
+
+fn Search.cutoff(self) -> F64 { @best.cost - @least_saving }
+
+// Returns none if the corner can't lead to a better answer.
+fn Search.trial(edit self, take corner: Corner) -> Corner? {
+  @trials_left -= 1
+  if corner.settle_roughly(@constraints) is :infeasible or corner.cost() >= @cutoff() {
+    return none
+  }
+
+  corner
+}
+
+// The two halves that leave out a variable's fractional value, or those that are worth searching.
+fn Search.halves(edit self, corner: Corner, variable: Size) -> List<Corner> {
+  var below = corner, above = corner
+  below.require_at_most(variable, corner.values[variable].floor())
+  above.require_at_least(variable, corner.values[variable].ceil())
+  [@trial(below), @trial(above)].filter_map(half => half)
+}
+
+// Tries splitting on each variable, and keeps the split that raises the costs most. That's slower
+// than taking the first, but it doesn't double the search for each variable that doesn't matter.
+fn Search.best_split(edit self, corner: Corner, fractional: [Size]) -> List<Corner> {
+  var best = List<Corner>(), best_score = -1.0
+  for variable in fractional {
+    halves = @halves(corner, variable)
+    if halves.size < 2 { return halves }
+    score = (halves[0].cost() - corner.cost()).abs() * (halves[1].cost() - corner.cost()).abs()
+    if score > best_score { (best, best_score) = (halves, score) }
+  }
+
+  best
+}
+
+// `cost_of` judges any rounded values exactly, and returns infinity for those that won't do. So an
+// error in the floats here can make the answer worse, but can't make it wrong.
+pub fn minimize(
+  take problem: Problem,
+  start: [F64],
+  max_trials: Size,
+  cost_of: fn([F64]) -> F64,
+) -> Answer {
+  var search = Search {
+    constraints: Constraints(take problem.constraints),
+    least_saving: problem.least_saving,
+    best: Answer { values: start, cost: cost_of(start), is_best: true },
+    trials_left: max_trials,
+  }
+
+  var pending: List<Corner> = [Corner.cheapest(problem.variables)]
+  while pending.pop() is some(next) {
+    var corner = next
+    outcome = corner.settle(edit search.constraints)
+    if outcome is :infeasible or corner.cost() >= search.cutoff() { continue }
+
+    for values in [
+      corner.values.map(value => value.round()),
+      corner.values.map(value => (value - whole_tolerance).ceil()),
+    ] {
+      cost = cost_of(values)
+      if cost < search.best.cost { search.best = Answer { ..search.best, values, cost } }
+    }
+
+    if corner.cost() >= search.cutoff() { continue }
+    fractional = problem.whole.filter(
+      variable => (corner.values[variable] - corner.values[variable].round()).abs()
+        > whole_tolerance
+    )
+    if outcome is :stalled or fractional.is_empty() or search.trials_left <= 0 {
+      search.best.is_best = false
+      continue
+    }
+
+    // The cheaper half is searched first, since it's the last to be pushed.
+    pending.append(search.best_split(corner, fractional).sorted_by(half => -half.cost()))
+  }
+
+  search.best
+}

@@ -1,0 +1,45 @@
+import ./simplex { Term }
+
+type Weight = Int where 1 <= it <= 9
+data Item { weight: Weight, worth: Weight }
+
+// Packs up to two of each of three items, for the most worth within the capacity.
+fn pack(items: [Item; 3], capacity: Int, max_trials: Size) -> Answer {
+  terms = List.filled_by(3, variable => Term { variable, weight: -F64(items[variable].weight) })
+  problem = Problem {
+    variables: items.map(item => Variable { low: 0.0, high: 2.0, cost: -F64(item.worth) }),
+    constraints: [Constraint(terms, -F64(capacity))],
+    whole: [0, 1, 2],
+    least_saving: 0.99,
+  }
+
+  minimize(problem, [0.0, 0.0, 0.0], max_trials, counts => {
+    var weight = 0.0, worth = 0.0
+    for at, item in items {
+      weight += counts[at] * F64(item.weight)
+      worth += counts[at] * F64(item.worth)
+    }
+
+    if weight <= F64(capacity) { -worth } else { F64.infinity() }
+  })
+}
+
+test "it packs as well as trying every load" (items: [Item; 3], spare: Weight) {
+  capacity = 2 * spare + 1
+  var most = 0
+  for load in 0..27 {
+    (a, b, c) = (load % 3, load / 3 % 3, load / 9)
+    if a * items[0].weight + b * items[1].weight + c * items[2].weight <= capacity {
+      most = max(most, a * items[0].worth + b * items[1].worth + c * items[2].worth)
+    }
+  }
+
+  answer = pack(items, capacity, 1000)
+  expect answer.cost == -F64(most) and answer.is_best
+}
+
+test "a search that runs out of trials says so" {
+  items = [Item { weight: 7, worth: 9 }, Item { weight: 5, worth: 6 }, Item { weight: 9, worth: 1 }]
+  expect not pack(items, 10, 0).is_best
+  expect pack(items, 10, 1000) == Answer { values: [0.0, 2.0, 0.0], cost: -12.0, is_best: true }
+}
