@@ -1,5 +1,5 @@
 // Helpers that make up a survey for a test, with no room behind it.
-import ./balance { Goal, Kind, Limit, Threshold }
+import ./balance { Circuit, Goal, Kind, Limit, Survey, Threshold }
 import ./light { Point, Share }
 
 // A point that gets this many lux from each circuit at 100%, all of it directly.
@@ -13,4 +13,10 @@ pub fn work(name: Str, max_lux: Threshold, lux_at_full: [Int]) -> Limit {
 
 pub fn goal(kind: Kind, name: Str, min_lux: Threshold, lux_at_full: [Int]) -> Goal {
   Goal { name, kind, min_lux, points: [point(lux_at_full)] }
+}
+
+// Has a circuit of one lamp for each number of lumens.
+pub fn survey(lumens: [Size], limits: [Limit], goals: [Goal]) -> Survey {
+  circuits = lumens.map(each => Circuit { name: "{each} lm", lamp_count: 1, lumens: each })
+  Survey { circuits, limits, goals }
 }

@@ -1,0 +1,168 @@
+// Chooses the dimmer levels, in three searches. Each keeps what the one before it gained.
+import ./balance { Goal, Kind, Survey, Threshold, dim_to_limits, is_safe }
+import ./branching { Answer, Problem }
+import ./light { Level, Point, microlux }
+import ./simplex { Constraint, Term, Variable }
+
+// The most linear programs that each search may try. It's a count and not a time, so that the same
+// room always gets the same levels.
+pub const usual_max_trials = 50_000
+
+// When light isn't what a search is about, all the lamps at 100% cost this much. It only breaks
+// ties.
+const token_light_cost = 0.0001
+
+// `meets_most` is false if the search was cut short, so that other levels might meet more goals.
+pub data Choice { levels: List<Level>, meets_most: Bool }
+
+type Terms = required | all_or_nothing(reward: F64) | in_proportion
+
+// What one search asks for one goal.
+data Demand { goal: read Goal, lux: Threshold, terms: Terms }
+
+fn Demand.variable(self) -> Variable {
+  match @terms {
+    :required => Variable { low: 1.0, high: 1.0, cost: 0.0 }
+    :all_or_nothing(reward) => Variable { low: 0.0, high: 1.0, cost: -reward }
+    :in_proportion => Variable { low: 0.0, high: 1.0, cost: -1.0 }
+  }
+}
+
+// What the variable costs when it's as high as these levels allow.
+fn Demand.cost(self, levels: [Level]) -> F64 {
+  (reached, wanted) = (@goal.dimmest_point(levels).light(levels), microlux(@lux))
+  if reached >= wanted { return @variable().cost }
+  match @terms {
+    :required => F64.infinity()
+    :all_or_nothing(_) => 0.0
+    :in_proportion => -F64(reached) / F64(wanted)
+  }
+}
+
+fn light_terms(point: Point, scale: F64) -> List<Term> {
+  List.filled_by(point.shares.size, variable => Term {
+    variable,
+    weight: F64(point.shares[variable].total()) * scale,
+  })
+}
+
+// There's a variable for each circuit's level, and then one for how much of each demand is met,
+// from 0 to 1.
+fn problem(survey: Survey, demands: [Demand], lumen_cost: F64, least_saving: F64) -> Problem {
+  var variables = survey.circuits.map(circuit => Variable {
+    low: 0.0,
+    high: 100.0,
+    cost: F64(circuit.lumens) * lumen_cost,
+  })
+
+  var constraints = List<Constraint>(), whole = List<Size>()
+  for limit in survey.limits {
+    for point in limit.points {
+      constraints.push(Constraint(light_terms(point, -1.0), -F64(microlux(limit.max_lux))))
+    }
+  }
+
+  for demand in demands {
+    met = Term { variable: variables.size, weight: -F64(microlux(demand.lux)) }
+    if demand.terms is :all_or_nothing(_) { whole.push(met.variable) }
+    variables.push(demand.variable())
+    for point in demand.goal.points {
+      constraints.push(Constraint(light_terms(point, 1.0) + [met], 0.0))
+    }
+  }
+
+  for circuit in 0..survey.circuits.size { whole.push(circuit) }
+  Problem { variables, constraints, whole, least_saving }
+}
+
+// The only way from a search's numbers to dimmer levels.
+fn safe_levels(survey: Survey, values: [F64]) -> List<Level> {
+  claim is_safe(survey.limits, result)
+  claim result.size == survey.circuits.size
+
+  proposal: List<Level> =
+    List.filled_by(survey.circuits.size, circuit => values[circuit].to_int_clamped(0, 100))
+  dim_to_limits(survey.limits, proposal)
+}
+
+fn search(
+  survey: Survey,
+  demands: [Demand],
+  lumen_cost: F64,
+  least_saving: F64,
+  start: [F64],
+  max_trials: Size,
+) -> Answer {
+  branching.minimize(
+    problem(survey, demands, lumen_cost, least_saving),
+    start,
+    max_trials,
+    values => {
+      levels = safe_levels(survey, values)
+      var cost = demands.sum(demand => demand.cost(levels))
+      for at, circuit in survey.circuits { cost += F64(circuit.lumens * levels[at]) * lumen_cost }
+      cost
+    },
+  )
+}
+
+fn token_lumen_cost(survey: Survey) -> F64 {
+  token_light_cost / F64(100 * survey.circuits.sum(circuit => circuit.lumens) + 1)
+}
+
+// A goal is worth more than all those of the later kinds together.
+fn reward(kind: Kind, goals: [Goal]) -> F64 {
+  var worth = 1
+  for later in Kind.all {
+    if Int(later) > Int(kind) { worth *= goals.count(goal => goal.kind == later) + 1 }
+  }
+
+  F64(worth)
+}
+
+// Rewards are whole numbers, so meeting another goal saves nearly 1 at least.
+fn meet_most_goals(survey: Survey, max_trials: Size) -> Answer {
+  demands = survey.goals.map(goal => Demand {
+    goal,
+    lux: goal.min_lux,
+    terms: :all_or_nothing(reward(goal.kind, survey.goals)),
+  })
+
+  all_off = List.filled(survey.circuits.size, 0.0)
+  search(survey, demands, token_lumen_cost(survey), 0.99, all_off, max_trials)
+}
+
+// Raises the sum of the shares that the underlit goals get of their minimums, to within 0.001.
+fn brighten_the_rest(survey: Survey, start: [F64], max_trials: Size) -> Answer {
+  levels = safe_levels(survey, start)
+  demands = survey.goals.map(goal => Demand {
+    goal,
+    lux: goal.min_lux,
+    terms: if goal.is_met(levels) { :required } else { :in_proportion },
+  })
+
+  search(survey, demands, token_lumen_cost(survey), 0.001, start, max_trials)
+}
+
+// Light that no goal needs only ages the works. The costs here are whole numbers too.
+fn use_least_light(survey: Survey, start: [F64], max_trials: Size) -> Answer {
+  levels = safe_levels(survey, start)
+  demands = survey.goals.map(goal => Demand {
+    goal,
+    lux: min(goal.min_lux, goal.reading(levels).total),
+    terms: :required,
+  })
+
+  search(survey, demands, 1.0, 0.99, start, max_trials)
+}
+
+pub fn choose(survey: Survey, max_trials: Size = usual_max_trials) -> Choice {
+  claim is_safe(survey.limits, result.levels)
+  claim result.levels.size == survey.circuits.size
+
+  most_met = meet_most_goals(survey, max_trials)
+  brightest = brighten_the_rest(survey, most_met.values, max_trials)
+  leanest = use_least_light(survey, brightest.values, max_trials)
+  levels = safe_levels(survey, leanest.values)
+  Choice { levels, meets_most: most_met.is_best or survey.goals.all(goal => goal.is_met(levels)) }
+}

@@ -1,0 +1,111 @@
+import ./surveys { goal, survey, work }
+
+fn levels_for(lumens: [Size], limits: [balance.Limit], goals: [Goal]) -> List<Level> {
+  choice = choose(survey(lumens, limits, goals))
+  expect choice.meets_most
+  choice.levels
+}
+
+test "a label gets just enough light, and a circuit that nothing needs stays off" {
+  expect levels_for([100, 100], [], [goal(:label, "1", 100, [300, 0])]) == [34, 0]
+}
+
+test "with no lamps or no goals, there's nothing to turn on" {
+  expect levels_for([], [work("w", 50, [])], [goal(:label, "1", 100, [])]).is_empty()
+  expect levels_for([100], [work("w", 50, [10])], []) == [0]
+}
+
+test "the work's limit wins, and the label gets what's left" {
+  expect levels_for([100], [work("w", 50, [150])], [goal(:label, "1", 100, [200])]) == [33]
+}
+
+test "the work's limit wins when only a fraction of a percent would suit both" {
+  expect levels_for([100], [work("w", 50, [150])], [goal(:label, "1", 99.5, [300])]) == [33]
+}
+
+test "a circuit that spares the work is used, even if it takes more light" {
+  expect levels_for([100, 900], [work("w", 10, [100, 0])], [goal(:label, "1", 50, [100, 100])])
+    == [10, 40]
+}
+
+test "two readable labels beat three that are nearly readable" {
+  labels = [
+    goal(:label, "1", 35, [100, 0, 0]),
+    goal(:label, "2", 35, [0, 100, 0]),
+    goal(:label, "3", 70, [0, 0, 100]),
+  ]
+  expect levels_for([1, 1, 1], [work("w", 100, [100, 100, 100])], labels) == [35, 35, 30]
+}
+
+test "a walkway comes before any number of labels, and a label before any display" {
+  drawing = work("w", 60, [100, 100])
+  for (first, second) in [(Kind.walkway, Kind.label), (Kind.label, Kind.display)] {
+    goals = [
+      goal(second, "a", 50, [100, 0]),
+      goal(second, "b", 50, [100, 0]),
+      goal(first, "c", 50, [0, 100]),
+    ]
+    expect levels_for([1, 1], [drawing], goals) == [10, 50]
+  }
+}
+
+test "a search that's cut short says so, and still protects the works" {
+  // Fractional levels could light all three, so it takes some trials to show that whole ones can't.
+  goals = [
+    goal(:label, "1", 59.5, [100, 0, 0]),
+    goal(:label, "2", 59.5, [0, 100, 0]),
+    goal(:label, "3", 59.5, [0, 0, 100]),
+  ]
+  choice = choose(survey([1, 2, 3], [work("w", 179, [100, 100, 100])], goals), max_trials: 0)
+  expect choice.levels.sum() <= 179
+  expect not choice.meets_most
+}
+
+type Strength = Int where 0 <= it <= 400
+type Wanted = Int where 0 <= it <= 150
+
+// Something with one point, which two circuits light.
+data Spot { lux_at_full: [Strength; 2], lux: Wanted }
+
+fn Spot.hundredths(self, levels: [Int]) -> Int {
+  @lux_at_full[0] * levels[0] + @lux_at_full[1] * levels[1]
+}
+
+fn Spot.is_lit(self, levels: [Int]) -> Bool { @hundredths(levels) >= 100 * @lux }
+
+// The first goal is a walkway, and the rest are labels.
+fn met_counts(goals: [Spot], levels: [Int]) -> (Int, Int) {
+  (Int(goals[0].is_lit(levels)), goals[1..].count(spot => spot.is_lit(levels)))
+}
+
+test "no other levels meet more goals, or meet them all with less light" (
+  works: [Spot; 2],
+  goals: [Spot; 4],
+) {
+  chosen = levels_for(
+    [300, 700],
+    works.map(
+      spot => work("w", light.Lux.units(10 * spot.lux), spot.lux_at_full.map(lux => Int(lux)))
+    ),
+    List.filled_by(
+      4,
+      at => goal(
+        if at == 0 { :walkway } else { :label },
+        "g",
+        light.Lux.units(10 * goals[at].lux),
+        goals[at].lux_at_full.map(lux => Int(lux)),
+      ),
+    ),
+  ).map(level => Int(level))
+  expect works.all(spot => spot.hundredths(chosen) <= 100 * spot.lux)
+  for first in 0..=100 {
+    for second in 0..=100 {
+      other = [first, second]
+      if works.any(spot => spot.hundredths(other) > 100 * spot.lux) { break }
+      expect met_counts(goals, other) <= met_counts(goals, chosen)
+      if met_counts(goals, other) == (1, 3) {
+        expect 300 * first + 700 * second >= 300 * chosen[0] + 700 * chosen[1]
+      }
+    }
+  }
+}
