@@ -1,0 +1,91 @@
+// The text that staff read.
+import printf
+import unicode
+import ./balance { Goal, Kind, Survey, Threshold, is_safe, underlit_goals }
+import ./dimming { Choice }
+import ./light { Level, Reading }
+
+// The noun is for a sentence, and the rest is for the kind's table.
+data Wording { noun: Str, column: Str, heading: Str }
+
+table wording(kind: Kind) -> Wording {
+  :display => Wording { noun: "work", column: "Work", heading: "Works that have a minimum, in lux at the center" }
+  :label   => Wording { noun: "label", column: "Label", heading: "Labels, in lux at the dimmest point" }
+  :walkway => Wording { noun: "walkway", column: "Walkway", heading: "Walkways, in lux at the dimmest point" }
+}
+
+// A table with no rows is left out.
+fn section(heading: Str, columns: List<Text>, rows: List<List<Text>>) -> Text {
+  if rows.is_empty() { return "" }
+  "{heading}\n{unicode.format_table([columns] + rows, [:left, :right, :right, :right, :right])}\n"
+}
+
+fn reading_row(name: Str, reading: Reading, threshold: Threshold) -> List<Text> {
+  [name, "{reading.direct}", "{reading.reflected}", "{reading.total}", "{threshold}"]
+}
+
+fn dimmer_section(survey: Survey, levels: [Level]) -> Text {
+  var rows = List<List<Text>>()
+  for at, circuit in survey.circuits {
+    rows.push([circuit.name, "{circuit.lamp_count}", "{levels[at]}%"])
+  }
+
+  section("Dimmers", ["Circuit", "Lamps", "Level"], rows)
+}
+
+fn work_section(survey: Survey, levels: [Level]) -> Text {
+  section(
+    "Works, in lux at the brightest point",
+    ["Work", "Direct", "Reflected", "Total", "Limit"],
+    survey.limits.map(limit => reading_row(limit.name, limit.reading(levels), limit.max_lux)),
+  )
+}
+
+fn goal_section(survey: Survey, kind: Kind, levels: [Level]) -> Text {
+  var rows = List<List<Text>>()
+  for goal in survey.goals {
+    if goal.kind != kind { continue }
+    var row = reading_row(goal.name, goal.reading(levels), goal.min_lux)
+    if not goal.is_met(levels) { row.push("underlit") }
+    rows.push(row)
+  }
+
+  section(
+    wording(kind).heading,
+    [wording(kind).column, "Direct", "Reflected", "Total", "Minimum"],
+    rows,
+  )
+}
+
+fn quoted(name: Str) -> Text { "\"{printf.replace_control_chars(name)}\"" }
+
+fn underlit_line(goal: Goal, levels: [Level]) -> Text {
+  "  {wording(goal.kind).noun} {quoted(goal.name)} gets {goal.reading(levels).total} of {goal.min_lux} lux\n"
+}
+
+fn verdict(survey: Survey, choice: Choice) -> Text {
+  underlit = underlit_goals(survey.goals, choice.levels)
+  if underlit.is_empty() {
+    return "Every work is within its limit, and nothing is underlit.\n"
+  }
+
+  var lines = "Every work is within its limit. Underlit:\n"
+  for at in underlit { lines.add(underlit_line(survey.goals[at], choice.levels)) }
+  if not choice.meets_most {
+    lines.add("The search was cut short, so other levels might leave fewer underlit.\n")
+  }
+
+  lines
+}
+
+pub fn text(survey: Survey, choice: Choice) -> Text {
+  // The report says that every work is within its limit, so it can't be written of other levels.
+  proved require is_safe(survey.limits, choice.levels)
+
+  var report = dimmer_section(survey, choice.levels) + work_section(survey, choice.levels)
+  for kind in [Kind.display, Kind.label, Kind.walkway] {
+    report.add(goal_section(survey, kind, choice.levels))
+  }
+
+  report + verdict(survey, choice)
+}
