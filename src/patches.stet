@@ -1,19 +1,22 @@
 // Divides the room's surfaces into patches, each of which is taken to be evenly lit.
-import ./description { Length, Mistake, Reflectance }
+import ./description { Mistake, Reflectance }
 import ./geometry { Plane, Polygon, Rectangle, Vector }
 import ./room { Room, Surface }
 
 // There's a form factor for every pair of patches, which at this size take 1.6 GB.
-pub const max_patches = 20_000
+const max_patches = 20_000
+
+// How many patches to aim for. Whole rows and the cuts along partitions add some more.
+pub type PatchCount = Int where 1 <= it <= 15_000
 
 pub data Patch { corners: Polygon, center: Vector, plane: Plane, reflectance: Reflectance }
 
-fn cell_count(length: F64, patch_size: Length) -> Int {
+fn cell_count(length: F64, patch_size: F64) -> Int {
   // The tolerance stops a rounding error from adding a row where the patches fit exactly.
   (length / patch_size - geometry.tolerance).ceil().to_int() else panic("lengths are bounded")
 }
 
-fn grid(shape: Rectangle, patch_size: Length) -> List<Polygon> {
+fn grid(shape: Rectangle, patch_size: F64) -> List<Polygon> {
   (columns, rows) = (cell_count(shape.width, patch_size), cell_count(shape.height, patch_size))
   (width, height) = (shape.width / F64(columns), shape.height / F64(rows))
   var cells = List<Polygon>()
@@ -50,7 +53,7 @@ fn cut_along(take cells: List<Polygon>, partition: Rectangle, reach: F64) -> Lis
   pieces
 }
 
-fn divide_surface(surface: Surface, partitions: [Rectangle], patch_size: Length) -> List<Patch> {
+fn divide_surface(surface: Surface, partitions: [Rectangle], patch_size: F64) -> List<Patch> {
   var cells = grid(surface.shape, patch_size)
   for partition in partitions { cells = cut_along(cells, partition, patch_size / 2.0) }
   cells.map(corners => Patch {
@@ -61,25 +64,29 @@ fn divide_surface(surface: Surface, partitions: [Rectangle], patch_size: Length)
   })
 }
 
-fn check_count(count: Int, patch_size: Length) {
+fn check_count(count: Int) {
   if count > max_patches {
     fail Mistake {
-      message: "this room needs more than {max_patches} patches of {patch_size} m: use a larger --patch-size",
+      message: "this room would take over {max_patches} patches: use a smaller --patches",
     }
   }
 }
 
-pub fn divide(gallery: Room, patch_size: Length) -> List<Patch> {
+// The side of a square, so many of which have the area of the room's surfaces.
+pub fn size_for(gallery: Room, count: PatchCount) -> F64 {
+  (gallery.surfaces.sum(surface => surface.shape.width * surface.shape.height) / F64(count)).sqrt()
+}
+
+pub fn divide(gallery: Room, patch_size: F64) -> List<Patch> {
   // The grids are counted first, since they might not fit in memory.
   check_count(
     gallery.surfaces.sum(
       surface => cell_count(surface.shape.width, patch_size)
         * cell_count(surface.shape.height, patch_size)
-    ),
-    patch_size,
+    )
   )
   patches =
     gallery.surfaces.flat_map(surface => divide_surface(surface, gallery.partitions, patch_size))
-  check_count(patches.size, patch_size)
+  check_count(patches.size)
   patches
 }

@@ -5,6 +5,7 @@ test "an empty room is divided into a grid" {
   expect divide(small_room_with([]), 1.0).size == 2 * 16 + 4 * 12
   expect divide(small_room_with([]), 0.9).size == 2 * 25 + 4 * 20
   expect divide(small_room_with([]), 1000.0).size == 6
+  expect size_for(small_room_with([]), 80) == 1.0
 }
 
 test "the patches have the same area as the surfaces" (screens: [Screen; 3]) {
@@ -22,6 +23,6 @@ test "no patch is on both sides of a partition that divides the room" {
 
 test "patches that wouldn't fit in memory are refused" {
   expect divide(small_room_with([]), 0.01) fails Mistake {
-    message: "this room needs more than 20000 patches of 0.01 m: use a larger --patch-size",
+    message: "this room would take over 20000 patches: use a smaller --patches",
   }
 }

@@ -2,11 +2,11 @@
 // of each work, label and walkway.
 import parallel
 import ./balance { Circuit, Goal, Kind, Limit, Points, Survey, Threshold }
-import ./description { Gallery, Length, Mistake }
+import ./description { Gallery, Mistake }
 import ./geometry { Rectangle, Vector }
 import ./lamp { Lamp }
 import ./light { Gain, Point, Share }
-import ./patches
+import ./patches { PatchCount }
 import ./placement
 import ./radiosity { Lamps, Solution }
 import ./room { Room, millimeter }
@@ -130,11 +130,12 @@ fn plan_sites(gallery: Gallery, space: Room, lamps: [Lamp]) -> (List<LimitSite>,
 }
 
 // Everything is placed before the slow work begins, so that a mistake is reported at once.
-pub fn of(gallery: Gallery, patch_size: Length) -> Survey {
+pub fn of(gallery: Gallery, patch_count: PatchCount) -> Survey {
   space = room.build(gallery.room, gallery.partitions)
   (circuits, lamps) = wire(gallery, space)
   (limit_sites, goal_sites) = plan_sites(gallery, space, lamps.flat_map(each => each))
-  solution = radiosity.solve(space, patches.divide(space, patch_size), lamps)
+  divided = patches.divide(space, patches.size_for(space, patch_count))
+  solution = radiosity.solve(space, divided, lamps)
   Survey {
     circuits,
     limits: limit_sites.map(each => Limit {

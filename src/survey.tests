@@ -35,7 +35,7 @@ fn lux(point: Point, levels: [light.Level]) -> F64 { F64(point.light(levels)) / 
 
 test "lamps that name the same circuit share it" {
   lamps = ["b", "a", "b"].map(name => spotlight(name, [2.0, 2.0, 3.0], [2.0, 2.0, 0.0], 60.0))
-  surveyed = of(black_gallery(lamps), 2.0)
+  surveyed = of(black_gallery(lamps), 20)
   expect surveyed.circuits == [
     Circuit { name: "b", lamp_count: 2, lumens: 2000 },
     Circuit { name: "a", lamp_count: 1, lumens: 1000 },
@@ -45,13 +45,13 @@ test "lamps that name the same circuit share it" {
 }
 
 test "every minimum becomes a goal" {
-  expect of(black_gallery([]), 2.0).goals.map(goal => "{goal.kind} {goal.name} {goal.min_lux}")
+  expect of(black_gallery([]), 20).goals.map(goal => "{goal.kind} {goal.name} {goal.min_lux}")
     == ["display w 30.0", "label 1 100.0", "walkway aisle 20.0"]
 }
 
 test "a walkway is measured out to its corners" {
   downlight = spotlight("a", [2.0, 2.0, 2.0], [2.0, 2.0, 0.0], 120.0)
-  walkway = of(black_gallery([downlight]), 2.0).goals[2]
+  walkway = of(black_gallery([downlight]), 20).goals[2]
 
   // A corner is √6 m from the lamp, which is 2 m above it.
   expected = 1000.0 / pi * 4.0 / 36.0
@@ -60,14 +60,14 @@ test "a walkway is measured out to its corners" {
 
 test "a beam that's narrower than the grid is still found on a work" {
   pin = spotlight("a", [2.025, 3.5, 1.525], [2.025, 4.0, 1.525], 2.0)
-  work = of(black_gallery([pin]), 2.0).limits[0]
+  work = of(black_gallery([pin]), 20).limits[0]
   peak_candela = 1000.0 * (0.5.ln() / (pi / 180.0).cos().ln() + 1.0) / (2.0 * pi)
   expect is_within_percent(lux(work.brightest_point([100]), [100]), peak_candela / 0.25, 0.001)
 }
 
 test "light that's too strong to count is refused" {
   touching = spotlight("a", [2.0, 3.998, 1.5], [2.0, 4.0, 1.5], 10.0)
-  expect of(black_gallery([touching]), 2.0) fails Mistake {
+  expect of(black_gallery([touching]), 20) fails Mistake {
     message: `work "w" could get over 100 million lux: a lamp is too close to it`,
   }
 }
