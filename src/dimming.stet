@@ -132,6 +132,17 @@ fn meet_most_goals(survey: Survey, max_trials: Size) -> Answer {
   search(survey, demands, token_lumen_cost(survey), 0.99, all_off, max_trials)
 }
 
+// Every lamp adds a little to everything, so an underlit goal would turn up the whole room for a
+// few lux. From here on it only counts the circuits that are its main sources.
+fn without_stray_light(survey: Survey, levels: [Level]) -> Survey {
+  goals = survey.goals.map(goal => {
+    if goal.is_met(levels) { return goal }
+    Goal { ..goal, points: goal.points.map(point => point.with_main_sources_only()) }
+  })
+
+  Survey { ..survey, goals }
+}
+
 // Raises the sum of the shares that the underlit goals get of their minimums, to within 0.001.
 fn brighten_the_rest(survey: Survey, start: [F64], max_trials: Size) -> Answer {
   levels = safe_levels(survey, start)
@@ -161,8 +172,9 @@ pub fn choose(survey: Survey, max_trials: Size = usual_max_trials) -> Choice {
   claim result.levels.size == survey.circuits.size
 
   most_met = meet_most_goals(survey, max_trials)
-  brightest = brighten_the_rest(survey, most_met.values, max_trials)
-  leanest = use_least_light(survey, brightest.values, max_trials)
+  narrowed = without_stray_light(survey, safe_levels(survey, most_met.values))
+  brightest = brighten_the_rest(narrowed, most_met.values, max_trials)
+  leanest = use_least_light(narrowed, brightest.values, max_trials)
   levels = safe_levels(survey, leanest.values)
   Choice { levels, meets_most: most_met.is_best or survey.goals.all(goal => goal.is_met(levels)) }
 }

@@ -28,6 +28,13 @@ test "a circuit that spares the work is used, even if it takes more light" {
     == [10, 40]
 }
 
+test "stray light is used to make a label readable, but not to make it a little less dim" {
+  drawing = work("w", 50, [100, 0])
+  expect levels_for([100, 900], [drawing], [goal(:label, "1", 55, [100, 10])]) == [50, 50]
+  expect levels_for([100, 900], [drawing], [goal(:label, "1", 100, [100, 10])]) == [50, 0]
+  expect levels_for([100, 900], [drawing], [goal(:label, "1", 100, [100, 25])]) == [50, 100]
+}
+
 test "two readable labels beat three that are nearly readable" {
   labels = [
     goal(:label, "1", 35, [100, 0, 0]),

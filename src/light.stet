@@ -59,6 +59,16 @@ pub fn Point.strongest_circuit(self, levels: [Level]) -> Size {
   strongest
 }
 
+// The same point, without the circuits that could give it less than a quarter of what its best can.
+pub fn Point.with_main_sources_only(self) -> Point {
+  Point {
+    shares: @shares.map(share => {
+      is_minor = @shares.any(other => other.total() > 4 * share.total())
+      if is_minor { Share { direct: 0, reflected: 0 } } else { share }
+    }),
+  }
+}
+
 fn Point.direct_light(self, levels: [Level]) -> Int {
   var total = 0
   for circuit, share in @shares { total += share.direct * levels[circuit] }
