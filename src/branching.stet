@@ -18,14 +18,13 @@ pub data Problem {
 // `is_best` is false if the search was cut short, and a cheaper answer may exist.
 pub data Answer { values: List<F64>, cost: F64, is_best: Bool }
 
-type Search { constraints: Constraints, least_saving: F64, best: Answer, trials_left: Int }
+type Search { constraints: Constraints, least_saving: F64, best: Answer }
 
 fn Search.cutoff(self) -> F64 { @best.cost - @least_saving }
 
 // Returns none if the corner can't lead to a better answer.
 fn Search.trial(edit self, take corner: Corner) -> Corner? {
-  @trials_left -= 1
-  if corner.settle_roughly(@constraints) is :infeasible or corner.cost() >= @cutoff() {
+  if corner.settle_roughly(edit @constraints) is :infeasible or corner.cost() >= @cutoff() {
     return none
   }
 
@@ -59,14 +58,13 @@ fn Search.best_split(edit self, corner: Corner, fractional: [Size]) -> List<Corn
 pub fn minimize(
   take problem: Problem,
   start: [F64],
-  max_trials: Size,
+  max_work: Size,
   cost_of: fn([F64]) -> F64,
 ) -> Answer {
   var search = Search {
     constraints: Constraints(take problem.constraints),
     least_saving: problem.least_saving,
     best: Answer { values: start, cost: cost_of(start), is_best: true },
-    trials_left: max_trials,
   }
 
   var pending: List<Corner> = [Corner.cheapest(problem.variables)]
@@ -88,13 +86,20 @@ pub fn minimize(
       variable => (corner.values[variable] - corner.values[variable].round()).abs()
         > whole_tolerance
     )
-    if outcome is :stalled or fractional.is_empty() or search.trials_left <= 0 {
+    if outcome is :stalled or fractional.is_empty() {
       search.best.is_best = false
       continue
     }
 
-    // The cheaper half is searched first, since it's the last to be pushed.
-    pending.append(search.best_split(corner, fractional).sorted_by(half => -half.cost()))
+    if search.constraints.work < max_work {
+      // The cheaper half is searched first, since it's the last to be pushed.
+      pending.append(search.best_split(corner, fractional).sorted_by(half => -half.cost()))
+    } else {
+      // One last quick descent, so that even a huge problem gets a fair answer.
+      search.best.is_best = false
+      pending = search.halves(corner, fractional[0]).sorted_by(half => half.cost())
+      pending.truncate(1)
+    }
   }
 
   search.best

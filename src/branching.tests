@@ -4,7 +4,7 @@ type Weight = Int where 1 <= it <= 9
 data Item { weight: Weight, worth: Weight }
 
 // Packs up to two of each of three items, for the most worth within the capacity.
-fn pack(items: [Item; 3], capacity: Int, max_trials: Size) -> Answer {
+fn pack(items: [Item; 3], capacity: Int, max_work: Size) -> Answer {
   terms = List.filled_by(3, variable => Term { variable, weight: -F64(items[variable].weight) })
   problem = Problem {
     variables: items.map(item => Variable { low: 0.0, high: 2.0, cost: -F64(item.worth) }),
@@ -13,7 +13,7 @@ fn pack(items: [Item; 3], capacity: Int, max_trials: Size) -> Answer {
     least_saving: 0.99,
   }
 
-  minimize(problem, [0.0, 0.0, 0.0], max_trials, counts => {
+  minimize(problem, [0.0, 0.0, 0.0], max_work, counts => {
     var weight = 0.0, worth = 0.0
     for at, item in items {
       weight += counts[at] * F64(item.weight)
@@ -34,12 +34,13 @@ test "it packs as well as trying every load" (items: [Item; 3], spare: Weight) {
     }
   }
 
-  answer = pack(items, capacity, 1000)
+  answer = pack(items, capacity, 1_000_000)
   expect answer.cost == -F64(most) and answer.is_best
 }
 
-test "a search that runs out of trials says so" {
+test "a search that is cut short says so" {
   items = [Item { weight: 7, worth: 9 }, Item { weight: 5, worth: 6 }, Item { weight: 9, worth: 1 }]
   expect not pack(items, 10, 0).is_best
-  expect pack(items, 10, 1000) == Answer { values: [0.0, 2.0, 0.0], cost: -12.0, is_best: true }
+  expect pack(items, 10, 1_000_000)
+    == Answer { values: [0.0, 2.0, 0.0], cost: -12.0, is_best: true }
 }

@@ -4,9 +4,9 @@ import ./branching { Answer, Problem }
 import ./light { Level, Point, microlux }
 import ./simplex { Constraint, Term, Variable }
 
-// The most linear programs that each search may try. It's a count and not a time, so that the same
-// room always gets the same levels.
-pub const usual_max_trials = 50_000
+// How many terms each search may weigh before it's cut short, which takes some seconds. It's a
+// count and not a time, so that the same room always gets the same levels.
+const usual_max_work = 3_000_000_000
 
 // When light isn't what a search is about, all the lamps at 100% cost this much. It only breaks
 // ties.
@@ -91,12 +91,12 @@ fn search(
   lumen_cost: F64,
   least_saving: F64,
   start: [F64],
-  max_trials: Size,
+  max_work: Size,
 ) -> Answer {
   branching.minimize(
     problem(survey, demands, lumen_cost, least_saving),
     start,
-    max_trials,
+    max_work,
     values => {
       levels = safe_levels(survey, values)
       var cost = demands.sum(demand => demand.cost(levels))
@@ -121,7 +121,7 @@ fn reward(kind: Kind, goals: [Goal]) -> F64 {
 }
 
 // Rewards are whole numbers, so meeting another goal saves nearly 1 at least.
-fn meet_most_goals(survey: Survey, max_trials: Size) -> Answer {
+fn meet_most_goals(survey: Survey, max_work: Size) -> Answer {
   demands = survey.goals.map(goal => Demand {
     goal,
     lux: goal.min_lux,
@@ -129,7 +129,7 @@ fn meet_most_goals(survey: Survey, max_trials: Size) -> Answer {
   })
 
   all_off = List.filled(survey.circuits.size, 0.0)
-  search(survey, demands, token_lumen_cost(survey), 0.99, all_off, max_trials)
+  search(survey, demands, token_lumen_cost(survey), 0.99, all_off, max_work)
 }
 
 // Every lamp adds a little to everything, so an underlit goal would turn up the whole room for a
@@ -144,7 +144,7 @@ fn without_stray_light(survey: Survey, levels: [Level]) -> Survey {
 }
 
 // Raises the sum of the shares that the underlit goals get of their minimums, to within 0.001.
-fn brighten_the_rest(survey: Survey, start: [F64], max_trials: Size) -> Answer {
+fn brighten_the_rest(survey: Survey, start: [F64], max_work: Size) -> Answer {
   levels = safe_levels(survey, start)
   demands = survey.goals.map(goal => Demand {
     goal,
@@ -152,11 +152,11 @@ fn brighten_the_rest(survey: Survey, start: [F64], max_trials: Size) -> Answer {
     terms: if goal.is_met(levels) { :required } else { :in_proportion },
   })
 
-  search(survey, demands, token_lumen_cost(survey), 0.001, start, max_trials)
+  search(survey, demands, token_lumen_cost(survey), 0.001, start, max_work)
 }
 
 // Light that no goal needs only ages the works. The costs here are whole numbers too.
-fn use_least_light(survey: Survey, start: [F64], max_trials: Size) -> Answer {
+fn use_least_light(survey: Survey, start: [F64], max_work: Size) -> Answer {
   levels = safe_levels(survey, start)
   demands = survey.goals.map(goal => Demand {
     goal,
@@ -164,17 +164,17 @@ fn use_least_light(survey: Survey, start: [F64], max_trials: Size) -> Answer {
     terms: :required,
   })
 
-  search(survey, demands, 1.0, 0.99, start, max_trials)
+  search(survey, demands, 1.0, 0.99, start, max_work)
 }
 
-pub fn choose(survey: Survey, max_trials: Size = usual_max_trials) -> Choice {
+pub fn choose(survey: Survey, max_work: Size = usual_max_work) -> Choice {
   claim is_safe(survey.limits, result.levels)
   claim result.levels.size == survey.circuits.size
 
-  most_met = meet_most_goals(survey, max_trials)
+  most_met = meet_most_goals(survey, max_work)
   narrowed = without_stray_light(survey, safe_levels(survey, most_met.values))
-  brightest = brighten_the_rest(narrowed, most_met.values, max_trials)
-  leanest = use_least_light(narrowed, brightest.values, max_trials)
+  brightest = brighten_the_rest(narrowed, most_met.values, max_work)
+  leanest = use_least_light(narrowed, brightest.values, max_work)
   levels = safe_levels(survey, leanest.values)
   Choice { levels, meets_most: most_met.is_best or survey.goals.all(goal => goal.is_met(levels)) }
 }

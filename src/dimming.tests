@@ -57,13 +57,13 @@ test "a walkway comes before any number of labels, and a label before any displa
 }
 
 test "a search that's cut short says so, and still protects the works" {
-  // Fractional levels could light all three, so it takes some trials to show that whole ones can't.
+  // Fractional levels could light all three, so it takes a search to show that whole ones can't.
   goals = [
     goal(:label, "1", 59.5, [100, 0, 0]),
     goal(:label, "2", 59.5, [0, 100, 0]),
     goal(:label, "3", 59.5, [0, 0, 100]),
   ]
-  choice = choose(survey([1, 2, 3], [work("w", 179, [100, 100, 100])], goals), max_trials: 0)
+  choice = choose(survey([1, 2, 3], [work("w", 179, [100, 100, 100])], goals), max_work: 0)
   expect choice.levels.sum() <= 179
   expect not choice.meets_most
 }

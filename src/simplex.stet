@@ -36,21 +36,27 @@ fn Constraint.weigh(self, values: [F64]) -> F64 {
 
 fn Constraint.shortfall(self, values: [F64]) -> F64 { @floor - @weigh(values) }
 
-// Few of the constraints ever matter, so those that have mattered are looked at first.
-pub type Constraints { all: List<Constraint>, watched: List<Constraint> }
+// Few of the constraints ever matter, so those that have mattered are looked at first. `work`
+// counts the terms that have been weighed, which is where the time goes.
+pub type Constraints { all: List<Constraint>, watched: List<Constraint>, pub readonly work: Int }
 
 pub fn Constraints.new(take all: List<Constraint>) -> Constraints {
-  Constraints { all, watched: [] }
+  Constraints { all, watched: [], work: 0 }
 }
 
-fn most_broken(constraints: [Constraint], values: [F64]) -> Constraint? {
+fn most_broken(constraints: [Constraint], values: [F64], edit work: Int) -> Constraint? {
+  work += constraints.sum(constraint => constraint.terms.size)
   worst = try constraints.max_by(constraint => constraint.shortfall(values))
   if worst.shortfall(values) > slack { worst } else { none }
 }
 
+fn Constraints.find_broken_watched(edit self, values: [F64]) -> Constraint? {
+  most_broken(@watched, values, edit @work)
+}
+
 fn Constraints.find_broken(edit self, values: [F64]) -> Constraint? {
-  if most_broken(@watched, values) is some(broken) { return broken }
-  broken = try most_broken(@all, values)
+  if @find_broken_watched(values) is some(broken) { return broken }
+  broken = try most_broken(@all, values, edit @work)
   @watched.push(broken)
   broken
 }
@@ -153,6 +159,6 @@ pub fn Corner.settle(edit self, edit constraints: Constraints) -> Outcome {
 }
 
 // Goes part of the way, and much faster, by heeding only the constraints that have mattered before.
-pub fn Corner.settle_roughly(edit self, constraints: Constraints) -> Outcome {
-  @settle_by(values => most_broken(constraints.watched, values))
+pub fn Corner.settle_roughly(edit self, edit constraints: Constraints) -> Outcome {
+  @settle_by(values => constraints.find_broken_watched(values))
 }
