@@ -4,6 +4,7 @@ import unicode
 import ./balance { Goal, Kind, Survey, Threshold, is_safe, underlit_goals }
 import ./dimming { Choice }
 import ./light { Level, Reading }
+import ./obstacle { Obstacle }
 
 // The noun is for a sentence, and the rest is for the kind's table.
 data Wording { noun: Str, column: Str, heading: Str }
@@ -59,8 +60,19 @@ fn goal_section(survey: Survey, kind: Kind, levels: [Level]) -> Text {
 
 fn quoted(name: Str) -> Text { "\"{printf.replace_control_chars(name)}\"" }
 
-fn underlit_line(goal: Goal, levels: [Level]) -> Text {
-  "  {wording(goal.kind).noun} {quoted(goal.name)} gets {goal.reading(levels).total} of {goal.min_lux} lux\n"
+fn explanation(found: Obstacle?) -> Text {
+  match found {
+    some(:weak_lamps(most)) => ": every dimmer at 100% would give it only {most}"
+    some(:works(names)) =>
+      ": held back by the limit on {names.map(name => quoted(name)).join(" and ")}"
+    none => ""
+  }
+}
+
+fn underlit_line(survey: Survey, goal: Goal, levels: [Level]) -> Text {
+  subject = "{wording(goal.kind).noun} {quoted(goal.name)}"
+  reason = explanation(obstacle.find(survey, goal, levels))
+  "  {subject} gets {goal.reading(levels).total} of {goal.min_lux} lux{reason}\n"
 }
 
 fn verdict(survey: Survey, choice: Choice) -> Text {
@@ -70,7 +82,10 @@ fn verdict(survey: Survey, choice: Choice) -> Text {
   }
 
   var lines = "Every work is within its limit. Underlit:\n"
-  for at in underlit { lines.add(underlit_line(survey.goals[at], choice.levels)) }
+  for at in underlit {
+    lines.add(underlit_line(survey, survey.goals[at], choice.levels))
+  }
+
   if not choice.meets_most {
     lines.add("The search was cut short, so other levels might leave fewer underlit.\n")
   }

@@ -31,8 +31,8 @@ test "each kind has its own table, and everything that's underlit is listed" {
     aisle       7.5        0.0    7.5     20.0  underlit
 
     Every work is within its limit. Underlit:
-      label "2" gets 99.5 of 100.0 lux
-      walkway "aisle" gets 7.5 of 20.0 lux
+      label "2" gets 99.5 of 100.0 lux: held back by the limit on "Heron"
+      walkway "aisle" gets 7.5 of 20.0 lux: every dimmer at 100% would give it only 15.0
 
     """
 }

@@ -1,0 +1,18 @@
+import ./surveys { goal, survey, work }
+
+fn obstacle_for(label_lux: [Int], levels: [Level]) -> Obstacle? {
+  works = [work("near", 50, [100, 0]), work("far", 50, [0, 100]), work("twin", 25, [50, 0])]
+  label = goal(:label, "1", 100, label_lux)
+  find(survey([1, 1], works, [label]), label, levels)
+}
+
+test "lamps that could never be enough are blamed before any work" {
+  expect obstacle_for([60, 30], [50, 50]) == :weak_lamps(90)
+}
+
+test "the works that hold back the label's best circuit are named" {
+  expect obstacle_for([150, 10], [50, 50]) == :works(["near", "twin"])
+  expect obstacle_for([10, 150], [50, 20]) == :works(["far"])
+}
+
+test "nothing is blamed if nothing is in the way" { expect obstacle_for([400, 0], [10, 0]) is none }
