@@ -49,6 +49,7 @@ pub data Partition {
 
 pub data Spotlight { circuit: Name, at: Position, aim: Position, lumens: Lumens, beam: Beam }
 
+// A work or a label with no reflectance reflects as the surface behind it does.
 pub data Work {
   name: Name,
   at: Position,
@@ -56,9 +57,17 @@ pub data Work {
   size: [Length; 2],
   max_lux: Threshold,
   min_lux: Threshold?,
+  reflectance: Reflectance? = none,
 }
 
-pub data Label { name: Name, at: Position, facing: Facing, size: [Length; 2], min_lux: Threshold }
+pub data Label {
+  name: Name,
+  at: Position,
+  facing: Facing,
+  size: [Length; 2],
+  min_lux: Threshold,
+  reflectance: Reflectance? = none,
+}
 
 pub data Walkway {
   name: Name,

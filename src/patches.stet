@@ -6,7 +6,7 @@ import ./room { Room, Surface }
 // There's a form factor for every pair of patches, which at this size take 1.6 GB.
 const max_patches = 20_000
 
-// How many patches to aim for. Whole rows and the cuts along partitions add some more.
+// How many patches to aim for. Whole rows, and cuts along partitions and panels, add some more.
 pub type PatchCount = Int where 1 <= it <= 15_000
 
 pub data Patch { corners: Polygon, center: Vector, plane: Plane, reflectance: Reflectance }
@@ -53,15 +53,37 @@ fn cut_along(take cells: List<Polygon>, partition: Rectangle, reach: F64) -> Lis
   pieces
 }
 
-fn divide_surface(surface: Surface, partitions: [Rectangle], patch_size: F64) -> List<Patch> {
-  var cells = grid(surface.shape, patch_size)
-  for partition in partitions { cells = cut_along(cells, partition, patch_size / 2.0) }
-  cells.map(corners => Patch {
-    corners,
+fn new_patch(take corners: Polygon, surface: Surface) -> Patch {
+  Patch {
     center: geometry.center(corners),
+    corners,
     plane: surface.shape.plane(),
     reflectance: surface.reflectance,
-  })
+  }
+}
+
+fn is_hung_on(panel: Surface, surface: Surface) -> Bool {
+  panel.shape.normal().dot(surface.shape.normal()) > 0.0
+    and room.overlap(panel.shape, surface.shape)
+}
+
+fn divide_surface(
+  surface: Surface,
+  gallery: Room,
+  panels: [Surface],
+  patch_size: F64,
+) -> List<Patch> {
+  var cells = grid(surface.shape, patch_size), patches = List<Patch>()
+  for partition in gallery.partitions { cells = cut_along(cells, partition, patch_size / 2.0) }
+  for panel in panels {
+    if not is_hung_on(panel, surface) { continue }
+    for cell in take replace(edit cells, []) {
+      covered = geometry.carve(cell, panel.shape.outline(), edit cells) else continue
+      patches.push(new_patch(covered, Surface { ..surface, reflectance: panel.reflectance }))
+    }
+  }
+
+  patches + cells.map(bare => new_patch(bare, surface))
 }
 
 fn check_count(count: Int) {
@@ -77,7 +99,8 @@ pub fn size_for(gallery: Room, count: PatchCount) -> F64 {
   (gallery.surfaces.sum(surface => surface.shape.width * surface.shape.height) / F64(count)).sqrt()
 }
 
-pub fn divide(gallery: Room, patch_size: F64) -> List<Patch> {
+// A panel is something flat that hangs on a surface, and covers it with its own reflectance.
+pub fn divide(gallery: Room, patch_size: F64, panels: [Surface] = []) -> List<Patch> {
   // The grids are counted first, since they might not fit in memory.
   check_count(
     gallery.surfaces.sum(
@@ -86,7 +109,7 @@ pub fn divide(gallery: Room, patch_size: F64) -> List<Patch> {
     )
   )
   patches =
-    gallery.surfaces.flat_map(surface => divide_surface(surface, gallery.partitions, patch_size))
+    gallery.surfaces.flat_map(surface => divide_surface(surface, gallery, panels, patch_size))
   check_count(patches.size)
   patches
 }

@@ -1,4 +1,5 @@
 import ./figures { is_near }
+import ./placement
 import ./rooms { Screen, partition, screened_room, small_room_with }
 
 test "an empty room is divided into a grid" {
@@ -19,6 +20,16 @@ test "the patches have the same area as the surfaces" (screens: [Screen; 3]) {
 test "no patch is on both sides of a partition that divides the room" {
   gallery = small_room_with([partition("slant", [1.3, 0.0], [2.9, 4.0], none)])
   expect not divide(gallery, 1.0).any(patch => gallery.partitions[0].plane().crosses(patch.corners))
+}
+
+test "a panel covers its own area, on just its own side of a partition" {
+  gallery = small_room_with([partition("screen", [2.0, 1.0], [2.0, 3.0], 2.0)])
+  shape = placement.hang(gallery, "it", [2.0, 2.1, 1.2], :east, [0.7, 0.5])
+  patches = divide(gallery, 1.0, [Surface { name: "it", shape, reflectance: 0.9 }])
+  covered = patches.filter(each => each.reflectance == 0.9)
+  expect is_near(covered.sum(each => geometry.area(each.corners)), 0.35)
+  expect covered.all(each => each.plane.normal.x == 1.0)
+  expect is_near(patches.sum(each => geometry.area(each.corners)), 88.0)
 }
 
 test "patches that wouldn't fit in memory are refused" {

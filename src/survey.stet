@@ -2,14 +2,14 @@
 // of each work, label and walkway.
 import parallel
 import ./balance { Circuit, Goal, Kind, Limit, Points, Survey, Threshold }
-import ./description { Gallery, Mistake }
+import ./description { Gallery, Mistake, Reflectance }
 import ./geometry { Rectangle, Vector }
 import ./lamp { Lamp }
 import ./light { Gain, Point, Share }
 import ./patches { PatchCount }
 import ./placement
 import ./radiosity { Lamps, Solution }
-import ./room { Room, millimeter }
+import ./room { Room, Surface, millimeter }
 
 // The greatest distances between measuring points, in meters, unless that takes too many steps.
 const wall_spacing = 0.05
@@ -24,6 +24,13 @@ data Site { title: Text, normal: Vector, positions: List<Vector> }
 
 data LimitSite { name: Text, max_lux: Threshold, site: Site }
 data GoalSite { name: Text, kind: Kind, min_lux: Threshold, site: Site }
+
+// The panels are the works and labels that have a reflectance of their own.
+data Layout { limits: List<LimitSite> = [], goals: List<GoalSite> = [], panels: List<Surface> = [] }
+
+fn Layout.add_panel(edit self, name: Str, shape: Rectangle, own_reflectance: Reflectance?) {
+  if own_reflectance is some(reflectance) { @panels.push(Surface { name, shape, reflectance }) }
+}
 
 fn step_count(length: F64, spacing: F64) -> Int {
   (length / spacing).ceil().to_int_clamped(1, max_steps)
@@ -93,12 +100,13 @@ fn wire(gallery: Gallery, space: Room) -> (List<Circuit>, List<Lamps>) {
   (circuits, lamps)
 }
 
-fn plan_sites(gallery: Gallery, space: Room, lamps: [Lamp]) -> (List<LimitSite>, List<GoalSite>) {
-  var limit_sites = List<LimitSite>(), goal_sites = List<GoalSite>()
+fn lay_out(gallery: Gallery, space: Room, lamps: [Lamp]) -> Layout {
+  var layout = Layout {}
   for work in gallery.works {
     title = "work \"{work.name}\""
     shape = placement.hang(space, title, work.at, work.facing, work.size)
-    limit_sites.push(LimitSite {
+    layout.add_panel(title, shape, work.reflectance)
+    layout.limits.push(LimitSite {
       name: work.name,
       max_lux: work.max_lux,
       site: work_site(title, shape, lamps),
@@ -106,44 +114,47 @@ fn plan_sites(gallery: Gallery, space: Room, lamps: [Lamp]) -> (List<LimitSite>,
 
     if work.min_lux is some(min_lux) {
       site = Site { title, normal: shape.normal(), positions: [shape.center()] }
-      goal_sites.push(GoalSite { name: work.name, kind: :display, min_lux, site })
+      layout.goals.push(GoalSite { name: work.name, kind: :display, min_lux, site })
     }
   }
 
   for label in gallery.labels {
     title = "label \"{label.name}\""
-    site = grid_site(
-      title,
-      placement.hang(space, title, label.at, label.facing, label.size),
-      wall_spacing,
-    )
-    goal_sites.push(GoalSite { name: label.name, kind: :label, min_lux: label.min_lux, site })
+    shape = placement.hang(space, title, label.at, label.facing, label.size)
+    layout.add_panel(title, shape, label.reflectance)
+    site = grid_site(title, shape, wall_spacing)
+    layout.goals.push(GoalSite { name: label.name, kind: :label, min_lux: label.min_lux, site })
   }
 
   for walkway in gallery.walkways {
     title = "walkway \"{walkway.name}\""
     site = grid_site(title, placement.lay(space, title, walkway), floor_spacing)
-    goal_sites.push(GoalSite { name: walkway.name, kind: :walkway, min_lux: walkway.min_lux, site })
+    layout.goals.push(GoalSite {
+      name: walkway.name,
+      kind: :walkway,
+      min_lux: walkway.min_lux,
+      site,
+    })
   }
 
-  (limit_sites, goal_sites)
+  layout
 }
 
 // Everything is placed before the slow work begins, so that a mistake is reported at once.
 pub fn of(gallery: Gallery, patch_count: PatchCount) -> Survey {
   space = room.build(gallery.room, gallery.partitions)
   (circuits, lamps) = wire(gallery, space)
-  (limit_sites, goal_sites) = plan_sites(gallery, space, lamps.flat_map(each => each))
-  divided = patches.divide(space, patches.size_for(space, patch_count))
+  layout = lay_out(gallery, space, lamps.flat_map(each => each))
+  divided = patches.divide(space, patches.size_for(space, patch_count), layout.panels)
   solution = radiosity.solve(space, divided, lamps)
   Survey {
     circuits,
-    limits: limit_sites.map(each => Limit {
+    limits: layout.limits.map(each => Limit {
       name: each.name,
       max_lux: each.max_lux,
       points: measure(solution, each.site),
     }),
-    goals: goal_sites.map(each => Goal {
+    goals: layout.goals.map(each => Goal {
       name: each.name,
       kind: each.kind,
       min_lux: each.min_lux,

@@ -65,6 +65,16 @@ test "a beam that's narrower than the grid is still found on a work" {
   expect is_within_percent(lux(work.brightest_point([100]), [100]), peak_candela / 0.25, 0.001)
 }
 
+test "a pale label throws light on a work, even in a black room" {
+  var gallery = black_gallery([spotlight("a", [1.0, 2.0, 1.5], [0.0, 2.0, 1.5], 1.0)])
+  expect of(gallery, 20).limits[0].reading([100]).total == 0
+
+  // All 1,000 lumens land on the label, and the work's middle is 2√2 m away, at 45 degrees to both.
+  gallery.labels[0].reflectance = 0.8
+  middle = of(gallery, 20).goals[0].points[0]
+  expect is_within_percent(lux(middle, [100]), 800.0 / pi * 0.5 / 8.0, 1.0)
+}
+
 test "light that's too strong to count is refused" {
   touching = spotlight("a", [2.0, 3.998, 1.5], [2.0, 4.0, 1.5], 10.0)
   expect of(black_gallery([touching]), 20) fails Mistake {
