@@ -68,6 +68,15 @@ test "a search that's cut short says so, and still protects the works" {
   expect not choice.meets_most
 }
 
+test "a label is lit when it and a work have no room to spare, and two circuits are nearly alike" {
+  labels = [
+    goal(:label, "1", 100, [101, 100]),
+    goal(:label, "2", 1, [100, 88]),
+    goal(:label, "3", 1, [0, 12]),
+  ]
+  expect levels_for([300, 700], [work("w", 1, [100, 99])], labels) == [1, 0]
+}
+
 type Strength = Int where 0 <= it <= 400
 type Wanted = Int where 0 <= it <= 150
 

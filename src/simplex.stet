@@ -65,7 +65,7 @@ pub data Variable { low: F64, high: F64, cost: F64 }
 
 // A way to leave a corner, which lets go of one of the constraints that meet there and keeps to the
 // rest. Its cost is never negative.
-data Edge { direction: List<F64>, cost: F64 }
+data Edge { leaves: Frozen<Constraint>, direction: List<F64>, cost: F64 }
 
 // No point that meets all the constraints is cheaper than this corner.
 pub type Corner {
@@ -79,9 +79,11 @@ pub type Outcome = optimal | infeasible | stalled
 pub fn Corner.cheapest(take variables: List<Variable>) -> Corner {
   values = variables.map(each => if each.cost >= 0.0 { each.low } else { each.high })
   edges = List.filled_by(variables.size, at => {
+    weight = if variables[at].cost >= 0.0 { 1.0 } else { -1.0 }
+    bound = Constraint { terms: [Term { variable: at, weight }], floor: weight * values[at] }
     var direction = List.filled(variables.size, 0.0)
-    direction[at] = if variables[at].cost >= 0.0 { 1.0 } else { -1.0 }
-    Edge { direction, cost: variables[at].cost.abs() }
+    direction[at] = weight
+    Edge { leaves: Frozen.of(bound), direction, cost: variables[at].cost.abs() }
   })
 
   Corner { variables, values, edges }
@@ -121,6 +123,15 @@ simd fn add_scaled(edit values: [F64], direction: [F64], scale: F64) {
   for at in 0..values.size { values[at] += direction[at] * scale }
 }
 
+// A step between constraints that are nearly parallel is long, and loses digits. This moves the
+// corner back onto its constraints, or one that it only just meets might seem to be broken.
+fn Corner.correct_drift(edit self) {
+  for edge in @edges {
+    miss = edge.leaves.value.shortfall(@values)
+    if miss != 0.0 { add_scaled(edit @values, edge.direction, miss) }
+  }
+}
+
 // Moves along the edge that meets the constraint most cheaply. Returns false if no edge meets it.
 fn Corner.step_to(edit self, broken: Constraint) -> Bool {
   slopes = @edges.map(edge => broken.weigh(edge.direction))
@@ -140,7 +151,8 @@ fn Corner.step_to(edit self, broken: Constraint) -> Bool {
     edge.cost = max(edge.cost - price * slopes[at], 0.0)  // Only rounding could take it below 0.
   }
 
-  @edges[chosen] = Edge { direction, cost: price }
+  @edges[chosen] = Edge { leaves: Frozen.of(broken), direction, cost: price }
+  @correct_drift()
   true
 }
 
