@@ -4,9 +4,9 @@ import ./branching { Answer, Problem }
 import ./light { Level, Point, microlux }
 import ./simplex { Constraint, Term, Variable }
 
-// How many terms each search may weigh before it's cut short, which takes some seconds. It's a
-// count and not a time, so that the same room always gets the same levels.
-const usual_max_work = 3_000_000_000
+// How many multiplications the first search may do before it's cut short, which takes about half a
+// minute. It's a count and not a time, so that the same room always gets the same levels.
+const usual_max_work = 12_000_000_000
 
 // When light isn't what a search is about, all the lamps at 100% cost this much. It only breaks
 // ties.
@@ -172,9 +172,11 @@ pub fn choose(survey: Survey, max_work: Size = usual_max_work) -> Choice {
   claim result.levels.size == survey.circuits.size
 
   most_met = meet_most_goals(survey, max_work)
+
+  // The later searches matter less, and soon get close to their best.
   narrowed = without_stray_light(survey, safe_levels(survey, most_met.values))
-  brightest = brighten_the_rest(narrowed, most_met.values, max_work)
-  leanest = use_least_light(narrowed, brightest.values, max_work)
+  brightest = brighten_the_rest(narrowed, most_met.values, max_work / 8)
+  leanest = use_least_light(narrowed, brightest.values, max_work / 8)
   levels = safe_levels(survey, leanest.values)
   Choice { levels, meets_most: most_met.is_best or survey.goals.all(goal => goal.is_met(levels)) }
 }

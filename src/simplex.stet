@@ -37,7 +37,7 @@ fn Constraint.weigh(self, values: [F64]) -> F64 {
 fn Constraint.shortfall(self, values: [F64]) -> F64 { @floor - @weigh(values) }
 
 // Few of the constraints ever matter, so those that have mattered are looked at first. `work`
-// counts the terms that have been weighed, which is where the time goes.
+// counts the multiplications so far, roughly, as a measure of time.
 pub type Constraints { all: List<Constraint>, watched: List<Constraint>, pub readonly work: Int }
 
 pub fn Constraints.new(take all: List<Constraint>) -> Constraints {
@@ -156,9 +156,14 @@ fn Corner.step_to(edit self, broken: Constraint) -> Bool {
   true
 }
 
-fn Corner.settle_by(edit self, find_broken: fn([F64]) -> Constraint?) -> Outcome {
+fn Corner.settle_by(
+  edit self,
+  edit constraints: Constraints,
+  find_broken: fn(edit Constraints, [F64]) -> Constraint?,
+) -> Outcome {
   for _ in 0..=max_steps_per_variable * @variables.size {
-    broken = @most_broken_bound() else find_broken(@values) else return :optimal
+    broken = @most_broken_bound() else find_broken(edit constraints, @values) else return :optimal
+    constraints.work += @edges.size * (@values.size + broken.terms.size)
     if not @step_to(broken) { return :infeasible }
   }
 
@@ -167,10 +172,10 @@ fn Corner.settle_by(edit self, find_broken: fn([F64]) -> Constraint?) -> Outcome
 
 // Moves to the cheapest point that meets the bounds and the constraints.
 pub fn Corner.settle(edit self, edit constraints: Constraints) -> Outcome {
-  @settle_by(values => constraints.find_broken(values))
+  @settle_by(edit constraints, Constraints.find_broken)
 }
 
 // Goes part of the way, and much faster, by heeding only the constraints that have mattered before.
 pub fn Corner.settle_roughly(edit self, edit constraints: Constraints) -> Outcome {
-  @settle_by(values => constraints.find_broken_watched(values))
+  @settle_by(edit constraints, Constraints.find_broken_watched)
 }
