@@ -23,15 +23,15 @@ test "a room in which everything can be lit" with scenarios {
 
         Works, in lux at the brightest point
         Work   Direct  Reflected  Total  Limit
-        Heron    34.7        5.7   40.4   50.0
+        Heron    34.9        5.7   40.6   50.0
 
         Labels, in lux at the dimmest point
         Label  Direct  Reflected  Total  Minimum
-        1        95.4        5.6  101.0    100.0
+        1        95.1        5.6  100.7    100.0
 
         Walkways, in lux at the dimmest point
         Walkway  Direct  Reflected  Total  Minimum
-        aisle      14.7        5.5   20.2     20.0
+        aisle      14.6        5.5   20.1     20.0
 
         Every work is within its limit, and nothing is underlit.
 

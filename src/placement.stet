@@ -30,7 +30,7 @@ pub fn hang(
   offset = center - wall.origin
   origin = wall.at(offset.dot(wall.across) - size[0] / 2.0, offset.dot(wall.up) - size[1] / 2.0)
   shape = Rectangle { ..wall, origin, width: size[0], height: size[1] }
-  if shape.corners().any(corner => wall.distance(corner) > millimeter / 2.0) {
+  if shape.corners().any(corner => wall.distance(corner) > geometry.tolerance) {
     fail Mistake { message: "{name} doesn't fit on {surface.name}" }
   }
 
@@ -40,7 +40,7 @@ pub fn hang(
 // A walkway is a strip of floor, whose center line is given.
 pub fn lay(gallery: Room, name: Str, walkway: Walkway) -> Rectangle {
   (start, end) = (on_floor(walkway.from), on_floor(walkway.to))
-  if (end - start).length() < 2.0 * millimeter { fail Mistake { message: "{name} has no length" } }
+  if (end - start).length() < millimeter { fail Mistake { message: "{name} has no length" } }
   to_edge = upward.cross(end - start).normalize_or_zero().scale(walkway.width / 2.0)
   shape = Rectangle.level(start - to_edge, end - to_edge, walkway.width)
   if not shape.corners().all(corner => gallery.contains(corner)) {

@@ -9,12 +9,16 @@ import ./light { Gain, Point, Share }
 import ./patches { PatchCount }
 import ./placement
 import ./radiosity { Lamps, Solution }
-import ./room { Room, Surface, millimeter }
+import ./room { Room, Surface }
 
 // The greatest distances between measuring points, in meters, unless that takes too many steps.
 const wall_spacing = 0.05
 const floor_spacing = 0.25
 const max_steps = 100
+
+// Points are kept just inside the edges, so that none is in an adjoining wall. It's tiny because
+// the light at the fringe of a narrow beam can change by a few percent in a millimeter.
+const edge_margin = 1e-6
 
 // A dimmer's light is taken to be in proportion to its level.
 const microlux_per_percent_of_lux = 10_000.0
@@ -36,9 +40,8 @@ fn step_count(length: F64, spacing: F64) -> Int {
   (length / spacing).ceil().to_int_clamped(1, max_steps)
 }
 
-// Points are kept just inside the edges, so that none is in an adjoining wall.
 fn grid_site(title: Str, shape: Rectangle, spacing: F64) -> Site {
-  inner = shape.grown(-millimeter)
+  inner = shape.grown(-edge_margin)
   (columns, rows) = (step_count(inner.width, spacing), step_count(inner.height, spacing))
   var positions = List<Vector>()
   for row in 0..=rows {
@@ -58,7 +61,7 @@ fn work_site(title: Str, shape: Rectangle, lamps: [Lamp]) -> Site {
   var site = grid_site(title, shape, wall_spacing)
   for each in lamps {
     hot_spot = each.hot_spot(shape.plane()) else continue
-    site.positions.push_unique(shape.grown(-millimeter).nearest_point(hot_spot))
+    site.positions.push_unique(shape.grown(-edge_margin).nearest_point(hot_spot))
   }
 
   site

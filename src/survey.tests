@@ -55,7 +55,7 @@ test "a walkway is measured out to its corners" {
 
   // A corner is √6 m from the lamp, which is 2 m above it.
   expected = 1000.0 / pi * 4.0 / 36.0
-  expect is_within_percent(lux(walkway.dimmest_point([100]), [100]), expected, 0.2)
+  expect is_within_percent(lux(walkway.dimmest_point([100]), [100]), expected, 0.001)
 }
 
 test "a beam that's narrower than the grid is still found on a work" {
