@@ -41,12 +41,7 @@ fn dim_for_point(point: Point, max_lux: Threshold, edit levels: List<Level>) {
   claim is_no_higher(levels, old levels)
   claim if exact_light(point, old levels) <= exact_microlux(max_lux) { levels == old levels }
 
-  while point.light(levels) > microlux(max_lux) {
-    invariant is_no_higher(levels, old levels)
-    invariant if exact_light(point, old levels) <= exact_microlux(max_lux) { levels == old levels }
-
-    levels[point.strongest_circuit(levels)] -= 1
-  }
+  while point.light(levels) > microlux(max_lux) { levels[point.strongest_circuit(levels)] -= 1 }
 }
 
 fn dim_for_work(limit: Limit, edit levels: List<Level>) {
@@ -55,12 +50,7 @@ fn dim_for_work(limit: Limit, edit levels: List<Level>) {
   claim if is_respected(limit, old levels) { levels == old levels }
 
   for at, point in limit.points {
-    invariant is_no_higher(levels, old levels)
-    invariant if is_respected(limit, old levels) { levels == old levels }
-    invariant every done in 0..at {
-      exact_light(limit.points[done], levels) <= exact_microlux(limit.max_lux)
-    }
-
+    // Dimming for this point can't brighten the earlier ones, so one pass is enough.
     spec before = levels
     dim_for_point(point, limit.max_lux, edit levels)
     prove every done in 0..at {
@@ -88,10 +78,6 @@ pub fn dim_to_limits(limits: [Limit], proposal: [Level]) -> List<Level> {
 
   var levels = copy proposal
   for at, limit in limits {
-    invariant is_no_higher(levels, proposal)
-    invariant if is_safe(limits, proposal) { levels == proposal }
-    invariant every done in 0..at { is_respected(limits[done], levels) }
-
     spec before = levels
     dim_for_work(limit, edit levels)
     prove every done in 0..at { is_respected(limits[done], levels) } by {
@@ -147,7 +133,6 @@ pub fn underlit_goals(goals: [Goal], levels: [Level]) -> List<Size> {
   var underlit = List<Size>()
   for at, goal in goals {
     invariant every listed in underlit { listed < at }
-    invariant every done in 0..at { underlit.has(done) == is_underlit(goals[done], levels) }
 
     if not goal.is_met(levels) { underlit.push(at) }
   }

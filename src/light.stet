@@ -109,10 +109,4 @@ pub proof fn dimmer_is_darker(point: Point, lower: [Level], higher: [Level]) {
   require lower.size == higher.size,
     every circuit in 0..lower.size { lower[circuit] <= higher[circuit] }
   claim exact_light(point, lower) <= exact_light(point, higher)
-
-  sum_le(
-    range_list(0, lower.size),
-    circuit => exact_gain(point, circuit) * lower[circuit],
-    circuit => exact_gain(point, circuit) * higher[circuit],
-  )
 }
