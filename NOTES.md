@@ -4,12 +4,24 @@
 - **Which gives way when a walkway and a label compete for the same work's allowance?** The spec only says that the work wins. Walkways come first here, since people can trip, and then labels.
 - **Is a limit for a work's brightest point or its average?** It's for the brightest point, since that's where paper fades. In the same way, a label or a walkway is judged at its dimmest point.
 - **Does a dimmer at 50% give half the light?** It's taken to. Many real dimmers follow a curve, and their levels would have to be converted.
+- **Is it better to have more labels readable, or all of them nearly so?** More readable ones. A label that can't be helped may be left very dim, if its light would cost another label its minimum.
+- **Should a work be lit for display?** The spec gives only limits, so a work is lit only if it's given a `min_lux`.
 
 ## Rules that must always hold
 1. No work gets more light than its limit, at the whole percentages that are printed.
 2. Every circuit gets one level, which is a whole percentage from 0 to 100, and all of its lamps share it.
 3. Every label or walkway that's too dim is listed, and none that's bright enough is.
-4. No label or walkway is left too dim if some levels would light them all within the works' limits.
+4. No label or walkway is left too dim if some levels would light them all within the works' limits, unless the report says that the search was cut short.
 5. The figures don't flatter: a work's light is never rounded down, a label's or a walkway's is never rounded up, and direct and reflected light add up to the total.
 6. Light is neither made nor lost, and it doesn't pass through a partition.
 7. A description with a mistake in it is refused with the reason, and never guessed at.
+
+## Other rules
+- Works and labels are measured at points at most 5 cm apart, and walkways at floor level at most 25 cm apart, edges included. A side has at most 100 steps, so a longer one has wider gaps. A work is also measured as near as it gets to each lamp's hot spot.
+- A circuit is one of a point's main circuits if it could give it at least a quarter of what its best circuit could. Other circuits are turned up to make something readable, but not to make it a little less underlit.
+- If several sets of labels are equally large, any one may be lit, but the same description always gets the same report.
+- A lamp is a point, whose intensity falls off as a power of the cosine. It has 1 to 1,000,000 lumens and a beam of 1 to 170 degrees. It may be on the ceiling or a wall, where any of its beam that points out of the room is lost, but not within 1 mm of a partition.
+- A partition stands on the floor and has no thickness. Partitions may meet and cross, but one can't lie along a wall or another partition. A walkway may run across one.
+- A work or a label is laid flat on the nearest surface within 10 cm that faces its way, to within 45 degrees, and has to fit on it. With no `reflectance`, it reflects as that surface does. Where two that have one overlap, the first counts, with works before labels.
+- Names can't be blank, and have to differ within each list. Circuits are matched by their exact names, and reported in the order in which they first appear.
+- Lengths are from 0.01 to 1,000 m, and lux values from 0 to 1,000,000. A description is refused if one circuit could put over 100 million lux on something, or if it would take over 20,000 patches.
