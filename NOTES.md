@@ -18,6 +18,7 @@
 
 ## Other rules
 - Works and labels are measured at points at most 5 cm apart, and walkways at floor level at most 25 cm apart, edges included. A side has at most 100 steps, so a longer one has wider gaps. A work is also measured as near as it gets to each lamp's hot spot.
+- What one percent of a circuit gives a point is rounded up to a millionth of a lux, and all later sums are exact. So a work whose limit is 0 turns off every circuit that reaches it at all.
 - A circuit is one of a point's main circuits if it could give it at least a quarter of what its best circuit could. Other circuits are turned up to make something readable, but not to make it a little less underlit.
 - If several sets of labels are equally large, any one may be lit, but the same description always gets the same report.
 - A lamp is a point, whose intensity falls off as a power of the cosine. It has 1 to 1,000,000 lumens and a beam of 1 to 170 degrees. It may be on the ceiling or a wall, where any of its beam that points out of the room is lost, but not within 1 mm of a partition.

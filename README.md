@@ -94,8 +94,8 @@ The search is exact for an ordinary room, but is cut short in a very hard one, s
 
 **Only tested:**
 - The light itself. It's compared with hand calculations, with traced photons (to 2%) and with the balance of energy (to 2%). No light passes through a partition.
-- The light between measuring points. With beams of 8 degrees or more from 1.5 m out, a work was never more than 2% over its limit there.
-- That the levels are the best ones, by trying every level in rooms of two circuits.
+- The light between measuring points. In generated rooms, with beams of 8 to 60 degrees from 1.5 m out, a work was never more than 2% over its limit there.
+- That no other levels light more things, or light them all with fewer lumens, by trying every level in rooms of two circuits. How near the underlit ones get is tested by examples.
 - Reading and checking the description, which points are measured, the reason that's given for something that's underlit, and the report's text.
 
 That there's a level for each circuit is proved, and that it's from 0 to 100 is ensured by its type.
