@@ -1,4 +1,5 @@
-import ./surveys { goal, survey, work }
+import ./report
+import ./surveys { goal, point, survey, work }
 
 fn levels_for(lumens: [Size], limits: [balance.Limit], goals: [Goal]) -> List<Level> {
   choice = choose(survey(lumens, limits, goals))
@@ -75,6 +76,38 @@ test "a label is lit when it and a work have no room to spare, and two circuits 
     goal(:label, "3", 1, [0, 12]),
   ]
   expect levels_for([300, 700], [work("w", 1, [100, 99])], labels) == [1, 0]
+}
+
+test "a search that's cut short as it brightens underlit labels says so" {
+  labels = [
+    Goal { name: "1", kind: :label, min_lux: 1, points: [point([6, 2, 2]), point([0, 0, 34])] },
+    Goal {
+      name: "2",
+      kind: :label,
+      min_lux: 10,
+      points: [point([140, 0, 0]), point([48, 184, 46])],
+    },
+  ]
+  surveyed = survey([300, 700, 500], [work("w", 2, [35, 28, 103])], labels)
+  expect choose(surveyed).levels == [4, 2, 0]
+  expect report.text(surveyed, choose(surveyed, max_work: 0)).contains("cut short")
+}
+
+test "a walkway's dimmest end is turned up, when stray light makes its other end brighter" {
+  aisle = Goal {
+    name: "a",
+    kind: :walkway,
+    min_lux: 90,
+    points: [point([100, 0, 20]), point([0, 100, 0])],
+  }
+
+  label = goal(:label, "1", 100, [0, 0, 100])
+  expect levels_for([1, 1, 1], [work("w", 50, [100, 0, 0])], [aisle, label]) == [50, 70, 100]
+}
+
+test "a label gets all that it can, however far that is from its minimum" {
+  label = goal(:label, "1", 1_000_000, [200, 150])
+  expect levels_for([1, 1], [work("w", 50, [200, 100])], [label]) == [0, 50]
 }
 
 type Strength = Int where 0 <= it <= 400

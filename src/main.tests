@@ -3,6 +3,7 @@ import tasks
 import server/scenarios { CommandResult, run_command, start_command }
 
 const alcove: Str = embed "../examples/alcove.json"
+const gallery: Str = embed "../examples/gallery.json"
 
 fn with_tool(scene: fn()) {
   scenarios.run(main, autostart: false, files: [("alcove.json", alcove)], scene)
@@ -34,6 +35,49 @@ test "a room in which everything can be lit" with scenarios {
         aisle      14.6        5.5   20.1     20.0
 
         Every work is within its limit, and nothing is underlit.
+
+        """,
+    }
+  })
+}
+
+test "a room in which one label is too near a drawing" with scenarios {
+  with_tool(() => {
+    expect run_command("-", input: gallery) == CommandResult {
+      exit_code: 1,
+      stdout: """
+        Dimmers
+        Circuit   Lamps  Level
+        painting      1    56%
+        drawings      2    18%
+        label 1       1    24%
+        label 2       1    65%
+        label 3       1    15%
+        aisle         3    48%
+
+        Works, in lux at the brightest point
+        Work            Direct  Reflected  Total  Limit
+        Harbor at Dusk   132.7        7.3  140.0  200.0
+        Study of Hands    28.0        5.0   33.0   50.0
+        Heron             44.9        5.1   50.0   50.0
+
+        Works that have a minimum, in lux at the center
+        Work            Direct  Reflected  Total  Minimum
+        Harbor at Dusk   112.9        7.2  120.1    120.0
+        Study of Hands    25.0        5.0   30.0     30.0
+
+        Labels, in lux at the dimmest point
+        Label  Direct  Reflected  Total  Minimum
+        1        94.2        6.9  101.1    100.0
+        2       201.3        5.0  206.3    100.0
+        3        34.2        4.8   39.0    100.0  underlit
+
+        Walkways, in lux at the dimmest point
+        Walkway  Direct  Reflected  Total  Minimum
+        aisle      28.8        5.0   33.8     30.0
+
+        Every work is within its limit. Underlit:
+          label "3" gets 39.0 of 100.0 lux: held back by the limit on "Heron"
 
         """,
     }
