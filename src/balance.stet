@@ -1,6 +1,6 @@
 // The rules that staff rely on. Other code proposes dimmer levels, and this module decides which
 // levels are used and what is said about them.
-import ./light { Level, Lux, Point, Reading, exact_light, exact_microlux, microlux }
+import ./light { Level, Lux, Point, Reading, exact_light, exact_microlux, is_main_source, microlux }
 
 pub type Threshold = Lux where 0 <= it <= 1_000_000
 pub type Points = List<Point> where it.size > 0
@@ -29,6 +29,34 @@ pub spec fn is_safe(limits: [Limit], levels: [Level]) -> Bool {
 
 pub spec fn is_underlit(goal: Goal, levels: [Level]) -> Bool {
   any point in goal.points { exact_light(point, levels) < exact_microlux(goal.min_lux) }
+}
+
+// A goal's reading is the light at its dimmest point, in whole tenths of a lux.
+spec fn reads_higher(goal: Goal, raised: [Level], levels: [Level]) -> Bool {
+  any dimmest in goal.points {
+    every point in goal.points {
+      exact_light(point, raised) / 100_000 > exact_light(dimmest, levels) / 100_000
+    }
+  }
+}
+
+spec fn one_more_percent_helps(limits: [Limit], goal: Goal, levels: [Level], circuit: Int) -> Bool {
+  if not (0 <= circuit < levels.size and levels[circuit] < 100) { return false }
+  raised = levels.with_item_at(circuit, levels[circuit] + 1)
+  reads_higher(goal, raised, levels) and is_safe(limits, raised)
+}
+
+spec fn is_needlessly_dim(limits: [Limit], goal: Goal, levels: [Level]) -> Bool {
+  is_underlit(goal, levels) and any circuit in 0..levels.size {
+    (any point in goal.points { is_main_source(point, circuit) })
+      and one_more_percent_helps(limits, goal, levels, circuit)
+  }
+}
+
+// Nothing that's underlit would read higher with one more percent on one of its main circuits,
+// unless that put a work over its limit.
+pub spec fn uses_spare_light(survey: Survey, levels: [Level]) -> Bool {
+  every goal in survey.goals { not is_needlessly_dim(survey.limits, goal, levels) }
 }
 
 spec fn is_no_higher(lower: [Level], higher: [Level]) -> Bool {

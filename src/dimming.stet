@@ -1,5 +1,5 @@
 // Chooses the dimmer levels, in three searches. Each keeps what the one before it gained.
-import ./balance { Goal, Kind, Survey, Threshold, dim_to_limits, is_safe }
+import ./balance { Goal, Kind, Survey, Threshold, dim_to_limits, is_safe, uses_spare_light }
 import ./branching { Answer, Problem }
 import ./light { Level, Point, microlux }
 import ./simplex { Constraint, Term, Variable }
@@ -169,6 +169,7 @@ fn use_least_light(survey: Survey, start: [F64], max_work: Size) -> Answer {
 
 pub fn choose(survey: Survey, max_work: Size = usual_max_work) -> Choice {
   claim is_safe(survey.limits, result.levels)
+  claim uses_spare_light(survey, result.levels)
   claim result.levels.size == survey.circuits.size
 
   most_met = meet_most_goals(survey, max_work)

@@ -27,6 +27,11 @@ pub spec fn exact_light(point: Point, levels: [Level]) -> Int {
   range_list(0, levels.size).sum(circuit => exact_gain(point, circuit) * levels[circuit])
 }
 
+// A main source could give the point at least a quarter of what any other circuit could.
+pub spec fn is_main_source(point: Point, circuit: Int) -> Bool {
+  every share in point.shares { share.direct + share.reflected <= 4 * exact_gain(point, circuit) }
+}
+
 pub spec fn exact_microlux(lux: Lux) -> Int { lux.units * 100_000 }
 
 pub fn microlux(lux: Lux) -> Int { lux.units * microlux_per_tenth }
