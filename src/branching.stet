@@ -24,7 +24,7 @@ fn Search.cutoff(self) -> F64 { @best.cost - @least_saving }
 
 // Returns none if the corner can't lead to a better answer.
 fn Search.trial(edit self, take corner: Corner) -> Corner? {
-  if corner.settle_roughly(edit @constraints) is :infeasible or corner.cost() >= @cutoff() {
+  if corner.settle_roughly(edit @constraints, @cutoff()) is :infeasible | :too_costly {
     return none
   }
 
@@ -70,8 +70,8 @@ pub fn minimize(
   var pending: List<Corner> = [Corner.cheapest(problem.variables)]
   while pending.pop() is some(next) {
     var corner = next
-    outcome = corner.settle(edit search.constraints)
-    if outcome is :infeasible or corner.cost() >= search.cutoff() { continue }
+    outcome = corner.settle(edit search.constraints, search.cutoff())
+    if outcome is :infeasible | :too_costly { continue }
 
     for values in [
       corner.values.map(value => value.round()),
@@ -81,7 +81,7 @@ pub fn minimize(
       if cost < search.best.cost { search.best = Answer { ..search.best, values, cost } }
     }
 
-    if corner.cost() >= search.cutoff() { continue }
+    if outcome is :optimal and corner.cost() >= search.cutoff() { continue }
     fractional = problem.whole.filter(
       variable => (corner.values[variable] - corner.values[variable].round()).abs()
         > whole_tolerance

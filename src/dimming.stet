@@ -20,18 +20,19 @@ type Terms = required | all_or_nothing(reward: F64) | in_proportion
 // What one search asks for one goal.
 data Demand { goal: read Goal, lux: Threshold, terms: Terms }
 
-fn Demand.variable(self) -> Variable {
+// What a search gains by meeting the demand in full.
+fn Demand.reward(self) -> F64 {
   match @terms {
-    :required => Variable { low: 1.0, high: 1.0, cost: 0.0 }
-    :all_or_nothing(reward) => Variable { low: 0.0, high: 1.0, cost: -reward }
-    :in_proportion => Variable { low: 0.0, high: 1.0, cost: -1.0 }
+    :required => 0.0
+    :all_or_nothing(worth) => worth
+    :in_proportion => 1.0
   }
 }
 
-// What the variable costs when it's as high as these levels allow.
+// What the demand adds to a search's cost at these levels.
 fn Demand.cost(self, levels: [Level]) -> F64 {
   (reached, wanted) = (@goal.dimmest_point(levels).light(levels), microlux(@lux))
-  if reached >= wanted { return @variable().cost }
+  if reached >= wanted { return -@reward() }
   match @terms {
     :required => F64.infinity()
     :all_or_nothing(_) => 0.0
@@ -46,8 +47,9 @@ fn light_terms(point: Point, scale: F64) -> List<Term> {
   })
 }
 
-// There's a variable for each circuit's level, and then one for how much of each demand is met,
-// from 0 to 1.
+// There's a variable for each circuit's level, and then one for how much of each optional demand is
+// met, from 0 to 1. A required one has none, since variables that are fixed at 1 cost the simplex
+// method many steps, and can make it stall.
 fn problem(survey: Survey, demands: [Demand], lumen_cost: F64, least_saving: F64) -> Problem {
   var variables = survey.circuits.map(circuit => Variable {
     low: 0.0,
@@ -63,9 +65,18 @@ fn problem(survey: Survey, demands: [Demand], lumen_cost: F64, least_saving: F64
   }
 
   for demand in demands {
-    met = Term { variable: variables.size, weight: -F64(microlux(demand.lux)) }
+    wanted = F64(microlux(demand.lux))
+    if demand.terms is :required {
+      for point in demand.goal.points {
+        constraints.push(Constraint(light_terms(point, 1.0), wanted))
+      }
+
+      continue
+    }
+
+    met = Term { variable: variables.size, weight: -wanted }
     if demand.terms is :all_or_nothing(_) { whole.push(met.variable) }
-    variables.push(demand.variable())
+    variables.push(Variable { low: 0.0, high: 1.0, cost: -demand.reward() })
     for point in demand.goal.points {
       constraints.push(Constraint(light_terms(point, 1.0) + [met], 0.0))
     }
@@ -177,7 +188,7 @@ pub fn choose(survey: Survey, max_work: Size = usual_max_work) -> Choice {
   // The later searches matter less, and soon get close to their best.
   narrowed = without_stray_light(survey, safe_levels(survey, most_met.values))
   brightest = brighten_the_rest(narrowed, most_met.values, max_work / 8)
-  leanest = use_least_light(narrowed, brightest.values, max_work / 8)
+  leanest = use_least_light(narrowed, brightest.values, max_work / 16)
   levels = safe_levels(survey, leanest.values)
   Choice { levels, meets_most: most_met.is_best or survey.goals.all(goal => goal.is_met(levels)) }
 }

@@ -29,7 +29,9 @@ pub spec fn exact_light(point: Point, levels: [Level]) -> Int {
 
 // A main source could give the point at least a quarter of what any other circuit could.
 pub spec fn is_main_source(point: Point, circuit: Int) -> Bool {
-  every share in point.shares { share.direct + share.reflected <= 4 * exact_gain(point, circuit) }
+  every share in point.shares {
+    share.direct + share.reflected <= 4 * exact_gain(point, circuit)
+  }
 }
 
 pub spec fn exact_microlux(lux: Lux) -> Int { lux.units * 100_000 }

@@ -13,6 +13,9 @@ const least_slope = 1e-9
 // A solution takes a few steps for each variable, so this many mean that it's going in circles.
 const max_steps_per_variable = 200
 
+// A corner that misses a constraint by more than this has too few digits left to go on from.
+const max_shortfall = 1e12
+
 pub data Term { variable: Size, weight: F64 }
 
 // The weighted sum of the variables has to be at least `floor`.
@@ -74,7 +77,8 @@ pub type Corner {
   edges: List<Edge>,
 }
 
-pub type Outcome = optimal | infeasible | stalled
+// A corner that has stalled shows nothing, since rounding may have spoiled its values and its cost.
+pub type Outcome = optimal | infeasible | too_costly | stalled
 
 pub fn Corner.cheapest(take variables: List<Variable>) -> Corner {
   values = variables.map(each => if each.cost >= 0.0 { each.low } else { each.high })
@@ -159,10 +163,14 @@ fn Corner.step_to(edit self, broken: Constraint) -> Bool {
 fn Corner.settle_by(
   edit self,
   edit constraints: Constraints,
+  cutoff: F64,
   find_broken: fn(edit Constraints, [F64]) -> Constraint?,
 ) -> Outcome {
   for _ in 0..=max_steps_per_variable * @variables.size {
+    // The cost only rises. A hopeless corner that went on would stray far outside the bounds.
+    if @cost() >= cutoff { return :too_costly }
     broken = @most_broken_bound() else find_broken(edit constraints, @values) else return :optimal
+    if broken.shortfall(@values) > max_shortfall { return :stalled }
     constraints.work += @edges.size * (@values.size + broken.terms.size)
     if not @step_to(broken) { return :infeasible }
   }
@@ -170,12 +178,17 @@ fn Corner.settle_by(
   :stalled
 }
 
-// Moves to the cheapest point that meets the bounds and the constraints.
-pub fn Corner.settle(edit self, edit constraints: Constraints) -> Outcome {
-  @settle_by(edit constraints, Constraints.find_broken)
+// Moves to the cheapest point that meets the bounds and the constraints, if it costs less than the
+// cutoff.
+pub fn Corner.settle(
+  edit self,
+  edit constraints: Constraints,
+  cutoff: F64 = F64.infinity(),
+) -> Outcome {
+  @settle_by(edit constraints, cutoff, Constraints.find_broken)
 }
 
 // Goes part of the way, and much faster, by heeding only the constraints that have mattered before.
-pub fn Corner.settle_roughly(edit self, edit constraints: Constraints) -> Outcome {
-  @settle_by(edit constraints, Constraints.find_broken_watched)
+pub fn Corner.settle_roughly(edit self, edit constraints: Constraints, cutoff: F64) -> Outcome {
+  @settle_by(edit constraints, cutoff, Constraints.find_broken_watched)
 }

@@ -27,6 +27,19 @@ test "it finds the textbook's optimum, and goes on after a bound is tightened" {
   expect corner.settle(edit constraints) == :infeasible
 }
 
+test "it stops once the cost reaches the cutoff" {
+  var constraints = Constraints([at_least(1, 0, 4), at_least(0, 1, 3)])
+  var corner = square(1, 1)
+  expect corner.settle(edit constraints, 4.0) == :too_costly and corner.values == [4.0, 0.0]
+  expect corner.settle(edit constraints, 7.5) == :optimal and corner.values == [4.0, 3.0]
+}
+
+test "a corner that strays too far to be trusted has stalled" {
+  var constraints = Constraints([at_least(100_000_000, 1, 10_000_000_000_000)])
+  var corner = square(1, 0)
+  expect corner.settle(edit constraints) == :stalled
+}
+
 // The best of the points where two lines cross, among those that meet every constraint.
 fn best_crossing(lines: [[Int; 3]], x_cost: Int, y_cost: Int) -> F64? {
   var costs = List<F64>()
