@@ -12,8 +12,15 @@ const usual_max_work = 12_000_000_000
 // ties.
 const token_light_cost = 0.0001
 
-// `meets_most` is false if the search was cut short, so that other levels might meet more goals.
-pub data Choice { levels: List<Level>, meets_most: Bool }
+pub data Choice {
+  levels: List<Level>,
+
+  // This is false if the first search was cut short, so that other levels might meet more goals.
+  meets_most: Bool,
+
+  // This is false if the second was, so that other levels might give underlit goals more light.
+  comes_nearest: Bool,
+}
 
 type Terms = required | all_or_nothing(reward: F64) | in_proportion
 
@@ -190,5 +197,9 @@ pub fn choose(survey: Survey, max_work: Size = usual_max_work) -> Choice {
   brightest = brighten_the_rest(narrowed, most_met.values, max_work / 8)
   leanest = use_least_light(narrowed, brightest.values, max_work / 16)
   levels = safe_levels(survey, leanest.values)
-  Choice { levels, meets_most: most_met.is_best or survey.goals.all(goal => goal.is_met(levels)) }
+  Choice {
+    levels,
+    meets_most: most_met.is_best or survey.goals.all(goal => goal.is_met(levels)),
+    comes_nearest: brightest.is_best,
+  }
 }

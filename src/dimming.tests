@@ -3,7 +3,7 @@ import ./surveys { goal, point, survey, work }
 
 fn levels_for(lumens: [Size], limits: [balance.Limit], goals: [Goal]) -> List<Level> {
   choice = choose(survey(lumens, limits, goals))
-  expect choice.meets_most
+  expect choice.meets_most and choice.comes_nearest
   choice.levels
 }
 

@@ -88,6 +88,8 @@ fn verdict(survey: Survey, choice: Choice) -> Text {
 
   if not choice.meets_most {
     lines.add("The search was cut short, so other levels might leave fewer underlit.\n")
+  } else if not choice.comes_nearest {
+    lines.add("The search was cut short, so other levels might give these more light.\n")
   }
 
   lines

@@ -8,7 +8,7 @@ test "each kind has its own table, and everything that's underlit is listed" {
     goal(:walkway, "aisle", 20, [15]),
   ]
   surveyed = survey([500], [work("Heron", 50, [100])], goals)
-  expect text(surveyed, Choice { levels: [50], meets_most: true }) == """
+  expect text(surveyed, Choice { levels: [50], meets_most: true, comes_nearest: true }) == """
     Dimmers
     Circuit  Lamps  Level
     500 lm       1    50%
@@ -39,12 +39,18 @@ test "each kind has its own table, and everything that's underlit is listed" {
 
 test "a search that was cut short is mentioned" {
   surveyed = survey([500], [], [goal(:label, "1", 100, [50])])
-  expect text(surveyed, Choice { levels: [100], meets_most: false })
-    .ends_with("The search was cut short, so other levels might leave fewer underlit.\n")
+  expect text(surveyed, Choice {
+    levels: [100],
+    meets_most: false,
+    comes_nearest: each(true, false),
+  }).ends_with("The search was cut short, so other levels might leave fewer underlit.\n")
+
+  expect text(surveyed, Choice { levels: [100], meets_most: true, comes_nearest: false })
+    .ends_with("The search was cut short, so other levels might give these more light.\n")
 }
 
 test "a name can't add a line or control the terminal" {
   surveyed = survey([500], [], [goal(:label, "1\nforged\u{1b}[2J", 100, [50])])
-  report = text(surveyed, Choice { levels: [100], meets_most: true })
+  report = text(surveyed, Choice { levels: [100], meets_most: true, comes_nearest: true })
   expect not report.contains("\nforged") and not report.contains("\u{1b}")
 }
