@@ -22,7 +22,7 @@ pub data Choice {
   comes_nearest: Bool,
 }
 
-type Terms = required | all_or_nothing(reward: F64) | in_proportion
+type Terms = required | all_or_nothing(reward: F64) | in_proportion(reward: F64)
 
 // What one search asks for one goal.
 data Demand { goal: read Goal, lux: Threshold, terms: Terms }
@@ -31,8 +31,7 @@ data Demand { goal: read Goal, lux: Threshold, terms: Terms }
 fn Demand.reward(self) -> F64 {
   match @terms {
     :required => 0.0
-    :all_or_nothing(worth) => worth
-    :in_proportion => 1.0
+    :all_or_nothing(worth) | :in_proportion(worth) => worth
   }
 }
 
@@ -43,7 +42,7 @@ fn Demand.cost(self, levels: [Level]) -> F64 {
   match @terms {
     :required => F64.infinity()
     :all_or_nothing(_) => 0.0
-    :in_proportion => -F64(reached) / F64(wanted)
+    :in_proportion(worth) => -worth * F64(reached) / F64(wanted)
   }
 }
 
@@ -161,16 +160,24 @@ fn without_stray_light(survey: Survey, levels: [Level]) -> Survey {
   Survey { ..survey, goals }
 }
 
-// Raises the sum of the shares that the underlit goals get of their minimums, to within 0.001.
+// Raises the sum of the shares that the underlit goals get of their minimums.
 fn brighten_the_rest(survey: Survey, start: [F64], max_work: Size) -> Answer {
   levels = safe_levels(survey, start)
+
+  // A tenth of a lux has to be worth looking for, even if it's a tiny share of a minimum.
+  least_saving = 0.001
+  var worth = 1.0
+  for goal in survey.goals {
+    if not goal.is_met(levels) { worth = max(worth, least_saving * F64(goal.min_lux.units)) }
+  }
+
   demands = survey.goals.map(goal => Demand {
     goal,
     lux: goal.min_lux,
-    terms: if goal.is_met(levels) { :required } else { :in_proportion },
+    terms: if goal.is_met(levels) { :required } else { :in_proportion(worth) },
   })
 
-  search(survey, demands, token_lumen_cost(survey), 0.001, start, max_work)
+  search(survey, demands, token_lumen_cost(survey), least_saving, start, max_work)
 }
 
 // Light that no goal needs only ages the works. The costs here are whole numbers too.
