@@ -167,3 +167,74 @@ pub fn underlit_goals(goals: [Goal], levels: [Level]) -> List<Size> {
 
   underlit
 }
+
+fn Goal.main_circuits(self, circuit_count: Size) -> List<Size> {
+  claim every circuit in 0..circuit_count {
+    result.has(circuit) == any point in @points { is_main_source(point, circuit) }
+  }
+
+  var circuits = List<Size>()
+  for circuit in 0..circuit_count {
+    invariant every listed in circuits { listed < circuit }
+
+    if @points.any(point => point.has_main_source(circuit)) { circuits.push(circuit) }
+  }
+
+  circuits
+}
+
+// Returns the levels with one more percent on the circuit, if that's safe and the goal reads
+// higher.
+fn one_percent_up(limits: [Limit], goal: Goal, levels: [Level], circuit: Size) -> List<Level>? {
+  claim (result is not none) == one_more_percent_helps(limits, goal, levels, circuit)
+  claim if result is some(raised) { is_safe(limits, raised) and is_no_higher(levels, raised) }
+
+  if levels[circuit] == 100 { return none }
+  var raised = copy levels
+  raised[circuit] += 1
+  if goal.reading(raised).total <= goal.reading(levels).total { return none }
+  for limit in limits {
+    if limit.reading(raised).total > limit.max_lux { return none }
+  }
+
+  raised
+}
+
+// Of the circuits that can be turned up a percent for an underlit goal, takes the one that helps
+// most.
+fn best_step_up(limits: [Limit], goal: Goal, levels: [Level]) -> List<Level>? {
+  claim if result is none { not is_needlessly_dim(limits, goal, levels) }
+  claim if result is some(raised) { is_safe(limits, raised) and is_no_higher(levels, raised) }
+
+  if goal.is_met(levels) { return none }
+  steps = goal.main_circuits(levels.size)
+    .filter_map(circuit => one_percent_up(limits, goal, levels, circuit))
+  steps.max_by(raised => goal.reading(raised).total)
+}
+
+// Gives underlit goals the light that the works can still spare, the earlier kinds first. Unlike a
+// search it's never cut short, since it takes at most 100 steps for each circuit.
+pub fn top_up(survey: Survey, proposal: [Level]) -> List<Level> {
+  proved require is_safe(survey.limits, proposal)
+  claim is_safe(survey.limits, result)
+  claim is_no_higher(proposal, result)
+  claim uses_spare_light(survey, result)
+
+  goals = survey.goals.sorted_by(goal => Int(goal.kind))
+  var levels = copy proposal
+  loop {
+    // Light for one goal can change which point of another is dimmest, so they're all tried again.
+    var is_changed = false
+    for at, goal in goals {
+      invariant is_changed
+        or every done in 0..at { not is_needlessly_dim(survey.limits, goals[done], levels) }
+
+      while best_step_up(survey.limits, goal, levels) is some(raised) {
+        levels = raised
+        is_changed = true
+      }
+    }
+
+    if not is_changed { return levels }
+  }
+}

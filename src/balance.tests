@@ -1,4 +1,4 @@
-import ./surveys { goal, point, work }
+import ./surveys { goal, point, survey, work }
 
 test "a level is rounded down to protect a work, and may reach its limit exactly" {
   expect dim_to_limits([work("drawing", 50, [300])], [100]) == [16]
@@ -37,4 +37,28 @@ test "a goal that gets exactly its minimum isn't underlit" {
     goal(:walkway, "w", 1, [0]),
   ]
   expect underlit_goals(goals, [50]) == [1, 2]
+}
+
+test "spare light goes to a walkway before a label, and only as far as its minimum" {
+  goals = [goal(:label, "1", 50, [100, 0]), goal(:walkway, "aisle", 50, [0, 100])]
+  expect top_up(survey([1, 1], [work("drawing", 60, [100, 100])], goals), [0, 0]) == [10, 50]
+}
+
+test "spare light comes from the circuit that helps most, and never from a stray one" {
+  label = goal(:label, "1", 300, [100, 200, 49])
+  expect top_up(survey([1, 1, 1], [work("drawing", 60, [100, 100, 0])], [label]), [0, 0, 0])
+    == [0, 60, 0]
+}
+
+test "a goal is topped up again when another's light changes its dimmest point" {
+  aisle = Goal {
+    name: "aisle",
+    kind: :walkway,
+    min_lux: 90,
+    points: [point([100, 0, 20]), point([0, 100, 0])],
+  }
+
+  goals = [aisle, goal(:label, "1", 100, [0, 0, 100])]
+  expect top_up(survey([1, 1, 1], [work("drawing", 50, [100, 0, 0])], goals), [50, 50, 0])
+    == [50, 70, 100]
 }

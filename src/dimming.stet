@@ -1,5 +1,5 @@
 // Chooses the dimmer levels, in three searches. Each keeps what the one before it gained.
-import ./balance { Goal, Kind, Survey, Threshold, dim_to_limits, is_safe, uses_spare_light }
+import ./balance { Goal, Kind, Survey, Threshold, dim_to_limits, is_safe, top_up, uses_spare_light }
 import ./branching { Answer, Problem }
 import ./light { Level, Point, microlux }
 import ./simplex { Constraint, Term, Variable }
@@ -203,7 +203,9 @@ pub fn choose(survey: Survey, max_work: Size = usual_max_work) -> Choice {
   narrowed = without_stray_light(survey, safe_levels(survey, most_met.values))
   brightest = brighten_the_rest(narrowed, most_met.values, max_work / 8)
   leanest = use_least_light(narrowed, brightest.values, max_work / 16)
-  levels = safe_levels(survey, leanest.values)
+
+  // A search can leave light to spare if it's cut short, or where it left out stray light.
+  levels = top_up(survey, safe_levels(survey, leanest.values))
   Choice {
     levels,
     meets_most: most_met.is_best or survey.goals.all(goal => goal.is_met(levels)),

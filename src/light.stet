@@ -66,12 +66,16 @@ pub fn Point.strongest_circuit(self, levels: [Level]) -> Size {
   strongest
 }
 
-// The same point, without the circuits that could give it less than a quarter of what its best can.
+pub fn Point.has_main_source(self, circuit: Size) -> Bool {
+  claim result == is_main_source(self, circuit)
+
+  @shares.all(other => other.total() <= 4 * @shares[circuit].total())
+}
+
 pub fn Point.with_main_sources_only(self) -> Point {
   Point {
-    shares: @shares.map(share => {
-      is_minor = @shares.any(other => other.total() > 4 * share.total())
-      if is_minor { Share { direct: 0, reflected: 0 } } else { share }
+    shares: List.filled_by(@shares.size, circuit => {
+      if @has_main_source(circuit) { @shares[circuit] } else { Share { direct: 0, reflected: 0 } }
     }),
   }
 }
