@@ -5,6 +5,8 @@
 - **Is a limit for a work's brightest point or its average?** It's for the brightest point, since that's where paper fades. In the same way, a label or a walkway is judged at its dimmest point.
 - **Does a dimmer at 50% give half the light?** It's taken to. Many real dimmers follow a curve, and their levels would have to be converted.
 - **Is it better to have more labels readable, or all of them nearly so?** More readable ones. A label that can't be helped may be left very dim, if its light would cost another label its minimum.
+- **Should an underlit walkway come before underlit labels?** It only does for reaching its minimum. Among things that can't, a share of a minimum counts the same for every kind, so many labels can leave a hopeless walkway very dim.
+- **Should stray light count when underlit things share a work's allowance?** It doesn't: each point counts only its main circuits, so that the whole room isn't turned up for a few lux. A walkway whose ends get unequal stray light might read somewhat higher if its circuits were balanced another way.
 - **Should a work be lit for display?** The spec gives only limits, so a work is lit only if it's given a `min_lux`.
 
 ## Rules that must always hold
@@ -15,11 +17,14 @@
 5. The figures don't flatter: a work's light is never rounded down, a label's or a walkway's is never rounded up, and direct and reflected light add up to the total.
 6. Light is neither made nor lost, and it doesn't pass through a partition.
 7. A description with a mistake in it is refused with the reason, and never guessed at.
+8. Nothing is left underlit at levels where one more percent on one of its main circuits would raise its reading and keep every work within its limit, however large the room.
+9. Underlit things are brought as near their minimums as README.md says, or the report says that the search was cut short.
 
 ## Other rules
 - Works and labels are measured at points at most 5 cm apart, and walkways at floor level at most 25 cm apart, edges included. A side has at most 100 steps, so a longer one has wider gaps. A work is also measured as near as it gets to each lamp's hot spot.
 - What one percent of a circuit gives a point is rounded up to a millionth of a lux, and all later sums are exact. So a work whose limit is 0 turns off every circuit that reaches it at all.
-- A circuit is one of a point's main circuits if it could give it at least a quarter of what its best circuit could. Other circuits are turned up to make something readable, but not to make it a little less underlit.
+- A thing's main circuits are those of any of its points, and its reading is the total that's printed. Other circuits are turned up to make something readable, but not to make it a little less underlit.
+- Light that the search leaves to spare goes to underlit walkways first, then labels and then works, each in the description's order.
 - If several sets of labels are equally large, any one may be lit, but the same description always gets the same report.
 - A lamp is a point, whose intensity falls off as a power of the cosine. It has 1 to 1,000,000 lumens and a beam of 1 to 170 degrees. It may be on the ceiling or a wall, where any of its beam that points out of the room is lost, but not within 1 mm of a partition.
 - A partition stands on the floor and has no thickness. Partitions may meet and cross, but one can't lie along a wall or another partition. A walkway may run across one.

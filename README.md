@@ -83,19 +83,23 @@ Each of these comes before all that follow it.
 3. Those that can't are brought as near as their main circuits allow.
 4. The fewest lumens are used. So a work with no `min_lux` isn't lit for its own sake.
 
-The search is exact for an ordinary room, but is cut short in a very hard one, such as one with a hundred circuits. If that may have left something underlit, the report says so.
+A point's main circuits are those that could give it at least a quarter of what its best one could. Step 3 raises the sum of the shares that underlit things get of their minimums from those circuits, to within about 0.2 lux each.
+
+The search is exact for a small room, but is cut short in a hard one, such as some with 40 circuits and most with a hundred. If that may have left something underlit, or dimmer than step 3 would, the report says so. If it may only have cost some lumens, it doesn't.
 
 ## What's proved and what's tested
 
 **Proved,** given the light that each circuit was calculated to give each measuring point:
 - At the chosen whole percentages, no measuring point of any work is over its limit, and a report can't be written for levels at which one is. Levels that are already safe aren't turned down by this step.
+- Nothing is left underlit where one more percent on a main circuit of any of its points would raise its total and keep every work within its limit. That holds in a room of any size, even if the search is cut short.
 - A label, a walkway or a work is picked for the underlit list exactly when one of its measuring points is below its minimum.
 - A work's total is never less than the light at any of its points, and a label's or a walkway's is never more. Rounding a total never moves it across its limit or its minimum, and its direct and reflected parts add up to it.
 
 **Only tested:**
 - The light itself. It's compared with hand calculations, with traced photons (to 2%) and with the balance of energy (to 2%). No light passes through a partition.
 - The light between measuring points. In generated rooms, with beams of 8 to 60 degrees from 1.5 m out, a work was never more than 2% over its limit there.
-- That no other levels light more things, or light them all with fewer lumens, by trying every level in rooms of two circuits. How near the underlit ones get is tested by examples.
+- That no other levels light more things, or light them all with fewer lumens, by trying every level in rooms of two circuits.
+- That no levels which light the same things bring the underlit ones nearer, unless the report says that the search was cut short, by trying every level in rooms of three circuits. Two shows with 41 circuits are checked against levels of light that are known to be reachable.
 - Reading and checking the description, which points are measured, the reason that's given for something that's underlit, and the report's text.
 
 That there's a level for each circuit is proved, and that it's from 0 to 100 is ensured by its type.
