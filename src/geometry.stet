@@ -93,6 +93,26 @@ pub fn center(polygon: [Vector]) -> Vector {
   total.scale(1.0 / F64(polygon.size))
 }
 
+// How far the polygon reaches from its center.
+pub fn radius(polygon: [Vector]) -> F64 {
+  middle = center(polygon)
+  var farthest = 0.0
+  for corner in polygon { farthest = max(farthest, (corner - middle).length()) }
+  farthest
+}
+
+// Cuts the polygon across the middle of its longest side.
+pub fn halves(polygon: [Vector]) -> [Polygon; 2] {
+  var start = polygon[0], side = Vec3.zero<F64>()
+  for at, corner in polygon {
+    to_next = polygon[(at + 1) % polygon.size] - corner
+    if to_next.length() > side.length() + tolerance { (start, side) = (corner, to_next) }
+  }
+
+  cut = Plane.through(start + side.scale(0.5), side.normalize_or_zero())
+  [cut.flipped().clip(polygon), cut.clip(polygon)]
+}
+
 // The form factor: how much of a point's view the polygon fills, from 0 to 1, with each direction
 // weighted by its cosine to the normal. This is Lambert's formula, which is exact if none of the
 // polygon is behind the point.

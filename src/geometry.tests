@@ -49,3 +49,9 @@ test "an upright rectangle faces right, and its back faces left" {
   expect wall.back().center() == wall.center()
   expect is_near(wall.distance(vec3(7.0, 4.0, 1.0)), 5.0)
 }
+
+test "a polygon is halved across its longest side" {
+  parts = halves(Rectangle.level(origin, vec3(2.0, 0.0, 0.0), 6.0).corners())
+  expect parts.map(part => center(part)) == [vec3(1.0, 1.5, 0.0), vec3(1.0, 4.5, 0.0)]
+  expect parts.all(part => is_near(area(part), 6.0) and is_near(radius(part), 3.25.sqrt()))
+}

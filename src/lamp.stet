@@ -1,6 +1,6 @@
 // A spotlight is a point whose intensity falls with the angle from its axis, as a power of the
 // cosine. Its beam angle is the full width at which the intensity is half of the peak.
-import math { tau }
+import math { pi, tau }
 import ./description { Mistake, Spotlight, in_space }
 import ./geometry { Plane, Vector }
 import ./room { Room, millimeter }
@@ -57,6 +57,17 @@ pub fn Lamp.lux_at(self, point: Vector, normal: Vector) -> F64 {
 }
 
 fn angle_between(a: Vector, b: Vector) -> F64 { a.cross(b).length().atan2(a.dot(b)) }
+
+// No point of the polygon gets more light than this. The smaller it is, the closer the bound.
+pub fn Lamp.most_lux_on(self, polygon: [Vector], plane: Plane) -> F64 {
+  if not plane.has_in_front(@position) { return 0.0 }
+  (ray, radius) = (geometry.center(polygon) - @position, geometry.radius(polygon))
+  spread = if radius < ray.length() { (radius / ray.length()).asin() } else { pi }
+  cosine = max(angle_between(@axis, ray) - spread, 0.0).cos()
+  height = plane.distance(@position)
+  nearest = max(ray.length() - radius, height)
+  @peak_candela * max(cosine, 0.0).pow(@exponent) * height / nearest.powi(3)
+}
 
 // The solid angle between three directions, by the formula of Van Oosterom and Strackee.
 fn solid_angle(a: Vector, b: Vector, c: Vector) -> F64 {

@@ -41,6 +41,17 @@ test "no point near the hot spot is brighter" (beam: Degrees, x: Meter, z: Meter
   }
 }
 
+test "no point of a square gets more than the bound" (beam: Degrees, aim: [Meter; 3], side: Meter) {
+  spot = lamp([1.3, 2.2, 0.9], [F64(aim[0]), F64(aim[1]), F64(aim[2])], F64(beam))
+  width = 0.1 + F64(side) / 2.0
+  square = geometry.Rectangle.level(vec3(1.0, 1.0, 0.0), vec3(1.0 + width, 1.0, 0.0), width)
+  most = spot.most_lux_on(square.corners(), square.plane())
+  for at in 0..121 {
+    point = square.at(width * F64(at % 11) / 10.0, width * F64(at / 11) / 10.0)
+    expect spot.lux_at(point, upward) <= most * (1.0 + 1e-9)
+  }
+}
+
 test "a lamp has to be in the open room, and aimed somewhere" {
   expect lamp([2.0, 2.0, 3.1], [2.0, 2.0, 0.0], 20.0) fails Mistake {
     message: `spotlight 7, on circuit "c", is outside the room`,

@@ -4,7 +4,7 @@ import ./geometry { Plane, Polygon, Rectangle, Vector }
 import ./room { Room, Surface }
 
 // There's a form factor for every pair of patches, which at this size take 1.6 GB.
-const max_patches = 20_000
+pub const max_patches = 20_000
 
 // How many patches to aim for. Whole rows, and cuts along partitions and panels, add some more.
 pub type PatchCount = Int where 1 <= it <= 15_000
@@ -60,6 +60,11 @@ fn new_patch(take corners: Polygon, surface: Surface) -> Patch {
     plane: surface.shape.plane(),
     reflectance: surface.reflectance,
   }
+}
+
+pub fn Patch.halves(self) -> List<Patch> {
+  geometry.halves(@corners)
+    .map(corners => Patch { ..self, center: geometry.center(corners), corners })
 }
 
 fn is_hung_on(panel: Surface, surface: Surface) -> Bool {

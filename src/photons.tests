@@ -1,98 +1,20 @@
-// Checks the radiosity against another method, which follows random photons around one room. The
-// photons use none of the program's geometry, beams or shadows.
-import math { pi, tau }
-import random { Rng }
-import vectors { Vec3, vec3 }
-import ./description { Spotlight }
+// Checks the radiosity against traced photons.
+import vectors { vec3 }
+import ./description { Gallery, Label, Position, Spotlight, Work }
+import ./dimming
 import ./figures { is_within_percent }
 import ./lamp
-import ./patches
+import ./patches { PatchCount }
 import ./radiosity
 import ./room
 import ./rooms { partition, small_room }
-
-type Triple = Vec3<F64>
-
-// The room is 4 m by 4 m by 3 m. A screen that's 2 m high runs from (1, 1) to (3, 2).
-const lamp_position: Triple = vec3(2.5, 0.5, 2.8)
-const lamp_target: Triple = vec3(2.0, 1.5, 1.6)
-const photon_count = 100_000
-
-data Hit { distance: F64, normal: Triple, reflectance: F64 }
-
-fn unit(direction: Triple) -> Triple { direction.normalize() else panic("it has a length") }
-
-fn screen_hit(start: Triple, direction: Triple) -> Hit? {
-  normal = unit(vec3(-1.0, 2.0, 0.0))
-  distance = normal.dot(vec3(1.0, 1.0, 0.0) - start) / normal.dot(direction)
-  spot = start + direction.scale(distance)
-  if not (distance > 1e-7 and 1.0 <= spot.x <= 3.0 and 0.0 <= spot.z <= 2.0) { return none }
-  Hit {
-    distance,
-    normal: normal.scale(-normal.dot(direction)).normalize_or_zero(),
-    reflectance: 0.5,
-  }
-}
-
-fn first_hit(start: Triple, direction: Triple) -> Hit {
-  var nearest = screen_hit(start, direction)
-  for (normal, offset, reflectance) in [
-    (vec3(1.0, 0.0, 0.0), 0.0, 0.7),
-    (vec3(-1.0, 0.0, 0.0), 4.0, 0.3),
-    (vec3(0.0, 1.0, 0.0), 0.0, 0.7),
-    (vec3(0.0, -1.0, 0.0), 4.0, 0.7),
-    (vec3(0.0, 0.0, 1.0), 0.0, 0.2),
-    (vec3(0.0, 0.0, -1.0), 3.0, 0.7),
-  ] {
-    if normal.dot(direction) >= 0.0 { continue }
-    distance = (normal.dot(start) + offset) / -normal.dot(direction)
-    if distance < (nearest?.distance else 99.0) { nearest = Hit { distance, normal, reflectance } }
-  }
-
-  nearest else panic("the room is closed")
-}
-
-// A direction whose likelihood is its cosine to the axis, raised to the power.
-fn scatter(axis: Triple, power: F64, edit rng: Rng) -> Triple {
-  cosine = rng.float().pow(1.0 / (power + 1.0))
-  turn = tau * rng.float()
-  side = axis.unit_perpendicular() else panic("it has a length")
-  around = side.scale(turn.cos()) + axis.cross(side).scale(turn.sin())
-  axis.scale(cosine) + around.scale((1.0 - cosine * cosine).sqrt())
-}
-
-// The lux that a meter gets from one lumen that leaves a matte surface.
-fn glow(spot: Triple, spot_normal: Triple, meter: Triple, meter_normal: Triple) -> F64 {
-  (direction, distance) = (unit(meter - spot), (meter - spot).length())
-  if screen_hit(spot, direction) is some(hit) and hit.distance < distance - 1e-7 { return 0.0 }
-  max(spot_normal.dot(direction), 0.0) * max(-meter_normal.dot(direction), 0.0)
-    / (pi * distance * distance)
-}
-
-// The lamp gives 1,000 lumens in a beam of 40 degrees.
-fn reflected_lux(meter: Triple, meter_normal: Triple) -> F64 {
-  var rng = random.new(1), lux = 0.0
-  power = 0.5.ln() / (pi / 9.0).cos().ln()
-  for _ in 0..photon_count {
-    var spot = lamp_position
-    var direction = scatter(unit(lamp_target - lamp_position), power, edit rng)
-    loop {
-      hit = first_hit(spot, direction)
-      if rng.float() >= hit.reflectance { break }
-      spot = spot + direction.scale(hit.distance)
-      lux += glow(spot, hit.normal, meter, meter_normal) * 1000.0 / F64(photon_count)
-      direction = scatter(hit.normal, 1.0, edit rng)
-    }
-  }
-
-  lux
-}
+import ./survey
+import ./tracer { Meter }
 
 test "radiosity agrees with traced photons, in the open and behind a screen" {
   var described = small_room(0.7)
   described.reflectance.floor = 0.2
   described.reflectance.east_wall = 0.3
-  gallery = room.build(described, [partition("screen", [1.0, 1.0], [3.0, 2.0], 2.0)])
   spotlight = Spotlight {
     circuit: "c",
     at: [2.5, 0.5, 2.8],
@@ -101,17 +23,84 @@ test "radiosity agrees with traced photons, in the open and behind a screen" {
     beam: 40.0,
   }
 
+  screen = partition("screen", [1.0, 1.0], [3.0, 2.0], 2.0)
+  gallery = Gallery { room: described, partitions: [screen], spotlights: [spotlight], works: [] }
+  space = room.build(described, [screen])
   solution =
-    radiosity.solve(gallery, patches.divide(gallery, 0.25), [[lamp.place(spotlight, 1, gallery)]])
-  for (meter, normal) in [
-    (vec3(2.0, 0.0, 1.5), vec3(0.0, 1.0, 0.0)),
-    (vec3(4.0, 3.0, 1.5), vec3(-1.0, 0.0, 0.0)),
-    (vec3(2.0, 2.8, 0.0), vec3(0.0, 0.0, 1.0)),
-  ] {
+    radiosity.solve(space, patches.divide(space, 0.25), [[lamp.place(spotlight, 1, space)]])
+  meters = [
+    Meter { at: vec3(2.0, 0.0, 1.5), normal: vec3(0.0, 1.0, 0.0) },
+    Meter { at: vec3(4.0, 3.0, 1.5), normal: vec3(-1.0, 0.0, 0.0) },
+    Meter { at: vec3(2.0, 2.8, 0.0), normal: vec3(0.0, 0.0, 1.0) },
+  ]
+  traced = tracer.reflected_lux(gallery, spotlight, meters, 100_000)
+  for at, meter in meters {
     expect is_within_percent(
-      solution.light_at(meter, normal)[0].reflected,
-      reflected_lux(meter, normal),
+      solution.light_at(meter.at, meter.normal)[0].reflected,
+      traced[at],
       2.0,
     )
   }
+}
+
+// A hall of 30 m by 15 m with a drawing on its north wall, and one lamp on a label that asks for
+// more than the drawing can bear.
+fn hall(work_x: F64, label: Label, lamp_at: Position, beam: F64) -> Gallery {
+  var described = description.Room { ..small_room(0.8), width: 30.0, depth: 15.0, height: 4.0 }
+  described.reflectance.floor = 0.2
+  Gallery {
+    room: described,
+    spotlights: [Spotlight { circuit: "c", at: lamp_at, aim: label.at, lumens: 600, beam }],
+    works: [
+      Work {
+        name: "drawing",
+        at: [work_x, 15.0, 1.5],
+        facing: :south,
+        size: [0.5, 0.4],
+        max_lux: 50,
+        min_lux: none,
+      },
+    ],
+    labels: [label],
+  }
+}
+
+fn label_at(at: Position, facing: description.Facing) -> Label {
+  Label { name: "1", at, facing, size: [0.15, 0.1], min_lux: 100_000 }
+}
+
+// The photons are counted at the chosen level, and have to agree with the report, so that leaving
+// the lamp off wouldn't pass.
+fn check_against_photons(gallery: Gallery, patch_count: PatchCount) {
+  surveyed = survey.of(gallery, patch_count)
+  levels = dimming.choose(surveyed).levels
+  (spotlight, meters) = (gallery.spotlights[0], tracer.meters_on_work(gallery, 3, 5))
+  reflected = tracer.reflected_lux(gallery, spotlight, meters, 60_000)
+  var traced = 0.0
+  for at, meter in meters {
+    at_full = tracer.direct_lux(gallery, spotlight, meter) + reflected[at]
+    traced = max(traced, at_full * F64(levels[0]) / 100.0)
+  }
+
+  expect 40.0 <= traced <= 51.0
+  expect is_within_percent(F64(surveyed.limits[0].reading(levels).total.units) / 10.0, traced, 2.0)
+}
+
+test "a bright spot around the corner from a work is counted, however coarse the patches" {
+  var gallery = hall(0.4, label_at([0.0, 14.6, 1.4], :east), [1.5, 14.6, 3.9], 10.0)
+  gallery.labels[0].min_lux = 3000
+  check_against_photons(gallery, each(1, 100))
+}
+
+test "a spot that's much smaller than a patch is counted, on a partition beside a work" {
+  var gallery = hall(10.65, label_at([10.0, 14.3, 1.5], :east), [11.5, 14.3, 3.9], 3.0)
+  gallery.partitions.push(partition("screen", [10.0, 15.0], [10.0, 13.0], 2.5))
+  gallery.spotlights[0].lumens = 1500
+  check_against_photons(gallery, 500)
+}
+
+test "a spot on the work's own wall is counted, where a corner throws it back" {
+  var gallery = hall(0.55, label_at([0.3, 15.0, 0.7], :south), [0.9, 13.0, 2.5], 4.0)
+  gallery.spotlights[0].lumens = 4000
+  check_against_photons(gallery, 100)
 }

@@ -6,6 +6,9 @@ import ./geometry { Plane, Polygon, Rectangle, Vector, tolerance }
 // Things that are closer than this are taken to touch.
 pub const millimeter = 0.001
 
+// Something that's in a corner is treated as this many meters from it.
+const least_clearance = 0.01
+
 // One side of something. Its front faces the open room.
 pub data Surface { name: Text, shape: Rectangle, reflectance: Reflectance }
 
@@ -43,6 +46,18 @@ fn empty_room(room: description.Room) -> Room {
 
 pub fn Room.contains(self, point: Vector) -> Bool {
   (point - point.max(vec3(0.0, 0.0, 0.0)).min(@size)).length() <= tolerance
+}
+
+// Roughly how far it is from a shape on a wall to the nearest surface that could reflect onto it.
+pub fn Room.clearance(self, shape: Rectangle) -> F64 {
+  var nearest = F64.infinity()
+  for surface in @surfaces {
+    if geometry.is_plainly_outside(surface.shape.corners(), [shape.plane()]) { continue }
+    nearest = min(nearest, shape.distance(surface.shape.nearest_point(shape.center())))
+    for corner in shape.corners() { nearest = min(nearest, surface.shape.distance(corner)) }
+  }
+
+  max(nearest, least_clearance)
 }
 
 // Whether the two are in one plane and share some of it, so that light would be counted on both.

@@ -76,3 +76,10 @@ test "no light gets through the joint between two partitions" {
   ]
   expect not small_room_with(halves).view_from(vec3(0.0, 2.0, 1.5)).sees(vec3(3.0, 2.0, 2.0))
 }
+
+test "a shape's clearance is to the nearest surface that's in front of it" {
+  shape = Rectangle.upright(vec3(1.5, 4.0, 1.0), vec3(2.5, 4.0, 1.0), 0.5)
+  expect is_near(small_room_with([]).clearance(shape), 1.0)
+  pointing_at_it = partition("a", [2.0, 2.0], [2.0, 3.9], none)
+  expect is_near(small_room_with([pointing_at_it]).clearance(shape), 0.1)
+}

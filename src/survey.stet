@@ -9,6 +9,7 @@ import ./light { Gain, Point, Share }
 import ./patches { PatchCount }
 import ./placement
 import ./radiosity { Lamps, Solution }
+import ./refinement { Target }
 import ./room { Room, Surface }
 
 // The greatest distances between measuring points, in meters, unless that takes too many steps.
@@ -26,7 +27,7 @@ const microlux_per_percent_of_lux = 10_000.0
 // Where something is measured. The title is for messages.
 data Site { title: Text, normal: Vector, positions: List<Vector> }
 
-data LimitSite { name: Text, max_lux: Threshold, site: Site }
+data LimitSite { name: Text, max_lux: Threshold, shape: Rectangle, site: Site }
 data GoalSite { name: Text, kind: Kind, min_lux: Threshold, site: Site }
 
 // The panels are the works and labels that have a reflectance of their own.
@@ -112,6 +113,7 @@ fn lay_out(gallery: Gallery, space: Room, lamps: [Lamp]) -> Layout {
     layout.limits.push(LimitSite {
       name: work.name,
       max_lux: work.max_lux,
+      shape,
       site: work_site(title, shape, lamps),
     })
 
@@ -149,7 +151,9 @@ pub fn of(gallery: Gallery, patch_count: PatchCount) -> Survey {
   (circuits, lamps) = wire(gallery, space)
   layout = lay_out(gallery, space, lamps.flat_map(each => each))
   divided = patches.divide(space, patches.size_for(space, patch_count), layout.panels)
-  solution = radiosity.solve(space, divided, lamps)
+  targets = layout.limits.map(each => Target(space, each.shape, each.max_lux))
+  refined = refinement.refine(space, divided, lamps.flat_map(each => each), targets)
+  solution = radiosity.solve(space, refined, lamps)
   Survey {
     circuits,
     limits: layout.limits.map(each => Limit {

@@ -1,0 +1,143 @@
+// A patch spreads its light evenly, so it smears any bright spot that's on it. Near a work, that
+// could hide most of the light that's reflected onto it. This module splits such patches.
+import math { pi }
+import parallel
+import ./balance { Threshold }
+import ./geometry { Rectangle, Vector }
+import ./lamp { Lamp }
+import ./patches { Patch, max_patches }
+import ./room { Room, View, millimeter }
+
+// A patch is split if evening out its light might change a work's by this share of its limit. The
+// estimate is a high one, and this value comes from comparing rooms with traced photons.
+const usual_tolerance = 0.005
+
+// A lower limit is treated as this one, since no patch is small enough for a limit of 0.
+const least_limit_lux = 1.0
+
+// Light from a surface that a work can't see needs another bounce, which loses most of it.
+const unseen_share = 0.25
+
+// Around a bright spot, a patch's radius may grow by this much for each meter.
+const growth = 0.25
+
+// Twice the usual number of patches takes four times as long.
+const max_added_patches = 3000
+
+// A work, as far as it matters to the patches.
+pub type Target { shape: Rectangle, clearance: F64, limit_lux: F64 }
+
+pub fn Target.new(gallery: Room, shape: Rectangle, max_lux: Threshold) -> Target {
+  Target {
+    shape,
+    clearance: gallery.clearance(shape),
+    limit_lux: max(F64(max_lux.units) / 10.0, least_limit_lux),
+  }
+}
+
+fn Target.faces(self, patch: Patch) -> Bool {
+  not geometry.is_plainly_outside(patch.corners, [@shape.plane()])
+    and not geometry.is_plainly_outside(@shape.corners(), [patch.plane])
+}
+
+fn Target.gap(self, patch: Patch, radius: F64) -> F64 {
+  max(@shape.distance(patch.center) - radius, @clearance)
+}
+
+// Roughly the most that it matters where on the patch a lumen leaves from, as a share of the limit.
+fn Target.sensitivity(self, patch: Patch, radius: F64) -> F64 {
+  gap = @gap(patch, radius)
+  lux = (if @faces(patch) { 1.0 } else { unseen_share }) / (pi * gap * gap)
+  lux * min(radius / gap, 1.0) / @limit_lux
+}
+
+data Source { lamp: Lamp, view: View }
+
+// What the patch would get if all of it were as bright as its brightest point.
+fn Source.most_lumens(self, patch: Patch) -> F64 {
+  @lamp.most_lux_on(patch.corners, patch.plane) * geometry.area(patch.corners)
+}
+
+// This is nearly all the lumens of a small spot, and none of an even wash. It's never more than a
+// quarter of `most_lumens`.
+fn Source.uneven_lumens(self, patch: Patch) -> F64 {
+  most = @most_lumens(patch)
+  if most == 0.0 { return 0.0 }
+  lumens = @view.measure_visible(patch.corners, piece => @lamp.lumens_on(piece))
+  lumens * (1.0 - lumens / most)
+}
+
+fn smears_a_spot(patch: Patch, sources: [Source], targets: [Target], tolerance: F64) -> Bool {
+  radius = geometry.radius(patch.corners)
+  sensitivity = targets.map(target => target.sensitivity(patch, radius)).max() else return false
+  weight = patch.reflectance * sensitivity
+
+  // The first sum is much quicker, and rules out most patches.
+  radius > millimeter
+    and weight * sources.sum(source => source.most_lumens(patch)) / 4.0 > tolerance
+    and weight * sources.sum(source => source.uneven_lumens(patch)) > tolerance
+}
+
+data Disk { center: Vector, radius: F64 }
+
+// A spot lights the surfaces around it unevenly too, so patches may only grow by degrees away from
+// its parts, and more slowly where they're close in front of a work.
+fn smears_a_glow(patch: Patch, parts: [Disk], targets: [Target]) -> Bool {
+  radius = geometry.radius(patch.corners)
+  var gap = F64.infinity()
+  for target in targets {
+    if target.faces(patch) { gap = min(gap, target.gap(patch, radius)) }
+  }
+
+  parts.any(part => {
+    distance = (part.center - patch.center).length()
+    radius > 1.5 * part.radius + growth * (distance * min(distance, gap)).sqrt()
+  })
+}
+
+// The patches that were left whole, and the parts of the others.
+data Division { whole: List<Patch> = [], parts: List<Patch> = [] }
+
+// Halves patches until none is too coarse. Returns none if that would make too many.
+fn split(patches: [Patch], max_count: Int, is_coarse: pure fn(Patch) -> Bool) -> Division? {
+  var division = Division {}, pending = copy patches, is_first_round = true
+  while not pending.is_empty() {
+    if division.whole.size + division.parts.size + pending.size > max_count { return none }
+    verdicts = parallel.map(pending, patch => is_coarse(patch))
+    edit kept = if is_first_round { division.whole } else { division.parts }
+    for at, patch in take replace(edit pending, []) {
+      if verdicts[at] { pending.append(patch.halves()) } else { kept.push(patch) }
+    }
+
+    is_first_round = false
+  }
+
+  division
+}
+
+fn refine_within(
+  patches: [Patch],
+  sources: [Source],
+  targets: [Target],
+  tolerance: F64,
+) -> List<Patch>? {
+  require patches.size <= max_patches
+
+  max_count = min(patches.size + max_added_patches, max_patches)
+  spots = try split(patches, max_count, patch => smears_a_spot(patch, sources, targets, tolerance))
+  parts =
+    spots.parts.map(part => Disk { center: part.center, radius: geometry.radius(part.corners) })
+  graded =
+    try split(spots.whole + spots.parts, max_count, patch => smears_a_glow(patch, parts, targets))
+  graded.whole + graded.parts
+}
+
+// If that would take too many patches, only those that matter most are split.
+pub fn refine(gallery: Room, patches: [Patch], lamps: [Lamp], targets: [Target]) -> List<Patch> {
+  sources = lamps.map(each => Source { lamp: each, view: gallery.view_from(each.position) })
+  var tolerance = usual_tolerance
+  loop {
+    if refine_within(patches, sources, targets, tolerance) is some(refined) { return refined }
+    tolerance *= 4.0
+  }
+}

@@ -1,0 +1,40 @@
+import ./description { Spotlight }
+import ./figures { is_near }
+import ./placement
+import ./rooms { Screen, screened_room, small_room_with }
+
+// A narrow beam lands on the west wall, this far from the corner beside a work.
+fn refined_for(gallery: Room, from_corner: F64, max_lux: Threshold) -> List<Patch> {
+  y = 4.0 - from_corner
+  spotlight = Spotlight {
+    circuit: "c",
+    at: [0.3, y, 2.9],
+    aim: [0.0, y, 1.5],
+    lumens: 200,
+    beam: 10.0,
+  }
+
+  shape = placement.hang(gallery, "it", [0.5, 4.0, 1.5], :south, [0.5, 0.4])
+  refine(
+    gallery,
+    patches.divide(gallery, 1.0),
+    [lamp.place(spotlight, 1, gallery)],
+    [Target(gallery, shape, max_lux)],
+  )
+}
+
+test "patches are only split where a spot matters to a work" {
+  gallery = small_room_with([])
+  expect refined_for(gallery, 0.4, 100_000).size == 80
+  expect 80 < refined_for(gallery, 3.4, 50).size < refined_for(gallery, 0.4, 50).size
+}
+
+test "split patches cover the same area, and keep their reflectance" (screens: [Screen; 2]) {
+  gallery = screened_room(screens)
+  var total = 0.0
+  for patch in refined_for(gallery, 0.37, 200) catch _ { return } {
+    total += geometry.area(patch.corners) * patch.reflectance
+  }
+
+  expect is_near(total, gallery.surfaces.sum(each => each.shape.width * each.shape.height) / 2.0)
+}
