@@ -17,7 +17,14 @@ pub data Goal { name: Text, kind: Kind, min_lux: Threshold, points: Points }
 pub data Circuit { name: Text, lamp_count: Size, lumens: Size }
 
 // All that has to be known about a room to set its dimmers.
-pub data Survey { circuits: List<Circuit>, limits: List<Limit>, goals: List<Goal> }
+pub data Survey {
+  circuits: List<Circuit>,
+  limits: List<Limit>,
+  goals: List<Goal>,
+
+  // The patches were too coarse for the reflected light to be relied on.
+  is_rough: Bool = false,
+}
 
 pub spec fn is_respected(limit: Limit, levels: [Level]) -> Bool {
   every point in limit.points { exact_light(point, levels) <= exact_microlux(limit.max_lux) }

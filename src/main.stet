@@ -8,14 +8,14 @@ import system
 import ./balance
 import ./description { Mistake }
 import ./dimming
-import ./patches { PatchCount }
+import ./patches { PatchCount, usual_count }
 import ./report
 import ./survey
 
 // Sets a gallery's dimmers so that labels and walkways are readable and no work exceeds its limit.
 data Options {
-  file: cli.FileOrDash,        // the gallery's description in JSON, or - for standard input
-  patches: PatchCount = 3000,  // roughly how many patches to use; more is finer, and slower
+  file: cli.FileOrDash,               // the gallery's description in JSON, or - for standard input
+  patches: PatchCount = usual_count,  // roughly how many patches to use; more is finer, and slower
 }
 
 Options is cli.Cli { file as "FILE", patches as "--patches N" }

@@ -101,6 +101,16 @@ test "a work that may get no light leaves the room dark" with scenarios {
   })
 }
 
+test "fewer patches than usual bring a warning" with scenarios {
+  with_tool(() => {
+    expect run_command("alcove.json --patches 100").stdout.ends_with("""
+      Every work is within its limit, and nothing is underlit.
+      Warning: the patches are coarse for this room, so a work may get more reflected light than is shown.
+
+      """)
+  })
+}
+
 test "bad input gets a reason, no report and the exit code 2" with scenarios {
   with_tool(() => {
     expect run_command("x")

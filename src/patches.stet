@@ -9,6 +9,9 @@ pub const max_patches = 20_000
 // How many patches to aim for. Whole rows, and cuts along partitions and panels, add some more.
 pub type PatchCount = Int where 1 <= it <= 15_000
 
+// The accuracy that README.md gives is for this many or more.
+pub const usual_count: PatchCount = 3000
+
 pub data Patch { corners: Polygon, center: Vector, plane: Plane, reflectance: Reflectance }
 
 fn cell_count(length: F64, patch_size: F64) -> Int {
@@ -102,6 +105,13 @@ fn check_count(count: Int) {
 // The side of a square, so many of which have the area of the room's surfaces.
 pub fn size_for(gallery: Room, count: PatchCount) -> F64 {
   (gallery.surfaces.sum(surface => surface.shape.width * surface.shape.height) / F64(count)).sqrt()
+}
+
+// A vast or very narrow room needs more than the usual count, or one patch would span its height or
+// its width.
+pub fn is_enough(gallery: Room, count: PatchCount) -> Bool {
+  count >= usual_count
+    and size_for(gallery, count) <= min(gallery.size.x, min(gallery.size.y, gallery.size.z))
 }
 
 // A panel is something flat that hangs on a surface, and covers it with its own reflectance.

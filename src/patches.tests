@@ -1,6 +1,6 @@
 import ./figures { is_near }
 import ./placement
-import ./rooms { Screen, partition, screened_room, small_room_with }
+import ./rooms { Screen, partition, screened_room, small_room, small_room_with }
 
 test "an empty room is divided into a grid" {
   expect divide(small_room_with([]), 1.0).size == 2 * 16 + 4 * 12
@@ -36,4 +36,11 @@ test "patches that wouldn't fit in memory are refused" {
   expect divide(small_room_with([]), 0.01) fails Mistake {
     message: "this room would take over 20000 patches: use a smaller --patches",
   }
+}
+
+test "the usual count is enough, unless a patch would be wider than the room is high" {
+  gallery = small_room_with([])
+  expect is_enough(gallery, 3000) and not is_enough(gallery, 2999)
+  vast = room.build(description.Room { ..small_room(0.5), width: 200.0, depth: 100.0 }, [])
+  expect not is_enough(vast, 3000) and is_enough(vast, 5000)
 }

@@ -132,12 +132,17 @@ fn refine_within(
   graded.whole + graded.parts
 }
 
-// If that would take too many patches, only those that matter most are split.
-pub fn refine(gallery: Room, patches: [Patch], lamps: [Lamp], targets: [Target]) -> List<Patch> {
+// It isn't complete if that would take too many patches. Those that matter most are still split.
+pub data Refined { patches: List<Patch>, is_complete: Bool }
+
+pub fn refine(gallery: Room, patches: [Patch], lamps: [Lamp], targets: [Target]) -> Refined {
   sources = lamps.map(each => Source { lamp: each, view: gallery.view_from(each.position) })
   var tolerance = usual_tolerance
   loop {
-    if refine_within(patches, sources, targets, tolerance) is some(refined) { return refined }
+    if refine_within(patches, sources, targets, tolerance) is some(refined) {
+      return Refined { patches: refined, is_complete: tolerance == usual_tolerance }
+    }
+
     tolerance *= 4.0
   }
 }

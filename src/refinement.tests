@@ -20,7 +20,7 @@ fn refined_for(gallery: Room, from_corner: F64, max_lux: Threshold) -> List<Patc
     patches.divide(gallery, 1.0),
     [lamp.place(spotlight, 1, gallery)],
     [Target(gallery, shape, max_lux)],
-  )
+  ).patches
 }
 
 test "patches are only split where a spot matters to a work" {
@@ -37,4 +37,26 @@ test "split patches cover the same area, and keep their reflectance" (screens: [
   }
 
   expect is_near(total, gallery.surfaces.sum(each => each.shape.width * each.shape.height) / 2.0)
+}
+
+test "spots that would take too many patches are split as far as they can be, and it says so" {
+  gallery = small_room_with([])
+  lamps = [0.5, 1.0, 1.5, 2.0, 2.5].map(
+    z => lamp.place(
+      Spotlight {
+        circuit: "c",
+        at: [1.0, 3.7, z],
+        aim: [0.0, 3.7, z],
+        lumens: 100_000,
+        beam: 30.0,
+      },
+      1,
+      gallery,
+    )
+  )
+  shape = placement.hang(gallery, "it", [0.5, 4.0, 1.5], :south, [0.5, 0.4])
+  coarse = patches.divide(gallery, 1.0)
+  expect refine(gallery, coarse, lamps, [Target(gallery, shape, 100_000)]).is_complete
+  refined = refine(gallery, coarse, lamps, [Target(gallery, shape, 5)])
+  expect not refined.is_complete and 1000 < refined.patches.size <= 3080
 }

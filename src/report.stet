@@ -104,5 +104,12 @@ pub fn text(survey: Survey, choice: Choice) -> Text {
     report.add(goal_section(survey, kind, choice.levels))
   }
 
-  report + verdict(survey, choice)
+  report.add(verdict(survey, choice))
+  if survey.is_rough {
+    report.add(
+      "Warning: the patches are coarse for this room, so a work may get more reflected light than is shown.\n"
+    )
+  }
+
+  report
 }

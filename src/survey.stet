@@ -153,7 +153,7 @@ pub fn of(gallery: Gallery, patch_count: PatchCount) -> Survey {
   divided = patches.divide(space, patches.size_for(space, patch_count), layout.panels)
   targets = layout.limits.map(each => Target(space, each.shape, each.max_lux))
   refined = refinement.refine(space, divided, lamps.flat_map(each => each), targets)
-  solution = radiosity.solve(space, refined, lamps)
+  solution = radiosity.solve(space, refined.patches, lamps)
   Survey {
     circuits,
     limits: layout.limits.map(each => Limit {
@@ -167,5 +167,6 @@ pub fn of(gallery: Gallery, patch_count: PatchCount) -> Survey {
       min_lux: each.min_lux,
       points: measure(solution, each.site),
     }),
+    is_rough: not (refined.is_complete and patches.is_enough(space, patch_count)),
   }
 }
