@@ -113,6 +113,20 @@ pub fn halves(polygon: [Vector]) -> [Polygon; 2] {
   [cut.flipped().clip(polygon), cut.clip(polygon)]
 }
 
+// Moves each side inward by the margin. Returns none if nothing is left.
+pub fn shrunk(polygon: [Vector], normal: Vector, margin: F64) -> Polygon? {
+  var inside = copy polygon
+  for at, corner in polygon {
+    side = polygon[(at + 1) % polygon.size] - corner
+    if side.length() < margin { continue }
+    along = Plane.through(corner, normal.cross(side).normalize_or_zero())
+    inward = if along.distance(center(polygon)) > 0.0 { along } else { along.flipped() }
+    inside = Plane { ..inward, offset: inward.offset + margin }.clip(inside)
+  }
+
+  if inside.is_empty() { none } else { inside }
+}
+
 // The form factor: how much of a point's view the polygon fills, from 0 to 1, with each direction
 // weighted by its cosine to the normal. This is Lambert's formula, which is exact if none of the
 // polygon is behind the point.
@@ -157,6 +171,17 @@ pub fn Rectangle.center(self) -> Vector { @at(@width / 2.0, @height / 2.0) }
 
 pub fn Rectangle.corners(self) -> [Vector; 4] {
   [@origin, @at(@width, 0.0), @at(@width, @height), @at(0.0, @height)]
+}
+
+// Divides it evenly, a row at a time.
+pub fn Rectangle.cells(self, columns: Int, rows: Int) -> List<Rectangle> {
+  (width, height) = (@width / F64(columns), @height / F64(rows))
+  List.filled_by(columns * rows, at => Rectangle {
+    ..self,
+    origin: @at(F64(at % columns) * width, F64(at / columns) * height),
+    width,
+    height,
+  })
 }
 
 // The same rectangle, seen from behind.

@@ -55,3 +55,11 @@ test "a polygon is halved across its longest side" {
   expect parts.map(part => center(part)) == [vec3(1.0, 1.5, 0.0), vec3(1.0, 4.5, 0.0)]
   expect parts.all(part => is_near(area(part), 6.0) and is_near(radius(part), 3.25.sqrt()))
 }
+
+test "shrinking moves every side in, whichever way the corners run, until nothing is left" {
+  square = level_square(0.0, 0.0, 0.0, 4.0).corners()
+  for corners in [copy square[..], square.reversed()] {
+    expect is_near(area(shrunk(corners, upward, 0.5) else []), 9.0)
+    expect shrunk(corners, upward, 2.1) is none
+  }
+}

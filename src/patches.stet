@@ -21,22 +21,7 @@ fn cell_count(length: F64, patch_size: F64) -> Int {
 
 fn grid(shape: Rectangle, patch_size: F64) -> List<Polygon> {
   (columns, rows) = (cell_count(shape.width, patch_size), cell_count(shape.height, patch_size))
-  (width, height) = (shape.width / F64(columns), shape.height / F64(rows))
-  var cells = List<Polygon>()
-  for row in 0..rows {
-    for column in 0..columns {
-      cell = Rectangle {
-        ..shape,
-        origin: shape.at(F64(column) * width, F64(row) * height),
-        width,
-        height,
-      }
-
-      cells.push(copy cell.corners()[..])
-    }
-  }
-
-  cells
+  shape.cells(columns, rows).map(cell => copy cell.corners()[..])
 }
 
 // A patch that ran under a partition would carry light from one side to the other. So would one

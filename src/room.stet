@@ -136,3 +136,15 @@ pub fn View.measure_visible(self, polygon: [Vector], measure: fn([Vector]) -> F6
 
   pieces.sum(piece => measure(piece))
 }
+
+// Divides the polygon into pieces that are each in full view or wholly hidden.
+pub fn View.cut_by_shadows(self, polygon: [Vector]) -> List<Polygon> {
+  var visible: List<Polygon> = [copy polygon], hidden = List<Polygon>()
+  for region in @shadows {
+    for piece in take replace(edit visible, []) {
+      hidden.push(geometry.carve(piece, region, edit visible) else continue)
+    }
+  }
+
+  if visible.is_empty() or hidden.is_empty() { [copy polygon] } else { visible + hidden }
+}

@@ -11,15 +11,7 @@ import ./placement
 import ./radiosity { Lamps, Solution }
 import ./refinement { Target }
 import ./room { Room, Surface }
-
-// The greatest distances between measuring points, in meters, unless that takes too many steps.
-const wall_spacing = 0.05
-const floor_spacing = 0.25
-const max_steps = 100
-
-// Points are kept just inside the edges, so that none is in an adjoining wall. It's tiny because
-// the light at the fringe of a narrow beam can change by a few percent in a millimeter.
-const edge_margin = 1e-6
+import ./sampling { floor_spacing, wall_spacing }
 
 // A dimmer's light is taken to be in proportion to its level.
 const microlux_per_percent_of_lux = 10_000.0
@@ -37,35 +29,12 @@ fn Layout.add_panel(edit self, name: Str, shape: Rectangle, own_reflectance: Ref
   if own_reflectance is some(reflectance) { @panels.push(Surface { name, shape, reflectance }) }
 }
 
-fn step_count(length: F64, spacing: F64) -> Int {
-  (length / spacing).ceil().to_int_clamped(1, max_steps)
-}
-
 fn grid_site(title: Str, shape: Rectangle, spacing: F64) -> Site {
-  inner = shape.grown(-edge_margin)
-  (columns, rows) = (step_count(inner.width, spacing), step_count(inner.height, spacing))
-  var positions = List<Vector>()
-  for row in 0..=rows {
-    for column in 0..=columns {
-      positions.push(
-        inner.at(inner.width * F64(column) / F64(columns), inner.height * F64(row) / F64(rows))
-      )
-    }
-  }
-
-  Site { title, normal: shape.normal(), positions }
+  Site { title, normal: shape.normal(), positions: sampling.grid(shape, spacing) }
 }
 
-// A narrow beam could fall between the points of the grid, so a work is also measured as near as it
-// gets to each lamp's hot spot.
-fn work_site(title: Str, shape: Rectangle, lamps: [Lamp]) -> Site {
-  var site = grid_site(title, shape, wall_spacing)
-  for each in lamps {
-    hot_spot = each.hot_spot(shape.plane()) else continue
-    site.positions.push_unique(shape.grown(-edge_margin).nearest_point(hot_spot))
-  }
-
-  site
+fn work_site(title: Str, space: Room, shape: Rectangle, lamps: [Lamp]) -> Site {
+  Site { title, normal: shape.normal(), positions: sampling.work_positions(space, shape, lamps) }
 }
 
 fn gain(title: Str, lux: F64) -> Gain {
@@ -114,7 +83,7 @@ fn lay_out(gallery: Gallery, space: Room, lamps: [Lamp]) -> Layout {
       name: work.name,
       max_lux: work.max_lux,
       shape,
-      site: work_site(title, shape, lamps),
+      site: work_site(title, space, shape, lamps),
     })
 
     if work.min_lux is some(min_lux) {

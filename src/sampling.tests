@@ -1,0 +1,105 @@
+// Compares a work's reading with its light all over, which is worked out without the program's
+// beams, shadows or measuring points.
+import ./description { Gallery, Position, Spotlight, Work }
+import ./dimming
+import ./light { Level }
+import ./placement
+import ./rooms { partition, small_room }
+import ./survey
+import ./tracer
+
+const alcove: Str = embed "../examples/alcove.json"
+
+// All of a black room's light is direct, and so is known exactly.
+fn black_room(screens: [description.Partition], spotlights: [Spotlight]) -> Gallery {
+  drawing = Work {
+    name: "drawing",
+    at: [2.0, 4.0, 1.5],
+    facing: :south,
+    size: [0.5, 0.4],
+    max_lux: 50,
+    min_lux: none,
+  }
+
+  Gallery {
+    room: small_room(0.0),
+    partitions: screens.map(screen => description.Partition { ..screen, reflectance: 0.0 }),
+    spotlights,
+    works: [drawing],
+  }
+}
+
+// Circuits are named by their positions in `levels`.
+fn spotlight(circuit: Int, at: Position, aim: Position, lumens: Int, beam: F64) -> Spotlight {
+  Spotlight { circuit: "{circuit}", at, aim, lumens, beam }
+}
+
+fn brightest_lux(gallery: Gallery, levels: [Level], columns: Int, rows: Int) -> F64 {
+  lux = tracer.meters_on_work(gallery, columns, rows).map(meter => gallery.spotlights.sum(each => {
+    circuit = each.circuit.to_int() else panic("it's a number")
+    tracer.direct_lux(gallery, each, meter) * F64(levels[circuit]) / 100.0
+  }))
+
+  lux.max() else panic("there are meters")
+}
+
+fn read_lux(gallery: Gallery, levels: [Level]) -> F64 {
+  F64(survey.of(gallery, 1).limits[0].reading(levels).total.units) / 10.0
+}
+
+test "a strip of light through a gap between two partitions is found, and kept within the limit" {
+  var gallery = description.parse(alcove)
+  gallery.walkways.clear()
+  gallery.partitions = [
+    partition("a", [1.0, 2.5], [2.01, 2.5], none),
+    partition("b", [2.04, 2.5], [2.3, 2.5], none),
+  ]
+  gallery.spotlights = [spotlight(0, [2.025, 0.5, 2.9], [2.4, 3.0, 1.4], 1500, 30.0)]
+  surveyed = survey.of(gallery, 100)
+  levels = dimming.choose(surveyed).levels
+  direct = F64(surveyed.limits[0].reading(levels).direct.units) / 10.0
+  expect 40.0 <= brightest_lux(gallery, levels, 251, 41) <= direct <= 50.0
+}
+
+type Millimeters = Int where 2 <= it <= 60
+type Offset = Int where -20 <= it <= 20
+type Degrees = Int where 10 <= it <= 170
+
+fn meters(center: F64, centimeters: Offset) -> F64 { center + F64(centimeters) / 100.0 }
+
+// A lamp that's 2 m from the drawing's wall, and aimed at the drawing.
+data TrackLamp { x: Offset, aim_x: Offset, aim_z: Offset, beam: Degrees, level: Level }
+
+// A screen that's 50 cm from that wall has a gap in it. The part east of the gap is at an angle,
+// and may be low enough for its top to cast a shadow across the drawing.
+data Slit { x: Offset, width: Millimeters, slant: Offset, height: Offset? }
+
+test "light that passes between and over partitions is at most 1% above the reading" (
+  slit: Slit,
+  track: [TrackLamp; 2],
+) {
+  gap = meters(2.0, slit.x)
+  screens = [
+    partition("a", [1.0, 3.5], [gap, 3.5], none),
+    partition(
+      "b",
+      [gap + F64(slit.width) / 1000.0, 3.5],
+      [3.0, meters(3.5, slit.slant)],
+      slit.height.map(height => meters(1.85, height)),
+    ),
+  ]
+  gallery = black_room(screens, List.filled_by(2, at => {
+    aim: Position = [meters(2.0, track[at].aim_x), 4.0, meters(1.5, track[at].aim_z)]
+    spotlight(at, [meters(2.0, track[at].x), 2.0, 2.9], aim, 1000, F64(track[at].beam))
+  }))
+
+  levels = track.map(each => each.level)
+  expect brightest_lux(gallery, levels, 251, 41) <= read_lux(gallery, levels) * 1.01 + 0.05
+}
+
+test "a work that no shadow crosses has just its grid and its hot spots" {
+  gallery = room.build(small_room(0.5), [partition("aside", [0.5, 3.0], [1.0, 3.0], none)])
+  shape = placement.hang(gallery, "it", [2.0, 4.0, 1.5], :south, [0.5, 0.4])
+  wide = lamp.place(spotlight(0, [2.02, 2.0, 2.9], [2.02, 4.0, 1.4], 1000, 40.0), 1, gallery)
+  expect work_positions(gallery, shape, [wide]).size == 11 * 9 + 1
+}
