@@ -69,6 +69,12 @@ pub fn Lamp.most_lux_on(self, polygon: [Vector], plane: Plane) -> F64 {
   @peak_candela * max(cosine, 0.0).pow(@exponent) * height / nearest.powi(3)
 }
 
+// How far one has to go, near this point, for the lamp's light to change much. Across a beam, it's
+// the standard deviation of the bell curve that the light follows.
+pub fn Lamp.detail_at(self, point: Vector) -> F64 {
+  (point - @position).length() / (@exponent + 3.0).sqrt()
+}
+
 // The solid angle between three directions, by the formula of Van Oosterom and Strackee.
 fn solid_angle(a: Vector, b: Vector, c: Vector) -> F64 {
   2.0 * a.dot(b.cross(c)).abs().atan2(1.0 + a.dot(b) + b.dot(c) + c.dot(a))

@@ -97,7 +97,43 @@ test "light that passes between and over partitions is at most 1% above the read
   expect brightest_lux(gallery, levels, 251, 41) <= read_lux(gallery, levels) * 1.01 + 0.05
 }
 
-test "a work that no shadow crosses has just its grid and its hot spots" {
+test "two narrow beams that overlap don't put a work over its limit between their hot spots" {
+  var gallery =
+    black_room([], [1.975, 2.075].map(x => spotlight(0, [x, 1.5, 1.525], [x, 4.0, 1.525], 5, 4.0)))
+  gallery.works[0].min_lux = 50
+  levels = dimming.choose(survey.of(gallery, 1)).levels
+  expect 45.0 <= brightest_lux(gallery, levels, 101, 81) <= 50.0
+}
+
+type NarrowDegrees = Int where 1 <= it <= 12
+type Decimeters = Int where 3 <= it <= 30
+
+// A lamp that's this far from the drawing's wall, and aimed within 4 cm of the drawing's middle.
+data Pin {
+  circuit: Bool,
+  distance: Decimeters,
+  x: Offset,
+  aim_x: Offset,
+  aim_z: Offset,
+  beam: NarrowDegrees,
+}
+
+test "narrow beams that overlap are at most 1% above the reading, at any levels" (
+  pins: [Pin; 3],
+  levels: [Level; 2],
+) {
+  var gallery = black_room([], List.filled_by(3, at => {
+    pin = pins[at]
+    position: Position = [2.0 + F64(pin.x) / 20.0, 4.0 - F64(pin.distance) / 10.0, 2.0]
+    aim: Position = [2.0 + F64(pin.aim_x) / 500.0, 4.0, 1.5 + F64(pin.aim_z) / 500.0]
+    spotlight(if at < 2 { at } else { Int(pin.circuit) }, position, aim, 5, F64(pin.beam))
+  }))
+
+  gallery.works[0].size = [0.15, 0.15]
+  expect brightest_lux(gallery, levels, 101, 101) <= read_lux(gallery, levels) * 1.01 + 0.05
+}
+
+test "in wide beams, a work that no shadow crosses has just its grid and its hot spots" {
   gallery = room.build(small_room(0.5), [partition("aside", [0.5, 3.0], [1.0, 3.0], none)])
   shape = placement.hang(gallery, "it", [2.0, 4.0, 1.5], :south, [0.5, 0.4])
   wide = lamp.place(spotlight(0, [2.02, 2.0, 2.9], [2.02, 4.0, 1.4], 1000, 40.0), 1, gallery)
