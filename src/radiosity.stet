@@ -99,16 +99,21 @@ pub fn solve(
   Solution { room: gallery, circuits, patches, exitances }
 }
 
+// The lux that each circuit's lamps shine straight onto a point that faces along the normal.
+pub fn Solution.direct_at(self, point: Vector, normal: Vector) -> List<F64> {
+  view = @room.view_from(point)
+  @circuits.map(lamps => lamps.sum(each => if view.sees(each.position) {
+    each.lux_at(point, normal)
+  } else {
+    0.0
+  }))
+}
+
 // The lux that each circuit gives to a point that faces along the normal.
 pub fn Solution.light_at(self, point: Vector, normal: Vector) -> List<Illuminance> {
-  view = @room.view_from(point)
-  factors = form_factors(@room, @patches, point, normal)
+  (direct, factors) = (@direct_at(point, normal), form_factors(@room, @patches, point, normal))
   List.filled_by(@circuits.size, circuit => Illuminance {
-    direct: @circuits[circuit].sum(each => if view.sees(each.position) {
-      each.lux_at(point, normal)
-    } else {
-      0.0
-    }),
+    direct: direct[circuit],
     reflected: F64(gathered_lux(factors, @exitances[circuit])),
   })
 }

@@ -73,17 +73,10 @@ fn nanometers(meters: F64) -> Int {
 }
 
 // Neighboring cells share their corners, but for rounding.
-fn without_repeats(positions: [Vector]) -> List<Vector> {
-  var seen = Set<(Int, Int, Int)>(), kept = List<Vector>()
-  for position in positions {
-    key = (nanometers(position.x), nanometers(position.y), nanometers(position.z))
-    if not seen.has(key) {
-      seen.add(key)
-      kept.push(position)
-    }
-  }
+type Place = (Int, Int, Int)
 
-  kept
+fn place_of(position: Vector) -> Place {
+  (nanometers(position.x), nanometers(position.y), nanometers(position.z))
 }
 
 // A lamp, and the most that it gives any of the points that a work starts with.
@@ -125,40 +118,83 @@ fn Beam.bulge(self, cell: [Vector], plane: Plane, slack_lux: F64) -> F64 {
   bulge
 }
 
-// Adds the cell's corners, or those of its parts if it could be brighter between them.
-fn add_corners(cell: [Vector], is_coarse: fn([Vector]) -> Bool, edit positions: List<Vector>) {
-  var pending: List<Polygon> = [copy cell]
+// Halves the cell until none of its parts is too coarse.
+fn divide(cell: [Vector], is_coarse: fn([Vector]) -> Bool) -> List<Polygon> {
+  var pending: List<Polygon> = [copy cell], parts = List<Polygon>()
   while pending.pop() is some(part) {
     if geometry.radius(part) > least_radius and is_coarse(part) {
       pending.extend(geometry.halves(part))
     } else {
-      positions.extend(part)
+      parts.push(part)
     }
   }
+
+  parts
 }
 
-pub fn work_positions(gallery: Room, shape: Rectangle, lamps: [Lamp]) -> List<Vector> {
+// `number` is a position in a plan's `positions`.
+pub data Neighbor { number: Size, weight: F64 }
+
+// A point that's there for its direct light. Reflected light takes far longer to work out, and
+// changes slowly, so it's taken from the corners of the point's cell.
+pub data Between { position: Vector, neighbors: [Neighbor; 4] }
+
+// Where something is measured.
+pub data Plan { positions: List<Vector>, between: List<Between> = [] }
+
+type Planner { plan: Plan, numbers: Map<Place, Size>, places_between: Set<Place> }
+
+fn Planner.add(edit self, position: Vector) -> Size {
+  number = @numbers.get_or_insert(place_of(position), @plan.positions.size)
+  if number == @plan.positions.size { @plan.positions.push(position) }
+  number
+}
+
+fn Planner.add_between(edit self, position: Vector, cell: Rectangle) {
+  place = place_of(position)
+  if @numbers.has(place) or @places_between.has(place) { return }
+  @places_between.add(place)
+  offset = position - cell.origin
+
+  // Only rounding could put it outside the cell.
+  x = (offset.dot(cell.across) / cell.width).clamp(0.0, 1.0)
+  y = (offset.dot(cell.up) / cell.height).clamp(0.0, 1.0)
+  corners = cell.corners()
+  neighbors = [
+    Neighbor { number: @add(corners[0]), weight: (1.0 - x) * (1.0 - y) },
+    Neighbor { number: @add(corners[1]), weight: x * (1.0 - y) },
+    Neighbor { number: @add(corners[2]), weight: x * y },
+    Neighbor { number: @add(corners[3]), weight: (1.0 - x) * y },
+  ]
+  @plan.between.push(Between { position, neighbors })
+}
+
+pub fn plan_work(gallery: Room, shape: Rectangle, lamps: [Lamp]) -> Plan {
+  var planner = Planner { plan: Plan { positions: [] }, numbers: Map(), places_between: Set() }
+  for position in grid(shape, wall_spacing) { _ = planner.add(position) }
   plane = shape.plane()
-  var positions = grid(shape, wall_spacing)
   for each in lamps {
     hot_spot = each.hot_spot(plane) else continue
-    positions.push(shape.grown(-edge_margin).nearest_point(hot_spot))
+    _ = planner.add(shape.grown(-edge_margin).nearest_point(hot_spot))
   }
 
   slack_lux = negligible_lux / F64(lamps.size)
-  reaching = lamps.filter(each => each.most_lux_on(shape.corners(), plane) > slack_lux)
-  beams = reaching.map(each => Beam(gallery, each, positions, plane.normal))
-  cells = grid_cells(shape)
-  for piece in cut_by_shadows(shape, beams, slack_lux) {
-    for cell in cells {
+  beams = lamps
+    .filter(each => each.most_lux_on(shape.corners(), plane) > slack_lux)
+    .map(each => Beam(gallery, each, planner.plan.positions, plane.normal))
+  pieces = cut_by_shadows(shape, beams, slack_lux)
+  for cell in grid_cells(shape) {
+    outline = cell.outline()
+    for piece in pieces {
+      if geometry.is_plainly_outside(piece, outline) { continue }
       var outside = List<Polygon>()
-      add_corners(
-        geometry.carve(piece, cell.outline(), edit outside) else continue,
+      parts = divide(
+        geometry.carve(piece, outline, edit outside) else continue,
         part => beams.sum(beam => beam.bulge(part, plane, slack_lux)) > allowed_bulge,
-        edit positions,
       )
+      for corner in parts.flat_map(part => part) { planner.add_between(corner, cell) }
     }
   }
 
-  without_repeats(positions)
+  planner.plan
 }

@@ -137,5 +137,19 @@ test "in wide beams, a work that no shadow crosses has just its grid and its hot
   gallery = room.build(small_room(0.5), [partition("aside", [0.5, 3.0], [1.0, 3.0], none)])
   shape = placement.hang(gallery, "it", [2.0, 4.0, 1.5], :south, [0.5, 0.4])
   wide = lamp.place(spotlight(0, [2.02, 2.0, 2.9], [2.02, 4.0, 1.4], 1000, 40.0), 1, gallery)
-  expect work_positions(gallery, shape, [wide]).size == 11 * 9 + 1
+  plan = plan_work(gallery, shape, [wide])
+  expect plan.positions.size == 11 * 9 + 1 and plan.between.is_empty()
+}
+
+test "a point between others is at the weighted mean of its neighbors" {
+  gallery = room.build(small_room(0.5), [partition("low", [1.0, 3.5], [2.1, 3.4], 1.85)])
+  shape = placement.hang(gallery, "it", [2.0, 4.0, 1.5], :south, [0.5, 0.4])
+  pin = lamp.place(spotlight(0, [2.0, 2.0, 2.9], [2.1, 4.0, 1.5], 10, 4.0), 1, gallery)
+  plan = plan_work(gallery, shape, [pin])
+  expect plan.between.size > 20
+  for point in plan.between {
+    var miss = point.position
+    for each in point.neighbors { miss = miss - plan.positions[each.number].scale(each.weight) }
+    expect miss.length() < 1e-8 and point.neighbors.all(each => each.weight >= 0.0)
+  }
 }

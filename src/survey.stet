@@ -8,16 +8,16 @@ import ./lamp { Lamp }
 import ./light { Gain, Point, Share }
 import ./patches { PatchCount }
 import ./placement
-import ./radiosity { Lamps, Solution }
+import ./radiosity { Illuminance, Lamps, Solution }
 import ./refinement { Target }
 import ./room { Room, Surface }
-import ./sampling { floor_spacing, wall_spacing }
+import ./sampling { Plan, floor_spacing, wall_spacing }
 
 // A dimmer's light is taken to be in proportion to its level.
 const microlux_per_percent_of_lux = 10_000.0
 
 // Where something is measured. The title is for messages.
-data Site { title: Text, normal: Vector, positions: List<Vector> }
+data Site { title: Text, normal: Vector, plan: Plan }
 
 data LimitSite { name: Text, max_lux: Threshold, shape: Rectangle, site: Site }
 data GoalSite { name: Text, kind: Kind, min_lux: Threshold, site: Site }
@@ -30,11 +30,11 @@ fn Layout.add_panel(edit self, name: Str, shape: Rectangle, own_reflectance: Ref
 }
 
 fn grid_site(title: Str, shape: Rectangle, spacing: F64) -> Site {
-  Site { title, normal: shape.normal(), positions: sampling.grid(shape, spacing) }
+  Site { title, normal: shape.normal(), plan: Plan { positions: sampling.grid(shape, spacing) } }
 }
 
 fn work_site(title: Str, space: Room, shape: Rectangle, lamps: [Lamp]) -> Site {
-  Site { title, normal: shape.normal(), positions: sampling.work_positions(space, shape, lamps) }
+  Site { title, normal: shape.normal(), plan: sampling.plan_work(space, shape, lamps) }
 }
 
 fn gain(title: Str, lux: F64) -> Gain {
@@ -47,8 +47,19 @@ fn gain(title: Str, lux: F64) -> Gain {
 }
 
 fn measure(solution: Solution, site: Site) -> Points {
-  parallel.map(site.positions, position => Point {
-    shares: solution.light_at(position, site.normal).map(lux => Share {
+  measured = parallel.map(site.plan.positions, position => solution.light_at(position, site.normal))
+  between = parallel.map(site.plan.between, point => {
+    direct = solution.direct_at(point.position, site.normal)
+    List.filled_by(direct.size, circuit => Illuminance {
+      direct: direct[circuit],
+      reflected: point.neighbors.sum(
+        each => each.weight * measured[each.number][circuit].reflected
+      ),
+    })
+  })
+
+  (measured + between).map(by_circuit => Point {
+    shares: by_circuit.map(lux => Share {
       direct: gain(site.title, lux.direct),
       reflected: gain(site.title, lux.reflected),
     }),
@@ -87,7 +98,7 @@ fn lay_out(gallery: Gallery, space: Room, lamps: [Lamp]) -> Layout {
     })
 
     if work.min_lux is some(min_lux) {
-      site = Site { title, normal: shape.normal(), positions: [shape.center()] }
+      site = Site { title, normal: shape.normal(), plan: Plan { positions: [shape.center()] } }
       layout.goals.push(GoalSite { name: work.name, kind: :display, min_lux, site })
     }
   }
