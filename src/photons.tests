@@ -71,11 +71,17 @@ fn label_at(at: Position, facing: description.Facing) -> Label {
 
 // The photons are counted at the chosen level, and have to agree with the report, so that leaving
 // the lamp off wouldn't pass.
-fn check_against_photons(gallery: Gallery, patch_count: PatchCount) {
+fn check_against_photons(
+  gallery: Gallery,
+  patch_count: PatchCount,
+  columns: Int = 3,
+  rows: Int = 5,
+  photons: Int = 60_000,
+) {
   surveyed = survey.of(gallery, patch_count)
   levels = dimming.choose(surveyed).levels
-  (spotlight, meters) = (gallery.spotlights[0], tracer.meters_on_work(gallery, 3, 5))
-  reflected = tracer.reflected_lux(gallery, spotlight, meters, 60_000)
+  (spotlight, meters) = (gallery.spotlights[0], tracer.meters_on_work(gallery, columns, rows))
+  reflected = tracer.reflected_lux(gallery, spotlight, meters, photons)
   var traced = 0.0
   for at, meter in meters {
     at_full = tracer.direct_lux(gallery, spotlight, meter) + reflected[at]
@@ -103,4 +109,12 @@ test "a spot on the work's own wall is counted, where a corner throws it back" {
   var gallery = hall(0.55, label_at([0.3, 15.0, 0.7], :south), [0.9, 13.0, 2.5], 4.0)
   gallery.spotlights[0].lumens = 4000
   check_against_photons(gallery, 100)
+}
+
+test "the glow from a tiny spot is found between the points of a work's grid" {
+  var gallery = hall(0.06, label_at([0.0, 14.96, 1.525], :east), [0.7, 14.96, 2.0], 1.0)
+  gallery.labels[0].size = [0.02, 0.02]
+  gallery.works[0].size = [0.1, 0.1]
+  gallery.spotlights[0].lumens = 2
+  check_against_photons(gallery, 100, columns: 21, rows: 9, photons: 10_000)
 }

@@ -2,7 +2,8 @@
 // more points wherever it could be brighter between those of its grid, at any dimmer levels.
 import ./geometry { Plane, Polygon, Rectangle, Vector }
 import ./lamp { Lamp }
-import ./room { Room, View }
+import ./patches { Patch }
+import ./room { Room, View, millimeter }
 
 // The greatest distances between a grid's points, in meters, unless that takes too many steps.
 pub const wall_spacing = 0.05
@@ -23,6 +24,9 @@ const allowed_bulge = 0.005
 
 // A cell that's this small, beside the detail of a lamp's light, can't hide a bulge from that lamp.
 const smooth_size = 0.1
+
+// A cell's radius is at most this share of its distance from a small patch.
+const glow_size = 0.08
 
 // Cells are never split below this radius, in meters.
 const least_radius = 1e-5
@@ -46,10 +50,33 @@ pub fn grid(shape: Rectangle, spacing: F64) -> List<Vector> {
   positions
 }
 
-// The spaces between a work's grid points.
-fn grid_cells(shape: Rectangle) -> List<Rectangle> {
+// Patches are small where they're unevenly bright, and the light that one gives to a work changes
+// over about the distance between them.
+fn is_coarse_for(cell: Rectangle, patch: Patch) -> Bool {
+  radius = geometry.radius(cell.corners())
+  radius > max(glow_size * cell.distance(patch.center), millimeter)
+    and radius > geometry.radius(patch.corners)
+}
+
+// The spaces between a work's grid points, across each of which reflected light changes slowly.
+fn grid_cells(shape: Rectangle, patches: [Patch]) -> List<Rectangle> {
   inner = shape.grown(-edge_margin)
-  inner.cells(step_count(inner.width, wall_spacing), step_count(inner.height, wall_spacing))
+  var pending =
+    inner.cells(step_count(inner.width, wall_spacing), step_count(inner.height, wall_spacing))
+  reach = geometry.radius(pending[0].corners()) / glow_size
+  near = patches.filter(
+    patch => shape.plane().has_in_front(patch.center) and shape.distance(patch.center) < reach
+  )
+  var cells = List<Rectangle>()
+  while pending.pop() is some(cell) {
+    if near.any(patch => is_coarse_for(cell, patch)) {
+      pending.append(cell.cells(2, 2))
+    } else {
+      cells.push(cell)
+    }
+  }
+
+  cells
 }
 
 // Cuts a work along the edges of shadows, so that each lamp lights all of a piece or none of it.
@@ -169,7 +196,7 @@ fn Planner.add_between(edit self, position: Vector, cell: Rectangle) {
   @plan.between.push(Between { position, neighbors })
 }
 
-pub fn plan_work(gallery: Room, shape: Rectangle, lamps: [Lamp]) -> Plan {
+pub fn plan_work(gallery: Room, shape: Rectangle, lamps: [Lamp], patches: [Patch]) -> Plan {
   var planner = Planner { plan: Plan { positions: [] }, numbers: Map(), places_between: Set() }
   for position in grid(shape, wall_spacing) { _ = planner.add(position) }
   plane = shape.plane()
@@ -183,7 +210,9 @@ pub fn plan_work(gallery: Room, shape: Rectangle, lamps: [Lamp]) -> Plan {
     .filter(each => each.most_lux_on(shape.corners(), plane) > slack_lux)
     .map(each => Beam(gallery, each, planner.plan.positions, plane.normal))
   pieces = cut_by_shadows(shape, beams, slack_lux)
-  for cell in grid_cells(shape) {
+  cells = grid_cells(shape, patches)
+  for corner in cells.flat_map(cell => copy cell.corners()[..]) { _ = planner.add(corner) }
+  for cell in cells {
     outline = cell.outline()
     for piece in pieces {
       if geometry.is_plainly_outside(piece, outline) { continue }

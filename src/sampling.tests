@@ -3,6 +3,7 @@
 import ./description { Gallery, Position, Spotlight, Work }
 import ./dimming
 import ./light { Level }
+import ./patches
 import ./placement
 import ./rooms { partition, small_room }
 import ./survey
@@ -137,7 +138,7 @@ test "in wide beams, a work that no shadow crosses has just its grid and its hot
   gallery = room.build(small_room(0.5), [partition("aside", [0.5, 3.0], [1.0, 3.0], none)])
   shape = placement.hang(gallery, "it", [2.0, 4.0, 1.5], :south, [0.5, 0.4])
   wide = lamp.place(spotlight(0, [2.02, 2.0, 2.9], [2.02, 4.0, 1.4], 1000, 40.0), 1, gallery)
-  plan = plan_work(gallery, shape, [wide])
+  plan = plan_work(gallery, shape, [wide], patches.divide(gallery, 0.2))
   expect plan.positions.size == 11 * 9 + 1 and plan.between.is_empty()
 }
 
@@ -145,7 +146,7 @@ test "a point between others is at the weighted mean of its neighbors" {
   gallery = room.build(small_room(0.5), [partition("low", [1.0, 3.5], [2.1, 3.4], 1.85)])
   shape = placement.hang(gallery, "it", [2.0, 4.0, 1.5], :south, [0.5, 0.4])
   pin = lamp.place(spotlight(0, [2.0, 2.0, 2.9], [2.1, 4.0, 1.5], 10, 4.0), 1, gallery)
-  plan = plan_work(gallery, shape, [pin])
+  plan = plan_work(gallery, shape, [pin], [])
   expect plan.between.size > 20
   for point in plan.between {
     var miss = point.position

@@ -4,7 +4,7 @@ import parallel
 import ./balance { Circuit, Goal, Kind, Limit, Points, Survey, Threshold }
 import ./description { Gallery, Mistake, Reflectance }
 import ./geometry { Rectangle, Vector }
-import ./lamp { Lamp }
+import ./lamp
 import ./light { Gain, Point, Share }
 import ./patches { PatchCount }
 import ./placement
@@ -19,11 +19,13 @@ const microlux_per_percent_of_lux = 10_000.0
 // Where something is measured. The title is for messages.
 data Site { title: Text, normal: Vector, plan: Plan }
 
-data LimitSite { name: Text, max_lux: Threshold, shape: Rectangle, site: Site }
+// Where a work is measured depends on the patches, and is decided after them.
+data HungWork { name: Text, title: Text, max_lux: Threshold, shape: Rectangle }
+
 data GoalSite { name: Text, kind: Kind, min_lux: Threshold, site: Site }
 
 // The panels are the works and labels that have a reflectance of their own.
-data Layout { limits: List<LimitSite> = [], goals: List<GoalSite> = [], panels: List<Surface> = [] }
+data Layout { works: List<HungWork> = [], goals: List<GoalSite> = [], panels: List<Surface> = [] }
 
 fn Layout.add_panel(edit self, name: Str, shape: Rectangle, own_reflectance: Reflectance?) {
   if own_reflectance is some(reflectance) { @panels.push(Surface { name, shape, reflectance }) }
@@ -31,10 +33,6 @@ fn Layout.add_panel(edit self, name: Str, shape: Rectangle, own_reflectance: Ref
 
 fn grid_site(title: Str, shape: Rectangle, spacing: F64) -> Site {
   Site { title, normal: shape.normal(), plan: Plan { positions: sampling.grid(shape, spacing) } }
-}
-
-fn work_site(title: Str, space: Room, shape: Rectangle, lamps: [Lamp]) -> Site {
-  Site { title, normal: shape.normal(), plan: sampling.plan_work(space, shape, lamps) }
 }
 
 fn gain(title: Str, lux: F64) -> Gain {
@@ -84,19 +82,13 @@ fn wire(gallery: Gallery, space: Room) -> (List<Circuit>, List<Lamps>) {
   (circuits, lamps)
 }
 
-fn lay_out(gallery: Gallery, space: Room, lamps: [Lamp]) -> Layout {
+fn lay_out(gallery: Gallery, space: Room) -> Layout {
   var layout = Layout {}
   for work in gallery.works {
     title = "work \"{work.name}\""
     shape = placement.hang(space, title, work.at, work.facing, work.size)
     layout.add_panel(title, shape, work.reflectance)
-    layout.limits.push(LimitSite {
-      name: work.name,
-      max_lux: work.max_lux,
-      shape,
-      site: work_site(title, space, shape, lamps),
-    })
-
+    layout.works.push(HungWork { name: work.name, title, max_lux: work.max_lux, shape })
     if work.min_lux is some(min_lux) {
       site = Site { title, normal: shape.normal(), plan: Plan { positions: [shape.center()] } }
       layout.goals.push(GoalSite { name: work.name, kind: :display, min_lux, site })
@@ -129,17 +121,22 @@ fn lay_out(gallery: Gallery, space: Room, lamps: [Lamp]) -> Layout {
 pub fn of(gallery: Gallery, patch_count: PatchCount) -> Survey {
   space = room.build(gallery.room, gallery.partitions)
   (circuits, lamps) = wire(gallery, space)
-  layout = lay_out(gallery, space, lamps.flat_map(each => each))
+  layout = lay_out(gallery, space)
+  all_lamps = lamps.flat_map(each => each)
   divided = patches.divide(space, patches.size_for(space, patch_count), layout.panels)
-  targets = layout.limits.map(each => Target(space, each.shape, each.max_lux))
-  refined = refinement.refine(space, divided, lamps.flat_map(each => each), targets)
+  targets = layout.works.map(each => Target(space, each.shape, each.max_lux))
+  refined = refinement.refine(space, divided, all_lamps, targets)
   solution = radiosity.solve(space, refined.patches, lamps)
   Survey {
     circuits,
-    limits: layout.limits.map(each => Limit {
+    limits: layout.works.map(each => Limit {
       name: each.name,
       max_lux: each.max_lux,
-      points: measure(solution, each.site),
+      points: measure(solution, Site {
+        title: each.title,
+        normal: each.shape.normal(),
+        plan: sampling.plan_work(space, each.shape, all_lamps, refined.patches),
+      }),
     }),
     goals: layout.goals.map(each => Goal {
       name: each.name,
