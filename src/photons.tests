@@ -1,4 +1,5 @@
 // Checks the radiosity against traced photons.
+import random
 import vectors { vec3 }
 import ./description { Gallery, Label, Position, Spotlight, Work }
 import ./dimming
@@ -117,4 +118,30 @@ test "the glow from a tiny spot is found between the points of a work's grid" {
   gallery.works[0].size = [0.1, 0.1]
   gallery.spotlights[0].lumens = 2
   check_against_photons(gallery, 100, columns: 21, rows: 9, photons: 10_000)
+}
+
+// The drawing hangs 15 cm to 1.2 m from a partition, on which the label is.
+fn random_hall(seed: u64) -> Gallery {
+  var rng = random.new(seed)
+  (x, y) = (2.0 + 20.0 * rng.float(), 14.8 - 0.7 * rng.float())
+  gap = 0.15 + rng.float().powi(2)
+  label = label_at([x, y, 1.0 + rng.float()], :east)
+  var gallery =
+    hall(x + gap + 0.25, label, [x + 1.0 + rng.float(), y, 3.9], 2.0 + 10.0 * rng.float())
+  gallery.partitions.push(partition("screen", [x, 15.0], [x, 14.0 - 2.0 * rng.float()], 2.5))
+  gallery.room.reflectance.walls = 0.4 + 0.45 * rng.float()
+  gallery.labels[0].min_lux = 1_000_000
+  gallery.spotlights[0].lumens = 2500
+  gallery
+}
+
+test "with the usual patches, a work near a bright spot reads within 2% of traced photons" {
+  set_time_limit(180s)
+  check_against_photons(
+    random_hall(u64(each(0..6))),
+    patches.usual_count,
+    columns: 11,
+    rows: 5,
+    photons: 30_000,
+  )
 }
