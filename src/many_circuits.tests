@@ -1,0 +1,193 @@
+// Checks the search with dozens of circuits, where it can't be compared with every set of levels.
+// Each show is made up around levels that are known to be safe, and the search has to do as well as
+// those, or say that it was cut short. Light is added up here without the program's code.
+import random { Rng }
+import ./balance { Goal, Kind, Limit, Survey }
+import ./dimming { Choice }
+import ./light { Level, Lux, Point, Share }
+import ./report
+import ./surveys { survey }
+
+// Each bay has a drawing, a label and a lamp for each. The last circuit lights the aisle.
+type Bays = Int where 12 <= it <= 20
+
+data Show { survey: Survey, known: List<Level> }
+
+fn between(low: F64, high: F64, edit rng: Rng) -> F64 { low + (high - low) * rng.float() }
+
+// Gets about this many lux from these circuits at 100%. As in a real room, it also gets a little
+// stray light from every circuit, and nearly the same as the points around it.
+fn point(lux: [(Int, F64)], stray: [F64], edit rng: Rng) -> Point {
+  var shares = List<Share>()
+  for circuit, reflected in stray {
+    direct = lux.first_where(each => each.0 == circuit)?.1 else 0.0
+    shares.push(Share {
+      direct: (1e4 * direct * between(0.7, 1.0, edit rng)).to_int() else panic("it's small"),
+      reflected: (1e4 * reflected * between(0.98, 1.0, edit rng)).to_int() else panic("it's small"),
+    })
+  }
+
+  Point { shares }
+}
+
+fn microlux(spot: Point, levels: [Level]) -> Int {
+  var total = 0
+  for at, share in spot.shares { total += (share.direct + share.reflected) * levels[at] }
+  total
+}
+
+fn dimmest(points: [Point], levels: [Level]) -> Int {
+  points.map(spot => microlux(spot, levels)).min() else panic("there are points")
+}
+
+fn is_lit(goal: Goal, levels: [Level]) -> Bool {
+  dimmest(goal.points, levels) >= goal.min_lux.units * 100_000
+}
+
+fn is_safe(limits: [Limit], levels: [Level]) -> Bool {
+  limits.all(
+    limit => limit.points.all(spot => microlux(spot, levels) <= limit.max_lux.units * 100_000)
+  )
+}
+
+// The known levels just reach its minimum.
+fn goal_for(kind: Kind, points: [Point], known: [Level]) -> Goal {
+  Goal { name: "g", kind, min_lux: Lux.units(dimmest(points, known) / 100_000), points }
+}
+
+// The known levels light everything, and leave each drawing under 2 lux to spare.
+fn show(seed: u64, bays: Bays) -> Show {
+  var rng = random.new(seed), known = List<Level>(), limits = List<Limit>(), goals = List<Goal>()
+  aisle = 2 * bays
+  for _ in 0..=aisle { known.push(10 + rng.below(60)) }
+  for bay in 0..bays {
+    var stray = List<F64>()
+    for circuit in 0..aisle {
+      stray.push(between(0.2, 0.5, edit rng) / F64(1 + (circuit / 2 - bay).abs()))
+    }
+
+    stray.push(10.0)
+    (for_drawing, for_label, spill) = (2 * bay, 2 * bay + 1, between(5.0, 120.0, edit rng))
+    center = point([(for_drawing, 100.0), (for_label, spill / 8.0)], stray, edit rng)
+    var drawing: List<Point> = [center], label = List<Point>()
+    for _ in 0..2 {
+      drawing.push(point([(for_drawing, 75.0), (for_label, spill)], stray, edit rng))
+      label.push(point([(for_drawing, 30.0), (for_label, 300.0)], stray, edit rng))
+    }
+
+    brightest = drawing.map(spot => microlux(spot, known)).max() else panic("there are points")
+    max_lux = Lux.units(brightest / 100_000 + 1 + rng.below(19))
+    limits.push(Limit { name: "w", max_lux, points: drawing })
+    goals.push(goal_for(:display, [center], known))
+    goals.push(goal_for(:label, label, known))
+  }
+
+  floor = point([(aisle, 80.0)], List.filled(aisle + 1, 0.1), edit rng)
+  goals.push(goal_for(:walkway, [floor], known))
+  lumens: List<Size> =
+    List.filled_by(aisle + 1, at => if at == aisle { 9600 } else { 300 - at % 2 * 150 })
+  Show { survey: survey(lumens, limits, goals), known }
+}
+
+// Some labels now ask for 2 to 5 times as much.
+fn crowded_show(seed: u64, bays: Bays) -> Show {
+  var made = show(seed, bays), rng = random.new(seed)
+  for edit goal in made.survey.goals {
+    if goal.kind == :label and rng.below(6) == 0 {
+      goal.min_lux = Lux.units(goal.min_lux.units * (2 + rng.below(4)))
+    }
+  }
+
+  made
+}
+
+fn lit_counts(goals: [Goal], levels: [Level]) -> List<Int> {
+  [Kind.walkway, :label, :display].map(
+    kind => goals.count(goal => goal.kind == kind and is_lit(goal, levels))
+  )
+}
+
+// The share of its minimum that it gets from its main circuits.
+fn share(goal: Goal, levels: [Level]) -> F64 {
+  lux = goal.points.map(spot => {
+    gains = spot.shares.map(each => each.direct + each.reflected)
+    var total = 0
+    for at, gain in gains {
+      if gains.all(other => other <= 4 * gain) { total += gain * levels[at] }
+    }
+
+    total
+  })
+
+  F64(lux.min() else panic("there are points")) / F64(goal.min_lux.units * 100_000)
+}
+
+// The known levels, and the chosen ones with one bay's lamps moved by up to 3% or set as known.
+fn rivals(made: Show, chosen: [Level]) -> List<List<Level>> {
+  var all: List<List<Level>> = [made.known]
+  for first in 0..chosen.size - 1 by 2 {
+    var rival = copy chosen
+    (rival[first], rival[first + 1]) = (made.known[first], made.known[first + 1])
+    all.push(rival)
+    for step in 0..49 {
+      rival[first] = Level.of(chosen[first] + step % 7 - 3) else continue
+      rival[first + 1] = Level.of(chosen[first + 1] + step / 7 - 3) else continue
+      all.push(rival)
+    }
+  }
+
+  all.filter(rival => is_safe(made.survey.limits, rival))
+}
+
+// Returns whether the report says that the search finished.
+fn check_no_rival_is_better(made: Show, max_work: Size) -> Bool {
+  (goals, choice) = (made.survey.goals, dimming.choose(made.survey, max_work))
+  expect is_safe(made.survey.limits, made.known) and is_safe(made.survey.limits, choice.levels)
+  printed = report.text(made.survey, choice)
+  if printed.contains("might leave fewer underlit") { return false }
+  (others, counts) = (rivals(made, choice.levels), lit_counts(goals, choice.levels))
+  expect others.all(rival => lit_counts(goals, rival) <= counts)
+  if printed.contains("cut short") { return false }
+
+  // The search works to 0.11 lux, and saving lumens may then take up to 0.1 lux more from each.
+  lit = goals.filter(goal => is_lit(goal, choice.levels))
+  underlit = goals.filter(goal => not is_lit(goal, choice.levels))
+  most = underlit.sum(goal => share(goal, choice.levels) + 2.1 / F64(goal.min_lux.units))
+  for rival in others {
+    if lit.all(goal => is_lit(goal, rival)) {
+      expect underlit.sum(goal => share(goal, rival)) <= most
+    }
+  }
+
+  true
+}
+
+// A search that's allowed little or no work stands in for one in a room that's too large for it.
+table Effort | max_work: Size {
+  hurried    | 0
+  brief      | 20_000_000
+}
+
+test "everything is lit if some levels light it all, unless the search was cut short" (
+  seed: u64,
+  bays: Bays,
+  effort: Effort,
+) {
+  _ = check_no_rival_is_better(show(seed, bays), effort.max_work)
+}
+
+test "no rival lights more or comes nearer, unless the search was cut short" (
+  seed: u64,
+  bays: Bays,
+  effort: Effort,
+) {
+  _ = check_no_rival_is_better(crowded_show(seed, bays), effort.max_work)
+}
+
+// A search that always gave up would pass the tests above.
+test "given time, the search finishes with 33 circuits" {
+  set_time_limit(180s)
+  seed = u64(each(0..10))
+  expect check_no_rival_is_better(show(seed, 16), 1_000_000_000)
+  expect check_no_rival_is_better(crowded_show(seed, 16), 2_000_000_000)
+}
