@@ -1,4 +1,4 @@
-import ./surveys { goal, survey, work }
+import ./surveys { goal, point, survey, work }
 
 fn obstacle_for(label_lux: [Int], levels: [Level]) -> Obstacle? {
   works = [work("near", 50, [100, 0]), work("far", 50, [0, 100]), work("twin", 25, [50, 0])]
@@ -16,3 +16,19 @@ test "the works that hold back the label's best circuit are named" {
 }
 
 test "nothing is blamed if nothing is in the way" { expect obstacle_for([400, 0], [10, 0]) is none }
+
+test "a walkway that's held back at both ends names the work at each, and no other" {
+  aisle = Goal {
+    name: "a",
+    kind: :walkway,
+    min_lux: 90,
+    points: [point([100, 0, 0]), point([0, 100, 0])],
+  }
+
+  works = [
+    work("west", 50, [100, 0, 0]),
+    work("east", 50, [0, 100, 0]),
+    work("elsewhere", 50, [0, 0, 100]),
+  ]
+  expect find(survey([1, 1, 1], works, [aisle]), aisle, [50, 50, 50]) == :works(["west", "east"])
+}

@@ -1,7 +1,9 @@
-// Checks how much light underlit things get, in generated surveys of three circuits.
+// Checks how much light underlit things get, and why they get no more, in generated surveys of
+// three circuits.
 import ./balance { Goal, Kind, Survey }
 import ./dimming { Choice }
 import ./light { Level, Lux }
+import ./obstacle
 import ./report
 import ./surveys { point, survey, work }
 
@@ -48,7 +50,14 @@ fn Show.is_safe(self, levels: [Level]) -> Bool {
 fn Show.survey(self) -> Survey {
   survey(
     [300, 700, 500],
-    @drawings.map(each => work("w", Lux.units(10 * each.max_lux), each.spot.map(lux => Int(lux)))),
+    List.filled_by(
+      2,
+      at => work(
+        "w{at}",
+        Lux.units(10 * @drawings[at].max_lux),
+        @drawings[at].spot.map(lux => Int(lux)),
+      ),
+    ),
     @needs.map(need => Goal {
       name: "g",
       kind: need.kind,
@@ -103,5 +112,60 @@ test "no levels bring underlit things nearer, unless the report says that it was
         expect underlit.sum(need => need.share(other)) <= most
       }
     }
+  }
+}
+
+// The most that it could read with no circuit turned down, if the named drawings had no limits.
+fn Show.most_without(self, names: [Text], need: Need, levels: [Level]) -> Int {
+  kept = [0, 1].filter(at => not names.has("w{at}")).map(at => @drawings[at])
+  var most = 0
+  for first in levels[0]..=100 {
+    var third = 100
+    for second in levels[1]..=100 {
+      while third >= levels[2]
+          and kept.any(each => hundredths(each.spot, [first, second, third]) > 100 * each.max_lux) {
+        third -= 1
+      }
+
+      if third < levels[2] { break }
+      most = max(most, need.tenths([first, second, third]))
+    }
+  }
+
+  most
+}
+
+test "the reason that's given for something underlit is true" (show: Show) {
+  (surveyed, choice) = (show.survey(), show.choice())
+  levels = choice.levels
+  for at, need in show.needs {
+    if need.is_met(levels) { continue }
+    found = obstacle.find(surveyed, surveyed.goals[at], levels)
+    match found {
+      some(:weak_lamps(most)) => {
+        expect most.units == need.tenths([100, 100, 100]) and not need.is_met([100, 100, 100])
+      }
+      some(:works(names)) => {
+        expect need.is_met([100, 100, 100])
+        expect show.most_without(names, need, levels) > need.tenths(levels)
+
+        // Each is over its limit when just the circuits that light this thing are turned right up.
+        turned_up: List<Level> = List.filled_by(3, circuit => {
+          if need.spots.any(spot => spot[circuit] > 0) { 100 } else { levels[circuit] }
+        })
+
+        for number, drawing in show.drawings {
+          if names.has("w{number}") {
+            expect hundredths(drawing.spot, turned_up) > 100 * drawing.max_lux
+          }
+        }
+      }
+      none => {}
+    }
+
+    // Only a search that was cut short can leave it underlit with nothing in the way.
+    is_within_reach = show.most_without([], need, levels) >= 10 * need.min_lux()
+    expect is_within_reach or found is not none
+    expect not (is_within_reach and choice.meets_most)
   }
 }
