@@ -39,7 +39,7 @@ pub spec fn is_underlit(goal: Goal, levels: [Level]) -> Bool {
 }
 
 // A goal's reading is the light at its dimmest point, in whole tenths of a lux.
-spec fn reads_higher(goal: Goal, raised: [Level], levels: [Level]) -> Bool {
+pub spec fn reads_higher(goal: Goal, raised: [Level], levels: [Level]) -> Bool {
   any dimmest in goal.points {
     every point in goal.points {
       exact_light(point, raised) / 100_000 > exact_light(dimmest, levels) / 100_000
@@ -66,7 +66,7 @@ pub spec fn uses_spare_light(survey: Survey, levels: [Level]) -> Bool {
   every goal in survey.goals { not is_needlessly_dim(survey.limits, goal, levels) }
 }
 
-spec fn is_no_higher(lower: [Level], higher: [Level]) -> Bool {
+pub spec fn is_no_higher(lower: [Level], higher: [Level]) -> Bool {
   lower.size == higher.size and every circuit in 0..lower.size { lower[circuit] <= higher[circuit] }
 }
 

@@ -1,12 +1,36 @@
 // Says why a goal is underlit, so that staff know what to move or replace.
-import ./balance { Goal, Limit, Survey }
-import ./light { Level, Lux }
+import ./balance {
+  Goal, Limit, Survey, is_no_higher, is_respected, is_safe, is_underlit, reads_higher,
+}
+import ./light { Level, Lux, exact_gain, exact_light, exact_microlux }
 
 pub type Obstacle =
   | weak_lamps(most: Lux)     // It's underlit even with every dimmer at 100%.
   | works(names: List<Text>)  // More light for it would put these over their limits.
 
+// The names are those of the works that are over their limits, and of no others.
+spec fn names_the_exceeded(names: [Text], limits: [Limit], levels: [Level]) -> Bool {
+  (every limit in limits { is_respected(limit, levels) or names.has(limit.name) })
+    and every name in names {
+      any limit in limits { limit.name == name and not is_respected(limit, levels) }
+    }
+}
+
+spec fn lights(goal: Goal, circuit: Int) -> Bool {
+  any point in goal.points { exact_gain(point, circuit) > 0 }
+}
+
+// No circuit is turned down, and only those that light the goal are turned up.
+spec fn is_turned_up_for(goal: Goal, levels: [Level], raised: [Level]) -> Bool {
+  is_no_higher(levels, raised) and every circuit in 0..levels.size {
+    raised[circuit] == levels[circuit] or lights(goal, circuit)
+  }
+}
+
 fn exceeded_names(limits: [Limit], levels: [Level]) -> List<Text> {
+  claim names_the_exceeded(result, limits, levels)
+  claim result.is_empty() == is_safe(limits, levels)
+
   var names = List<Text>()
   for limit in limits {
     if limit.reading(levels).total > limit.max_lux { names.push(limit.name) }
@@ -17,6 +41,8 @@ fn exceeded_names(limits: [Limit], levels: [Level]) -> List<Text> {
 
 // The circuit that gives most to the goal's dimmest point, of those that can still be turned up.
 fn best_circuit(goal: Goal, levels: [Level]) -> Size {
+  claim lights(goal, result)
+
   shares = goal.dimmest_point(levels).shares
   var best: Size? = none, most = 0
   for circuit, share in shares {
@@ -30,6 +56,9 @@ fn best_circuit(goal: Goal, levels: [Level]) -> Size {
 // over its limit. Stopping at the first such work could leave out another that's as much in the
 // way, as when a walkway has one at each end.
 fn turn_up(limits: [Limit], goal: Goal, levels: [Level]) -> List<Level> {
+  claim is_turned_up_for(goal, levels, result) and reads_higher(goal, result, levels)
+  claim not (is_underlit(goal, result) and is_safe(limits, result))
+
   start = goal.reading(levels).total
   var raised = copy levels
   loop {
@@ -43,6 +72,35 @@ fn turn_up(limits: [Limit], goal: Goal, levels: [Level]) -> List<Level> {
 // may have missed.
 pub fn find(survey: Survey, goal: Goal, levels: [Level]) -> Obstacle? {
   require not goal.is_met(levels)
+
+  // When the lamps are blamed, no levels at all would read higher than is said, or be enough.
+  claim if result is some(:weak_lamps(most)) {
+    most < goal.min_lux and every other: List<Level> {
+      if other.size == levels.size {
+        any point in goal.points { exact_light(point, other) < exact_microlux(most) + 100_000 }
+      }
+    }
+  }
+
+  // When works are blamed, the lamps would be enough. Turning some of the goal's own circuits up
+  // makes it read higher, and puts just those works over their limits.
+  claim if result is some(:works(names)) {
+    not names.is_empty()
+      and (any other: List<Level> { not is_underlit(goal, other) })
+      and any raised: List<Level> {
+        is_turned_up_for(goal, levels, raised)
+          and reads_higher(goal, raised, levels)
+          and names_the_exceeded(names, survey.limits, raised)
+      }
+  }
+
+  claim if result is none {
+    any raised: List<Level> {
+      is_no_higher(levels, raised)
+        and is_safe(survey.limits, raised)
+        and not is_underlit(goal, raised)
+    }
+  }
 
   all_full: List<Level> = List.filled(levels.size, 100)
   if not goal.is_met(all_full) { return :weak_lamps(goal.reading(all_full).total) }
