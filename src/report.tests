@@ -1,3 +1,5 @@
+import ./balance { Limit }
+import ./light { Lux, Point, Share }
 import ./surveys { goal, survey, work }
 
 test "each kind has its own table, and everything that's underlit is listed" {
@@ -53,4 +55,77 @@ test "a name can't add a line or control the terminal" {
   surveyed = survey([500], [], [goal(:label, "1\nforged\u{1b}[2J", 100, [50])])
   report = text(surveyed, Choice { levels: [100], meets_most: true, comes_nearest: true })
   expect not report.contains("\nforged") and not report.contains("\u{1b}")
+}
+
+// Hundredths of a lux for each percent, so that totals often fall on and between tenths.
+type Step = Int where 0 <= it <= 30
+type Tenths = Int where 0 <= it <= 300
+
+// What each of two circuits gives a point.
+data Spot { direct: [Step; 2], reflected: [Step; 2] }
+data Thing { kind: Kind, spots: [Spot; 2], tenths: Tenths }
+
+fn Spot.point(self) -> Point {
+  Point {
+    shares: [0, 1].map(at => Share {
+      direct: 10_000 * @direct[at],
+      reflected: 10_000 * @reflected[at],
+    }),
+  }
+}
+
+// Its direct light and its total, in hundredths of a lux.
+fn Spot.light(self, levels: [Level]) -> (Int, Int) {
+  direct = @direct[0] * levels[0] + @direct[1] * levels[1]
+  (direct, direct + @reflected[0] * levels[0] + @reflected[1] * levels[1])
+}
+
+fn figure(tenths: Int) -> Text { "{tenths / 10}.{tenths % 10}" }
+
+fn figures(direct: Int, total: Int, threshold: Int) -> Text {
+  [direct, total - direct, total, threshold].map(tenths => figure(tenths)).join(" ")
+}
+
+// The proofs end at the readings. This follows them into the text.
+test "the printed figures and the underlit list are those of a plain sum" (
+  drawing: [Spot; 2],
+  things: [Thing; 3],
+  levels: [Level; 2],
+) {
+  goals = List.filled_by(3, at => Goal {
+    name: "g{at}",
+    kind: things[at].kind,
+    min_lux: Lux.units(things[at].tenths),
+    points: things[at].spots.map(spot => spot.point()),
+  })
+
+  limits = [Limit { name: "w", max_lux: 120, points: drawing.map(spot => spot.point()) }]
+  choice = Choice { levels: copy levels[..], meets_most: true, comes_nearest: true }
+  lines =
+    text(survey([1, 2], limits, goals), choice).lines().map(line => line.words().list().join(" "))
+  expect lines[2..4] == ["1 lm 1 {levels[0]}%", "2 lm 1 {levels[1]}%"]
+  brightest = max(drawing[0].light(levels).1, drawing[1].light(levels).1)
+  expect drawing.any(spot => {
+    (direct, total) = spot.light(levels)
+    total == brightest and lines.has("w {figures((direct + 9) / 10, (total + 9) / 10, 1200)}")
+  })
+
+  var underlit = List<Text>()
+  for at, thing in things {
+    dimmest = min(thing.spots[0].light(levels).1, thing.spots[1].light(levels).1)
+    mark = if dimmest < 10 * thing.tenths { " underlit" } else { "" }
+    expect thing.spots.any(spot => {
+      (direct, total) = spot.light(levels)
+      total == dimmest and lines.has("g{at} {figures(direct / 10, total / 10, thing.tenths)}{mark}")
+    })
+
+    if mark != "" {
+      underlit.push("\"g{at}\" gets {figure(dimmest / 10)} of {figure(thing.tenths)} lux")
+    }
+  }
+
+  listed = lines.filter(line => line.contains(" gets "))
+  expect listed.map(line => copy line[line.find_or_end('"')..line.find_or_end(':')]) == underlit
+  expect lines.has("Every work is within its limit, and nothing is underlit.")
+    == underlit.is_empty()
 }

@@ -1,7 +1,7 @@
 import math { pi }
 import ./description { Label, Position, Spotlight, Walkway, Work }
 import ./figures { is_within_percent }
-import ./rooms { small_room }
+import ./rooms { partition, small_room }
 
 fn spotlight(circuit: Str, at: Position, aim: Position, beam: F64) -> Spotlight {
   Spotlight { circuit, at, aim, lumens: 1000, beam }
@@ -80,4 +80,25 @@ test "light that's too strong to count is refused" {
   expect of(black_gallery([touching]), 20) fails Mistake {
     message: `work "w" could get over 100 million lux: a lamp is too close to it`,
   }
+}
+
+type Decimeter = Int where 5 <= it <= 30
+type Degrees = Int where 1 <= it <= 170
+
+test "a work behind a wall of two partitions gets no light at all, however it's measured" (
+  y: [Decimeter; 3],
+  joint_x: Decimeter,
+  beam: Degrees,
+) {
+  var gallery = black_gallery([spotlight("a", [2.0, 0.2, 2.9], [2.0, 4.0, 1.5], F64(beam))])
+  joint: description.FloorPosition = [F64(joint_x) / 10.0, F64(y[1]) / 10.0]
+  gallery.room = small_room(0.8)
+  gallery.partitions = [
+    partition("west", [0.0, F64(y[0]) / 10.0], joint, none),
+    partition("east", joint, [4.0, F64(y[2]) / 10.0], none),
+  ]
+  gallery.works[0].size = [0.3, 0.2]
+  gallery.labels.clear()
+  gallery.walkways.clear()
+  expect of(gallery, 50).limits[0].points.all(point => point.light([100]) == 0)
 }
