@@ -1,6 +1,9 @@
 # Notes
 
 ## Open questions
+- **Should a work be kept a little under its limit, to allow for error in the calculation?** It isn't, since the spec's limit is "in the calculation". A work that's reported at its limit may really get 2 or 3% more, so staff who can't accept that should give a lower limit.
+- **Should coarse patches be refused?** They only bring a warning, with the usual exit code, since a quick rough run is useful. A script that reads just the exit code won't notice.
+- **Does a thin shadow make a label or a walkway underlit?** Only if it falls on a measuring point. Following every shadow, as for a work, would fail a walkway for a sliver of floor beside a partition.
 - **Which gives way when a walkway and a label compete for the same work's allowance?** The spec only says that the work wins. Walkways come first here, since people can trip, and then labels.
 - **Is a limit for a work's brightest point or its average?** It's for the brightest point, since that's where paper fades. In the same way, a label or a walkway is judged at its dimmest point.
 - **Does a dimmer at 50% give half the light?** It's taken to. Many real dimmers follow a curve, and their levels would have to be converted.
@@ -10,7 +13,7 @@
 - **Should a work be lit for display?** The spec gives only limits, so a work is lit only if it's given a `min_lux`.
 
 ## Rules that must always hold
-1. No work gets more light than its limit, at the whole percentages that are printed.
+1. No work gets more light than its limit, at the whole percentages that are printed. Its measuring points and the patches around it are fine enough to find its brightest light as closely as README.md says, or the report warns that the patches are coarse.
 2. Every circuit gets one level, which is a whole percentage from 0 to 100, and all of its lamps share it.
 3. Every label or walkway that's too dim is listed, and none that's bright enough is.
 4. No label or walkway is left too dim if some levels would light them all within the works' limits, unless the report says that the search was cut short.
@@ -19,11 +22,13 @@
 7. A description with a mistake in it is refused with the reason, and never guessed at.
 8. Nothing is left underlit at levels where one more percent on one of its main circuits would raise its reading and keep every work within its limit, however large the room.
 9. Underlit things are brought as near their minimums as README.md says, or the report says that the search was cut short.
+10. The reason that's given for something underlit is true: either no levels would light it, or it would read higher if just the named works had no limits.
 
 ## Other rules
-- Works and labels are measured at points at most 5 cm apart, and walkways at floor level at most 25 cm apart, edges included. A side has at most 100 steps, so a longer one has wider gaps. A work is also measured as near as it gets to each lamp's hot spot.
+- Works and labels are measured at points at most 5 cm apart, and walkways at floor level at most 25 cm apart, edges included. A side has at most 100 steps, so a longer one has wider gaps. A work is also measured as near as it gets to each lamp's hot spot, on both sides of a shadow's edge, and more finely in narrow beams and beside bright spots. A strip of light that's under 2 micrometers wide is ignored.
 - What one percent of a circuit gives a point is rounded up to a millionth of a lux, and all later sums are exact. So a work whose limit is 0 turns off every circuit that reaches it at all.
 - A thing's main circuits are those of any of its points, and its reading is the total that's printed. Other circuits are turned up to make something readable, but not to make it a little less underlit.
+- "Held back by" names the works that go over their limits as a thing's best circuits are turned up, a percent at a time, once it reads higher. A work across the room is named if it's so near its limit that stray light puts it over. Others may be in the way after those.
 - Light that the search leaves to spare goes to underlit walkways first, then labels and then works, each in the description's order.
 - If several sets of labels are equally large, any one may be lit, but the same description always gets the same report.
 - A lamp is a point, whose intensity falls off as a power of the cosine. It has 1 to 1,000,000 lumens and a beam of 1 to 170 degrees. It may be on the ceiling or a wall, where any of its beam that points out of the room is lost, but not within 1 mm of a partition.

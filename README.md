@@ -35,9 +35,11 @@ Every work is within its limit. Underlit:
   label "3" gets 39.0 of 100.0 lux: held back by the limit on "Heron"
 ```
 
-The file may be `-` for standard input. `--patches N` sets roughly how many patches are used, from 1 to 15,000, and is 3,000 by default. The exit code is 0 if everything is lit, 1 if something is underlit (the levels are still safe to use), 2 for bad input and 3 if the report couldn't be written.
+The file may be `-` for standard input. `--patches N` sets roughly how many patches are used, from 1 to 15,000, and is 3,000 by default. Up to 3,000 more are added around bright spots near works. The exit code is 0 if everything is lit, 1 if something is underlit (the levels are still safe to use), 2 for bad input and 3 if the report couldn't be written.
 
-The examples take under a second, and a wing with 40 works and 47 circuits takes a few. 15,000 patches take 1 GB, and from 7 seconds to a minute.
+If the patches are too coarse to rely on, the report ends with a warning. That happens with fewer than 3,000, in a room so large that a patch would span its height or its width, and when the bright spots near works need more patches than can be added. Run it again with more before you use those levels. The warning doesn't change the exit code.
+
+The examples take under a second, and a wing with 40 works and 47 circuits takes a few. One with 200 wide beams and 30 partitions takes about 40. 15,000 patches take from 1 to 1.6 GB, and from 7 seconds to a minute.
 
 ## Describing a room
 
@@ -94,13 +96,19 @@ The search is exact for a small room, but is cut short in a hard one, such as so
 - Nothing is left underlit where one more percent on a main circuit of any of its points would raise its total and keep every work within its limit. That holds in a room of any size, even if the search is cut short.
 - A label, a walkway or a work is picked for the underlit list exactly when one of its measuring points is below its minimum.
 - A work's total is never less than the light at any of its points, and a label's or a walkway's is never more. Rounding a total never moves it across its limit or its minimum, and its direct and reflected parts add up to it.
+- When the lamps are blamed for something that's underlit, no levels at all would light it. When works are blamed, the lamps could light it, and there's a way to turn up circuits that reach it so that it reads higher and exactly those works go over their limits. When no reason is given, some safe levels would light it.
+
+The proofs start from the calculated light and end at the readings, and say nothing of a run that crashes.
 
 **Only tested:**
 - The light itself. It's compared with hand calculations, with traced photons (to 2%) and with the balance of energy (to 2%). No light passes through a partition.
-- The light between measuring points. In generated rooms, with beams of 8 to 60 degrees from 1.5 m out, a work was never more than 2% over its limit there.
+- **The 2% is for 3,000 patches or more, with no warning in the report,** and it isn't a bound. The tests put beams of 1 to 12 degrees beside a work, in a hall of 30 by 15 m. In a one-time comparison of about 180 made-up rooms, up to 100 by 60 m, the worst work got 2.4% of its limit more than was reported. With `--patches 100` it was 11%. Patches are only split for the sake of works, so a label or a walkway that's lit by a nearby bright spot can be further off.
+- The light between a work's measuring points. With gaps of 2 to 60 mm between partitions, and with overlapping beams of 1 to 12 degrees, direct light was never more than 1% and 0.05 lux above the reading, at generated levels. Reflected light between points is compared with photons for one tiny spot beside a work, and isn't tested through a gap. Nothing checks a label or a walkway between its points, where a thin shadow could fall.
 - That no other levels light more things, or light them all with fewer lumens, by trying every level in rooms of two circuits.
-- That no levels which light the same things bring the underlit ones nearer, unless the report says that the search was cut short, by trying every level in rooms of three circuits. Two shows with 41 circuits are checked against levels of light that are known to be reachable.
-- Reading and checking the description, which points are measured, the reason that's given for something that's underlit, and the report's text.
+- That no levels which light the same things bring the underlit ones nearer, unless the report says that the search was cut short, by trying every level in rooms of three circuits.
+- With 25 to 41 circuits, that a search which isn't said to be cut short lights as many things, and brings the rest as near, as levels that are known to be safe and as small changes to its own. Those shows are generated. Five with real light are also solved again with the minimums that are known to be reachable, and three of them in another order. No test tries every level with so many circuits.
+- That a work which isn't in the way isn't blamed too, beyond what's proved above. That has a few examples.
+- Reading and checking the description, which points are measured, the warning, the exit code and the report's text. The printed figures and the underlit list are compared with a plain sum, on generated light.
 
 That there's a level for each circuit is proved, and that it's from 0 to 100 is ensured by its type.
 
