@@ -30,6 +30,17 @@ fn black_room(screens: [description.Partition], spotlights: [Spotlight]) -> Gall
   }
 }
 
+// The drawing stays where it is, but its wall becomes a partition in a deeper room.
+fn hung_on_partition(take gallery: Gallery) -> Gallery {
+  gallery.room.depth = 5.0
+  gallery.partitions.push(description.Partition {
+    ..partition("backing", [1.0, 4.0], [3.0, 4.0], 2.5),
+    reflectance: 0.0,
+  })
+
+  gallery
+}
+
 // Circuits are named by their positions in `levels`.
 fn spotlight(circuit: Int, at: Position, aim: Position, lumens: Int, beam: F64) -> Spotlight {
   Spotlight { circuit: "{circuit}", at, aim, lumens, beam }
@@ -101,6 +112,14 @@ test "light that passes between and over partitions is at most 1% above the read
 test "two narrow beams that overlap don't put a work over its limit between their hot spots" {
   var gallery =
     black_room([], [1.975, 2.075].map(x => spotlight(0, [x, 1.5, 1.525], [x, 4.0, 1.525], 5, 4.0)))
+  gallery.works[0].min_lux = 50
+  levels = dimming.choose(survey.of(gallery, 1)).levels
+  expect 45.0 <= brightest_lux(gallery, levels, 101, 81) <= 50.0
+}
+
+test "two narrow beams that overlap don't put a work on a partition over its limit" {
+  lamps = [1.975, 2.075].map(x => spotlight(0, [x, 1.5, 1.525], [x, 4.0, 1.525], 5, 4.0))
+  var gallery = hung_on_partition(black_room([], lamps))
   gallery.works[0].min_lux = 50
   levels = dimming.choose(survey.of(gallery, 1)).levels
   expect 45.0 <= brightest_lux(gallery, levels, 101, 81) <= 50.0
