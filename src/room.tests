@@ -69,6 +69,22 @@ test "from the floor, the visible surfaces fill the view exactly once" (screens:
   expect is_near(filled, 1.0)
 }
 
+type Percent = Int where 1 <= it <= 99
+
+test "a point on any surface is seen from just those places that it can see" (
+  screens: [Screen; 3],
+  x: Percent,
+  y: Percent,
+) {
+  screened = screened_room(screens)
+  eye = vec3(1.3717, 2.7131, 2.4319)
+  for surface in screened.surfaces {
+    shape = surface.shape
+    point = shape.at(shape.width * F64(x) / 100.0, shape.height * F64(y) / 100.0)
+    expect screened.view_from(eye).sees(point) == screened.view_from(point).sees(eye)
+  }
+}
+
 test "no light gets through the joint between two partitions" {
   halves = [
     partition("a", [2.0, 0.0], [2.0, 2.0], none),

@@ -141,6 +141,7 @@ data Pin {
 test "narrow beams that overlap are at most 1% above the reading, at any levels" (
   pins: [Pin; 3],
   levels: [Level; 2],
+  is_on_partition: Bool,
 ) {
   var gallery = black_room([], List.filled_by(3, at => {
     pin = pins[at]
@@ -150,6 +151,7 @@ test "narrow beams that overlap are at most 1% above the reading, at any levels"
   }))
 
   gallery.works[0].size = [0.15, 0.15]
+  if is_on_partition { gallery = hung_on_partition(gallery) }
   expect brightest_lux(gallery, levels, 101, 101) <= read_lux(gallery, levels) * 1.01 + 0.05
 }
 
