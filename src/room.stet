@@ -117,9 +117,12 @@ pub fn Room.view_from(self, eye: Vector) -> View {
   View { shadows: @partitions.filter_map(partition => shadow(partition, eye)) }
 }
 
-// A shadow includes its edges, or a ray could pass through the joint between two partitions.
+// A partition doesn't hide its own surface. But its shadow includes the other edges, or a ray could
+// pass through the joint between two partitions.
 pub fn View.sees(self, point: Vector) -> Bool {
-  @shadows.all(region => region.any(plane => plane.has_behind(point)))
+  @shadows.all(
+    region => not region[0].has_in_front(point) or region.any(plane => plane.has_behind(point))
+  )
 }
 
 // Adds up a measure, such as an area, over the parts of the polygon that no partition hides.
