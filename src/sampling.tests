@@ -155,6 +155,15 @@ test "narrow beams that overlap are at most 1% above the reading, at any levels"
   expect brightest_lux(gallery, levels, 101, 101) <= read_lux(gallery, levels) * 1.01 + 0.05
 }
 
+test "a work's center isn't lit past its limit to reach its minimum" {
+  lamps =
+    [-0.25, 0.25].map(x => spotlight(0, [2.0 + 2.0 * x, 2.0, 1.5], [2.0 + x, 4.0, 1.5], 300, 30.0))
+  var gallery = black_room([], lamps)
+  gallery.works[0] = Work { ..gallery.works[0], size: [0.45, 0.35], max_lux: 197.5, min_lux: 197.5 }
+  surveyed = survey.of(gallery, 1)
+  expect 190 <= surveyed.goals[0].reading(dimming.choose(surveyed).levels).total <= 197.5
+}
+
 test "in wide beams, a work that no shadow crosses has just its grid and its hot spots" {
   gallery = room.build(small_room(0.5), [partition("aside", [0.5, 3.0], [1.0, 3.0], none)])
   shape = placement.hang(gallery, "it", [2.0, 4.0, 1.5], :south, [0.5, 0.4])
