@@ -164,6 +164,21 @@ test "a work's center isn't lit past its limit to reach its minimum" {
   expect 190 <= surveyed.goals[0].reading(dimming.choose(surveyed).levels).total <= 197.5
 }
 
+type Centimeters = Int where 1 <= it <= 80
+
+// The proofs only cover the limit's points, so any other figure for the work could be over it.
+test "every point at which a work's light is reported is one that its limit protects" (
+  size: [Centimeters; 2],
+  beam: Degrees,
+) {
+  var gallery = black_room([], [spotlight(0, [1.7, 2.0, 2.9], [1.9, 4.0, 1.4], 1000, F64(beam))])
+  gallery.room = small_room(0.6)
+  gallery.works[0].size = [F64(size[0]) / 100.0, F64(size[1]) / 100.0]
+  gallery.works[0].min_lux = 30
+  surveyed = survey.of(gallery, 1)
+  expect surveyed.goals[0].points.all(point => surveyed.limits[0].points.has(point))
+}
+
 test "in wide beams, a work that no shadow crosses has just its grid and its hot spots" {
   gallery = room.build(small_room(0.5), [partition("aside", [0.5, 3.0], [1.0, 3.0], none)])
   shape = placement.hang(gallery, "it", [2.0, 4.0, 1.5], :south, [0.5, 0.4])
