@@ -198,6 +198,9 @@ fn Planner.add_between(edit self, position: Vector, cell: Rectangle) {
 
 pub fn plan_work(gallery: Room, shape: Rectangle, lamps: [Lamp], patches: [Patch]) -> Plan {
   var planner = Planner { plan: Plan { positions: [] }, numbers: Map(), places_between: Set() }
+
+  // A work's minimum is for its center, so the search turns that point up as far as it may.
+  _ = planner.add(shape.center())
   for position in grid(shape, wall_spacing) { _ = planner.add(position) }
   plane = shape.plane()
   for each in lamps {
