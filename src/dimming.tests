@@ -78,6 +78,13 @@ test "a label is lit when it and a work have no room to spare, and two circuits 
   expect levels_for([300, 700], [work("w", 1, [100, 99])], labels) == [1, 0]
 }
 
+test "a walkway that can only miss its minimum by a millionth of a lux doesn't end the search" {
+  shares: List<light.Share> = [3_030_303, 0].map(direct => light.Share { direct, reflected: 0 })
+  aisle = Goal { name: "a", kind: :walkway, min_lux: 100, points: [Point { shares }] }
+  label = goal(:label, "1", 33, [0, 100])
+  expect levels_for([1, 1], [work("w", 33, [100, 100])], [aisle, label]) == [0, 33]
+}
+
 test "a search that's cut short as it brightens underlit labels says so" {
   labels = [
     Goal { name: "1", kind: :label, min_lux: 1, points: [point([6, 2, 2]), point([0, 0, 34])] },
