@@ -165,3 +165,45 @@ test "no other levels meet more goals, or meet them all with less light" (
     }
   }
 }
+
+type Count = Int where 1 <= it <= 100
+type Percent = Int where 1 <= it <= 99
+type Microlux = Int where -3 <= it <= 3
+
+// With the first circuit at some level and the second at 1%, this gets its lux, but for a hair.
+data Tie { tens_of_lux: Count, first_share: Percent, miss: Microlux }
+
+fn Tie.lux(self) -> Threshold { light.Lux.units(100 * @tens_of_lux) }
+
+fn Tie.points(self, level: Count) -> balance.Points {
+  total = microlux(@lux()) + @miss
+  first = total * @first_share / 100 / level
+  [
+    Point {
+      shares: [first, total - first * level].map(direct => light.Share { direct, reflected: 0 }),
+    },
+  ]
+}
+
+test "a small search is exact, however narrowly levels meet or miss a limit or a minimum" (
+  level: Count,
+  drawing: Tie,
+  labels: [Tie; 2],
+) {
+  limit = balance.Limit { name: "w", max_lux: drawing.lux(), points: drawing.points(level) }
+  goals = List.filled_by(2, at => Goal {
+    name: "g",
+    kind: :label,
+    min_lux: labels[at].lux(),
+    points: labels[at].points(level),
+  })
+
+  chosen = levels_for([300, 700], [limit], goals)
+  for first in 0..=100 {
+    for second in 0..=100 {
+      if limit.reading([first, second]).total > limit.max_lux { break }
+      expect goals.count(each => each.is_met([first, second]))
+        <= goals.count(each => each.is_met(chosen))
+    }
+  }
+}
