@@ -31,19 +31,22 @@ fn Search.trial(edit self, take corner: Corner) -> Corner? {
   corner
 }
 
-// The two halves that leave out a variable's fractional value, or those that are worth searching.
+// Splits a variable's range between the whole numbers on each side of its value, and returns the
+// halves that are worth searching.
 fn Search.halves(edit self, corner: Corner, variable: Size) -> List<Corner> {
+  bounds = corner.variables[variable]
+  cut = corner.values[variable].floor().clamp(bounds.low, bounds.high - 1.0)
   var below = corner, above = corner
-  below.require_at_most(variable, corner.values[variable].floor())
-  above.require_at_least(variable, corner.values[variable].ceil())
+  below.require_at_most(variable, cut)
+  above.require_at_least(variable, cut + 1.0)
   [@trial(below), @trial(above)].filter_map(half => half)
 }
 
 // Tries splitting on each variable, and keeps the split that raises the costs most. That's slower
 // than taking the first, but it doesn't double the search for each variable that doesn't matter.
-fn Search.best_split(edit self, corner: Corner, fractional: [Size]) -> List<Corner> {
+fn Search.best_split(edit self, corner: Corner, candidates: [Size]) -> List<Corner> {
   var best = List<Corner>(), best_score = -1.0
-  for variable in fractional {
+  for variable in candidates {
     halves = @halves(corner, variable)
     if halves.size < 2 { return halves }
     score = (halves[0].cost() - corner.cost()).abs() * (halves[1].cost() - corner.cost()).abs()
@@ -51,6 +54,17 @@ fn Search.best_split(edit self, corner: Corner, fractional: [Size]) -> List<Corn
   }
 
   best
+}
+
+fn distance_from_whole(value: F64) -> F64 { (value - value.round()).abs() }
+
+// The variables that a corner could be split on. One that seems whole may still miss a constraint
+// by a hair once it's rounded, so there's always one until they're all fixed.
+fn splittable(corner: Corner, whole: [Size]) -> List<Size> {
+  free = whole.filter(at => corner.variables[at].low < corner.variables[at].high)
+  fractional = free.filter(at => distance_from_whole(corner.values[at]) > whole_tolerance)
+  if not fractional.is_empty() { return fractional }
+  [free.max_by(at => distance_from_whole(corner.values[at])) else return []]
 }
 
 // `cost_of` judges any rounded values exactly, and returns infinity for those that won't do. So an
@@ -82,22 +96,20 @@ pub fn minimize(
     }
 
     if outcome is :optimal and corner.cost() >= search.cutoff() { continue }
-    fractional = problem.whole.filter(
-      variable => (corner.values[variable] - corner.values[variable].round()).abs()
-        > whole_tolerance
-    )
-    if outcome is :stalled or fractional.is_empty() {
+    if outcome is :stalled {
       search.best.is_best = false
       continue
     }
 
+    candidates = splittable(corner, problem.whole)
+    if candidates.is_empty() { continue }
     if search.constraints.work < max_work {
       // The cheaper half is searched first, since it's the last to be pushed.
-      pending.append(search.best_split(corner, fractional).sorted_by(half => -half.cost()))
+      pending.append(search.best_split(corner, candidates).sorted_by(half => -half.cost()))
     } else {
       // One last quick descent, so that even a huge problem gets a fair answer.
       search.best.is_best = false
-      pending = search.halves(corner, fractional[0]).sorted_by(half => half.cost())
+      pending = search.halves(corner, candidates[0]).sorted_by(half => half.cost())
       pending.truncate(1)
     }
   }
