@@ -85,6 +85,18 @@ test "a walkway that can only miss its minimum by a millionth of a lux doesn't e
   expect levels_for([1, 1], [work("w", 33, [100, 100])], [aisle, label]) == [0, 33]
 }
 
+test "levels that exactly meet a limit and a minimum are found, when the two are nearly in proportion" {
+  drawing = Tie { tens_of_lux: 2, first_share: 2, miss: 2 }
+  ties = [
+    Tie { tens_of_lux: 1, first_share: 1, miss: 0 },
+    Tie { tens_of_lux: 89, first_share: 2, miss: 1 },
+  ]
+  labels =
+    ties.map(tie => Goal { name: "g", kind: :label, min_lux: tie.lux(), points: tie.points(2) })
+  limit = balance.Limit { name: "w", max_lux: drawing.lux(), points: drawing.points(2) }
+  expect levels_for([300, 700], [limit], labels) == [100, 0]
+}
+
 test "a search that's cut short as it brightens underlit labels says so" {
   labels = [
     Goal { name: "1", kind: :label, min_lux: 1, points: [point([6, 2, 2]), point([0, 0, 34])] },
