@@ -12,6 +12,10 @@ const usual_max_work = 12_000_000_000
 // ties.
 const token_light_cost = 0.0001
 
+// Light comes in whole microlux, so this much leeway lets no other levels through. Without it,
+// rounding could shut out levels that meet a limit or a minimum exactly.
+const leeway_microlux = 0.5
+
 pub data Choice {
   levels: List<Level>,
 
@@ -66,7 +70,9 @@ fn problem(survey: Survey, demands: [Demand], lumen_cost: F64, least_saving: F64
   var constraints = List<Constraint>(), whole = List<Size>()
   for limit in survey.limits {
     for point in limit.points {
-      constraints.push(Constraint(light_terms(point, -1.0), -F64(microlux(limit.max_lux))))
+      constraints.push(
+        Constraint(light_terms(point, -1.0), -F64(microlux(limit.max_lux)) - leeway_microlux)
+      )
     }
   }
 
@@ -74,17 +80,20 @@ fn problem(survey: Survey, demands: [Demand], lumen_cost: F64, least_saving: F64
     wanted = F64(microlux(demand.lux))
     if demand.terms is :required {
       for point in demand.goal.points {
-        constraints.push(Constraint(light_terms(point, 1.0), wanted))
+        constraints.push(Constraint(light_terms(point, 1.0), wanted - leeway_microlux))
       }
 
       continue
     }
 
     met = Term { variable: variables.size, weight: -wanted }
-    if demand.terms is :all_or_nothing(_) { whole.push(met.variable) }
+    is_whole = demand.terms is :all_or_nothing(_)
+    if is_whole { whole.push(met.variable) }
     variables.push(Variable { low: 0.0, high: 1.0, cost: -demand.reward() })
     for point in demand.goal.points {
-      constraints.push(Constraint(light_terms(point, 1.0) + [met], 0.0))
+      constraints.push(
+        Constraint(light_terms(point, 1.0) + [met], if is_whole { -leeway_microlux } else { 0.0 })
+      )
     }
   }
 
