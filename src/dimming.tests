@@ -85,18 +85,6 @@ test "a walkway that can only miss its minimum by a millionth of a lux doesn't e
   expect levels_for([1, 1], [work("w", 33, [100, 100])], [aisle, label]) == [0, 33]
 }
 
-test "levels that exactly meet a limit and a minimum are found, when the two are nearly in proportion" {
-  drawing = Tie { tens_of_lux: 2, first_share: 2, miss: 2 }
-  ties = [
-    Tie { tens_of_lux: 1, first_share: 1, miss: 0 },
-    Tie { tens_of_lux: 89, first_share: 2, miss: 1 },
-  ]
-  labels =
-    ties.map(tie => Goal { name: "g", kind: :label, min_lux: tie.lux(), points: tie.points(2) })
-  limit = balance.Limit { name: "w", max_lux: drawing.lux(), points: drawing.points(2) }
-  expect levels_for([300, 700], [limit], labels) == [100, 0]
-}
-
 test "a search that's cut short as it brightens underlit labels says so" {
   labels = [
     Goal { name: "1", kind: :label, min_lux: 1, points: [point([6, 2, 2]), point([0, 0, 34])] },
@@ -197,20 +185,40 @@ fn Tie.points(self, level: Count) -> balance.Points {
   ]
 }
 
+fn tied_survey(level: Count, drawing: Tie, labels: [Tie; 2]) -> Survey {
+  limit = balance.Limit { name: "w", max_lux: drawing.lux(), points: drawing.points(level) }
+  goals = labels.map(label => Goal {
+    name: "g",
+    kind: :label,
+    min_lux: label.lux(),
+    points: label.points(level),
+  })
+
+  survey([300, 700], [limit], goals)
+}
+
+fn tie(tens_of_lux: Count, first_share: Percent, miss: Microlux) -> Tie {
+  Tie { tens_of_lux, first_share, miss }
+}
+
+test "levels that exactly meet a limit and a minimum are found, when the two are nearly in proportion" {
+  expect choose(tied_survey(2, tie(2, 2, 2), [tie(1, 1, 0), tie(89, 2, 1)]))
+    == Choice { levels: [100, 0], meets_most: true, comes_nearest: true }
+}
+
+test "a small search is finished even if the simplex method stalls" {
+  choice = choose(tied_survey(2, tie(1, 1, 3), [tie(2, 1, 2), tie(5, 99, 1)]))
+  expect choice.meets_most and choice.comes_nearest
+}
+
 test "a small search is exact, however narrowly levels meet or miss a limit or a minimum" (
   level: Count,
   drawing: Tie,
   labels: [Tie; 2],
 ) {
-  limit = balance.Limit { name: "w", max_lux: drawing.lux(), points: drawing.points(level) }
-  goals = List.filled_by(2, at => Goal {
-    name: "g",
-    kind: :label,
-    min_lux: labels[at].lux(),
-    points: labels[at].points(level),
-  })
-
-  chosen = levels_for([300, 700], [limit], goals)
+  tied = tied_survey(level, drawing, labels)
+  (limit, goals) = (tied.limits[0], tied.goals)
+  chosen = levels_for([300, 700], tied.limits, goals)
   for first in 0..=100 {
     for second in 0..=100 {
       if limit.reading([first, second]).total > limit.max_lux { break }
