@@ -24,11 +24,11 @@ fn Search.cutoff(self) -> F64 { @best.cost - @least_saving }
 
 // Returns none if the corner can't lead to a better answer.
 fn Search.trial(edit self, take corner: Corner) -> Corner? {
-  if corner.settle_roughly(edit @constraints, @cutoff()) is :infeasible | :too_costly {
-    return none
+  match corner.settle_roughly(edit @constraints, @cutoff()) {
+    :infeasible | :too_costly => none
+    :stalled => Corner.cheapest(corner.variables)
+    :optimal => corner
   }
-
-  corner
 }
 
 // Splits a variable's range between the whole numbers on each side of its value, and returns the
@@ -87,6 +87,8 @@ pub fn minimize(
     outcome = corner.settle(edit search.constraints, search.cutoff())
     if outcome is :infeasible | :too_costly { continue }
 
+    // A stalled corner shows nothing, so its bounds are split afresh.
+    if outcome is :stalled { corner = Corner.cheapest(corner.variables) }
     for values in [
       corner.values.map(value => value.round()),
       corner.values.map(value => (value - whole_tolerance).ceil()),
@@ -96,11 +98,6 @@ pub fn minimize(
     }
 
     if outcome is :optimal and corner.cost() >= search.cutoff() { continue }
-    if outcome is :stalled {
-      search.best.is_best = false
-      continue
-    }
-
     candidates = splittable(corner, problem.whole)
     if candidates.is_empty() { continue }
     if search.constraints.work < max_work {
