@@ -206,6 +206,10 @@ test "levels that exactly meet a limit and a minimum are found, when the two are
     == Choice { levels: [100, 0], meets_most: true, comes_nearest: true }
 }
 
+test "a label is lit if trading one circuit for another slowly makes up its last microlux" {
+  expect choose(tied_survey(1, tie(4, 98, 0), [tie(5, 98, -2), tie(1, 1, 0)])).levels == [0, 50]
+}
+
 test "a small search is finished even if the simplex method stalls" {
   choice = choose(tied_survey(2, tie(1, 1, 3), [tie(2, 1, 2), tie(5, 99, 1)]))
   expect choice.meets_most and choice.comes_nearest
