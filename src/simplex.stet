@@ -7,8 +7,10 @@
 // A constraint that's missed by less than this is met.
 const slack = 1e-9
 
-// An edge that approaches a constraint more slowly than this is parallel to it.
+// An edge that approaches a constraint more slowly than this is parallel to it, unless the corner
+// is so near that a short step would still get there.
 const least_slope = 1e-9
+const short_step = 1000.0
 
 // A solution takes a few steps for each variable, so this many mean that it's going in circles.
 const max_steps_per_variable = 200
@@ -139,16 +141,18 @@ fn Corner.correct_drift(edit self) {
 // Moves along the edge that meets the constraint most cheaply. Returns false if no edge meets it.
 fn Corner.step_to(edit self, broken: Constraint) -> Bool {
   slopes = @edges.map(edge => broken.weigh(edge.direction))
+  shortfall = broken.shortfall(@values)
+  parallel_slope = min(least_slope, shortfall / short_step)
   var cheapest: Size? = none, price = F64.infinity()
   for at, slope in slopes {
-    if slope > least_slope and @edges[at].cost / slope < price {
+    if slope > parallel_slope and @edges[at].cost / slope < price {
       (cheapest, price) = (at, @edges[at].cost / slope)
     }
   }
 
   chosen = cheapest else return false
   direction = @edges[chosen].direction.map(each => each / slopes[chosen])
-  add_scaled(edit @values, direction, broken.shortfall(@values))
+  add_scaled(edit @values, direction, shortfall)
   for at, edit edge in @edges {
     if at == chosen or slopes[at] == 0.0 { continue }
     add_scaled(edit edge.direction, direction, -slopes[at])
