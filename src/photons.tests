@@ -145,3 +145,26 @@ test "with the usual patches, a work near a bright spot reads within 2% of trace
     photons: 30_000,
   )
 }
+
+// Two partitions wall off a small drawing, but for a gap. The lamp is on their other side, and
+// makes a bright spot on the far wall, in line with the gap and a place on the drawing.
+fn glimpsed_spot(gap: [description.FloorPosition; 2], drawing_x: F64, beam: F64) -> Gallery {
+  (x, y) = ((gap[0][0] + gap[1][0]) / 2.0, (gap[0][1] + gap[1][1]) / 2.0)
+  var label = label_at([drawing_x + (x - drawing_x) * 4.0 / (4.0 - y), 0.0, 1.5], :north)
+  label.min_lux = 1_000_000
+  var gallery = hall(2.0, label, [2.5, 1.0, 2.5], beam)
+  gallery.room = small_room(0.8)
+  gallery.partitions = [
+    partition("west", [0.0, gap[0][1]], gap[0], none),
+    partition("east", gap[1], [4.0, gap[1][1]], none),
+  ]
+  gallery.works[0].at = [2.0, 4.0, 1.5]
+  gallery.works[0].size = [0.1, 0.05]
+  gallery.spotlights[0].lumens = 8000
+  gallery
+}
+
+test "a bright spot that a work sees through a gap between two partitions is counted" {
+  gallery = glimpsed_spot([[2.015, 3.5], [2.035, 3.5]], 2.025, 3.0)
+  check_against_photons(gallery, 100, columns: 41, rows: 2, photons: 10_000)
+}
