@@ -168,3 +168,22 @@ test "a bright spot that a work sees through a gap between two partitions is cou
   gallery = glimpsed_spot([[2.015, 3.5], [2.035, 3.5]], 2.025, 3.0)
   check_against_photons(gallery, 100, columns: 41, rows: 2, photons: 10_000)
 }
+
+// The gap is 1 to 8 cm wide and 30 cm to 1.2 m from the drawing. Its sides are staggered.
+fn random_glimpse(seed: u64) -> Gallery {
+  var rng = random.new(seed)
+  (x, y) = (1.96 + 0.08 * rng.float(), 3.7 - 0.9 * rng.float())
+  (half_width, stagger) = (0.005 + 0.035 * rng.float().powi(2), 0.1 * rng.float())
+  var gallery = glimpsed_spot(
+    [[x - half_width, y - stagger], [x + half_width, y + stagger]],
+    x,
+    1.0 + 4.0 * rng.float(),
+  )
+  gallery.spotlights[0].lumens = 15_000
+  gallery
+}
+
+test "a work that sees a bright spot through any gap reads within 2% of traced photons" {
+  set_time_limit(180s)
+  check_against_photons(random_glimpse(u64(each(0..6))), 300, columns: 41, rows: 2, photons: 20_000)
+}
