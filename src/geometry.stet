@@ -184,6 +184,20 @@ pub fn Rectangle.cells(self, columns: Int, rows: Int) -> List<Rectangle> {
   })
 }
 
+// Cuts it from bottom to top, through each of the points that's within its width. They have to be
+// in order from left to right.
+pub fn Rectangle.cut_through(self, points: [Vector]) -> List<Rectangle> {
+  var parts = List<Rectangle>(), left = 0.0
+  for point in points {
+    x = (point - @origin).dot(@across)
+    if not (left + tolerance < x < @width - tolerance) { continue }
+    parts.push(Rectangle { ..self, origin: @at(left, 0.0), width: x - left })
+    left = x
+  }
+
+  parts + [Rectangle { ..self, origin: @at(left, 0.0), width: @width - left }]
+}
+
 // The same rectangle, seen from behind.
 pub fn Rectangle.back(self) -> Rectangle {
   Rectangle { ..self, origin: @at(@width, 0.0), across: @across.scale(-1.0) }

@@ -78,6 +78,7 @@ fn check_against_photons(
   columns: Int = 3,
   rows: Int = 5,
   photons: Int = 60_000,
+  percent: F64 = 2.0,
 ) {
   surveyed = survey.of(gallery, patch_count)
   levels = dimming.choose(surveyed).levels
@@ -89,8 +90,12 @@ fn check_against_photons(
     traced = max(traced, at_full * F64(levels[0]) / 100.0)
   }
 
-  expect 40.0 <= traced <= 51.0
-  expect is_within_percent(F64(surveyed.limits[0].reading(levels).total.units) / 10.0, traced, 2.0)
+  expect 40.0 <= traced <= 50.0 + percent / 2.0
+  expect is_within_percent(
+    F64(surveyed.limits[0].reading(levels).total.units) / 10.0,
+    traced,
+    percent,
+  )
 }
 
 test "a bright spot around the corner from a work is counted, however coarse the patches" {
@@ -185,5 +190,21 @@ fn random_glimpse(seed: u64) -> Gallery {
 
 test "a work that sees a bright spot through any gap reads within 2% of traced photons" {
   set_time_limit(180s)
-  check_against_photons(random_glimpse(u64(each(0..6))), 300, columns: 41, rows: 2, photons: 20_000)
+  var gallery = random_glimpse(u64(each(0..6)))
+  for edit screen in gallery.partitions { screen.reflectance = 0.0 }
+  check_against_photons(gallery, patches.usual_count, columns: 41, rows: 2, photons: 40_000)
+}
+
+// The strip of light is narrower than the patches that it lands on, so what they pass to the
+// partitions, and those return to the work, is rough.
+test "a work behind a gap reads within 5% if the partitions throw its light back" {
+  set_time_limit(180s)
+  check_against_photons(
+    random_glimpse(u64(each(0..6))),
+    patches.usual_count,
+    columns: 41,
+    rows: 2,
+    photons: 20_000,
+    percent: 5.0,
+  )
 }

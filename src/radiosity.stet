@@ -23,6 +23,9 @@ pub type Solution {
   exitances: List<PerPatch>,
 }
 
+// A patch, and the lumens that leave each square meter of it with every circuit at full power.
+pub data Glow { patch: read Patch, exitance: F64 }
+
 pub data Illuminance { direct: F64, reflected: F64 }
 
 // How much of the view each patch fills, from a point that faces along the normal.
@@ -97,6 +100,13 @@ pub fn solve(
   }
 
   Solution { room: gallery, circuits, patches, exitances }
+}
+
+pub fn Solution.glows(self) -> List<Glow> {
+  List.filled_by(@patches.size, at => Glow {
+    patch: @patches[at],
+    exitance: @exitances.sum(circuit => F64(circuit[at])),
+  })
 }
 
 // The lux that each circuit's lamps shine straight onto a point that faces along the normal.

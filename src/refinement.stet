@@ -25,7 +25,7 @@ const growth = 0.25
 const max_added_patches = 3000
 
 // A work, as far as it matters to the patches.
-pub type Target { shape: Rectangle, clearance: F64, limit_lux: F64 }
+pub type Target { shape: Rectangle, clearance: F64, pub readonly limit_lux: F64 }
 
 pub fn Target.new(gallery: Room, shape: Rectangle, max_lux: Threshold) -> Target {
   Target {
@@ -44,11 +44,21 @@ fn Target.gap(self, patch: Patch, radius: F64) -> F64 {
   max(@shape.distance(patch.center) - radius, @clearance)
 }
 
-// Roughly the most that it matters where on the patch a lumen leaves from, as a share of the limit.
-fn Target.sensitivity(self, patch: Patch, radius: F64) -> F64 {
+// Roughly the most that a lumen from the patch gives the work, as a share of the limit.
+fn Target.share_per_lumen(self, patch: Patch, radius: F64) -> F64 {
   gap = @gap(patch, radius)
-  lux = (if @faces(patch) { 1.0 } else { unseen_share }) / (pi * gap * gap)
-  lux * min(radius / gap, 1.0) / @limit_lux
+  (if @faces(patch) { 1.0 } else { unseen_share }) / (pi * gap * gap * @limit_lux)
+}
+
+// Whether it could matter where on the patch these lumens land. In the open, moving them changes
+// only a little of what they give. Past a partition's edge, it could hide them all.
+fn Target.is_misled(self, gallery: Room, patch: Patch, lumens: F64, tolerance: F64) -> Bool {
+  radius = geometry.radius(patch.corners)
+  share = lumens * patch.reflectance * @share_per_lumen(patch, radius)
+  share * min(radius / @gap(patch, radius), 1.0) > tolerance
+    or (share > tolerance
+      and @faces(patch)
+      and gallery.partly_hides(@shape.corners(), patch.corners))
 }
 
 data Source { lamp: Lamp, view: View }
@@ -67,15 +77,21 @@ fn Source.uneven_lumens(self, patch: Patch) -> F64 {
   lumens * (1.0 - lumens / most)
 }
 
-fn smears_a_spot(patch: Patch, sources: [Source], targets: [Target], tolerance: F64) -> Bool {
+fn smears_a_spot(
+  gallery: Room,
+  patch: Patch,
+  sources: [Source],
+  targets: [Target],
+  tolerance: F64,
+) -> Bool {
   radius = geometry.radius(patch.corners)
-  sensitivity = targets.map(target => target.sensitivity(patch, radius)).max() else return false
-  weight = patch.reflectance * sensitivity
+  if radius <= millimeter { return false }
 
   // The first sum is much quicker, and rules out most patches.
-  radius > millimeter
-    and weight * sources.sum(source => source.most_lumens(patch)) / 4.0 > tolerance
-    and weight * sources.sum(source => source.uneven_lumens(patch)) > tolerance
+  most = sources.sum(source => source.most_lumens(patch)) / 4.0
+  if not targets.any(target => target.is_misled(gallery, patch, most, tolerance)) { return false }
+  uneven = sources.sum(source => source.uneven_lumens(patch))
+  targets.any(target => target.is_misled(gallery, patch, uneven, tolerance))
 }
 
 data Disk { center: Vector, radius: F64 }
@@ -116,6 +132,7 @@ fn split(patches: [Patch], max_count: Int, is_coarse: pure fn(Patch) -> Bool) ->
 }
 
 fn refine_within(
+  gallery: Room,
   patches: [Patch],
   sources: [Source],
   targets: [Target],
@@ -124,7 +141,11 @@ fn refine_within(
   require patches.size <= max_patches
 
   max_count = min(patches.size + max_added_patches, max_patches)
-  spots = try split(patches, max_count, patch => smears_a_spot(patch, sources, targets, tolerance))
+  spots = try split(
+    patches,
+    max_count,
+    patch => smears_a_spot(gallery, patch, sources, targets, tolerance),
+  )
   parts =
     spots.parts.map(part => Disk { center: part.center, radius: geometry.radius(part.corners) })
   graded =
@@ -139,7 +160,7 @@ pub fn refine(gallery: Room, patches: [Patch], lamps: [Lamp], targets: [Target])
   sources = lamps.map(each => Source { lamp: each, view: gallery.view_from(each.position) })
   var tolerance = usual_tolerance
   loop {
-    if refine_within(patches, sources, targets, tolerance) is some(refined) {
+    if refine_within(gallery, patches, sources, targets, tolerance) is some(refined) {
       return Refined { patches: refined, is_complete: tolerance == usual_tolerance }
     }
 

@@ -119,10 +119,29 @@ pub fn Room.view_from(self, eye: Vector) -> View {
 
 // A partition doesn't hide its own surface. But its shadow includes the other edges, or a ray could
 // pass through the joint between two partitions.
-pub fn View.sees(self, point: Vector) -> Bool {
-  @shadows.all(
-    region => not region[0].has_in_front(point) or region.any(plane => plane.has_behind(point))
-  )
+fn hides(region: Shadow, point: Vector) -> Bool {
+  region[0].has_in_front(point) and not region.any(plane => plane.has_behind(point))
+}
+
+pub fn View.sees(self, point: Vector) -> Bool { not @shadows.any(region => hides(region, point)) }
+
+// Whether a partition's edge comes between the two shapes: some corners are hidden from each other,
+// but no one partition hides them all.
+pub fn Room.partly_hides(self, first: [Vector], second: [Vector]) -> Bool {
+  var is_partly_hidden = false
+  for partition in @partitions {
+    if not partition.plane().crosses(first + second) { continue }
+    hidden = first.sum(eye => if shadow(partition, eye) is some(region) {
+      second.count(point => hides(region, point))
+    } else {
+      0
+    })
+
+    if hidden == first.size * second.size { return false }
+    if hidden > 0 { is_partly_hidden = true }
+  }
+
+  is_partly_hidden
 }
 
 // Adds up a measure, such as an area, over the parts of the polygon that no partition hides.

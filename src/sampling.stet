@@ -196,7 +196,14 @@ fn Planner.add_between(edit self, position: Vector, cell: Rectangle) {
   @plan.between.push(Between { position, neighbors })
 }
 
-pub fn plan_work(gallery: Room, shape: Rectangle, lamps: [Lamp], patches: [Patch]) -> Plan {
+// The grid gets another column at each of the given distances across the work.
+pub fn plan_work(
+  gallery: Room,
+  shape: Rectangle,
+  lamps: [Lamp],
+  patches: [Patch],
+  columns: [F64] = [],
+) -> Plan {
   var planner = Planner { plan: Plan { positions: [] }, numbers: Map(), places_between: Set() }
 
   // A work's minimum is for its center, so the search turns that point up as far as it may.
@@ -213,7 +220,8 @@ pub fn plan_work(gallery: Room, shape: Rectangle, lamps: [Lamp], patches: [Patch
     .filter(each => each.most_lux_on(shape.corners(), plane) > slack_lux)
     .map(each => Beam(gallery, each, planner.plan.positions, plane.normal))
   pieces = cut_by_shadows(shape, beams, slack_lux)
-  cells = grid_cells(shape, patches)
+  cuts = columns.map(across => shape.at(across, 0.0))
+  cells = grid_cells(shape, patches).flat_map(cell => cell.cut_through(cuts))
   for corner in cells.flat_map(cell => copy cell.corners()[..]) { _ = planner.add(corner) }
   for cell in cells {
     outline = cell.outline()

@@ -4,6 +4,7 @@ import parallel
 import ./balance { Circuit, Goal, Kind, Limit, Points, Survey, Threshold }
 import ./description { Gallery, Mistake, Reflectance }
 import ./geometry { Rectangle, Vector }
+import ./glimpses
 import ./lamp
 import ./light { Gain, Point, Share }
 import ./patches { PatchCount }
@@ -127,16 +128,18 @@ pub fn of(gallery: Gallery, patch_count: PatchCount) -> Survey {
   targets = layout.works.map(each => Target(space, each.shape, each.max_lux))
   refined = refinement.refine(space, divided, all_lamps, targets)
   solution = radiosity.solve(space, refined.patches, lamps)
+  glows = solution.glows()
   Survey {
     circuits,
-    limits: layout.works.map(each => Limit {
-      name: each.name,
-      max_lux: each.max_lux,
-      points: measure(solution, Site {
-        title: each.title,
-        normal: each.shape.normal(),
-        plan: sampling.plan_work(space, each.shape, all_lamps, refined.patches),
-      }),
+    limits: List.filled_by(layout.works.size, at => {
+      work = layout.works[at]
+      columns = glimpses.columns(space, work.shape, glows, targets[at].limit_lux)
+      plan = sampling.plan_work(space, work.shape, all_lamps, refined.patches, columns)
+      Limit {
+        name: work.name,
+        max_lux: work.max_lux,
+        points: measure(solution, Site { title: work.title, normal: work.shape.normal(), plan }),
+      }
     }),
     goals: layout.goals.map(each => Goal {
       name: each.name,
