@@ -92,3 +92,58 @@ test "a long walkway isn't called lit when it's dim between its lamps" {
   gallery = corridor(100.0, 2.0, 24.0, 1)
   check_reading(gallery, meters_on_walkway(gallery, 2000))
 }
+
+type Offset = Int where -20 <= it <= 20
+type Degrees = Int where 2 <= it <= 20
+
+// A lamp that's aimed at the label's west or east half.
+data Pin { x: Offset, aim_x: Offset, beam: Degrees, level: Level }
+
+// A partition that points at the label, more or less, and so casts a thin shadow.
+data Fin { x: Offset, slant: Offset }
+
+test "no part of a label gets less than its reading, but for 2%, at any levels" (
+  pins: [Pin; 2],
+  fin: Fin?,
+) {
+  lamps = List.filled_by(2, at => {
+    aim_x = 1.94 + 0.12 * F64(at) + F64(pins[at].aim_x) / 1000.0
+    spotlight(
+      at,
+      [2.0 + F64(pins[at].x) / 200.0, 2.0, 2.0],
+      [aim_x, 4.0, 1.3],
+      50,
+      F64(pins[at].beam),
+    )
+  })
+
+  var screens = List<Partition>()
+  if fin is some(placed) {
+    x = 2.0017 + F64(placed.x) / 400.0
+    screens.push(partition("fin", [x, 3.0], [x + F64(placed.slant) / 1000.0, 3.5], none))
+  }
+
+  check_reading(label_room(screens, lamps), meters_on_label(), pins.map(pin => pin.level))
+}
+
+type Length = Int where 1 <= it <= 12
+type Decimeters = Int where 6 <= it <= 20
+
+test "no part of an open walkway gets less than its reading, but for 2%, at any levels" (
+  length: Length,
+  spacing: Decimeters,
+  beam: Degrees,
+  levels: [Level; 2],
+) {
+  gallery = corridor(F64(length), F64(spacing) / 10.0, 6.0 + F64(beam), 2)
+  check_reading(gallery, meters_on_walkway(gallery, 50 * length), levels)
+}
+
+test "a shadow that's 30 cm wide is found on a walkway of any length" {
+  var gallery = corridor(each(5.0, 40.0, 110.0, 500.0), 1000.0, 170.0, 1)
+  gallery.spotlights = [spotlight(0, [2.8, 2.0, 3.0], [2.8, 2.0, 0.0], 1000, 170.0)]
+  gallery.partitions = [
+    Partition { ..partition("post", [3.1, 1.0], [3.1, 3.0], 1.5), reflectance: 0.0 },
+  ]
+  expect survey.of(gallery, 1).goals[0].points.any(point => point.light([100]) == 0)
+}
