@@ -38,6 +38,8 @@ pub spec fn exact_microlux(lux: Lux) -> Int { lux.units * 100_000 }
 
 pub fn microlux(lux: Lux) -> Int { lux.units * microlux_per_tenth }
 
+pub fn to_float(lux: Lux) -> F64 { F64(lux.units) / 10.0 }
+
 pub fn Share.total(self) -> Int { @direct + @reflected }
 
 pub fn Point.light(self, levels: [Level]) -> Int {

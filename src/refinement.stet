@@ -5,6 +5,7 @@ import parallel
 import ./balance { Threshold }
 import ./geometry { Rectangle, Vector }
 import ./lamp { Lamp }
+import ./light
 import ./patches { Patch, max_patches }
 import ./room { Room, View, millimeter }
 
@@ -31,7 +32,7 @@ pub fn Target.new(gallery: Room, shape: Rectangle, max_lux: Threshold) -> Target
   Target {
     shape,
     clearance: gallery.clearance(shape),
-    limit_lux: max(F64(max_lux.units) / 10.0, least_limit_lux),
+    limit_lux: max(light.to_float(max_lux), least_limit_lux),
   }
 }
 

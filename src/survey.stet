@@ -5,14 +5,14 @@ import ./balance { Circuit, Goal, Kind, Limit, Points, Survey, Threshold }
 import ./description { Gallery, Mistake, Reflectance }
 import ./geometry { Rectangle, Vector }
 import ./glimpses
-import ./lamp
+import ./lamp { Lamp }
 import ./light { Gain, Point, Share }
 import ./patches { PatchCount }
 import ./placement
 import ./radiosity { Illuminance, Lamps, Solution }
 import ./refinement { Target }
 import ./room { Room, Surface }
-import ./sampling { Plan, floor_spacing, wall_spacing }
+import ./sampling { Plan }
 
 // A dimmer's light is taken to be in proportion to its level.
 const microlux_per_percent_of_lux = 10_000.0
@@ -30,10 +30,6 @@ data Layout { works: List<HungWork> = [], goals: List<GoalSite> = [], panels: Li
 
 fn Layout.add_panel(edit self, name: Str, shape: Rectangle, own_reflectance: Reflectance?) {
   if own_reflectance is some(reflectance) { @panels.push(Surface { name, shape, reflectance }) }
-}
-
-fn grid_site(title: Str, shape: Rectangle, spacing: F64) -> Site {
-  Site { title, normal: shape.normal(), plan: Plan { positions: sampling.grid(shape, spacing) } }
 }
 
 fn gain(title: Str, lux: F64) -> Gain {
@@ -83,7 +79,7 @@ fn wire(gallery: Gallery, space: Room) -> (List<Circuit>, List<Lamps>) {
   (circuits, lamps)
 }
 
-fn lay_out(gallery: Gallery, space: Room) -> Layout {
+fn lay_out(gallery: Gallery, space: Room, lamps: [Lamp]) -> Layout {
   var layout = Layout {}
   for work in gallery.works {
     title = "work \"{work.name}\""
@@ -100,13 +96,16 @@ fn lay_out(gallery: Gallery, space: Room) -> Layout {
     title = "label \"{label.name}\""
     shape = placement.hang(space, title, label.at, label.facing, label.size)
     layout.add_panel(title, shape, label.reflectance)
-    site = grid_site(title, shape, wall_spacing)
+    plan = sampling.plan_label(space, shape, lamps, light.to_float(label.min_lux))
+    site = Site { title, normal: shape.normal(), plan }
     layout.goals.push(GoalSite { name: label.name, kind: :label, min_lux: label.min_lux, site })
   }
 
   for walkway in gallery.walkways {
     title = "walkway \"{walkway.name}\""
-    site = grid_site(title, placement.lay(space, title, walkway), floor_spacing)
+    shape = placement.lay(space, title, walkway)
+    plan = sampling.plan_walkway(space, shape, lamps, light.to_float(walkway.min_lux))
+    site = Site { title, normal: shape.normal(), plan }
     layout.goals.push(GoalSite {
       name: walkway.name,
       kind: :walkway,
@@ -122,8 +121,8 @@ fn lay_out(gallery: Gallery, space: Room) -> Layout {
 pub fn of(gallery: Gallery, patch_count: PatchCount) -> Survey {
   space = room.build(gallery.room, gallery.partitions)
   (circuits, lamps) = wire(gallery, space)
-  layout = lay_out(gallery, space)
   all_lamps = lamps.flat_map(each => each)
+  layout = lay_out(gallery, space, all_lamps)
   divided = patches.divide(space, patches.size_for(space, patch_count), layout.panels)
   targets = layout.works.map(each => Target(space, each.shape, each.max_lux))
   refined = refinement.refine(space, divided, all_lamps, targets)
