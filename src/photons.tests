@@ -208,3 +208,31 @@ test "a work behind a gap reads within 5% if the partitions throw its light back
     percent: 5.0,
   )
 }
+
+// A label on the hall's north wall is lit only by a bright spot on the west wall, around the
+// corner.
+fn check_label_against_photons(label_x: F64, spot: Position, beam: F64, patch_count: PatchCount) {
+  var gallery = hall(20.0, label_at(spot, :east), [1.5, spot[1], 3.9], beam)
+  gallery.works.clear()
+  gallery.labels = [Label { ..label_at([label_x, 15.0, 1.4], :south), min_lux: 100 }]
+  gallery.spotlights[0].lumens = 3000
+  surveyed = survey.of(gallery, patch_count)
+  levels = dimming.choose(surveyed).levels
+  corners = [(-1.0, -1.0), (-1.0, 1.0), (1.0, -1.0), (1.0, 1.0)].map(((x, z)) => Meter {
+    at: vec3(label_x + 0.075 * x, 15.0, 1.4 + 0.05 * z),
+    normal: vec3(0.0, -1.0, 0.0),
+  })
+
+  reflected = tracer.reflected_lux(gallery, gallery.spotlights[0], corners, 100_000)
+  at_full = List.filled_by(
+    4,
+    at => tracer.direct_lux(gallery, gallery.spotlights[0], corners[at]) + reflected[at],
+  )
+  traced = (at_full.min() else panic("there are four")) * F64(levels[0]) / 100.0
+  expect 98.0 <= traced
+  expect is_within_percent(F64(surveyed.goals[0].reading(levels).total.units) / 10.0, traced, 2.0)
+}
+
+test "a label that's lit by a bright spot around the corner reads what it really gets" {
+  check_label_against_photons(0.21, [0.0, 14.44, 1.22], 4.3, patches.usual_count)
+}
