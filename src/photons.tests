@@ -211,12 +211,12 @@ test "a work behind a gap reads within 5% if the partitions throw its light back
 
 // A label on the hall's north wall is lit only by a bright spot on the west wall, around the
 // corner.
-fn check_label_against_photons(label_x: F64, spot: Position, beam: F64, patch_count: PatchCount) {
+fn check_label_against_photons(label_x: F64, spot: Position, beam: F64) {
   var gallery = hall(20.0, label_at(spot, :east), [1.5, spot[1], 3.9], beam)
   gallery.works.clear()
   gallery.labels = [Label { ..label_at([label_x, 15.0, 1.4], :south), min_lux: 100 }]
   gallery.spotlights[0].lumens = 3000
-  surveyed = survey.of(gallery, patch_count)
+  surveyed = survey.of(gallery, patches.usual_count)
   levels = dimming.choose(surveyed).levels
   corners = [(-1.0, -1.0), (-1.0, 1.0), (1.0, -1.0), (1.0, 1.0)].map(((x, z)) => Meter {
     at: vec3(label_x + 0.075 * x, 15.0, 1.4 + 0.05 * z),
@@ -234,5 +234,12 @@ fn check_label_against_photons(label_x: F64, spot: Position, beam: F64, patch_co
 }
 
 test "a label that's lit by a bright spot around the corner reads what it really gets" {
-  check_label_against_photons(0.21, [0.0, 14.44, 1.22], 4.3, patches.usual_count)
+  check_label_against_photons(0.21, [0.0, 14.44, 1.22], 4.3)
+}
+
+test "with the usual patches, a label near a bright spot reads within 2% of traced photons" {
+  set_time_limit(180s)
+  var rng = random.new(u64(each(0..4)))
+  spot: Position = [0.0, 14.85 - 0.85 * rng.float(), 1.0 + 0.8 * rng.float()]
+  check_label_against_photons(0.15 + 0.85 * rng.float(), spot, 2.0 + 8.0 * rng.float())
 }
