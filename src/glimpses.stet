@@ -5,8 +5,10 @@ import ./geometry { Rectangle, Vector }
 import ./radiosity { Glow }
 import ./room { Room, millimeter }
 
-// The light that comes or goes between two columns may be this share of the work's limit.
+// The light that comes or goes between two columns may be this share of the work's limit, or half
+// of a reading's last digit.
 const allowed_change = 0.01
+const negligible_lux = 0.05
 
 const least_spacing = 0.5 * millimeter
 
@@ -58,7 +60,7 @@ pub fn columns(gallery: Room, shape: Rectangle, glows: [Glow], limit_lux: F64) -
     changed_lux += edge.lux
     next = edges.get(at + 1)?.across else shape.width
     middle = (edge.across + next) / 2.0
-    if changed_lux > allowed_change * limit_lux
+    if changed_lux > max(allowed_change * limit_lux, negligible_lux)
         and next - edge.across > beside_edge
         and middle - (found.last() else 0.0) > least_spacing {
       found.push(middle)

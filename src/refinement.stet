@@ -1,5 +1,6 @@
 // A patch spreads its light evenly, so it smears any bright spot that's on it. Near a work, that
-// could hide most of the light that's reflected onto it. This module splits such patches.
+// could hide most of the light that's reflected onto it. This module splits such patches. It treats
+// a label as a work whose limit is the label's minimum.
 import math { pi }
 import parallel
 import ./balance { Threshold }
@@ -25,8 +26,8 @@ const growth = 0.25
 // Twice the usual number of patches takes four times as long.
 const max_added_patches = 3000
 
-// A work, as far as it matters to the patches.
-pub type Target { shape: Rectangle, clearance: F64, pub readonly limit_lux: F64 }
+// A work or a label, as far as it matters to the patches.
+pub type Target { shape: Rectangle, clearance: F64, limit_lux: F64 }
 
 pub fn Target.new(gallery: Room, shape: Rectangle, max_lux: Threshold) -> Target {
   Target {

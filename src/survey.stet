@@ -25,8 +25,16 @@ data HungWork { name: Text, title: Text, max_lux: Threshold, shape: Rectangle }
 
 data GoalSite { name: Text, kind: Kind, min_lux: Threshold, site: Site }
 
-// The panels are the works and labels that have a reflectance of their own.
-data Layout { works: List<HungWork> = [], goals: List<GoalSite> = [], panels: List<Surface> = [] }
+data Layout {
+  works: List<HungWork> = [],
+  goals: List<GoalSite> = [],
+
+  // The works and labels that have a reflectance of their own.
+  panels: List<Surface> = [],
+
+  // The works and labels that patches are split for.
+  targets: List<Target> = [],
+}
 
 fn Layout.add_panel(edit self, name: Str, shape: Rectangle, own_reflectance: Reflectance?) {
   if own_reflectance is some(reflectance) { @panels.push(Surface { name, shape, reflectance }) }
@@ -85,6 +93,7 @@ fn lay_out(gallery: Gallery, space: Room, lamps: [Lamp]) -> Layout {
     title = "work \"{work.name}\""
     shape = placement.hang(space, title, work.at, work.facing, work.size)
     layout.add_panel(title, shape, work.reflectance)
+    layout.targets.push(Target(space, shape, work.max_lux))
     layout.works.push(HungWork { name: work.name, title, max_lux: work.max_lux, shape })
     if work.min_lux is some(min_lux) {
       site = Site { title, normal: shape.normal(), plan: Plan { positions: [shape.center()] } }
@@ -96,6 +105,7 @@ fn lay_out(gallery: Gallery, space: Room, lamps: [Lamp]) -> Layout {
     title = "label \"{label.name}\""
     shape = placement.hang(space, title, label.at, label.facing, label.size)
     layout.add_panel(title, shape, label.reflectance)
+    if label.min_lux > 0 { layout.targets.push(Target(space, shape, label.min_lux)) }
     plan = sampling.plan_label(space, shape, lamps, light.to_float(label.min_lux))
     site = Site { title, normal: shape.normal(), plan }
     layout.goals.push(GoalSite { name: label.name, kind: :label, min_lux: label.min_lux, site })
@@ -124,15 +134,13 @@ pub fn of(gallery: Gallery, patch_count: PatchCount) -> Survey {
   all_lamps = lamps.flat_map(each => each)
   layout = lay_out(gallery, space, all_lamps)
   divided = patches.divide(space, patches.size_for(space, patch_count), layout.panels)
-  targets = layout.works.map(each => Target(space, each.shape, each.max_lux))
-  refined = refinement.refine(space, divided, all_lamps, targets)
+  refined = refinement.refine(space, divided, all_lamps, layout.targets)
   solution = radiosity.solve(space, refined.patches, lamps)
   glows = solution.glows()
   Survey {
     circuits,
-    limits: List.filled_by(layout.works.size, at => {
-      work = layout.works[at]
-      columns = glimpses.columns(space, work.shape, glows, targets[at].limit_lux)
+    limits: layout.works.map(work => {
+      columns = glimpses.columns(space, work.shape, glows, light.to_float(work.max_lux))
       plan = sampling.plan_work(space, work.shape, all_lamps, refined.patches, columns)
       Limit {
         name: work.name,
