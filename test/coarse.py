@@ -1,0 +1,28 @@
+#!/usr/bin/env python3
+"""Checks that more patches clear the warning about coarse ones, as README.md advises."""
+import json
+import os
+import subprocess
+
+
+def corner(from_corner, lumens, beam):
+    """A drawing hangs near a corner, and its lamp spills onto the other wall."""
+    at = [0.25 + from_corner, 5, 1.5]
+    reflectance = {"floor": 0.2, "ceiling": 0.8, "walls": 0.8}
+    return {
+        "room": {"width": 6, "depth": 5, "height": 3.5, "reflectance": reflectance},
+        "spotlights": [{"circuit": "a", "at": [1, 3.5, 3.4], "aim": at, "lumens": lumens, "beam": beam}],
+        "works": [{"name": "Heron", "at": at, "facing": "south", "size": [0.5, 0.4], "max_lux": 50,
+                   "min_lux": 30}],
+    }
+
+
+def warns(gallery, patches):
+    run = subprocess.run([os.environ["PROGRAM"], "-", "--patches", str(patches)], text=True,
+                         input=json.dumps(gallery), capture_output=True)
+    assert run.returncode in (0, 1) and run.stderr == "", run
+    return "Warning" in run.stdout
+
+
+assert warns(corner(0.02, 900, 10), 3000)
+assert not warns(corner(0.02, 900, 10), 6000)
