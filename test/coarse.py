@@ -24,5 +24,6 @@ def warns(gallery, patches):
     return "Warning" in run.stdout
 
 
-assert warns(corner(0.02, 900, 10), 3000)
-assert not warns(corner(0.02, 900, 10), 6000)
+for room in [(0.02, 900, 10), (0, 900, 24), (0, 900, 10), (0, 2000, 36)]:
+    assert warns(corner(*room), 3000), room
+    assert not warns(corner(*room), 6000), room
