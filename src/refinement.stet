@@ -7,7 +7,7 @@ import ./balance { Threshold }
 import ./geometry { Rectangle, Vector }
 import ./lamp { Lamp }
 import ./light
-import ./patches { Patch, max_patches }
+import ./patches { Patch, PatchCount, max_patches, usual_count }
 import ./room { Room, View, millimeter }
 
 // A patch is split if evening out its light might change a work's by this share of its limit. The
@@ -22,9 +22,6 @@ const unseen_share = 0.25
 
 // Around a bright spot, a patch's radius may grow by this much for each meter.
 const growth = 0.25
-
-// Twice the usual number of patches takes four times as long.
-const max_added_patches = 3000
 
 // A work or a label, as far as it matters to the patches.
 pub type Target { shape: Rectangle, clearance: F64, limit_lux: F64 }
@@ -133,16 +130,18 @@ fn split(patches: [Patch], max_count: Int, is_coarse: pure fn(Patch) -> Bool) ->
   division
 }
 
+// Twice the usual number of patches takes four times as long, so no more are added unless more were
+// asked for. Then there have to be many, since finer patches need just as much splitting at a spot.
+fn max_added(count: PatchCount) -> Int { usual_count + 4 * max(count - usual_count, 0) }
+
 fn refine_within(
   gallery: Room,
   patches: [Patch],
   sources: [Source],
   targets: [Target],
   tolerance: F64,
+  max_count: Int,
 ) -> List<Patch>? {
-  require patches.size <= max_patches
-
-  max_count = min(patches.size + max_added_patches, max_patches)
   spots = try split(
     patches,
     max_count,
@@ -158,11 +157,20 @@ fn refine_within(
 // It isn't complete if that would take too many patches. Those that matter most are still split.
 pub data Refined { patches: List<Patch>, is_complete: Bool }
 
-pub fn refine(gallery: Room, patches: [Patch], lamps: [Lamp], targets: [Target]) -> Refined {
+pub fn refine(
+  gallery: Room,
+  patches: [Patch],
+  lamps: [Lamp],
+  targets: [Target],
+  count: PatchCount = usual_count,
+) -> Refined {
+  require patches.size <= max_patches
+
+  max_count = min(patches.size + max_added(count), max_patches)
   sources = lamps.map(each => Source { lamp: each, view: gallery.view_from(each.position) })
   var tolerance = usual_tolerance
   loop {
-    if refine_within(gallery, patches, sources, targets, tolerance) is some(refined) {
+    if refine_within(gallery, patches, sources, targets, tolerance, max_count) is some(refined) {
       return Refined { patches: refined, is_complete: tolerance == usual_tolerance }
     }
 

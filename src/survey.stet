@@ -134,7 +134,7 @@ pub fn of(gallery: Gallery, patch_count: PatchCount) -> Survey {
   all_lamps = lamps.flat_map(each => each)
   layout = lay_out(gallery, space, all_lamps)
   divided = patches.divide(space, patches.size_for(space, patch_count), layout.panels)
-  refined = refinement.refine(space, divided, all_lamps, layout.targets)
+  refined = refinement.refine(space, divided, all_lamps, layout.targets, patch_count)
   solution = radiosity.solve(space, refined.patches, lamps)
   glows = solution.glows()
   Survey {
