@@ -1,9 +1,11 @@
 # Notes
 
 ## Open questions
-- **Should a work be kept a little under its limit, to allow for error in the calculation?** It isn't, since the spec's limit is "in the calculation". A work that's reported at its limit may really get 2 or 3% more, so staff who can't accept that should give a lower limit.
+- **Should a work be kept a little under its limit, to allow for error in the calculation?** It isn't, since the spec's limit is "in the calculation". A work that's reported at its limit may really get 2 or 3% more, or about 5% if it's close behind a gap in pale partitions, so staff who can't accept that should give a lower limit.
 - **Should coarse patches be refused?** They only bring a warning, with the usual exit code, since a quick rough run is useful. A script that reads just the exit code won't notice.
-- **Does a thin shadow make a label or a walkway underlit?** Only if it falls on a measuring point. Following every shadow, as for a work, would fail a walkway for a sliver of floor beside a partition.
+- **Does a thin shadow make a walkway underlit?** Only if it falls on a measuring point, so a walkway can read 50 lux with a strip 20 cm wide that gets 14. Following every shadow, as for a work or a label, would fail a walkway for a sliver of floor beside a partition.
+- **Should patches be split for a walkway that's lit only by a bright spot on a wall?** They aren't, since that would use up the patches that protect the works. Such a walkway can read about 5% too high, or 20% too low.
+- **Should circuits whose names differ only by case or a space be refused?** They're taken to be separate, so a stray space gives lamps that share a real dimmer two levels, on lines that look alike.
 - **Which gives way when a walkway and a label compete for the same work's allowance?** The spec only says that the work wins. Walkways come first here, since people can trip, and then labels.
 - **Is a limit for a work's brightest point or its average?** It's for the brightest point, since that's where paper fades. In the same way, a label or a walkway is judged at its dimmest point.
 - **Does a dimmer at 50% give half the light?** It's taken to. Many real dimmers follow a curve, and their levels would have to be converted.
@@ -15,7 +17,7 @@
 ## Rules that must always hold
 1. No work gets more light than its limit, at the whole percentages that are printed. Its measuring points and the patches around it are fine enough to find its brightest light as closely as README.md says, or the report warns that the patches are coarse.
 2. Every circuit gets one level, which is a whole percentage from 0 to 100, and all of its lamps share it.
-3. Every label or walkway that's too dim is listed, and none that's bright enough is.
+3. Every label or walkway that's too dim is listed, and none that's bright enough is, as closely as README.md says that their light is found.
 4. No label or walkway is left too dim if some levels would light them all within the works' limits, unless the report says that the search was cut short.
 5. The figures don't flatter: a work's light is never rounded down, a label's or a walkway's is never rounded up, and direct and reflected light add up to the total.
 6. Light is neither made nor lost, and it doesn't pass through a partition.
@@ -25,7 +27,7 @@
 10. The reason that's given for something underlit is true: either no levels would light it, or it would read higher if just the named works had no limits.
 
 ## Other rules
-- Works and labels are measured at points at most 5 cm apart, and walkways at floor level at most 25 cm apart, edges included. A side has at most 100 steps, so a longer one has wider gaps. A work is also measured as near as it gets to each lamp's hot spot, on both sides of a shadow's edge, and more finely in narrow beams and beside bright spots. A strip of light that's under 2 micrometers wide is ignored.
+- Works and labels are measured at points at most 5 cm apart, and walkways at floor level at most 25 cm apart, edges included. A grid has about 10,000 points at most, so the gaps are wider on a work or a label of over 25 square meters, or a walkway of over 625. All three are measured more finely in narrow beams, and works and labels on both sides of a shadow's edge. A work is also measured at its center, as near as it gets to each lamp's hot spot, and more finely beside bright spots and where it sees one past a partition. A strip of light or shadow that's under 2 micrometers wide is ignored.
 - What one percent of a circuit gives a point is rounded up to a millionth of a lux, and all later sums are exact. So a work whose limit is 0 turns off every circuit that reaches it at all.
 - A thing's main circuits are those of any of its points, and its reading is the total that's printed. Other circuits are turned up to make something readable, but not to make it a little less underlit.
 - "Held back by" names the works that go over their limits as a thing's best circuits are turned up, a percent at a time, once it reads higher. A work across the room is named if it's so near its limit that stray light puts it over. Others may be in the way after those.

@@ -35,9 +35,9 @@ Every work is within its limit. Underlit:
   label "3" gets 39.0 of 100.0 lux: held back by the limit on "Heron"
 ```
 
-The file may be `-` for standard input. `--patches N` sets roughly how many patches are used, from 1 to 15,000, and is 3,000 by default. Up to 3,000 more are added around bright spots near works. The exit code is 0 if everything is lit, 1 if something is underlit (the levels are still safe to use), 2 for bad input and 3 if the report couldn't be written.
+The file may be `-` for standard input. `--patches N` sets roughly how many patches are used, from 1 to 15,000, and is 3,000 by default. Up to 3,000 more are added around bright spots near works and labels, or more if you ask for more, to 20,000 in all. The exit code is 0 if everything is lit, 1 if something is underlit (the levels are still safe to use), 2 for bad input and 3 if the report couldn't be written.
 
-If the patches are too coarse to rely on, the report ends with a warning. That happens with fewer than 3,000, in a room so large that a patch would span its height or its width, and when the bright spots near works need more patches than can be added. Run it again with more before you use those levels. The warning doesn't change the exit code.
+If the patches are too coarse to rely on, the report ends with a warning. That happens with fewer than 3,000, in a room so large that a patch would span its height or its width, and when the bright spots near works and labels need more patches than can be added. Run it again with more before you use those levels. For bright spots use `--patches 6000`, which leaves the most room for them. If it still warns, a lamp that's far stronger than it needs to be is probably lighting a corner beside a work. The warning doesn't change the exit code.
 
 The examples take under a second, and a wing with 40 works and 47 circuits takes a few. One with 200 wide beams and 30 partitions takes about 40. 15,000 patches take from 1 to 1.6 GB, and from 7 seconds to a minute.
 
@@ -87,7 +87,7 @@ Each of these comes before all that follow it.
 
 A point's main circuits are those that could give it at least a quarter of what its best one could. Step 3 raises the sum of the shares that underlit things get of their minimums from those circuits, to within about 0.2 lux each.
 
-The search is exact for a small room, but is cut short in a hard one, such as some with 40 circuits and most with a hundred. If that may have left something underlit, or dimmer than step 3 would, the report says so. If it may only have cost some lumens, it doesn't.
+The search is exact for a small room, but is cut short in a hard one, such as some with 40 circuits and most with a hundred. A work whose `min_lux` equals its `max_lux` can make even a small room hard. If that may have left something underlit, or dimmer than step 3 would, the report says so. If it may only have cost some lumens, it doesn't.
 
 ## What's proved and what's tested
 
@@ -102,13 +102,14 @@ The proofs start from the calculated light and end at the readings, and say noth
 
 **Only tested:**
 - The light itself. It's compared with hand calculations, with traced photons (to 2%) and with the balance of energy (to 2%). No light passes through a partition.
-- **The 2% is for 3,000 patches or more, with no warning in the report,** and it isn't a bound. The tests put beams of 1 to 12 degrees beside a work, in a hall of 30 by 15 m. In a one-time comparison of about 180 made-up rooms, up to 100 by 60 m, the worst work got 2.4% of its limit more than was reported. With `--patches 100` it was 11%. Patches are only split for the sake of works, so a label or a walkway that's lit by a nearby bright spot can be further off.
-- The light between a work's measuring points. With gaps of 2 to 60 mm between partitions, and with overlapping beams of 1 to 12 degrees, direct light was never more than 1% and 0.05 lux above the reading, at generated levels. Reflected light between points is compared with photons for one tiny spot beside a work, and isn't tested through a gap. Nothing checks a label or a walkway between its points, where a thin shadow could fall.
-- That no other levels light more things, or light them all with fewer lumens, by trying every level in rooms of two circuits.
+- **The 2% is for 3,000 patches or more, with no warning in the report,** and it isn't a bound. The tests put beams of 1 to 12 degrees beside a work, in a hall of 30 by 15 m. In a one-time comparison of about 180 made-up rooms, up to 100 by 60 m, the worst work got 2.4% of its limit more than was reported. With `--patches 100` it was 11%. Of 60 labels that were lit only by a nearby bright spot, the worst read 3.4% too high. Patches aren't split for walkways, and 60 that were lit that way read from 21% too low to 4.5% too high.
+- The light between a work's measuring points. With gaps of 2 to 60 mm between partitions, and with overlapping beams of 1 to 12 degrees, direct light was never more than 1% and 0.05 lux above the reading, at generated levels. The overlapping beams are tried on partitions as well as walls. Reflected light between points is compared with photons for one tiny spot beside a work, and for spots that it sees through a gap. **A work that's close behind a gap in pale partitions can get about 5% of its limit more than is reported.**
+- The light between a label's or a walkway's measuring points. At generated levels, direct light was never below the reading by more than 2% of it or of the minimum, whichever is more. That includes thin shadows on labels. **A shadow that's narrower than a walkway's grid, usually 25 cm, can be missed.** Reflected light isn't checked between these points.
+- That no other levels light more things, or light them all with fewer lumens, by trying every level in rooms of two circuits. The number that are lit is also checked where levels miss a limit or a minimum by a millionth of a lux.
 - That no levels which light the same things bring the underlit ones nearer, unless the report says that the search was cut short, by trying every level in rooms of three circuits.
 - With 25 to 41 circuits, that a search which isn't said to be cut short lights as many things, and brings the rest as near, as levels that are known to be safe and as small changes to its own. Those shows are generated. Five with real light are also solved again with the minimums that are known to be reachable, and three of them in another order. No test tries every level with so many circuits.
 - That a work which isn't in the way isn't blamed too, beyond what's proved above. That has a few examples.
-- Reading and checking the description, which points are measured, the warning, the exit code and the report's text. The printed figures and the underlit list are compared with a plain sum, on generated light.
+- Reading and checking the description, which points are measured, that a work's center is among those that its limit protects, the warning, the exit code and the report's text. The printed figures and the underlit list are compared with a plain sum, on generated light.
 
 That there's a level for each circuit is proved, and that it's from 0 to 100 is ensured by its type.
 
