@@ -5,6 +5,7 @@
 - **Should coarse patches be refused?** They only bring a warning, with the usual exit code, since a quick rough run is useful. A script that reads just the exit code won't notice.
 - **Does a thin shadow make a walkway underlit?** Only if it falls on a measuring point, so a walkway can read 50 lux with a strip 20 cm wide that gets 14. Following every shadow, as for a work or a label, would fail a walkway for a sliver of floor beside a partition.
 - **Should patches be split for a walkway that's lit only by a bright spot on a wall?** They aren't, since that would use up the patches that protect the works. Such a walkway can read about 5% too high, or 20% too low.
+- **Should a work or a label that runs through a partition be refused?** It only has to fit on its own surface, so one that's mistyped to straddle an adjoining partition is measured on both sides of it.
 - **Should circuits whose names differ only by case or a space be refused?** They're taken to be separate, so a stray space gives lamps that share a real dimmer two levels, on lines that look alike.
 - **Which gives way when a walkway and a label compete for the same work's allowance?** The spec only says that the work wins. Walkways come first here, since people can trip, and then labels.
 - **Is a limit for a work's brightest point or its average?** It's for the brightest point, since that's where paper fades. In the same way, a label or a walkway is judged at its dimmest point.
