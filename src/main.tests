@@ -126,6 +126,28 @@ test "bad input gets a reason, no report and the exit code 2" with scenarios {
   })
 }
 
+test "a stray space doesn't split a circuit in two" with scenarios {
+  with_tool(() => {
+    mistyped = gallery.replace(`"drawings", "at": [8.5`, `"drawings ", "at": [8.5`)
+    expect run_command("-", input: mistyped) == CommandResult {
+      exit_code: 2,
+      stderr: "light-balance: circuits \"drawings\" and \"drawings \" differ only by case or white space\n",
+    }
+  })
+}
+
+test "an accented capital and a no-break space don't split a circuit in two" with scenarios {
+  with_tool(() => {
+    mistyped = alcove
+      .replace(`"circuit": "label"`, `"circuit": "Étude track"`)
+      .replace(`"circuit": "floor"`, `"circuit": "étude\u00a0track"`)
+    expect run_command("-", input: mistyped) == CommandResult {
+      exit_code: 2,
+      stderr: "light-balance: circuits \"Étude track\" and \"étude\u{a0}track\" differ only by case or white space\n",
+    }
+  })
+}
+
 test "a reader that goes away is reported, with the exit code 3" with scenarios {
   with_tool(() => {
     process = start_command("alcove.json --patches 200")
