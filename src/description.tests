@@ -42,3 +42,8 @@ test "two labels can't share a name" {
   twin = `{"name": "1", "at": [1, 3, 1], "facing": "south", "size": [1, 1], "min_lux": 9},`
   expect mistake_after(`"labels": [`, `"labels": [` + twin) == `two labels are named "1"`
 }
+
+test "names that aren't circuits' may differ by just case or a space" {
+  twin = `{"name": "heron ", "at": [1, 3, 1], "facing": "south", "size": [1, 1], "max_lux": 9},`
+  expect mistake_after(`"works": [`, `"works": [` + twin) == "no mistake"
+}
