@@ -67,6 +67,8 @@ The examples take under a second, and a wing with 40 works and 47 circuits takes
 
 Lengths are in meters, from the southwest corner of the floor: x runs east, y north and z up. A reflectance is from 0 to 0.99, and a lux value has at most one decimal place. `room`, `spotlights` and `works` are required. An unknown or repeated field is refused.
 
+Lamps share a circuit by giving exactly the same name. Two names that differ only by case or white space, such as `"drawings"` and `"Drawings "`, are refused.
+
 | Part | Fields | Optional fields |
 |-|-|-|
 | `room` | `width` (x), `depth` (y), `height`, and `reflectance` with `floor`, `ceiling` and `walls` | `north_wall`, `south_wall`, `east_wall` and `west_wall`, in `reflectance` |

@@ -1,6 +1,7 @@
 // The JSON file in which staff describe a gallery. Each value's own range is checked here, and how
 // the parts fit together is checked as they're placed in the room.
 import json { Json }
+import unicode
 import vectors { vec3 }
 import ./balance { Threshold }
 import ./geometry { Vector }
@@ -106,12 +107,35 @@ fn check_names_differ(kind: Str, names: [Text]) {
   }
 }
 
+// What's left of a name once case and white space are ignored.
+fn circuit_key(name: Str) -> Text {
+  letters = unicode.split_where(name, char => "{char}".is_blank()).join("")
+
+  // Turkish pairs I with ı and İ with i, so all four count as one letter.
+  unicode.name_key(letters).replace("ı", "i").replace("i\u{307}", "i")
+}
+
+// Such names are probably one real dimmer, which can't be set to two levels.
+fn check_circuits_look_different(spotlights: [Spotlight]) {
+  var first_spellings = Map<Text, Text>()
+  for spotlight in spotlights {
+    name = spotlight.circuit
+    first = first_spellings.get_or_insert(circuit_key(name), name)
+    if first != name {
+      fail Mistake {
+        message: "circuits \"{first}\" and \"{name}\" differ only by case or white space",
+      }
+    }
+  }
+}
+
 pub fn parse(source: [u8]) -> Gallery {
   gallery = json.decode_strict<Gallery>(source) catch e { fail Mistake { message: "{e}" } }
   check_names_differ("partitions", gallery.partitions.map(partition => partition.name))
   check_names_differ("works", gallery.works.map(work => work.name))
   check_names_differ("labels", gallery.labels.map(label => label.name))
   check_names_differ("walkways", gallery.walkways.map(walkway => walkway.name))
+  check_circuits_look_different(gallery.spotlights)
   for work in gallery.works {
     if work.min_lux is some(min_lux) and min_lux > work.max_lux {
       fail Mistake { message: "work \"{work.name}\" has a min_lux that's above its max_lux" }
