@@ -148,6 +148,69 @@ test "an accented capital and a no-break space don't split a circuit in two" wit
   })
 }
 
+test "a partition can't meet the wall across a work's face" with scenarios {
+  with_tool(() => {
+    baffle = `{"name": "baffle", "from": [2.1, 3], "to": [2.1, 2.5], "reflectance": 0.6}`
+    expect run_changed(`"works"`, "\"partitions\": [{baffle}], \"works\"") == CommandResult {
+      exit_code: 2,
+      stderr: "light-balance: partition \"baffle\" touches the face of work \"Heron\"\n",
+    }
+  })
+}
+
+test "a low partition can't cross a screen through the label on it" with scenarios {
+  with_tool(() => {
+    baffle =
+      `{"name": "baffle", "from": [5.5, 6.3], "to": [6.5, 6.3], "height": 1.3, "reflectance": 0.6}`
+    crossed = gallery.replace(`"partitions": [`, "\"partitions\": [{baffle},")
+    expect run_command("-", input: crossed) == CommandResult {
+      exit_code: 2,
+      stderr: "light-balance: partition \"baffle\" touches the face of label \"2\"\n",
+    }
+  })
+}
+
+test "a partition may be behind a work, at its edge or below it" with scenarios {
+  with_tool(() => {
+    screened = """
+      \{"room": \{"width": 4, "depth": 4, "height": 3,
+                "reflectance": \{"floor": 0, "ceiling": 0, "walls": 0}},
+       "partitions": [
+         \{"name": "screen", "from": [1, 3], "to": [3.5, 3], "reflectance": 0},
+         \{"name": "brace", "from": [2, 3], "to": [2, 4], "reflectance": 0},
+         \{"name": "baffle", "from": [1.75, 3], "to": [1.75, 2.7], "reflectance": 0},
+         \{"name": "rail", "from": [2.1, 3], "to": [2.1, 2.5], "height": 1, "reflectance": 0}],
+      """
+    contents = alcove[(alcove.find_bytes(`"spotlights"`) else panic("it has lamps"))..].replace(
+      `[0.5, 1.2], "to": [3.5, 1.2]`,
+      `[1.5, 1.2], "to": [2.5, 1.2]`,
+    )
+    expect run_command("-", input: screened + contents) == CommandResult {
+      stdout: """
+        Dimmers
+        Circuit  Lamps  Level
+        label        1    38%
+        floor        1    26%
+
+        Works, in lux at the brightest point
+        Work   Direct  Reflected  Total  Limit
+        Heron    35.2        0.0   35.2   50.0
+
+        Labels, in lux at the dimmest point
+        Label  Direct  Reflected  Total  Minimum
+        1       101.1        0.0  101.1    100.0
+
+        Walkways, in lux at the dimmest point
+        Walkway  Direct  Reflected  Total  Minimum
+        aisle      20.5        0.0   20.5     20.0
+
+        Every work is within its limit, and nothing is underlit.
+
+        """,
+    }
+  })
+}
+
 test "a reader that goes away is reported, with the exit code 3" with scenarios {
   with_tool(() => {
     process = start_command("alcove.json --patches 200")
