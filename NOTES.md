@@ -5,7 +5,6 @@
 - **Should coarse patches be refused?** They only bring a warning, with the usual exit code, since a quick rough run is useful. A script that reads just the exit code won't notice.
 - **Does a thin shadow make a walkway underlit?** Only if it falls on a measuring point, so a walkway can read 50 lux with a strip 20 cm wide that gets 14. Following every shadow, as for a work or a label, would fail a walkway for a sliver of floor beside a partition.
 - **Should patches be split for a walkway that's lit only by a bright spot on a wall?** They aren't, since that would use up the patches that protect the works. Such a walkway can read about 5% too high, or 20% too low.
-- **Should a work or a label that runs through a partition be refused?** It only has to fit on its own surface, so one that's mistyped to straddle an adjoining partition is measured on both sides of it.
 - **Which gives way when a walkway and a label compete for the same work's allowance?** The spec only says that the work wins. Walkways come first here, since people can trip, and then labels.
 - **Is a limit for a work's brightest point or its average?** It's for the brightest point, since that's where paper fades. In the same way, a label or a walkway is judged at its dimmest point.
 - **Does a dimmer at 50% give half the light?** It's taken to. Many real dimmers follow a curve, and their levels would have to be converted.
@@ -37,6 +36,7 @@
 - A lamp is a point, whose intensity falls off as a power of the cosine. It has 1 to 1,000,000 lumens and a beam of 1 to 170 degrees. It may be on the ceiling or a wall, where any of its beam that points out of the room is lost, but not within 1 mm of a partition.
 - A partition stands on the floor and has no thickness. Partitions may meet and cross, but one can't lie along a wall or another partition. A walkway may run across one.
 - A work or a label is laid flat on the nearest surface within 10 cm that faces its way, to within 45 degrees, and has to fit on it. With no `reflectance`, it reflects as that surface does. Where two that have one overlap, the first counts, with works before labels.
+- A partition that comes from behind a work or a label, and sticks out by 1 mm or less, only meets the surface that it hangs on. One that meets its edge at under 45 degrees, leaning across it, touches its face.
 - Names can't be blank, and have to differ within each list. Circuits are reported as they're typed, in the order in which they first appear.
 - When circuits' names are checked for look-alikes, zero-width spaces are white space too, ß is ss, the Turkish ı and İ are i, and an accented letter is the same whether it's typed as one character or two. Accents count, so "étude" and "etude" are separate circuits. Other kinds of name are compared exactly.
 - Lengths are from 0.01 to 1,000 m, and lux values from 0 to 1,000,000. A description is refused if one circuit could put over 100 million lux on something, or if it would take over 20,000 patches.

@@ -67,7 +67,7 @@ The examples take under a second, and a wing with 40 works and 47 circuits takes
 
 Lengths are in meters, from the southwest corner of the floor: x runs east, y north and z up. A reflectance is from 0 to 0.99, and a lux value has at most one decimal place. `room`, `spotlights` and `works` are required. An unknown or repeated field is refused.
 
-Lamps share a circuit by giving exactly the same name. Two names that differ only by case or white space, such as `"drawings"` and `"Drawings "`, are refused.
+Lamps share a circuit by giving exactly the same name. Two names that differ only by case or white space, such as `"drawings"` and `"Drawings "`, are refused. So is a partition that stands wholly or partly in front of a work or a label, and comes within 1 mm of its face, more than 1 mm inside its edges.
 
 | Part | Fields | Optional fields |
 |-|-|-|

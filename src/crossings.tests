@@ -104,3 +104,9 @@ test "a millimeter is the same at each edge and in front, and for a fin at 45 de
   to = End { along: along - each(0, 3) * along.sign(), out: out + 3 }
   check(Fin { from: End { along, out }, to, rise: each(2, 3) }, each(Backing.all), false)
 }
+
+test "a fin that's a millimeter away just at the edge, and then draws back, is accepted" {
+  fin = Fin { from: End { along: 8, out: 2 }, to: End { along: 0, out: 3 }, rise: none }
+  expect not fin.touches_face()
+  check(fin, each(Backing.all), false)
+}

@@ -1,6 +1,6 @@
 // Finds the rectangle that each work, label and walkway takes up in the room.
 import ./description { Facing, Length, Mistake, Position, Walkway, in_space, on_floor }
-import ./geometry { Rectangle, upward }
+import ./geometry { Plane, Rectangle, upward }
 import ./room { Room, millimeter }
 
 // How far a given center may be from its surface, since real partitions and frames have a
@@ -9,6 +9,24 @@ const hanging_reach = 0.1
 
 // A surface faces a compass direction if it's within 45 degrees of it.
 const least_facing_cosine = 0.707
+
+// A partition may touch this much of a face's edge. The extra micrometer keeps rounding from
+// refusing one that's exactly a millimeter inside.
+const edge_width = millimeter + 1e-6
+
+// Whether the partition comes within a millimeter of the face from in front, inside its edges.
+fn touches_face(partition: Rectangle, face: Rectangle) -> Bool {
+  (corners, surface) = (partition.corners(), face.plane())
+  reach = Plane { ..surface, offset: surface.offset + millimeter }
+
+  // One that ends on the back of a slanting partition can't be typed so as to end exactly there.
+  is_from_behind = corners.any(corner => surface.has_behind(corner)) and not reach.crosses(corners)
+  if is_from_behind { return false }
+
+  var in_front = surface.clip(corners)
+  for edge in face.grown(-edge_width).outline() { in_front = edge.clip(in_front) }
+  in_front.any(corner => not reach.has_in_front(corner))
+}
 
 // Lays a work or a label flat on the nearest wall or partition that faces the same way.
 pub fn hang(
@@ -32,6 +50,12 @@ pub fn hang(
   shape = Rectangle { ..wall, origin, width: size[0], height: size[1] }
   if shape.corners().any(corner => wall.distance(corner) > geometry.tolerance) {
     fail Mistake { message: "{name} doesn't fit on {surface.name}" }
+  }
+
+  for other in gallery.surfaces {
+    if gallery.partitions.has(other.shape) and touches_face(other.shape, shape) {
+      fail Mistake { message: "{other.name} touches the face of {name}" }
+    }
   }
 
   shape

@@ -44,6 +44,17 @@ test "a work has to be on a surface, and fit there" {
   expect hung([0.5, 4.0, 2.75], :south).width == 1.0
 }
 
+test "a work may reach the end of a partition that meets a wall at a sharp angle" {
+  wedge = small_room_with([partition("wedge", [1.0, 4.0], [3.4, 3.3], none)])
+  expect hang(wedge, "it", [1.48, 3.86, 1.5], :north, [1.0, 0.5]).width == 1.0
+}
+
+test "a walkway may cross a partition" {
+  crossed = small_room_with([partition("screen", [2.0, 1.0], [2.0, 3.0], none)])
+  aisle = Walkway { name: "aisle", from: [1.0, 2.0], to: [3.0, 2.0], width: 1.0, min_lux: 20 }
+  expect lay(crossed, "it", aisle).width == 2.0
+}
+
 test "a walkway lies on both sides of its center line" {
   shape = laid([0.5, 4.0], [0.5, 0.0])
   expect shape.center() == vec3(0.5, 2.0, 0.0) and shape.normal() == upward
