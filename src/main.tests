@@ -92,6 +92,113 @@ test "a label that conflicts with a work is listed, and the exit code is 1" with
   })
 }
 
+// The alcove in black, with a wide lamp whose light on the aisle also spills onto the drawing.
+fn black_alcove(floor_lumens: Int, aisle_lux: Int) -> Text {
+  alcove
+    .replace(`0.2, "ceiling": 0.8, "walls": 0.6`, `0, "ceiling": 0, "walls": 0`)
+    .replace(`[2, 1.2, 2.9], "aim": [2, 1.2, 0]`, `[2, 1.5, 2.9], "aim": [2, 1.5, 0]`)
+    .replace(`900, "beam": 60`, "{floor_lumens}, \"beam\": 100")
+    .replace(`[0.5, 1.2], "to": [3.5, 1.2]`, `[1, 1.2], "to": [3, 1.2]`)
+    .replace(`"min_lux": 20`, "\"min_lux\": {aisle_lux}")
+}
+
+test "a walkway whose lamp is too weak gets all of it, before a label" with scenarios {
+  with_tool(() => {
+    expect run_command("-", input: black_alcove(1200, 50)) == CommandResult {
+      exit_code: 1,
+      stdout: """
+        Dimmers
+        Circuit  Lamps  Level
+        label        1     5%
+        floor        1   100%
+
+        Works, in lux at the brightest point
+        Work   Direct  Reflected  Total  Limit
+        Heron    49.8        0.0   49.8   50.0
+
+        Labels, in lux at the dimmest point
+        Label  Direct  Reflected  Total  Minimum
+        1        46.7        0.0   46.7    100.0  underlit
+
+        Walkways, in lux at the dimmest point
+        Walkway  Direct  Reflected  Total  Minimum
+        aisle      38.8        0.0   38.8     50.0  underlit
+
+        Every work is within its limit. Underlit:
+          label "1" gets 46.7 of 100.0 lux: held back by the limit on "Heron"
+          walkway "aisle" gets 38.8 of 50.0 lux: every dimmer at 100% would give it only 38.8
+
+        """,
+    }
+  })
+}
+
+test "a walkway that a work holds back gets what's safe, before a label" with scenarios {
+  with_tool(() => {
+    expect run_command("-", input: black_alcove(2400, 70)) == CommandResult {
+      exit_code: 1,
+      stdout: """
+        Dimmers
+        Circuit  Lamps  Level
+        label        1     5%
+        floor        1    50%
+
+        Works, in lux at the brightest point
+        Work   Direct  Reflected  Total  Limit
+        Heron    49.8        0.0   49.8   50.0
+
+        Labels, in lux at the dimmest point
+        Label  Direct  Reflected  Total  Minimum
+        1        46.7        0.0   46.7    100.0  underlit
+
+        Walkways, in lux at the dimmest point
+        Walkway  Direct  Reflected  Total  Minimum
+        aisle      38.8        0.0   38.8     70.0  underlit
+
+        Every work is within its limit. Underlit:
+          label "1" gets 46.7 of 100.0 lux: held back by the limit on "Heron"
+          walkway "aisle" gets 38.8 of 70.0 lux: held back by the limit on "Heron"
+
+        """,
+    }
+  })
+}
+
+test "a walkway that no lamp reaches costs a label nothing" with scenarios {
+  with_tool(() => {
+    screen = `{"name": "screen", "from": [4, 0], "to": [4, 3], "reflectance": 0}`
+    walled_off = black_alcove(1200, 50)
+      .replace(`"width": 4`, `"width": 6`)
+      .replace(`[1, 1.2], "to": [3, 1.2]`, `[4.5, 1.2], "to": [5.5, 1.2]`)
+      .replace(`"works"`, "\"partitions\": [{screen}], \"works\"")
+    expect run_command("-", input: walled_off) == CommandResult {
+      exit_code: 1,
+      stdout: """
+        Dimmers
+        Circuit  Lamps  Level
+        label        1    39%
+        floor        1     0%
+
+        Works, in lux at the brightest point
+        Work   Direct  Reflected  Total  Limit
+        Heron    32.3        0.0   32.3   50.0
+
+        Labels, in lux at the dimmest point
+        Label  Direct  Reflected  Total  Minimum
+        1       100.6        0.0  100.6    100.0
+
+        Walkways, in lux at the dimmest point
+        Walkway  Direct  Reflected  Total  Minimum
+        aisle       0.0        0.0    0.0     50.0  underlit
+
+        Every work is within its limit. Underlit:
+          walkway "aisle" gets 0.0 of 50.0 lux: every dimmer at 100% would give it only 0.0
+
+        """,
+    }
+  })
+}
+
 test "a work that may get no light leaves the room dark" with scenarios {
   with_tool(() => {
     printed = run_changed(`"max_lux": 50`, `"max_lux": 0`).stdout
