@@ -101,6 +101,18 @@ fn crowded_show(seed: u64, bays: Bays) -> Show {
   made
 }
 
+// The aisle asks for 2 to 5 times as much too, which the drawings or its lamps seldom allow.
+fn dark_show(seed: u64, bays: Bays) -> Show {
+  var made = crowded_show(seed, bays)
+  for edit goal in made.survey.goals {
+    if goal.kind == :walkway {
+      goal.min_lux = Lux.units(goal.min_lux.units * (2 + Int(seed % 4)))
+    }
+  }
+
+  made
+}
+
 fn lit_counts(goals: [Goal], levels: [Level]) -> List<Int> {
   [Kind.walkway, :label, :display].map(
     kind => goals.count(goal => goal.kind == kind and is_lit(goal, levels))
@@ -122,9 +134,19 @@ fn share(goal: Goal, levels: [Level]) -> F64 {
   F64(lux.min() else panic("there are points")) / F64(goal.min_lux.units * 100_000)
 }
 
-// The known levels, and the chosen ones with one bay's lamps moved by up to 3% or set as known.
+// The search works to 0.11 lux, and the later steps may then take up to 0.1 lux more from each.
+fn most_share(goal: Goal, chosen: [Level]) -> F64 {
+  share(goal, chosen) + 2.1 / F64(goal.min_lux.units)
+}
+
+// The known levels, the aisle's lamps alone, and the chosen levels with one bay's lamps moved by up
+// to 3% or set as known.
 fn rivals(made: Show, chosen: [Level]) -> List<List<Level>> {
   var all: List<List<Level>> = [made.known]
+  for level in 0..=100 {
+    all.push(List.filled_by(chosen.size, at => if at == chosen.size - 1 { level } else { 0 }))
+  }
+
   for first in 0..chosen.size - 1 by 2 {
     var rival = copy chosen
     (rival[first], rival[first + 1]) = (made.known[first], made.known[first + 1])
@@ -145,14 +167,24 @@ fn check_no_rival_is_better(made: Show, max_work: Size) -> Bool {
   expect is_safe(made.survey.limits, made.known) and is_safe(made.survey.limits, choice.levels)
   printed = report.text(made.survey, choice)
   if printed.contains("might leave fewer underlit") { return false }
-  (others, counts) = (rivals(made, choice.levels), lit_counts(goals, choice.levels))
+  aisle = goals.last() else panic("there's an aisle")
+  all_rivals = rivals(made, choice.levels)
+  others = all_rivals.filter(rival => {
+    is_lit(aisle, choice.levels)
+      or is_lit(aisle, rival)
+      or share(aisle, rival) >= share(aisle, choice.levels)
+  })
+
+  counts = lit_counts(goals, choice.levels)
   expect others.all(rival => lit_counts(goals, rival) <= counts)
   if printed.contains("cut short") { return false }
+  if not is_lit(aisle, choice.levels) {
+    expect all_rivals.all(rival => share(aisle, rival) <= most_share(aisle, choice.levels))
+  }
 
-  // The search works to 0.11 lux, and saving lumens may then take up to 0.1 lux more from each.
   lit = goals.filter(goal => is_lit(goal, choice.levels))
-  underlit = goals.filter(goal => not is_lit(goal, choice.levels))
-  most = underlit.sum(goal => share(goal, choice.levels) + 2.1 / F64(goal.min_lux.units))
+  underlit = goals.filter(goal => goal.kind != :walkway and not is_lit(goal, choice.levels))
+  most = underlit.sum(goal => most_share(goal, choice.levels))
   for rival in others {
     if lit.all(goal => is_lit(goal, rival)) {
       expect underlit.sum(goal => share(goal, rival)) <= most
@@ -184,10 +216,23 @@ test "no rival lights more or comes nearer, unless the search was cut short" (
   _ = check_no_rival_is_better(crowded_show(seed, bays), effort.max_work)
 }
 
+test "an aisle that falls short gets its light first, unless the search was cut short" (
+  seed: u64,
+  bays: Bays,
+  effort: Effort,
+) {
+  _ = check_no_rival_is_better(dark_show(seed, bays), effort.max_work)
+}
+
 // A search that always gave up would pass the tests above.
 test "given time, the search finishes with 33 circuits" {
   set_time_limit(180s)
   seed = u64(each(0..10))
   expect check_no_rival_is_better(show(seed, 16), 1_000_000_000)
   expect check_no_rival_is_better(crowded_show(seed, 16), 2_000_000_000)
+}
+
+test "given time, the search finishes with 33 circuits and an aisle that falls short" {
+  set_time_limit(180s)
+  expect check_no_rival_is_better(dark_show(u64(each(0..10)), 16), 2_000_000_000)
 }

@@ -15,7 +15,8 @@ type Spot = [Strength; 3]
 
 data Drawing { spot: Spot, max_lux: Wanted }
 data Need { kind: Kind, spots: [Spot; 2], lux: Wanted, is_hopeless: Bool }
-data Show { drawings: [Drawing; 2], needs: [Need; 2], is_hurried: Bool }
+type Needs = List<Need> where 2 <= it.size <= 4
+data Show { drawings: [Drawing; 2], needs: Needs, is_hurried: Bool }
 
 fn hundredths(spot: Spot, levels: [Level]) -> Int {
   spot[0] * levels[0] + spot[1] * levels[1] + spot[2] * levels[2]
@@ -86,33 +87,116 @@ test "one more percent on a main circuit can't safely raise an underlit reading"
   }
 }
 
-test "no levels bring underlit things nearer, unless the report says that it was cut short" (
-  show: Show,
-) {
-  choice = show.choice()
-  if report.text(show.survey(), choice).contains("cut short") {
-    expect show.is_hurried
-    return
-  }
-
-  met = show.needs.filter(need => need.is_met(choice.levels))
-  underlit = show.needs.filter(need => not need.is_met(choice.levels))
-  if underlit.is_empty() { return }
-
-  // The search works to 0.11 lux, and saving lumens may then take up to 0.1 lux more from each.
-  most = underlit.sum(need => need.share(choice.levels) + 0.21 / F64(need.min_lux()))
+// Every safe setting of the first two circuits, with the third as high as it can go. More light
+// never makes anything worse, so no others have to be tried.
+fn Show.rivals(self) -> List<[Level; 3]> {
+  var all = List<[Level; 3]>()
   for first in 0..=100 {
-    // Only the highest safe level of the third circuit has to be tried.
     var third = 100
     for second in 0..=100 {
-      while third >= 0 and not show.is_safe([first, second, third]) { third -= 1 }
+      while third >= 0 and not @is_safe([first, second, third]) { third -= 1 }
       if third < 0 { break }
-      other: [Level; 3] = [first, second, third]
-      if met.all(need => need.is_met(other)) {
-        expect underlit.sum(need => need.share(other)) <= most
-      }
+      all.push([first, second, third])
     }
   }
+
+  all
+}
+
+fn Show.met_count(self, kind: Kind, levels: [Level]) -> Int {
+  @needs.count(need => need.kind == kind and need.is_met(levels))
+}
+
+// How many walkways reach their minimums, and then how near the others come.
+fn Show.walkway_score(self, levels: [Level]) -> (Int, F64) {
+  shares = @needs.sum(need => if need.kind == :walkway and not need.is_met(levels) {
+    need.share(levels)
+  } else {
+    0.0
+  })
+
+  (@met_count(:walkway, levels), shares)
+}
+
+// Returns none if the report says that the search was cut short.
+fn Show.finished_levels(self) -> List<Level>? {
+  choice = @choice()
+  if not report.text(@survey(), choice).contains("cut short") { return choice.levels }
+  expect @is_hurried
+  none
+}
+
+// The search works to 0.11 lux, and the later steps may then take up to 0.1 lux more from each.
+fn Need.closeness(self) -> F64 { 0.21 / F64(@min_lux()) }
+
+fn Show.check_walkways_come_first(self) {
+  levels = @finished_levels() else return
+  underlit = @needs.filter(need => need.kind == :walkway and not need.is_met(levels))
+  (count, shares) = @walkway_score(levels)
+  for rival in @rivals() {
+    expect @walkway_score(rival) <= (count, shares + underlit.sum(need => need.closeness()))
+
+    // Nor could one have had more light at the cost of just labels and works.
+    spares_walkways = @needs.all(need => {
+      if need.kind != :walkway or need.is_met(rival) { return true }
+      not need.is_met(levels) and need.share(rival) >= need.share(levels)
+    })
+
+    if spares_walkways {
+      expect underlit.all(need => need.share(rival) <= need.share(levels) + need.closeness())
+    }
+  }
+}
+
+fn Show.check_the_rest_come_next(self) {
+  levels = @finished_levels() else return
+  others = @needs.filter(need => need.kind != :walkway)
+  met = others.filter(need => need.is_met(levels))
+  underlit = others.filter(need => not need.is_met(levels))
+  most = underlit.sum(need => need.share(levels) + need.closeness())
+  for rival in @rivals() {
+    if @walkway_score(rival) < @walkway_score(levels) { continue }
+    expect (@met_count(:label, rival), @met_count(:display, rival))
+      <= (@met_count(:label, levels), @met_count(:display, levels))
+    if met.all(need => need.is_met(rival)) {
+      expect underlit.sum(need => need.share(rival)) <= most
+    }
+  }
+}
+
+test "no levels do better for the walkways, unless the report says that it was cut short" (
+  show: Show,
+) {
+  show.check_walkways_come_first()
+}
+
+test "no levels that are as good for the walkways do better for the rest, unless it was cut short" (
+  show: Show,
+) {
+  show.check_the_rest_come_next()
+}
+
+type Circuit = Int where 0 <= it <= 2
+type Tens = Int where 1 <= it <= 10
+
+// Two walkways and a label have a lamp each, and all three spill alike onto one drawing. So the
+// walkways often compete, and there are often several ways to do as well for them.
+test "walkways that compete are settled first, and a tie between them is left to the label" (
+  tens_of_lux: [Tens; 3],
+  limit: Tens,
+  label_circuit: Circuit,
+) {
+  needs = List.filled_by(3, at => {
+    var spot: Spot = [0, 0, 0]
+    spot[if at == 2 { label_circuit } else { at }] = 100
+    kind = if at == 2 { Kind.label } else { Kind.walkway }
+    Need { kind, spots: [spot, spot], lux: 10 * tens_of_lux[at], is_hopeless: false }
+  })
+
+  drawing = Drawing { spot: [100, 100, 100], max_lux: 10 * limit }
+  show = Show { drawings: [drawing, drawing], needs, is_hurried: false }
+  show.check_walkways_come_first()
+  show.check_the_rest_come_next()
 }
 
 // The most that it could read with no circuit turned down, if the named drawings had no limits.
