@@ -5,11 +5,9 @@
 - **Should coarse patches be refused?** They only bring a warning, with the usual exit code, since a quick rough run is useful. A script that reads just the exit code won't notice.
 - **Does a thin shadow make a walkway underlit?** Only if it falls on a measuring point, so a walkway can read 50 lux with a strip 20 cm wide that gets 14. Following every shadow, as for a work or a label, would fail a walkway for a sliver of floor beside a partition.
 - **Should patches be split for a walkway that's lit only by a bright spot on a wall?** They aren't, since that would use up the patches that protect the works. Such a walkway can read about 5% too high, or 20% too low.
-- **Which gives way when a walkway and a label compete for the same work's allowance?** The spec only says that the work wins. Walkways come first here, since people can trip, and then labels.
 - **Is a limit for a work's brightest point or its average?** It's for the brightest point, since that's where paper fades. In the same way, a label or a walkway is judged at its dimmest point.
 - **Does a dimmer at 50% give half the light?** It's taken to. Many real dimmers follow a curve, and their levels would have to be converted.
 - **Is it better to have more labels readable, or all of them nearly so?** More readable ones. A label that can't be helped may be left very dim, if its light would cost another label its minimum.
-- **Should an underlit walkway come before underlit labels?** It only does for reaching its minimum. Among things that can't, a share of a minimum counts the same for every kind, so many labels can leave a hopeless walkway very dim.
 - **Should stray light count when underlit things share a work's allowance?** It doesn't: each point counts only its main circuits, so that the whole room isn't turned up for a few lux. A walkway whose ends get unequal stray light might read somewhat higher if its circuits were balanced another way.
 - **Should a work be lit for display?** The spec gives only limits, so a work is lit only if it's given a `min_lux`.
 
@@ -25,6 +23,7 @@
 9. Underlit things are brought as near their minimums as README.md says, or the report says that the search was cut short.
 10. The reason that's given for something underlit is true: either no levels would light it, or it would read higher if just the named works had no limits.
 11. Two circuit names that differ only by case or white space never get separate levels.
+12. No label or work is lit at the cost of light that an underlit walkway could safely have had from its main circuits, beyond the closeness that README.md gives, unless the report says that the search was cut short.
 
 ## Other rules
 - Works and labels are measured at points at most 5 cm apart, and walkways at floor level at most 25 cm apart, edges included. A grid has about 10,000 points at most, so the gaps are wider on a work or a label of over 25 square meters, or a walkway of over 625. All three are measured more finely in narrow beams, and works and labels on both sides of a shadow's edge. A work is also measured at its center, as near as it gets to each lamp's hot spot, and more finely beside bright spots and where it sees one past a partition. A strip of light or shadow that's under 2 micrometers wide is ignored.
@@ -32,6 +31,8 @@
 - A thing's main circuits are those of any of its points, and its reading is the total that's printed. Other circuits are turned up to make something readable, but not to make it a little less underlit.
 - "Held back by" names the works that go over their limits as a thing's best circuits are turned up, a percent at a time, once it reads higher. A work across the room is named if it's so near its limit that stray light puts it over. Others may be in the way after those.
 - Light that the search leaves to spare goes to underlit walkways first, then labels and then works, each in the description's order.
+- If several sets of walkways are equally large, the one is lit that leaves the others nearest their minimums. Labels only choose among ways that are as good for the walkways.
+- A walkway that no lamp can help costs the labels nothing. That includes one that would read 0.0 lux with every dimmer at 100%.
 - If several sets of labels are equally large, any one may be lit, but the same description always gets the same report.
 - A lamp is a point, whose intensity falls off as a power of the cosine. It has 1 to 1,000,000 lumens and a beam of 1 to 170 degrees. It may be on the ceiling or a wall, where any of its beam that points out of the room is lost, but not within 1 mm of a partition.
 - A partition stands on the floor and has no thickness. Partitions may meet and cross, but one can't lie along a wall or another partition. A walkway may run across one.

@@ -39,7 +39,7 @@ The file may be `-` for standard input. `--patches N` sets roughly how many patc
 
 If the patches are too coarse to rely on, the report ends with a warning. That happens with fewer than 3,000, in a room so large that a patch would span its height or its width, and when the bright spots near works and labels need more patches than can be added. Run it again with more before you use those levels. For bright spots use `--patches 6000`, which leaves the most room for them. If it still warns, a lamp that's far stronger than it needs to be is probably lighting a corner beside a work. The warning doesn't change the exit code.
 
-The examples take under a second, and a wing with 40 works and 47 circuits takes a few. One with 200 wide beams and 30 partitions takes about 40. 15,000 patches take from 1 to 1.6 GB, and from 7 seconds to a minute.
+The examples take under a second, and a wing with 40 works and 47 circuits takes a few. One with 200 wide beams and 30 partitions takes about 40. If a walkway falls short, the search can take twice as long. 15,000 patches take from 1 to 1.6 GB, and from 7 seconds to a minute.
 
 ## Describing a room
 
@@ -83,13 +83,15 @@ Lamps share a circuit by giving exactly the same name. Two names that differ onl
 Each of these comes before all that follow it.
 
 1. No point of a work is over its limit.
-2. As many walkways as possible reach their minimums, then as many labels, and then as many works.
-3. Those that can't are brought as near as their main circuits allow.
-4. The fewest lumens are used. So a work with no `min_lux` isn't lit for its own sake.
+2. As many walkways as possible reach their minimums.
+3. The other walkways are brought as near as their main circuits allow.
+4. As many labels as possible reach their minimums, and then as many works.
+5. The other labels and works are brought as near as their main circuits allow.
+6. The fewest lumens are used. So a work with no `min_lux` isn't lit for its own sake.
 
-A point's main circuits are those that could give it at least a quarter of what its best one could. Step 3 raises the sum of the shares that underlit things get of their minimums from those circuits, to within about 0.2 lux each.
+A point's main circuits are those that could give it at least a quarter of what its best one could. Steps 3 and 5 each raise the sum of the shares that their underlit things get of their minimums from those circuits, to within about 0.2 lux each. So a walkway whose minimum is out of reach can take all the light that the works allow, and leave many labels underlit. Lowering its `min_lux` gives that light back.
 
-The search is exact for a small room, but is cut short in a hard one, such as some with 40 circuits and most with a hundred. A work whose `min_lux` equals its `max_lux` can make even a small room hard. If that may have left something underlit, or dimmer than step 3 would, the report says so. If it may only have cost some lumens, it doesn't.
+The search is exact for a small room, but is cut short in a hard one, such as some with 40 circuits and most with a hundred. A work whose `min_lux` equals its `max_lux` can make even a small room hard. If that may have left something underlit, or dimmer than step 3 or 5 would, the report says so. If it may only have cost some lumens, it doesn't.
 
 ## What's proved and what's tested
 
@@ -107,11 +109,11 @@ The proofs start from the calculated light and end at the readings, and say noth
 - **The 2% is for 3,000 patches or more, with no warning in the report,** and it isn't a bound. The tests put beams of 1 to 12 degrees beside a work, in a hall of 30 by 15 m. In a one-time comparison of about 180 made-up rooms, up to 100 by 60 m, the worst work got 2.4% of its limit more than was reported. With `--patches 100` it was 11%. Of 60 labels that were lit only by a nearby bright spot, the worst read 3.4% too high. Patches aren't split for walkways, and 60 that were lit that way read from 21% too low to 4.5% too high.
 - The light between a work's measuring points. With gaps of 2 to 60 mm between partitions, and with overlapping beams of 1 to 12 degrees, direct light was never more than 1% and 0.05 lux above the reading, at generated levels. The overlapping beams are tried on partitions as well as walls. Reflected light between points is compared with photons for one tiny spot beside a work, and for spots that it sees through a gap. **A work that's close behind a gap in pale partitions can get about 5% of its limit more than is reported.**
 - The light between a label's or a walkway's measuring points. At generated levels, direct light was never below the reading by more than 2% of it or of the minimum, whichever is more. That includes thin shadows on labels. **A shadow that's narrower than a walkway's grid, usually 25 cm, can be missed.** Reflected light isn't checked between these points.
-- That no other levels light more things, or light them all with fewer lumens, by trying every level in rooms of two circuits. The number that are lit is also checked where levels miss a limit or a minimum by a millionth of a lux.
-- That no levels which light the same things bring the underlit ones nearer, unless the report says that the search was cut short, by trying every level in rooms of three circuits.
-- With 25 to 41 circuits, that a search which isn't said to be cut short lights as many things, and brings the rest as near, as levels that are known to be safe and as small changes to its own. Those shows are generated. Five with real light are also solved again with the minimums that are known to be reachable, and three of them in another order. No test tries every level with so many circuits.
+- That no other levels light more things without dimming an underlit walkway, or light them all with fewer lumens, by trying every level in rooms of two circuits. The number that are lit is also checked where levels miss a limit or a minimum by a millionth of a lux.
+- **That walkways come first even when they fall short.** No levels light more walkways or bring the others nearer. Of the levels that are as good for the walkways, none light more labels or works, and none that light the same ones bring the rest nearer. That's unless the report says that the search was cut short, and it's checked by trying every level in rooms of three circuits.
+- With 25 to 41 circuits, that a search which isn't said to be cut short lights as many things, and brings the rest as near, as levels that are known to be safe and as small changes to its own. Those shows are generated, some with an aisle that falls short. Five with real light are also solved again with the minimums that are known to be reachable, and three of them in another order. Another has aisle lamps that are too weak. No test tries every level with so many circuits.
 - That a work which isn't in the way isn't blamed too, beyond what's proved above. That has a few examples.
-- Reading and checking the description, which points are measured, that a work's center is among those that its limit protects, the warning, the exit code and the report's text. The printed figures and the underlit list are compared with a plain sum, on generated light.
+- Reading and checking the description, including look-alike circuits and partitions that touch a face, which points are measured, that a work's center is among those that its limit protects, the warning, the exit code and the report's text. The printed figures and the underlit list are compared with a plain sum, on generated light.
 
 That there's a level for each circuit is proved, and that it's from 0 to 100 is ensured by its type.
 

@@ -161,6 +161,10 @@ pub fn Goal.is_met(self, levels: [Level]) -> Bool {
   @reading(levels).total >= @min_lux
 }
 
+pub fn Goal.with_main_sources_only(self) -> Goal {
+  Goal { ..self, points: @points.map(point => point.with_main_sources_only()) }
+}
+
 // Returns the positions of the goals that get too little light.
 pub fn underlit_goals(goals: [Goal], levels: [Level]) -> List<Size> {
   claim every at in 0..goals.size { result.has(at) == is_underlit(goals[at], levels) }

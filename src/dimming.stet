@@ -1,16 +1,22 @@
-// Chooses the dimmer levels, in three searches. Each keeps what the one before it gained.
+// Chooses the dimmer levels, in a series of searches. Each keeps what the one before it gained.
+part reserve
+
 import ./balance { Goal, Kind, Survey, Threshold, dim_to_limits, is_safe, top_up, uses_spare_light }
 import ./branching { Answer, Problem }
 import ./light { Level, Point, microlux }
 import ./simplex { Constraint, Term, Variable }
 
-// How many multiplications the first search may do before it's cut short, which takes about half a
-// minute. It's a count and not a time, so that the same room always gets the same levels.
+// How many multiplications a search for the most goals may do before it's cut short, which takes
+// about half a minute. It's a count and not a time, so that the same room always gets the same
+// levels.
 const usual_max_work = 12_000_000_000
 
 // When light isn't what a search is about, all the lamps at 100% cost this much. It only breaks
 // ties.
 const token_light_cost = 0.0001
+
+// A search for more light on underlit goals only looks for what would save more than this.
+const least_brightening = 0.001
 
 // Light comes in whole microlux, so this much leeway lets no other levels through. Without it,
 // rounding could shut out levels that meet a limit or a minimum exactly.
@@ -19,10 +25,10 @@ const leeway_microlux = 0.5
 pub data Choice {
   levels: List<Level>,
 
-  // This is false if the first search was cut short, so that other levels might meet more goals.
+  // This is false if a search was cut short, so that other levels might meet more goals.
   meets_most: Bool,
 
-  // This is false if the second was, so that other levels might give underlit goals more light.
+  // This is false if one was cut short, so that other levels might give underlit goals more light.
   comes_nearest: Bool,
 }
 
@@ -60,7 +66,13 @@ fn light_terms(point: Point, scale: F64) -> List<Term> {
 // There's a variable for each circuit's level, and then one for how much of each optional demand is
 // met, from 0 to 1. A required one has none, since variables that are fixed at 1 cost the simplex
 // method many steps, and can make it stall.
-fn problem(survey: Survey, demands: [Demand], lumen_cost: F64, least_saving: F64) -> Problem {
+fn problem(
+  survey: Survey,
+  reserve: Reserve,
+  demands: [Demand],
+  lumen_cost: F64,
+  least_saving: F64,
+) -> Problem {
   var variables = survey.circuits.map(circuit => Variable {
     low: 0.0,
     high: 100.0,
@@ -97,8 +109,10 @@ fn problem(survey: Survey, demands: [Demand], lumen_cost: F64, least_saving: F64
     }
   }
 
-  for circuit in 0..survey.circuits.size { whole.push(circuit) }
-  Problem { variables, constraints, whole, least_saving }
+  var posed = Problem { variables, constraints, whole, least_saving }
+  reserve.add_to(edit posed)
+  for circuit in 0..survey.circuits.size { posed.whole.push(circuit) }
+  posed
 }
 
 // The only way from a search's numbers to dimmer levels.
@@ -113,6 +127,7 @@ fn safe_levels(survey: Survey, values: [F64]) -> List<Level> {
 
 fn search(
   survey: Survey,
+  reserve: Reserve,
   demands: [Demand],
   lumen_cost: F64,
   least_saving: F64,
@@ -120,12 +135,12 @@ fn search(
   max_work: Size,
 ) -> Answer {
   branching.minimize(
-    problem(survey, demands, lumen_cost, least_saving),
+    problem(survey, reserve, demands, lumen_cost, least_saving),
     start,
     max_work,
     values => {
       levels = safe_levels(survey, values)
-      var cost = demands.sum(demand => demand.cost(levels))
+      var cost = reserve.cost(levels) + demands.sum(demand => demand.cost(levels))
       for at, circuit in survey.circuits { cost += F64(circuit.lumens * levels[at]) * lumen_cost }
       cost
     },
@@ -147,50 +162,71 @@ fn reward(kind: Kind, goals: [Goal]) -> F64 {
 }
 
 // Rewards are whole numbers, so meeting another goal saves nearly 1 at least.
-fn meet_most_goals(survey: Survey, max_work: Size) -> Answer {
+fn meet_most_goals(survey: Survey, reserve: Reserve, start: [F64], max_work: Size) -> Answer {
   demands = survey.goals.map(goal => Demand {
     goal,
     lux: goal.min_lux,
     terms: :all_or_nothing(reward(goal.kind, survey.goals)),
   })
 
-  all_off = List.filled(survey.circuits.size, 0.0)
-  search(survey, demands, token_lumen_cost(survey), 0.99, all_off, max_work)
+  search(survey, reserve, demands, token_lumen_cost(survey), 0.99, start, max_work)
 }
 
 // Every lamp adds a little to everything, so an underlit goal would turn up the whole room for a
 // few lux. From here on it only counts the circuits that are its main sources.
 fn without_stray_light(survey: Survey, levels: [Level]) -> Survey {
   goals = survey.goals.map(goal => {
-    if goal.is_met(levels) { return goal }
-    Goal { ..goal, points: goal.points.map(point => point.with_main_sources_only()) }
+    if goal.is_met(levels) { goal } else { goal.with_main_sources_only() }
   })
 
   Survey { ..survey, goals }
 }
 
-// Raises the sum of the shares that the underlit goals get of their minimums.
-fn brighten_the_rest(survey: Survey, start: [F64], max_work: Size) -> Answer {
-  levels = safe_levels(survey, start)
-
-  // A tenth of a lux has to be worth looking for, even if it's a tiny share of a minimum.
-  least_saving = 0.001
+// What a whole share of a minimum is worth. A tenth of a lux has to be worth looking for, even if
+// it's a tiny share of one.
+fn share_worth(goals: [Goal]) -> F64 {
   var worth = 1.0
-  for goal in survey.goals {
-    if not goal.is_met(levels) { worth = max(worth, least_saving * F64(goal.min_lux.units)) }
+  for goal in goals {
+    worth = max(worth, least_brightening * F64(goal.min_lux.units))
   }
 
+  worth
+}
+
+// Raises the sum of the shares that the underlit walkways get of their minimums, and reserves that
+// light. As many stay met as at the start, but they needn't be the same ones.
+fn brighten_walkways(
+  survey: Survey,
+  walkways: [Goal],
+  start: [F64],
+  max_work: Size,
+) -> (Reserve, Answer) {
+  levels = safe_levels(survey, start)
+  wanted = Reserve {
+    walkways: walkways.map(goal => Walkway { goal, narrowed: goal.with_main_sources_only() }),
+    least_met: walkways.count(goal => goal.is_met(levels)),
+    worth: share_worth(walkways),
+  }
+
+  nearest = search(survey, wanted, [], token_lumen_cost(survey), least_brightening, start, max_work)
+  (wanted.fixed_at(safe_levels(survey, nearest.values)), nearest)
+}
+
+// Raises the sum of the shares that the underlit goals get of their minimums.
+fn brighten_the_rest(survey: Survey, reserve: Reserve, start: [F64], max_work: Size) -> Answer {
+  levels = safe_levels(survey, start)
+  worth = share_worth(survey.goals.filter(goal => not goal.is_met(levels)))
   demands = survey.goals.map(goal => Demand {
     goal,
     lux: goal.min_lux,
     terms: if goal.is_met(levels) { :required } else { :in_proportion(worth) },
   })
 
-  search(survey, demands, token_lumen_cost(survey), least_saving, start, max_work)
+  search(survey, reserve, demands, token_lumen_cost(survey), least_brightening, start, max_work)
 }
 
 // Light that no goal needs only ages the works. The costs here are whole numbers too.
-fn use_least_light(survey: Survey, start: [F64], max_work: Size) -> Answer {
+fn use_least_light(survey: Survey, reserve: Reserve, start: [F64], max_work: Size) -> Answer {
   levels = safe_levels(survey, start)
   demands = survey.goals.map(goal => Demand {
     goal,
@@ -198,7 +234,58 @@ fn use_least_light(survey: Survey, start: [F64], max_work: Size) -> Answer {
     terms: :required,
   })
 
-  search(survey, demands, 1.0, 0.99, start, max_work)
+  search(survey, reserve, demands, 1.0, 0.99, start, max_work)
+}
+
+// Goes on from levels that meet the most goals. These searches matter less, and soon get close to
+// their best.
+fn finish(survey: Survey, reserve: Reserve, most_met: Answer, max_work: Size) -> Choice {
+  claim is_safe(survey.limits, result.levels)
+  claim result.levels.size == survey.circuits.size
+
+  narrowed = without_stray_light(survey, safe_levels(survey, most_met.values))
+  brightest = brighten_the_rest(narrowed, reserve, most_met.values, max_work / 8)
+  leanest = use_least_light(narrowed, reserve, brightest.values, max_work / 16)
+  Choice {
+    levels: safe_levels(survey, leanest.values),
+    meets_most: most_met.is_best,
+    comes_nearest: brightest.is_best,
+  }
+}
+
+// `together` meets the most goals of all kinds, but leaves a walkway underlit. So the walkways are
+// settled on their own, and the labels and works get what's left.
+fn put_walkways_first(survey: Survey, together: Answer, max_work: Size) -> Choice {
+  claim is_safe(survey.limits, result.levels)
+  claim result.levels.size == survey.circuits.size
+
+  // Nothing is reserved for a walkway that asks for no light, or would read 0 with all of it.
+  all_full: List<Level> = List.filled(survey.circuits.size, 100)
+  walkways = survey.goals.filter(
+    goal => goal.kind == :walkway and min(goal.min_lux, goal.reading(all_full).total) > 0
+  )
+  most_walkways = if together.is_best {
+    together
+  } else {
+    meet_most_goals(Survey { ..survey, goals: walkways }, Reserve {}, together.values, max_work / 8)
+  }
+
+  (reserve, nearest) = brighten_walkways(survey, walkways, most_walkways.values, max_work / 8)
+
+  // The first answer still stands if it gives the walkways that much.
+  rest = Survey { ..survey, goals: survey.goals.filter(goal => goal.kind != :walkway) }
+  most_met = if reserve.is_kept(safe_levels(survey, together.values)) {
+    together
+  } else {
+    meet_most_goals(rest, reserve, nearest.values, max_work)
+  }
+
+  choice = finish(rest, reserve, most_met, max_work)
+  Choice {
+    levels: choice.levels,
+    meets_most: most_walkways.is_best and choice.meets_most,
+    comes_nearest: nearest.is_best and choice.comes_nearest,
+  }
 }
 
 pub fn choose(survey: Survey, max_work: Size = usual_max_work) -> Choice {
@@ -206,18 +293,21 @@ pub fn choose(survey: Survey, max_work: Size = usual_max_work) -> Choice {
   claim uses_spare_light(survey, result.levels)
   claim result.levels.size == survey.circuits.size
 
-  most_met = meet_most_goals(survey, max_work)
-
-  // The later searches matter less, and soon get close to their best.
-  narrowed = without_stray_light(survey, safe_levels(survey, most_met.values))
-  brightest = brighten_the_rest(narrowed, most_met.values, max_work / 8)
-  leanest = use_least_light(narrowed, brightest.values, max_work / 16)
+  // Usually every walkway is met, and then one search settles which goals are.
+  all_off = List.filled(survey.circuits.size, 0.0)
+  together = meet_most_goals(survey, Reserve {}, all_off, max_work)
+  first_levels = safe_levels(survey, together.values)
+  found = if survey.goals.all(goal => goal.kind != :walkway or goal.is_met(first_levels)) {
+    finish(survey, Reserve {}, together, max_work)
+  } else {
+    put_walkways_first(survey, together, max_work)
+  }
 
   // A search can leave light to spare if it's cut short, or where it left out stray light.
-  levels = top_up(survey, safe_levels(survey, leanest.values))
+  levels = top_up(survey, found.levels)
   Choice {
     levels,
-    meets_most: most_met.is_best or survey.goals.all(goal => goal.is_met(levels)),
-    comes_nearest: brightest.is_best,
+    meets_most: found.meets_most or survey.goals.all(goal => goal.is_met(levels)),
+    comes_nearest: found.comes_nearest,
   }
 }

@@ -57,6 +57,44 @@ test "a walkway comes before any number of labels, and a label before any displa
   }
 }
 
+test "of two walkways that compete, the one is lit that leaves the other nearest" {
+  // Lighting "a" would leave "b" 10 of its 50 lux. Lighting "b" leaves "a" 20 of its 60.
+  goals = [
+    goal(:walkway, "a", 60, [100, 0]),
+    goal(:walkway, "b", 50, [0, 100]),
+    goal(:label, "1", 60, [100, 0]),
+  ]
+  expect levels_for([1, 1], [work("w", 70, [100, 100])], goals) == [20, 50]
+}
+
+test "a label chooses between two ways that are as good for the walkways" {
+  aisles = [goal(:walkway, "a", 50, [100, 0]), goal(:walkway, "b", 50, [0, 100])]
+  drawing = work("w", 70, [100, 100])
+  expect levels_for([1, 1], [drawing], aisles + [goal(:label, "1", 50, [100, 0])]) == [50, 20]
+  expect levels_for([1, 1], [drawing], aisles + [goal(:label, "1", 50, [0, 100])]) == [20, 50]
+}
+
+test "a walkway that would read 0 with every dimmer at 100% costs a label nothing" {
+  shares: List<light.Share> = [900, 0].map(reflected => light.Share { direct: 0, reflected })
+  closet = Goal { name: "a", kind: :walkway, min_lux: 0.1, points: [Point { shares }] }
+  goals = [closet, goal(:label, "1", each(50, 60), [0, 100])]
+  expect levels_for([1, 1], [work("w", 50, [100, 100])], goals) == [0, 50]
+}
+
+test "a search that's cut short as it brightens a walkway says so" {
+  aisle = Goal {
+    name: "a",
+    kind: :walkway,
+    min_lux: 1000,
+    points: [point([140, 0, 0]), point([48, 184, 46])],
+  }
+
+  surveyed = survey([300, 700, 500], [work("w", 2, [35, 28, 103])], [aisle])
+  expect report.text(surveyed, choose(surveyed, max_work: 0))
+    .ends_with("The search was cut short, so other levels might give these more light.\n")
+  expect not report.text(surveyed, choose(surveyed)).contains("cut short")
+}
+
 test "a search that's cut short says so, and still protects the works" {
   // Fractional levels could light all three, so it takes a search to show that whole ones can't.
   goals = [
@@ -82,7 +120,8 @@ test "a walkway that can only miss its minimum by a millionth of a lux doesn't e
   shares: List<light.Share> = [3_030_303, 0].map(direct => light.Share { direct, reflected: 0 })
   aisle = Goal { name: "a", kind: :walkway, min_lux: 100, points: [Point { shares }] }
   label = goal(:label, "1", 33, [0, 100])
-  expect levels_for([1, 1], [work("w", 33, [100, 100])], [aisle, label]) == [0, 33]
+  expect levels_for([1, 1], [work("w", 33, [100, 100])], [aisle, label]) == [33, 0]
+  expect levels_for([1, 1], [work("w", 33, [100, 0])], [aisle, label]) == [33, 33]
 }
 
 test "a search that's cut short as it brightens underlit labels says so" {
@@ -129,6 +168,15 @@ fn Spot.hundredths(self, levels: [Int]) -> Int {
 
 fn Spot.is_lit(self, levels: [Int]) -> Bool { @hundredths(levels) >= 100 * @lux }
 
+// What it gets from its main circuits.
+fn Spot.main_hundredths(self, levels: [Int]) -> Int {
+  [0, 1].sum(at => if @lux_at_full[1 - at] <= 4 * @lux_at_full[at] {
+    @lux_at_full[at] * levels[at]
+  } else {
+    0
+  })
+}
+
 // The first goal is a walkway, and the rest are labels.
 fn met_counts(goals: [Spot], levels: [Int]) -> (Int, Int) {
   (Int(goals[0].is_lit(levels)), goals[1..].count(spot => spot.is_lit(levels)))
@@ -158,6 +206,13 @@ test "no other levels meet more goals, or meet them all with less light" (
     for second in 0..=100 {
       other = [first, second]
       if works.any(spot => spot.hundredths(other) > 100 * spot.lux) { break }
+
+      // No label may be lit at the cost of a walkway that falls short.
+      is_aisle_short = not goals[0].is_lit(chosen) and not goals[0].is_lit(other)
+      if is_aisle_short and goals[0].main_hundredths(other) < goals[0].main_hundredths(chosen) {
+        continue
+      }
+
       expect met_counts(goals, other) <= met_counts(goals, chosen)
       if met_counts(goals, other) == (1, 3) {
         expect 300 * first + 700 * second >= 300 * chosen[0] + 700 * chosen[1]
@@ -228,6 +283,26 @@ test "a small search is exact, however narrowly levels meet or miss a limit or a
       if limit.reading([first, second]).total > limit.max_lux { break }
       expect goals.count(each => each.is_met([first, second]))
         <= goals.count(each => each.is_met(chosen))
+    }
+  }
+}
+
+test "a small search for walkways is finished and exact, however narrowly they meet or miss" (
+  level: Count,
+  drawing: Tie,
+  aisles: [Tie; 2],
+  is_second_a_label: Bool,
+) {
+  var tied = tied_survey(level, drawing, aisles)
+  tied.goals[0].kind = :walkway
+  if not is_second_a_label { tied.goals[1].kind = :walkway }
+  chosen = levels_for([300, 700], tied.limits, tied.goals)
+  (limit, walkways) = (tied.limits[0], tied.goals.filter(each => each.kind == :walkway))
+  for first in 0..=100 {
+    for second in 0..=100 {
+      if limit.reading([first, second]).total > limit.max_lux { break }
+      expect walkways.count(each => each.is_met([first, second]))
+        <= walkways.count(each => each.is_met(chosen))
     }
   }
 }

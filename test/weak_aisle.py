@@ -1,6 +1,6 @@
 #!/usr/bin/env python3
 """Runs the built program on a show of 16 drawings with weak aisle lamps, and checks that asking for
-more light on the aisle never gives it less."""
+more light on the aisle never gives it less, and that the search finishes."""
 import json
 import os
 import re
@@ -31,12 +31,17 @@ def show(aisle_lux):
             "walkways": [aisle]}
 
 
+def solve(gallery):
+    run = subprocess.run([os.environ["PROGRAM"], "-", "--patches", "300"], text=True,
+                         input=json.dumps(gallery), capture_output=True)
+    assert run.returncode in (0, 1) and run.stderr == "" and "cut short" not in run.stdout, run
+    return run.stdout
+
+
 def aisle(lux):
     """Returns the level of the aisle's circuit, and the aisle's light."""
-    run = subprocess.run([os.environ["PROGRAM"], "-", "--patches", "300"], text=True,
-                         input=json.dumps(show(lux)), capture_output=True)
-    assert run.returncode in (0, 1) and run.stderr == "" and "cut short" not in run.stdout, run
-    dimmer, walkway = (row.split() for row in re.findall(r"^aisle .*", run.stdout, re.MULTILINE))
+    report = solve(show(lux))
+    dimmer, walkway = (row.split() for row in re.findall(r"^aisle .*", report, re.MULTILINE))
     return dimmer[2], float(walkway[3])
 
 
@@ -45,3 +50,16 @@ assert reached >= 18, reached
 for too_much in 30, 1000:
     level, lux = aisle(too_much)
     assert level == "100%" and reached <= lux < too_much, (too_much, level, lux)
+
+# In six stretches with a circuit for each lamp, some can reach their minimums and some can't.
+gallery = show(0)
+lamps = [lamp for lamp in gallery["spotlights"] if lamp["circuit"] == "aisle"]
+for number, lamp in enumerate(lamps):
+    lamp["circuit"] = f"floor{number}"
+gallery["walkways"] = [
+    {"name": f"from{x}", "from": [x, 3.5], "to": [x + 2, 3.5], "width": 1.5, "min_lux": lux}
+    for x, lux in zip(range(1, 13, 2), [36, 21, 37, 22, 33, 30])
+]
+report = solve(gallery)
+assert re.findall(r'walkway "(\w+)" gets', report) == ["from1", "from5", "from9", "from11"], report
+assert len(re.findall(r"^floor\d +1 +100%$", report, re.MULTILINE)) == len(lamps), report

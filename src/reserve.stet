@@ -1,0 +1,101 @@
+// The light that's set aside for the walkways when some of them fall short. It's a count and a sum,
+// and not an amount for each, so that where several ways are as good for the walkways, the labels
+// can choose among them.
+part of dimming
+
+// Sums of shares that are this close differ only by rounding.
+const share_leeway = 1e-13
+
+// The simplex method goes in circles among variables that cost nothing. So a reserve's variables
+// get unequal costs, which add up to less than this.
+const token_reserve_cost = 0.00001
+
+// `narrowed` is the same goal, with just the light of each point's main circuits.
+data Walkway { goal: Goal, narrowed: Goal }
+
+// This many of the walkways have to reach their minimums, and their shares have to add up to this
+// much. A search gains `worth` for each whole share. With no walkways, it asks for nothing.
+data Reserve {
+  walkways: List<Walkway> = [],
+  least_met: Size = 0,
+  least_shares: F64 = 0.0,
+  worth: F64 = 0.0,
+}
+
+fn Walkway.share_of(self, reached: Int) -> F64 { F64(reached) / F64(microlux(@goal.min_lux)) }
+
+// The share of its minimum that it gets from its main circuits, or 1 if it's met.
+fn Walkway.share(self, levels: [Level]) -> F64 {
+  if @goal.is_met(levels) { return 1.0 }
+  @share_of(@narrowed.dimmest_point(levels).light(levels))
+}
+
+// The same, rounded down to a tenth of a lux as a reading is.
+fn Walkway.rounded_share(self, levels: [Level]) -> F64 {
+  if @goal.is_met(levels) { return 1.0 }
+  @share_of(microlux(@narrowed.reading(levels).total))
+}
+
+fn Reserve.met_count(self, levels: [Level]) -> Size {
+  @walkways.count(walkway => walkway.goal.is_met(levels))
+}
+
+fn Reserve.shares(self, levels: [Level]) -> F64 { @walkways.sum(walkway => walkway.share(levels)) }
+
+// Asks for what these levels give the walkways, apart from light that doesn't show in a reading.
+fn Reserve.fixed_at(self, levels: [Level]) -> Reserve {
+  // What's given up could all be taken from one walkway, so it's at most a tenth of a lux for any.
+  shares = @shares(levels)
+  var least = @walkways.sum(walkway => walkway.rounded_share(levels))
+  for walkway in @walkways { least = max(least, shares - walkway.share_of(microlux(0.1))) }
+
+  Reserve { walkways: @walkways, least_met: @met_count(levels), least_shares: least - share_leeway }
+}
+
+fn Reserve.is_kept(self, levels: [Level]) -> Bool {
+  @met_count(levels) >= @least_met and @shares(levels) >= @least_shares
+}
+
+// What the reserve adds to a search's cost at these levels.
+fn Reserve.cost(self, levels: [Level]) -> F64 {
+  if @is_kept(levels) { -@worth * @shares(levels) } else { F64.infinity() }
+}
+
+fn term(variable: Size, weight: F64) -> Term { Term { variable, weight } }
+
+// If it's met, its share is 1 and any light counts. Otherwise only its main circuits do. Being
+// partly met adds no more than its stray light could, which saves the search most of its work.
+fn Walkway.constraints(self, met: Size, share: Size) -> List<Constraint> {
+  wanted = F64(microlux(@goal.min_lux))
+  var all: List<Constraint> = [Constraint([term(share, 1.0), term(met, -1.0)], 0.0)]
+  for at, point in @goal.points {
+    main = @narrowed.points[at]
+    all_full: List<Level> = List.filled(point.shares.size, 100)
+    stray = term(met, min(wanted, F64(point.light(all_full) - main.light(all_full))))
+    all.push(Constraint(light_terms(point, 1.0) + [term(share, -wanted)], -leeway_microlux))
+    all.push(Constraint(light_terms(main, 1.0) + [stray, term(share, -wanted)], -leeway_microlux))
+  }
+
+  all
+}
+
+// Each walkway gets a variable for whether it's met, and another for its share.
+fn Reserve.add_to(self, edit posed: Problem) {
+  if @walkways.is_empty() { return }
+  var mets = List<Size>(), shares = List<Size>()
+  for at, walkway in @walkways {
+    (met, share) = (posed.variables.size, posed.variables.size + 1)
+    token = token_reserve_cost / F64(@walkways.size + at)
+    posed.variables.push(Variable { low: 0.0, high: 1.0, cost: token })
+    posed.variables.push(Variable { low: 0.0, high: 1.0, cost: -@worth - token })
+    posed.constraints.append(walkway.constraints(met, share))
+    mets.push(met)
+    shares.push(share)
+  }
+
+  // An earlier search found that no more can be met, and saying so narrows this one.
+  posed.constraints.push(Constraint(mets.map(met => term(met, 1.0)), F64(@least_met)))
+  posed.constraints.push(Constraint(mets.map(met => term(met, -1.0)), -F64(@least_met)))
+  posed.constraints.push(Constraint(shares.map(share => term(share, 1.0)), @least_shares))
+  posed.whole.append(mets)
+}
