@@ -1,15 +1,7 @@
 # Notes
 
 ## Open questions
-- **Should a work be kept a little under its limit, to allow for error in the calculation?** It isn't, since the spec's limit is "in the calculation". A work that's reported at its limit may really get 2 or 3% more, or about 5% if it's close behind a gap in pale partitions, so staff who can't accept that should give a lower limit.
-- **Should coarse patches be refused?** They only bring a warning, with the usual exit code, since a quick rough run is useful. A script that reads just the exit code won't notice.
-- **Does a thin shadow make a walkway underlit?** Only if it falls on a measuring point, so a walkway can read 50 lux with a strip 20 cm wide that gets 14. Following every shadow, as for a work or a label, would fail a walkway for a sliver of floor beside a partition.
-- **Should patches be split for a walkway that's lit only by a bright spot on a wall?** They aren't, since that would use up the patches that protect the works. Such a walkway can read about 5% too high, or 20% too low.
-- **Is a limit for a work's brightest point or its average?** It's for the brightest point, since that's where paper fades. In the same way, a label or a walkway is judged at its dimmest point.
-- **Does a dimmer at 50% give half the light?** It's taken to. Many real dimmers follow a curve, and their levels would have to be converted.
-- **Is it better to have more labels readable, or all of them nearly so?** More readable ones. A label that can't be helped may be left very dim, if its light would cost another label its minimum.
-- **Should stray light count when underlit things share a work's allowance?** It doesn't: each point counts only its main circuits, so that the whole room isn't turned up for a few lux. A walkway whose ends get unequal stray light might read somewhat higher if its circuits were balanced another way.
-- **Should a work be lit for display?** The spec gives only limits, so a work is lit only if it's given a `min_lux`.
+- **Is a partition that pokes through from behind a work, by 1 mm or less, in front of it?** It's taken only to meet the surface that the work hangs on, and is accepted, since an end can't be typed exactly on a slanting partition.
 
 ## Rules that must always hold
 1. No work gets more light than its limit, at the whole percentages that are printed. Its measuring points and the patches around it are fine enough to find its brightest light as closely as README.md says, or the report warns that the patches are coarse.
@@ -26,6 +18,14 @@
 12. No label or work is lit at the cost of light that an underlit walkway could safely have had from its main circuits, beyond the closeness that README.md gives, unless the report says that the search was cut short.
 
 ## Other rules
+- A work gets no margin for error in the calculation, so staff who want one should give a lower limit.
+- Coarse patches bring a warning, and the usual exit code.
+- A limit is for a work's brightest point, and a label or a walkway is judged at its dimmest.
+- A walkway is judged at its measuring points, so a thin shadow only counts if it falls on one. Patches aren't split for it.
+- A dimmer's light is in proportion to its level. The levels have to be converted for a real dimmer that follows a curve.
+- More readable labels are better than all of them nearly so. One that can't be helped may be left very dim, if its light would cost another label its minimum.
+- Stray light doesn't count when underlit things share a work's allowance: each point counts only its main circuits.
+- A work is lit for display only if it's given a `min_lux`.
 - Works and labels are measured at points at most 5 cm apart, and walkways at floor level at most 25 cm apart, edges included. A grid has about 10,000 points at most, so the gaps are wider on a work or a label of over 25 square meters, or a walkway of over 625. All three are measured more finely in narrow beams, and works and labels on both sides of a shadow's edge. A work is also measured at its center, as near as it gets to each lamp's hot spot, and more finely beside bright spots and where it sees one past a partition. A strip of light or shadow that's under 2 micrometers wide is ignored.
 - What one percent of a circuit gives a point is rounded up to a millionth of a lux, and all later sums are exact. So a work whose limit is 0 turns off every circuit that reaches it at all.
 - A thing's main circuits are those of any of its points, and its reading is the total that's printed. Other circuits are turned up to make something readable, but not to make it a little less underlit.
@@ -37,7 +37,7 @@
 - A lamp is a point, whose intensity falls off as a power of the cosine. It has 1 to 1,000,000 lumens and a beam of 1 to 170 degrees. It may be on the ceiling or a wall, where any of its beam that points out of the room is lost, but not within 1 mm of a partition.
 - A partition stands on the floor and has no thickness. Partitions may meet and cross, but one can't lie along a wall or another partition. A walkway may run across one.
 - A work or a label is laid flat on the nearest surface within 10 cm that faces its way, to within 45 degrees, and has to fit on it. With no `reflectance`, it reflects as that surface does. Where two that have one overlap, the first counts, with works before labels.
-- A partition that comes from behind a work or a label, and sticks out by 1 mm or less, only meets the surface that it hangs on. One that meets its edge at under 45 degrees, leaning across it, touches its face.
+- A partition that meets the edge of a work or a label, and runs across its face at under 45 degrees, touches that face and is refused.
 - Names can't be blank, and have to differ within each list. Circuits are reported as they're typed, in the order in which they first appear.
 - When circuits' names are checked for look-alikes, zero-width spaces are white space too, ß is ss, the Turkish ı and İ are i, and an accented letter is the same whether it's typed as one character or two. Accents count, so "étude" and "etude" are separate circuits. Other kinds of name are compared exactly.
 - Lengths are from 0.01 to 1,000 m, and lux values from 0 to 1,000,000. A description is refused if one circuit could put over 100 million lux on something, or if it would take over 20,000 patches.
