@@ -1,43 +1,47 @@
 # Notes
 
 ## Open questions
-- **Is a partition that pokes through from behind a work, by 1 mm or less, in front of it?** It's taken only to meet the surface that the work hangs on, and is accepted, since an end can't be typed exactly on a slanting partition.
+None.
 
 ## Rules that must always hold
-1. No work gets more light than its limit, at the whole percentages that are printed. Its measuring points and the patches around it are fine enough to find its brightest light as closely as README.md says, or the report warns that the patches are coarse.
+1. No work or label gets more light than its limit, at the whole percentages that are printed, whatever is essential or high in priority. Its measuring points and the patches around it are fine enough to find its brightest light as closely as README.md says, or the report warns that the patches are coarse.
 2. Every circuit gets one level, which is a whole percentage from 0 to 100, and all of its lamps share it.
-3. Every label or walkway that's too dim is listed, and none that's bright enough is, as closely as README.md says that their light is found.
-4. No label or walkway is left too dim if some levels would light them all within the works' limits, unless the report says that the search was cut short.
-5. The figures don't flatter: a work's light is never rounded down, a label's or a walkway's is never rounded up, and direct and reflected light add up to the total.
+3. Everything that's too dim is listed, and nothing that's bright enough is, as closely as README.md says that their light is found. Exactly those below their essential light are marked so.
+4. No label or walkway is left too dim if some safe levels would light them all, unless it gives way to a work's essential light or higher priority, or the report says that the search was cut short.
+5. The figures don't flatter: light that's shown beside a limit is never rounded down, light that's shown beside a minimum is never rounded up, and direct and reflected light add up to the total.
 6. Light is neither made nor lost, and it doesn't pass through a partition.
 7. A description with a mistake in it is refused with the reason, and never guessed at.
-8. Nothing is left underlit at levels where one more percent on one of its main circuits would raise its reading and keep every work within its limit, however large the room.
+8. Nothing is left underlit at levels where one more percent on one of its main circuits would raise its reading and keep every work and label within its limit, however large the room.
 9. Underlit things are brought as near their minimums as README.md says, or the report says that the search was cut short.
-10. The reason that's given for something underlit is true: either no levels would light it, or it would read higher if just the named works had no limits.
+10. The reason that's given for something underlit is true: either no levels would light it, or it would read higher if just the named works and labels had no limits.
 11. Two circuit names that differ only by case or white space never get separate levels.
 12. No label or work is lit at the cost of light that an underlit walkway could safely have had from its main circuits, beyond the closeness that README.md gives, unless the report says that the search was cut short.
+13. No label or work is left below its essential light if some safe levels that serve the walkways as well would give them all theirs, unless the report says that the search was cut short.
+14. A search that's cut short never gives up what an earlier step gained.
 
 ## Other rules
-- A work gets no margin for error in the calculation, so staff who want one should give a lower limit.
+- A limit gets no margin for error in the calculation, so staff who want one should give a lower limit.
 - Coarse patches bring a warning, and the usual exit code.
-- A limit is for a work's brightest point, and a label or a walkway is judged at its dimmest.
+- A limit is for the brightest point, and a label's or a walkway's minimum is for its dimmest.
 - A walkway is judged at its measuring points, so a thin shadow only counts if it falls on one. Patches aren't split for it.
 - A dimmer's light is in proportion to its level. The levels have to be converted for a real dimmer that follows a curve.
 - More readable labels are better than all of them nearly so. One that can't be helped may be left very dim, if its light would cost another label its minimum.
 - Stray light doesn't count when underlit things share a work's allowance: each point counts only its main circuits.
 - A work is lit for display only if it's given a `min_lux`.
-- Works and labels are measured at points at most 5 cm apart, and walkways at floor level at most 25 cm apart, edges included. A grid has about 10,000 points at most, so the gaps are wider on a work or a label of over 25 square meters, or a walkway of over 625. All three are measured more finely in narrow beams, and works and labels on both sides of a shadow's edge. A work is also measured at its center, as near as it gets to each lamp's hot spot, and more finely beside bright spots and where it sees one past a partition. A strip of light or shadow that's under 2 micrometers wide is ignored.
-- What one percent of a circuit gives a point is rounded up to a millionth of a lux, and all later sums are exact. So a work whose limit is 0 turns off every circuit that reaches it at all.
-- A thing's main circuits are those of any of its points, and its reading is the total that's printed. Other circuits are turned up to make something readable, but not to make it a little less underlit.
-- "Held back by" names the works that go over their limits as a thing's best circuits are turned up, a percent at a time, once it reads higher. A work across the room is named if it's so near its limit that stray light puts it over. Others may be in the way after those.
-- Light that the search leaves to spare goes to underlit walkways first, then labels and then works, each in the description's order.
+- Works and labels are measured at points at most 5 cm apart, and walkways at floor level at most 25 cm apart, edges included. A grid has about 10,000 points at most, so the gaps are wider on a work or a label of over 25 square meters, or a walkway of over 625. All three are measured more finely in narrow beams, and works and labels on both sides of a shadow's edge. A work, or a label that has a limit, is also measured at its center, as near as it gets to each lamp's hot spot, and more finely beside bright spots and where it sees one past a partition. A strip of light or shadow that's under 2 micrometers wide is ignored.
+- What one percent of a circuit gives a point is rounded up to a millionth of a lux, and all later sums are exact. So a work or a label whose limit is 0 turns off every circuit that reaches it at all.
+- A thing's main circuits are those of any of its points, and its reading is the total that's printed. Other circuits are turned up to make something readable or to give it its essential light, but not to make it a little less underlit.
+- "Held back by" names the works and labels that go over their limits as a thing's best circuits are turned up, a percent at a time, once it reads higher. One across the room is named if it's so near its limit that stray light puts it over. Others may be in the way after those.
+- Light that the search leaves to spare goes to underlit walkways first, and then by README.md's six groups, each in the description's order.
 - If several sets of walkways are equally large, the one is lit that leaves the others nearest their minimums. Labels only choose among ways that are as good for the walkways.
 - A walkway that no lamp can help costs the labels nothing. That includes one that would read 0.0 lux with every dimmer at 100%.
-- If several sets of labels are equally large, any one may be lit, but the same description always gets the same report.
+- If several equally large sets of labels or works could reach their minimums, any one may be lit, but the same description always gets the same report.
 - A lamp is a point, whose intensity falls off as a power of the cosine. It has 1 to 1,000,000 lumens and a beam of 1 to 170 degrees. It may be on the ceiling or a wall, where any of its beam that points out of the room is lost, but not within 1 mm of a partition.
 - A partition stands on the floor and has no thickness. Partitions may meet and cross, but one can't lie along a wall or another partition. A walkway may run across one.
 - A work or a label is laid flat on the nearest surface within 10 cm that faces its way, to within 45 degrees, and has to fit on it. With no `reflectance`, it reflects as that surface does. Where two that have one overlap, the first counts, with works before labels.
 - A partition that meets the edge of a work or a label, and runs across its face at under 45 degrees, touches that face and is refused.
+- A partition that pokes through a work or a label from behind, by 1 mm or less, is accepted.
+- An `essential_lux`, a `priority` or a label's `max_lux` that's `null` counts as left out.
 - Names can't be blank, and have to differ within each list. Circuits are reported as they're typed, in the order in which they first appear.
 - When circuits' names are checked for look-alikes, zero-width spaces are white space too, ß is ss, the Turkish ı and İ are i, and an accented letter is the same whether it's typed as one character or two. Accents count, so "étude" and "etude" are separate circuits. Other kinds of name are compared exactly.
 - Lengths are from 0.01 to 1,000 m, and lux values from 0 to 1,000,000. A description is refused if one circuit could put over 100 million lux on something, or if it would take over 20,000 patches.
