@@ -5,8 +5,8 @@ import ./light { Level, Lux, Point, Reading, exact_light, exact_microlux, is_mai
 pub type Threshold = Lux where 0 <= it <= 1_000_000
 pub type Points = List<Point> where it.size > 0
 
-// A work, and the most light that any point of it may get.
-pub data Limit { name: Text, max_lux: Threshold, points: Points }
+// A work or a label, and the most light that any point of it may get.
+pub data Limit { name: Text, max_lux: Threshold, points: Points, is_label: Bool = false }
 
 // The earlier kinds come first when goals compete. A display is a work that should be seen well.
 pub type Kind = walkway | label | display
@@ -61,7 +61,7 @@ spec fn is_needlessly_dim(limits: [Limit], goal: Goal, levels: [Level]) -> Bool 
 }
 
 // Nothing that's underlit would read higher with one more percent on one of its main circuits,
-// unless that put a work over its limit.
+// unless that put a work or a label over its limit.
 pub spec fn uses_spare_light(survey: Survey, levels: [Level]) -> Bool {
   every goal in survey.goals { not is_needlessly_dim(survey.limits, goal, levels) }
 }
@@ -105,7 +105,7 @@ proof fn dimmer_is_respected(limit: Limit, lower: [Level], higher: [Level]) {
   }
 }
 
-// Returns the proposal, with any dimmers turned down that have to be to protect the works.
+// Returns the proposal, with any dimmers turned down that have to be to keep within the limits.
 pub fn dim_to_limits(limits: [Limit], proposal: [Level]) -> List<Level> {
   claim is_safe(limits, result)
   claim is_no_higher(result, proposal)
@@ -137,7 +137,7 @@ pub fn Goal.dimmest_point(self, levels: [Level]) -> read Point {
   @points.min_by(point => point.light(levels)) else panic("there's always a point")
 }
 
-// The light at a work's brightest point.
+// The light at the brightest point of the work or the label.
 pub fn Limit.reading(self, levels: [Level]) -> Reading {
   claim every point in @points { exact_light(point, levels) <= exact_microlux(result.total) }
   claim is_respected(self, levels) == (result.total <= @max_lux)
@@ -223,7 +223,7 @@ fn best_step_up(limits: [Limit], goal: Goal, levels: [Level]) -> List<Level>? {
   steps.max_by(raised => goal.reading(raised).total)
 }
 
-// Gives underlit goals the light that the works can still spare, the earlier kinds first. Unlike a
+// Gives underlit goals the light that the limits can still spare, the earlier kinds first. Unlike a
 // search it's never cut short, since it takes at most 100 steps for each circuit.
 pub fn top_up(survey: Survey, proposal: [Level]) -> List<Level> {
   proved require is_safe(survey.limits, proposal)

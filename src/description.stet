@@ -67,6 +67,7 @@ pub data Label {
   facing: Facing,
   size: [Length; 2],
   min_lux: Threshold,
+  max_lux: Threshold? = none,
   reflectance: Reflectance? = none,
 }
 
@@ -129,6 +130,16 @@ fn check_circuits_look_different(spotlights: [Spotlight]) {
   }
 }
 
+fn check_limit(title: Str, min_lux: Threshold?, max_lux: Threshold?) {
+  if min_lux is some(least) and max_lux is some(most) and least > most {
+    fail Mistake { message: "{title} has a min_lux that's above its max_lux" }
+  }
+}
+
+fn Work.check(self) { check_limit("work \"{@name}\"", @min_lux, @max_lux) }
+
+fn Label.check(self) { check_limit("label \"{@name}\"", @min_lux, @max_lux) }
+
 pub fn parse(source: [u8]) -> Gallery {
   gallery = json.decode_strict<Gallery>(source) catch e { fail Mistake { message: "{e}" } }
   check_names_differ("partitions", gallery.partitions.map(partition => partition.name))
@@ -136,11 +147,8 @@ pub fn parse(source: [u8]) -> Gallery {
   check_names_differ("labels", gallery.labels.map(label => label.name))
   check_names_differ("walkways", gallery.walkways.map(walkway => walkway.name))
   check_circuits_look_different(gallery.spotlights)
-  for work in gallery.works {
-    if work.min_lux is some(min_lux) and min_lux > work.max_lux {
-      fail Mistake { message: "work \"{work.name}\" has a min_lux that's above its max_lux" }
-    }
-  }
+  for work in gallery.works { work.check() }
+  for label in gallery.labels { label.check() }
 
   gallery
 }

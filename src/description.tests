@@ -38,6 +38,12 @@ test "a work's minimum can't be above its limit" {
     == `work "Heron" has a min_lux that's above its max_lux`
 }
 
+test "a label's limit can't be below its minimum" {
+  expect mistake_after(`"min_lux": 100`, `"min_lux": 100, "max_lux": 100`) == "no mistake"
+  expect mistake_after(`"min_lux": 100`, `"min_lux": 100, "max_lux": 99.9`)
+    == `label "1" has a min_lux that's above its max_lux`
+}
+
 test "two labels can't share a name" {
   twin = `{"name": "1", "at": [1, 3, 1], "facing": "south", "size": [1, 1], "min_lux": 9},`
   expect mistake_after(`"labels": [`, `"labels": [` + twin) == `two labels are named "1"`

@@ -346,3 +346,123 @@ test "damaged input doesn't hang or crash the reader" (position: u16, new_byte: 
     () => description.parse(source).works.size catch Mistake(_) { 0 },
   )
 }
+
+// A black room of 4 m by 3 m, with these lists of JSON objects.
+fn black_room(spotlights: [Text], works: [Text], labels: [Text], walkways: [Text]) -> Text {
+  """
+    \{"room": \{"width": 4, "depth": 3, "height": 3,
+              "reflectance": \{"floor": 0, "ceiling": 0, "walls": 0}},
+     "spotlights": [{spotlights.join(", ")}], "works": [{works.join(", ")}],
+     "labels": [{labels.join(", ")}], "walkways": [{walkways.join(", ")}]}
+    """
+}
+
+fn wall_lamp(circuit: Str, x: F64, aim_z: F64, lumens: Int, beam: Int) -> Text {
+  """
+    \{"circuit": "{circuit}", "at": [{x}, 1.8, 2.9], "aim": [{x}, 3, {aim_z}],
+     "lumens": {lumens}, "beam": {beam}}
+    """
+}
+
+fn floor_lamp(circuit: Str, x: F64, lumens: Int) -> Text {
+  """
+    \{"circuit": "{circuit}", "at": [{x}, 1.5, 2.9], "aim": [{x}, 1.5, 0],
+     "lumens": {lumens}, "beam": 100}
+    """
+}
+
+fn work(name: Str, x: F64, z: F64, fields: Str) -> Text {
+  """
+    \{"name": "{name}", "at": [{x}, 3, {z}], "facing": "south", "size": [0.5, 0.4], {fields}}
+    """
+}
+
+fn label(name: Str, x: F64, fields: Str) -> Text {
+  """
+    \{"name": "{name}", "at": [{x}, 3, 1.3], "facing": "south", "size": [0.15, 0.1], {fields}}
+    """
+}
+
+fn walkway(name: Str, west: F64, east: F64, fields: Str) -> Text {
+  """
+    \{"name": "{name}", "from": [{west}, 1.2], "to": [{east}, 1.2], "width": 1, {fields}}
+    """
+}
+
+test "a label's limit keeps its lamp from being used to light a work" with scenarios {
+  with_tool(() => {
+    input = black_room(
+      [floor_lamp("flood", 2.0, 2400), wall_lamp("label", 2.7, 1.3, 300, 20)],
+      [work("Harbor", 2.3, 1.4, `"max_lux": 400, "min_lux": 110`)],
+      [label("1", 2.7, `"min_lux": 100, "max_lux": 150`)],
+      [],
+    )
+    expect run_command("-", input: input) == CommandResult {
+      stdout: """
+        Dimmers
+        Circuit  Lamps  Level
+        flood        1    92%
+        label        1    24%
+
+        Works, in lux at the brightest point
+        Work    Direct  Reflected  Total  Limit
+        Harbor   152.7        0.0  152.7  400.0
+
+        Works that have a minimum, in lux at the center
+        Work    Direct  Reflected  Total  Minimum
+        Harbor   110.2        0.0  110.2    110.0
+
+        Labels, in lux at the dimmest point
+        Label  Direct  Reflected  Total  Minimum
+        1       130.8        0.0  130.8    100.0
+
+        Labels that have a limit, in lux at the brightest point
+        Label  Direct  Reflected  Total  Limit
+        1       148.7        0.0  148.7  150.0
+
+        Every work is within its limit, and nothing is underlit.
+
+        """,
+    }
+  })
+}
+
+test "a label's limit holds back even a walkway, and is named" with scenarios {
+  with_tool(() => {
+    input = black_room(
+      [wall_lamp("label", 2.8, 1.3, 100, 15), floor_lamp("floor", 2.0, 2400)],
+      [work("Harbor", 2.0, 1.5, `"max_lux": 200`)],
+      [label("1", 2.8, `"min_lux": 20, "max_lux": 30`)],
+      [walkway("aisle", 1.0, 3.0, `"min_lux": 50`)],
+    )
+    expect run_command("-", input: input) == CommandResult {
+      exit_code: 1,
+      stdout: """
+        Dimmers
+        Circuit  Lamps  Level
+        label        1     0%
+        floor        1    43%
+
+        Works, in lux at the brightest point
+        Work    Direct  Reflected  Total  Limit
+        Harbor    42.7        0.0   42.7  200.0
+
+        Labels, in lux at the dimmest point
+        Label  Direct  Reflected  Total  Minimum
+        1        25.6        0.0   25.6     20.0
+
+        Labels that have a limit, in lux at the brightest point
+        Label  Direct  Reflected  Total  Limit
+        1        29.5        0.0   29.5   30.0
+
+        Walkways, in lux at the dimmest point
+        Walkway  Direct  Reflected  Total  Minimum
+        aisle      33.3        0.0   33.3     50.0  underlit
+
+        Every work is within its limit. Underlit:
+          walkway "aisle" gets 33.3 of 50.0 lux: held back by the limit on label "1"
+
+        """,
+    }
+  })
+}

@@ -5,15 +5,13 @@ import ./balance {
 import ./light { Level, Lux, exact_gain, exact_light, exact_microlux }
 
 pub type Obstacle =
-  | weak_lamps(most: Lux)     // It's underlit even with every dimmer at 100%.
-  | works(names: List<Text>)  // More light for it would put these over their limits.
+  | weak_lamps(most: Lux)          // It's underlit even with every dimmer at 100%.
+  | limits(positions: List<Size>)  // More light for it would exceed these of the survey's limits.
 
-// The names are those of the works that are over their limits, and of no others.
-spec fn names_the_exceeded(names: [Text], limits: [Limit], levels: [Level]) -> Bool {
-  (every limit in limits { is_respected(limit, levels) or names.has(limit.name) })
-    and every name in names {
-      any limit in limits { limit.name == name and not is_respected(limit, levels) }
-    }
+// The positions are those of the limits that are exceeded, and of no others.
+spec fn lists_the_exceeded(positions: [Size], limits: [Limit], levels: [Level]) -> Bool {
+  (every at in positions { at < limits.size })
+    and every at in 0..limits.size { positions.has(at) == not is_respected(limits[at], levels) }
 }
 
 spec fn lights(goal: Goal, circuit: Int) -> Bool {
@@ -27,16 +25,18 @@ spec fn is_turned_up_for(goal: Goal, levels: [Level], raised: [Level]) -> Bool {
   }
 }
 
-fn exceeded_names(limits: [Limit], levels: [Level]) -> List<Text> {
-  claim names_the_exceeded(result, limits, levels)
+fn exceeded(limits: [Limit], levels: [Level]) -> List<Size> {
+  claim lists_the_exceeded(result, limits, levels)
   claim result.is_empty() == is_safe(limits, levels)
 
-  var names = List<Text>()
-  for limit in limits {
-    if limit.reading(levels).total > limit.max_lux { names.push(limit.name) }
+  var positions = List<Size>()
+  for at, limit in limits {
+    invariant every listed in positions { listed < at }
+
+    if limit.reading(levels).total > limit.max_lux { positions.push(at) }
   }
 
-  names
+  positions
 }
 
 // The circuit that gives most to the goal's dimmest point, of those that can still be turned up.
@@ -52,8 +52,8 @@ fn best_circuit(goal: Goal, levels: [Level]) -> Size {
   best else panic("it's met with all at 100%")
 }
 
-// Turns up the circuits that help the goal most, until it's met, or it reads higher and a work is
-// over its limit. Stopping at the first such work could leave out another that's as much in the
+// Turns up the circuits that help the goal most, until it's met, or it reads higher and a limit is
+// exceeded. Stopping at the first such limit could leave out another that's as much in the
 // way, as when a walkway has one at each end.
 fn turn_up(limits: [Limit], goal: Goal, levels: [Level]) -> List<Level> {
   claim is_turned_up_for(goal, levels, result) and reads_higher(goal, result, levels)
@@ -64,11 +64,11 @@ fn turn_up(limits: [Limit], goal: Goal, levels: [Level]) -> List<Level> {
   loop {
     raised[best_circuit(goal, raised)] += 1
     if goal.reading(raised).total <= start { continue }
-    if goal.is_met(raised) or not exceeded_names(limits, raised).is_empty() { return raised }
+    if goal.is_met(raised) or not exceeded(limits, raised).is_empty() { return raised }
   }
 }
 
-// Returns none if the goal can be met with no work in the way, which a search that was cut short
+// Returns none if the goal can be met with no limit in the way, which a search that was cut short
 // may have missed.
 pub fn find(survey: Survey, goal: Goal, levels: [Level]) -> Obstacle? {
   require not goal.is_met(levels)
@@ -82,15 +82,15 @@ pub fn find(survey: Survey, goal: Goal, levels: [Level]) -> Obstacle? {
     }
   }
 
-  // When works are blamed, the lamps would be enough. Turning some of the goal's own circuits up
-  // makes it read higher, and puts just those works over their limits.
-  claim if result is some(:works(names)) {
-    not names.is_empty()
+  // When limits are blamed, the lamps would be enough. Turning some of the goal's own circuits up
+  // makes it read higher, and exceeds just those limits.
+  claim if result is some(:limits(positions)) {
+    not positions.is_empty()
       and (any other: List<Level> { not is_underlit(goal, other) })
       and any raised: List<Level> {
         is_turned_up_for(goal, levels, raised)
           and reads_higher(goal, raised, levels)
-          and names_the_exceeded(names, survey.limits, raised)
+          and lists_the_exceeded(positions, survey.limits, raised)
       }
   }
 
@@ -105,6 +105,6 @@ pub fn find(survey: Survey, goal: Goal, levels: [Level]) -> Obstacle? {
   all_full: List<Level> = List.filled(levels.size, 100)
   if not goal.is_met(all_full) { return :weak_lamps(goal.reading(all_full).total) }
 
-  names = exceeded_names(survey.limits, turn_up(survey.limits, goal, levels))
-  if names.is_empty() { none } else { :works(names) }
+  positions = exceeded(survey.limits, turn_up(survey.limits, goal, levels))
+  if positions.is_empty() { none } else { :limits(positions) }
 }

@@ -11,8 +11,8 @@ test "lamps that could never be enough are blamed before any work" {
 }
 
 test "the works that hold back the label's best circuit are named" {
-  expect obstacle_for([150, 10], [50, 50]) == :works(["near", "twin"])
-  expect obstacle_for([10, 150], [50, 20]) == :works(["far"])
+  expect obstacle_for([150, 10], [50, 50]) == :limits([0, 2])
+  expect obstacle_for([10, 150], [50, 20]) == :limits([1])
 }
 
 test "nothing is blamed if nothing is in the way" { expect obstacle_for([400, 0], [10, 0]) is none }
@@ -30,5 +30,5 @@ test "a walkway that's held back at both ends names the work at each, and no oth
     work("east", 50, [0, 100, 0]),
     work("elsewhere", 50, [0, 0, 100]),
   ]
-  expect find(survey([1, 1, 1], works, [aisle]), aisle, [50, 50, 50]) == :works(["west", "east"])
+  expect find(survey([1, 1, 1], works, [aisle]), aisle, [50, 50, 50]) == :limits([0, 1])
 }

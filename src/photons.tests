@@ -209,6 +209,15 @@ test "a work behind a gap reads within 5% if the partitions throw its light back
   )
 }
 
+test "a label's limit is measured just as a work's is, beside a bright spot or behind a gap" {
+  seed = u64(each(0..2))
+  var gallery = if each(true, false) { random_hall(seed) } else { random_glimpse(seed) }
+  as_work = survey.of(gallery, 100).limits[0]
+  Work { name, at, facing, size, max_lux, .. } = gallery.works.remove(0)
+  gallery.labels.push(Label { name, at, facing, size, min_lux: 0, max_lux })
+  expect survey.of(gallery, 100).limits[0].points == as_work.points
+}
+
 // A label on the hall's north wall is lit only by a bright spot on the west wall, around the
 // corner.
 fn check_label_against_photons(label_x: F64, spot: Position, beam: F64) {

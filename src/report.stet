@@ -1,7 +1,7 @@
 // The text that staff read.
 import printf
 import unicode
-import ./balance { Goal, Kind, Survey, Threshold, is_safe, underlit_goals }
+import ./balance { Goal, Kind, Limit, Survey, Threshold, is_safe, underlit_goals }
 import ./dimming { Choice }
 import ./light { Level, Reading }
 import ./obstacle { Obstacle }
@@ -34,11 +34,23 @@ fn dimmer_section(survey: Survey, levels: [Level]) -> Text {
   section("Dimmers", ["Circuit", "Lamps", "Level"], rows)
 }
 
-fn work_section(survey: Survey, levels: [Level]) -> Text {
+fn limit_section(survey: Survey, is_label: Bool, levels: [Level]) -> Text {
+  (heading, column) = if is_label {
+    ("Labels that have a limit", "Label")
+  } else {
+    ("Works", "Work")
+  }
+
+  var rows = List<List<Text>>()
+  for limit in survey.limits {
+    if limit.is_label != is_label { continue }
+    rows.push(reading_row(limit.name, limit.reading(levels), limit.max_lux))
+  }
+
   section(
-    "Works, in lux at the brightest point",
-    ["Work", "Direct", "Reflected", "Total", "Limit"],
-    survey.limits.map(limit => reading_row(limit.name, limit.reading(levels), limit.max_lux)),
+    "{heading}, in lux at the brightest point",
+    [column, "Direct", "Reflected", "Total", "Limit"],
+    rows,
   )
 }
 
@@ -60,18 +72,22 @@ fn goal_section(survey: Survey, kind: Kind, levels: [Level]) -> Text {
 
 fn quoted(name: Str) -> Text { "\"{printf.replace_control_chars(name)}\"" }
 
-fn explanation(found: Obstacle?) -> Text {
+fn limit_title(limit: Limit) -> Text {
+  if limit.is_label { "label {quoted(limit.name)}" } else { quoted(limit.name) }
+}
+
+fn explanation(limits: [Limit], found: Obstacle?) -> Text {
   match found {
     some(:weak_lamps(most)) => ": every dimmer at 100% would give it only {most}"
-    some(:works(names)) =>
-      ": held back by the limit on {names.map(name => quoted(name)).join(" and ")}"
+    some(:limits(positions)) =>
+      ": held back by the limit on {positions.map(at => limit_title(limits[at])).join(" and ")}"
     none => ""
   }
 }
 
 fn underlit_line(survey: Survey, goal: Goal, levels: [Level]) -> Text {
   subject = "{wording(goal.kind).noun} {quoted(goal.name)}"
-  reason = explanation(obstacle.find(survey, goal, levels))
+  reason = explanation(survey.limits, obstacle.find(survey, goal, levels))
   "  {subject} gets {goal.reading(levels).total} of {goal.min_lux} lux{reason}\n"
 }
 
@@ -99,11 +115,12 @@ pub fn text(survey: Survey, choice: Choice) -> Text {
   // The report says that every work is within its limit, so it can't be written of other levels.
   proved require is_safe(survey.limits, choice.levels)
 
-  var report = dimmer_section(survey, choice.levels) + work_section(survey, choice.levels)
-  for kind in [Kind.display, Kind.label, Kind.walkway] {
-    report.add(goal_section(survey, kind, choice.levels))
-  }
-
+  var report = dimmer_section(survey, choice.levels)
+  report.add(limit_section(survey, is_label: false, choice.levels))
+  report.add(goal_section(survey, :display, choice.levels))
+  report.add(goal_section(survey, :label, choice.levels))
+  report.add(limit_section(survey, is_label: true, choice.levels))
+  report.add(goal_section(survey, :walkway, choice.levels))
   report.add(verdict(survey, choice))
   if survey.is_rough {
     report.add(

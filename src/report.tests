@@ -1,4 +1,3 @@
-import ./balance { Limit }
 import ./light { Lux, Point, Share }
 import ./surveys { goal, survey, work }
 
@@ -37,6 +36,15 @@ test "each kind has its own table, and everything that's underlit is listed" {
       walkway "aisle" gets 7.5 of 20.0 lux: every dimmer at 100% would give it only 15.0
 
     """
+}
+
+test "a label's limit is told apart from that of a work with the same name" {
+  label_limit = Limit { ..work("Heron", 100, [200]), is_label: true }
+  (work_lux, named) = each((100, `"Heron" and label "Heron"`), (10, `label "Heron"`))
+  surveyed =
+    survey([500], [work("Heron", 50, [work_lux]), label_limit], [goal(:walkway, "a", 80, [100])])
+  expect text(surveyed, Choice { levels: [50], meets_most: true, comes_nearest: true })
+    .ends_with("gets 50.0 of 80.0 lux: held back by the limit on {named}\n")
 }
 
 test "a search that was cut short is mentioned" {

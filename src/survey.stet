@@ -20,13 +20,13 @@ const microlux_per_percent_of_lux = 10_000.0
 // Where something is measured. The title is for messages.
 data Site { title: Text, normal: Vector, plan: Plan }
 
-// Where a work is measured depends on the patches, and is decided after them.
-data HungWork { name: Text, title: Text, max_lux: Threshold, shape: Rectangle }
+// Where a limit is measured depends on the patches, and is decided after them.
+data HungLimit { name: Text, title: Text, max_lux: Threshold, shape: Rectangle, is_label: Bool }
 
 data GoalSite { name: Text, kind: Kind, min_lux: Threshold, site: Site }
 
 data Layout {
-  works: List<HungWork> = [],
+  limits: List<HungLimit> = [],
   goals: List<GoalSite> = [],
 
   // The works and labels that have a reflectance of their own.
@@ -94,7 +94,14 @@ fn lay_out(gallery: Gallery, space: Room, lamps: [Lamp]) -> Layout {
     shape = placement.hang(space, title, work.at, work.facing, work.size)
     layout.add_panel(title, shape, work.reflectance)
     layout.targets.push(Target(space, shape, work.max_lux))
-    layout.works.push(HungWork { name: work.name, title, max_lux: work.max_lux, shape })
+    layout.limits.push(HungLimit {
+      name: work.name,
+      title,
+      max_lux: work.max_lux,
+      shape,
+      is_label: false,
+    })
+
     if work.min_lux is some(min_lux) {
       site = Site { title, normal: shape.normal(), plan: Plan { positions: [shape.center()] } }
       layout.goals.push(GoalSite { name: work.name, kind: :display, min_lux, site })
@@ -106,6 +113,11 @@ fn lay_out(gallery: Gallery, space: Room, lamps: [Lamp]) -> Layout {
     shape = placement.hang(space, title, label.at, label.facing, label.size)
     layout.add_panel(title, shape, label.reflectance)
     if label.min_lux > 0 { layout.targets.push(Target(space, shape, label.min_lux)) }
+    if label.max_lux is some(max_lux) {
+      layout.targets.push(Target(space, shape, max_lux))
+      layout.limits.push(HungLimit { name: label.name, title, max_lux, shape, is_label: true })
+    }
+
     plan = sampling.plan_label(space, shape, lamps, light.to_float(label.min_lux))
     site = Site { title, normal: shape.normal(), plan }
     layout.goals.push(GoalSite { name: label.name, kind: :label, min_lux: label.min_lux, site })
@@ -139,13 +151,14 @@ pub fn of(gallery: Gallery, patch_count: PatchCount) -> Survey {
   glows = solution.glows()
   Survey {
     circuits,
-    limits: layout.works.map(work => {
-      columns = glimpses.columns(space, work.shape, glows, light.to_float(work.max_lux))
-      plan = sampling.plan_work(space, work.shape, all_lamps, refined.patches, columns)
+    limits: layout.limits.map(each => {
+      columns = glimpses.columns(space, each.shape, glows, light.to_float(each.max_lux))
+      plan = sampling.plan_work(space, each.shape, all_lamps, refined.patches, columns)
       Limit {
-        name: work.name,
-        max_lux: work.max_lux,
-        points: measure(solution, Site { title: work.title, normal: work.shape.normal(), plan }),
+        name: each.name,
+        max_lux: each.max_lux,
+        points: measure(solution, Site { title: each.title, normal: each.shape.normal(), plan }),
+        is_label: each.is_label,
       }
     }),
     goals: layout.goals.map(each => Goal {

@@ -49,6 +49,13 @@ test "every minimum becomes a goal" {
     == ["display w 30.0", "label 1 100.0", "walkway aisle 20.0"]
 }
 
+test "only a label with a max_lux has a limit, which comes after the works'" {
+  var gallery = black_gallery([])
+  gallery.labels.push(Label { ..gallery.labels[0], name: "2", max_lux: 150 })
+  expect of(gallery, 20).limits.map(limit => "{limit.name} {limit.max_lux} {limit.is_label}")
+    == ["w 50.0 false", "2 150.0 true"]
+}
+
 test "a walkway is measured out to its corners" {
   downlight = spotlight("a", [2.0, 2.0, 2.0], [2.0, 2.0, 0.0], 120.0)
   walkway = of(black_gallery([downlight]), 20).goals[2]

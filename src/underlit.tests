@@ -200,8 +200,8 @@ test "walkways that compete are settled first, and a tie between them is left to
 }
 
 // The most that it could read with no circuit turned down, if the named drawings had no limits.
-fn Show.most_without(self, names: [Text], need: Need, levels: [Level]) -> Int {
-  kept = [0, 1].filter(at => not names.has("w{at}")).map(at => @drawings[at])
+fn Show.most_without(self, named: [Size], need: Need, levels: [Level]) -> Int {
+  kept = [0, 1].filter(at => not named.has(at)).map(at => @drawings[at])
   var most = 0
   for first in levels[0]..=100 {
     var third = 100
@@ -229,9 +229,9 @@ test "the reason that's given for something underlit is true" (show: Show) {
       some(:weak_lamps(most)) => {
         expect most.units == need.tenths([100, 100, 100]) and not need.is_met([100, 100, 100])
       }
-      some(:works(names)) => {
+      some(:limits(named)) => {
         expect need.is_met([100, 100, 100])
-        expect show.most_without(names, need, levels) > need.tenths(levels)
+        expect show.most_without(named, need, levels) > need.tenths(levels)
 
         // Each is over its limit when just the circuits that light this thing are turned right up.
         turned_up: List<Level> = List.filled_by(3, circuit => {
@@ -239,7 +239,7 @@ test "the reason that's given for something underlit is true" (show: Show) {
         })
 
         for number, drawing in show.drawings {
-          if names.has("w{number}") {
+          if named.has(number) {
             expect hundredths(drawing.spot, turned_up) > 100 * drawing.max_lux
           }
         }
