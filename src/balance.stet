@@ -8,11 +8,21 @@ pub type Points = List<Point> where it.size > 0
 // A work or a label, and the most light that any point of it may get.
 pub data Limit { name: Text, max_lux: Threshold, points: Points, is_label: Bool = false }
 
-// The earlier kinds come first when goals compete. A display is a work that should be seen well.
+// The earlier kinds come first when goals of one priority compete. A display is a work that should
+// be seen well.
 pub type Kind = walkway | label | display
 
+// A walkway's priority is always normal, but it comes before any label or work.
+pub type Priority = high | normal | low
+
 // Something that should get at least this much light at each of its points.
-pub data Goal { name: Text, kind: Kind, min_lux: Threshold, points: Points }
+pub data Goal {
+  name: Text,
+  kind: Kind,
+  min_lux: Threshold,
+  points: Points,
+  priority: Priority = :normal,
+}
 
 pub data Circuit { name: Text, lamp_count: Size, lumens: Size }
 
@@ -223,15 +233,17 @@ fn best_step_up(limits: [Limit], goal: Goal, levels: [Level]) -> List<Level>? {
   steps.max_by(raised => goal.reading(raised).total)
 }
 
-// Gives underlit goals the light that the limits can still spare, the earlier kinds first. Unlike a
-// search it's never cut short, since it takes at most 100 steps for each circuit.
+// Gives underlit goals the light that the limits can still spare: walkways first, and then by
+// priority and kind. Unlike a search it's never cut short, since it takes at most 100 steps for
+// each circuit.
 pub fn top_up(survey: Survey, proposal: [Level]) -> List<Level> {
   proved require is_safe(survey.limits, proposal)
   claim is_safe(survey.limits, result)
   claim is_no_higher(proposal, result)
   claim uses_spare_light(survey, result)
 
-  goals = survey.goals.sorted_by(goal => Int(goal.kind))
+  goals =
+    survey.goals.sorted_by(goal => (goal.kind != :walkway, Int(goal.priority), Int(goal.kind)))
   var levels = copy proposal
   loop {
     // Light for one goal can change which point of another is dimmest, so they're all tried again.

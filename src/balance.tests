@@ -44,6 +44,20 @@ test "spare light goes to a walkway before a label, and only as far as its minim
   expect top_up(survey([1, 1], [work("drawing", 60, [100, 100])], goals), [0, 0]) == [10, 50]
 }
 
+test "spare light goes to walkways, and then by priority, with labels before works" {
+  var order: List<(Kind, Priority)> = [(:walkway, :normal)]
+  for priority in [Priority.high, :normal, :low] {
+    order += [(:label, priority), (:display, priority)]
+  }
+
+  at = each(1..order.size)
+  goals = [
+    Goal { ..goal(order[at].0, "later", 50, [100, 0]), priority: order[at].1 },
+    Goal { ..goal(order[at - 1].0, "earlier", 50, [0, 100]), priority: order[at - 1].1 },
+  ]
+  expect top_up(survey([1, 1], [work("drawing", 60, [100, 100])], goals), [0, 0]) == [10, 50]
+}
+
 test "spare light comes from the circuit that helps most, and never from a stray one" {
   label = goal(:label, "1", 300, [100, 200, 49])
   expect top_up(survey([1, 1, 1], [work("drawing", 60, [100, 100, 0])], [label]), [0, 0, 0])

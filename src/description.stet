@@ -3,7 +3,7 @@
 import json { Json }
 import unicode
 import vectors { vec3 }
-import ./balance { Threshold }
+import ./balance { Priority, Threshold }
 import ./geometry { Vector }
 
 pub type Name = Text where not it.is_blank(), "can't be blank"
@@ -58,6 +58,7 @@ pub data Work {
   size: [Length; 2],
   max_lux: Threshold,
   min_lux: Threshold?,
+  priority: Priority? = none,
   reflectance: Reflectance? = none,
 }
 
@@ -68,6 +69,7 @@ pub data Label {
   size: [Length; 2],
   min_lux: Threshold,
   max_lux: Threshold? = none,
+  priority: Priority? = none,
   reflectance: Reflectance? = none,
 }
 
@@ -136,7 +138,13 @@ fn check_limit(title: Str, min_lux: Threshold?, max_lux: Threshold?) {
   }
 }
 
-fn Work.check(self) { check_limit("work \"{@name}\"", @min_lux, @max_lux) }
+fn Work.check(self) {
+  title = "work \"{@name}\""
+  check_limit(title, @min_lux, @max_lux)
+  if @min_lux is none and @priority is not none {
+    fail Mistake { message: "{title} has a priority but no min_lux" }
+  }
+}
 
 fn Label.check(self) { check_limit("label \"{@name}\"", @min_lux, @max_lux) }
 

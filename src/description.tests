@@ -44,6 +44,22 @@ test "a label's limit can't be below its minimum" {
     == `label "1" has a min_lux that's above its max_lux`
 }
 
+test "a priority is high, normal or low, and is for a label or a work that has a minimum" {
+  field = "\"priority\": \"{each("high", "normal", "low")}\", "
+  expect mistake_after(`"min_lux": 100`, field + `"min_lux": 100`) == "no mistake"
+  expect mistake_after(`"max_lux"`, field + `"min_lux": 0, "max_lux"`) == "no mistake"
+  expect mistake_after(`"max_lux"`, field + `"max_lux"`)
+    == `work "Heron" has a priority but no min_lux`
+  expect mistake_after(`"min_lux": 20`, field + `"min_lux": 20`)
+    == `"walkways[0]": line 17: the name at column 73 isn't allowed here`
+}
+
+test "any other priority is refused" {
+  other = each(`"urgent"`, `"High"`, `""`, `1`, `["high"]`, `{"high": []}`)
+  expect mistake_after(`"min_lux": 100`, `"min_lux": 100, "priority": ` + other)
+    .starts_with(`"labels[0].priority`)
+}
+
 test "two labels can't share a name" {
   twin = `{"name": "1", "at": [1, 3, 1], "facing": "south", "size": [1, 1], "min_lux": 9},`
   expect mistake_after(`"labels": [`, `"labels": [` + twin) == `two labels are named "1"`

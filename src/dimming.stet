@@ -1,7 +1,9 @@
 // Chooses the dimmer levels, in a series of searches. Each keeps what the one before it gained.
-part reserve
+part quota, reserve, steps
 
-import ./balance { Goal, Kind, Survey, Threshold, dim_to_limits, is_safe, top_up, uses_spare_light }
+import ./balance {
+  Goal, Kind, Priority, Survey, Threshold, dim_to_limits, is_safe, top_up, uses_spare_light,
+}
 import ./branching { Answer, Problem }
 import ./light { Level, Point, microlux }
 import ./simplex { Constraint, Term, Variable }
@@ -63,6 +65,12 @@ fn light_terms(point: Point, scale: F64) -> List<Term> {
   })
 }
 
+fn requirements(goal: Goal, lux: Threshold) -> List<Constraint> {
+  goal.points.map(
+    point => Constraint(light_terms(point, 1.0), F64(microlux(lux)) - leeway_microlux)
+  )
+}
+
 // There's a variable for each circuit's level, and then one for how much of each optional demand is
 // met, from 0 to 1. A required one has none, since variables that are fixed at 1 cost the simplex
 // method many steps, and can make it stall.
@@ -89,16 +97,12 @@ fn problem(
   }
 
   for demand in demands {
-    wanted = F64(microlux(demand.lux))
     if demand.terms is :required {
-      for point in demand.goal.points {
-        constraints.push(Constraint(light_terms(point, 1.0), wanted - leeway_microlux))
-      }
-
+      constraints.append(requirements(demand.goal, demand.lux))
       continue
     }
 
-    met = Term { variable: variables.size, weight: -wanted }
+    met = Term { variable: variables.size, weight: -F64(microlux(demand.lux)) }
     is_whole = demand.terms is :all_or_nothing(_)
     if is_whole { whole.push(met.variable) }
     variables.push(Variable { low: 0.0, high: 1.0, cost: -demand.reward() })
@@ -162,11 +166,17 @@ fn reward(kind: Kind, goals: [Goal]) -> F64 {
 }
 
 // Rewards are whole numbers, so meeting another goal saves nearly 1 at least.
-fn meet_most_goals(survey: Survey, reserve: Reserve, start: [F64], max_work: Size) -> Answer {
-  demands = survey.goals.map(goal => Demand {
+fn meet_most_goals(
+  survey: Survey,
+  goals: [Goal],
+  reserve: Reserve,
+  start: [F64],
+  max_work: Size,
+) -> Answer {
+  demands = goals.map(goal => Demand {
     goal,
     lux: goal.min_lux,
-    terms: :all_or_nothing(reward(goal.kind, survey.goals)),
+    terms: :all_or_nothing(reward(goal.kind, goals)),
   })
 
   search(survey, reserve, demands, token_lumen_cost(survey), 0.99, start, max_work)
@@ -198,6 +208,7 @@ fn share_worth(goals: [Goal]) -> F64 {
 fn brighten_walkways(
   survey: Survey,
   walkways: [Goal],
+  quotas: [Quota],
   start: [F64],
   max_work: Size,
 ) -> (Reserve, Answer) {
@@ -206,6 +217,7 @@ fn brighten_walkways(
     walkways: walkways.map(goal => Walkway { goal, narrowed: goal.with_main_sources_only() }),
     least_met: walkways.count(goal => goal.is_met(levels)),
     worth: share_worth(walkways),
+    quotas,
   }
 
   nearest = search(survey, wanted, [], token_lumen_cost(survey), least_brightening, start, max_work)
@@ -238,19 +250,27 @@ fn use_least_light(survey: Survey, reserve: Reserve, start: [F64], max_work: Siz
 }
 
 // Goes on from levels that meet the most goals. These searches matter less, and soon get close to
-// their best.
-fn finish(survey: Survey, reserve: Reserve, most_met: Answer, max_work: Size) -> Choice {
-  claim is_safe(survey.limits, result.levels)
-  claim result.levels.size == survey.circuits.size
+// their best. The Bool is false if other levels might give underlit goals more light.
+fn finish(survey: Survey, reserve: Reserve, start: [F64], max_work: Size) -> (List<Level>, Bool) {
+  claim is_safe(survey.limits, result.0)
+  claim result.0.size == survey.circuits.size
 
-  narrowed = without_stray_light(survey, safe_levels(survey, most_met.values))
-  brightest = brighten_the_rest(narrowed, reserve, most_met.values, max_work / 8)
+  narrowed = without_stray_light(survey, safe_levels(survey, start))
+  brightest = brighten_the_rest(narrowed, reserve, start, max_work / 8)
   leanest = use_least_light(narrowed, reserve, brightest.values, max_work / 16)
-  Choice {
-    levels: safe_levels(survey, leanest.values),
-    meets_most: most_met.is_best,
-    comes_nearest: brightest.is_best,
-  }
+  (safe_levels(survey, leanest.values), brightest.is_best)
+}
+
+// Nothing is reserved for a walkway that asks for no light, or would read 0 with all of it.
+fn walkways_in_reach(survey: Survey) -> List<Goal> {
+  all_full: List<Level> = List.filled(survey.circuits.size, 100)
+  survey.goals.filter(
+    goal => goal.kind == :walkway and min(goal.min_lux, goal.reading(all_full).total) > 0
+  )
+}
+
+fn without_walkways(survey: Survey) -> Survey {
+  Survey { ..survey, goals: survey.goals.filter(goal => goal.kind != :walkway) }
 }
 
 // `together` meets the most goals of all kinds, but leaves a walkway underlit. So the walkways are
@@ -259,33 +279,45 @@ fn put_walkways_first(survey: Survey, together: Answer, max_work: Size) -> Choic
   claim is_safe(survey.limits, result.levels)
   claim result.levels.size == survey.circuits.size
 
-  // Nothing is reserved for a walkway that asks for no light, or would read 0 with all of it.
-  all_full: List<Level> = List.filled(survey.circuits.size, 100)
-  walkways = survey.goals.filter(
-    goal => goal.kind == :walkway and min(goal.min_lux, goal.reading(all_full).total) > 0
-  )
+  walkways = walkways_in_reach(survey)
   most_walkways = if together.is_best {
     together
   } else {
-    meet_most_goals(Survey { ..survey, goals: walkways }, Reserve {}, together.values, max_work / 8)
+    meet_most_goals(survey, walkways, Reserve {}, together.values, max_work / 8)
   }
 
-  (reserve, nearest) = brighten_walkways(survey, walkways, most_walkways.values, max_work / 8)
+  (reserve, nearest) = brighten_walkways(survey, walkways, [], most_walkways.values, max_work / 8)
 
   // The first answer still stands if it gives the walkways that much.
-  rest = Survey { ..survey, goals: survey.goals.filter(goal => goal.kind != :walkway) }
+  rest = without_walkways(survey)
   most_met = if reserve.is_kept(safe_levels(survey, together.values)) {
     together
   } else {
-    meet_most_goals(rest, reserve, nearest.values, max_work)
+    meet_most_goals(survey, rest.goals, reserve, nearest.values, max_work)
   }
 
-  choice = finish(rest, reserve, most_met, max_work)
+  (levels, comes_nearest) = finish(rest, reserve, most_met.values, max_work)
   Choice {
-    levels: choice.levels,
-    meets_most: most_walkways.is_best and choice.meets_most,
-    comes_nearest: nearest.is_best and choice.comes_nearest,
+    levels,
+    meets_most: most_walkways.is_best and most_met.is_best,
+    comes_nearest: nearest.is_best and comes_nearest,
   }
+}
+
+// Usually every walkway is met, and then one search settles which goals are.
+fn choose_together(survey: Survey, max_work: Size) -> Choice {
+  claim is_safe(survey.limits, result.levels)
+  claim result.levels.size == survey.circuits.size
+
+  all_off = List.filled(survey.circuits.size, 0.0)
+  together = meet_most_goals(survey, survey.goals, Reserve {}, all_off, max_work)
+  first_levels = safe_levels(survey, together.values)
+  if survey.goals.any(goal => goal.kind == :walkway and not goal.is_met(first_levels)) {
+    return put_walkways_first(survey, together, max_work)
+  }
+
+  (levels, comes_nearest) = finish(survey, Reserve {}, together.values, max_work)
+  Choice { levels, meets_most: together.is_best, comes_nearest }
 }
 
 pub fn choose(survey: Survey, max_work: Size = usual_max_work) -> Choice {
@@ -293,14 +325,10 @@ pub fn choose(survey: Survey, max_work: Size = usual_max_work) -> Choice {
   claim uses_spare_light(survey, result.levels)
   claim result.levels.size == survey.circuits.size
 
-  // Usually every walkway is met, and then one search settles which goals are.
-  all_off = List.filled(survey.circuits.size, 0.0)
-  together = meet_most_goals(survey, Reserve {}, all_off, max_work)
-  first_levels = safe_levels(survey, together.values)
-  found = if survey.goals.all(goal => goal.kind != :walkway or goal.is_met(first_levels)) {
-    finish(survey, Reserve {}, together, max_work)
+  found = if survey.goals.all(goal => goal.priority == :normal) {
+    choose_together(survey, max_work)
   } else {
-    put_walkways_first(survey, together, max_work)
+    choose_in_steps(survey, max_work)
   }
 
   // A search can leave light to spare if it's cut short, or where it left out stray light.

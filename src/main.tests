@@ -466,3 +466,44 @@ test "a label's limit holds back even a walkway, and is named" with scenarios {
     }
   })
 }
+
+// The label's lamp spills onto the drawing, so they can't both reach their minimums.
+fn heron_and_label(heron_fields: Str, label_fields: Str) -> Text {
+  black_room(
+    [wall_lamp("drawing", 2.0, 1.5, 300, 24), wall_lamp("label", 2.57, 1.3, 200, 15)],
+    [work("Heron", 2.0, 1.5, `"max_lux": 50, ` + heron_fields)],
+    [label("1", 2.57, label_fields)],
+    [],
+  )
+}
+
+test "a work of high priority comes before a label" with scenarios {
+  with_tool(() => {
+    input = heron_and_label(`"min_lux": 30, "priority": "high"`, `"min_lux": 100`)
+    expect run_command("-", input: input) == CommandResult {
+      exit_code: 1,
+      stdout: """
+        Dimmers
+        Circuit  Lamps  Level
+        drawing      1    10%
+        label        1    22%
+
+        Works, in lux at the brightest point
+        Work   Direct  Reflected  Total  Limit
+        Heron    49.1        0.0   49.1   50.0
+
+        Works that have a minimum, in lux at the center
+        Work   Direct  Reflected  Total  Minimum
+        Heron    31.6        0.0   31.6     30.0
+
+        Labels, in lux at the dimmest point
+        Label  Direct  Reflected  Total  Minimum
+        1        79.5        0.0   79.5    100.0  underlit
+
+        Every work is within its limit. Underlit:
+          label "1" gets 79.5 of 100.0 lux: held back by the limit on "Heron"
+
+        """,
+    }
+  })
+}

@@ -14,12 +14,14 @@ const token_reserve_cost = 0.00001
 data Walkway { goal: Goal, narrowed: Goal }
 
 // This many of the walkways have to reach their minimums, and their shares have to add up to this
-// much. A search gains `worth` for each whole share. With no walkways, it asks for nothing.
+// much. A search gains `worth` for each whole share. It also holds the quotas that earlier steps
+// have left. With no walkways and no quotas, it asks for nothing.
 data Reserve {
   walkways: List<Walkway> = [],
   least_met: Size = 0,
   least_shares: F64 = 0.0,
   worth: F64 = 0.0,
+  quotas: List<Quota> = [],
 }
 
 fn Walkway.share_of(self, reached: Int) -> F64 { F64(reached) / F64(microlux(@goal.min_lux)) }
@@ -49,11 +51,13 @@ fn Reserve.fixed_at(self, levels: [Level]) -> Reserve {
   var least = @walkways.sum(walkway => walkway.rounded_share(levels))
   for walkway in @walkways { least = max(least, shares - walkway.share_of(microlux(0.1))) }
 
-  Reserve { walkways: @walkways, least_met: @met_count(levels), least_shares: least - share_leeway }
+  Reserve { ..self, least_met: @met_count(levels), least_shares: least - share_leeway, worth: 0.0 }
 }
 
 fn Reserve.is_kept(self, levels: [Level]) -> Bool {
-  @met_count(levels) >= @least_met and @shares(levels) >= @least_shares
+  @met_count(levels) >= @least_met
+    and @shares(levels) >= @least_shares
+    and @quotas.all(quota => quota.is_kept(levels))
 }
 
 // What the reserve adds to a search's cost at these levels.
@@ -81,6 +85,7 @@ fn Walkway.constraints(self, met: Size, share: Size) -> List<Constraint> {
 
 // Each walkway gets a variable for whether it's met, and another for its share.
 fn Reserve.add_to(self, edit posed: Problem) {
+  for quota in @quotas { quota.add_to(edit posed) }
   if @walkways.is_empty() { return }
   var mets = List<Size>(), shares = List<Size>()
   for at, walkway in @walkways {

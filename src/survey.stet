@@ -1,7 +1,7 @@
 // Turns a description into a survey: what one percent of each circuit gives to each measuring point
 // of each work, label and walkway.
 import parallel
-import ./balance { Circuit, Goal, Kind, Limit, Points, Survey, Threshold }
+import ./balance { Circuit, Goal, Kind, Limit, Points, Priority, Survey, Threshold }
 import ./description { Gallery, Mistake, Reflectance }
 import ./geometry { Rectangle, Vector }
 import ./glimpses
@@ -23,7 +23,7 @@ data Site { title: Text, normal: Vector, plan: Plan }
 // Where a limit is measured depends on the patches, and is decided after them.
 data HungLimit { name: Text, title: Text, max_lux: Threshold, shape: Rectangle, is_label: Bool }
 
-data GoalSite { name: Text, kind: Kind, min_lux: Threshold, site: Site }
+data GoalSite { name: Text, kind: Kind, min_lux: Threshold, priority: Priority? = none, site: Site }
 
 data Layout {
   limits: List<HungLimit> = [],
@@ -104,7 +104,13 @@ fn lay_out(gallery: Gallery, space: Room, lamps: [Lamp]) -> Layout {
 
     if work.min_lux is some(min_lux) {
       site = Site { title, normal: shape.normal(), plan: Plan { positions: [shape.center()] } }
-      layout.goals.push(GoalSite { name: work.name, kind: :display, min_lux, site })
+      layout.goals.push(GoalSite {
+        name: work.name,
+        kind: :display,
+        min_lux,
+        priority: work.priority,
+        site,
+      })
     }
   }
 
@@ -120,7 +126,13 @@ fn lay_out(gallery: Gallery, space: Room, lamps: [Lamp]) -> Layout {
 
     plan = sampling.plan_label(space, shape, lamps, light.to_float(label.min_lux))
     site = Site { title, normal: shape.normal(), plan }
-    layout.goals.push(GoalSite { name: label.name, kind: :label, min_lux: label.min_lux, site })
+    layout.goals.push(GoalSite {
+      name: label.name,
+      kind: :label,
+      min_lux: label.min_lux,
+      priority: label.priority,
+      site,
+    })
   }
 
   for walkway in gallery.walkways {
@@ -166,6 +178,7 @@ pub fn of(gallery: Gallery, patch_count: PatchCount) -> Survey {
       kind: each.kind,
       min_lux: each.min_lux,
       points: measure(solution, each.site),
+      priority: each.priority else :normal,
     }),
     is_rough: not (refined.is_complete and patches.is_enough(space, patch_count)),
   }

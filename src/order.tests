@@ -1,0 +1,177 @@
+// Checks the order of what gives way against every set of levels, in generated surveys of three
+// circuits. Light is added up here without the program's code.
+import ./balance { Goal, Kind, Limit, Priority, Survey }
+import ./dimming
+import ./light { Level, Lux }
+import ./report
+import ./surveys { point, survey }
+
+type Strength = Int where 0 <= it <= 400
+type Wanted = Int where 1 <= it <= 150
+
+// The lux that each circuit gives a point at 100%.
+type Spot = [Strength; 3]
+
+data Cap { spot: Spot, lux: Wanted }
+data Need { kind: Kind, priority: Priority, spots: [Spot; 2], lux: Wanted }
+type Needs = List<Need> where 3 <= it.size <= 6
+
+// The first cap is a work's limit, and the second a label's.
+data Show { caps: [Cap; 2], needs: Needs, is_hurried: Bool }
+
+const six_groups: List<(Priority, Kind)> = [
+  (:high, :label),
+  (:high, :display),
+  (:normal, :label),
+  (:normal, :display),
+  (:low, :label),
+  (:low, :display),
+]
+
+fn hundredths(spot: Spot, levels: [Level]) -> Int {
+  spot[0] * levels[0] + spot[1] * levels[1] + spot[2] * levels[2]
+}
+
+fn main_hundredths(spot: Spot, levels: [Level]) -> Int {
+  best = max(spot[0], max(spot[1], spot[2]))
+  [0, 1, 2].sum(at => if best <= 4 * spot[at] { spot[at] * levels[at] } else { 0 })
+}
+
+fn Need.gets(self, lux: Int, levels: [Level]) -> Bool {
+  min(hundredths(@spots[0], levels), hundredths(@spots[1], levels)) >= 100 * lux
+}
+
+fn Need.is_met(self, levels: [Level]) -> Bool { @gets(@lux, levels) }
+
+// The share of its minimum that it gets from its main circuits.
+fn Need.share(self, levels: [Level]) -> F64 {
+  reached = min(main_hundredths(@spots[0], levels), main_hundredths(@spots[1], levels))
+  F64(reached) / F64(100 * @lux)
+}
+
+// The search works to 0.11 lux, and the later steps may then take up to 0.1 lux more from each.
+fn Need.closeness(self) -> F64 { 0.21 / F64(@lux) }
+
+fn Show.is_safe(self, levels: [Level]) -> Bool {
+  @caps.all(cap => hundredths(cap.spot, levels) <= 100 * cap.lux)
+}
+
+fn Show.survey(self) -> Survey {
+  limits = List.filled_by(2, at => Limit {
+    name: "c",
+    max_lux: Lux.units(10 * @caps[at].lux),
+    points: [point(@caps[at].spot.map(lux => Int(lux)))],
+    is_label: at == 1,
+  })
+
+  goals = @needs.map(need => Goal {
+    name: "g",
+    kind: need.kind,
+    min_lux: Lux.units(10 * need.lux),
+    points: need.spots.map(spot => point(spot.map(lux => Int(lux)))),
+    priority: if need.kind == :walkway { :normal } else { need.priority },
+  })
+
+  survey([300, 700, 500], limits, goals)
+}
+
+// Every safe setting of the first two circuits, with the third as high as it can go. More light
+// never makes anything worse, so no others have to be tried.
+fn Show.rivals(self) -> List<[Level; 3]> {
+  var all = List<[Level; 3]>()
+  for first in 0..=100 {
+    var third = 100
+    for second in 0..=100 {
+      while third >= 0 and not @is_safe([first, second, third]) { third -= 1 }
+      if third < 0 { break }
+      all.push([first, second, third])
+    }
+  }
+
+  all
+}
+
+fn Show.sum_underlit_walkways(self, levels: [Level], amount: fn(Need) -> F64) -> F64 {
+  @needs.sum(need => if need.kind == :walkway and not need.is_met(levels) {
+    amount(need)
+  } else {
+    0.0
+  })
+}
+
+fn Show.walkway_score(self, levels: [Level]) -> (Int, F64) {
+  (
+    @needs.count(need => need.kind == :walkway and need.is_met(levels)),
+    @sum_underlit_walkways(levels, need => need.share(levels)),
+  )
+}
+
+fn Show.counts(self, is_counted: fn(Need) -> Bool) -> List<Int> {
+  six_groups.map(
+    group => @needs.count(need => (need.priority, need.kind) == group and is_counted(need))
+  )
+}
+
+fn Show.others_score(self, levels: [Level]) -> List<Int> { @counts(need => need.is_met(levels)) }
+
+fn Show.check(self) {
+  surveyed = @survey()
+  choice = if @is_hurried {
+    dimming.choose(surveyed, max_work: 0)
+  } else {
+    dimming.choose(surveyed)
+  }
+
+  levels = choice.levels
+  expect @is_safe(levels)
+  if report.text(surveyed, choice).contains("cut short") {
+    expect @is_hurried
+    return
+  }
+
+  (walkway_counts, walkway_shares) = @walkway_score(levels)
+  most_walkway_shares = walkway_shares + @sum_underlit_walkways(levels, need => need.closeness())
+  others_score = @others_score(levels)
+  met = @needs.filter(need => need.kind != :walkway and need.is_met(levels))
+  underlit = @needs.filter(need => need.kind != :walkway and not need.is_met(levels))
+  most_shares = underlit.sum(need => need.share(levels) + need.closeness())
+  for rival in @rivals() {
+    for_walkways = @walkway_score(rival)
+    expect for_walkways <= (walkway_counts, most_walkway_shares)
+    if for_walkways < (walkway_counts, walkway_shares) { continue }
+    for_others = @others_score(rival)
+    expect for_others <= others_score
+    if for_others == others_score and met.all(need => need.is_met(rival)) {
+      expect underlit.sum(need => need.share(rival)) <= most_shares
+    }
+  }
+}
+
+test "no levels do better by the order, unless the report says that it was cut short" (show: Show) {
+  show.check()
+}
+
+type Circuit = Int where 0 <= it <= 2
+type Tens = Int where 1 <= it <= 6
+data Claimant { kind: Kind, priority: Priority, circuit: Circuit, tens_of_lux: Tens }
+
+// Each has one lamp, and all three lamps spill alike onto a label. So they nearly always compete,
+// and there are often several ways to meet as many.
+test "things that compete give way in order, and ties are left to the later steps" (
+  claimants: [Claimant; 6],
+  limit: Tens,
+) {
+  needs = claimants.map(claimant => {
+    var spot: Spot = [0, 0, 0]
+    spot[claimant.circuit] = 100
+    Need {
+      kind: claimant.kind,
+      priority: claimant.priority,
+      spots: [spot, spot],
+      lux: 10 * claimant.tens_of_lux,
+    }
+  })
+
+  caps = [Cap { spot: [0, 0, 0], lux: 50 }, Cap { spot: [100, 100, 100], lux: 20 + 10 * limit }]
+  Show { caps, needs, is_hurried: false }.check()
+}

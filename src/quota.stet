@@ -1,0 +1,37 @@
+// What a step leaves for the later ones to keep: how many goals of a group are met, but not which.
+part of dimming
+
+data Quota { goals: List<Goal>, least_met: Size }
+
+// Asks for as many as these levels meet.
+fn Quota.new(goals: [Goal], levels: [Level]) -> Quota {
+  Quota { goals, least_met: goals.count(goal => goal.is_met(levels)) }
+}
+
+fn Quota.is_kept(self, levels: [Level]) -> Bool {
+  @goals.count(goal => goal.is_met(levels)) >= @least_met
+}
+
+// If there's a choice, each goal gets a variable for whether it's met.
+fn Quota.add_to(self, edit posed: Problem) {
+  if @least_met == 0 { return }
+  if @least_met == @goals.size {
+    for goal in @goals { posed.constraints.append(requirements(goal, goal.min_lux)) }
+    return
+  }
+
+  var mets = List<Size>()
+  for goal in @goals {
+    met = posed.variables.size
+    posed.variables.push(Variable { low: 0.0, high: 1.0, cost: token_reserve_cost / F64(met + 1) })
+    wanted = term(met, -F64(microlux(goal.min_lux)))
+    for point in goal.points {
+      posed.constraints.push(Constraint(light_terms(point, 1.0) + [wanted], -leeway_microlux))
+    }
+
+    mets.push(met)
+  }
+
+  posed.constraints.push(Constraint(mets.map(met => term(met, 1.0)), F64(@least_met)))
+  posed.whole.append(mets)
+}

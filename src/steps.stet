@@ -1,0 +1,56 @@
+// Chooses levels when staff have said what gives way. One search can't weigh so many groups against
+// each other within a float's precision, so each priority gets its own, and leaves a quota.
+part of dimming
+
+// The best values so far, and what later searches have to keep.
+data Progress { values: List<F64>, reserve: Reserve = Reserve {} }
+
+fn Progress.keep(edit self, survey: Survey, goals: [Goal]) {
+  levels = safe_levels(survey, @values)
+  for kind in Kind.all {
+    @reserve.quotas.push(Quota(goals.filter(goal => goal.kind == kind), levels))
+  }
+}
+
+// Meets as many of the goals as it can, by priority and then by kind. Returns false if a search was
+// cut short.
+fn Progress.meet_most(edit self, survey: Survey, goals: [Goal], max_work: Size) -> Bool {
+  ranks = Priority.all
+    .map(priority => goals.filter(goal => goal.priority == priority))
+    .filter(rank => not rank.is_empty())
+  var is_best = true
+  for rank in ranks {
+    answer = meet_most_goals(survey, rank, @reserve, @values, max_work / ranks.size)
+    @values = answer.values
+    @keep(survey, rank)
+    if not answer.is_best { is_best = false }
+  }
+
+  is_best
+}
+
+// Brings any underlit walkways near their minimums. Returns false if the search was cut short.
+fn Progress.bring_near(edit self, survey: Survey, walkways: [Goal], max_work: Size) -> Bool {
+  levels = safe_levels(survey, @values)
+  if walkways.all(goal => goal.is_met(levels)) { return true }
+  (reserve, nearest) = brighten_walkways(survey, walkways, @reserve.quotas, @values, max_work)
+  self = Progress { values: nearest.values, reserve }
+  nearest.is_best
+}
+
+fn choose_in_steps(survey: Survey, max_work: Size) -> Choice {
+  claim is_safe(survey.limits, result.levels)
+  claim result.levels.size == survey.circuits.size
+
+  (walkways, rest) = (walkways_in_reach(survey), without_walkways(survey))
+  var progress = Progress { values: List.filled(survey.circuits.size, 0.0) }
+  meets_most_walkways = progress.meet_most(survey, walkways, max_work / 8)
+  walkways_come_nearest = progress.bring_near(survey, walkways, max_work / 8)
+  meets_most_others = progress.meet_most(survey, rest.goals, max_work)
+  (levels, others_come_nearest) = finish(rest, progress.reserve, progress.values, max_work)
+  Choice {
+    levels,
+    meets_most: meets_most_walkways and meets_most_others,
+    comes_nearest: walkways_come_nearest and others_come_nearest,
+  }
+}
