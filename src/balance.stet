@@ -22,7 +22,10 @@ pub data Goal {
   min_lux: Threshold,
   points: Points,
   priority: Priority = :normal,
-}
+
+  // The least that staff can put up with.
+  essential_lux: Threshold = 0,
+} where essential_lux <= min_lux
 
 pub data Circuit { name: Text, lamp_count: Size, lumens: Size }
 
@@ -46,6 +49,12 @@ pub spec fn is_safe(limits: [Limit], levels: [Level]) -> Bool {
 
 pub spec fn is_underlit(goal: Goal, levels: [Level]) -> Bool {
   any point in goal.points { exact_light(point, levels) < exact_microlux(goal.min_lux) }
+}
+
+spec fn lacks_essential_light(goal: Goal, levels: [Level]) -> Bool {
+  any point in goal.points {
+    exact_light(point, levels) < exact_microlux(goal.essential_lux)
+  }
 }
 
 // A goal's reading is the light at its dimmest point, in whole tenths of a lux.
@@ -169,6 +178,21 @@ pub fn Goal.is_met(self, levels: [Level]) -> Bool {
   claim result == not is_underlit(self, levels)
 
   @reading(levels).total >= @min_lux
+}
+
+pub fn Goal.is_below_essential(self, levels: [Level]) -> Bool {
+  claim result == lacks_essential_light(self, levels)
+
+  // The mark goes on an underlit line, so nothing that needs it may be missing from that list.
+  claim if result { is_underlit(self, levels) }
+
+  @reading(levels).total < @essential_lux
+}
+
+pub fn Survey.has_any_below_essential(self, levels: [Level]) -> Bool {
+  claim result == any goal in @goals { lacks_essential_light(goal, levels) }
+
+  @goals.any(goal => goal.is_below_essential(levels))
 }
 
 pub fn Goal.with_main_sources_only(self) -> Goal {

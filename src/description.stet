@@ -58,6 +58,7 @@ pub data Work {
   size: [Length; 2],
   max_lux: Threshold,
   min_lux: Threshold?,
+  essential_lux: Threshold? = none,
   priority: Priority? = none,
   reflectance: Reflectance? = none,
 }
@@ -69,6 +70,7 @@ pub data Label {
   size: [Length; 2],
   min_lux: Threshold,
   max_lux: Threshold? = none,
+  essential_lux: Threshold? = none,
   priority: Priority? = none,
   reflectance: Reflectance? = none,
 }
@@ -79,6 +81,7 @@ pub data Walkway {
   to: FloorPosition,
   width: Length,
   min_lux: Threshold,
+  essential_lux: Threshold? = none,
 }
 
 // Works have no default, so that leaving them out can't pass for having none to protect.
@@ -138,15 +141,32 @@ fn check_limit(title: Str, min_lux: Threshold?, max_lux: Threshold?) {
   }
 }
 
+fn check_essential(title: Str, essential_lux: Threshold?, min_lux: Threshold?) {
+  essential = essential_lux else return
+  wanted = min_lux else fail Mistake { message: "{title} has an essential_lux but no min_lux" }
+  if essential > wanted {
+    fail Mistake { message: "{title} has an essential_lux that's above its min_lux" }
+  }
+}
+
 fn Work.check(self) {
   title = "work \"{@name}\""
   check_limit(title, @min_lux, @max_lux)
+  check_essential(title, @essential_lux, @min_lux)
   if @min_lux is none and @priority is not none {
     fail Mistake { message: "{title} has a priority but no min_lux" }
   }
 }
 
-fn Label.check(self) { check_limit("label \"{@name}\"", @min_lux, @max_lux) }
+fn Label.check(self) {
+  title = "label \"{@name}\""
+  check_limit(title, @min_lux, @max_lux)
+  check_essential(title, @essential_lux, @min_lux)
+}
+
+fn Walkway.check(self) {
+  check_essential("walkway \"{@name}\"", @essential_lux, @min_lux)
+}
 
 pub fn parse(source: [u8]) -> Gallery {
   gallery = json.decode_strict<Gallery>(source) catch e { fail Mistake { message: "{e}" } }
@@ -157,6 +177,7 @@ pub fn parse(source: [u8]) -> Gallery {
   check_circuits_look_different(gallery.spotlights)
   for work in gallery.works { work.check() }
   for label in gallery.labels { label.check() }
+  for walkway in gallery.walkways { walkway.check() }
 
   gallery
 }

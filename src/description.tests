@@ -60,6 +60,22 @@ test "any other priority is refused" {
     .starts_with(`"labels[0].priority`)
 }
 
+test "essential light can't be above the minimum" {
+  (field, before, title) = each(
+    (`"max_lux": 50`, `"max_lux": 50, `, `work "Heron"`),
+    (`"min_lux": 100`, "", `label "1"`),
+    (`"min_lux": 20`, "", `walkway "aisle"`),
+  )
+  expect mistake_after(field, before + `"min_lux": 30, "essential_lux": 30`) == "no mistake"
+  expect mistake_after(field, before + `"min_lux": 30, "essential_lux": 30.1`)
+    == "{title} has an essential_lux that's above its min_lux"
+}
+
+test "a work with no minimum can't have essential light, even of 0" {
+  expect mistake_after(`"max_lux": 50`, `"max_lux": 50, "essential_lux": 0`)
+    == `work "Heron" has an essential_lux but no min_lux`
+}
+
 test "two labels can't share a name" {
   twin = `{"name": "1", "at": [1, 3, 1], "facing": "south", "size": [1, 1], "min_lux": 9},`
   expect mistake_after(`"labels": [`, `"labels": [` + twin) == `two labels are named "1"`

@@ -32,6 +32,9 @@ pub data Choice {
 
   // This is false if one was cut short, so that other levels might give underlit goals more light.
   comes_nearest: Bool,
+
+  // This is false if one was cut short, so that other levels might give more their essential light.
+  meets_most_essentials: Bool = true,
 }
 
 type Terms = required | all_or_nothing(reward: F64) | in_proportion(reward: F64)
@@ -325,7 +328,7 @@ pub fn choose(survey: Survey, max_work: Size = usual_max_work) -> Choice {
   claim uses_spare_light(survey, result.levels)
   claim result.levels.size == survey.circuits.size
 
-  found = if survey.goals.all(goal => goal.priority == :normal) {
+  found = if survey.goals.all(goal => goal.priority == :normal and goal.essential_lux == 0) {
     choose_together(survey, max_work)
   } else {
     choose_in_steps(survey, max_work)
@@ -337,5 +340,6 @@ pub fn choose(survey: Survey, max_work: Size = usual_max_work) -> Choice {
     levels,
     meets_most: found.meets_most or survey.goals.all(goal => goal.is_met(levels)),
     comes_nearest: found.comes_nearest,
+    meets_most_essentials: found.meets_most_essentials,
   }
 }

@@ -20,11 +20,12 @@ data Options {
 
 Options is cli.Cli { file as "FILE", patches as "--patches N" }
 
-table Exit    | code: u8 {
-  all_lit     | 0
-  underlit    | 1
-  bad_input   | 2
-  lost_output | 3
+table Exit        | code: u8 {
+  all_lit         | 0
+  underlit        | 1
+  bad_input       | 2
+  lost_output     | 3
+  below_essential | 4
 }
 
 fn complain(exit: Exit, message: Str) -> u8 {
@@ -46,6 +47,7 @@ fn main() -> u8 {
     return complain(:lost_output, "the report is incomplete: {e}")
   }
 
+  if surveyed.has_any_below_essential(choice.levels) { return Exit.below_essential.code }
   is_all_lit = balance.underlit_goals(surveyed.goals, choice.levels).is_empty()
   if is_all_lit { Exit.all_lit.code } else { Exit.underlit.code }
 }

@@ -9,11 +9,14 @@ import ./surveys { point, survey }
 type Strength = Int where 0 <= it <= 400
 type Wanted = Int where 1 <= it <= 150
 
+// How much of a minimum is essential.
+type Quarters = Int where 0 <= it <= 4
+
 // The lux that each circuit gives a point at 100%.
 type Spot = [Strength; 3]
 
 data Cap { spot: Spot, lux: Wanted }
-data Need { kind: Kind, priority: Priority, spots: [Spot; 2], lux: Wanted }
+data Need { kind: Kind, priority: Priority, spots: [Spot; 2], lux: Wanted, quarters: Quarters }
 type Needs = List<Need> where 3 <= it.size <= 6
 
 // The first cap is a work's limit, and the second a label's.
@@ -43,6 +46,10 @@ fn Need.gets(self, lux: Int, levels: [Level]) -> Bool {
 
 fn Need.is_met(self, levels: [Level]) -> Bool { @gets(@lux, levels) }
 
+fn Need.essential_lux(self) -> Int { @lux * @quarters / 4 }
+
+fn Need.has_essential(self, levels: [Level]) -> Bool { @gets(@essential_lux(), levels) }
+
 // The share of its minimum that it gets from its main circuits.
 fn Need.share(self, levels: [Level]) -> F64 {
   reached = min(main_hundredths(@spots[0], levels), main_hundredths(@spots[1], levels))
@@ -70,6 +77,7 @@ fn Show.survey(self) -> Survey {
     min_lux: Lux.units(10 * need.lux),
     points: need.spots.map(spot => point(spot.map(lux => Int(lux)))),
     priority: if need.kind == :walkway { :normal } else { need.priority },
+    essential_lux: Lux.units(10 * need.essential_lux()),
   })
 
   survey([300, 700, 500], limits, goals)
@@ -99,11 +107,12 @@ fn Show.sum_underlit_walkways(self, levels: [Level], amount: fn(Need) -> F64) ->
   })
 }
 
-fn Show.walkway_score(self, levels: [Level]) -> (Int, F64) {
-  (
+fn Show.walkway_score(self, levels: [Level]) -> ([Int; 2], F64) {
+  counts: [Int; 2] = [
+    @needs.count(need => need.kind == :walkway and need.has_essential(levels)),
     @needs.count(need => need.kind == :walkway and need.is_met(levels)),
-    @sum_underlit_walkways(levels, need => need.share(levels)),
-  )
+  ]
+  (counts, @sum_underlit_walkways(levels, need => need.share(levels)))
 }
 
 fn Show.counts(self, is_counted: fn(Need) -> Bool) -> List<Int> {
@@ -112,7 +121,9 @@ fn Show.counts(self, is_counted: fn(Need) -> Bool) -> List<Int> {
   )
 }
 
-fn Show.others_score(self, levels: [Level]) -> List<Int> { @counts(need => need.is_met(levels)) }
+fn Show.others_score(self, levels: [Level]) -> List<Int> {
+  @counts(need => need.has_essential(levels)) + @counts(need => need.is_met(levels))
+}
 
 fn Show.check(self) {
   surveyed = @survey()
@@ -153,7 +164,14 @@ test "no levels do better by the order, unless the report says that it was cut s
 
 type Circuit = Int where 0 <= it <= 2
 type Tens = Int where 1 <= it <= 6
-data Claimant { kind: Kind, priority: Priority, circuit: Circuit, tens_of_lux: Tens }
+
+data Claimant {
+  kind: Kind,
+  priority: Priority,
+  circuit: Circuit,
+  tens_of_lux: Tens,
+  quarters: Quarters,
+}
 
 // Each has one lamp, and all three lamps spill alike onto a label. So they nearly always compete,
 // and there are often several ways to meet as many.
@@ -169,6 +187,7 @@ test "things that compete give way in order, and ties are left to the later step
       priority: claimant.priority,
       spots: [spot, spot],
       lux: 10 * claimant.tens_of_lux,
+      quarters: claimant.quarters,
     }
   })
 

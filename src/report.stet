@@ -88,7 +88,13 @@ fn explanation(limits: [Limit], found: Obstacle?) -> Text {
 fn underlit_line(survey: Survey, goal: Goal, levels: [Level]) -> Text {
   subject = "{wording(goal.kind).noun} {quoted(goal.name)}"
   reason = explanation(survey.limits, obstacle.find(survey, goal, levels))
-  "  {subject} gets {goal.reading(levels).total} of {goal.min_lux} lux{reason}\n"
+  mark = if goal.is_below_essential(levels) {
+    ", below its essential {goal.essential_lux}"
+  } else {
+    ""
+  }
+
+  "  {subject} gets {goal.reading(levels).total} of {goal.min_lux} lux{mark}{reason}\n"
 }
 
 fn verdict(survey: Survey, choice: Choice) -> Text {
@@ -102,7 +108,11 @@ fn verdict(survey: Survey, choice: Choice) -> Text {
     lines.add(underlit_line(survey, survey.goals[at], choice.levels))
   }
 
-  if not choice.meets_most {
+  if not choice.meets_most_essentials and survey.has_any_below_essential(choice.levels) {
+    lines.add(
+      "The search was cut short, so other levels might leave fewer below their essential light.\n"
+    )
+  } else if not choice.meets_most {
     lines.add("The search was cut short, so other levels might leave fewer underlit.\n")
   } else if not choice.comes_nearest {
     lines.add("The search was cut short, so other levels might give these more light.\n")

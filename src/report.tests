@@ -59,6 +59,24 @@ test "a search that was cut short is mentioned" {
     .ends_with("The search was cut short, so other levels might give these more light.\n")
 }
 
+test "a search for essential light that was cut short is mentioned, if anything is below it" {
+  (essential_lux, is_finished, ending) = each(
+    (Lux.units(501), false, "below their essential light"),
+    (Lux.units(501), true, "underlit"),
+    (Lux.units(500), false, "underlit"),
+  )
+  surveyed = survey([500], [], [Goal { ..goal(:label, "1", 100, [50]), essential_lux }])
+  choice = Choice {
+    levels: [100],
+    meets_most: false,
+    comes_nearest: false,
+    meets_most_essentials: is_finished,
+  }
+
+  expect text(surveyed, choice).lines().filter(line => line.contains("cut short"))
+    == ["The search was cut short, so other levels might leave fewer {ending}."]
+}
+
 test "a name can't add a line or control the terminal" {
   surveyed = survey([500], [], [goal(:label, "1\nforged\u{1b}[2J", 100, [50])])
   report = text(surveyed, Choice { levels: [100], meets_most: true, comes_nearest: true })
@@ -71,7 +89,9 @@ type Tenths = Int where 0 <= it <= 300
 
 // What each of two circuits gives a point.
 data Spot { direct: [Step; 2], reflected: [Step; 2] }
-data Thing { kind: Kind, spots: [Spot; 2], tenths: Tenths }
+
+data Thing { kind: Kind, spots: [Spot; 2], tenths: Tenths, essential_tenths: Tenths }
+  where essential_tenths <= tenths
 
 fn Spot.point(self) -> Point {
   Point {
@@ -104,6 +124,7 @@ test "the printed figures and the underlit list are those of a plain sum" (
     name: "g{at}",
     kind: things[at].kind,
     min_lux: Lux.units(things[at].tenths),
+    essential_lux: Lux.units(things[at].essential_tenths),
     points: things[at].spots.map(spot => spot.point()),
   })
 
@@ -128,7 +149,12 @@ test "the printed figures and the underlit list are those of a plain sum" (
     })
 
     if mark != "" {
-      underlit.push("\"g{at}\" gets {figure(dimmest / 10)} of {figure(thing.tenths)} lux")
+      var line = "\"g{at}\" gets {figure(dimmest / 10)} of {figure(thing.tenths)} lux"
+      if dimmest < 10 * thing.essential_tenths {
+        line.add(", below its essential {figure(thing.essential_tenths)}")
+      }
+
+      underlit.push(line)
     }
   }
 

@@ -38,19 +38,29 @@ fn Progress.bring_near(edit self, survey: Survey, walkways: [Goal], max_work: Si
   nearest.is_best
 }
 
+// Each is met when its original has its essential light.
+fn essentials(goals: [Goal]) -> List<Goal> {
+  goals
+    .filter(goal => goal.essential_lux > 0)
+    .map(goal => Goal { ..goal, min_lux: goal.essential_lux })
+}
+
 fn choose_in_steps(survey: Survey, max_work: Size) -> Choice {
   claim is_safe(survey.limits, result.levels)
   claim result.levels.size == survey.circuits.size
 
   (walkways, rest) = (walkways_in_reach(survey), without_walkways(survey))
   var progress = Progress { values: List.filled(survey.circuits.size, 0.0) }
+  saves_most_walkways = progress.meet_most(survey, essentials(walkways), max_work / 8)
   meets_most_walkways = progress.meet_most(survey, walkways, max_work / 8)
   walkways_come_nearest = progress.bring_near(survey, walkways, max_work / 8)
+  saves_most_others = progress.meet_most(survey, essentials(rest.goals), max_work)
   meets_most_others = progress.meet_most(survey, rest.goals, max_work)
   (levels, others_come_nearest) = finish(rest, progress.reserve, progress.values, max_work)
   Choice {
     levels,
     meets_most: meets_most_walkways and meets_most_others,
     comes_nearest: walkways_come_nearest and others_come_nearest,
+    meets_most_essentials: saves_most_walkways and saves_most_others,
   }
 }

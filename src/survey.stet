@@ -23,7 +23,14 @@ data Site { title: Text, normal: Vector, plan: Plan }
 // Where a limit is measured depends on the patches, and is decided after them.
 data HungLimit { name: Text, title: Text, max_lux: Threshold, shape: Rectangle, is_label: Bool }
 
-data GoalSite { name: Text, kind: Kind, min_lux: Threshold, priority: Priority? = none, site: Site }
+data GoalSite {
+  name: Text,
+  kind: Kind,
+  min_lux: Threshold,
+  essential_lux: Threshold?,
+  priority: Priority? = none,
+  site: Site,
+}
 
 data Layout {
   limits: List<HungLimit> = [],
@@ -108,6 +115,7 @@ fn lay_out(gallery: Gallery, space: Room, lamps: [Lamp]) -> Layout {
         name: work.name,
         kind: :display,
         min_lux,
+        essential_lux: work.essential_lux,
         priority: work.priority,
         site,
       })
@@ -130,6 +138,7 @@ fn lay_out(gallery: Gallery, space: Room, lamps: [Lamp]) -> Layout {
       name: label.name,
       kind: :label,
       min_lux: label.min_lux,
+      essential_lux: label.essential_lux,
       priority: label.priority,
       site,
     })
@@ -144,6 +153,7 @@ fn lay_out(gallery: Gallery, space: Room, lamps: [Lamp]) -> Layout {
       name: walkway.name,
       kind: :walkway,
       min_lux: walkway.min_lux,
+      essential_lux: walkway.essential_lux,
       site,
     })
   }
@@ -179,6 +189,7 @@ pub fn of(gallery: Gallery, patch_count: PatchCount) -> Survey {
       min_lux: each.min_lux,
       points: measure(solution, each.site),
       priority: each.priority else :normal,
+      essential_lux: each.essential_lux else 0,
     }),
     is_rough: not (refined.is_complete and patches.is_enough(space, patch_count)),
   }
