@@ -236,3 +236,48 @@ test "given time, the search finishes with 33 circuits and an aisle that falls s
   set_time_limit(180s)
   expect check_no_rival_is_better(dark_show(u64(each(0..10)), 16), 2_000_000_000)
 }
+
+// The known levels just give everything its essential light, and just keep within each label's
+// limit. The labels and works would like a quarter more.
+fn essential_show(seed: u64, bays: Bays) -> Show {
+  var made = show(seed, bays), rng = random.new(seed)
+  for edit goal in made.survey.goals {
+    goal.essential_lux = goal.min_lux
+    if goal.kind == :walkway { continue }
+    goal.min_lux = Lux.units(goal.min_lux.units * 5 / 4)
+    goal.priority = balance.Priority.all[rng.below(3)]
+    if goal.kind != :label { continue }
+    brightest =
+      goal.points.map(spot => microlux(spot, made.known)).max() else panic("there are points")
+    max_lux = max(goal.min_lux, Lux.units(brightest / 100_000 + 1))
+    made.survey.limits.push(Limit { name: "g", max_lux, points: goal.points, is_label: true })
+  }
+
+  made
+}
+
+fn has_essential(goal: Goal, levels: [Level]) -> Bool {
+  dimmest(goal.points, levels) >= goal.essential_lux.units * 100_000
+}
+
+// Returns whether everything gets its essential light.
+fn check_essential_light(made: Show, max_work: Size) -> Bool {
+  choice = dimming.choose(made.survey, max_work)
+  expect is_safe(made.survey.limits, made.known) and is_safe(made.survey.limits, choice.levels)
+  has_all = made.survey.goals.all(goal => has_essential(goal, choice.levels))
+  expect has_all != report.text(made.survey, choice).contains("fewer below their essential light")
+  has_all
+}
+
+test "everything gets its essential light if it all can, unless the search was cut short" (
+  seed: u64,
+  bays: Bays,
+  effort: Effort,
+) {
+  _ = check_essential_light(essential_show(seed, bays), effort.max_work)
+}
+
+test "given time, everything gets its essential light with 41 circuits" {
+  set_time_limit(180s)
+  expect check_essential_light(essential_show(u64(each(0..5)), 20), 200_000_000)
+}

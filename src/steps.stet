@@ -12,6 +12,25 @@ fn Progress.keep(edit self, survey: Survey, goals: [Goal]) {
   }
 }
 
+// Looks only for levels that meet every goal. If there are any, that finds them far sooner than a
+// search for the most does. A search that gets lost among dim levels starts again from bright ones.
+fn meet_all(survey: Survey, goals: [Goal], reserve: Reserve, max_work: Size) -> List<F64>? {
+  demands = goals.map(goal => Demand { goal, lux: goal.min_lux, terms: :required })
+  all_off = List.filled(survey.circuits.size, 0.0)
+  for sign in [1.0, -1.0] {
+    posed = problem(survey, reserve, demands, sign * token_lumen_cost(survey), 0.99)
+    answer = branching.minimize(posed, all_off, max_work / 2, values => {
+      levels = safe_levels(survey, values)
+      if reserve.is_kept(levels) and goals.all(goal => goal.is_met(levels)) { 0.0 } else { 1.0 }
+    })
+
+    if answer.cost == 0.0 { return answer.values }
+    if answer.is_best { break }
+  }
+
+  none
+}
+
 // Meets as many of the goals as it can, by priority and then by kind. Returns false if a search was
 // cut short.
 fn Progress.meet_most(edit self, survey: Survey, goals: [Goal], max_work: Size) -> Bool {
@@ -45,16 +64,26 @@ fn essentials(goals: [Goal]) -> List<Goal> {
     .map(goal => Goal { ..goal, min_lux: goal.essential_lux })
 }
 
+// Returns false if a search was cut short.
+fn Progress.meet_essentials(edit self, survey: Survey, goals: [Goal], max_work: Size) -> Bool {
+  wanted = essentials(goals)
+  if wanted.is_empty() { return true }
+  @values =
+    meet_all(survey, wanted, @reserve, max_work) else return @meet_most(survey, wanted, max_work)
+  @keep(survey, wanted)
+  true
+}
+
 fn choose_in_steps(survey: Survey, max_work: Size) -> Choice {
   claim is_safe(survey.limits, result.levels)
   claim result.levels.size == survey.circuits.size
 
   (walkways, rest) = (walkways_in_reach(survey), without_walkways(survey))
   var progress = Progress { values: List.filled(survey.circuits.size, 0.0) }
-  saves_most_walkways = progress.meet_most(survey, essentials(walkways), max_work / 8)
+  saves_most_walkways = progress.meet_essentials(survey, walkways, max_work / 8)
   meets_most_walkways = progress.meet_most(survey, walkways, max_work / 8)
   walkways_come_nearest = progress.bring_near(survey, walkways, max_work / 8)
-  saves_most_others = progress.meet_most(survey, essentials(rest.goals), max_work)
+  saves_most_others = progress.meet_essentials(survey, rest.goals, max_work)
   meets_most_others = progress.meet_most(survey, rest.goals, max_work)
   (levels, others_come_nearest) = finish(rest, progress.reserve, progress.values, max_work)
   Choice {
