@@ -306,3 +306,25 @@ test "a small search for walkways is finished and exact, however narrowly they m
     }
   }
 }
+
+fn needing(essential_lux: Threshold, wanted: Goal) -> Goal { Goal { ..wanted, essential_lux } }
+
+test "a later step chooses among equally large sets that get their essential light" {
+  (a, b) = each(([100, 0], [0, 100]), ([0, 100], [100, 0]))
+  kind = each(Kind.all)
+
+  // Only "b" can reach a minimum of 60. It can't reach 80, but its light is still worth more.
+  goals = [needing(40, goal(kind, "a", 100, a)), needing(50, goal(kind, "b", each(60, 80), b))]
+  expect levels_for([1, 1], [work("w", 60, [100, 100])], goals).map(level => Int(level))
+    == b.map(lux => lux * 60 / 100)
+}
+
+test "stray light counts as essential light, and no more of it is used" {
+  wanted = needing(55, goal(each(Kind.all), "1", 100, [100, 10]))
+  expect levels_for([100, 900], [work("w", 50, [100, 0])], [wanted]) == [50, 50]
+}
+
+test "something whose essential light is out of reach is still brought near" {
+  wanted = needing(90, goal(each(Kind.all), "1", 100, [100, 10]))
+  expect levels_for([100, 900], [work("w", 50, [100, 0])], [wanted]) == [50, 0]
+}

@@ -8,6 +8,13 @@ fn Quota.new(goals: [Goal], levels: [Level]) -> Quota {
   Quota { goals, least_met: goals.count(goal => goal.is_met(levels)) }
 }
 
+// Asks for the very goals that these levels meet, which makes a search much easier.
+fn Quota.pinned_at(self, levels: [Level]) -> Quota {
+  Quota(@goals.filter(goal => goal.is_met(levels)), levels)
+}
+
+fn Quota.has_choice(self) -> Bool { 0 < @least_met < @goals.size }
+
 fn Quota.is_kept(self, levels: [Level]) -> Bool {
   @goals.count(goal => goal.is_met(levels)) >= @least_met
 }

@@ -31,6 +31,19 @@ fn meet_all(survey: Survey, goals: [Goal], reserve: Reserve, max_work: Size) -> 
   none
 }
 
+// A search that has to fill quotas can be cut short before it finds any levels at all. So this
+// starts with an easier one, which leaves them filled as they are.
+fn Progress.search_for(self, survey: Survey, goals: [Goal], max_work: Size) -> Answer {
+  if not @reserve.quotas.any(quota => quota.has_choice()) {
+    return meet_most_goals(survey, goals, @reserve, @values, max_work)
+  }
+
+  levels = safe_levels(survey, @values)
+  pinned = Reserve { ..@reserve, quotas: @reserve.quotas.map(quota => quota.pinned_at(levels)) }
+  first = meet_most_goals(survey, goals, pinned, @values, max_work / 2)
+  meet_most_goals(survey, goals, @reserve, first.values, max_work / 2)
+}
+
 // Meets as many of the goals as it can, by priority and then by kind. Returns false if a search was
 // cut short.
 fn Progress.meet_most(edit self, survey: Survey, goals: [Goal], max_work: Size) -> Bool {
@@ -39,20 +52,27 @@ fn Progress.meet_most(edit self, survey: Survey, goals: [Goal], max_work: Size) 
     .filter(rank => not rank.is_empty())
   var is_best = true
   for rank in ranks {
-    answer = meet_most_goals(survey, rank, @reserve, @values, max_work / ranks.size)
+    answer = @search_for(survey, rank, max_work / ranks.size)
     @values = answer.values
-    @keep(survey, rank)
     if not answer.is_best { is_best = false }
+    @keep(survey, rank)
   }
 
   is_best
 }
 
-// Brings any underlit walkways near their minimums. Returns false if the search was cut short.
-fn Progress.bring_near(edit self, survey: Survey, walkways: [Goal], max_work: Size) -> Bool {
+// Brings any underlit walkways near their minimums. That counts the met ones itself, so it only
+// needs the quotas for essential light. Returns false if the search was cut short.
+fn Progress.bring_near(
+  edit self,
+  survey: Survey,
+  walkways: [Goal],
+  quotas: [Quota],
+  max_work: Size,
+) -> Bool {
   levels = safe_levels(survey, @values)
   if walkways.all(goal => goal.is_met(levels)) { return true }
-  (reserve, nearest) = brighten_walkways(survey, walkways, @reserve.quotas, @values, max_work)
+  (reserve, nearest) = brighten_walkways(survey, walkways, quotas, @values, max_work)
   self = Progress { values: nearest.values, reserve }
   nearest.is_best
 }
@@ -81,11 +101,15 @@ fn choose_in_steps(survey: Survey, max_work: Size) -> Choice {
   (walkways, rest) = (walkways_in_reach(survey), without_walkways(survey))
   var progress = Progress { values: List.filled(survey.circuits.size, 0.0) }
   saves_most_walkways = progress.meet_essentials(survey, walkways, max_work / 8)
+  walkway_quotas = progress.reserve.quotas
   meets_most_walkways = progress.meet_most(survey, walkways, max_work / 8)
-  walkways_come_nearest = progress.bring_near(survey, walkways, max_work / 8)
+  walkways_come_nearest = progress.bring_near(survey, walkways, walkway_quotas, max_work / 8)
   saves_most_others = progress.meet_essentials(survey, rest.goals, max_work)
+
+  // The last searches keep each minimum that's met, so quotas for those would only slow them down.
+  reserve = progress.reserve
   meets_most_others = progress.meet_most(survey, rest.goals, max_work)
-  (levels, others_come_nearest) = finish(rest, progress.reserve, progress.values, max_work)
+  (levels, others_come_nearest) = finish(rest, reserve, progress.values, max_work)
   Choice {
     levels,
     meets_most: meets_most_walkways and meets_most_others,
