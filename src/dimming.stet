@@ -141,13 +141,14 @@ fn search(
   start: [F64],
   max_work: Size,
 ) -> Answer {
+  kept = reserve.with_quotas_at(safe_levels(survey, start))
   branching.minimize(
-    problem(survey, reserve, demands, lumen_cost, least_saving),
+    problem(survey, kept, demands, lumen_cost, least_saving),
     start,
     max_work,
     values => {
       levels = safe_levels(survey, values)
-      var cost = reserve.cost(levels) + demands.sum(demand => demand.cost(levels))
+      var cost = kept.cost(levels) + demands.sum(demand => demand.cost(levels))
       for at, circuit in survey.circuits { cost += F64(circuit.lumens * levels[at]) * lumen_cost }
       cost
     },

@@ -1,3 +1,4 @@
+import ./many_circuits { Bays, Effort, essential_show }
 import ./report
 import ./surveys { goal, point, survey, work }
 
@@ -327,4 +328,46 @@ test "stray light counts as essential light, and no more of it is used" {
 test "something whose essential light is out of reach is still brought near" {
   wanted = needing(90, goal(each(Kind.all), "1", 100, [100, 10]))
   expect levels_for([100, 900], [work("w", 50, [100, 0])], [wanted]) == [50, 0]
+}
+
+test "a small search for essential light is finished and exact, however narrowly it's met" (
+  level: Count,
+  drawing: Tie,
+  things: [Tie; 2],
+  kind: Kind,
+) {
+  var tied = tied_survey(level, drawing, things)
+  (limit, wanted) = (tied.limits[0], tied.goals)
+  tied.goals = wanted.map(each => Goal { ..each, kind, min_lux: 2000, essential_lux: each.min_lux })
+  chosen = levels_for([300, 700], tied.limits, tied.goals)
+  for first in 0..=100 {
+    for second in 0..=100 {
+      if limit.reading([first, second]).total > limit.max_lux { break }
+      expect wanted.count(each => each.is_met([first, second]))
+        <= wanted.count(each => each.is_met(chosen))
+    }
+  }
+}
+
+test "a search that's cut short gives up nothing that an earlier step gained" (
+  seed: u64,
+  bays: Bays,
+  effort: Effort,
+) {
+  // Every fifth thing now needs its whole minimum, so that some have to go without.
+  var show = essential_show(seed, bays).survey
+  for at in 0..show.goals.size by 5 { show.goals[at].essential_lux = show.goals[at].min_lux }
+  rest = without_walkways(show)
+  var progress = Progress { values: List.filled(show.circuits.size, 0.0) }
+  var gains = List<(List<Goal>, Int)>()
+  for goals in [walkways_in_reach(show), essentials(rest.goals), rest.goals] {
+    _ = progress.meet_most(show, goals, effort.max_work)
+    levels = safe_levels(show, progress.values)
+    for _, group in goals.group_by(each => (each.priority, each.kind)) {
+      gains.push((group, group.count(each => each.is_met(levels))))
+    }
+  }
+
+  (last, _) = finish(rest, progress.reserve, progress.values, effort.max_work)
+  for (group, count) in gains { expect group.count(each => each.is_met(last)) >= count }
 }

@@ -9,9 +9,9 @@ import ./report
 import ./surveys { survey }
 
 // Each bay has a drawing, a label and a lamp for each. The last circuit lights the aisle.
-type Bays = Int where 12 <= it <= 20
+pub type Bays = Int where 12 <= it <= 20
 
-data Show { survey: Survey, known: List<Level> }
+pub data Show { survey: Survey, known: List<Level> }
 
 fn between(low: F64, high: F64, edit rng: Rng) -> F64 { low + (high - low) * rng.float() }
 
@@ -195,9 +195,9 @@ fn check_no_rival_is_better(made: Show, max_work: Size) -> Bool {
 }
 
 // A search that's allowed little or no work stands in for one in a room that's too large for it.
-table Effort | max_work: Size {
-  hurried    | 0
-  brief      | 20_000_000
+pub table Effort | max_work: Size {
+  hurried        | 0
+  brief          | 20_000_000
 }
 
 test "everything is lit if some levels light it all, unless the search was cut short" (
@@ -239,7 +239,7 @@ test "given time, the search finishes with 33 circuits and an aisle that falls s
 
 // The known levels just give everything its essential light, and just keep within each label's
 // limit. The labels and works would like a quarter more.
-fn essential_show(seed: u64, bays: Bays) -> Show {
+pub fn essential_show(seed: u64, bays: Bays) -> Show {
   var made = show(seed, bays), rng = random.new(seed)
   for edit goal in made.survey.goals {
     goal.essential_lux = goal.min_lux

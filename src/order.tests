@@ -162,6 +162,17 @@ test "no levels do better by the order, unless the report says that it was cut s
   show.check()
 }
 
+fn lumens(levels: [Level]) -> Int { 300 * levels[0] + 700 * levels[1] + 500 * levels[2] }
+
+test "if everything can be lit, saying what gives way costs no lumens" (show: Show) {
+  var plain = show.survey()
+  for edit goal in plain.goals { (goal.priority, goal.essential_lux) = (:normal, 0) }
+  levels = dimming.choose(plain).levels
+  if show.needs.all(need => need.is_met(levels)) {
+    expect lumens(dimming.choose(show.survey()).levels) == lumens(levels)
+  }
+}
+
 type Circuit = Int where 0 <= it <= 2
 type Tens = Int where 1 <= it <= 6
 

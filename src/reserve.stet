@@ -54,6 +54,12 @@ fn Reserve.fixed_at(self, levels: [Level]) -> Reserve {
   Reserve { ..self, least_met: @met_count(levels), least_shares: least - share_leeway, worth: 0.0 }
 }
 
+// After a search that was cut short, a later one may happen to meet more of its goals. That gain is
+// kept too.
+fn Reserve.with_quotas_at(self, levels: [Level]) -> Reserve {
+  Reserve { ..self, quotas: @quotas.map(quota => Quota(quota.goals, levels)) }
+}
+
 fn Reserve.is_kept(self, levels: [Level]) -> Bool {
   @met_count(levels) >= @least_met
     and @shares(levels) >= @least_shares
