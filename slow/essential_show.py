@@ -37,11 +37,15 @@ def show(rng):
             "walkways": [aisle]}
 
 
+def run_program(gallery):
+    return subprocess.run([os.environ["PROGRAM"], "-"], input=json.dumps(gallery), text=True,
+                          capture_output=True)
+
+
 def solve(gallery):
     """Returns each work and label with the light that it gets."""
     start = time.monotonic()
-    run = subprocess.run([os.environ["PROGRAM"], "-"], input=json.dumps(gallery), text=True,
-                         capture_output=True)
+    run = run_program(gallery)
     seconds = time.monotonic() - start
     print(f"{seconds:.0f} s", flush=True)
     assert run.returncode in (0, 1) and run.stderr == "" and seconds < MAX_SECONDS, run
@@ -67,3 +71,14 @@ for seed in SEEDS:
         thing["min_lux"] = max(lux, thing["min_lux"] + 5)
         thing["priority"] = rng.choice(["high", "normal", "low"])
     solve(gallery)
+
+# Here a few labels can't have their essential light, and the search for one more is cut short. That
+# mustn't leave the drawings dark, or the other labels underlit.
+for seed in 1, 2:
+    gallery = show(random.Random(seed))
+    for label in gallery["labels"]:
+        label["essential_lux"] = 75
+    run = run_program(gallery)
+    underlit = [line for line in run.stdout.splitlines() if " gets " in line]
+    assert run.returncode == 4 and len(underlit) <= 25, run
+    assert sum("below its essential" in line for line in underlit) <= 7, underlit

@@ -32,7 +32,7 @@ fn meet_all(survey: Survey, goals: [Goal], reserve: Reserve, max_work: Size) -> 
 }
 
 // A search that has to fill quotas can be cut short before it finds any levels at all. So this
-// starts with an easier one, which leaves them filled as they are.
+// starts with an easier one, which leaves them filled as they are. Each may take `max_work`.
 fn Progress.search_for(self, survey: Survey, goals: [Goal], max_work: Size) -> Answer {
   if not @reserve.quotas.any(quota => quota.has_choice()) {
     return meet_most_goals(survey, goals, @reserve, @values, max_work)
@@ -40,8 +40,8 @@ fn Progress.search_for(self, survey: Survey, goals: [Goal], max_work: Size) -> A
 
   levels = safe_levels(survey, @values)
   pinned = Reserve { ..@reserve, quotas: @reserve.quotas.map(quota => quota.pinned_at(levels)) }
-  first = meet_most_goals(survey, goals, pinned, @values, max_work / 2)
-  meet_most_goals(survey, goals, @reserve, first.values, max_work / 2)
+  first = meet_most_goals(survey, goals, pinned, @values, max_work)
+  meet_most_goals(survey, goals, @reserve, first.values, max_work)
 }
 
 // Meets as many of the goals as it can, by priority and then by kind. Returns false if a search was
@@ -54,8 +54,18 @@ fn Progress.meet_most(edit self, survey: Survey, goals: [Goal], max_work: Size) 
   for rank in ranks {
     answer = @search_for(survey, rank, max_work / ranks.size)
     @values = answer.values
-    if not answer.is_best { is_best = false }
-    @keep(survey, rank)
+    @keep(survey, rank.filter(goal => goal.kind != :display))
+    works = rank.filter(goal => goal.kind == :display)
+    if not answer.is_best {
+      is_best = false
+
+      // It may have spent all its time on one more label, and never come to the works.
+      if 0 < works.size < rank.size {
+        @values = @search_for(survey, works, max_work / ranks.size / 4).values
+      }
+    }
+
+    @keep(survey, works)
   }
 
   is_best
@@ -108,7 +118,7 @@ fn choose_in_steps(survey: Survey, max_work: Size) -> Choice {
 
   // The last searches keep each minimum that's met, so quotas for those would only slow them down.
   reserve = progress.reserve
-  meets_most_others = progress.meet_most(survey, rest.goals, max_work)
+  meets_most_others = progress.meet_most(survey, rest.goals, max_work / 2)
   (levels, others_come_nearest) = finish(rest, reserve, progress.values, max_work)
   Choice {
     levels,
