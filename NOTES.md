@@ -1,7 +1,7 @@
 # Notes
 
 ## Open questions
-None.
+- **Should essential light that's only just in reach take stray light from the whole room?** It does, since all light counts and one of an earlier group outweighs any number of later ones. In one show of 40 drawings, that left 22 things of low priority below theirs.
 
 ## Rules that must always hold
 1. No work or label gets more light than its limit, at the whole percentages that are printed, whatever is essential or high in priority. Its measuring points and the patches around it are fine enough to find its brightest light as closely as README.md says, or the report warns that the patches are coarse.

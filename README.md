@@ -35,11 +35,11 @@ Every work is within its limit. Underlit:
   label "3" gets 39.0 of 100.0 lux: held back by the limit on "Heron"
 ```
 
-The file may be `-` for standard input. `--patches N` sets roughly how many patches are used, from 1 to 15,000, and is 3,000 by default. Up to 3,000 more are added around bright spots near works and labels, or more if you ask for more, to 20,000 in all. The exit code is 0 if everything is lit, 1 if something is underlit (the levels are still safe to use), 2 for bad input and 3 if the report couldn't be written.
+The file may be `-` for standard input. `--patches N` sets roughly how many patches are used, from 1 to 15,000, and is 3,000 by default. Up to 3,000 more are added around bright spots near works and labels, or more if you ask for more, to 20,000 in all. The exit code is 0 if everything is lit, 1 if something is underlit (the levels are still safe to use), 2 for bad input, 3 if the report couldn't be written, and 4 if something is below its essential light (the levels are safe then too).
 
 If the patches are too coarse to rely on, the report ends with a warning. That happens with fewer than 3,000, in a room so large that a patch would span its height or its width, and when the bright spots near works and labels need more patches than can be added. Run it again with more before you use those levels. For bright spots use `--patches 6000`, which leaves the most room for them. If it still warns, a lamp that's far stronger than it needs to be is probably lighting a corner beside a work. The warning doesn't change the exit code.
 
-The examples take under a second, and a wing with 40 works and 47 circuits takes a few. One with 200 wide beams and 30 partitions takes about 40. If a walkway falls short, the search can take twice as long. 15,000 patches take from 1 to 1.6 GB, and from 7 seconds to a minute.
+The examples take under a second, and a wing with 40 works and 47 circuits takes a few. One with 200 wide beams and 30 partitions takes about 40. If a walkway falls short, the search can take twice as long. A show of 40 drawings and 81 circuits takes 10 to 45 seconds if everything can have its essential light, and up to about 100 if not. 15,000 patches take from 1 to 1.6 GB, and from 7 seconds to a minute.
 
 ## Describing a room
 
@@ -74,33 +74,86 @@ Lamps share a circuit by giving exactly the same name. Two names that differ onl
 | `room` | `width` (x), `depth` (y), `height`, and `reflectance` with `floor`, `ceiling` and `walls` | `north_wall`, `south_wall`, `east_wall` and `west_wall`, in `reflectance` |
 | `partitions` | `name`, `from` and `to` (x, y) at any angle, `reflectance` | `height`, or it reaches the ceiling |
 | `spotlights` | `circuit`, `at` and `aim` (x, y, z), `lumens` at 100%, `beam` (the full angle at half intensity, in degrees) | |
-| `works` | `name`, `at` (its center, on a wall or a partition), `facing` (`north`, `south`, `east` or `west`), `size` (width, height), `max_lux` | `min_lux` (wanted at its center), `reflectance` |
-| `labels` | `name`, `at`, `facing`, `size`, `min_lux` | `reflectance` |
-| `walkways` | `name`, `from` and `to` (its center line), `width`, `min_lux` | |
+| `works` | `name`, `at` (its center, on a wall or a partition), `facing` (`north`, `south`, `east` or `west`), `size` (width, height), `max_lux` | `min_lux` (wanted at its center), `essential_lux`, `priority`, `reflectance` |
+| `labels` | `name`, `at`, `facing`, `size`, `min_lux` | `max_lux`, `essential_lux`, `priority`, `reflectance` |
+| `walkways` | `name`, `from` and `to` (its center line), `width`, `min_lux` | `essential_lux` |
+
+## Saying what gives way
+
+- `essential_lux` is the least light that you can put up with. It's judged as `min_lux` is, counting all light, and can't be above it.
+- `priority` is `"high"`, `"normal"` (the default) or `"low"`. A work needs a `min_lux` to have a priority or essential light.
+- A label's `max_lux` is as firm as a work's, and is measured in the same way. It can't be below the label's `min_lux`.
+
+In examples/priorities.json, the label's lamp spills onto the drawing:
+
+```json
+  "works": [
+    {"name": "Heron", "at": [2, 3, 1.5], "facing": "south", "size": [0.5, 0.4],
+     "max_lux": 50, "min_lux": 30, "essential_lux": 25, "priority": "low"}
+  ],
+  "labels": [
+    {"name": "1", "at": [2.57, 3, 1.3], "facing": "south", "size": [0.15, 0.1],
+     "max_lux": 150, "min_lux": 100, "essential_lux": 70, "priority": "high"}
+  ],
+```
+
+    tmp/light-balance examples/priorities.json
+
+Giving the label its minimum would leave the drawing 15.8 lux. But essential light comes before a label's or a work's minimum, whatever their priorities, so the report ends with:
+
+```text
+Works that have a minimum, in lux at the center
+Work   Direct  Reflected  Total  Minimum
+Heron    24.5        5.6   30.1     30.0
+
+Labels, in lux at the dimmest point
+Label  Direct  Reflected  Total  Minimum
+1        76.0        5.7   81.7    100.0  underlit
+
+Labels that have a limit, in lux at the brightest point
+Label  Direct  Reflected  Total  Limit
+1        90.3        5.7   96.0  150.0
+
+Walkways, in lux at the dimmest point
+Walkway  Direct  Reflected  Total  Minimum
+aisle      14.6        5.7   20.3     20.0
+
+Every work is within its limit. Underlit:
+  label "1" gets 81.7 of 100.0 lux: held back by the limit on "Heron"
+```
+
+If something is below its essential light, its line says so. Labels' limits are named after any works':
+
+```text
+  label "1" gets 21.7 of 100.0 lux, below its essential 70.0: held back by the limit on "Heron" and label "2"
+```
 
 ## How the levels are chosen
 
 Each of these comes before all that follow it.
 
-1. No point of a work is over its limit.
-2. As many walkways as possible reach their minimums.
-3. The other walkways are brought as near as their main circuits allow.
-4. As many labels as possible reach their minimums, and then as many works.
-5. The other labels and works are brought as near as their main circuits allow.
-6. The fewest lumens are used. So a work with no `min_lux` isn't lit for its own sake.
+1. No point of a work or a label is over its limit.
+2. As many walkways as possible get their essential light.
+3. As many walkways as possible reach their minimums, and then the others are brought as near as their main circuits allow.
+4. As many labels and works as possible get their essential light, in six groups: high labels first, then high works, normal labels, normal works, low labels and low works. One of an earlier group outweighs any number of later ones.
+5. As many reach their minimums, by the same six groups.
+6. The other labels and works are brought as near as their main circuits allow, whatever their priorities.
+7. The fewest lumens are used. So a work with no `min_lux` isn't lit for its own sake.
 
-A point's main circuits are those that could give it at least a quarter of what its best one could. Steps 3 and 5 each raise the sum of the shares that their underlit things get of their minimums from those circuits, to within about 0.2 lux each. So a walkway whose minimum is out of reach can take all the light that the works allow, and leave many labels underlit. Lowering its `min_lux` gives that light back.
+Steps 2 and 4 settle how many, and later steps choose which. Something whose essential light is out of reach takes part in later steps like anything else. Essential light that's only just in reach can take stray light from the whole room, at the cost of many things in later groups. Lowering that `essential_lux` gives their light back.
 
-The search is exact for a small room, but is cut short in a hard one, such as some with 40 circuits and most with a hundred. A work whose `min_lux` equals its `max_lux` can make even a small room hard. If that may have left something underlit, or dimmer than step 3 or 5 would, the report says so. If it may only have cost some lumens, it doesn't.
+A point's main circuits are those that could give it at least a quarter of what its best one could. Steps 3 and 6 each raise the sum of the shares that their underlit things get of their minimums from those circuits, to within about 0.2 lux each. So a walkway whose minimum is out of reach can take all the light that the limits allow, and leave many labels underlit. Lowering its `min_lux` gives that light back.
+
+The search is exact for a small room, but is cut short in a hard one, such as some with 40 circuits and most with a hundred. A work whose `min_lux` equals its `max_lux` can make even a small room hard. If that may have left something below its essential light, underlit, or dimmer than step 3 or 6 would, the report says so. If it may only have cost some lumens, it doesn't. A search that's cut short never gives up what an earlier step gained.
 
 ## What's proved and what's tested
 
 **Proved,** given the light that each circuit was calculated to give each measuring point:
-- At the chosen whole percentages, no measuring point of any work is over its limit, and a report can't be written for levels at which one is. Levels that are already safe aren't turned down by this step.
-- Nothing is left underlit where one more percent on a main circuit of any of its points would raise its total and keep every work within its limit. That holds in a room of any size, even if the search is cut short.
-- A label, a walkway or a work is picked for the underlit list exactly when one of its measuring points is below its minimum.
-- A work's total is never less than the light at any of its points, and a label's or a walkway's is never more. Rounding a total never moves it across its limit or its minimum, and its direct and reflected parts add up to it.
-- When the lamps are blamed for something that's underlit, no levels at all would light it. When works are blamed, the lamps could light it, and there's a way to turn up circuits that reach it so that it reads higher and exactly those works go over their limits. When no reason is given, some safe levels would light it.
+- At the chosen whole percentages, no measuring point of any work or label is over its limit, whatever is essential or high in priority, and a report can't be written for levels at which one is. Levels that are already safe aren't turned down by this step.
+- Nothing is left underlit where one more percent on a main circuit of any of its points would raise its total and keep every work and label within its limit. That holds in a room of any size, even if the search is cut short.
+- A label, a walkway or a work is picked for the underlit list exactly when one of its measuring points is below its minimum. It's judged to be below its essential light exactly when one of them is below that, and then it's always on the list.
+- A total that's compared with a limit is never less than the light at any of its points, and one that's compared with a minimum is never more. Rounding a total never moves it across its limit or its minimum, and its direct and reflected parts add up to it.
+- When the lamps are blamed for something that's underlit, no levels at all would light it. When limits are blamed, the lamps could light it, and there's a way to turn up circuits that reach it so that it reads higher and exactly those works and labels go over their limits. When no reason is given, some safe levels would light it.
 
 The proofs start from the calculated light and end at the readings, and say nothing of a run that crashes.
 
@@ -111,9 +164,11 @@ The proofs start from the calculated light and end at the readings, and say noth
 - The light between a label's or a walkway's measuring points. At generated levels, direct light was never below the reading by more than 2% of it or of the minimum, whichever is more. That includes thin shadows on labels. **A shadow that's narrower than a walkway's grid, usually 25 cm, can be missed.** Reflected light isn't checked between these points.
 - That no other levels light more things without dimming an underlit walkway, or light them all with fewer lumens, by trying every level in rooms of two circuits. The number that are lit is also checked where levels miss a limit or a minimum by a millionth of a lux.
 - **That walkways come first even when they fall short.** No levels light more walkways or bring the others nearer. Of the levels that are as good for the walkways, none light more labels or works, and none that light the same ones bring the rest nearer. That's unless the report says that the search was cut short, and it's checked by trying every level in rooms of three circuits.
+- **The order of essential light and priorities.** No levels do better by steps 2 to 6, unless the report says that the search was cut short. That's checked by trying every level in rooms of three circuits, and in rooms of two where essential light is missed by a millionth of a lux.
+- That everything gets its essential light if it all can, or the report says that the search was cut short, and that such a search keeps the counts that earlier steps reached. Those shows are generated, with 25 to 41 circuits. slow/essential_show.py, which is run by hand, checks that it all does in about a minute with 81 circuits and real light.
 - With 25 to 41 circuits, that a search which isn't said to be cut short lights as many things, and brings the rest as near, as levels that are known to be safe and as small changes to its own. Those shows are generated, some with an aisle that falls short. Five with real light are also solved again with the minimums that are known to be reachable, and three of them in another order. Another has aisle lamps that are too weak. No test tries every level with so many circuits.
 - That a work which isn't in the way isn't blamed too, beyond what's proved above. That has a few examples.
-- Reading and checking the description, including look-alike circuits and partitions that touch a face, which points are measured, that a work's center is among those that its limit protects, the warning, the exit code and the report's text. The printed figures and the underlit list are compared with a plain sum, on generated light.
+- Reading and checking the description, including look-alike circuits and partitions that touch a face, which points are measured, that a work's center is among those that its limit protects, that a label's limit is measured as a work's is, the warning, the exit code and the report's text. The printed figures, the underlit list and its marks for essential light are compared with a plain sum, on generated light.
 
 That there's a level for each circuit is proved, and that it's from 0 to 100 is ensured by its type.
 
