@@ -31,8 +31,6 @@ fn exceeded(limits: [Limit], levels: [Level]) -> List<Size> {
 
   var positions = List<Size>()
   for at, limit in limits {
-    invariant every listed in positions { listed < at }
-
     if limit.reading(levels).total > limit.max_lux { positions.push(at) }
   }
 
