@@ -162,12 +162,12 @@ The proofs start from the calculated light and end at the readings, and say noth
 - **The 2% is for 3,000 patches or more, with no warning in the report,** and it isn't a bound. The tests put beams of 1 to 12 degrees beside a work, in a hall of 30 by 15 m. In a one-time comparison of about 180 made-up rooms, up to 100 by 60 m, the worst work got 2.4% of its limit more than was reported. With `--patches 100` it was 11%. Of 60 labels that were lit only by a nearby bright spot, the worst read 3.4% too high. Patches aren't split for walkways, and 60 that were lit that way read from 21% too low to 4.5% too high.
 - The light between a work's measuring points. With gaps of 2 to 60 mm between partitions, and with overlapping beams of 1 to 12 degrees, direct light was never more than 1% and 0.05 lux above the reading, at generated levels. The overlapping beams are tried on partitions as well as walls. Reflected light between points is compared with photons for one tiny spot beside a work, and for spots that it sees through a gap. **A work that's close behind a gap in pale partitions can get about 5% of its limit more than is reported.**
 - The light between a label's or a walkway's measuring points. At generated levels, direct light was never below the reading by more than 2% of it or of the minimum, whichever is more. That includes thin shadows on labels. **A shadow that's narrower than a walkway's grid, usually 25 cm, can be missed.** Reflected light isn't checked between these points.
-- That no other levels light more things without dimming an underlit walkway, or light them all with fewer lumens, by trying every level in rooms of two circuits. The number that are lit is also checked where levels miss a limit or a minimum by a millionth of a lux.
-- **That walkways come first even when they fall short.** No levels light more walkways or bring the others nearer. Of the levels that are as good for the walkways, none light more labels or works, and none that light the same ones bring the rest nearer. That's unless the report says that the search was cut short, and it's checked by trying every level in rooms of three circuits.
+- With no essential light or priorities, that no other levels light more things without dimming an underlit walkway, or light them all with fewer lumens, by trying every level in rooms of two circuits. The number that are lit is also checked where levels miss a limit or a minimum by a millionth of a lux.
+- **That walkways come first even when they fall short.** With no essential light or priorities, no levels light more walkways or bring the others nearer. Of the levels that are as good for the walkways, none light more labels or works, and none that light the same ones bring the rest nearer. That's unless the report says that the search was cut short, and it's checked by trying every level in rooms of three circuits.
 - **The order of essential light and priorities.** No levels do better by steps 2 to 6, unless the report says that the search was cut short. That's checked by trying every level in rooms of three circuits, and in rooms of two where essential light is missed by a millionth of a lux.
 - That everything gets its essential light if it all can, or the report says that the search was cut short, and that such a search keeps the counts that earlier steps reached. Those shows are generated, with 25 to 41 circuits. slow/essential_show.py, which is run by hand, checks that it all does in about a minute with 81 circuits and real light.
 - With 25 to 41 circuits, that a search which isn't said to be cut short lights as many things, and brings the rest as near, as levels that are known to be safe and as small changes to its own. Those shows are generated, some with an aisle that falls short. Five with real light are also solved again with the minimums that are known to be reachable, and three of them in another order. Another has aisle lamps that are too weak. No test tries every level with so many circuits.
-- That a work which isn't in the way isn't blamed too, beyond what's proved above. That has a few examples.
+- That a work or a label which isn't in the way isn't blamed too, beyond what's proved above. That has a few examples.
 - Reading and checking the description, including look-alike circuits and partitions that touch a face, which points are measured, that a work's center is among those that its limit protects, that a label's limit is measured as a work's is, the warning, the exit code and the report's text. The printed figures, the underlit list and its marks for essential light are compared with a plain sum, on generated light.
 
 That there's a level for each circuit is proved, and that it's from 0 to 100 is ensured by its type.
