@@ -1,17 +1,17 @@
 # Notes
 
 ## Open questions
-- **Should essential light that's only just in reach take stray light from the whole room?** It does, since all light counts and one of an earlier group outweighs any number of later ones. In one show of 40 drawings, that left 22 things of low priority below theirs.
+- **Should a circuit that can't be switched on at all still count as a point's best?** It does, since main circuits are still judged at 100%. So if a flood would break a limit even at its lowest level, a lamp with under a quarter of its strength is used to make a label readable, but not to make it a little less underlit.
 
 ## Rules that must always hold
 1. No work or label gets more light than its limit, at the whole percentages that are printed, whatever is essential or high in priority. Its measuring points and the patches around it are fine enough to find its brightest light as closely as README.md says, or the report warns that the patches are coarse.
-2. Every circuit gets one level, which is a whole percentage from 0 to 100, and all of its lamps share it.
+2. Every circuit gets one level, which is a whole percentage from 0 to 100, and all of its lamps share it. It's never above 0 and below the `lowest_level` of any of those lamps, and in these rules "levels" are only those that the circuits can take.
 3. Everything that's too dim is listed, and nothing that's bright enough is, as closely as README.md says that their light is found. Exactly those below their essential light are marked so.
 4. No label or walkway is left too dim if some safe levels would light them all, unless it gives way to a work's essential light or higher priority, or the report says that the search was cut short.
 5. The figures don't flatter: light that's shown beside a limit is never rounded down, light that's shown beside a minimum is never rounded up, and direct and reflected light add up to the total.
 6. Light is neither made nor lost, and it doesn't pass through a partition.
 7. A description with a mistake in it is refused with the reason, and never guessed at.
-8. Nothing is left underlit at levels where one more percent on one of its main circuits would raise its reading and keep every work and label within its limit, however large the room.
+8. Nothing is left underlit at levels where one step up on one of its main circuits would raise its reading and keep every work and label within its limit, however large the room. A step is one percent, or from off to the circuit's lowest level.
 9. Underlit things are brought as near their minimums as README.md says, or the report says that the search was cut short.
 10. The reason that's given for something underlit is true: either no levels would light it, or it would read higher if just the named works and labels had no limits.
 11. Two circuit names that differ only by case or white space never get separate levels.
@@ -26,12 +26,13 @@
 - A walkway is judged at its measuring points, so a thin shadow only counts if it falls on one. Patches aren't split for it.
 - A dimmer's light is in proportion to its level. The levels have to be converted for a real dimmer that follows a curve.
 - More readable labels are better than all of them nearly so. One that can't be helped may be left very dim, if its light would cost another label its minimum.
+- A circuit stays off if its lowest level would put a work or a label over its limit, however dark that leaves something.
 - Stray light doesn't count when underlit things share a work's allowance: each point counts only its main circuits.
 - A work is lit for display only if it's given a `min_lux`.
 - Works and labels are measured at points at most 5 cm apart, and walkways at floor level at most 25 cm apart, edges included. A grid has about 10,000 points at most, so the gaps are wider on a work or a label of over 25 square meters, or a walkway of over 625. All three are measured more finely in narrow beams, and works and labels on both sides of a shadow's edge. A work, or a label that has a limit, is also measured at its center, as near as it gets to each lamp's hot spot, and more finely beside bright spots and where it sees one past a partition. A strip of light or shadow that's under 2 micrometers wide is ignored.
 - What one percent of a circuit gives a point is rounded up to a millionth of a lux, and all later sums are exact. So a work or a label whose limit is 0 turns off every circuit that reaches it at all.
 - A thing's main circuits are those of any of its points, and its reading is the total that's printed. Other circuits are turned up to make something readable or to give it its essential light, but not to make it a little less underlit.
-- "Held back by" names the works and labels that go over their limits as a thing's best circuits are turned up, a percent at a time, once it reads higher. One across the room is named if it's so near its limit that stray light puts it over. Others may be in the way after those.
+- "Held back by" names the works and labels that go over their limits as a thing's best circuits are turned up, a step at a time, once it reads higher. One across the room is named if it's so near its limit that stray light puts it over. Others may be in the way after those.
 - Light that the search leaves to spare goes to underlit walkways first, and then by README.md's six groups, each in the description's order.
 - If several sets of walkways are equally large, the one is lit that leaves the others nearest their minimums. Labels only choose among ways that are as good for the walkways.
 - A walkway that no lamp can help costs the labels nothing. That includes one that would read 0.0 lux with every dimmer at 100%.
