@@ -4,12 +4,17 @@ import ./simplex { Constraint, Constraints, Corner, Variable }
 // A value that's this near to a whole number is taken for it.
 const whole_tolerance = 1e-7
 
+// A variable that's a key here can't be between 0 and its number, which is whole and within its
+// bounds.
+pub type Gaps = Map<Size, F64>
+
 pub data Problem {
   variables: List<Variable>,
   constraints: List<Constraint>,
 
   // The variables that have to be whole numbers.
   whole: List<Size>,
+  gaps: Gaps = Map(),
 
   // An answer is only worth looking for if it would be cheaper by more than this.
   least_saving: F64,
@@ -18,7 +23,13 @@ pub data Problem {
 // `is_best` is false if the search was cut short, and a cheaper answer may exist.
 pub data Answer { values: List<F64>, cost: F64, is_best: Bool }
 
-type Search { constraints: Constraints, least_saving: F64, best: Answer }
+type Search { constraints: Constraints, gaps: Gaps, least_saving: F64, best: Answer }
+
+// Where the variable's gap ends, if the value is in it.
+fn gap_end(gaps: Gaps, variable: Size, value: F64) -> F64? {
+  end = try gaps.get(variable)
+  if whole_tolerance < value < end - whole_tolerance { end } else { none }
+}
 
 fn Search.cutoff(self) -> F64 { @best.cost - @least_saving }
 
@@ -31,14 +42,15 @@ fn Search.trial(edit self, take corner: Corner) -> Corner? {
   }
 }
 
-// Splits a variable's range between the whole numbers on each side of its value, and returns the
-// halves that are worth searching.
+// Splits a variable's range between the values that it can take on each side of its own, and
+// returns the halves that are worth searching.
 fn Search.halves(edit self, corner: Corner, variable: Size) -> List<Corner> {
   bounds = corner.variables[variable]
   cut = corner.values[variable].floor().clamp(bounds.low, bounds.high - 1.0)
+  end = gap_end(@gaps, variable, cut + 0.5)
   var below = corner, above = corner
-  below.require_at_most(variable, cut)
-  above.require_at_least(variable, cut + 1.0)
+  below.require_at_most(variable, if end is none { cut } else { 0.0 })
+  above.require_at_least(variable, end else (cut + 1.0))
   [@trial(below), @trial(above)].filter_map(half => half)
 }
 
@@ -60,11 +72,28 @@ fn distance_from_whole(value: F64) -> F64 { (value - value.round()).abs() }
 
 // The variables that a corner could be split on. One that seems whole may still miss a constraint
 // by a hair once it's rounded, so there's always one until they're all fixed.
-fn splittable(corner: Corner, whole: [Size]) -> List<Size> {
+fn splittable(corner: Corner, whole: [Size], gaps: Gaps) -> List<Size> {
   free = whole.filter(at => corner.variables[at].low < corner.variables[at].high)
-  fractional = free.filter(at => distance_from_whole(corner.values[at]) > whole_tolerance)
-  if not fractional.is_empty() { return fractional }
+  unusable = free.filter(at => {
+    value = corner.values[at]
+    distance_from_whole(value) > whole_tolerance or gap_end(gaps, at, value) is not none
+  })
+
+  if not unusable.is_empty() { return unusable }
   [free.max_by(at => distance_from_whole(corner.values[at])) else return []]
+}
+
+// The nearest values that the variables can take, and the nearest that are no lower.
+fn roundings(values: [F64], gaps: Gaps) -> [List<F64>; 2] {
+  var nearest = values.map(value => value.round())
+  var above = values.map(value => (value - whole_tolerance).ceil())
+  for variable, value in values {
+    end = gap_end(gaps, variable, value) else continue
+    nearest[variable] = if value < end / 2.0 { 0.0 } else { end }
+    above[variable] = end
+  }
+
+  [nearest, above]
 }
 
 // `cost_of` judges any rounded values exactly, and returns infinity for those that won't do. So an
@@ -77,6 +106,7 @@ pub fn minimize(
 ) -> Answer {
   var search = Search {
     constraints: Constraints(take problem.constraints),
+    gaps: problem.gaps,
     least_saving: problem.least_saving,
     best: Answer { values: start, cost: cost_of(start), is_best: true },
   }
@@ -89,16 +119,13 @@ pub fn minimize(
 
     // A stalled corner shows nothing, so its bounds are split afresh.
     if outcome is :stalled { corner = Corner.cheapest(corner.variables) }
-    for values in [
-      corner.values.map(value => value.round()),
-      corner.values.map(value => (value - whole_tolerance).ceil()),
-    ] {
+    for values in roundings(corner.values, search.gaps) {
       cost = cost_of(values)
       if cost < search.best.cost { search.best = Answer { ..search.best, values, cost } }
     }
 
     if outcome is :optimal and corner.cost() >= search.cutoff() { continue }
-    candidates = splittable(corner, problem.whole)
+    candidates = splittable(corner, problem.whole, search.gaps)
     if candidates.is_empty() { continue }
     if search.constraints.work < max_work {
       // The cheaper half is searched first, since it's the last to be pushed.
