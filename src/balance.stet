@@ -27,7 +27,8 @@ pub data Goal {
   essential_lux: Threshold = 0,
 } where essential_lux <= min_lux
 
-pub data Circuit { name: Text, lamp_count: Size, lumens: Size }
+// Its lamps flicker at any level that's above 0 and below the lowest.
+pub data Circuit { name: Text, lamp_count: Size, lumens: Size, lowest_level: Level = 0 }
 
 // All that has to be known about a room to set its dimmers.
 pub data Survey {
@@ -45,6 +46,12 @@ pub spec fn is_respected(limit: Limit, levels: [Level]) -> Bool {
 
 pub spec fn is_safe(limits: [Limit], levels: [Level]) -> Bool {
   every limit in limits { is_respected(limit, levels) }
+}
+
+// Each circuit has a level, and is off or at its lowest level or above.
+pub spec fn is_steady(circuits: [Circuit], levels: [Level]) -> Bool {
+  levels.size == circuits.size
+    and every at in 0..levels.size { levels[at] == 0 or levels[at] >= circuits[at].lowest_level }
 }
 
 pub spec fn is_underlit(goal: Goal, levels: [Level]) -> Bool {
@@ -66,23 +73,28 @@ pub spec fn reads_higher(goal: Goal, raised: [Level], levels: [Level]) -> Bool {
   }
 }
 
-spec fn one_more_percent_helps(limits: [Limit], goal: Goal, levels: [Level], circuit: Int) -> Bool {
-  if not (0 <= circuit < levels.size and levels[circuit] < 100) { return false }
-  raised = levels.with_item_at(circuit, levels[circuit] + 1)
-  reads_higher(goal, raised, levels) and is_safe(limits, raised)
+// A step is one percent, or from off to the circuit's lowest level.
+spec fn one_step_helps(survey: Survey, goal: Goal, levels: [Level], circuit: Int) -> Bool {
+  if not (0 <= circuit < min(levels.size, survey.circuits.size) and levels[circuit] < 100) {
+    return false
+  }
+
+  raised =
+    levels.with_item_at(circuit, max(levels[circuit] + 1, survey.circuits[circuit].lowest_level))
+  reads_higher(goal, raised, levels) and is_safe(survey.limits, raised)
 }
 
-spec fn is_needlessly_dim(limits: [Limit], goal: Goal, levels: [Level]) -> Bool {
+spec fn is_needlessly_dim(survey: Survey, goal: Goal, levels: [Level]) -> Bool {
   is_underlit(goal, levels) and any circuit in 0..levels.size {
     (any point in goal.points { is_main_source(point, circuit) })
-      and one_more_percent_helps(limits, goal, levels, circuit)
+      and one_step_helps(survey, goal, levels, circuit)
   }
 }
 
-// Nothing that's underlit would read higher with one more percent on one of its main circuits,
+// Nothing that's underlit would read higher with a step up on one of its main circuits,
 // unless that put a work or a label over its limit.
 pub spec fn uses_spare_light(survey: Survey, levels: [Level]) -> Bool {
-  every goal in survey.goals { not is_needlessly_dim(survey.limits, goal, levels) }
+  every goal in survey.goals { not is_needlessly_dim(survey, goal, levels) }
 }
 
 pub spec fn is_no_higher(lower: [Level], higher: [Level]) -> Bool {
@@ -140,6 +152,35 @@ pub fn dim_to_limits(limits: [Limit], proposal: [Level]) -> List<Level> {
   }
 
   levels
+}
+
+// Returns the proposal, with any dimmers turned down that have to be, and any that would then
+// flicker switched off.
+pub fn make_usable(survey: Survey, proposal: [Level]) -> List<Level> {
+  require proposal.size == survey.circuits.size
+  claim is_safe(survey.limits, result) and is_steady(survey.circuits, result)
+  claim is_no_higher(result, proposal)
+  claim if is_safe(survey.limits, proposal) and is_steady(survey.circuits, proposal) {
+    result == proposal
+  }
+
+  dimmed = dim_to_limits(survey.limits, proposal)
+  levels: List<Level> = List.filled_by(dimmed.size, at => {
+    if dimmed[at] < survey.circuits[at].lowest_level { 0 } else { dimmed[at] }
+  })
+
+  prove every limit in survey.limits { is_respected(limit, levels) } by {
+    dimmer_is_respected(limit, levels, dimmed)
+  }
+
+  levels
+}
+
+// The next level up that the circuit can take.
+pub fn Circuit.level_above(self, level: Level) -> Level {
+  require level < 100
+
+  max(level + 1, @lowest_level)
 }
 
 pub fn Limit.brightest_point(self, levels: [Level]) -> read Point {
@@ -228,32 +269,41 @@ fn Goal.main_circuits(self, circuit_count: Size) -> List<Size> {
   circuits
 }
 
-// Returns the levels with one more percent on the circuit, if that's safe and the goal reads
-// higher.
-fn one_percent_up(limits: [Limit], goal: Goal, levels: [Level], circuit: Size) -> List<Level>? {
-  claim (result is not none) == one_more_percent_helps(limits, goal, levels, circuit)
-  claim if result is some(raised) { is_safe(limits, raised) and is_no_higher(levels, raised) }
+// Returns the levels with the circuit a step higher, if that's safe and the goal reads higher.
+fn one_step_up(survey: Survey, goal: Goal, levels: [Level], circuit: Size) -> List<Level>? {
+  proved require is_steady(survey.circuits, levels)
+  claim (result is not none) == one_step_helps(survey, goal, levels, circuit)
+  claim if result is some(raised) {
+    is_safe(survey.limits, raised) and is_no_higher(levels, raised)
+  }
+
+  claim if result is some(raised) { is_steady(survey.circuits, raised) }
 
   if levels[circuit] == 100 { return none }
   var raised = copy levels
-  raised[circuit] += 1
+  raised[circuit] = survey.circuits[circuit].level_above(levels[circuit])
   if goal.reading(raised).total <= goal.reading(levels).total { return none }
-  for limit in limits {
+  for limit in survey.limits {
     if limit.reading(raised).total > limit.max_lux { return none }
   }
 
   raised
 }
 
-// Of the circuits that can be turned up a percent for an underlit goal, takes the one that helps
+// Of the circuits that can be turned up a step for an underlit goal, takes the one that helps
 // most.
-fn best_step_up(limits: [Limit], goal: Goal, levels: [Level]) -> List<Level>? {
-  claim if result is none { not is_needlessly_dim(limits, goal, levels) }
-  claim if result is some(raised) { is_safe(limits, raised) and is_no_higher(levels, raised) }
+fn best_step_up(survey: Survey, goal: Goal, levels: [Level]) -> List<Level>? {
+  proved require is_steady(survey.circuits, levels)
+  claim if result is none { not is_needlessly_dim(survey, goal, levels) }
+  claim if result is some(raised) {
+    is_safe(survey.limits, raised) and is_no_higher(levels, raised)
+  }
+
+  claim if result is some(raised) { is_steady(survey.circuits, raised) }
 
   if goal.is_met(levels) { return none }
   steps = goal.main_circuits(levels.size)
-    .filter_map(circuit => one_percent_up(limits, goal, levels, circuit))
+    .filter_map(circuit => one_step_up(survey, goal, levels, circuit))
   steps.max_by(raised => goal.reading(raised).total)
 }
 
@@ -261,8 +311,8 @@ fn best_step_up(limits: [Limit], goal: Goal, levels: [Level]) -> List<Level>? {
 // priority and kind. Unlike a search it's never cut short, since it takes at most 100 steps for
 // each circuit.
 pub fn top_up(survey: Survey, proposal: [Level]) -> List<Level> {
-  proved require is_safe(survey.limits, proposal)
-  claim is_safe(survey.limits, result)
+  proved require is_safe(survey.limits, proposal), is_steady(survey.circuits, proposal)
+  claim is_safe(survey.limits, result) and is_steady(survey.circuits, result)
   claim is_no_higher(proposal, result)
   claim uses_spare_light(survey, result)
 
@@ -274,9 +324,9 @@ pub fn top_up(survey: Survey, proposal: [Level]) -> List<Level> {
     var is_changed = false
     for at, goal in goals {
       invariant is_changed
-        or every done in 0..at { not is_needlessly_dim(survey.limits, goals[done], levels) }
+        or every done in 0..at { not is_needlessly_dim(survey, goals[done], levels) }
 
-      while best_step_up(survey.limits, goal, levels) is some(raised) {
+      while best_step_up(survey, goal, levels) is some(raised) {
         levels = raised
         is_changed = true
       }

@@ -1,4 +1,4 @@
-import ./surveys { goal, point, survey, work }
+import ./surveys { goal, point, survey, with_lowest_levels, work }
 
 test "a level is rounded down to protect a work, and may reach its limit exactly" {
   expect dim_to_limits([work("drawing", 50, [300])], [100]) == [16]
@@ -75,4 +75,16 @@ test "a goal is topped up again when another's light changes its dimmest point" 
   goals = [aisle, goal(:label, "1", 100, [0, 0, 100])]
   expect top_up(survey([1, 1, 1], [work("drawing", 50, [100, 0, 0])], goals), [50, 50, 0])
     == [50, 70, 100]
+}
+
+test "a circuit that would have to be dimmed below its lowest level is switched off" {
+  surveyed = survey([1, 1], [work("drawing", 50, [500, 0])], [])
+  expect make_usable(with_lowest_levels([10, 20], surveyed), [100, 20]) == [10, 20]
+  expect make_usable(with_lowest_levels([11, 20], surveyed), [100, 19]) == [0, 0]
+}
+
+test "spare light switches a circuit on at its lowest level, or not at all" {
+  surveyed = survey([1], [work("drawing", 60, [100])], [goal(:label, "1", 5, [100])])
+  expect top_up(with_lowest_levels([60], surveyed), [0]) == [60]
+  expect top_up(with_lowest_levels([61], surveyed), [0]) == [0]
 }

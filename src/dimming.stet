@@ -2,7 +2,8 @@
 part quota, reserve, steps
 
 import ./balance {
-  Goal, Kind, Priority, Survey, Threshold, dim_to_limits, is_safe, top_up, uses_spare_light,
+  Goal, Kind, Priority, Survey, Threshold, is_safe, is_steady, make_usable, top_up,
+  uses_spare_light,
 }
 import ./branching { Answer, Problem }
 import ./light { Level, Point, microlux }
@@ -118,18 +119,22 @@ fn problem(
 
   var posed = Problem { variables, constraints, whole, least_saving }
   reserve.add_to(edit posed)
-  for circuit in 0..survey.circuits.size { posed.whole.push(circuit) }
+  for at, circuit in survey.circuits {
+    posed.whole.push(at)
+    if circuit.lowest_level > 1 { posed.gaps[at] = F64(circuit.lowest_level) }
+  }
+
   posed
 }
 
 // The only way from a search's numbers to dimmer levels.
 fn safe_levels(survey: Survey, values: [F64]) -> List<Level> {
   claim is_safe(survey.limits, result)
-  claim result.size == survey.circuits.size
+  claim is_steady(survey.circuits, result)
 
   proposal: List<Level> =
     List.filled_by(survey.circuits.size, circuit => values[circuit].to_int_clamped(0, 100))
-  dim_to_limits(survey.limits, proposal)
+  make_usable(survey, proposal)
 }
 
 fn search(
@@ -257,7 +262,7 @@ fn use_least_light(survey: Survey, reserve: Reserve, start: [F64], max_work: Siz
 // their best. The Bool is false if other levels might give underlit goals more light.
 fn finish(survey: Survey, reserve: Reserve, start: [F64], max_work: Size) -> (List<Level>, Bool) {
   claim is_safe(survey.limits, result.0)
-  claim result.0.size == survey.circuits.size
+  claim is_steady(survey.circuits, result.0)
 
   narrowed = without_stray_light(survey, safe_levels(survey, start))
   brightest = brighten_the_rest(narrowed, reserve, start, max_work / 8)
@@ -281,7 +286,7 @@ fn without_walkways(survey: Survey) -> Survey {
 // settled on their own, and the labels and works get what's left.
 fn put_walkways_first(survey: Survey, together: Answer, max_work: Size) -> Choice {
   claim is_safe(survey.limits, result.levels)
-  claim result.levels.size == survey.circuits.size
+  claim is_steady(survey.circuits, result.levels)
 
   walkways = walkways_in_reach(survey)
   most_walkways = if together.is_best {
@@ -311,7 +316,7 @@ fn put_walkways_first(survey: Survey, together: Answer, max_work: Size) -> Choic
 // Usually every walkway is met, and then one search settles which goals are.
 fn choose_together(survey: Survey, max_work: Size) -> Choice {
   claim is_safe(survey.limits, result.levels)
-  claim result.levels.size == survey.circuits.size
+  claim is_steady(survey.circuits, result.levels)
 
   all_off = List.filled(survey.circuits.size, 0.0)
   together = meet_most_goals(survey, survey.goals, Reserve {}, all_off, max_work)
@@ -328,6 +333,7 @@ pub fn choose(survey: Survey, max_work: Size = usual_max_work) -> Choice {
   claim is_safe(survey.limits, result.levels)
   claim uses_spare_light(survey, result.levels)
   claim result.levels.size == survey.circuits.size
+  claim is_steady(survey.circuits, result.levels)
 
   found = if survey.goals.all(goal => goal.priority == :normal and goal.essential_lux == 0) {
     choose_together(survey, max_work)

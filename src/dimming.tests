@@ -1,9 +1,13 @@
 import ./many_circuits { Bays, Effort, essential_show }
 import ./report
-import ./surveys { goal, point, survey, work }
+import ./surveys { goal, point, survey, with_lowest_levels, work }
 
 fn levels_for(lumens: [Size], limits: [balance.Limit], goals: [Goal]) -> List<Level> {
-  choice = choose(survey(lumens, limits, goals))
+  steady_levels(List.filled(lumens.size, 0), survey(lumens, limits, goals))
+}
+
+fn steady_levels(lowest: [Level], surveyed: Survey) -> List<Level> {
+  choice = choose(with_lowest_levels(lowest, surveyed))
   expect choice.meets_most and choice.comes_nearest
   choice.levels
 }
@@ -155,6 +159,30 @@ test "a walkway's dimmest end is turned up, when stray light makes its other end
 test "a label gets all that it can, however far that is from its minimum" {
   label = goal(:label, "1", 1_000_000, [200, 150])
   expect levels_for([1, 1], [work("w", 50, [200, 100])], [label]) == [0, 50]
+}
+
+test "a label that needs less than its lamp's lowest level gets that level" {
+  (lowest, level) = each((0, 5), (1, 5), (5, 5), (6, 6), (10, 10), (100, 100))
+  surveyed = survey([100, 100], [], [goal(each(Kind.all), "1", 100, [2000, 0])])
+  expect steady_levels([lowest, lowest], surveyed) == [level, 0]
+}
+
+test "a circuit stays off if another can do its job with fewer lumens" {
+  surveyed = survey([1000, 300], [], [goal(:label, "1", 100, [2000, 200])])
+  expect steady_levels([14, 0], surveyed) == [14, 0]
+  expect steady_levels([16, 0], surveyed) == [0, 50]
+}
+
+test "a circuit stays off if its lowest level is too much for a work, whatever is essential" {
+  label = needing(each(0, 50), goal(each(Kind.all), "1", 100, [2000]))
+  surveyed = survey([100], [work("w", 50, [500])], [label])
+  expect steady_levels([10], surveyed) == [10]
+  expect steady_levels([11], surveyed) == [0]
+}
+
+test "another circuit is turned down to make room for one's lowest level" {
+  goals = [goal(:label, "1", 5, [100, 0]), goal(:display, "w", 50, [0, 100])]
+  expect steady_levels([20, 0], survey([1, 1], [work("w", 60, [100, 100])], goals)) == [20, 40]
 }
 
 type Strength = Int where 0 <= it <= 400

@@ -1,10 +1,11 @@
 // Checks the order of what gives way against every set of levels, in generated surveys of three
 // circuits. Light is added up here without the program's code.
+import arrays
 import ./balance { Goal, Kind, Limit, Priority, Survey }
 import ./dimming
 import ./light { Level, Lux }
 import ./report
-import ./surveys { point, survey }
+import ./surveys { point, survey, with_lowest_levels }
 
 type Strength = Int where 0 <= it <= 400
 type Wanted = Int where 1 <= it <= 150
@@ -20,7 +21,7 @@ data Need { kind: Kind, priority: Priority, spots: [Spot; 2], lux: Wanted, quart
 type Needs = List<Need> where 3 <= it.size <= 6
 
 // The first cap is a work's limit, and the second a label's.
-data Show { caps: [Cap; 2], needs: Needs, is_hurried: Bool }
+data Show { caps: [Cap; 2], needs: Needs, lowest: [Level; 3], is_hurried: Bool }
 
 const six_groups: List<(Priority, Kind)> = [
   (:high, :label),
@@ -63,6 +64,17 @@ fn Show.is_safe(self, levels: [Level]) -> Bool {
   @caps.all(cap => hundredths(cap.spot, levels) <= 100 * cap.lux)
 }
 
+// A test runs both with no lowest levels and with these.
+fn each_way(lowest: [Level; 3]) -> [Level; 3] {
+  if each(false, true) { lowest } else { [0, 0, 0] }
+}
+
+fn Show.flickers(self, circuit: Int, level: Int) -> Bool { 0 < level < @lowest[circuit] }
+
+fn Show.is_steady(self, levels: [Level]) -> Bool {
+  not [0, 1, 2].any(circuit => @flickers(circuit, levels[circuit]))
+}
+
 fn Show.survey(self) -> Survey {
   limits = List.filled_by(2, at => Limit {
     name: "c",
@@ -80,11 +92,11 @@ fn Show.survey(self) -> Survey {
     essential_lux: Lux.units(10 * need.essential_lux()),
   })
 
-  survey([300, 700, 500], limits, goals)
+  with_lowest_levels(@lowest, survey([300, 700, 500], limits, goals))
 }
 
-// Every safe setting of the first two circuits, with the third as high as it can go. More light
-// never makes anything worse, so no others have to be tried.
+// Every safe and steady setting of the first two circuits, with the third as high as it can go.
+// More light never makes anything worse, so no others have to be tried.
 fn Show.rivals(self) -> List<[Level; 3]> {
   var all = List<[Level; 3]>()
   for first in 0..=100 {
@@ -92,7 +104,8 @@ fn Show.rivals(self) -> List<[Level; 3]> {
     for second in 0..=100 {
       while third >= 0 and not @is_safe([first, second, third]) { third -= 1 }
       if third < 0 { break }
-      all.push([first, second, third])
+      rival: [Level; 3] = [first, second, if @flickers(2, third) { 0 } else { third }]
+      if @is_steady(rival) { all.push(rival) }
     }
   }
 
@@ -134,7 +147,7 @@ fn Show.check(self) {
   }
 
   levels = choice.levels
-  expect @is_safe(levels)
+  expect @is_safe(levels) and @is_steady(levels)
   if report.text(surveyed, choice).contains("cut short") {
     expect @is_hurried
     return
@@ -159,17 +172,39 @@ fn Show.check(self) {
 }
 
 test "no levels do better by the order, unless the report says that it was cut short" (show: Show) {
-  show.check()
+  Show { ..show, lowest: each_way(show.lowest) }.check()
 }
 
 fn lumens(levels: [Level]) -> Int { 300 * levels[0] + 700 * levels[1] + 500 * levels[2] }
 
-test "if everything can be lit, saying what gives way costs no lumens" (show: Show) {
+test "if everything can be lit, saying what gives way costs no lumens" (drawn: Show) {
+  show = Show { ..drawn, lowest: each_way(drawn.lowest) }
   var plain = show.survey()
   for edit goal in plain.goals { (goal.priority, goal.essential_lux) = (:normal, 0) }
   levels = dimming.choose(plain).levels
   if show.needs.all(need => need.is_met(levels)) {
     expect lumens(dimming.choose(show.survey()).levels) == lumens(levels)
+  }
+}
+
+test "if everything is lit, no steady levels light it with fewer lumens" (drawn: Show) {
+  // Strong lamps and weak needs are what bring levels near the bottom of their range.
+  needs = drawn.needs.map(need => Need { ..need, lux: need.lux.ceil_div(5) })
+  show = Show { ..drawn, needs, caps: arrays.map(drawn.caps, cap => Cap { ..cap, lux: 150 }) }
+  levels = dimming.choose(show.survey()).levels
+  expect show.is_steady(levels)
+  if not needs.all(need => need.is_met(levels)) { return }
+  for first in 0..=100 {
+    for second in 0..=100 {
+      // The brightest that the third can be, with fewer lumens in all.
+      third = min(100, (lumens(levels) - 1 - lumens([first, second, 0])).floor_div(500))
+      if third < 0 { break }
+      for level in reverse 0..=third {
+        rival: [Level; 3] = [first, second, level]
+        if not needs.all(need => need.is_met(rival)) { break }
+        expect not (show.is_safe(rival) and show.is_steady(rival))
+      }
+    }
   }
 }
 
@@ -189,6 +224,7 @@ data Claimant {
 test "things that compete give way in order, and ties are left to the later steps" (
   claimants: [Claimant; 6],
   limit: Tens,
+  lowest: [Level; 3],
 ) {
   needs = claimants.map(claimant => {
     var spot: Spot = [0, 0, 0]
@@ -203,5 +239,5 @@ test "things that compete give way in order, and ties are left to the later step
   })
 
   caps = [Cap { spot: [0, 0, 0], lux: 50 }, Cap { spot: [100, 100, 100], lux: 20 + 10 * limit }]
-  Show { caps, needs, is_hurried: false }.check()
+  Show { caps, needs, lowest: each_way(lowest), is_hurried: false }.check()
 }

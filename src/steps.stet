@@ -106,7 +106,7 @@ fn Progress.meet_essentials(edit self, survey: Survey, goals: [Goal], max_work: 
 
 fn choose_in_steps(survey: Survey, max_work: Size) -> Choice {
   claim is_safe(survey.limits, result.levels)
-  claim result.levels.size == survey.circuits.size
+  claim is_steady(survey.circuits, result.levels)
 
   (walkways, rest) = (walkways_in_reach(survey), without_walkways(survey))
   var progress = Progress { values: List.filled(survey.circuits.size, 0.0) }

@@ -1,6 +1,6 @@
 // Helpers that make up a survey for a test, with no room behind it.
 import ./balance { Circuit, Goal, Kind, Limit, Survey, Threshold }
-import ./light { Point, Share }
+import ./light { Level, Point, Share }
 
 // A point that gets this many lux from each circuit at 100%, all of it directly.
 pub fn point(lux_at_full: [Int]) -> Point {
@@ -19,4 +19,9 @@ pub fn goal(kind: Kind, name: Str, min_lux: Threshold, lux_at_full: [Int]) -> Go
 pub fn survey(lumens: [Size], limits: [Limit], goals: [Goal]) -> Survey {
   circuits = lumens.map(each => Circuit { name: "{each} lm", lamp_count: 1, lumens: each })
   Survey { circuits, limits, goals }
+}
+
+pub fn with_lowest_levels(lowest: [Level], take made: Survey) -> Survey {
+  for at, edit circuit in made.circuits { circuit.lowest_level = lowest[at] }
+  made
 }
