@@ -1,6 +1,6 @@
 // Says why a goal is underlit, so that staff know what to move or replace.
 import ./balance {
-  Goal, Limit, Survey, is_no_higher, is_respected, is_safe, is_underlit, reads_higher,
+  Goal, Limit, Survey, is_no_higher, is_respected, is_safe, is_steady, is_underlit, reads_higher,
 }
 import ./light { Level, Lux, exact_gain, exact_light, exact_microlux }
 
@@ -53,22 +53,26 @@ fn best_circuit(goal: Goal, levels: [Level]) -> Size {
 // Turns up the circuits that help the goal most, until it's met, or it reads higher and a limit is
 // exceeded. Stopping at the first such limit could leave out another that's as much in the
 // way, as when a walkway has one at each end.
-fn turn_up(limits: [Limit], goal: Goal, levels: [Level]) -> List<Level> {
+fn turn_up(survey: Survey, goal: Goal, levels: [Level]) -> List<Level> {
+  proved require is_steady(survey.circuits, levels)
+  claim is_steady(survey.circuits, result)
   claim is_turned_up_for(goal, levels, result) and reads_higher(goal, result, levels)
-  claim not (is_underlit(goal, result) and is_safe(limits, result))
+  claim not (is_underlit(goal, result) and is_safe(survey.limits, result))
 
   start = goal.reading(levels).total
   var raised = copy levels
   loop {
-    raised[best_circuit(goal, raised)] += 1
+    circuit = best_circuit(goal, raised)
+    raised[circuit] = survey.circuits[circuit].level_above(raised[circuit])
     if goal.reading(raised).total <= start { continue }
-    if goal.is_met(raised) or not exceeded(limits, raised).is_empty() { return raised }
+    if goal.is_met(raised) or not exceeded(survey.limits, raised).is_empty() { return raised }
   }
 }
 
 // Returns none if the goal can be met with no limit in the way, which a search that was cut short
 // may have missed.
 pub fn find(survey: Survey, goal: Goal, levels: [Level]) -> Obstacle? {
+  proved require is_steady(survey.circuits, levels)
   require not goal.is_met(levels)
 
   // When the lamps are blamed, no levels at all would read higher than is said, or be enough.
@@ -87,6 +91,7 @@ pub fn find(survey: Survey, goal: Goal, levels: [Level]) -> Obstacle? {
       and (any other: List<Level> { not is_underlit(goal, other) })
       and any raised: List<Level> {
         is_turned_up_for(goal, levels, raised)
+          and is_steady(survey.circuits, raised)
           and reads_higher(goal, raised, levels)
           and lists_the_exceeded(positions, survey.limits, raised)
       }
@@ -95,6 +100,7 @@ pub fn find(survey: Survey, goal: Goal, levels: [Level]) -> Obstacle? {
   claim if result is none {
     any raised: List<Level> {
       is_no_higher(levels, raised)
+        and is_steady(survey.circuits, raised)
         and is_safe(survey.limits, raised)
         and not is_underlit(goal, raised)
     }
@@ -103,6 +109,6 @@ pub fn find(survey: Survey, goal: Goal, levels: [Level]) -> Obstacle? {
   all_full: List<Level> = List.filled(levels.size, 100)
   if not goal.is_met(all_full) { return :weak_lamps(goal.reading(all_full).total) }
 
-  positions = exceeded(survey.limits, turn_up(survey.limits, goal, levels))
+  positions = exceeded(survey.limits, turn_up(survey, goal, levels))
   if positions.is_empty() { none } else { :limits(positions) }
 }

@@ -1,7 +1,7 @@
 // The text that staff read.
 import printf
 import unicode
-import ./balance { Goal, Kind, Limit, Survey, Threshold, is_safe, underlit_goals }
+import ./balance { Goal, Kind, Limit, Survey, Threshold, is_safe, is_steady, underlit_goals }
 import ./dimming { Choice }
 import ./light { Level, Reading }
 import ./obstacle { Obstacle }
@@ -86,6 +86,8 @@ fn explanation(limits: [Limit], found: Obstacle?) -> Text {
 }
 
 fn underlit_line(survey: Survey, goal: Goal, levels: [Level]) -> Text {
+  proved require is_steady(survey.circuits, levels)
+
   subject = "{wording(goal.kind).noun} {quoted(goal.name)}"
   reason = explanation(survey.limits, obstacle.find(survey, goal, levels))
   mark = if goal.is_below_essential(levels) {
@@ -98,6 +100,8 @@ fn underlit_line(survey: Survey, goal: Goal, levels: [Level]) -> Text {
 }
 
 fn verdict(survey: Survey, choice: Choice) -> Text {
+  proved require is_steady(survey.circuits, choice.levels)
+
   underlit = underlit_goals(survey.goals, choice.levels)
   if underlit.is_empty() {
     return "Every work is within its limit, and nothing is underlit.\n"
@@ -124,6 +128,9 @@ fn verdict(survey: Survey, choice: Choice) -> Text {
 pub fn text(survey: Survey, choice: Choice) -> Text {
   // The report says that every work is within its limit, so it can't be written of other levels.
   proved require is_safe(survey.limits, choice.levels)
+
+  // Nor can it ask staff for a level at which a circuit flickers.
+  proved require is_steady(survey.circuits, choice.levels)
 
   var report = dimmer_section(survey, choice.levels)
   report.add(limit_section(survey, is_label: false, choice.levels))

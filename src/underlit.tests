@@ -5,7 +5,7 @@ import ./dimming { Choice }
 import ./light { Level, Lux }
 import ./obstacle
 import ./report
-import ./surveys { point, survey, work }
+import ./surveys { point, survey, with_lowest_levels, work }
 
 type Strength = Int where 0 <= it <= 400
 type Wanted = Int where 1 <= it <= 150
@@ -16,7 +16,7 @@ type Spot = [Strength; 3]
 data Drawing { spot: Spot, max_lux: Wanted }
 data Need { kind: Kind, spots: [Spot; 2], lux: Wanted, is_hopeless: Bool }
 type Needs = List<Need> where 2 <= it.size <= 4
-data Show { drawings: [Drawing; 2], needs: Needs, is_hurried: Bool }
+data Show { drawings: [Drawing; 2], needs: Needs, lowest: [Level; 3], is_hurried: Bool }
 
 fn hundredths(spot: Spot, levels: [Level]) -> Int {
   spot[0] * levels[0] + spot[1] * levels[1] + spot[2] * levels[2]
@@ -48,8 +48,25 @@ fn Show.is_safe(self, levels: [Level]) -> Bool {
   @drawings.all(drawing => hundredths(drawing.spot, levels) <= 100 * drawing.max_lux)
 }
 
+// A test runs both with no lowest levels and with the show's own.
+fn Show.each_way(self) -> Show {
+  if each(false, true) { self } else { Show { ..self, lowest: [0, 0, 0] } }
+}
+
+fn Show.flickers(self, circuit: Int, level: Int) -> Bool { 0 < level < @lowest[circuit] }
+
+fn Show.is_steady(self, levels: [Level]) -> Bool {
+  not [0, 1, 2].any(circuit => @flickers(circuit, levels[circuit]))
+}
+
+// These levels, with the third circuit off if it would flicker. It's none if another would.
+fn Show.steady(self, first: Level, second: Level, third: Level) -> [Level; 3]? {
+  levels: [Level; 3] = [first, second, if @flickers(2, third) { 0 } else { third }]
+  if @is_steady(levels) { levels } else { none }
+}
+
 fn Show.survey(self) -> Survey {
-  survey(
+  plain = survey(
     [300, 700, 500],
     List.filled_by(
       2,
@@ -66,6 +83,8 @@ fn Show.survey(self) -> Survey {
       points: need.spots.map(spot => point(spot.map(lux => Int(lux)))),
     }),
   )
+
+  with_lowest_levels(@lowest, plain)
 }
 
 // A search that's allowed no work stands in for one in a room that's too large for it.
@@ -73,13 +92,15 @@ fn Show.choice(self) -> Choice {
   if @is_hurried { dimming.choose(@survey(), max_work: 0) } else { dimming.choose(@survey()) }
 }
 
-test "one more percent on a main circuit can't safely raise an underlit reading" (show: Show) {
+test "a step up on a main circuit can't safely raise an underlit reading" (drawn: Show) {
+  show = drawn.each_way()
   levels = show.choice().levels
-  expect show.is_safe(levels)
+  expect show.is_safe(levels) and show.is_steady(levels)
   for circuit in 0..3 {
     if levels[circuit] == 100 { continue }
     var raised = copy levels
     raised[circuit] += 1
+    while show.flickers(circuit, raised[circuit]) { raised[circuit] += 1 }
     for need in show.needs {
       if need.is_met(levels) or not need.spots.any(spot => is_main(spot, circuit)) { continue }
       expect need.tenths(raised) == need.tenths(levels) or not show.is_safe(raised)
@@ -87,8 +108,8 @@ test "one more percent on a main circuit can't safely raise an underlit reading"
   }
 }
 
-// Every safe setting of the first two circuits, with the third as high as it can go. More light
-// never makes anything worse, so no others have to be tried.
+// Every safe and steady setting of the first two circuits, with the third as high as it can go.
+// More light never makes anything worse, so no others have to be tried.
 fn Show.rivals(self) -> List<[Level; 3]> {
   var all = List<[Level; 3]>()
   for first in 0..=100 {
@@ -96,7 +117,7 @@ fn Show.rivals(self) -> List<[Level; 3]> {
     for second in 0..=100 {
       while third >= 0 and not @is_safe([first, second, third]) { third -= 1 }
       if third < 0 { break }
-      all.push([first, second, third])
+      all.push(@steady(first, second, third) else continue)
     }
   }
 
@@ -167,13 +188,13 @@ fn Show.check_the_rest_come_next(self) {
 test "no levels do better for the walkways, unless the report says that it was cut short" (
   show: Show,
 ) {
-  show.check_walkways_come_first()
+  show.each_way().check_walkways_come_first()
 }
 
 test "no levels that are as good for the walkways do better for the rest, unless it was cut short" (
   show: Show,
 ) {
-  show.check_the_rest_come_next()
+  show.each_way().check_the_rest_come_next()
 }
 
 type Circuit = Int where 0 <= it <= 2
@@ -185,6 +206,7 @@ test "walkways that compete are settled first, and a tie between them is left to
   tens_of_lux: [Tens; 3],
   limit: Tens,
   label_circuit: Circuit,
+  lowest: [Level; 3],
 ) {
   needs = List.filled_by(3, at => {
     var spot: Spot = [0, 0, 0]
@@ -194,7 +216,7 @@ test "walkways that compete are settled first, and a tie between them is left to
   })
 
   drawing = Drawing { spot: [100, 100, 100], max_lux: 10 * limit }
-  show = Show { drawings: [drawing, drawing], needs, is_hurried: false }
+  show = Show { drawings: [drawing, drawing], needs, lowest, is_hurried: false }.each_way()
   show.check_walkways_come_first()
   show.check_the_rest_come_next()
 }
@@ -212,14 +234,15 @@ fn Show.most_without(self, named: [Size], need: Need, levels: [Level]) -> Int {
       }
 
       if third < levels[2] { break }
-      most = max(most, need.tenths([first, second, third]))
+      most = max(most, need.tenths(@steady(first, second, third) else continue))
     }
   }
 
   most
 }
 
-test "the reason that's given for something underlit is true" (show: Show) {
+test "the reason that's given for something underlit is true" (drawn: Show) {
+  show = drawn.each_way()
   (surveyed, choice) = (show.survey(), show.choice())
   levels = choice.levels
   for at, need in show.needs {
