@@ -5,6 +5,7 @@ import unicode
 import vectors { vec3 }
 import ./balance { Priority, Threshold }
 import ./geometry { Vector }
+import ./light { Level }
 
 pub type Name = Text where not it.is_blank(), "can't be blank"
 
@@ -48,7 +49,16 @@ pub data Partition {
   reflectance: Reflectance,
 }
 
-pub data Spotlight { circuit: Name, at: Position, aim: Position, lumens: Lumens, beam: Beam }
+pub data Spotlight {
+  circuit: Name,
+  at: Position,
+  aim: Position,
+  lumens: Lumens,
+  beam: Beam,
+
+  // The lowest percentage at which it burns steadily.
+  lowest_level: Level? = none,
+}
 
 // A work or a label with no reflectance reflects as the surface behind it does.
 pub data Work {

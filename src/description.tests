@@ -76,6 +76,18 @@ test "a work with no minimum can't have essential light, even of 0" {
     == `work "Heron" has an essential_lux but no min_lux`
 }
 
+test "a lowest level is a whole number from 0 to 100, or null" {
+  (typed, level) = each(("0", some(0)), ("10", some(10)), ("100", some(100)), ("null", none))
+  gallery = parse(alcove.replace(`"beam": 15`, `"beam": 15, "lowest_level": ` + typed))
+  expect gallery.spotlights.map(lamp => lamp.lowest_level) == [level, none]
+}
+
+test "any other lowest level is refused" {
+  other = each("-1", "101", "0.1", "99.5", "1e30", `"10"`, "true")
+  expect mistake_after(`"beam": 15`, `"beam": 15, "lowest_level": ` + other)
+    .starts_with(`"spotlights[0].lowest_level": `)
+}
+
 test "two labels can't share a name" {
   twin = `{"name": "1", "at": [1, 3, 1], "facing": "south", "size": [1, 1], "min_lux": 9},`
   expect mistake_after(`"labels": [`, `"labels": [` + twin) == `two labels are named "1"`

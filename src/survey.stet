@@ -88,6 +88,8 @@ fn wire(gallery: Gallery, space: Room) -> (List<Circuit>, List<Lamps>) {
 
     circuits[number].lamp_count += 1
     circuits[number].lumens += spotlight.lumens
+    circuits[number].lowest_level =
+      max(circuits[number].lowest_level, spotlight.lowest_level else 0)
     lamps[number].push(lamp.place(spotlight, at + 1, space))
   }
 

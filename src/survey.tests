@@ -44,6 +44,17 @@ test "lamps that name the same circuit share it" {
   expect is_within_percent(lux(floor, [30, 0]), lux(floor, [0, 60]), 0.001)
 }
 
+test "a circuit's lowest level is the highest of its lamps'" (lowest: [light.Level?; 4]) {
+  lamps = List.filled_by(4, at => Spotlight {
+    ..spotlight(if at == 1 { "a" } else { "b" }, [2.0, 2.0, 3.0], [2.0, 2.0, 0.0], 60.0),
+    lowest_level: lowest[at],
+  })
+
+  (circuits, _) = wire(black_gallery(lamps), rooms.small_room_with([]))
+  expect circuits.map(circuit => circuit.lowest_level)
+    == [[0, 2, 3].filter_map(at => lowest[at]).max() else 0, lowest[1] else 0]
+}
+
 test "every minimum becomes a goal" {
   expect of(black_gallery([]), 20).goals.map(goal => "{goal.kind} {goal.name} {goal.min_lux}")
     == ["display w 30.0", "label 1 100.0", "walkway aisle 20.0"]
