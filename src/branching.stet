@@ -96,6 +96,17 @@ fn roundings(values: [F64], gaps: Gaps) -> [List<F64>; 2] {
   [nearest, above]
 }
 
+// Rounding up across a gap can cost a lot, so a search that's cut short ends by trying each such
+// variable at 0, from the dearest down.
+fn Search.drop_needless(edit self, variables: [Variable], cost_of: fn([F64]) -> F64) {
+  for variable in @gaps.keys().sorted_by(at => -variables[at].cost * @best.values[at]) {
+    var values = copy @best.values
+    values[variable] = 0.0
+    cost = cost_of(values)
+    if cost < @best.cost { @best = Answer { ..@best, values, cost } }
+  }
+}
+
 // `cost_of` judges any rounded values exactly, and returns infinity for those that won't do. So an
 // error in the floats here can make the answer worse, but can't make it wrong.
 pub fn minimize(
@@ -138,5 +149,6 @@ pub fn minimize(
     }
   }
 
+  if not search.best.is_best { search.drop_needless(problem.variables, cost_of) }
   search.best
 }

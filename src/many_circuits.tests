@@ -2,7 +2,7 @@
 // Each show is made up around levels that are known to be safe, and the search has to do as well as
 // those, or say that it was cut short. Light is added up here without the program's code.
 import random { Rng }
-import ./balance { Goal, Kind, Limit, Survey }
+import ./balance { Circuit, Goal, Kind, Limit, Survey }
 import ./dimming { Choice }
 import ./light { Level, Lux, Point, Share }
 import ./report
@@ -48,6 +48,14 @@ fn is_safe(limits: [Limit], levels: [Level]) -> Bool {
   limits.all(
     limit => limit.points.all(spot => microlux(spot, levels) <= limit.max_lux.units * 100_000)
   )
+}
+
+fn is_steady(circuits: [Circuit], levels: [Level]) -> Bool {
+  for at, circuit in circuits {
+    if 0 < levels[at] < circuit.lowest_level { return false }
+  }
+
+  true
 }
 
 // The known levels just reach its minimum.
@@ -158,13 +166,14 @@ fn rivals(made: Show, chosen: [Level]) -> List<List<Level>> {
     }
   }
 
-  all.filter(rival => is_safe(made.survey.limits, rival))
+  all.filter(rival => is_safe(made.survey.limits, rival) and is_steady(made.survey.circuits, rival))
 }
 
 // Returns whether the report says that the search finished.
 fn check_no_rival_is_better(made: Show, max_work: Size) -> Bool {
   (goals, choice) = (made.survey.goals, dimming.choose(made.survey, max_work))
   expect is_safe(made.survey.limits, made.known) and is_safe(made.survey.limits, choice.levels)
+  expect [made.known, choice.levels].all(levels => is_steady(made.survey.circuits, levels))
   printed = report.text(made.survey, choice)
   if printed.contains("might leave fewer underlit") { return false }
   aisle = goals.last() else panic("there's an aisle")
@@ -264,6 +273,7 @@ fn has_essential(goal: Goal, levels: [Level]) -> Bool {
 fn check_essential_light(made: Show, max_work: Size) -> Bool {
   choice = dimming.choose(made.survey, max_work)
   expect is_safe(made.survey.limits, made.known) and is_safe(made.survey.limits, choice.levels)
+  expect [made.known, choice.levels].all(levels => is_steady(made.survey.circuits, levels))
   has_all = made.survey.goals.all(goal => has_essential(goal, choice.levels))
   expect has_all != report.text(made.survey, choice).contains("fewer below their essential light")
   has_all
@@ -280,4 +290,72 @@ test "everything gets its essential light if it all can, unless the search was c
 test "given time, everything gets its essential light with 41 circuits" {
   set_time_limit(180s)
   expect check_essential_light(essential_show(u64(each(0..5)), 20), 200_000_000)
+}
+
+// Each circuit gets a lowest level of up to its known one, and often just that.
+fn unsteady(seed: u64, take made: Show) -> Show {
+  var rng = random.new(seed)
+  for at, edit circuit in made.survey.circuits {
+    circuit.lowest_level = min(made.known[at], rng.below(60))
+  }
+
+  made
+}
+
+test "with lowest levels, no rival does better, unless the search was cut short" (
+  seed: u64,
+  bays: Bays,
+  effort: Effort,
+) {
+  made =
+    unsteady(seed, if seed % 2 == 0 { crowded_show(seed, bays) } else { dark_show(seed, bays) })
+  _ = check_no_rival_is_better(made, effort.max_work)
+}
+
+test "given time, the search finishes with 33 circuits that have lowest levels" {
+  set_time_limit(180s)
+  seed = u64(each(0..5))
+  expect check_no_rival_is_better(unsteady(seed, show(seed, 16)), 1_000_000_000)
+  expect check_no_rival_is_better(unsteady(seed, crowded_show(seed, 16)), 2_000_000_000)
+  expect check_essential_light(unsteady(seed, essential_show(seed, 16)), 200_000_000)
+}
+
+// Each label is lit by four of the circuits, and any one of those would do.
+fn overlapping_washes(seed: u64, bays: Bays) -> Survey {
+  var rng = random.new(seed), goals = List<Goal>(), lumens = List<Size>()
+  stray = List.filled(2 * bays, 0.1)
+  for _ in 0..2 * bays {
+    var lux = List<(Int, F64)>()
+    for _ in 0..4 {
+      lux.push((rng.below(2 * bays), between(150.0, 900.0, edit rng)))
+    }
+
+    goals.push(Goal {
+      name: "g",
+      kind: :label,
+      min_lux: 100,
+      points: [point(lux, stray, edit rng)],
+    })
+
+    lumens.push(100 + rng.below(900))
+  }
+
+  var made = survey(lumens, [], goals)
+  for edit circuit in made.circuits { circuit.lowest_level = 10 + rng.below(91) }
+  made
+}
+
+test "a circuit that nothing needs isn't left at its lowest level, even by a search that's cut short" (
+  seed: u64,
+  bays: Bays,
+  effort: Effort,
+) {
+  washes = overlapping_washes(seed, bays)
+  levels = dimming.choose(washes, effort.max_work).levels
+  expect is_steady(washes.circuits, levels) and washes.goals.all(goal => is_lit(goal, levels))
+  for at, level in levels {
+    var without = copy levels
+    without[at] = 0
+    expect level == 0 or not washes.goals.all(goal => is_lit(goal, without))
+  }
 }
