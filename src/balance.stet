@@ -271,13 +271,14 @@ fn Goal.main_circuits(self, circuit_count: Size) -> List<Size> {
 
 // Returns the levels with the circuit a step higher, if that's safe and the goal reads higher.
 fn one_step_up(survey: Survey, goal: Goal, levels: [Level], circuit: Size) -> List<Level>? {
-  proved require is_steady(survey.circuits, levels)
   claim (result is not none) == one_step_helps(survey, goal, levels, circuit)
   claim if result is some(raised) {
     is_safe(survey.limits, raised) and is_no_higher(levels, raised)
   }
 
-  claim if result is some(raised) { is_steady(survey.circuits, raised) }
+  claim if result is some(raised) and is_steady(survey.circuits, levels) {
+    is_steady(survey.circuits, raised)
+  }
 
   if levels[circuit] == 100 { return none }
   var raised = copy levels
@@ -293,13 +294,14 @@ fn one_step_up(survey: Survey, goal: Goal, levels: [Level], circuit: Size) -> Li
 // Of the circuits that can be turned up a step for an underlit goal, takes the one that helps
 // most.
 fn best_step_up(survey: Survey, goal: Goal, levels: [Level]) -> List<Level>? {
-  proved require is_steady(survey.circuits, levels)
   claim if result is none { not is_needlessly_dim(survey, goal, levels) }
   claim if result is some(raised) {
     is_safe(survey.limits, raised) and is_no_higher(levels, raised)
   }
 
-  claim if result is some(raised) { is_steady(survey.circuits, raised) }
+  claim if result is some(raised) and is_steady(survey.circuits, levels) {
+    is_steady(survey.circuits, raised)
+  }
 
   if goal.is_met(levels) { return none }
   steps = goal.main_circuits(levels.size)

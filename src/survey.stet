@@ -2,7 +2,7 @@
 // of each work, label and walkway.
 import parallel
 import ./balance { Circuit, Goal, Kind, Limit, Points, Priority, Survey, Threshold }
-import ./description { Gallery, Mistake, Reflectance }
+import ./description { Gallery, Mistake, Reflectance, Spotlight }
 import ./geometry { Rectangle, Vector }
 import ./glimpses
 import ./lamp { Lamp }
@@ -76,10 +76,27 @@ fn measure(solution: Solution, site: Site) -> Points {
   })
 }
 
+// The lamp has a circuit, whose lowest level is no lower than its own.
+spec fn is_protected(spotlight: Spotlight, circuits: [Circuit]) -> Bool {
+  (any circuit in circuits { circuit.name == spotlight.circuit }) and every circuit in circuits {
+    if circuit.name == spotlight.circuit { circuit.lowest_level >= (spotlight.lowest_level else 0) }
+  }
+}
+
 // Circuits are in the order in which the description first names them.
 fn wire(gallery: Gallery, space: Room) -> (List<Circuit>, List<Lamps>) {
+  claim if succeeds {
+    every spotlight in gallery.spotlights { is_protected(spotlight, result.0) }
+  }
+
   var circuits = List<Circuit>(), lamps = List<Lamps>()
   for at, spotlight in gallery.spotlights {
+    invariant every later in 0..circuits.size {
+      every earlier in 0..later { circuits[earlier].name != circuits[later].name }
+    }
+
+    invariant every done in 0..at { is_protected(gallery.spotlights[done], circuits) }
+
     number = circuits.find_where(circuit => circuit.name == spotlight.circuit) else circuits.size
     if number == circuits.size {
       circuits.push(Circuit { name: spotlight.circuit, lamp_count: 0, lumens: 0 })
@@ -165,6 +182,10 @@ fn lay_out(gallery: Gallery, space: Room, lamps: [Lamp]) -> Layout {
 
 // Everything is placed before the slow work begins, so that a mistake is reported at once.
 pub fn of(gallery: Gallery, patch_count: PatchCount) -> Survey {
+  claim if succeeds {
+    every spotlight in gallery.spotlights { is_protected(spotlight, result.circuits) }
+  }
+
   space = room.build(gallery.room, gallery.partitions)
   (circuits, lamps) = wire(gallery, space)
   all_lamps = lamps.flat_map(each => each)
