@@ -43,6 +43,7 @@
 - A partition that meets the edge of a work or a label, and runs across its face at under 45 degrees, touches that face and is refused.
 - A partition that pokes through a work or a label from behind, by 1 mm or less, is accepted.
 - An `essential_lux`, a `priority` or a label's `max_lux` that's `null` counts as left out.
+- `lumens` and `lowest_level` are written without a point or an exponent, so `10.0` is refused.
 - Names can't be blank, and have to differ within each list. Circuits are reported as they're typed, in the order in which they first appear.
 - When circuits' names are checked for look-alikes, zero-width spaces are white space too, ß is ss, the Turkish ı and İ are i, and an accented letter is the same whether it's typed as one character or two. Accents count, so "étude" and "etude" are separate circuits. Other kinds of name are compared exactly.
 - Lengths are from 0.01 to 1,000 m, and lux values from 0 to 1,000,000. A description is refused if one circuit could put over 100 million lux on something, or if it would take over 20,000 patches.

@@ -73,10 +73,24 @@ Lamps share a circuit by giving exactly the same name. Two names that differ onl
 |-|-|-|
 | `room` | `width` (x), `depth` (y), `height`, and `reflectance` with `floor`, `ceiling` and `walls` | `north_wall`, `south_wall`, `east_wall` and `west_wall`, in `reflectance` |
 | `partitions` | `name`, `from` and `to` (x, y) at any angle, `reflectance` | `height`, or it reaches the ceiling |
-| `spotlights` | `circuit`, `at` and `aim` (x, y, z), `lumens` at 100%, `beam` (the full angle at half intensity, in degrees) | |
+| `spotlights` | `circuit`, `at` and `aim` (x, y, z), `lumens` at 100%, `beam` (the full angle at half intensity, in degrees) | `lowest_level` |
 | `works` | `name`, `at` (its center, on a wall or a partition), `facing` (`north`, `south`, `east` or `west`), `size` (width, height), `max_lux` | `min_lux` (wanted at its center), `essential_lux`, `priority`, `reflectance` |
 | `labels` | `name`, `at`, `facing`, `size`, `min_lux` | `max_lux`, `essential_lux`, `priority`, `reflectance` |
 | `walkways` | `name`, `from` and `to` (its center line), `width`, `min_lux` | `essential_lux` |
+
+## Lamps that flicker
+
+A spotlight's `lowest_level` is the lowest percentage at which it burns steadily:
+
+```json
+    {"circuit": "label", "at": [2.6, 1.8, 2.9], "aim": [2.6, 3, 1.3], "lumens": 150, "beam": 15,
+     "lowest_level": 10}
+```
+
+- It's a whole number from 0 to 100. Left out, `null` or 0, the lamp can take any level.
+- A circuit's lowest level is the highest of its lamps'. The circuit is either off, or at that level or above, so 100 describes a lamp on a plain switch.
+- A label that needs 5% of that lamp gets 10%. But the circuit stays off if nothing needs it, or if another can do its job with fewer lumens.
+- Limits still come first. If 10% is too much for a work, the circuit stays off, and its label may be left dark. A weaker lamp is then the cure.
 
 ## Saying what gives way
 
@@ -130,7 +144,7 @@ If something is below its essential light, its line says so. Labels' limits are 
 
 ## How the levels are chosen
 
-Each of these comes before all that follow it.
+Only levels that the circuits can take are considered, here and in the rest of this page. Each of these comes before all that follow it.
 
 1. No point of a work or a label is over its limit.
 2. As many walkways as possible get their essential light.
@@ -149,13 +163,14 @@ The search is exact for a small room, but is cut short in a hard one, such as so
 ## What's proved and what's tested
 
 **Proved,** given the light that each circuit was calculated to give each measuring point:
-- At the chosen whole percentages, no measuring point of any work or label is over its limit, whatever is essential or high in priority, and a report can't be written for levels at which one is. Levels that are already safe aren't turned down by this step.
-- Nothing is left underlit where one more percent on a main circuit of any of its points would raise its total and keep every work and label within its limit. That holds in a room of any size, even if the search is cut short.
+- At the chosen whole percentages, no measuring point of any work or label is over its limit, whatever is essential or high in priority, and a report can't be written for levels at which one is. Levels that are already safe, and that the circuits can take, aren't turned down by this step.
+- No circuit is given a level above 0% and below its lowest level, and a report can't be written for such levels. A circuit's lowest level is never below that of any lamp that names it.
+- Nothing is left underlit where a step up on a main circuit of any of its points would raise its total and keep every work and label within its limit. A step is one percent, or from off to the circuit's lowest level. That holds in a room of any size, even if the search is cut short.
 - A label, a walkway or a work is picked for the underlit list exactly when one of its measuring points is below its minimum. It's judged to be below its essential light exactly when one of them is below that, and then it's always on the list.
 - A total that's compared with a limit is never less than the light at any of its points, and one that's compared with a minimum is never more. Rounding a total never moves it across its limit or its minimum, and its direct and reflected parts add up to it.
-- When the lamps are blamed for something that's underlit, no levels at all would light it. When limits are blamed, the lamps could light it, and there's a way to turn up circuits that reach it so that it reads higher and exactly those works and labels go over their limits. When no reason is given, some safe levels would light it.
+- When the lamps are blamed for something that's underlit, no levels at all would light it. When limits are blamed, the lamps could light it, and there's a way to turn up circuits that reach it, to levels that they can take, so that it reads higher and exactly those works and labels go over their limits. When no reason is given, some safe levels would light it.
 
-The proofs start from the calculated light and end at the readings, and say nothing of a run that crashes.
+Apart from that of a circuit's lowest level, the proofs start from the calculated light. They end at the readings, and say nothing of a run that crashes.
 
 **Only tested:**
 - The light itself. It's compared with hand calculations, with traced photons (to 2%) and with the balance of energy (to 2%). No light passes through a partition.
@@ -165,10 +180,11 @@ The proofs start from the calculated light and end at the readings, and say noth
 - With no essential light or priorities, that no other levels light more things without dimming an underlit walkway, or light them all with fewer lumens, by trying every level in rooms of two circuits. The number that are lit is also checked where levels miss a limit or a minimum by a millionth of a lux.
 - **That walkways come first even when they fall short.** With no essential light or priorities, no levels light more walkways or bring the others nearer. Of the levels that are as good for the walkways, none light more labels or works, and none that light the same ones bring the rest nearer. That's unless the report says that the search was cut short, and it's checked by trying every level in rooms of three circuits.
 - **The order of essential light and priorities.** No levels do better by steps 2 to 6, unless the report says that the search was cut short. That's checked by trying every level in rooms of three circuits, and in rooms of two where essential light is missed by a millionth of a lux.
+- **That the best of the levels that the circuits can take are chosen.** The checks in rooms of three circuits run both with lowest levels and without, and one more checks that no levels light everything with fewer lumens. Generated shows of 25 to 41 circuits have them too, as does one of 33 with real light. That a circuit which nothing needs isn't left at its lowest level, even by a search that's cut short, is checked in generated rooms where everything can be lit.
 - That everything gets its essential light if it all can, or the report says that the search was cut short, and that such a search keeps the counts that earlier steps reached. Those shows are generated, with 25 to 41 circuits. slow/essential_show.py, which is run by hand, checks that it all does in about a minute with 81 circuits and real light.
 - With 25 to 41 circuits, that a search which isn't said to be cut short lights as many things, and brings the rest as near, as levels that are known to be safe and as small changes to its own. Those shows are generated, some with an aisle that falls short. Five with real light are also solved again with the minimums that are known to be reachable, and three of them in another order. Another has aisle lamps that are too weak. No test tries every level with so many circuits.
 - That a work or a label which isn't in the way isn't blamed too, beyond what's proved above. That has a few examples.
-- Reading and checking the description, including look-alike circuits and partitions that touch a face, which points are measured, that a work's center is among those that its limit protects, that a label's limit is measured as a work's is, the warning, the exit code and the report's text. The printed figures, the underlit list and its marks for essential light are compared with a plain sum, on generated light.
+- Reading and checking the description, including look-alike circuits and partitions that touch a face, that a circuit's lowest level is no higher than its lamps need, which points are measured, that a work's center is among those that its limit protects, that a label's limit is measured as a work's is, the warning, the exit code and the report's text. The printed figures, the underlit list and its marks for essential light are compared with a plain sum, on generated light.
 
 That there's a level for each circuit is proved, and that it's from 0 to 100 is ensured by its type.
 
