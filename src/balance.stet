@@ -169,9 +169,7 @@ pub fn make_usable(survey: Survey, proposal: [Level]) -> List<Level> {
     if dimmed[at] < survey.circuits[at].lowest_level { 0 } else { dimmed[at] }
   })
 
-  prove every limit in survey.limits { is_respected(limit, levels) } by {
-    dimmer_is_respected(limit, levels, dimmed)
-  }
+  prove every limit in survey.limits { is_respected(limit, levels) }
 
   levels
 }

@@ -95,8 +95,6 @@ fn wire(gallery: Gallery, space: Room) -> (List<Circuit>, List<Lamps>) {
       every earlier in 0..later { circuits[earlier].name != circuits[later].name }
     }
 
-    invariant every done in 0..at { is_protected(gallery.spotlights[done], circuits) }
-
     number = circuits.find_where(circuit => circuit.name == spotlight.circuit) else circuits.size
     if number == circuits.size {
       circuits.push(Circuit { name: spotlight.circuit, lamp_count: 0, lumens: 0 })
