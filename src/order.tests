@@ -1,6 +1,5 @@
 // Checks the order of what gives way against every set of levels, in generated surveys of three
 // circuits. Light is added up here without the program's code.
-import arrays
 import ./balance { Goal, Kind, Limit, Priority, Survey }
 import ./dimming
 import ./light { Level, Lux }
@@ -190,7 +189,12 @@ test "if everything can be lit, saying what gives way costs no lumens" (drawn: S
 test "if everything is lit, no steady levels light it with fewer lumens" (drawn: Show) {
   // Strong lamps and weak needs are what bring levels near the bottom of their range.
   needs = drawn.needs.map(need => Need { ..need, lux: need.lux.ceil_div(5) })
-  show = Show { ..drawn, needs, caps: arrays.map(drawn.caps, cap => Cap { ..cap, lux: 150 }) }
+  show = Show {
+    ..drawn,
+    needs,
+    caps: [Cap { ..drawn.caps[0], lux: 150 }, Cap { ..drawn.caps[1], lux: 150 }],
+  }
+
   levels = dimming.choose(show.survey()).levels
   expect show.is_steady(levels)
   if not needs.all(need => need.is_met(levels)) { return }
