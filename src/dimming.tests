@@ -336,6 +336,28 @@ test "a small search for walkways is finished and exact, however narrowly they m
   }
 }
 
+test "a small search is exact, however narrowly a lowest level meets or misses" (
+  level: Count,
+  drawing: Tie,
+  things: [Tie; 2],
+  kind: Kind,
+  second_lowest: Level,
+) {
+  var tied = tied_survey(level, drawing, things)
+  for edit thing in tied.goals { thing.kind = kind }
+  lowest: [Level; 2] = [min(level + each(0, 1), 100), each(0, second_lowest)]
+  chosen = steady_levels(lowest, tied)
+  expect [0, 1].all(at => not (0 < chosen[at] < lowest[at]))
+  for first in 0..=100 {
+    for second in 0..=100 {
+      if 0 < first < lowest[0] or 0 < second < lowest[1] { continue }
+      if tied.limits[0].reading([first, second]).total > tied.limits[0].max_lux { break }
+      expect tied.goals.count(thing => thing.is_met([first, second]))
+        <= tied.goals.count(thing => thing.is_met(chosen))
+    }
+  }
+}
+
 fn needing(essential_lux: Threshold, wanted: Goal) -> Goal { Goal { ..wanted, essential_lux } }
 
 test "a later step chooses among equally large sets that get their essential light" {
