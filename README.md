@@ -162,15 +162,18 @@ The search is exact for a small room, but is cut short in a hard one, such as so
 
 ## What's proved and what's tested
 
-**Proved,** given the light that each circuit was calculated to give each measuring point:
-- At the chosen whole percentages, no measuring point of any work or label is over its limit, whatever is essential or high in priority, and a report can't be written for levels at which one is. Levels that are already safe, and that the circuits can take, aren't turned down by this step.
-- No circuit is given a level above 0% and below its lowest level, and a report can't be written for such levels. A circuit's lowest level is never below that of any lamp that names it.
-- Nothing is left underlit where a step up on a main circuit of any of its points would raise its total and keep every work and label within its limit. A step is one percent, or from off to the circuit's lowest level. That holds in a room of any size, even if the search is cut short.
-- A label, a walkway or a work is picked for the underlit list exactly when one of its measuring points is below its minimum. It's judged to be below its essential light exactly when one of them is below that, and then it's always on the list.
-- A total that's compared with a limit is never less than the light at any of its points, and one that's compared with a minimum is never more. Rounding a total never moves it across its limit or its minimum, and its direct and reflected parts add up to it.
-- When the lamps are blamed for something that's underlit, no levels at all would light it. When limits are blamed, the lamps could light it, and there's a way to turn up circuits that reach it, to levels that they can take, so that it reads higher and exactly those works and labels go over their limits. When no reason is given, some safe levels would light it.
+**Proved:**
+- **Limits hold.** At the levels in the report, no measuring point of a work or a label is over its limit, whatever is essential or high in priority.
+- **No lamp is set to flicker.** Every circuit gets a level, which is either 0% or from the highest `lowest_level` of its lamps up to 100%.
+- **No single step would help.** Turning one of an underlit thing's main circuits up a step would either break a limit or leave its printed total as it is, even if the search was cut short. A step is one percent, or from off to the circuit's lowest level. The thing may still be far dimmer than it could be: this says nothing of its weaker circuits, of several steps, or of turning something else down.
+- **The underlit list is right.** A label, a walkway or a work is on it exactly when one of its measuring points is below its minimum. It's marked as below its essential light exactly when one is below that, and then it's always on the list.
+- **Totals don't flatter.** One that's beside a limit is never less than the light at any measuring point, and one that's beside a minimum is never more. Rounding never moves a total across its limit or its minimum, and its direct and reflected parts add up to it.
+- **The reason that's given for something underlit is true,** though it may not be the only one.
+  - If the lamps are blamed, no levels at all would bring it to its minimum.
+  - If limits are blamed, the lamps are strong enough, and some way of turning them up raises its total and breaks just those limits. Other levels might still give it more light safely.
+  - If no reason is given, some safe levels would bring it to its minimum.
 
-Apart from that of a circuit's lowest level, the proofs start from the calculated light. They end at the readings, and say nothing of a run that crashes.
+These proofs start from the light that was calculated for each measuring point, and from the limits and minimums that the search is given. That those match your description is only tested, and so is printing the results. The proofs say nothing of a run that crashes.
 
 **Only tested:**
 - The light itself. It's compared with hand calculations, with traced photons (to 2%) and with the balance of energy (to 2%). No light passes through a partition.
@@ -185,7 +188,5 @@ Apart from that of a circuit's lowest level, the proofs start from the calculate
 - With 25 to 41 circuits, that a search which isn't said to be cut short lights as many things, and brings the rest as near, as levels that are known to be safe and as small changes to its own. Those shows are generated, some with an aisle that falls short. Five with real light are also solved again with the minimums that are known to be reachable, and three of them in another order. Another has aisle lamps that are too weak. No test tries every level with so many circuits.
 - That a work or a label which isn't in the way isn't blamed too, beyond what's proved above. That has a few examples.
 - Reading and checking the description, including look-alike circuits and partitions that touch a face, that a circuit's lowest level is no higher than its lamps need, which points are measured, that a work's center is among those that its limit protects, that a label's limit is measured as a work's is, the warning, the exit code and the report's text. The printed figures, the underlit list and its marks for essential light are compared with a plain sum, on generated light.
-
-That there's a level for each circuit is proved, and that it's from 0 to 100 is ensured by its type.
 
 The calculation takes every surface to be matte, and knows nothing of daylight, glass, furniture or visitors. Check a fragile work with a light meter.
