@@ -54,3 +54,45 @@ Take bug 1's room. Move Heron to `[6, 3, 1.5]`, give the label's lamp 15 lumens 
 - **A thin shadow on a walkway is missed.** In examples/alcove.json, take out the label and its lamp, and add a partition from `[3.1, 1.05]` to `[3.1, 1.15]`, 0.5 m high. The aisle reads 20.2 of 20 lux, and the exit code is 0. The floor behind that post gets 4.6.
 - **A walkway that's lit only by a bright spot can read too low.** In a hall of 30 by 15 m, one read 20.7 lux where photons gave 27.4. That's 24% low, a little past the worst in README.md.
 - **Large shows are cut short.** Three of four shows of 40 drawings with lowest levels were, after 6 to 17 s, and said so. There's no way to ask for a longer search.
+
+## 2027-01-08, a second review, of 4f052ac
+The code is the same as in the review above, whose bugs are still open. This one looked elsewhere.
+
+### What was tried
+- **Light that reaches a work only indirectly,** against a separate photon tracer: about 260 booths, niches, screens and light traps, and over 1,000 rooms with lamps behind a false wall, through a doorway or over the top of a partition. The false walls gave bug 1.
+- **Round-number layouts,** with lamps on the floor, walls and ceiling or in line with a partition, and works flush with corners. None of 360 such rooms crashed, and in each the labels and walkways read within 6% and 0.3 lux of its mirror image's.
+- **Size:** tapestries of 5 by 3.5 m, a walkway that covers a floor of 20 by 15 m, step lights, slatted screens and a nearly white room. Eight tapestries with 56 circuits and an underlit aisle took 110 s, and the rest 30 s or less.
+- **Edges:** no lamps, a black room, a limit of 0, a label whose limit is its minimum, the ends of `--patches`, and files with a byte order mark or Windows line ends. Only bug 2 turned up.
+
+### Bug 1: with lamps behind a false wall, a work gets 58% more than its limit, with no warning
+```json
+{"room": {"width": 12, "depth": 20, "height": 5, "reflectance": {"floor": 0.2, "ceiling": 0.8, "walls": 0.8}},
+ "partitions": [{"name": "false wall", "from": [0, 0.2], "to": [12, 0.2], "height": 4, "reflectance": 0.8}],
+ "spotlights": [
+  {"circuit": "cove", "at": [2, 0.1, 3.95], "aim": [2, 0.2, 3.95], "lumens": 12000, "beam": 30},
+  {"circuit": "cove", "at": [6, 0.1, 3.95], "aim": [6, 0.2, 3.95], "lumens": 12000, "beam": 30},
+  {"circuit": "cove", "at": [10, 0.1, 3.95], "aim": [10, 0.2, 3.95], "lumens": 12000, "beam": 30}],
+ "works": [{"name": "Heron", "at": [6, 20, 1.5], "facing": "south", "size": [0.4, 0.3], "max_lux": 10, "min_lux": 9}]}
+```
+
+**The program** sets 84%, reports 9.1 of 10 lux, says that every work is within its limit, and exits with 0.
+
+**The right answer** is at most 53%, or a warning that the patches are coarse. At 84%, 20 million traced photons give Heron 15.8 lux. The program's own finer runs come near that: with `--patches 6000` it reads 9.2 at 59%, and with 15,000 it reads 9.2 at 58%. Without the partition, it and the photons agree (7.7 and 7.7). Rule 1 in NOTES.md holds it to README.md's figures unless it warns, and the worst of those is about 5% of the limit. Unlike bug 2 of the first review, this work hangs on an open wall, 20 m from the partition.
+
+That layout came from a search for the worst, but it isn't a lone case:
+- With 15 such lamps, at x = 0.4, 1.2 and so on, a limit of 50 and a minimum of 45, it reports 45.6 lux and the photons give 79.7.
+- With the false wall at y = 0.5, and the three lamps at y = 0.25 and aimed at it, it reports 9.2 and they give 10.7.
+- Of 400 random rooms with lamps 10 to 50 cm below the top of a false wall, which stood 10 to 40 cm from the real one, 31 works got over 5% of their limits more than was reported, and the worst 15%. None of the 400 had a warning.
+
+**It errs the other way too, so a dim label isn't listed,** against rule 3. Take a room of 20 by 12 by 4 m, with a floor of 0.4 and the rest 0.8, and a partition of 0.8 from `[0, 0.1]` to `[20, 0.1]`, 3.7 m high. Put 20 lamps on one circuit at `[0.5, 0.05, 3.2]`, `[1.5, 0.05, 3.2]` and so on, aimed straight up, with 8,700 lumens and a beam of 100. A label of 0.15 by 0.1 m at `[10, 12, 1.5]`, facing south, needs 50 lux. The program sets 47%, reports 50.2 lux and says that nothing is underlit. The photons give 32.8, so it needs about 72%. Even `--patches 15000` reports 50.7 where they give 41.8.
+
+### Bug 2 (minor): a work that's 10 cm from its wall is refused on some walls and not on others
+In examples/alcove.json, move Heron to `[2, 2.9, 1.5]`.
+
+**The program** exits with 2, and says `work "Heron" isn't on a wall or a partition that faces south`.
+
+**The right answer** is to hang it on the north wall, since NOTES.md says "within 10 cm". Its mirror image, `[2, 0.1, 1.5]` facing north, is accepted. Likewise `[3.9, 1.5, 1.5]` facing west is refused, and `[0.1, 1.5, 1.5]` facing east is accepted.
+
+### Known gaps, for the owner to decide
+- **A label's own lamp can be left off for a strong neighbor, even with no `lowest_level`.** The first review saw this with a flood that can't be switched on, but settling that open question wouldn't cure it. In examples/alcove.json, take out the walkway and the floor lamp, and give the label's lamp 52 lumens: the label gets 90.1 of 100 lux, and Heron 29.4. Now add `{"circuit": "flood", "at": [2, 1.8, 2.9], "aim": [2, 3, 1.5], "lumens": 6000, "beam": 40}`. The label's lamp goes off, the flood is at 1%, and the label gets 8.3 lux, "held back by the limit on "Heron"". That follows README.md's rule on main circuits.
+- **Light that comes over the top of a tall partition is less exact than README.md's figures.** In booths whose sides stop 30 cm below the ceiling, a work's center read up to 11% too high. Behind a partition across the whole room, 10 to 50 cm below the ceiling, a work got up to 12% of its limit more than was reported, though only with lamps of over 100,000 lumens on the other side. Neither had a warning.
