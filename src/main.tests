@@ -869,3 +869,50 @@ test "a label stays dark, with the reason, if its lamp's lowest level would harm
     expect run.stdout.contains(` of 100.0 lux: held back by the limit on "Heron"`)
   })
 }
+
+// A black room of 8 m by 3 m, with a label and an aisle down its middle.
+fn long_room(spotlights: [Text], heron_x: F64, label_lux: Int, aisle_lux: Int) -> Text {
+  black_room(
+    spotlights,
+    [work("Heron", heron_x, 1.5, `"max_lux": 50`)],
+    [label("1", 3.5, "\"min_lux\": {label_lux}")],
+    [walkway("aisle", 1.0, 7.0, "\"min_lux\": {aisle_lux}").replace("1.2]", "1.5]")],
+  ).replace(`"width": 4`, `"width": 8`)
+}
+
+test "a label's lamp is off when the aisle's lamp lights the label too" with scenarios {
+  with_tool(() => {
+    lamps = [
+      steady_from("100", floor_lamp("west", 2.0, 4000)),
+      steady_from("50", floor_lamp("east", 6.0, 4000)),
+      steady_from("100", wall_lamp("label", 3.5, 1.3, 15, 15)),
+    ]
+    input = long_room(lamps, heron_x: 6.0, label_lux: 25, aisle_lux: 30)
+    expect run_command("-", input: input) == CommandResult {
+      exit_code: 1,
+      stdout: """
+        Dimmers
+        Circuit  Lamps  Level
+        west         1   100%
+        east         1     0%
+        label        1     0%
+
+        Works, in lux at the brightest point
+        Work   Direct  Reflected  Total  Limit
+        Heron     6.3        0.0    6.3   50.0
+
+        Labels, in lux at the dimmest point
+        Label  Direct  Reflected  Total  Minimum
+        1        54.7        0.0   54.7     25.0
+
+        Walkways, in lux at the dimmest point
+        Walkway  Direct  Reflected  Total  Minimum
+        aisle       8.1        0.0    8.1     30.0  underlit
+
+        Every work is within its limit. Underlit:
+          walkway "aisle" gets 8.1 of 30.0 lux: held back by the limit on "Heron"
+
+        """,
+    }
+  })
+}
