@@ -1,7 +1,7 @@
 // Checks the order of what gives way against every set of levels, in generated surveys of three
 // circuits. Light is added up here without the program's code.
 import ./balance { Goal, Kind, Limit, Priority, Survey }
-import ./dimming
+import ./dimming { Choice }
 import ./light { Level, Lux }
 import ./report
 import ./surveys { point, survey, with_lowest_levels }
@@ -40,9 +40,11 @@ fn main_hundredths(spot: Spot, levels: [Level]) -> Int {
   [0, 1, 2].sum(at => if best <= 4 * spot[at] { spot[at] * levels[at] } else { 0 })
 }
 
-fn Need.gets(self, lux: Int, levels: [Level]) -> Bool {
-  min(hundredths(@spots[0], levels), hundredths(@spots[1], levels)) >= 100 * lux
+fn Need.tenths(self, levels: [Level]) -> Int {
+  min(hundredths(@spots[0], levels), hundredths(@spots[1], levels)) / 10
 }
+
+fn Need.gets(self, lux: Int, levels: [Level]) -> Bool { @tenths(levels) >= 10 * lux }
 
 fn Need.is_met(self, levels: [Level]) -> Bool { @gets(@lux, levels) }
 
@@ -137,14 +139,12 @@ fn Show.others_score(self, levels: [Level]) -> List<Int> {
   @counts(need => need.has_essential(levels)) + @counts(need => need.is_met(levels))
 }
 
-fn Show.check(self) {
-  surveyed = @survey()
-  choice = if @is_hurried {
-    dimming.choose(surveyed, max_work: 0)
-  } else {
-    dimming.choose(surveyed)
-  }
+fn Show.choice(self) -> Choice {
+  if @is_hurried { dimming.choose(@survey(), max_work: 0) } else { dimming.choose(@survey()) }
+}
 
+fn Show.check(self) {
+  (surveyed, choice) = (@survey(), @choice())
   levels = choice.levels
   expect @is_safe(levels) and @is_steady(levels)
   if report.text(surveyed, choice).contains("cut short") {
@@ -244,4 +244,48 @@ test "things that compete give way in order, and ties are left to the later step
 
   caps = [Cap { spot: [0, 0, 0], lux: 50 }, Cap { spot: [100, 100, 100], lux: 20 + 10 * limit }]
   Show { caps, needs, lowest: each_way(lowest), is_hurried: false }.check()
+}
+
+// Whether it would lose its minimum, its essential light, or light from one of its main circuits.
+fn Need.relies_on(self, circuit: Int, levels: [Level]) -> Bool {
+  var without = copy levels
+  without[circuit] = 0
+  if @is_met(levels) { return not @is_met(without) }
+  is_main = @spots.any(spot => spot.all(other => other <= 4 * spot[circuit]))
+  @has_essential(without) != @has_essential(levels)
+    or (is_main and (@share(without) < @share(levels) or @tenths(without) < @tenths(levels)))
+}
+
+fn Show.check_every_circuit_is_needed(self) {
+  levels = @choice().levels
+  for circuit, level in levels {
+    expect level == 0 or @needs.any(need => need.relies_on(circuit, levels))
+  }
+}
+
+test "no circuit is on that nothing relies on, even if the search was cut short" (show: Show) {
+  Show { ..show, lowest: each_way(show.lowest) }.check_every_circuit_is_needed()
+}
+
+// Each end of an aisle has a lamp that spills onto the other end, onto a drawing and onto a label.
+// The label has its own lamp too, which it may or may not need.
+test "no circuit is on that nothing relies on, where an aisle's lamps also light a label" (
+  drawing: Cap,
+  label_spot: Spot,
+  spill: Tens,
+  priority: Priority,
+  lowest: [Level; 3],
+) {
+  ends: [Spot; 2] = [[200, 5 * spill, 0], [5 * spill, 200, 0]]
+  needs: Needs = [
+    Need { kind: :walkway, priority, spots: ends, lux: 150, quarters: 0 },
+    Need { kind: :label, priority, spots: [label_spot, label_spot], lux: 10, quarters: 0 },
+    Need { kind: :display, priority, spots: [drawing.spot, drawing.spot], lux: 1, quarters: 0 },
+  ]
+  Show {
+    caps: [drawing, drawing],
+    needs,
+    lowest,
+    is_hurried: each(false, true),
+  }.check_every_circuit_is_needed()
 }
