@@ -18,6 +18,7 @@
 12. No label or work is lit at the cost of light that an underlit walkway could safely have had from its main circuits, beyond the closeness that README.md gives, unless the report says that the search was cut short.
 13. No label or work is left below its essential light if some safe levels that serve the walkways as well would give them all theirs, unless the report says that the search was cut short.
 14. A search that's cut short never gives up what an earlier step gained.
+15. No circuit is left on if switching it off would lose nothing that README.md's steps count, unless rule 8 would turn it on again.
 
 ## Other rules
 - A limit gets no margin for error in the calculation, so staff who want one should give a lower limit.
@@ -33,6 +34,7 @@
 - What one percent of a circuit gives a point is rounded up to a millionth of a lux, and all later sums are exact. So a work or a label whose limit is 0 turns off every circuit that reaches it at all.
 - A thing's main circuits are those of any of its points, and its reading is the total that's printed. Other circuits are turned up to make something readable or to give it its essential light, but not to make it a little less underlit.
 - "Held back by" names the works and labels that go over their limits as a thing's best circuits are turned up, a step at a time, once it reads higher. One across the room is named if it's so near its limit that stray light puts it over. Others may be in the way after those.
+- A circuit isn't kept on for an underlit thing if it adds under 0.01 lux and doesn't change the reading.
 - Light that the search leaves to spare goes to underlit walkways first, and then by README.md's six groups, each in the description's order.
 - If several sets of walkways are equally large, the one is lit that leaves the others nearest their minimums. Labels only choose among ways that are as good for the walkways.
 - A walkway that no lamp can help costs the labels nothing. That includes one that would read 0.0 lux with every dimmer at 100%.

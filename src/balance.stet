@@ -335,3 +335,51 @@ pub fn top_up(survey: Survey, proposal: [Level]) -> List<Level> {
     if not is_changed { return levels }
   }
 }
+
+// The fringe of every beam gives a trace of light, and less than this many microlux doesn't count.
+const least_loss = 10_000
+
+// Whether these lower levels keep the goal's minimum and its essential light, if it has them.
+fn Goal.keeps_its_standing(self, levels: [Level], lower: [Level]) -> Bool {
+  (@is_met(lower) or not @is_met(levels))
+    and (@is_below_essential(levels) or not @is_below_essential(lower))
+}
+
+// Whether the goal is underlit, and switching the circuit off would take some of its main light.
+fn Goal.draws_on(self, circuit: Size, levels: [Level], without: [Level]) -> Bool {
+  if @is_met(levels) or not @main_circuits(levels.size).has(circuit) { return false }
+  main = @with_main_sources_only()
+  @reading(without).total < @reading(levels).total
+    or main.dimmest_point(levels).light(levels) - main.dimmest_point(without).light(without)
+      >= least_loss
+}
+
+// Switches off each circuit that nothing would miss, starting with those that use the most lumens.
+pub fn switch_off_needless(survey: Survey, proposal: [Level]) -> List<Level> {
+  proved require is_safe(survey.limits, proposal), is_steady(survey.circuits, proposal)
+  claim is_safe(survey.limits, result) and is_steady(survey.circuits, result)
+
+  // Nothing loses its minimum or its essential light by it.
+  claim every goal in survey.goals {
+    (is_underlit(goal, proposal) or not is_underlit(goal, result))
+      and (lacks_essential_light(goal, proposal) or not lacks_essential_light(goal, result))
+  }
+
+  var levels = copy proposal
+  circuits: List<Size> = List.filled_by(levels.size, at => at)
+  for circuit in circuits.sorted_by(at => -survey.circuits[at].lumens * proposal[at]) {
+    if levels[circuit] == 0 { continue }
+    var without = copy levels
+    without[circuit] = 0
+    if survey.goals.all(goal => goal.keeps_its_standing(levels, without))
+        and not survey.goals.any(goal => goal.draws_on(circuit, levels, without)) {
+      prove every limit in survey.limits { is_respected(limit, without) } by {
+        dimmer_is_respected(limit, without, levels)
+      }
+
+      levels = without
+    }
+  }
+
+  levels
+}

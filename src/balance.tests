@@ -88,3 +88,17 @@ test "spare light switches a circuit on at its lowest level, or not at all" {
   expect top_up(with_lowest_levels([60], surveyed), [0]) == [60]
   expect top_up(with_lowest_levels([61], surveyed), [0]) == [0]
 }
+
+test "of two circuits that would each light a label, the one with more lumens is switched off" {
+  label = goal(:label, "1", 50, [100, 100])
+  expect switch_off_needless(survey([100, 200], [], [label]), [50, 50]) == [50, 0]
+  expect switch_off_needless(survey([200, 100], [], [label]), [50, 50]) == [0, 50]
+}
+
+test "stray light on something underlit only keeps a circuit on if it's essential" {
+  label = goal(:label, "1", 100, [100, 10])
+  for (essential_lux, level) in [(light.Lux.units(500), 0), (55, 100)] {
+    surveyed = survey([1, 1], [], [Goal { ..label, essential_lux }])
+    expect switch_off_needless(surveyed, [50, 100]) == [50, level]
+  }
+}

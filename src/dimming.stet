@@ -2,8 +2,8 @@
 part quota, reserve, steps
 
 import ./balance {
-  Goal, Kind, Priority, Survey, Threshold, is_safe, is_steady, make_usable, top_up,
-  uses_spare_light,
+  Goal, Kind, Priority, Survey, Threshold, is_safe, is_steady, make_usable, switch_off_needless,
+  top_up, uses_spare_light,
 }
 import ./branching { Answer, Problem }
 import ./light { Level, Point, microlux }
@@ -329,6 +329,23 @@ fn choose_together(survey: Survey, max_work: Size) -> Choice {
   Choice { levels, meets_most: together.is_best, comes_nearest }
 }
 
+// A search can leave light to spare if it's cut short, or where it left out stray light. Using that
+// can make another circuit needless, and switching that off leaves more to spare. Stray light could
+// keep the two going round, so this stops at the first levels that come up again.
+fn tidy(survey: Survey, found: [Level]) -> List<Level> {
+  proved require is_safe(survey.limits, found), is_steady(survey.circuits, found)
+  claim is_safe(survey.limits, result) and is_steady(survey.circuits, result)
+  claim uses_spare_light(survey, result)
+
+  var levels = top_up(survey, found), tried = Set<List<Level>>()
+  while not tried.has(levels) {
+    tried.add(levels)
+    levels = top_up(survey, switch_off_needless(survey, levels))
+  }
+
+  levels
+}
+
 pub fn choose(survey: Survey, max_work: Size = usual_max_work) -> Choice {
   claim is_safe(survey.limits, result.levels)
   claim uses_spare_light(survey, result.levels)
@@ -341,8 +358,7 @@ pub fn choose(survey: Survey, max_work: Size = usual_max_work) -> Choice {
     choose_in_steps(survey, max_work)
   }
 
-  // A search can leave light to spare if it's cut short, or where it left out stray light.
-  levels = top_up(survey, found.levels)
+  levels = tidy(survey, found.levels)
   Choice {
     levels,
     meets_most: found.meets_most or survey.goals.all(goal => goal.is_met(levels)),
