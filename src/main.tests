@@ -916,3 +916,71 @@ test "a label's lamp is off when the aisle's lamp lights the label too" with sce
     }
   })
 }
+
+test "a flood that can never be switched on doesn't keep a label's own lamp off" with scenarios {
+  (lumens, lux) = each((50, "86.0"), (12, "20.6"))
+  with_tool(() => {
+    input = black_room(
+      [
+        wall_lamp("label", 3.2, 1.3, lumens, 15),
+        steady_from("100", wall_lamp("flood", 2.8, 1.3, 6000, 60)),
+      ],
+      [work("Heron", 2.0, 1.5, `"max_lux": 50`)],
+      [label("1", 3.2, `"min_lux": 100`)],
+      [],
+    )
+    expect run_command("-", input: input) == CommandResult {
+      exit_code: 1,
+      stdout: """
+        Dimmers
+        Circuit  Lamps  Level
+        label        1   100%
+        flood        1     0%
+
+        Works, in lux at the brightest point
+        Work   Direct  Reflected  Total  Limit
+        Heron     0.1        0.0    0.1   50.0
+
+        Labels, in lux at the dimmest point
+        Label  Direct  Reflected  Total  Minimum
+        1        {lux}        0.0   {lux}    100.0  underlit
+
+        Every work is within its limit. Underlit:
+          label "1" gets {lux} of 100.0 lux: held back by the limit on "Heron"
+
+        """,
+    }
+  })
+}
+
+test "a strong flood that can be dimmed doesn't keep a label's own lamp off" with scenarios {
+  with_tool(() => {
+    input = black_room(
+      [wall_lamp("label", 2.6, 1.3, 52, 15), wall_lamp("flood", 2.0, 1.5, 6000, 40)],
+      [work("Heron", 2.0, 1.5, `"max_lux": 50`)],
+      [label("1", 2.6, `"min_lux": 100`)],
+      [],
+    )
+    expect run_command("-", input: input) == CommandResult {
+      exit_code: 1,
+      stdout: """
+        Dimmers
+        Circuit  Lamps  Level
+        label        1   100%
+        flood        1     1%
+
+        Works, in lux at the brightest point
+        Work   Direct  Reflected  Total  Limit
+        Heron    45.4        0.0   45.4   50.0
+
+        Labels, in lux at the dimmest point
+        Label  Direct  Reflected  Total  Minimum
+        1        97.0        0.0   97.0    100.0  underlit
+
+        Every work is within its limit. Underlit:
+          label "1" gets 97.0 of 100.0 lux: held back by the limit on "Heron"
+
+        """,
+    }
+  })
+}
