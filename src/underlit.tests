@@ -276,3 +276,33 @@ test "the reason that's given for something underlit is true" (drawn: Show) {
     expect not (is_within_reach and choice.meets_most)
   }
 }
+
+type Flood = Int where 0 <= it <= 5000
+
+// A label has its own lamp, which spares the drawing and is too weak. A flood lights them both.
+fn flooded(kind: Kind, own_lux: Int, min_lux: Int, flood: [Flood; 2], lowest: Level) -> Survey {
+  drawing = work("w", 50, [0, flood[0]])
+  label = surveys.goal(kind, "1", Lux.units(10 * min_lux), [own_lux, flood[1]])
+  with_lowest_levels([0, lowest], survey([50, 6000], [drawing], [label]))
+}
+
+test "describing a flood never dims something whose own lamp gives it a quarter of its minimum" (
+  kind: Kind,
+  own_lux: Wanted,
+  flood: [Flood; 2],
+  lowest: Level,
+) {
+  surveyed = flooded(kind, own_lux, own_lux * each(1..=4), flood, lowest)
+  expect surveyed.goals[0].reading(dimming.choose(surveyed).levels).total.units >= 10 * own_lux - 2
+}
+
+test "describing a flood that can't be switched on never dims anything" (
+  kind: Kind,
+  own_lux: Wanted,
+  flood: [Flood; 2],
+  lowest: Level,
+) {
+  surveyed = flooded(kind, own_lux, 1000, flood, lowest)
+  if flood[0] * max(lowest, 1) <= 5000 { return }
+  expect surveyed.goals[0].reading(dimming.choose(surveyed).levels).total.units >= 10 * own_lux - 2
+}
