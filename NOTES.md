@@ -1,7 +1,7 @@
 # Notes
 
 ## Open questions
-- **Should a circuit that can't be switched on at all still count as a point's best?** It does, since main circuits are still judged at 100%. So if a flood would break a limit even at its lowest level, a lamp with under a quarter of its strength is used to make a label readable, but not to make it a little less underlit.
+None.
 
 ## Rules that must always hold
 1. No work or label gets more light than its limit, at the whole percentages that are printed, whatever is essential or high in priority. Its measuring points and the patches around it are fine enough to find its brightest light as closely as README.md says, or the report warns that the patches are coarse.
@@ -28,6 +28,7 @@
 - A dimmer's light is in proportion to its level. The levels have to be converted for a real dimmer that follows a curve.
 - More readable labels are better than all of them nearly so. One that can't be helped may be left very dim, if its light would cost another label its minimum.
 - A circuit stays off if its lowest level would put a work or a label over its limit, however dark that leaves something.
+- A circuit with no `lowest_level` is judged at 1%, so it's nothing's main circuit if that much would break a limit.
 - Stray light doesn't count when underlit things share a work's allowance: each point counts only its main circuits.
 - A work is lit for display only if it's given a `min_lux`.
 - Works and labels are measured at points at most 5 cm apart, and walkways at floor level at most 25 cm apart, edges included. A grid has about 10,000 points at most, so the gaps are wider on a work or a label of over 25 square meters, or a walkway of over 625. All three are measured more finely in narrow beams, and works and labels on both sides of a shadow's edge. A work, or a label that has a limit, is also measured at its center, as near as it gets to each lamp's hot spot, and more finely beside bright spots and where it sees one past a partition. A strip of light or shadow that's under 2 micrometers wide is ignored.

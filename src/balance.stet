@@ -1,6 +1,6 @@
 // The rules that staff rely on. Other code proposes dimmer levels, and this module decides which
 // levels are used and what is said about them.
-import ./light { Level, Lux, Point, Reading, exact_light, exact_microlux, is_main_source, microlux }
+import ./light { Level, Lux, Point, Reading, exact_gain, exact_light, exact_microlux, microlux }
 
 pub type Threshold = Lux where 0 <= it <= 1_000_000
 pub type Points = List<Point> where it.size > 0
@@ -73,6 +73,27 @@ pub spec fn reads_higher(goal: Goal, raised: [Level], levels: [Level]) -> Bool {
   }
 }
 
+// By itself, at the lowest level at which it's on, the circuit keeps within every limit.
+spec fn is_usable(survey: Survey, circuit: Int) -> Bool {
+  0 <= circuit < survey.circuits.size and every limit in survey.limits {
+    every point in limit.points {
+      exact_gain(point, circuit) * max(survey.circuits[circuit].lowest_level, 1)
+        <= exact_microlux(limit.max_lux)
+    }
+  }
+}
+
+// At 100%, a main circuit gives one of the goal's points a quarter of the minimum, or a quarter of
+// what any usable circuit would.
+spec fn is_main_circuit(survey: Survey, goal: Goal, circuit: Int) -> Bool {
+  is_usable(survey, circuit) and any point in goal.points {
+    4 * 100 * exact_gain(point, circuit) >= exact_microlux(goal.min_lux)
+      or every other in 0..survey.circuits.size {
+        if is_usable(survey, other) { 4 * exact_gain(point, circuit) >= exact_gain(point, other) }
+      }
+  }
+}
+
 // A step is one percent, or from off to the circuit's lowest level.
 spec fn one_step_helps(survey: Survey, goal: Goal, levels: [Level], circuit: Int) -> Bool {
   if not (0 <= circuit < min(levels.size, survey.circuits.size) and levels[circuit] < 100) {
@@ -86,8 +107,7 @@ spec fn one_step_helps(survey: Survey, goal: Goal, levels: [Level], circuit: Int
 
 spec fn is_needlessly_dim(survey: Survey, goal: Goal, levels: [Level]) -> Bool {
   is_underlit(goal, levels) and any circuit in 0..levels.size {
-    (any point in goal.points { is_main_source(point, circuit) })
-      and one_step_helps(survey, goal, levels, circuit)
+    is_main_circuit(survey, goal, circuit) and one_step_helps(survey, goal, levels, circuit)
   }
 }
 
@@ -234,10 +254,6 @@ pub fn Survey.has_any_below_essential(self, levels: [Level]) -> Bool {
   @goals.any(goal => goal.is_below_essential(levels))
 }
 
-pub fn Goal.with_main_sources_only(self) -> Goal {
-  Goal { ..self, points: @points.map(point => point.with_main_sources_only()) }
-}
-
 // Returns the positions of the goals that get too little light.
 pub fn underlit_goals(goals: [Goal], levels: [Level]) -> List<Size> {
   claim every at in 0..goals.size { result.has(at) == is_underlit(goals[at], levels) }
@@ -252,19 +268,46 @@ pub fn underlit_goals(goals: [Goal], levels: [Level]) -> List<Size> {
   underlit
 }
 
-fn Goal.main_circuits(self, circuit_count: Size) -> List<Size> {
-  claim every circuit in 0..circuit_count {
-    result.has(circuit) == any point in @points { is_main_source(point, circuit) }
+fn Survey.usable_circuits(self) -> List<Size> {
+  claim every circuit in result { circuit < @circuits.size }
+  claim every circuit in 0..@circuits.size { result.has(circuit) == is_usable(self, circuit) }
+
+  var usable = List<Size>()
+  for at, circuit in @circuits {
+    invariant every listed in usable { listed < at }
+
+    lowest = circuit.level_above(0)
+    is_safe_alone = @limits.all(
+      limit => limit.points.all(
+        point => point.shares[at].total() * lowest <= microlux(limit.max_lux)
+      )
+    )
+    if is_safe_alone { usable.push(at) }
   }
 
-  var circuits = List<Size>()
-  for circuit in 0..circuit_count {
-    invariant every listed in circuits { listed < circuit }
+  usable
+}
 
-    if @points.any(point => point.has_main_source(circuit)) { circuits.push(circuit) }
+fn Goal.has_main_source(self, point: Point, circuit: Size, usable: [Size]) -> Bool {
+  gain = point.shares[circuit].total()
+  400 * gain >= microlux(@min_lux) or usable.all(other => point.shares[other].total() <= 4 * gain)
+}
+
+fn Survey.main_circuits(self, goal: Goal) -> List<Size> {
+  claim every circuit in 0..@circuits.size {
+    result.has(circuit) == is_main_circuit(self, goal, circuit)
   }
 
-  circuits
+  usable = @usable_circuits()
+  usable.filter(circuit => goal.points.any(point => goal.has_main_source(point, circuit, usable)))
+}
+
+pub fn Survey.with_main_light_only(self, goal: Goal) -> Goal {
+  usable = @usable_circuits()
+  points = goal.points.map(
+    point => point.with_only(usable.filter(circuit => goal.has_main_source(point, circuit, usable)))
+  )
+  Goal { ..goal, points }
 }
 
 // Returns the levels with the circuit a step higher, if that's safe and the goal reads higher.
@@ -302,8 +345,8 @@ fn best_step_up(survey: Survey, goal: Goal, levels: [Level]) -> List<Level>? {
   }
 
   if goal.is_met(levels) { return none }
-  steps = goal.main_circuits(levels.size)
-    .filter_map(circuit => one_step_up(survey, goal, levels, circuit))
+  steps =
+    survey.main_circuits(goal).filter_map(circuit => one_step_up(survey, goal, levels, circuit))
   steps.max_by(raised => goal.reading(raised).total)
 }
 
@@ -345,13 +388,15 @@ fn Goal.keeps_its_standing(self, levels: [Level], lower: [Level]) -> Bool {
     and (@is_below_essential(levels) or not @is_below_essential(lower))
 }
 
-// Whether the goal is underlit, and switching the circuit off would take some of its main light.
-fn Goal.draws_on(self, circuit: Size, levels: [Level], without: [Level]) -> Bool {
-  if @is_met(levels) or not @main_circuits(levels.size).has(circuit) { return false }
-  main = @with_main_sources_only()
-  @reading(without).total < @reading(levels).total
-    or main.dimmest_point(levels).light(levels) - main.dimmest_point(without).light(without)
-      >= least_loss
+// An underlit goal, and the same with just the light of its main circuits.
+data Shortfall { goal: read Goal, narrowed: Goal, main_circuits: List<Size> }
+
+// Whether switching the circuit off would take light from it that counts.
+fn Shortfall.draws_on(self, circuit: Size, levels: [Level], without: [Level]) -> Bool {
+  if not @main_circuits.has(circuit) { return false }
+  loss =
+    @narrowed.dimmest_point(levels).light(levels) - @narrowed.dimmest_point(without).light(without)
+  loss >= least_loss or @goal.reading(without).total < @goal.reading(levels).total
 }
 
 // Switches off each circuit that nothing would miss, starting with those that use the most lumens.
@@ -365,6 +410,12 @@ pub fn switch_off_needless(survey: Survey, proposal: [Level]) -> List<Level> {
       and (lacks_essential_light(goal, proposal) or not lacks_essential_light(goal, result))
   }
 
+  shortfalls = underlit_goals(survey.goals, proposal).map(at => Shortfall {
+    goal: survey.goals[at],
+    narrowed: survey.with_main_light_only(survey.goals[at]),
+    main_circuits: survey.main_circuits(survey.goals[at]),
+  })
+
   var levels = copy proposal
   circuits: List<Size> = List.filled_by(levels.size, at => at)
   for circuit in circuits.sorted_by(at => -survey.circuits[at].lumens * proposal[at]) {
@@ -372,7 +423,7 @@ pub fn switch_off_needless(survey: Survey, proposal: [Level]) -> List<Level> {
     var without = copy levels
     without[circuit] = 0
     if survey.goals.all(goal => goal.keeps_its_standing(levels, without))
-        and not survey.goals.any(goal => goal.draws_on(circuit, levels, without)) {
+        and not shortfalls.any(shortfall => shortfall.draws_on(circuit, levels, without)) {
       prove every limit in survey.limits { is_respected(limit, without) } by {
         dimmer_is_respected(limit, without, levels)
       }

@@ -192,10 +192,10 @@ fn meet_most_goals(
 }
 
 // Every lamp adds a little to everything, so an underlit goal would turn up the whole room for a
-// few lux. From here on it only counts the circuits that are its main sources.
+// few lux. From here on it only counts its main circuits.
 fn without_stray_light(survey: Survey, levels: [Level]) -> Survey {
   goals = survey.goals.map(goal => {
-    if goal.is_met(levels) { goal } else { goal.with_main_sources_only() }
+    if goal.is_met(levels) { goal } else { survey.with_main_light_only(goal) }
   })
 
   Survey { ..survey, goals }
@@ -223,7 +223,7 @@ fn brighten_walkways(
 ) -> (Reserve, Answer) {
   levels = safe_levels(survey, start)
   wanted = Reserve {
-    walkways: walkways.map(goal => Walkway { goal, narrowed: goal.with_main_sources_only() }),
+    walkways: walkways.map(goal => Walkway { goal, narrowed: survey.with_main_light_only(goal) }),
     least_met: walkways.count(goal => goal.is_met(levels)),
     worth: share_worth(walkways),
     quotas,

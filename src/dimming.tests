@@ -198,9 +198,15 @@ fn Spot.hundredths(self, levels: [Int]) -> Int {
 fn Spot.is_lit(self, levels: [Int]) -> Bool { @hundredths(levels) >= 100 * @lux }
 
 // What it gets from its main circuits.
-fn Spot.main_hundredths(self, levels: [Int]) -> Int {
-  [0, 1].sum(at => if @lux_at_full[1 - at] <= 4 * @lux_at_full[at] {
-    @lux_at_full[at] * levels[at]
+fn Spot.main_hundredths(self, works: [Spot], levels: [Int]) -> Int {
+  usable = [0, 1].map(at => if works.all(each => each.lux_at_full[at] <= 100 * each.lux) {
+    @lux_at_full[at]
+  } else {
+    0
+  })
+
+  [0, 1].sum(at => if 4 * usable[at] >= min(@lux, usable[1 - at]) {
+    usable[at] * levels[at]
   } else {
     0
   })
@@ -238,7 +244,8 @@ test "no other levels meet more goals, or meet them all with less light" (
 
       // No label may be lit at the cost of a walkway that falls short.
       is_aisle_short = not goals[0].is_lit(chosen) and not goals[0].is_lit(other)
-      if is_aisle_short and goals[0].main_hundredths(other) < goals[0].main_hundredths(chosen) {
+      if is_aisle_short
+          and goals[0].main_hundredths(works, other) < goals[0].main_hundredths(works, chosen) {
         continue
       }
 

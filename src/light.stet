@@ -27,13 +27,6 @@ pub spec fn exact_light(point: Point, levels: [Level]) -> Int {
   range_list(0, levels.size).sum(circuit => exact_gain(point, circuit) * levels[circuit])
 }
 
-// A main source could give the point at least a quarter of what any other circuit could.
-pub spec fn is_main_source(point: Point, circuit: Int) -> Bool {
-  every share in point.shares {
-    share.direct + share.reflected <= 4 * exact_gain(point, circuit)
-  }
-}
-
 pub spec fn exact_microlux(lux: Lux) -> Int { lux.units * 100_000 }
 
 pub fn microlux(lux: Lux) -> Int { lux.units * microlux_per_tenth }
@@ -68,18 +61,10 @@ pub fn Point.strongest_circuit(self, levels: [Level]) -> Size {
   strongest
 }
 
-pub fn Point.has_main_source(self, circuit: Size) -> Bool {
-  claim result == is_main_source(self, circuit)
-
-  @shares.all(other => other.total() <= 4 * @shares[circuit].total())
-}
-
-pub fn Point.with_main_sources_only(self) -> Point {
-  Point {
-    shares: List.filled_by(@shares.size, circuit => {
-      if @has_main_source(circuit) { @shares[circuit] } else { Share { direct: 0, reflected: 0 } }
-    }),
-  }
+pub fn Point.with_only(self, circuits: [Size]) -> Point {
+  var shares = List.filled(@shares.size, Share { direct: 0, reflected: 0 })
+  for circuit in circuits { shares[circuit] = @shares[circuit] }
+  Point { shares }
 }
 
 fn Point.direct_light(self, levels: [Level]) -> Int {

@@ -127,19 +127,35 @@ fn lit_counts(goals: [Goal], levels: [Level]) -> List<Int> {
   )
 }
 
-// The share of its minimum that it gets from its main circuits.
-fn share(goal: Goal, levels: [Level]) -> F64 {
-  lux = goal.points.map(spot => {
-    gains = spot.shares.map(each => each.direct + each.reflected)
-    var total = 0
-    for at, gain in gains {
-      if gains.all(other => other <= 4 * gain) { total += gain * levels[at] }
-    }
-
-    total
+// The same goal, with just the light of its main circuits.
+fn narrowed(made: Survey, goal: Goal) -> Goal {
+  usable = List.filled_by(made.circuits.size, at => {
+    var alone: List<Level> = List.filled(made.circuits.size, 0)
+    alone[at] = max(made.circuits[at].lowest_level, 1)
+    is_safe(made.limits, alone)
   })
 
-  F64(lux.min() else panic("there are points")) / F64(goal.min_lux.units * 100_000)
+  points = goal.points.map(spot => {
+    gains = List.filled_by(usable.size, at => if usable[at] {
+      spot.shares[at].direct + spot.shares[at].reflected
+    } else {
+      0
+    })
+
+    least = min(goal.min_lux.units * 1000, gains.max() else panic("there are circuits"))
+    Point {
+      shares: gains.map(gain => Share {
+        direct: if 4 * gain >= least { gain } else { 0 },
+        reflected: 0,
+      }),
+    }
+  })
+
+  Goal { ..goal, points }
+}
+
+fn share(goal: Goal, levels: [Level]) -> F64 {
+  F64(dimmest(goal.points, levels)) / F64(goal.min_lux.units * 100_000)
 }
 
 // The search works to 0.11 lux, and the later steps may then take up to 0.1 lux more from each.
@@ -177,22 +193,27 @@ fn check_no_rival_is_better(made: Show, max_work: Size) -> Bool {
   printed = report.text(made.survey, choice)
   if printed.contains("might leave fewer underlit") { return false }
   aisle = goals.last() else panic("there's an aisle")
+  main_aisle = narrowed(made.survey, aisle)
   all_rivals = rivals(made, choice.levels)
   others = all_rivals.filter(rival => {
     is_lit(aisle, choice.levels)
       or is_lit(aisle, rival)
-      or share(aisle, rival) >= share(aisle, choice.levels)
+      or share(main_aisle, rival) >= share(main_aisle, choice.levels)
   })
 
   counts = lit_counts(goals, choice.levels)
   expect others.all(rival => lit_counts(goals, rival) <= counts)
   if printed.contains("cut short") { return false }
   if not is_lit(aisle, choice.levels) {
-    expect all_rivals.all(rival => share(aisle, rival) <= most_share(aisle, choice.levels))
+    expect all_rivals.all(
+      rival => share(main_aisle, rival) <= most_share(main_aisle, choice.levels)
+    )
   }
 
   lit = goals.filter(goal => is_lit(goal, choice.levels))
-  underlit = goals.filter(goal => goal.kind != :walkway and not is_lit(goal, choice.levels))
+  underlit = goals
+    .filter(goal => goal.kind != :walkway and not is_lit(goal, choice.levels))
+    .map(goal => narrowed(made.survey, goal))
   most = underlit.sum(goal => most_share(goal, choice.levels))
   for rival in others {
     if lit.all(goal => is_lit(goal, rival)) {

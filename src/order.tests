@@ -35,11 +35,6 @@ fn hundredths(spot: Spot, levels: [Level]) -> Int {
   spot[0] * levels[0] + spot[1] * levels[1] + spot[2] * levels[2]
 }
 
-fn main_hundredths(spot: Spot, levels: [Level]) -> Int {
-  best = max(spot[0], max(spot[1], spot[2]))
-  [0, 1, 2].sum(at => if best <= 4 * spot[at] { spot[at] * levels[at] } else { 0 })
-}
-
 fn Need.tenths(self, levels: [Level]) -> Int {
   min(hundredths(@spots[0], levels), hundredths(@spots[1], levels)) / 10
 }
@@ -52,17 +47,39 @@ fn Need.essential_lux(self) -> Int { @lux * @quarters / 4 }
 
 fn Need.has_essential(self, levels: [Level]) -> Bool { @gets(@essential_lux(), levels) }
 
-// The share of its minimum that it gets from its main circuits.
-fn Need.share(self, levels: [Level]) -> F64 {
-  reached = min(main_hundredths(@spots[0], levels), main_hundredths(@spots[1], levels))
-  F64(reached) / F64(100 * @lux)
-}
-
 // The search works to 0.11 lux, and the later steps may then take up to 0.1 lux more from each.
 fn Need.closeness(self) -> F64 { 0.21 / F64(@lux) }
 
 fn Show.is_safe(self, levels: [Level]) -> Bool {
   @caps.all(cap => hundredths(cap.spot, levels) <= 100 * cap.lux)
+}
+
+fn Show.is_usable(self, circuit: Int) -> Bool {
+  @caps.all(each => each.spot[circuit] * max(@lowest[circuit], 1) <= 100 * each.lux)
+}
+
+fn Show.is_main_at(self, need: Need, spot: Spot, circuit: Int) -> Bool {
+  var best = 0
+  for other in 0..3 {
+    if @is_usable(other) { best = max(best, spot[other]) }
+  }
+
+  @is_usable(circuit) and 4 * spot[circuit] >= min(need.lux, best)
+}
+
+fn Show.is_main(self, need: Need, circuit: Int) -> Bool {
+  need.spots.any(spot => @is_main_at(need, spot, circuit))
+}
+
+// The share of its minimum that it gets from its main circuits.
+fn Show.share(self, need: Need, levels: [Level]) -> F64 {
+  reached = need.spots.map(spot => [0, 1, 2].sum(at => if @is_main_at(need, spot, at) {
+    spot[at] * levels[at]
+  } else {
+    0
+  }))
+
+  F64(min(reached[0], reached[1])) / F64(100 * need.lux)
 }
 
 // A test runs both with no lowest levels and with these.
@@ -126,7 +143,7 @@ fn Show.walkway_score(self, levels: [Level]) -> ([Int; 2], F64) {
     @needs.count(need => need.kind == :walkway and need.has_essential(levels)),
     @needs.count(need => need.kind == :walkway and need.is_met(levels)),
   ]
-  (counts, @sum_underlit_walkways(levels, need => need.share(levels)))
+  (counts, @sum_underlit_walkways(levels, need => @share(need, levels)))
 }
 
 fn Show.counts(self, is_counted: fn(Need) -> Bool) -> List<Int> {
@@ -157,7 +174,7 @@ fn Show.check(self) {
   others_score = @others_score(levels)
   met = @needs.filter(need => need.kind != :walkway and need.is_met(levels))
   underlit = @needs.filter(need => need.kind != :walkway and not need.is_met(levels))
-  most_shares = underlit.sum(need => need.share(levels) + need.closeness())
+  most_shares = underlit.sum(need => @share(need, levels) + need.closeness())
   for rival in @rivals() {
     for_walkways = @walkway_score(rival)
     expect for_walkways <= (walkway_counts, most_walkway_shares)
@@ -165,7 +182,7 @@ fn Show.check(self) {
     for_others = @others_score(rival)
     expect for_others <= others_score
     if for_others == others_score and met.all(need => need.is_met(rival)) {
-      expect underlit.sum(need => need.share(rival)) <= most_shares
+      expect underlit.sum(need => @share(need, rival)) <= most_shares
     }
   }
 }
@@ -247,19 +264,20 @@ test "things that compete give way in order, and ties are left to the later step
 }
 
 // Whether it would lose its minimum, its essential light, or light from one of its main circuits.
-fn Need.relies_on(self, circuit: Int, levels: [Level]) -> Bool {
+fn Show.is_needed_by(self, need: Need, circuit: Int, levels: [Level]) -> Bool {
   var without = copy levels
   without[circuit] = 0
-  if @is_met(levels) { return not @is_met(without) }
-  is_main = @spots.any(spot => spot.all(other => other <= 4 * spot[circuit]))
-  @has_essential(without) != @has_essential(levels)
-    or (is_main and (@share(without) < @share(levels) or @tenths(without) < @tenths(levels)))
+  if need.is_met(levels) { return not need.is_met(without) }
+  is_dimmer =
+    @share(need, without) < @share(need, levels) or need.tenths(without) < need.tenths(levels)
+  need.has_essential(without) != need.has_essential(levels)
+    or (is_dimmer and @is_main(need, circuit))
 }
 
 fn Show.check_every_circuit_is_needed(self) {
   levels = @choice().levels
   for circuit, level in levels {
-    expect level == 0 or @needs.any(need => need.relies_on(circuit, levels))
+    expect level == 0 or @needs.any(need => @is_needed_by(need, circuit, levels))
   }
 }
 

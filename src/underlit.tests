@@ -22,12 +22,6 @@ fn hundredths(spot: Spot, levels: [Level]) -> Int {
   spot[0] * levels[0] + spot[1] * levels[1] + spot[2] * levels[2]
 }
 
-fn is_main(spot: Spot, circuit: Int) -> Bool { spot.all(other => other <= 4 * spot[circuit]) }
-
-fn main_hundredths(spot: Spot, levels: [Level]) -> Int {
-  [0, 1, 2].sum(circuit => if is_main(spot, circuit) { spot[circuit] * levels[circuit] } else { 0 })
-}
-
 fn Need.min_lux(self) -> Int {
   if @is_hopeless { 6000 * @lux } else { @lux }
 }
@@ -38,14 +32,36 @@ fn Need.tenths(self, levels: [Level]) -> Int {
 
 fn Need.is_met(self, levels: [Level]) -> Bool { @tenths(levels) >= 10 * @min_lux() }
 
-// The share of its minimum that it gets from its main circuits.
-fn Need.share(self, levels: [Level]) -> F64 {
-  reached = min(main_hundredths(@spots[0], levels), main_hundredths(@spots[1], levels))
-  F64(reached) / F64(100 * @min_lux())
-}
-
 fn Show.is_safe(self, levels: [Level]) -> Bool {
   @drawings.all(drawing => hundredths(drawing.spot, levels) <= 100 * drawing.max_lux)
+}
+
+fn Show.is_usable(self, circuit: Int) -> Bool {
+  @drawings.all(each => each.spot[circuit] * max(@lowest[circuit], 1) <= 100 * each.max_lux)
+}
+
+fn Show.is_main_at(self, need: Need, spot: Spot, circuit: Int) -> Bool {
+  var best = 0
+  for other in 0..3 {
+    if @is_usable(other) { best = max(best, spot[other]) }
+  }
+
+  @is_usable(circuit) and 4 * spot[circuit] >= min(need.min_lux(), best)
+}
+
+fn Show.is_main(self, need: Need, circuit: Int) -> Bool {
+  need.spots.any(spot => @is_main_at(need, spot, circuit))
+}
+
+// The share of its minimum that it gets from its main circuits.
+fn Show.share(self, need: Need, levels: [Level]) -> F64 {
+  reached = need.spots.map(spot => [0, 1, 2].sum(at => if @is_main_at(need, spot, at) {
+    spot[at] * levels[at]
+  } else {
+    0
+  }))
+
+  F64(min(reached[0], reached[1])) / F64(100 * need.min_lux())
 }
 
 // A test runs both with no lowest levels and with the show's own.
@@ -102,7 +118,7 @@ test "a step up on a main circuit can't safely raise an underlit reading" (drawn
     raised[circuit] += 1
     while show.flickers(circuit, raised[circuit]) { raised[circuit] += 1 }
     for need in show.needs {
-      if need.is_met(levels) or not need.spots.any(spot => is_main(spot, circuit)) { continue }
+      if need.is_met(levels) or not show.is_main(need, circuit) { continue }
       expect need.tenths(raised) == need.tenths(levels) or not show.is_safe(raised)
     }
   }
@@ -131,7 +147,7 @@ fn Show.met_count(self, kind: Kind, levels: [Level]) -> Int {
 // How many walkways reach their minimums, and then how near the others come.
 fn Show.walkway_score(self, levels: [Level]) -> (Int, F64) {
   shares = @needs.sum(need => if need.kind == :walkway and not need.is_met(levels) {
-    need.share(levels)
+    @share(need, levels)
   } else {
     0.0
   })
@@ -160,11 +176,11 @@ fn Show.check_walkways_come_first(self) {
     // Nor could one have had more light at the cost of just labels and works.
     spares_walkways = @needs.all(need => {
       if need.kind != :walkway or need.is_met(rival) { return true }
-      not need.is_met(levels) and need.share(rival) >= need.share(levels)
+      not need.is_met(levels) and @share(need, rival) >= @share(need, levels)
     })
 
     if spares_walkways {
-      expect underlit.all(need => need.share(rival) <= need.share(levels) + need.closeness())
+      expect underlit.all(need => @share(need, rival) <= @share(need, levels) + need.closeness())
     }
   }
 }
@@ -174,13 +190,13 @@ fn Show.check_the_rest_come_next(self) {
   others = @needs.filter(need => need.kind != :walkway)
   met = others.filter(need => need.is_met(levels))
   underlit = others.filter(need => not need.is_met(levels))
-  most = underlit.sum(need => need.share(levels) + need.closeness())
+  most = underlit.sum(need => @share(need, levels) + need.closeness())
   for rival in @rivals() {
     if @walkway_score(rival) < @walkway_score(levels) { continue }
     expect (@met_count(:label, rival), @met_count(:display, rival))
       <= (@met_count(:label, levels), @met_count(:display, levels))
     if met.all(need => need.is_met(rival)) {
-      expect underlit.sum(need => need.share(rival)) <= most
+      expect underlit.sum(need => @share(need, rival)) <= most
     }
   }
 }
