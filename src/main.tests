@@ -984,3 +984,42 @@ test "a strong flood that can be dimmed doesn't keep a label's own lamp off" wit
     }
   })
 }
+
+test "if just one of an aisle's two lamps can be on, it is, before a label's" with scenarios {
+  aisle_lux = each(20, 40)
+  with_tool(() => {
+    lamps = [
+      steady_from("100", floor_lamp("west", 2.0, 4000)),
+      steady_from("100", floor_lamp("east", 6.0, 3000)),
+      wall_lamp("label", 3.5, 1.3, 110, 15),
+    ]
+    input = long_room(lamps, heron_x: 4.0, label_lux: 100, aisle_lux: aisle_lux)
+    expect run_command("-", input: input) == CommandResult {
+      exit_code: 1,
+      stdout: """
+        Dimmers
+        Circuit  Lamps  Level
+        west         1   100%
+        east         1     0%
+        label        1     3%
+
+        Works, in lux at the brightest point
+        Work   Direct  Reflected  Total  Limit
+        Heron    49.4        0.0   49.4   50.0
+
+        Labels, in lux at the dimmest point
+        Label  Direct  Reflected  Total  Minimum
+        1        60.3        0.0   60.3    100.0  underlit
+
+        Walkways, in lux at the dimmest point
+        Walkway  Direct  Reflected  Total  Minimum
+        aisle       8.1        0.0    8.1     {aisle_lux}.0  underlit
+
+        Every work is within its limit. Underlit:
+          label "1" gets 60.3 of 100.0 lux: held back by the limit on "Heron"
+          walkway "aisle" gets 8.1 of {aisle_lux}.0 lux: held back by the limit on "Heron"
+
+        """,
+    }
+  })
+}
