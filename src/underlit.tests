@@ -322,3 +322,24 @@ test "describing a flood that can't be switched on never dims anything" (
   if flood[0] * max(lowest, 1) <= 5000 { return }
   expect surveyed.goals[0].reading(dimming.choose(surveyed).levels).total.units >= 10 * own_lux - 2
 }
+
+// Each end of an aisle has a strong lamp, which spills onto the other end. The third is a label's.
+test "an aisle reads as high as its own lamps can safely make it, whatever a label needs" (
+  drawings: [Drawing; 2],
+  spills: [Wanted; 2],
+  label_lux: Wanted,
+  lowest: [Level; 3],
+) {
+  ends: [Spot; 2] = [[400, spills[0], 0], [spills[1], 400, 0]]
+  aisle = Need { kind: :walkway, spots: ends, lux: 150, is_hopeless: false }
+  label = Need {
+    kind: :label,
+    spots: [[0, 0, 200], [0, 0, 200]],
+    lux: label_lux,
+    is_hopeless: false,
+  }
+
+  show = Show { drawings, needs: [aisle, label], lowest, is_hurried: false }.each_way()
+  reached = aisle.tenths(show.choice().levels)
+  expect show.rivals().all(rival => min(aisle.tenths(rival), 1500) <= reached + 2)
+}
