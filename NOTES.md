@@ -29,12 +29,12 @@ None.
 - More readable labels are better than all of them nearly so. One that can't be helped may be left very dim, if its light would cost another label its minimum.
 - A circuit stays off if its lowest level would put a work or a label over its limit, however dark that leaves something.
 - A circuit with no `lowest_level` is judged at 1%, so it's nothing's main circuit if that much would break a limit.
-- Stray light doesn't count when underlit things share a work's allowance: each point counts only its main circuits.
+- Stray light doesn't count when underlit things share a work's allowance: each counts only its main circuits.
 - A work is lit for display only if it's given a `min_lux`.
 - Works and labels are measured at points at most 5 cm apart, and walkways at floor level at most 25 cm apart, edges included. A grid has about 10,000 points at most, so the gaps are wider on a work or a label of over 25 square meters, or a walkway of over 625. All three are measured more finely in narrow beams, and works and labels on both sides of a shadow's edge. A work, or a label that has a limit, is also measured at its center, as near as it gets to each lamp's hot spot, and more finely beside bright spots and where it sees one past a partition. A strip of light or shadow that's under 2 micrometers wide is ignored.
 - What one percent of a circuit gives a point is rounded up to a millionth of a lux, and all later sums are exact. So a work or a label whose limit is 0 turns off every circuit that reaches it at all.
-- A thing's main circuits are those of any of its points, and its reading is the total that's printed. Other circuits are turned up to make something readable or to give it its essential light, but not to make it a little less underlit.
-- "Held back by" names the works and labels that go over their limits as a thing's best circuits are turned up, a step at a time, once it reads higher. One across the room is named if it's so near its limit that stray light puts it over. Others may be in the way after those.
+- A thing's reading is the total that's printed. Circuits other than its main ones are turned up to make something readable or to give it its essential light, but not to make it a little less underlit.
+- "Held back by" names the works and labels that go over their limits as the circuits that give a thing the most light are turned up, a step at a time, once it reads higher. That includes a circuit that can't be on. One across the room is named if it's so near its limit that stray light puts it over. Others may be in the way after those.
 - A circuit isn't kept on for an underlit thing if it adds under 0.01 lux and doesn't change the reading.
 - Light that the search leaves to spare goes to underlit walkways first, and then by README.md's six groups, each in the description's order.
 - If several sets of walkways are equally large, the one is lit that leaves the others nearest their minimums. Labels only choose among ways that are as good for the walkways.

@@ -156,7 +156,9 @@ Only levels that the circuits can take are considered, here and in the rest of t
 
 Steps 2 and 4 settle how many, and later steps choose which. Something whose essential light is out of reach takes part in later steps like anything else. Essential light that's only just in reach can take stray light from the whole room, at the cost of many things in later groups. Lowering that `essential_lux` gives their light back.
 
-A circuit that would break a limit by itself at its lowest level is nothing's best or main circuit. Any other is one of a thing's main circuits if, at 100%, it would give one of the thing's points a quarter of the minimum, or a quarter of what that point's best circuit would, whichever is less. Steps 3 and 6 each raise the sum of the shares that their underlit things get of their minimums from those circuits, to within about 0.2 lux each. So a walkway whose minimum is out of reach can take all the light that the limits allow, and leave many labels underlit. Lowering its `min_lux` gives that light back.
+A circuit that would break a limit by itself at its lowest level is nothing's best or main circuit. Any other is one of a thing's main circuits if, at 100%, it would give one of the thing's points a quarter of the minimum, or a quarter of what that point's best circuit would, whichever is less. All of a thing's main circuits count at all of its points.
+
+Steps 3 and 6 each raise the sum of the shares that their underlit things get of their minimums from those circuits, to within about 0.2 lux each. So a walkway whose minimum is out of reach can take all the light that the limits allow, and leave many labels underlit. Lowering its `min_lux` gives that light back.
 
 The search is exact for a small room, but is cut short in a hard one, such as some with 40 circuits and most with a hundred. A work whose `min_lux` equals its `max_lux` can make even a small room hard. If that may have left something below its essential light, underlit, or dimmer than step 3 or 6 would, the report says so. If it may only have cost some lumens, it doesn't. A search that's cut short never gives up what an earlier step gained.
 

@@ -288,26 +288,23 @@ fn Survey.usable_circuits(self) -> List<Size> {
   usable
 }
 
-fn Goal.has_main_source(self, point: Point, circuit: Size, usable: [Size]) -> Bool {
-  gain = point.shares[circuit].total()
-  400 * gain >= microlux(@min_lux) or usable.all(other => point.shares[other].total() <= 4 * gain)
-}
-
 fn Survey.main_circuits(self, goal: Goal) -> List<Size> {
   claim every circuit in 0..@circuits.size {
     result.has(circuit) == is_main_circuit(self, goal, circuit)
   }
 
   usable = @usable_circuits()
-  usable.filter(circuit => goal.points.any(point => goal.has_main_source(point, circuit, usable)))
+  usable.filter(circuit => goal.points.any(point => {
+    gain = point.shares[circuit].total()
+    400 * gain >= microlux(goal.min_lux)
+      or usable.all(other => point.shares[other].total() <= 4 * gain)
+  }))
 }
 
+// All of a goal's main circuits count at all of its points.
 pub fn Survey.with_main_light_only(self, goal: Goal) -> Goal {
-  usable = @usable_circuits()
-  points = goal.points.map(
-    point => point.with_only(usable.filter(circuit => goal.has_main_source(point, circuit, usable)))
-  )
-  Goal { ..goal, points }
+  circuits = @main_circuits(goal)
+  Goal { ..goal, points: goal.points.map(point => point.with_only(circuits)) }
 }
 
 // Returns the levels with the circuit a step higher, if that's safe and the goal reads higher.

@@ -135,7 +135,8 @@ fn narrowed(made: Survey, goal: Goal) -> Goal {
     is_safe(made.limits, alone)
   })
 
-  points = goal.points.map(spot => {
+  var is_main = List.filled(usable.size, false)
+  for spot in goal.points {
     gains = List.filled_by(usable.size, at => if usable[at] {
       spot.shares[at].direct + spot.shares[at].reflected
     } else {
@@ -143,13 +144,17 @@ fn narrowed(made: Survey, goal: Goal) -> Goal {
     })
 
     least = min(goal.min_lux.units * 1000, gains.max() else panic("there are circuits"))
-    Point {
-      shares: gains.map(gain => Share {
-        direct: if 4 * gain >= least { gain } else { 0 },
-        reflected: 0,
-      }),
+    for at, gain in gains {
+      if usable[at] and 4 * gain >= least { is_main[at] = true }
     }
-  })
+  }
+
+  var points = copy goal.points
+  for edit spot in points {
+    for at, edit each in spot.shares {
+      if not is_main[at] { each = Share { direct: 0, reflected: 0 } }
+    }
+  }
 
   Goal { ..goal, points }
 }

@@ -58,28 +58,26 @@ fn Show.is_usable(self, circuit: Int) -> Bool {
   @caps.all(each => each.spot[circuit] * max(@lowest[circuit], 1) <= 100 * each.lux)
 }
 
-fn Show.is_main_at(self, need: Need, spot: Spot, circuit: Int) -> Bool {
-  var best = 0
-  for other in 0..3 {
-    if @is_usable(other) { best = max(best, spot[other]) }
-  }
-
-  @is_usable(circuit) and 4 * spot[circuit] >= min(need.lux, best)
-}
-
 fn Show.is_main(self, need: Need, circuit: Int) -> Bool {
-  need.spots.any(spot => @is_main_at(need, spot, circuit))
+  @is_usable(circuit) and need.spots.any(spot => {
+    var best = 0
+    for other in 0..3 {
+      if @is_usable(other) { best = max(best, spot[other]) }
+    }
+
+    4 * spot[circuit] >= min(need.lux, best)
+  })
 }
 
 // The share of its minimum that it gets from its main circuits.
 fn Show.share(self, need: Need, levels: [Level]) -> F64 {
-  reached = need.spots.map(spot => [0, 1, 2].sum(at => if @is_main_at(need, spot, at) {
-    spot[at] * levels[at]
-  } else {
-    0
-  }))
+  var main: [Level; 3] = [0, 0, 0]
+  for at in 0..3 {
+    if @is_main(need, at) { main[at] = levels[at] }
+  }
 
-  F64(min(reached[0], reached[1])) / F64(100 * need.lux)
+  reached = min(hundredths(need.spots[0], main), hundredths(need.spots[1], main))
+  F64(reached) / F64(100 * need.lux)
 }
 
 // A test runs both with no lowest levels and with these.

@@ -10,7 +10,7 @@ const share_leeway = 1e-13
 // get unequal costs, which add up to less than this.
 const token_reserve_cost = 0.00001
 
-// `narrowed` is the same goal, with just the light of each point's main circuits.
+// `narrowed` is the same goal, with just the light of its main circuits.
 data Walkway { goal: Goal, narrowed: Goal }
 
 // This many of the walkways have to reach their minimums, and their shares have to add up to this
