@@ -12,6 +12,13 @@ pub const tolerance = 1e-9
 
 pub const upward: Vector = vec3(0.0, 0.0, 1.0)
 
+// The direction that has this cosine to the axis, and is this share of a full turn around it.
+pub fn tilted(axis: Vector, cosine: F64, turn: F64) -> Vector {
+  side = axis.unit_perpendicular() else panic("an axis has a length")
+  around = side.scale((tau * turn).cos()) + axis.cross(side).scale((tau * turn).sin())
+  axis.scale(cosine) + around.scale((1.0 - cosine * cosine).sqrt())
+}
+
 // The normal has a length of 1, and points to the plane's front.
 pub data Plane { normal: Vector, offset: F64 }
 

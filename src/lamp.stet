@@ -1,6 +1,7 @@
 // A spotlight is a point whose intensity falls with the angle from its axis, as a power of the
 // cosine. Its beam angle is the full width at which the intensity is half of the peak.
 import math { pi, tau }
+import random { Rng }
 import ./description { Mistake, Spotlight, in_space }
 import ./geometry { Plane, Vector }
 import ./room { Room, millimeter }
@@ -44,6 +45,15 @@ pub fn place(spotlight: Spotlight, number: Int, gallery: Room) -> Lamp {
 fn Lamp.candela(self, direction: Vector) -> F64 {
   cosine = @axis.dot(direction)
   if cosine > 0.0 { @peak_candela * cosine.pow(@exponent) } else { 0.0 }
+}
+
+pub fn Lamp.lumens(self) -> F64 { @peak_candela * tau / (@exponent + 1.0) }
+
+// Where a random ray of its light goes, and the chance of that for each steradian.
+pub fn Lamp.random_direction(self, edit rng: Rng) -> (Vector, F64) {
+  outside = 1.0 - rng.float()  // This share of its light is further from the axis.
+  cosine = outside.pow(1.0 / (@exponent + 1.0))
+  (geometry.tilted(@axis, cosine, rng.float()), (@exponent + 1.0) / tau * outside / cosine)
 }
 
 fn unit(vector: Vector) -> Vector { vector.normalize() else panic("the lamp is off the surface") }

@@ -55,11 +55,6 @@ pub fn Patch.halves(self) -> List<Patch> {
     .map(corners => Patch { ..self, center: geometry.center(corners), corners })
 }
 
-fn is_hung_on(panel: Surface, surface: Surface) -> Bool {
-  panel.shape.normal().dot(surface.shape.normal()) > 0.0
-    and room.overlap(panel.shape, surface.shape)
-}
-
 fn divide_surface(
   surface: Surface,
   gallery: Room,
@@ -69,7 +64,7 @@ fn divide_surface(
   var cells = grid(surface.shape, patch_size), patches = List<Patch>()
   for partition in gallery.partitions { cells = cut_along(cells, partition, patch_size / 2.0) }
   for panel in panels {
-    if not is_hung_on(panel, surface) { continue }
+    if not panel.is_hung_on(surface) { continue }
     for cell in take replace(edit cells, []) {
       covered = geometry.carve(cell, panel.shape.outline(), edit cells) else continue
       patches.push(new_patch(covered, Surface { ..surface, reflectance: panel.reflectance }))

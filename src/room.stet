@@ -61,10 +61,14 @@ pub fn Room.clearance(self, shape: Rectangle) -> F64 {
 }
 
 // Whether the two are in one plane and share some of it, so that light would be counted on both.
-pub fn overlap(first: Rectangle, second: Rectangle) -> Bool {
+fn overlap(first: Rectangle, second: Rectangle) -> Bool {
   corners = first.corners()
   corners.all(corner => second.plane().distance(corner).abs() < millimeter)
     and not geometry.is_plainly_outside(corners, second.outline())
+}
+
+pub fn Surface.is_hung_on(self, surface: Surface) -> Bool {
+  @shape.normal().dot(surface.shape.normal()) > 0.0 and overlap(@shape, surface.shape)
 }
 
 fn Room.add_partition(edit self, partition: description.Partition) {
