@@ -1,7 +1,7 @@
 # Notes
 
 ## Open questions
-None.
+- **Does the 5% apply to something that's far brighter than its minimum?** It's held to 5% of its reading instead. A label that needs 1 lux and gets 100 would otherwise have to be known to 0.05%, and ordinary rooms would warn.
 
 ## Rules that must always hold
 1. No work or label gets more light than its limit, at the whole percentages that are printed, whatever is essential or high in priority. Its measuring points and the patches around it are fine enough to find its brightest light as closely as README.md says, or the report warns that the patches are coarse.
@@ -19,10 +19,12 @@ None.
 13. No label or work is left below its essential light if some safe levels that serve the walkways as well would give them all theirs, unless the report says that the search was cut short.
 14. A search that's cut short never gives up what an earlier step gained.
 15. No circuit is left on if switching it off would lose nothing that README.md's steps count, unless rule 8 would turn it on again.
+16. Unless the report warns, no work or label really gets over 5% more than its limit, and no label that's called lit really gets over 5% less than its minimum.
 
 ## Other rules
 - A limit gets no margin for error in the calculation, so staff who want one should give a lower limit.
 - Coarse patches bring a warning, and the usual exit code.
+- If rays find one reading wrong, they correct the reflected light on everything in the room. They aren't used when the patches already bring the warning, or for a minimum of 0. They're random, but the same on every run.
 - A limit is for the brightest point, and a label's or a walkway's minimum is for its dimmest.
 - A walkway is judged at its measuring points, so a thin shadow only counts if it falls on one. Patches aren't split for it.
 - A dimmer's light is in proportion to its level. The levels have to be converted for a real dimmer that follows a curve.

@@ -4,6 +4,7 @@ import math { pi, tau }
 import random { Rng }
 import ./description { Mistake, Spotlight, in_space }
 import ./geometry { Plane, Vector }
+import ./light { Level }
 import ./room { Room, millimeter }
 
 // Directions that get less than this share of the peak are left out of the reflected light.
@@ -48,6 +49,10 @@ fn Lamp.candela(self, direction: Vector) -> F64 {
 }
 
 pub fn Lamp.lumens(self) -> F64 { @peak_candela * tau / (@exponent + 1.0) }
+
+pub fn Lamp.dimmed_to(self, level: Level) -> Lamp {
+  Lamp { ..self, peak_candela: @peak_candela * F64(level) / 100.0 }
+}
 
 // Where a random ray of its light goes, and the chance of that for each steradian.
 pub fn Lamp.random_direction(self, edit rng: Rng) -> (Vector, F64) {

@@ -67,7 +67,7 @@ pub fn Point.with_only(self, circuits: [Size]) -> Point {
   Point { shares }
 }
 
-fn Point.direct_light(self, levels: [Level]) -> Int {
+pub fn Point.direct_light(self, levels: [Level]) -> Int {
   var total = 0
   for circuit, share in @shares { total += share.direct * levels[circuit] }
   total

@@ -5,9 +5,9 @@
 import cli
 import io
 import system
+import ./audit
 import ./balance
 import ./description { Mistake }
-import ./dimming
 import ./patches { PatchCount, usual_count }
 import ./report
 import ./survey
@@ -38,11 +38,12 @@ fn main() -> u8 {
     return complain(:bad_input, "{e}")
   }
 
-  surveyed = survey.of(description.parse(source), options.patches) catch Mistake(mistake) {
+  (surveyed, choice) = audit.settle(
+    survey.of(description.parse(source), options.patches)
+  ) catch Mistake(mistake) {
     return complain(:bad_input, mistake.message)
   }
 
-  choice = dimming.choose(surveyed)
   io.write_stdout(report.text(surveyed, choice)) catch e {
     return complain(:lost_output, "the report is incomplete: {e}")
   }

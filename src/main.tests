@@ -1,6 +1,7 @@
 // These tests run the real main on a simulated machine.
 import tasks
 import server/scenarios { CommandResult, run_command, start_command }
+import ./dimming
 import ./figures { is_near }
 
 const alcove: Str = embed "../examples/alcove.json"
@@ -333,7 +334,7 @@ test "a description with a wrong digit is solved or refused" (place: u8, digit: 
   var source = copy alcove.bytes
   digit_positions = List.filled_by(source.size, at => at).filter(at => source[at].is_digit())
   source[digit_positions[Int(place) % digit_positions.size]] = digit
-  surveyed = survey.of(description.parse(source), 20) catch Mistake(_) { return }
+  surveyed = survey.of(description.parse(source), 20).survey catch Mistake(_) { return }
   levels = dimming.choose(surveyed).levels
   expect surveyed.limits.all(limit => limit.reading(levels).total <= limit.max_lux)
 }

@@ -2,9 +2,9 @@
 // bounces in a space that's narrower than a patch.
 import random { Rng }
 import vectors { vec3 }
+import ./audit
 import ./balance { Survey }
 import ./description { Gallery, Label, Spotlight, Walkway, Work }
-import ./dimming
 import ./figures { is_near }
 import ./light { Level, Lux, Reading }
 import ./patches
@@ -16,9 +16,9 @@ fn between(low: F64, high: F64, edit rng: Rng) -> F64 { low + (high - low) * rng
 
 // A program that always warned would pass without the check here.
 fn solved(gallery: Gallery) -> (Survey, List<Level>) {
-  surveyed = survey.of(gallery, patches.usual_count)
+  (surveyed, choice) = audit.settle(survey.of(gallery, patches.usual_count))
   expect not surveyed.is_rough
-  (surveyed, dimming.choose(surveyed).levels)
+  (surveyed, choice.levels)
 }
 
 fn check_reading(reading: Reading, traced_lux: F64, threshold: Lux) {

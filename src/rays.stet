@@ -14,8 +14,8 @@ import ./room { Room, Surface }
 // millions of rays, one would start that near a partition and pass through it.
 const touching = 1e-12
 
-// Each round follows this many times as many paths as the last, and at least so many for each lamp.
-const growth = 3.0
+// Each round adds this share of the paths so far, and at least so many for each lamp.
+const growth = 0.6
 const least_paths_per_lamp = 16
 
 // A surface, with the works and labels on it that have reflectances of their own.
@@ -127,24 +127,27 @@ fn Scene.join(self, lamp: Lamp, from_lamp: [Stop], from_point: [Stop]) -> F64 {
 // `error` is the standard error. `work` counts the joins that were tried, as a measure of time.
 pub data Estimate { lux: F64, error: F64, work: Int }
 
+// With one seed, every point gets the same paths from the lamp. So neighbors err alike, and the
+// brightest of them isn't just the luckiest.
 fn Scene.sample(
   self,
   lamp: Lamp,
   position: Vector,
   normal: Vector,
   paths: Int,
-  edit rng: Rng,
+  seed: u64,
 ) -> Estimate {
+  var lamp_rng = random.stream(seed, 0), point_rng = random.stream(seed, 1)
   var from_lamp = List<Stop>(), from_point = List<Stop>(), sum = 0.0, squares = 0.0, work = 0
   for _ in 0..paths {
     from_lamp.clear()
-    (beamed, likelihood) = lamp.random_direction(edit rng)
-    @follow(lamp.position, beamed, likelihood, edit rng, edit from_lamp)
+    (beamed, likelihood) = lamp.random_direction(edit lamp_rng)
+    @follow(lamp.position, beamed, likelihood, edit lamp_rng, edit from_lamp)
 
     from_point.clear()
     from_point.push(Stop { position, normal, reflectance: 1.0, spread: 0.0 })
-    gaze = matte_direction(normal, edit rng)
-    @follow(position, gaze, normal.dot(gaze) / pi, edit rng, edit from_point)
+    gaze = matte_direction(normal, edit point_rng)
+    @follow(position, gaze, normal.dot(gaze) / pi, edit point_rng, edit from_point)
 
     lux = lamp.lumens() * @join(lamp, from_lamp, from_point)
     sum += lux
@@ -160,35 +163,38 @@ fn Scene.sample(
 // A point that faces along the normal, and how hard to look for its light.
 pub data Probe { position: Vector, normal: Vector, seed: Int, first_paths: F64, max_work: Int }
 
-// Follows more and more paths, until the estimate is good enough or has taken `max_work`. Half of
-// them go to the lamps by their lumens, and half by how much their light varied in the last round.
-// Each round starts afresh, or a lamp whose first paths were unlucky would be counted too low.
+// Follows more and more paths, until the estimate is good enough or has taken `max_work`. In each
+// round, half of them go to the lamps by their lumens, and half by how much their light varied in
+// the round before.
 pub fn Scene.reflected(
   self,
   lamps: [Lamp],
   probe: Probe,
   is_enough: fn(Estimate) -> Bool,
 ) -> Estimate {
-  var rng = random.new(probe.seed), paths = probe.first_paths, work = 0
   var deviations = lamps.map(each => each.lumens())
+  var seeds = random.new(probe.seed), paths = probe.first_paths
+  var all_paths = 0.0, sum = 0.0, variance = 0.0, work = 0
   all_lumens = deviations.sum()
   loop {
-    var lux = 0.0, variance = 0.0
     all_deviations = deviations.sum()
     for at, each in lamps {
       by_lumens = each.lumens() / all_lumens
       by_deviation = if all_deviations > 0.0 { deviations[at] / all_deviations } else { by_lumens }
       share = (paths * (by_lumens + by_deviation) / 2.0).to_int() else panic("work is bounded")
       count = least_paths_per_lamp + share
-      part = @sample(each, probe.position, probe.normal, count, edit rng)
+      part = @sample(each, probe.position, probe.normal, count, seeds.next())
       deviations[at] = part.error * F64(count).sqrt()
-      lux += part.lux
-      variance += part.error * part.error
+
+      // A round's weight is fixed beforehand, so that luck in the earlier ones can't bias the mean.
+      sum += paths * part.lux
+      variance += (paths * part.error).powi(2)
       work += part.work
     }
 
-    estimate = Estimate { lux, error: variance.sqrt(), work }
+    all_paths += paths
+    estimate = Estimate { lux: sum / all_paths, error: variance.sqrt() / all_paths, work }
     if is_enough(estimate) or work >= probe.max_work { return estimate }
-    paths *= growth
+    paths = growth * all_paths
   }
 }

@@ -22,9 +22,9 @@ const negligible_lux = 0.05
 
 // What's looked for. The light between two points may go that way from their mean by `allowed`,
 // which is a share of a work's reading, or of a minimum.
-table Extreme | sign: F64 | allowed: F64 {
-  brightest   | 1.0       | 0.005
-  dimmest     | -1.0      | 0.015
+pub table Extreme | sign: F64 | allowed: F64 {
+  brightest       | 1.0       | 0.005
+  dimmest         | -1.0      | 0.015
 }
 
 // A cell that's this small, beside the detail of a lamp's light, can't hide a bulge from that lamp.
@@ -164,6 +164,9 @@ pub data Between { position: Vector, neighbors: [Neighbor; 4] }
 
 // Where something is measured.
 pub data Plan { positions: List<Vector>, between: List<Between> = [] }
+
+// In the order of the points that are measured by it.
+pub fn Plan.all_positions(self) -> List<Vector> { @positions + @between.map(each => each.position) }
 
 type Planner { plan: Plan, numbers: Map<Place, Size>, places_between: Set<Place> }
 

@@ -56,7 +56,7 @@ fn brightest_lux(gallery: Gallery, levels: [Level], columns: Int, rows: Int) -> 
 }
 
 fn read_lux(gallery: Gallery, levels: [Level]) -> F64 {
-  F64(survey.of(gallery, 1).limits[0].reading(levels).total.units) / 10.0
+  F64(survey.of(gallery, 1).survey.limits[0].reading(levels).total.units) / 10.0
 }
 
 test "a strip of light through a gap between two partitions is found, and kept within the limit" {
@@ -67,7 +67,7 @@ test "a strip of light through a gap between two partitions is found, and kept w
     partition("b", [2.04, 2.5], [2.3, 2.5], none),
   ]
   gallery.spotlights = [spotlight(0, [2.025, 0.5, 2.9], [2.4, 3.0, 1.4], 1500, 30.0)]
-  surveyed = survey.of(gallery, 100)
+  surveyed = survey.of(gallery, 100).survey
   levels = dimming.choose(surveyed).levels
   direct = F64(surveyed.limits[0].reading(levels).direct.units) / 10.0
   expect 40.0 <= brightest_lux(gallery, levels, 251, 41) <= direct <= 50.0
@@ -113,7 +113,7 @@ test "two narrow beams that overlap don't put a work over its limit between thei
   var gallery =
     black_room([], [1.975, 2.075].map(x => spotlight(0, [x, 1.5, 1.525], [x, 4.0, 1.525], 5, 4.0)))
   gallery.works[0].min_lux = 50
-  levels = dimming.choose(survey.of(gallery, 1)).levels
+  levels = dimming.choose(survey.of(gallery, 1).survey).levels
   expect 45.0 <= brightest_lux(gallery, levels, 101, 81) <= 50.0
 }
 
@@ -121,7 +121,7 @@ test "two narrow beams that overlap don't put a work on a partition over its lim
   lamps = [1.975, 2.075].map(x => spotlight(0, [x, 1.5, 1.525], [x, 4.0, 1.525], 5, 4.0))
   var gallery = hung_on_partition(black_room([], lamps))
   gallery.works[0].min_lux = 50
-  levels = dimming.choose(survey.of(gallery, 1)).levels
+  levels = dimming.choose(survey.of(gallery, 1).survey).levels
   expect 45.0 <= brightest_lux(gallery, levels, 101, 81) <= 50.0
 }
 
@@ -160,7 +160,7 @@ test "a work's center isn't lit past its limit to reach its minimum" {
     [-0.25, 0.25].map(x => spotlight(0, [2.0 + 2.0 * x, 2.0, 1.5], [2.0 + x, 4.0, 1.5], 300, 30.0))
   var gallery = black_room([], lamps)
   gallery.works[0] = Work { ..gallery.works[0], size: [0.45, 0.35], max_lux: 197.5, min_lux: 197.5 }
-  surveyed = survey.of(gallery, 1)
+  surveyed = survey.of(gallery, 1).survey
   expect 190 <= surveyed.goals[0].reading(dimming.choose(surveyed).levels).total <= 197.5
 }
 
@@ -175,7 +175,7 @@ test "every point at which a work's light is reported is one that its limit prot
   gallery.room = small_room(0.6)
   gallery.works[0].size = [F64(size[0]) / 100.0, F64(size[1]) / 100.0]
   gallery.works[0].min_lux = 30
-  surveyed = survey.of(gallery, 1)
+  surveyed = survey.of(gallery, 1).survey
   expect surveyed.goals[0].points.all(point => surveyed.limits[0].points.has(point))
 }
 

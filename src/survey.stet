@@ -3,13 +3,14 @@
 import parallel
 import ./balance { Circuit, Goal, Kind, Limit, Points, Priority, Survey, Threshold }
 import ./description { Gallery, Mistake, Reflectance, Spotlight }
-import ./geometry { Rectangle, Vector }
+import ./geometry { Rectangle }
 import ./glimpses
 import ./lamp { Lamp }
 import ./light { Gain, Point, Share }
 import ./patches { PatchCount }
 import ./placement
 import ./radiosity { Illuminance, Lamps, Solution }
+import ./rays { Scene }
 import ./refinement { Target }
 import ./room { Room, Surface }
 import ./sampling { Plan }
@@ -18,7 +19,19 @@ import ./sampling { Plan }
 const microlux_per_percent_of_lux = 10_000.0
 
 // Where something is measured. The title is for messages.
-data Site { title: Text, normal: Vector, plan: Plan }
+pub data Site { title: Text, shape: Rectangle, plan: Plan }
+
+// A survey, and what it takes to check it. The lamps and sites are in the order of its circuits,
+// limits and goals.
+pub data Study {
+  survey: Survey,
+  room: Room,
+  scene: Scene,
+  lamps: List<Lamps>,
+  limit_sites: List<Site>,
+  goal_sites: List<Site>,
+  patch_count: PatchCount,
+}
 
 // Where a limit is measured depends on the patches, and is decided after them.
 data HungLimit { name: Text, title: Text, max_lux: Threshold, shape: Rectangle, is_label: Bool }
@@ -47,7 +60,7 @@ fn Layout.add_panel(edit self, name: Str, shape: Rectangle, own_reflectance: Ref
   if own_reflectance is some(reflectance) { @panels.push(Surface { name, shape, reflectance }) }
 }
 
-fn gain(title: Str, lux: F64) -> Gain {
+pub fn gain(title: Str, lux: F64) -> Gain {
   if (lux * microlux_per_percent_of_lux).ceil().to_int() is some(number)
       and Gain.of(number) is some(fits) {
     return fits
@@ -57,9 +70,10 @@ fn gain(title: Str, lux: F64) -> Gain {
 }
 
 fn measure(solution: Solution, site: Site) -> Points {
-  measured = parallel.map(site.plan.positions, position => solution.light_at(position, site.normal))
+  normal = site.shape.normal()
+  measured = parallel.map(site.plan.positions, position => solution.light_at(position, normal))
   between = parallel.map(site.plan.between, point => {
-    direct = solution.direct_at(point.position, site.normal)
+    direct = solution.direct_at(point.position, normal)
     List.filled_by(direct.size, circuit => Illuminance {
       direct: direct[circuit],
       reflected: point.neighbors.sum(
@@ -127,7 +141,7 @@ fn lay_out(gallery: Gallery, space: Room, lamps: [Lamp]) -> Layout {
     })
 
     if work.min_lux is some(min_lux) {
-      site = Site { title, normal: shape.normal(), plan: Plan { positions: [shape.center()] } }
+      site = Site { title, shape, plan: Plan { positions: [shape.center()] } }
       layout.goals.push(GoalSite {
         name: work.name,
         kind: :display,
@@ -150,7 +164,7 @@ fn lay_out(gallery: Gallery, space: Room, lamps: [Lamp]) -> Layout {
     }
 
     plan = sampling.plan_label(space, shape, lamps, light.to_float(label.min_lux))
-    site = Site { title, normal: shape.normal(), plan }
+    site = Site { title, shape, plan }
     layout.goals.push(GoalSite {
       name: label.name,
       kind: :label,
@@ -165,7 +179,7 @@ fn lay_out(gallery: Gallery, space: Room, lamps: [Lamp]) -> Layout {
     title = "walkway \"{walkway.name}\""
     shape = placement.lay(space, title, walkway)
     plan = sampling.plan_walkway(space, shape, lamps, light.to_float(walkway.min_lux))
-    site = Site { title, normal: shape.normal(), plan }
+    site = Site { title, shape, plan }
     layout.goals.push(GoalSite {
       name: walkway.name,
       kind: :walkway,
@@ -179,9 +193,9 @@ fn lay_out(gallery: Gallery, space: Room, lamps: [Lamp]) -> Layout {
 }
 
 // Everything is placed before the slow work begins, so that a mistake is reported at once.
-pub fn of(gallery: Gallery, patch_count: PatchCount) -> Survey {
+pub fn of(gallery: Gallery, patch_count: PatchCount) -> Study {
   claim if succeeds {
-    every spotlight in gallery.spotlights { is_protected(spotlight, result.circuits) }
+    every spotlight in gallery.spotlights { is_protected(spotlight, result.survey.circuits) }
   }
 
   space = room.build(gallery.room, gallery.partitions)
@@ -192,17 +206,19 @@ pub fn of(gallery: Gallery, patch_count: PatchCount) -> Survey {
   refined = refinement.refine(space, divided, all_lamps, layout.targets, patch_count)
   solution = radiosity.solve(space, refined.patches, lamps)
   glows = solution.glows()
-  Survey {
+  limit_sites = layout.limits.map(each => {
+    columns = glimpses.columns(space, each.shape, glows, light.to_float(each.max_lux))
+    plan = sampling.plan_work(space, each.shape, all_lamps, refined.patches, columns)
+    Site { title: each.title, shape: each.shape, plan }
+  })
+
+  survey = Survey {
     circuits,
-    limits: layout.limits.map(each => {
-      columns = glimpses.columns(space, each.shape, glows, light.to_float(each.max_lux))
-      plan = sampling.plan_work(space, each.shape, all_lamps, refined.patches, columns)
-      Limit {
-        name: each.name,
-        max_lux: each.max_lux,
-        points: measure(solution, Site { title: each.title, normal: each.shape.normal(), plan }),
-        is_label: each.is_label,
-      }
+    limits: List.filled_by(layout.limits.size, at => Limit {
+      name: layout.limits[at].name,
+      max_lux: layout.limits[at].max_lux,
+      points: measure(solution, limit_sites[at]),
+      is_label: layout.limits[at].is_label,
     }),
     goals: layout.goals.map(each => Goal {
       name: each.name,
@@ -213,5 +229,15 @@ pub fn of(gallery: Gallery, patch_count: PatchCount) -> Survey {
       essential_lux: each.essential_lux else 0,
     }),
     is_rough: not (refined.is_complete and patches.is_enough(space, patch_count)),
+  }
+
+  Study {
+    survey,
+    scene: Scene(space, layout.panels),
+    room: space,
+    lamps,
+    limit_sites,
+    goal_sites: layout.goals.map(each => each.site),
+    patch_count,
   }
 }

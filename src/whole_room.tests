@@ -53,7 +53,7 @@ fn gallery_with(track: [TrackLamp; 2]) -> Gallery {
 
 test "between its measuring points, a work is at most 2% over its limit" (track: [TrackLamp; 2]) {
   gallery = gallery_with(track)
-  levels = dimming.choose(survey.of(gallery, patch_count)).levels
+  levels = dimming.choose(survey.of(gallery, patch_count).survey).levels
   space = room.build(gallery.room, [])
   circuits: List<radiosity.Lamps> = gallery.spotlights.map(each => [lamp.place(each, 1, space)])
   solution =
@@ -75,7 +75,7 @@ fn readable_count(surveyed: Survey, levels: [Level]) -> Int {
 }
 
 test "no safe levels make more labels readable than the chosen ones" (track: [TrackLamp; 2]) {
-  surveyed = survey.of(gallery_with(track), patch_count)
+  surveyed = survey.of(gallery_with(track), patch_count).survey
   choice = dimming.choose(surveyed)
   expect choice.meets_most
 
