@@ -251,6 +251,15 @@ fn Audit.correct(edit self, levels: [Level]) {
   }
 }
 
+// A circuit may be off only because its light was misjudged, which wouldn't show at these levels.
+// So if something is underlit, this tries such circuits at 100%, and returns those levels if it
+// was.
+fn Audit.misjudged_if_on(self, levels: [Level]) -> List<Level>? {
+  if not levels.has(0) or @survey.goals.all(goal => goal.is_met(levels)) { return none }
+  raised: List<Level> = levels.map(level => if level == 0 { 100 } else { level })
+  if @check(raised) == :wrong { raised } else { none }
+}
+
 // Chooses levels, and returns the survey that they were chosen by. It's marked as rough unless rays
 // bear out its readings at those levels.
 pub fn settle(study: Study) -> (Survey, Choice) {
@@ -266,10 +275,12 @@ pub fn settle(study: Study) -> (Survey, Choice) {
     choice = dimming.choose(audit.survey)
     if audit.survey.is_rough { return (audit.survey, choice) }
     verdict = audit.check(choice.levels)
-    if verdict != :wrong or audit.corrections == max_corrections {
+    if verdict == :wrong and audit.corrections < max_corrections {
+      audit.correct(choice.levels)
+    } else if audit.corrections == 0 and audit.misjudged_if_on(choice.levels) is some(raised) {
+      audit.correct(raised)
+    } else {
       return (Survey { ..audit.survey, is_rough: verdict != :right }, choice)
     }
-
-    audit.correct(choice.levels)
   }
 }

@@ -130,3 +130,14 @@ test "a label's minimum is corrected as exactly when it has a far higher limit" 
     within: 1.5,
   )
 }
+
+// At the chosen levels the room would be dark, and rays would agree that it is.
+test "a lamp on a plain switch isn't left off for light that it doesn't really give" {
+  var gallery = washed_room(max_lux: 200)
+  gallery.spotlights[0].lowest_level = 100
+  gallery.works[0].min_lux = none
+  var misled = studied(gallery)
+  expect settle(misled).1.levels == [100]
+  misjudge(edit misled.survey.limits[0].points, 300)
+  expect settle(misled).1.levels == [100]
+}
