@@ -26,7 +26,7 @@
 - Coarse patches bring a warning, and the usual exit code.
 - If rays find one reading wrong, they correct the reflected light on everything in the room. They aren't used when the patches already bring the warning, or for a minimum of 0. They're random, but the same on every run.
 - A limit is for the brightest point, and a label's or a walkway's minimum is for its dimmest.
-- A walkway is judged at its measuring points, so a thin shadow only counts if it falls on one. Patches aren't split for it.
+- A walkway is judged at its measuring points, so a thin shadow only counts if it falls on one. Patches aren't split for it, but rays check it.
 - A dimmer's light is in proportion to its level. The levels have to be converted for a real dimmer that follows a curve.
 - More readable labels are better than all of them nearly so. One that can't be helped may be left very dim, if its light would cost another label its minimum.
 - A circuit stays off if its lowest level would put a work or a label over its limit, however dark that leaves something.
