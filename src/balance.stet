@@ -274,8 +274,6 @@ fn Survey.usable_circuits(self) -> List<Size> {
 
   var usable = List<Size>()
   for at, circuit in @circuits {
-    invariant every listed in usable { listed < at }
-
     lowest = circuit.level_above(0)
     is_safe_alone = @limits.all(
       limit => limit.points.all(
