@@ -120,27 +120,27 @@ In examples/priorities.json, the label's lamp spills onto the drawing:
 
     tmp/light-balance examples/priorities.json
 
-Giving the label its minimum would leave the drawing 15.8 lux. But essential light comes before a label's or a work's minimum, whatever their priorities, so the report ends with:
+Giving the label its minimum would leave the drawing 17.0 lux. But essential light comes before a label's or a work's minimum, whatever their priorities, so the report ends with:
 
 ```text
 Works that have a minimum, in lux at the center
 Work   Direct  Reflected  Total  Minimum
-Heron    24.5        5.6   30.1     30.0
+Heron    24.7        5.9   30.6     30.0
 
 Labels, in lux at the dimmest point
 Label  Direct  Reflected  Total  Minimum
-1        76.0        5.7   81.7    100.0  underlit
+1        76.2        5.9   82.1    100.0  underlit
 
 Labels that have a limit, in lux at the brightest point
 Label  Direct  Reflected  Total  Limit
-1        90.3        5.7   96.0  150.0
+1        90.6        5.9   96.5  150.0
 
 Walkways, in lux at the dimmest point
 Walkway  Direct  Reflected  Total  Minimum
-aisle      14.6        5.7   20.3     20.0
+aisle      15.4        5.9   21.3     20.0
 
 Every work is within its limit. Underlit:
-  label "1" gets 81.7 of 100.0 lux: held back by the limit on "Heron"
+  label "1" gets 82.1 of 100.0 lux: held back by the limit on "Heron"
 ```
 
 If something is below its essential light, its line says so. Labels' limits are named after any works':

@@ -32,7 +32,7 @@ expect_exit 1 "$PROGRAM" - < "$examples/gallery.json"
 diff first out
 
 expect_exit 1 "$PROGRAM" "$examples/priorities.json"
-expect_text out 'label "1" gets 81.7 of 100.0 lux: held back by the limit on "Heron"'
+expect_text out 'label "1" gets 82.1 of 100.0 lux: held back by the limit on "Heron"'
 
 expect_exit 2 "$PROGRAM" missing
 expect_text err 'no such file or folder'
