@@ -1,6 +1,9 @@
 // These tests run the real main on a simulated machine.
 import tasks
 import server/scenarios { CommandResult, run_command, start_command }
+import ./command/black_rooms {
+  BlackRoom, floor_lamp, label, lamp, partition, walkway, wall_lamp, work,
+}
 import ./dimming
 import ./figures { is_near }
 
@@ -10,6 +13,8 @@ const gallery: Str = embed "../examples/gallery.json"
 fn with_tool(scene: fn()) {
   scenarios.run(main, autostart: false, files: [("alcove.json", alcove)], scene)
 }
+
+fn run_on(room: BlackRoom) -> CommandResult { run_command("-", input: room.json()) }
 
 fn run_changed(original: Str, replacement: Str) -> CommandResult {
   run_command("- --patches 200", input: alcove.replace(original, replacement))
@@ -94,19 +99,19 @@ test "a label that conflicts with a work is listed, and the exit code is 1" with
   })
 }
 
-// The alcove in black, with a wide lamp whose light on the aisle also spills onto the drawing.
-fn black_alcove(floor_lumens: Int, aisle_lux: Int) -> Text {
-  alcove
-    .replace(`0.2, "ceiling": 0.8, "walls": 0.6`, `0, "ceiling": 0, "walls": 0`)
-    .replace(`[2, 1.2, 2.9], "aim": [2, 1.2, 0]`, `[2, 1.5, 2.9], "aim": [2, 1.5, 0]`)
-    .replace(`900, "beam": 60`, "{floor_lumens}, \"beam\": 100")
-    .replace(`[0.5, 1.2], "to": [3.5, 1.2]`, `[1, 1.2], "to": [3, 1.2]`)
-    .replace(`"min_lux": 20`, "\"min_lux\": {aisle_lux}")
+// The lamps of the label and of the aisle both spill onto the drawing.
+fn shared_drawing(floor_lumens: Int, aisle_lux: Int) -> BlackRoom {
+  BlackRoom {
+    spotlights: [wall_lamp("label", 2.6, 1.3, 150, 15), floor_lamp("floor", 2.0, floor_lumens)],
+    works: [work("Heron", 2.0, 1.5, `"max_lux": 50`)],
+    labels: [label("1", 2.6, `"min_lux": 100`)],
+    walkways: [walkway("aisle", 1.0, 3.0, "\"min_lux\": {aisle_lux}")],
+  }
 }
 
 test "a walkway whose lamp is too weak gets all of it, before a label" with scenarios {
   with_tool(() => {
-    expect run_command("-", input: black_alcove(1200, 50)) == CommandResult {
+    expect run_on(shared_drawing(floor_lumens: 1200, aisle_lux: 50)) == CommandResult {
       exit_code: 1,
       stdout: """
         Dimmers
@@ -137,7 +142,7 @@ test "a walkway whose lamp is too weak gets all of it, before a label" with scen
 
 test "a walkway that a work holds back gets what's safe, before a label" with scenarios {
   with_tool(() => {
-    expect run_command("-", input: black_alcove(2400, 70)) == CommandResult {
+    expect run_on(shared_drawing(floor_lumens: 2400, aisle_lux: 70)) == CommandResult {
       exit_code: 1,
       stdout: """
         Dimmers
@@ -168,12 +173,14 @@ test "a walkway that a work holds back gets what's safe, before a label" with sc
 
 test "a walkway that no lamp reaches costs a label nothing" with scenarios {
   with_tool(() => {
-    screen = `{"name": "screen", "from": [4, 0], "to": [4, 3], "reflectance": 0}`
-    walled_off = black_alcove(1200, 50)
-      .replace(`"width": 4`, `"width": 6`)
-      .replace(`[1, 1.2], "to": [3, 1.2]`, `[4.5, 1.2], "to": [5.5, 1.2]`)
-      .replace(`"works"`, "\"partitions\": [{screen}], \"works\"")
-    expect run_command("-", input: walled_off) == CommandResult {
+    room = BlackRoom {
+      ..shared_drawing(floor_lumens: 1200, aisle_lux: 50),
+      width: 6,
+      partitions: [partition("screen", [4.0, 0.0], [4.0, 3.0])],
+      walkways: [walkway("aisle", 4.5, 5.5, `"min_lux": 50`)],
+    }
+
+    expect run_on(room) == CommandResult {
       exit_code: 1,
       stdout: """
         Dimmers
@@ -281,20 +288,24 @@ test "a low partition can't cross a screen through the label on it" with scenari
 
 test "a partition may be behind a work, at its edge or below it" with scenarios {
   with_tool(() => {
-    screened = """
-      \{"room": \{"width": 4, "depth": 4, "height": 3,
-                "reflectance": \{"floor": 0, "ceiling": 0, "walls": 0}},
-       "partitions": [
-         \{"name": "screen", "from": [1, 3], "to": [3.5, 3], "reflectance": 0},
-         \{"name": "brace", "from": [2, 3], "to": [2, 4], "reflectance": 0},
-         \{"name": "baffle", "from": [1.75, 3], "to": [1.75, 2.7], "reflectance": 0},
-         \{"name": "rail", "from": [2.1, 3], "to": [2.1, 2.5], "height": 1, "reflectance": 0}],
-      """
-    contents = alcove[(alcove.find_bytes(`"spotlights"`) else panic("it has lamps"))..].replace(
-      `[0.5, 1.2], "to": [3.5, 1.2]`,
-      `[1.5, 1.2], "to": [2.5, 1.2]`,
-    )
-    expect run_command("-", input: screened + contents) == CommandResult {
+    room = BlackRoom {
+      depth: 4,
+      partitions: [
+        partition("screen", [1.0, 3.0], [3.5, 3.0]),
+        partition("brace", [2.0, 3.0], [2.0, 4.0]),
+        partition("baffle", [1.75, 3.0], [1.75, 2.7]),
+        partition("rail", [2.1, 3.0], [2.1, 2.5], height: "1"),
+      ],
+      spotlights: [
+        wall_lamp("label", 2.6, 1.3, 150, 15),
+        floor_lamp("floor", 2.0, 900, beam: 60, y: 1.2),
+      ],
+      works: [work("Heron", 2.0, 1.5, `"max_lux": 50`)],
+      labels: [label("1", 2.6, `"min_lux": 100`)],
+      walkways: [walkway("aisle", 1.5, 2.5, `"min_lux": 20`)],
+    }
+
+    expect run_on(room) == CommandResult {
       stdout: """
         Dimmers
         Circuit  Lamps  Level
@@ -349,57 +360,15 @@ test "damaged input doesn't hang or crash the reader" (position: u16, new_byte: 
   )
 }
 
-// A black room of 4 m by 3 m, with these lists of JSON objects.
-fn black_room(spotlights: [Text], works: [Text], labels: [Text], walkways: [Text]) -> Text {
-  """
-    \{"room": \{"width": 4, "depth": 3, "height": 3,
-              "reflectance": \{"floor": 0, "ceiling": 0, "walls": 0}},
-     "spotlights": [{spotlights.join(", ")}], "works": [{works.join(", ")}],
-     "labels": [{labels.join(", ")}], "walkways": [{walkways.join(", ")}]}
-    """
-}
-
-fn wall_lamp(circuit: Str, x: F64, aim_z: F64, lumens: Int, beam: Int) -> Text {
-  """
-    \{"circuit": "{circuit}", "at": [{x}, 1.8, 2.9], "aim": [{x}, 3, {aim_z}],
-     "lumens": {lumens}, "beam": {beam}}
-    """
-}
-
-fn floor_lamp(circuit: Str, x: F64, lumens: Int) -> Text {
-  """
-    \{"circuit": "{circuit}", "at": [{x}, 1.5, 2.9], "aim": [{x}, 1.5, 0],
-     "lumens": {lumens}, "beam": 100}
-    """
-}
-
-fn work(name: Str, x: F64, z: F64, fields: Str) -> Text {
-  """
-    \{"name": "{name}", "at": [{x}, 3, {z}], "facing": "south", "size": [0.5, 0.4], {fields}}
-    """
-}
-
-fn label(name: Str, x: F64, fields: Str) -> Text {
-  """
-    \{"name": "{name}", "at": [{x}, 3, 1.3], "facing": "south", "size": [0.15, 0.1], {fields}}
-    """
-}
-
-fn walkway(name: Str, west: F64, east: F64, fields: Str) -> Text {
-  """
-    \{"name": "{name}", "from": [{west}, 1.2], "to": [{east}, 1.2], "width": 1, {fields}}
-    """
-}
-
 test "a label's limit keeps its lamp from being used to light a work" with scenarios {
   with_tool(() => {
-    input = black_room(
-      [floor_lamp("flood", 2.0, 2400), wall_lamp("label", 2.7, 1.3, 300, 20)],
-      [work("Harbor", 2.3, 1.4, `"max_lux": 400, "min_lux": 110`)],
-      [label("1", 2.7, `"min_lux": 100, "max_lux": 150`)],
-      [],
-    )
-    expect run_command("-", input: input) == CommandResult {
+    room = BlackRoom {
+      spotlights: [floor_lamp("flood", 2.0, 2400), wall_lamp("label", 2.7, 1.3, 300, 20)],
+      works: [work("Harbor", 2.3, 1.4, `"max_lux": 400, "min_lux": 110`)],
+      labels: [label("1", 2.7, `"min_lux": 100, "max_lux": 150`)],
+    }
+
+    expect run_on(room) == CommandResult {
       stdout: """
         Dimmers
         Circuit  Lamps  Level
@@ -431,13 +400,14 @@ test "a label's limit keeps its lamp from being used to light a work" with scena
 
 test "a label's limit holds back even a walkway, and is named" with scenarios {
   with_tool(() => {
-    input = black_room(
-      [wall_lamp("label", 2.8, 1.3, 100, 15), floor_lamp("floor", 2.0, 2400)],
-      [work("Harbor", 2.0, 1.5, `"max_lux": 200`)],
-      [label("1", 2.8, `"min_lux": 20, "max_lux": 30`)],
-      [walkway("aisle", 1.0, 3.0, `"min_lux": 50`)],
-    )
-    expect run_command("-", input: input) == CommandResult {
+    room = BlackRoom {
+      spotlights: [wall_lamp("label", 2.8, 1.3, 100, 15), floor_lamp("floor", 2.0, 2400)],
+      works: [work("Harbor", 2.0, 1.5, `"max_lux": 200`)],
+      labels: [label("1", 2.8, `"min_lux": 20, "max_lux": 30`)],
+      walkways: [walkway("aisle", 1.0, 3.0, `"min_lux": 50`)],
+    }
+
+    expect run_on(room) == CommandResult {
       exit_code: 1,
       stdout: """
         Dimmers
@@ -470,19 +440,18 @@ test "a label's limit holds back even a walkway, and is named" with scenarios {
 }
 
 // The label's lamp spills onto the drawing, so they can't both reach their minimums.
-fn heron_and_label(heron_fields: Str, label_fields: Str) -> Text {
-  black_room(
-    [wall_lamp("drawing", 2.0, 1.5, 300, 24), wall_lamp("label", 2.57, 1.3, 200, 15)],
-    [work("Heron", 2.0, 1.5, `"max_lux": 50, ` + heron_fields)],
-    [label("1", 2.57, label_fields)],
-    [],
-  )
+fn heron_and_label(heron_fields: Str, label_fields: Str) -> BlackRoom {
+  BlackRoom {
+    spotlights: [wall_lamp("drawing", 2.0, 1.5, 300, 24), wall_lamp("label", 2.57, 1.3, 200, 15)],
+    works: [work("Heron", 2.0, 1.5, `"max_lux": 50, ` + heron_fields)],
+    labels: [label("1", 2.57, label_fields)],
+  }
 }
 
 test "a work of high priority comes before a label" with scenarios {
   with_tool(() => {
-    input = heron_and_label(`"min_lux": 30, "priority": "high"`, `"min_lux": 100`)
-    expect run_command("-", input: input) == CommandResult {
+    room = heron_and_label(`"min_lux": 30, "priority": "high"`, `"min_lux": 100`)
+    expect run_on(room) == CommandResult {
       exit_code: 1,
       stdout: """
         Dimmers
@@ -512,11 +481,11 @@ test "a work of high priority comes before a label" with scenarios {
 
 test "a low work's essential light comes before a high label's minimum" with scenarios {
   with_tool(() => {
-    input = heron_and_label(
+    room = heron_and_label(
       `"min_lux": 30, "essential_lux": 20, "priority": "low"`,
       `"min_lux": 100, "essential_lux": 80, "priority": "high"`,
     )
-    expect run_command("-", input: input) == CommandResult {
+    expect run_on(room) == CommandResult {
       exit_code: 1,
       stdout: """
         Dimmers
@@ -547,16 +516,16 @@ test "a low work's essential light comes before a high label's minimum" with sce
 
 test "minimums choose which label gets its essential light, and the exit code is 4" with scenarios {
   with_tool(() => {
-    input = black_room(
-      [wall_lamp("left", 1.5, 1.3, 300, 30), wall_lamp("right", 2.7, 1.3, 300, 30)],
-      [work("Heron", 2.0, 1.5, `"max_lux": 50`).replace("[0.5, 0.4]", "[0.2, 0.2]")],
-      [
+    room = BlackRoom {
+      spotlights: [wall_lamp("left", 1.5, 1.3, 300, 30), wall_lamp("right", 2.7, 1.3, 300, 30)],
+      works: [work("Heron", 2.0, 1.5, `"max_lux": 50`, size: [0.2, 0.2])],
+      labels: [
         label("1", 1.5, `"min_lux": 100, "essential_lux": 70`),
         label("2", 2.7, `"min_lux": 100, "essential_lux": 90`),
       ],
-      [],
-    )
-    expect run_command("-", input: input) == CommandResult {
+    }
+
+    expect run_on(room) == CommandResult {
       exit_code: 4,
       stdout: """
         Dimmers
@@ -583,16 +552,16 @@ test "minimums choose which label gets its essential light, and the exit code is
 
 test "one walkway's essential light comes before another's minimum" with scenarios {
   with_tool(() => {
-    input = black_room(
-      [floor_lamp("west", 1.0, 4000), floor_lamp("east", 3.2, 4000)],
-      [work("Heron", 2.0, 1.5, `"max_lux": 50`)],
-      [],
-      [
+    room = BlackRoom {
+      spotlights: [floor_lamp("west", 1.0, 4000), floor_lamp("east", 3.2, 4000)],
+      works: [work("Heron", 2.0, 1.5, `"max_lux": 50`)],
+      walkways: [
         walkway("steps", 0.3, 1.0, `"min_lux": 120, "essential_lux": 50`),
         walkway("ramp", 3.0, 3.7, `"min_lux": 70`),
       ],
-    )
-    expect run_command("-", input: input) == CommandResult {
+    }
+
+    expect run_on(room) == CommandResult {
       exit_code: 1,
       stdout: """
         Dimmers
@@ -620,13 +589,14 @@ test "one walkway's essential light comes before another's minimum" with scenari
 
 test "an underlit walkway comes before a label's essential light" with scenarios {
   with_tool(() => {
-    input = black_room(
-      [wall_lamp("label", 2.6, 1.3, 200, 15), floor_lamp("floor", 2.0, 1200)],
-      [work("Heron", 2.0, 1.5, `"max_lux": 50`)],
-      [label("1", 2.6, `"min_lux": 100, "essential_lux": 60, "priority": "high"`)],
-      [walkway("aisle", 1.0, 3.0, `"min_lux": 50, "essential_lux": 20`)],
-    )
-    expect run_command("-", input: input) == CommandResult {
+    room = BlackRoom {
+      spotlights: [wall_lamp("label", 2.6, 1.3, 200, 15), floor_lamp("floor", 2.0, 1200)],
+      works: [work("Heron", 2.0, 1.5, `"max_lux": 50`)],
+      labels: [label("1", 2.6, `"min_lux": 100, "essential_lux": 60, "priority": "high"`)],
+      walkways: [walkway("aisle", 1.0, 3.0, `"min_lux": 50, "essential_lux": 20`)],
+    }
+
+    expect run_on(room) == CommandResult {
       exit_code: 4,
       stdout: """
         Dimmers
@@ -657,34 +627,29 @@ test "an underlit walkway comes before a label's essential light" with scenarios
 
 test "essential light that's above the minimum is refused" with scenarios {
   with_tool(() => {
-    input = heron_and_label(`"min_lux": 30, "essential_lux": 30.1`, `"min_lux": 100`)
-    expect run_command("-", input: input) == CommandResult {
+    room = heron_and_label(`"min_lux": 30, "essential_lux": 30.1`, `"min_lux": 100`)
+    expect run_on(room) == CommandResult {
       exit_code: 2,
       stderr: "light-balance: work \"Heron\" has an essential_lux that's above its min_lux\n",
     }
   })
 }
 
-fn steady_from(lowest_level: Str, spotlight: Str) -> Text {
-  spotlight.replace(`"beam"`, "\"lowest_level\": {lowest_level}, \"beam\"")
-}
-
-fn strong_label_lamp(lowest_level: Str) -> Text {
-  black_room(
-    [
+fn strong_label_lamp(lowest_level: Str) -> BlackRoom {
+  BlackRoom {
+    spotlights: [
       wall_lamp("drawing", 2.0, 1.5, 100, 30),
-      steady_from(lowest_level, wall_lamp("label", 3.2, 1.3, 1200, 15)),
+      wall_lamp("label", 3.2, 1.3, 1200, 15, lowest_level: lowest_level),
     ],
-    [work("Heron", 2.0, 1.5, `"max_lux": 50, "min_lux": 30`)],
-    [label("1", 3.2, `"min_lux": 100`)],
-    [],
-  )
+    works: [work("Heron", 2.0, 1.5, `"max_lux": 50, "min_lux": 30`)],
+    labels: [label("1", 3.2, `"min_lux": 100`)],
+  }
 }
 
 test "a label that needs 5% of a lamp that's steady from 10% gets 10%" with scenarios {
   with_tool(() => {
-    input = strong_label_lamp("10")
-    expect run_command("-", input: input) == CommandResult {
+    room = strong_label_lamp("10")
+    expect run_on(room) == CommandResult {
       stdout: """
         Dimmers
         Circuit  Lamps  Level
@@ -712,18 +677,18 @@ test "a label that needs 5% of a lamp that's steady from 10% gets 10%" with scen
 
 test "a circuit is held to the highest of its lamps' lowest levels" with scenarios {
   with_tool(() => {
-    input = black_room(
-      [
-        steady_from("10", wall_lamp("labels", 0.8, 1.3, 1200, 15)),
-        steady_from("15", wall_lamp("labels", 3.2, 1.3, 1200, 15)),
-        steady_from("0", wall_lamp("labels", 3.6, 1.3, 600, 15)),
-        steady_from("20", wall_lamp("drawing", 2.0, 1.5, 100, 30)),
+    room = BlackRoom {
+      spotlights: [
+        wall_lamp("labels", 0.8, 1.3, 1200, 15, lowest_level: "10"),
+        wall_lamp("labels", 3.2, 1.3, 1200, 15, lowest_level: "15"),
+        wall_lamp("labels", 3.6, 1.3, 600, 15, lowest_level: "0"),
+        wall_lamp("drawing", 2.0, 1.5, 100, 30, lowest_level: "20"),
       ],
-      [work("Heron", 2.0, 1.5, `"max_lux": 50, "min_lux": 30`)],
-      [label("1", 0.8, `"min_lux": 100`), label("2", 3.2, `"min_lux": 100`)],
-      [],
-    )
-    expect run_command("-", input: input) == CommandResult {
+      works: [work("Heron", 2.0, 1.5, `"max_lux": 50, "min_lux": 30`)],
+      labels: [label("1", 0.8, `"min_lux": 100`), label("2", 3.2, `"min_lux": 100`)],
+    }
+
+    expect run_on(room) == CommandResult {
       stdout: """
         Dimmers
         Circuit  Lamps  Level
@@ -752,16 +717,16 @@ test "a circuit is held to the highest of its lamps' lowest levels" with scenari
 
 test "a lamp on a plain switch is fully on, and one that nothing needs stays off" with scenarios {
   with_tool(() => {
-    input = black_room(
-      [
-        steady_from("10", wall_lamp("drawing", 2.0, 1.5, 100, 30)),
-        steady_from("100", wall_lamp("label", 3.2, 1.3, 80, 15)),
+    room = BlackRoom {
+      spotlights: [
+        wall_lamp("drawing", 2.0, 1.5, 100, 30, lowest_level: "10"),
+        wall_lamp("label", 3.2, 1.3, 80, 15, lowest_level: "100"),
       ],
-      [work("Heron", 2.0, 1.5, `"max_lux": 50`)],
-      [label("1", 3.2, `"min_lux": 100`)],
-      [],
-    )
-    expect run_command("-", input: input) == CommandResult {
+      works: [work("Heron", 2.0, 1.5, `"max_lux": 50`)],
+      labels: [label("1", 3.2, `"min_lux": 100`)],
+    }
+
+    expect run_on(room) == CommandResult {
       stdout: """
         Dimmers
         Circuit  Lamps  Level
@@ -785,16 +750,16 @@ test "a lamp on a plain switch is fully on, and one that nothing needs stays off
 
 test "a flood stays off when a downlight can do its job with fewer lumens" with scenarios {
   with_tool(() => {
-    input = black_room(
-      [
-        steady_from("25", floor_lamp("flood", 2.0, 9000).replace(`"beam": 100`, `"beam": 60`)),
+    room = BlackRoom {
+      spotlights: [
+        floor_lamp("flood", 2.0, 9000, beam: 60, lowest_level: "25"),
         floor_lamp("downlight", 2.0, 1500),
       ],
-      [work("Heron", 2.0, 1.5, `"max_lux": 200`)],
-      [],
-      [walkway("aisle", 1.5, 2.5, `"min_lux": 20`)],
-    )
-    expect run_command("-", input: input) == CommandResult {
+      works: [work("Heron", 2.0, 1.5, `"max_lux": 200`)],
+      walkways: [walkway("aisle", 1.5, 2.5, `"min_lux": 20`)],
+    }
+
+    expect run_on(room) == CommandResult {
       stdout: """
         Dimmers
         Circuit    Lamps  Level
@@ -818,19 +783,19 @@ test "a flood stays off when a downlight can do its job with fewer lumens" with 
 
 test "a lowest level holds with essential light and priorities" with scenarios {
   with_tool(() => {
-    input = black_room(
-      [
-        steady_from("30", wall_lamp("wash", 3.2, 1.3, 300, 40)),
-        wall_lamp("label", 3.6, 1.3, 100, 8).replace("[3.6, 1.8,", "[3.2, 1.8,"),
+    room = BlackRoom {
+      spotlights: [
+        wall_lamp("wash", 3.2, 1.3, 300, 40, lowest_level: "30"),
+        lamp("label", [3.2, 1.8, 2.9], [3.6, 3.0, 1.3], 100, 8),
       ],
-      [work("Heron", 2.0, 1.5, `"max_lux": 50`)],
-      [
+      works: [work("Heron", 2.0, 1.5, `"max_lux": 50`)],
+      labels: [
         label("1", 3.0, `"min_lux": 15, "essential_lux": 10, "priority": "high"`),
         label("2", 3.6, `"min_lux": 100, "essential_lux": 50`),
       ],
-      [],
-    )
-    expect run_command("-", input: input) == CommandResult {
+    }
+
+    expect run_on(room) == CommandResult {
       stdout: """
         Dimmers
         Circuit  Lamps  Level
@@ -856,7 +821,7 @@ test "a lowest level holds with essential light and priorities" with scenarios {
 test "a lowest level that's above 100 or isn't whole is refused" with scenarios {
   (typed, reason) = each(("101", "must be 0 to 100"), ("7.5", "must be a whole number"))
   with_tool(() => {
-    expect run_command("-", input: strong_label_lamp(typed)) == CommandResult {
+    expect run_on(strong_label_lamp(typed)) == CommandResult {
       exit_code: 2,
       stderr: "light-balance: \"spotlights[1].lowest_level\": {reason}\n",
     }
@@ -872,25 +837,21 @@ test "a label stays dark, with the reason, if its lamp's lowest level would harm
   })
 }
 
-// A black room of 8 m by 3 m, with a label and an aisle down its middle.
-fn long_room(spotlights: [Text], heron_x: F64, label_lux: Int, aisle_lux: Int) -> Text {
-  black_room(
-    spotlights,
-    [work("Heron", heron_x, 1.5, `"max_lux": 50`)],
-    [label("1", 3.5, "\"min_lux\": {label_lux}")],
-    [walkway("aisle", 1.0, 7.0, "\"min_lux\": {aisle_lux}").replace("1.2]", "1.5]")],
-  ).replace(`"width": 4`, `"width": 8`)
-}
-
 test "a label's lamp is off when the aisle's lamp lights the label too" with scenarios {
   with_tool(() => {
-    lamps = [
-      steady_from("100", floor_lamp("west", 2.0, 4000)),
-      steady_from("50", floor_lamp("east", 6.0, 4000)),
-      steady_from("100", wall_lamp("label", 3.5, 1.3, 15, 15)),
-    ]
-    input = long_room(lamps, heron_x: 6.0, label_lux: 25, aisle_lux: 30)
-    expect run_command("-", input: input) == CommandResult {
+    room = BlackRoom {
+      width: 8,
+      spotlights: [
+        floor_lamp("west", 2.0, 4000, lowest_level: "100"),
+        floor_lamp("east", 6.0, 4000, lowest_level: "50"),
+        wall_lamp("label", 3.5, 1.3, 15, 15, lowest_level: "100"),
+      ],
+      works: [work("Heron", 6.0, 1.5, `"max_lux": 50`)],
+      labels: [label("1", 3.5, `"min_lux": 25`)],
+      walkways: [walkway("aisle", 1.0, 7.0, `"min_lux": 30`, y: 1.5)],
+    }
+
+    expect run_on(room) == CommandResult {
       exit_code: 1,
       stdout: """
         Dimmers
@@ -922,16 +883,16 @@ test "a label's lamp is off when the aisle's lamp lights the label too" with sce
 test "a flood that can never be switched on doesn't keep a label's own lamp off" with scenarios {
   (lumens, lux) = each((50, "86.0"), (12, "20.6"))
   with_tool(() => {
-    input = black_room(
-      [
+    room = BlackRoom {
+      spotlights: [
         wall_lamp("label", 3.2, 1.3, lumens, 15),
-        steady_from("100", wall_lamp("flood", 2.8, 1.3, 6000, 60)),
+        wall_lamp("flood", 2.8, 1.3, 6000, 60, lowest_level: "100"),
       ],
-      [work("Heron", 2.0, 1.5, `"max_lux": 50`)],
-      [label("1", 3.2, `"min_lux": 100`)],
-      [],
-    )
-    expect run_command("-", input: input) == CommandResult {
+      works: [work("Heron", 2.0, 1.5, `"max_lux": 50`)],
+      labels: [label("1", 3.2, `"min_lux": 100`)],
+    }
+
+    expect run_on(room) == CommandResult {
       exit_code: 1,
       stdout: """
         Dimmers
@@ -957,13 +918,13 @@ test "a flood that can never be switched on doesn't keep a label's own lamp off"
 
 test "a strong flood that can be dimmed doesn't keep a label's own lamp off" with scenarios {
   with_tool(() => {
-    input = black_room(
-      [wall_lamp("label", 2.6, 1.3, 52, 15), wall_lamp("flood", 2.0, 1.5, 6000, 40)],
-      [work("Heron", 2.0, 1.5, `"max_lux": 50`)],
-      [label("1", 2.6, `"min_lux": 100`)],
-      [],
-    )
-    expect run_command("-", input: input) == CommandResult {
+    room = BlackRoom {
+      spotlights: [wall_lamp("label", 2.6, 1.3, 52, 15), wall_lamp("flood", 2.0, 1.5, 6000, 40)],
+      works: [work("Heron", 2.0, 1.5, `"max_lux": 50`)],
+      labels: [label("1", 2.6, `"min_lux": 100`)],
+    }
+
+    expect run_on(room) == CommandResult {
       exit_code: 1,
       stdout: """
         Dimmers
@@ -990,13 +951,19 @@ test "a strong flood that can be dimmed doesn't keep a label's own lamp off" wit
 test "if just one of an aisle's two lamps can be on, it is, before a label's" with scenarios {
   aisle_lux = each(20, 40)
   with_tool(() => {
-    lamps = [
-      steady_from("100", floor_lamp("west", 2.0, 4000)),
-      steady_from("100", floor_lamp("east", 6.0, 3000)),
-      wall_lamp("label", 3.5, 1.3, 110, 15),
-    ]
-    input = long_room(lamps, heron_x: 4.0, label_lux: 100, aisle_lux: aisle_lux)
-    expect run_command("-", input: input) == CommandResult {
+    room = BlackRoom {
+      width: 8,
+      spotlights: [
+        floor_lamp("west", 2.0, 4000, lowest_level: "100"),
+        floor_lamp("east", 6.0, 3000, lowest_level: "100"),
+        wall_lamp("label", 3.5, 1.3, 110, 15),
+      ],
+      works: [work("Heron", 4.0, 1.5, `"max_lux": 50`)],
+      labels: [label("1", 3.5, `"min_lux": 100`)],
+      walkways: [walkway("aisle", 1.0, 7.0, "\"min_lux\": {aisle_lux}", y: 1.5)],
+    }
+
+    expect run_on(room) == CommandResult {
       exit_code: 1,
       stdout: """
         Dimmers
