@@ -1,7 +1,7 @@
 // These tests run the real main on a simulated machine, and so do those in command/, which has a
 // file for each subject. Here are the helpers that run it, the examples and the command line.
 import server/scenarios { CommandResult, run_command, start_command }
-import ./command/black_rooms { BlackRoom }
+import ./command/black_rooms { BlackRoom, label, wall_lamp, work }
 
 pub const alcove: Str = embed "../examples/alcove.json"
 pub const gallery: Str = embed "../examples/gallery.json"
@@ -103,6 +103,79 @@ test "fewer patches than usual bring a warning" with scenarios {
       Warning: the patches are coarse for this room, so a work may get more reflected light than is shown.
 
       """)
+  })
+}
+
+test "a file in another folder is read, and even a black room is warned of few patches"
+    with scenarios {
+  room = BlackRoom {
+    spotlights: [wall_lamp("drawing", 2.0, 1.5, 120, 30), wall_lamp("label", 3.2, 1.3, 160, 15)],
+    works: [work("Heron", 2.0, 1.5, `"max_lux": 50, "min_lux": 30`)],
+    labels: [label("1", 3.2, `"min_lux": 100`)],
+  }
+
+  scenarios.run(main, autostart: false, files: [("rooms/alcove.json", room.json())], () => {
+    expect run_command("rooms/alcove.json --patches 100") == CommandResult {
+      stdout: """
+        Dimmers
+        Circuit  Lamps  Level
+        drawing      1    40%
+        label        1    37%
+
+        Works, in lux at the brightest point
+        Work   Direct  Reflected  Total  Limit
+        Heron    37.2        0.0   37.2   50.0
+
+        Works that have a minimum, in lux at the center
+        Work   Direct  Reflected  Total  Minimum
+        Heron    30.6        0.0   30.6     30.0
+
+        Labels, in lux at the dimmest point
+        Label  Direct  Reflected  Total  Minimum
+        1       102.3        0.0  102.3    100.0
+
+        Every work is within its limit, and nothing is underlit.
+        Warning: the patches are coarse for this room, so a work may get more reflected light than is shown.
+
+        """,
+    }
+  })
+}
+
+test "a null counts as left out, and an accent tells two circuits apart" with scenarios {
+  with_tool(() => {
+    room = BlackRoom {
+      spotlights: [
+        wall_lamp("étude", 0.8, 1.3, 200, 15, lowest_level: "null"),
+        wall_lamp("etude", 3.2, 1.3, 120, 15),
+      ],
+      works: [work("Heron", 2.0, 1.5, `"max_lux": 50`)],
+      labels: [
+        label("1", 0.8, `"min_lux": 100, "essential_lux": null, "priority": null, "max_lux": null`),
+        label("2", 3.2, `"min_lux": 100`),
+      ],
+    }
+
+    expect run_on(room) == CommandResult {
+      stdout: """
+        Dimmers
+        Circuit  Lamps  Level
+        étude        1    30%
+        etude        1    49%
+
+        Works, in lux at the brightest point
+        Work   Direct  Reflected  Total  Limit
+        Heron     0.1        0.0    0.1   50.0
+
+        Labels, in lux at the dimmest point
+        Label  Direct  Reflected  Total  Minimum
+        1       103.2        0.0  103.2    100.0
+        2       101.1        0.0  101.1    100.0
+
+        Every work is within its limit, and nothing is underlit.
+
+        """,
+    }
   })
 }
 

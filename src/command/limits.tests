@@ -1,7 +1,7 @@
 // Reports in which the limit of a work or a label decides the levels.
 import server/scenarios { CommandResult }
 import /src/main { run_alcove_with, run_on, with_tool }
-import ./black_rooms { BlackRoom, floor_lamp, label, walkway, wall_lamp, work }
+import ./black_rooms { BlackRoom, floor_lamp, label, partition, walkway, wall_lamp, work }
 
 test "a work that may get no light leaves the room dark" with scenarios {
   with_tool(() => {
@@ -9,6 +9,40 @@ test "a work that may get no light leaves the room dark" with scenarios {
     expect printed.contains("label        1     0%\nfloor        1     0%\n")
     expect printed.contains(`label "1" gets 0.0 of 100.0 lux`)
     expect printed.contains(`walkway "aisle" gets 0.0 of 20.0 lux`)
+  })
+}
+
+test "a work that may get no light doesn't darken the other side of a wall" with scenarios {
+  with_tool(() => {
+    room = BlackRoom {
+      partitions: [partition("wall", [3.1, 0.0], [3.1, 3.0])],
+      spotlights: [wall_lamp("near", 2.6, 1.3, 150, 15), wall_lamp("beyond", 3.6, 1.3, 150, 15)],
+      works: [work("Heron", 2.0, 1.5, `"max_lux": 0`)],
+      labels: [label("1", 2.6, `"min_lux": 100`), label("2", 3.6, `"min_lux": 100`)],
+    }
+
+    expect run_on(room) == CommandResult {
+      exit_code: 1,
+      stdout: """
+        Dimmers
+        Circuit  Lamps  Level
+        near         1     0%
+        beyond       1    39%
+
+        Works, in lux at the brightest point
+        Work   Direct  Reflected  Total  Limit
+        Heron     0.0        0.0    0.0    0.0
+
+        Labels, in lux at the dimmest point
+        Label  Direct  Reflected  Total  Minimum
+        1         0.0        0.0    0.0    100.0  underlit
+        2       100.6        0.0  100.6    100.0
+
+        Every work is within its limit. Underlit:
+          label "1" gets 0.0 of 100.0 lux: held back by the limit on "Heron"
+
+        """,
+    }
   })
 }
 
@@ -85,6 +119,48 @@ test "a label's limit holds back even a walkway, and is named" with scenarios {
 
         Every work is within its limit. Underlit:
           walkway "aisle" gets 33.3 of 50.0 lux: held back by the limit on label "1"
+
+        """,
+    }
+  })
+}
+
+test "a work and a label that both hold something back are both named" with scenarios {
+  with_tool(() => {
+    room = BlackRoom {
+      spotlights: [wall_lamp("left", 1.2, 1.3, 200, 15), wall_lamp("wash", 2.4, 1.3, 1200, 60)],
+      works: [work("Heron", 2.0, 1.5, `"max_lux": 50`)],
+      labels: [
+        label("1", 1.2, `"min_lux": 100`),
+        label("2", 2.5, `"min_lux": 100`),
+        label("3", 2.75, `"min_lux": 20, "max_lux": 32`),
+      ],
+    }
+
+    expect run_on(room) == CommandResult {
+      exit_code: 1,
+      stdout: """
+        Dimmers
+        Circuit  Lamps  Level
+        left         1    27%
+        wash         1    19%
+
+        Works, in lux at the brightest point
+        Work   Direct  Reflected  Total  Limit
+        Heron    47.9        0.0   47.9   50.0
+
+        Labels, in lux at the dimmest point
+        Label  Direct  Reflected  Total  Minimum
+        1       101.1        0.0  101.1    100.0
+        2        28.9        0.0   28.9    100.0  underlit
+        3        25.2        0.0   25.2     20.0
+
+        Labels that have a limit, in lux at the brightest point
+        Label  Direct  Reflected  Total  Limit
+        3        31.2        0.0   31.2   32.0
+
+        Every work is within its limit. Underlit:
+          label "2" gets 28.9 of 100.0 lux: held back by the limit on "Heron" and label "3"
 
         """,
     }

@@ -24,6 +24,48 @@ test "bad input gets a reason, no report and the exit code 2" with scenarios {
   })
 }
 
+test "works can't be left out" with scenarios {
+  with_tool(() => {
+    input = """
+      \{"room": \{"width": 4, "depth": 3, "height": 3,
+                "reflectance": \{"floor": 0, "ceiling": 0, "walls": 0}},
+       "spotlights": [{wall_lamp("label", 3.2, 1.3, 160, 15)}],
+       "labels": [{label("1", 3.2, `"min_lux": 100`)}], "walkways": []}
+      """
+    expect run_command("-", input: input)
+      == CommandResult { exit_code: 2, stderr: "light-balance: \"works\": is needed\n" }
+  })
+}
+
+test "a label's limit can't be misspelled" with scenarios {
+  with_tool(() => {
+    room = BlackRoom {
+      spotlights: [wall_lamp("label", 3.2, 1.3, 160, 15)],
+      works: [work("Heron", 2.0, 1.5, `"max_lux": 50`)],
+      labels: [label("1", 3.2, `"min_lux": 100, "maxlux": 150`)],
+    }
+
+    run = run_on(room)
+    expect run.exit_code == 2 and run.stdout == ""
+    expect run.stderr.ends_with("maxlux isn't allowed here. Did you mean max_lux?\n")
+  })
+}
+
+test "a work can't overhang the end of its wall" with scenarios {
+  with_tool(() => {
+    room = BlackRoom {
+      spotlights: [wall_lamp("label", 3.2, 1.3, 160, 15)],
+      works: [work("Heron", 0.2, 1.5, `"max_lux": 50`)],
+      labels: [label("1", 3.2, `"min_lux": 100`)],
+    }
+
+    expect run_on(room) == CommandResult {
+      exit_code: 2,
+      stderr: "light-balance: work \"Heron\" doesn't fit on the north wall\n",
+    }
+  })
+}
+
 test "a stray space doesn't split a circuit in two" with scenarios {
   with_tool(() => {
     mistyped = gallery.replace(`"drawings", "at": [8.5`, `"drawings ", "at": [8.5`)
