@@ -1,8 +1,6 @@
 #!/usr/bin/env python3
 """Checks that more patches clear the warning about coarse ones, as README.md advises."""
-import json
-import os
-import subprocess
+from program import solve
 
 
 def corner(from_corner, lumens, beam):
@@ -17,13 +15,6 @@ def corner(from_corner, lumens, beam):
     }
 
 
-def warns(gallery, patches):
-    run = subprocess.run([os.environ["PROGRAM"], "-", "--patches", str(patches)], text=True,
-                         input=json.dumps(gallery), capture_output=True)
-    assert run.returncode in (0, 1) and run.stderr == "", run
-    return "Warning" in run.stdout
-
-
 for room in [(0.02, 900, 10), (0, 900, 24), (0, 900, 10), (0, 2000, 36)]:
-    assert warns(corner(*room), 3000), room
-    assert not warns(corner(*room), 6000), room
+    assert solve(corner(*room), patches=3000).warns, room
+    assert not solve(corner(*room), patches=6000).warns, room

@@ -1,9 +1,7 @@
 #!/usr/bin/env python3
 """Runs the built program on a show of 12 drawings that's lit from behind a false wall, with a circuit
 for each label. Different patches misjudge it differently, but the reports have to agree."""
-import json
-import os
-import subprocess
+from program import solve
 
 
 def show():
@@ -31,10 +29,9 @@ def show():
 
 
 def cove_level(patches):
-    run = subprocess.run([os.environ["PROGRAM"], "-", "--patches", str(patches)], text=True,
-                         input=json.dumps(show()), capture_output=True)
-    assert run.returncode == 0 and run.stderr == "" and "Warning" not in run.stdout, run
-    return int(run.stdout.splitlines()[2].split()[2].removesuffix("%"))
+    report = solve(show(), patches)
+    assert report.exit_code == 0 and not report.warns, report
+    return report.dimmers["cove"].level
 
 
 usual, finer = cove_level(3000), cove_level(4500)

@@ -1,8 +1,6 @@
 #!/usr/bin/env python3
 """Runs the built program on a wing with 40 works, 40 labels and 47 circuits, and checks the report."""
-import json
-import os
-import subprocess
+from program import solve
 
 WORKS, WIDTH, DEPTH = 40, 40, 12
 
@@ -34,17 +32,17 @@ def wing():
             "labels": labels, "walkways": [aisle]}
 
 
-run = subprocess.run([os.environ["PROGRAM"], "-"], input=json.dumps(wing()), text=True,
-                     capture_output=True)
-assert run.returncode == 1 and run.stderr == "", run
+report = solve(wing())
+assert report.exit_code == 1, report
 
-*tables, verdict = run.stdout.split("\n\n")
-dimmers, works, labels, walkways = ([row.split() for row in table.splitlines()[2:]] for table in tables)
-assert (len(dimmers), len(works), len(labels), len(walkways)) == (47, WORKS, WORKS, 1)
-assert all(0 <= int(row[2].removesuffix("%")) <= 100 for row in dimmers)
-assert all(float(row[3]) <= float(row[4]) for row in works)
-assert all(abs(float(row[1]) + float(row[2]) - float(row[3])) < 0.01 for row in works + labels + walkways)
+tables = report.dimmers, report.work_peaks, report.works, report.labels, report.label_peaks, report.walkways
+assert [len(table) for table in tables] == [47, WORKS, 0, WORKS, 0, 1], report
+assert all(0 <= dimmer.level <= 100 for dimmer in report.dimmers.values())
+assert all(peak.total <= peak.threshold for peak in report.work_peaks.values())
+for table in report.work_peaks, report.labels, report.walkways:
+    assert all(abs(lux.direct + lux.reflected - lux.total) < 0.01 for lux in table.values())
 
-too_dim = [row[0] for row in labels + walkways if float(row[3]) < float(row[4])]
-assert [line.split('"')[1] for line in verdict.splitlines()[1:]] == too_dim, verdict
-assert 0 < len(too_dim) < WORKS / 2 and "main" not in too_dim, too_dim
+too_dim = [(kind, name) for kind, table in (("label", report.labels), ("walkway", report.walkways))
+           for name, lux in table.items() if lux.total < lux.threshold]
+assert list(report.underlit) == too_dim and not report.is_cut_short and not report.warns, report
+assert 0 < len(too_dim) < WORKS / 2 and ("walkway", "main") not in too_dim, too_dim
