@@ -1,17 +1,12 @@
 // Compares the reading of a label or a walkway with its light all over, which is worked out without
 // the program's beams, shadows or measuring points. The rooms are black, so that's exact.
 import vectors { vec3 }
-import ./description { Gallery, Label, Partition, Position, Spotlight, Walkway }
+import ./description { Gallery, Label, Partition, Spotlight, Walkway }
 import ./dimming
 import ./light { Level }
-import ./rooms { partition, small_room }
+import ./rooms { partition, small_room, spotlight }
 import ./survey
 import ./tracer { Meter }
-
-// Circuits are named by their positions in `levels`.
-fn spotlight(circuit: Int, at: Position, aim: Position, lumens: Int, beam: F64) -> Spotlight {
-  Spotlight { circuit: "{circuit}", at, aim, lumens, beam }
-}
 
 fn label_room(screens: [Partition], spotlights: [Spotlight]) -> Gallery {
   Gallery {
@@ -40,7 +35,7 @@ fn corridor(length: F64, spacing: F64, beam: F64, circuit_count: Int) -> Gallery
     room: description.Room { ..small_room(0.0), width: length + 6.0 },
     spotlights: List.filled_by(count, at => {
       x = F64(at) * spacing
-      spotlight(at % circuit_count, [x, 2.0, 3.0], [x, 2.0, 0.0], 800, beam)
+      spotlight([x, 2.0, 3.0], [x, 2.0, 0.0], beam, 800, "{at % circuit_count}")
     }),
     works: [],
     walkways: [
@@ -58,7 +53,8 @@ fn meters_on_walkway(gallery: Gallery, count: Int) -> List<Meter> {
   })
 }
 
-// The reading may be high by 2% of the minimum, or of itself if that's more.
+// The reading may be high by 2% of the minimum, or of itself if that's more. Circuits have to be
+// named by their positions in `levels`.
 fn check_reading(gallery: Gallery, meters: [Meter], levels: [Level]? = none) {
   surveyed = survey.of(gallery, 1).survey
   used: List<Level> = if levels is some(given) {
@@ -73,18 +69,18 @@ fn check_reading(gallery: Gallery, meters: [Meter], levels: [Level]? = none) {
   }))
 
   goal = surveyed.goals[0]
-  (shown, wanted) = (F64(goal.reading(used).total.units) / 10.0, F64(goal.min_lux.units) / 10.0)
+  (shown, wanted) = (light.to_float(goal.reading(used).total), light.to_float(goal.min_lux))
   expect (lux.min() else panic("there are meters")) >= shown - 0.02 * max(shown, wanted)
 }
 
 test "a label isn't called readable with a partition's shadow across it" {
   fin = partition("fin", [1.99, 3.0], [2.005, 3.5], 2.5)
-  lamp = spotlight(0, [1.99, 2.0, 2.9], [2.0, 4.0, 1.3], 500, 20.0)
+  lamp = spotlight([1.99, 2.0, 2.9], [2.0, 4.0, 1.3], 20.0, 500, "0")
   check_reading(label_room([fin], [lamp]), meters_on_label())
 }
 
 test "a label isn't called readable when it's dim between two beams" {
-  lamps = [1.925, 2.075].map(x => spotlight(0, [x, 2.5, 1.3], [x, 4.0, 1.3], 20, 3.0))
+  lamps = [1.925, 2.075].map(x => spotlight([x, 2.5, 1.3], [x, 4.0, 1.3], 3.0, 20, "0"))
   check_reading(label_room([], lamps), meters_on_label())
 }
 
@@ -109,11 +105,11 @@ test "no part of a label gets less than its reading, but for 2%, at any levels" 
   lamps = List.filled_by(2, at => {
     aim_x = 1.94 + 0.12 * F64(at) + F64(pins[at].aim_x) / 1000.0
     spotlight(
-      at,
       [2.0 + F64(pins[at].x) / 200.0, 2.0, 2.0],
       [aim_x, 4.0, 1.3],
-      50,
       F64(pins[at].beam),
+      50,
+      "{at}",
     )
   })
 
@@ -141,7 +137,7 @@ test "no part of an open walkway gets less than its reading, but for 2%, at any 
 
 test "a shadow that's 30 cm wide is found on a walkway of any length" {
   var gallery = corridor(each(5.0, 40.0, 110.0, 500.0), 1000.0, 170.0, 1)
-  gallery.spotlights = [spotlight(0, [2.8, 2.0, 3.0], [2.8, 2.0, 0.0], 1000, 170.0)]
+  gallery.spotlights = [spotlight([2.8, 2.0, 3.0], [2.8, 2.0, 0.0], 170.0, 1000, "0")]
   gallery.partitions = [
     Partition { ..partition("post", [3.1, 1.0], [3.1, 3.0], 1.5), reflectance: 0.0 },
   ]

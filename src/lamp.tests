@@ -2,13 +2,13 @@ import vectors { vec3 }
 import ./description { Beam, Position }
 import ./figures { is_near, is_within_percent }
 import ./geometry { upward }
-import ./rooms { Meter, partition, small_room_with }
+import ./rooms { Meter, partition, small_room_with, spotlight }
 
 type Degrees = Int where 1 <= it <= 170
 
 fn lamp(at: Position, aim: Position, beam: Beam) -> Lamp {
   gallery = small_room_with([partition("screen", [3.0, 0.0], [3.0, 1.0], 2.0)])
-  place(Spotlight { circuit: "c", at, aim, lumens: 1000, beam }, 7, gallery)
+  place(spotlight(at, aim, beam), 7, gallery)
 }
 
 test "a beam of 120 degrees follows the cosine and inverse square laws" {

@@ -4,6 +4,7 @@
 import random { Rng }
 import ./balance { Circuit, Goal, Kind, Limit, Survey }
 import ./dimming { Choice }
+import ./figures { between }
 import ./light { Level, Lux, Point, Share }
 import ./report
 import ./surveys { survey }
@@ -12,8 +13,6 @@ import ./surveys { survey }
 pub type Bays = Int where 12 <= it <= 20
 
 pub data Show { survey: Survey, known: List<Level> }
-
-fn between(low: F64, high: F64, edit rng: Rng) -> F64 { low + (high - low) * rng.float() }
 
 // Gets about this many lux from these circuits at 100%. As in a real room, it also gets a little
 // stray light from every circuit, and nearly the same as the points around it.

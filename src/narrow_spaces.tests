@@ -1,18 +1,16 @@
 // Checks the readings at the chosen levels against traced photons, in made-up rooms where light
 // bounces in a space that's narrower than a patch.
-import random { Rng }
+import random
 import vectors { vec3 }
 import ./audit
 import ./balance { Survey }
 import ./description { Gallery, Label, Spotlight, Walkway, Work }
-import ./figures { is_near }
+import ./figures { between, is_near }
 import ./light { Level, Lux, Reading }
 import ./patches
 import ./rooms { partition, small_room }
 import ./survey
 import ./tracer { Meter }
-
-fn between(low: F64, high: F64, edit rng: Rng) -> F64 { low + (high - low) * rng.float() }
 
 // A program that always warned would pass without the check here.
 fn solved(gallery: Gallery) -> (Survey, List<Level>) {

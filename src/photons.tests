@@ -5,6 +5,7 @@ import ./description { Gallery, Label, Position, Spotlight, Work }
 import ./dimming
 import ./figures { is_within_percent }
 import ./lamp
+import ./light
 import ./patches { PatchCount }
 import ./radiosity
 import ./room
@@ -92,7 +93,7 @@ fn check_against_photons(
 
   expect 40.0 <= traced <= 50.0 + percent / 2.0
   expect is_within_percent(
-    F64(surveyed.limits[0].reading(levels).total.units) / 10.0,
+    light.to_float(surveyed.limits[0].reading(levels).total),
     traced,
     percent,
   )
@@ -239,7 +240,7 @@ fn check_label_against_photons(label_x: F64, spot: Position, beam: F64) {
   )
   traced = (at_full.min() else panic("there are four")) * F64(levels[0]) / 100.0
   expect 98.0 <= traced
-  expect is_within_percent(F64(surveyed.goals[0].reading(levels).total.units) / 10.0, traced, 2.0)
+  expect is_within_percent(light.to_float(surveyed.goals[0].reading(levels).total), traced, 2.0)
 }
 
 test "a label that's lit by a bright spot around the corner reads what it really gets" {

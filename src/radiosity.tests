@@ -1,13 +1,8 @@
 import vectors { vec3 }
-import ./description { Beam, Position, Spotlight }
 import ./figures { is_near, is_within_percent }
 import ./geometry { upward }
 import ./patches { divide }
-import ./rooms { Screen, partition, screened_room, small_room, small_room_with }
-
-fn spotlight(gallery: Room, at: Position, aim: Position, beam: Beam) -> Lamp {
-  lamp.place(Spotlight { circuit: "c", at, aim, lumens: 1000, beam }, 1, gallery)
-}
+import ./rooms { Screen, partition, screened_room, small_room, small_room_with, spotlight }
 
 fn solved(gallery: Room, patch_size: F64, circuits: [Lamps]) -> Solution {
   solve(gallery, divide(gallery, patch_size), circuits)
@@ -26,7 +21,7 @@ fn absorbed_lumens(solution: Solution) -> F64 {
 
 test "a black room has no reflected light" {
   gallery = room.build(small_room(0.0), [])
-  downlight = spotlight(gallery, [2.0, 2.0, 2.0], [2.0, 2.0, 0.0], 120.0)
+  downlight = lamp.place(spotlight([2.0, 2.0, 2.0], [2.0, 2.0, 0.0], 120.0), 1, gallery)
   light = solved(gallery, 1.0, [[downlight]]).light_at(vec3(2.0, 2.0, 0.0), upward)[0]
   expect is_near(light.direct, 1000.0 / math.pi / 4.0) and light.reflected == 0.0
 }
@@ -37,7 +32,7 @@ test "a room absorbs as much light as its lamp gives" {
     partition("b", [1.0, 3.1], [3.0, 3.1], 2.0),
   ]
   for gallery in [room.build(small_room(0.8), []), small_room_with(screens)] {
-    spot = spotlight(gallery, [3.0, 1.0, 2.9], [4.0, 2.3, 1.4], 10.0)
+    spot = lamp.place(spotlight([3.0, 1.0, 2.9], [4.0, 2.3, 1.4], 10.0), 1, gallery)
     expect is_within_percent(absorbed_lumens(solved(gallery, 0.5, [[spot]])), 1000.0, 2.0)
   }
 }
@@ -54,7 +49,7 @@ test "every patch's form factors add up to 1" (screens: [Screen; 3]) {
 test "no light gets past a partition that closes the room, and some gets over a lower one" {
   for (height, is_dark) in [(3.0, true), (2.5, false)] {
     gallery = small_room_with([partition("slant", [1.3, 0.0], [2.9, 4.0], height)])
-    spot = spotlight(gallery, [0.5, 2.0, 2.0], [2.0, 2.0, 0.0], 60.0)
+    spot = lamp.place(spotlight([0.5, 2.0, 2.0], [2.0, 2.0, 0.0], 60.0), 1, gallery)
     beyond = solved(gallery, 1.0, [[spot]]).light_at(vec3(2.5, 2.0, 0.0), upward)[0]
     expect beyond.direct == 0.0 and (beyond.reflected == 0.0) == is_dark
   }
@@ -62,8 +57,8 @@ test "no light gets past a partition that closes the room, and some gets over a 
 
 test "two lamps on one circuit give the sum of what each gives alone" {
   gallery = small_room_with([])
-  first = spotlight(gallery, [1.0, 1.0, 3.0], [0.0, 1.0, 1.0], 30.0)
-  second = spotlight(gallery, [3.0, 2.0, 3.0], [2.0, 2.0, 0.0], 50.0)
+  first = lamp.place(spotlight([1.0, 1.0, 3.0], [0.0, 1.0, 1.0], 30.0), 1, gallery)
+  second = lamp.place(spotlight([3.0, 2.0, 3.0], [2.0, 2.0, 0.0], 50.0), 1, gallery)
   light =
     solved(gallery, 1.0, [[first], [second], [first, second]]).light_at(vec3(1.5, 1.5, 0.0), upward)
   expect is_near(light[0].direct + light[1].direct, light[2].direct)

@@ -1,15 +1,11 @@
 import vectors { vec3 }
-import ./description { Gallery, Position, Spotlight }
+import ./description { Gallery }
 import ./figures { is_near, is_within_percent }
 import ./patches
 import ./placement
 import ./radiosity
-import ./rooms { partition, small_room, small_room_with }
+import ./rooms { partition, small_room, small_room_with, spotlight }
 import ./tracer { Meter }
-
-fn spotlight(at: Position, aim: Position, beam: F64) -> Spotlight {
-  Spotlight { circuit: "c", at, aim, lumens: 1000, beam }
-}
 
 fn probe(position: Vector, normal: Vector, seed: Int = 1) -> Probe {
   Probe { position, normal, seed, first_paths: 1000.0, max_work: 10_000_000 }

@@ -1,9 +1,21 @@
 // Helpers that make up rooms for tests.
-import ./description { FloorPosition, Length, Partition, Reflectance, Reflectances }
+import ./description {
+  Beam, FloorPosition, Length, Lumens, Partition, Position, Reflectance, Reflectances, Spotlight,
+}
 import ./room { Room }
 
 pub fn partition(name: Str, from: FloorPosition, to: FloorPosition, height: Length?) -> Partition {
   Partition { name, from, to, height, reflectance: 0.5 }
+}
+
+pub fn spotlight(
+  at: Position,
+  aim: Position,
+  beam: Beam,
+  lumens: Lumens = 1000,
+  circuit: Str = "c",
+) -> Spotlight {
+  Spotlight { circuit, at, aim, lumens, beam }
 }
 
 // A room that's 4 m wide, 4 m deep and 3 m high, in one color.

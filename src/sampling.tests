@@ -5,7 +5,7 @@ import ./dimming
 import ./light { Level }
 import ./patches
 import ./placement
-import ./rooms { partition, small_room }
+import ./rooms { partition, small_room, spotlight }
 import ./survey
 import ./tracer
 
@@ -41,11 +41,7 @@ fn hung_on_partition(take gallery: Gallery) -> Gallery {
   gallery
 }
 
-// Circuits are named by their positions in `levels`.
-fn spotlight(circuit: Int, at: Position, aim: Position, lumens: Int, beam: F64) -> Spotlight {
-  Spotlight { circuit: "{circuit}", at, aim, lumens, beam }
-}
-
+// Circuits have to be named by their positions in `levels`.
 fn brightest_lux(gallery: Gallery, levels: [Level], columns: Int, rows: Int) -> F64 {
   lux = tracer.meters_on_work(gallery, columns, rows).map(meter => gallery.spotlights.sum(each => {
     circuit = each.circuit.to_int() else panic("it's a number")
@@ -56,7 +52,7 @@ fn brightest_lux(gallery: Gallery, levels: [Level], columns: Int, rows: Int) -> 
 }
 
 fn read_lux(gallery: Gallery, levels: [Level]) -> F64 {
-  F64(survey.of(gallery, 1).survey.limits[0].reading(levels).total.units) / 10.0
+  light.to_float(survey.of(gallery, 1).survey.limits[0].reading(levels).total)
 }
 
 test "a strip of light through a gap between two partitions is found, and kept within the limit" {
@@ -66,10 +62,10 @@ test "a strip of light through a gap between two partitions is found, and kept w
     partition("a", [1.0, 2.5], [2.01, 2.5], none),
     partition("b", [2.04, 2.5], [2.3, 2.5], none),
   ]
-  gallery.spotlights = [spotlight(0, [2.025, 0.5, 2.9], [2.4, 3.0, 1.4], 1500, 30.0)]
+  gallery.spotlights = [spotlight([2.025, 0.5, 2.9], [2.4, 3.0, 1.4], 30.0, 1500, "0")]
   surveyed = survey.of(gallery, 100).survey
   levels = dimming.choose(surveyed).levels
-  direct = F64(surveyed.limits[0].reading(levels).direct.units) / 10.0
+  direct = light.to_float(surveyed.limits[0].reading(levels).direct)
   expect 40.0 <= brightest_lux(gallery, levels, 251, 41) <= direct <= 50.0
 }
 
@@ -102,7 +98,7 @@ test "light that passes between and over partitions is at most 1% above the read
   ]
   gallery = black_room(screens, List.filled_by(2, at => {
     aim: Position = [meters(2.0, track[at].aim_x), 4.0, meters(1.5, track[at].aim_z)]
-    spotlight(at, [meters(2.0, track[at].x), 2.0, 2.9], aim, 1000, F64(track[at].beam))
+    spotlight([meters(2.0, track[at].x), 2.0, 2.9], aim, F64(track[at].beam), 1000, "{at}")
   }))
 
   levels = track.map(each => each.level)
@@ -110,15 +106,17 @@ test "light that passes between and over partitions is at most 1% above the read
 }
 
 test "two narrow beams that overlap don't put a work over its limit between their hot spots" {
-  var gallery =
-    black_room([], [1.975, 2.075].map(x => spotlight(0, [x, 1.5, 1.525], [x, 4.0, 1.525], 5, 4.0)))
+  var gallery = black_room(
+    [],
+    [1.975, 2.075].map(x => spotlight([x, 1.5, 1.525], [x, 4.0, 1.525], 4.0, 5, "0")),
+  )
   gallery.works[0].min_lux = 50
   levels = dimming.choose(survey.of(gallery, 1).survey).levels
   expect 45.0 <= brightest_lux(gallery, levels, 101, 81) <= 50.0
 }
 
 test "two narrow beams that overlap don't put a work on a partition over its limit" {
-  lamps = [1.975, 2.075].map(x => spotlight(0, [x, 1.5, 1.525], [x, 4.0, 1.525], 5, 4.0))
+  lamps = [1.975, 2.075].map(x => spotlight([x, 1.5, 1.525], [x, 4.0, 1.525], 4.0, 5, "0"))
   var gallery = hung_on_partition(black_room([], lamps))
   gallery.works[0].min_lux = 50
   levels = dimming.choose(survey.of(gallery, 1).survey).levels
@@ -147,7 +145,8 @@ test "narrow beams that overlap are at most 1% above the reading, at any levels"
     pin = pins[at]
     position: Position = [2.0 + F64(pin.x) / 20.0, 4.0 - F64(pin.distance) / 10.0, 2.0]
     aim: Position = [2.0 + F64(pin.aim_x) / 500.0, 4.0, 1.5 + F64(pin.aim_z) / 500.0]
-    spotlight(if at < 2 { at } else { Int(pin.circuit) }, position, aim, 5, F64(pin.beam))
+    circuit = if at < 2 { at } else { Int(pin.circuit) }
+    spotlight(position, aim, F64(pin.beam), 5, "{circuit}")
   }))
 
   gallery.works[0].size = [0.15, 0.15]
@@ -156,8 +155,9 @@ test "narrow beams that overlap are at most 1% above the reading, at any levels"
 }
 
 test "a work's center isn't lit past its limit to reach its minimum" {
-  lamps =
-    [-0.25, 0.25].map(x => spotlight(0, [2.0 + 2.0 * x, 2.0, 1.5], [2.0 + x, 4.0, 1.5], 300, 30.0))
+  lamps = [-0.25, 0.25].map(
+    x => spotlight([2.0 + 2.0 * x, 2.0, 1.5], [2.0 + x, 4.0, 1.5], 30.0, 300, "0")
+  )
   var gallery = black_room([], lamps)
   gallery.works[0] = Work { ..gallery.works[0], size: [0.45, 0.35], max_lux: 197.5, min_lux: 197.5 }
   surveyed = survey.of(gallery, 1).survey
@@ -171,7 +171,7 @@ test "every point at which a work's light is reported is one that its limit prot
   size: [Centimeters; 2],
   beam: Degrees,
 ) {
-  var gallery = black_room([], [spotlight(0, [1.7, 2.0, 2.9], [1.9, 4.0, 1.4], 1000, F64(beam))])
+  var gallery = black_room([], [spotlight([1.7, 2.0, 2.9], [1.9, 4.0, 1.4], F64(beam), 1000, "0")])
   gallery.room = small_room(0.6)
   gallery.works[0].size = [F64(size[0]) / 100.0, F64(size[1]) / 100.0]
   gallery.works[0].min_lux = 30
@@ -182,7 +182,7 @@ test "every point at which a work's light is reported is one that its limit prot
 test "in wide beams, a work that no shadow crosses has just its grid and its hot spots" {
   gallery = room.build(small_room(0.5), [partition("aside", [0.5, 3.0], [1.0, 3.0], none)])
   shape = placement.hang(gallery, "it", [2.0, 4.0, 1.5], :south, [0.5, 0.4])
-  wide = lamp.place(spotlight(0, [2.02, 2.0, 2.9], [2.02, 4.0, 1.4], 1000, 40.0), 1, gallery)
+  wide = lamp.place(spotlight([2.02, 2.0, 2.9], [2.02, 4.0, 1.4], 40.0, 1000, "0"), 1, gallery)
   plan = plan_work(gallery, shape, [wide], patches.divide(gallery, 0.2))
   expect plan.positions.size == 11 * 9 + 1 and plan.between.is_empty()
 }
@@ -190,7 +190,7 @@ test "in wide beams, a work that no shadow crosses has just its grid and its hot
 test "a point between others is at the weighted mean of its neighbors" {
   gallery = room.build(small_room(0.5), [partition("low", [1.0, 3.5], [2.1, 3.4], 1.85)])
   shape = placement.hang(gallery, "it", [2.0, 4.0, 1.5], :south, [0.5, 0.4])
-  pin = lamp.place(spotlight(0, [2.0, 2.0, 2.9], [2.1, 4.0, 1.5], 10, 4.0), 1, gallery)
+  pin = lamp.place(spotlight([2.0, 2.0, 2.9], [2.1, 4.0, 1.5], 4.0, 10, "0"), 1, gallery)
   plan = plan_work(gallery, shape, [pin], [])
   expect plan.between.size > 20
   for point in plan.between {

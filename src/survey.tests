@@ -1,11 +1,7 @@
 import math { pi }
-import ./description { Label, Position, Spotlight, Walkway, Work }
+import ./description { Label, Spotlight, Walkway, Work }
 import ./figures { is_within_percent }
-import ./rooms { partition, small_room }
-
-fn spotlight(circuit: Str, at: Position, aim: Position, beam: F64) -> Spotlight {
-  Spotlight { circuit, at, aim, lumens: 1000, beam }
-}
+import ./rooms { partition, small_room, spotlight }
 
 // A black room, so that all the light is direct and can be worked out by hand.
 fn black_gallery(spotlights: [Spotlight]) -> Gallery {
@@ -34,7 +30,8 @@ fn black_gallery(spotlights: [Spotlight]) -> Gallery {
 fn lux(point: Point, levels: [light.Level]) -> F64 { F64(point.light(levels)) / 1e6 }
 
 test "lamps that name the same circuit share it" {
-  lamps = ["b", "a", "b"].map(name => spotlight(name, [2.0, 2.0, 3.0], [2.0, 2.0, 0.0], 60.0))
+  lamps =
+    ["b", "a", "b"].map(name => spotlight([2.0, 2.0, 3.0], [2.0, 2.0, 0.0], 60.0, circuit: name))
   surveyed = of(black_gallery(lamps), 20).survey
   expect surveyed.circuits == [
     Circuit { name: "b", lamp_count: 2, lumens: 2000 },
@@ -46,7 +43,7 @@ test "lamps that name the same circuit share it" {
 
 test "a circuit's lowest level is the highest of its lamps'" (lowest: [light.Level?; 4]) {
   lamps = List.filled_by(4, at => Spotlight {
-    ..spotlight(if at == 1 { "a" } else { "b" }, [2.0, 2.0, 3.0], [2.0, 2.0, 0.0], 60.0),
+    ..spotlight([2.0, 2.0, 3.0], [2.0, 2.0, 0.0], 60.0, circuit: if at == 1 { "a" } else { "b" }),
     lowest_level: lowest[at],
   })
 
@@ -69,7 +66,7 @@ test "only a label with a max_lux has a limit, which comes after the works'" {
 }
 
 test "a walkway is measured out to its corners" {
-  downlight = spotlight("a", [2.0, 2.0, 2.0], [2.0, 2.0, 0.0], 120.0)
+  downlight = spotlight([2.0, 2.0, 2.0], [2.0, 2.0, 0.0], 120.0)
   walkway = of(black_gallery([downlight]), 20).survey.goals[2]
 
   // A corner is √6 m from the lamp, which is 2 m above it.
@@ -78,14 +75,14 @@ test "a walkway is measured out to its corners" {
 }
 
 test "a beam that's narrower than the grid is still found on a work" {
-  pin = spotlight("a", [2.025, 3.5, 1.525], [2.025, 4.0, 1.525], 2.0)
+  pin = spotlight([2.025, 3.5, 1.525], [2.025, 4.0, 1.525], 2.0)
   work = of(black_gallery([pin]), 20).survey.limits[0]
   peak_candela = 1000.0 * (0.5.ln() / (pi / 180.0).cos().ln() + 1.0) / (2.0 * pi)
   expect is_within_percent(lux(work.brightest_point([100]), [100]), peak_candela / 0.25, 0.001)
 }
 
 test "a pale label throws light on a work, even in a black room" {
-  var gallery = black_gallery([spotlight("a", [1.0, 2.0, 1.5], [0.0, 2.0, 1.5], 1.0)])
+  var gallery = black_gallery([spotlight([1.0, 2.0, 1.5], [0.0, 2.0, 1.5], 1.0)])
   expect of(gallery, 20).survey.limits[0].reading([100]).total == 0
 
   // All 1,000 lumens land on the label, and the work's middle is 2√2 m away, at 45 degrees to both.
@@ -95,7 +92,7 @@ test "a pale label throws light on a work, even in a black room" {
 }
 
 test "light that's too strong to count is refused" {
-  touching = spotlight("a", [2.0, 3.998, 1.5], [2.0, 4.0, 1.5], 10.0)
+  touching = spotlight([2.0, 3.998, 1.5], [2.0, 4.0, 1.5], 10.0)
   expect of(black_gallery([touching]), 20) fails Mistake {
     message: `work "w" could get over 100 million lux: a lamp is too close to it`,
   }
@@ -109,7 +106,7 @@ test "a work behind a wall of two partitions gets no light at all, however it's 
   joint_x: Decimeter,
   beam: Degrees,
 ) {
-  var gallery = black_gallery([spotlight("a", [2.0, 0.2, 2.9], [2.0, 4.0, 1.5], F64(beam))])
+  var gallery = black_gallery([spotlight([2.0, 0.2, 2.9], [2.0, 4.0, 1.5], F64(beam))])
   joint: description.FloorPosition = [F64(joint_x) / 10.0, F64(y[1]) / 10.0]
   gallery.room = small_room(0.8)
   gallery.partitions = [
