@@ -1,26 +1,35 @@
-// Checks the order of what gives way against every set of levels, in generated surveys of three
-// circuits. Light is added up here without the program's code.
-import ./balance { Goal, Kind, Limit, Priority, Survey }
-import ./dimming { Choice }
-import ./light { Level, Lux }
-import ./report
-import ./surveys { point, survey, with_lowest_levels }
-
-type Strength = Int where 0 <= it <= 400
-type Wanted = Int where 1 <= it <= 150
+// Checks the order of what gives way against every set of levels, in generated shows of three
+// circuits that have essential light and priorities.
+import ./balance { Kind, Priority }
+import ./dimming
+import ./light { Level }
+import ./model { Cap, Need, Show, Spot, Wanted, lumens }
 
 // How much of a minimum is essential.
 type Quarters = Int where 0 <= it <= 4
 
-// The lux that each circuit gives a point at 100%.
-type Spot = [Strength; 3]
+data DrawnNeed { kind: Kind, priority: Priority, spots: [Spot; 2], lux: Wanted, quarters: Quarters }
+type DrawnNeeds = List<DrawnNeed> where 3 <= it.size <= 6
+data Drawn { caps: [Cap; 2], needs: DrawnNeeds, lowest: [Level; 3], is_hurried: Bool }
 
-data Cap { spot: Spot, lux: Wanted }
-data Need { kind: Kind, priority: Priority, spots: [Spot; 2], lux: Wanted, quarters: Quarters }
-type Needs = List<Need> where 3 <= it.size <= 6
+fn DrawnNeed.need(self) -> Need {
+  Need {
+    kind: @kind,
+    spots: @spots,
+    lux: @lux,
+    priority: @priority,
+    essential_lux: @lux * @quarters / 4,
+  }
+}
 
-// The first cap is a work's limit, and the second a label's.
-data Show { caps: [Cap; 2], needs: Needs, lowest: [Level; 3], is_hurried: Bool }
+fn Drawn.show(self) -> Show {
+  Show {
+    caps: @caps,
+    needs: @needs.map(drawn => drawn.need()),
+    lowest: @lowest,
+    is_hurried: @is_hurried,
+  }
+}
 
 const six_groups: List<(Priority, Kind)> = [
   (:high, :label),
@@ -30,119 +39,6 @@ const six_groups: List<(Priority, Kind)> = [
   (:low, :label),
   (:low, :display),
 ]
-
-fn hundredths(spot: Spot, levels: [Level]) -> Int {
-  spot[0] * levels[0] + spot[1] * levels[1] + spot[2] * levels[2]
-}
-
-fn Need.tenths(self, levels: [Level]) -> Int {
-  min(hundredths(@spots[0], levels), hundredths(@spots[1], levels)) / 10
-}
-
-fn Need.gets(self, lux: Int, levels: [Level]) -> Bool { @tenths(levels) >= 10 * lux }
-
-fn Need.is_met(self, levels: [Level]) -> Bool { @gets(@lux, levels) }
-
-fn Need.essential_lux(self) -> Int { @lux * @quarters / 4 }
-
-fn Need.has_essential(self, levels: [Level]) -> Bool { @gets(@essential_lux(), levels) }
-
-// The search works to 0.11 lux, and the later steps may then take up to 0.1 lux more from each.
-fn Need.closeness(self) -> F64 { 0.21 / F64(@lux) }
-
-fn Show.is_safe(self, levels: [Level]) -> Bool {
-  @caps.all(cap => hundredths(cap.spot, levels) <= 100 * cap.lux)
-}
-
-fn Show.is_usable(self, circuit: Int) -> Bool {
-  @caps.all(each => each.spot[circuit] * max(@lowest[circuit], 1) <= 100 * each.lux)
-}
-
-fn Show.is_main(self, need: Need, circuit: Int) -> Bool {
-  @is_usable(circuit) and need.spots.any(spot => {
-    var best = 0
-    for other in 0..3 {
-      if @is_usable(other) { best = max(best, spot[other]) }
-    }
-
-    4 * spot[circuit] >= min(need.lux, best)
-  })
-}
-
-// The share of its minimum that it gets from its main circuits.
-fn Show.share(self, need: Need, levels: [Level]) -> F64 {
-  var main: [Level; 3] = [0, 0, 0]
-  for at in 0..3 {
-    if @is_main(need, at) { main[at] = levels[at] }
-  }
-
-  reached = min(hundredths(need.spots[0], main), hundredths(need.spots[1], main))
-  F64(reached) / F64(100 * need.lux)
-}
-
-// A test runs both with no lowest levels and with these.
-fn each_way(lowest: [Level; 3]) -> [Level; 3] {
-  if each(false, true) { lowest } else { [0, 0, 0] }
-}
-
-fn Show.flickers(self, circuit: Int, level: Int) -> Bool { 0 < level < @lowest[circuit] }
-
-fn Show.is_steady(self, levels: [Level]) -> Bool {
-  not [0, 1, 2].any(circuit => @flickers(circuit, levels[circuit]))
-}
-
-fn Show.survey(self) -> Survey {
-  limits = List.filled_by(2, at => Limit {
-    name: "c",
-    max_lux: Lux.units(10 * @caps[at].lux),
-    points: [point(@caps[at].spot.map(lux => Int(lux)))],
-    is_label: at == 1,
-  })
-
-  goals = @needs.map(need => Goal {
-    name: "g",
-    kind: need.kind,
-    min_lux: Lux.units(10 * need.lux),
-    points: need.spots.map(spot => point(spot.map(lux => Int(lux)))),
-    priority: if need.kind == :walkway { :normal } else { need.priority },
-    essential_lux: Lux.units(10 * need.essential_lux()),
-  })
-
-  with_lowest_levels(@lowest, survey([300, 700, 500], limits, goals))
-}
-
-// Every safe and steady setting of the first two circuits, with the third as high as it can go.
-// More light never makes anything worse, so no others have to be tried.
-fn Show.rivals(self) -> List<[Level; 3]> {
-  var all = List<[Level; 3]>()
-  for first in 0..=100 {
-    var third = 100
-    for second in 0..=100 {
-      while third >= 0 and not @is_safe([first, second, third]) { third -= 1 }
-      if third < 0 { break }
-      rival: [Level; 3] = [first, second, if @flickers(2, third) { 0 } else { third }]
-      if @is_steady(rival) { all.push(rival) }
-    }
-  }
-
-  all
-}
-
-fn Show.sum_underlit_walkways(self, levels: [Level], amount: fn(Need) -> F64) -> F64 {
-  @needs.sum(need => if need.kind == :walkway and not need.is_met(levels) {
-    amount(need)
-  } else {
-    0.0
-  })
-}
-
-fn Show.walkway_score(self, levels: [Level]) -> ([Int; 2], F64) {
-  counts: [Int; 2] = [
-    @needs.count(need => need.kind == :walkway and need.has_essential(levels)),
-    @needs.count(need => need.kind == :walkway and need.is_met(levels)),
-  ]
-  (counts, @sum_underlit_walkways(levels, need => @share(need, levels)))
-}
 
 fn Show.counts(self, is_counted: fn(Need) -> Bool) -> List<Int> {
   six_groups.map(
@@ -154,19 +50,8 @@ fn Show.others_score(self, levels: [Level]) -> List<Int> {
   @counts(need => need.has_essential(levels)) + @counts(need => need.is_met(levels))
 }
 
-fn Show.choice(self) -> Choice {
-  if @is_hurried { dimming.choose(@survey(), max_work: 0) } else { dimming.choose(@survey()) }
-}
-
 fn Show.check(self) {
-  (surveyed, choice) = (@survey(), @choice())
-  levels = choice.levels
-  expect @is_safe(levels) and @is_steady(levels)
-  if report.text(surveyed, choice).contains("cut short") {
-    expect @is_hurried
-    return
-  }
-
+  levels = @finished_levels() else return
   (walkway_counts, walkway_shares) = @walkway_score(levels)
   most_walkway_shares = walkway_shares + @sum_underlit_walkways(levels, need => need.closeness())
   others_score = @others_score(levels)
@@ -185,14 +70,14 @@ fn Show.check(self) {
   }
 }
 
-test "no levels do better by the order, unless the report says that it was cut short" (show: Show) {
-  Show { ..show, lowest: each_way(show.lowest) }.check()
+test "no levels do better by the order, unless the report says that it was cut short" (
+  drawn: Drawn,
+) {
+  drawn.show().each_way().check()
 }
 
-fn lumens(levels: [Level]) -> Int { 300 * levels[0] + 700 * levels[1] + 500 * levels[2] }
-
-test "if everything can be lit, saying what gives way costs no lumens" (drawn: Show) {
-  show = Show { ..drawn, lowest: each_way(drawn.lowest) }
+test "if everything can be lit, saying what gives way costs no lumens" (drawn: Drawn) {
+  show = drawn.show().each_way()
   var plain = show.survey()
   for edit goal in plain.goals { (goal.priority, goal.essential_lux) = (:normal, 0) }
   levels = dimming.choose(plain).levels
@@ -201,11 +86,11 @@ test "if everything can be lit, saying what gives way costs no lumens" (drawn: S
   }
 }
 
-test "if everything is lit, no steady levels light it with fewer lumens" (drawn: Show) {
+test "if everything is lit, no steady levels light it with fewer lumens" (drawn: Drawn) {
   // Strong lamps and weak needs are what bring levels near the bottom of their range.
-  needs = drawn.needs.map(need => Need { ..need, lux: need.lux.ceil_div(5) })
+  needs = drawn.needs.map(need => DrawnNeed { ..need, lux: need.lux.ceil_div(5) }.need())
   show = Show {
-    ..drawn,
+    ..drawn.show(),
     needs,
     caps: [Cap { ..drawn.caps[0], lux: 150 }, Cap { ..drawn.caps[1], lux: 150 }],
   }
@@ -248,17 +133,17 @@ test "things that compete give way in order, and ties are left to the later step
   needs = claimants.map(claimant => {
     var spot: Spot = [0, 0, 0]
     spot[claimant.circuit] = 100
-    Need {
+    DrawnNeed {
       kind: claimant.kind,
       priority: claimant.priority,
       spots: [spot, spot],
       lux: 10 * claimant.tens_of_lux,
       quarters: claimant.quarters,
-    }
+    }.need()
   })
 
   caps = [Cap { spot: [0, 0, 0], lux: 50 }, Cap { spot: [100, 100, 100], lux: 20 + 10 * limit }]
-  Show { caps, needs, lowest: each_way(lowest), is_hurried: false }.check()
+  Show { caps, needs, lowest }.each_way().check()
 }
 
 // Whether it would lose its minimum, its essential light, or light from one of its main circuits.
@@ -279,8 +164,8 @@ fn Show.check_every_circuit_is_needed(self) {
   }
 }
 
-test "no circuit is on that nothing relies on, even if the search was cut short" (show: Show) {
-  Show { ..show, lowest: each_way(show.lowest) }.check_every_circuit_is_needed()
+test "no circuit is on that nothing relies on, even if the search was cut short" (drawn: Drawn) {
+  drawn.show().each_way().check_every_circuit_is_needed()
 }
 
 // Each end of an aisle has a lamp that spills onto the other end, onto a drawing and onto a label.
@@ -293,10 +178,10 @@ test "no circuit is on that nothing relies on, where an aisle's lamps also light
   lowest: [Level; 3],
 ) {
   ends: [Spot; 2] = [[200, 5 * spill, 0], [5 * spill, 200, 0]]
-  needs: Needs = [
-    Need { kind: :walkway, priority, spots: ends, lux: 150, quarters: 0 },
-    Need { kind: :label, priority, spots: [label_spot, label_spot], lux: 10, quarters: 0 },
-    Need { kind: :display, priority, spots: [drawing.spot, drawing.spot], lux: 1, quarters: 0 },
+  needs: List<Need> = [
+    Need { kind: :walkway, priority, spots: ends, lux: 150 },
+    Need { kind: :label, priority, spots: [label_spot, label_spot], lux: 10 },
+    Need { kind: :display, priority, spots: [drawing.spot, drawing.spot], lux: 1 },
   ]
   Show {
     caps: [drawing, drawing],

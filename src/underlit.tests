@@ -1,113 +1,31 @@
-// Checks how much light underlit things get, and why they get no more, in generated surveys of
-// three circuits.
-import ./balance { Goal, Kind, Survey }
-import ./dimming { Choice }
+// Checks how much light underlit things get, and why they get no more, in generated shows of three
+// circuits that have no essential light or priorities.
+import ./balance { Kind, Survey }
+import ./dimming
 import ./light { Level, Lux }
+import ./model { Cap, Need, Show, Spot, Wanted }
 import ./obstacle
-import ./report
-import ./surveys { point, survey, with_lowest_levels, work }
+import ./surveys { survey, with_lowest_levels, work }
 
-type Strength = Int where 0 <= it <= 400
-type Wanted = Int where 1 <= it <= 150
+data DrawnNeed { kind: Kind, spots: [Spot; 2], lux: Wanted, is_hopeless: Bool }
+type DrawnNeeds = List<DrawnNeed> where 2 <= it.size <= 4
+data Drawn { caps: [Cap; 2], needs: DrawnNeeds, lowest: [Level; 3], is_hurried: Bool }
 
-// The lux that each circuit gives a point at 100%.
-type Spot = [Strength; 3]
-
-data Drawing { spot: Spot, max_lux: Wanted }
-data Need { kind: Kind, spots: [Spot; 2], lux: Wanted, is_hopeless: Bool }
-type Needs = List<Need> where 2 <= it.size <= 4
-data Show { drawings: [Drawing; 2], needs: Needs, lowest: [Level; 3], is_hurried: Bool }
-
-fn hundredths(spot: Spot, levels: [Level]) -> Int {
-  spot[0] * levels[0] + spot[1] * levels[1] + spot[2] * levels[2]
+fn DrawnNeed.need(self) -> Need {
+  Need { kind: @kind, spots: @spots, lux: if @is_hopeless { 6000 * @lux } else { @lux } }
 }
 
-fn Need.min_lux(self) -> Int {
-  if @is_hopeless { 6000 * @lux } else { @lux }
-}
-
-fn Need.tenths(self, levels: [Level]) -> Int {
-  min(hundredths(@spots[0], levels), hundredths(@spots[1], levels)) / 10
-}
-
-fn Need.is_met(self, levels: [Level]) -> Bool { @tenths(levels) >= 10 * @min_lux() }
-
-fn Show.is_safe(self, levels: [Level]) -> Bool {
-  @drawings.all(drawing => hundredths(drawing.spot, levels) <= 100 * drawing.max_lux)
-}
-
-fn Show.is_usable(self, circuit: Int) -> Bool {
-  @drawings.all(each => each.spot[circuit] * max(@lowest[circuit], 1) <= 100 * each.max_lux)
-}
-
-fn Show.is_main(self, need: Need, circuit: Int) -> Bool {
-  @is_usable(circuit) and need.spots.any(spot => {
-    var best = 0
-    for other in 0..3 {
-      if @is_usable(other) { best = max(best, spot[other]) }
-    }
-
-    4 * spot[circuit] >= min(need.min_lux(), best)
-  })
-}
-
-// The share of its minimum that it gets from its main circuits.
-fn Show.share(self, need: Need, levels: [Level]) -> F64 {
-  var main: [Level; 3] = [0, 0, 0]
-  for at in 0..3 {
-    if @is_main(need, at) { main[at] = levels[at] }
+fn Drawn.show(self) -> Show {
+  Show {
+    caps: @caps,
+    needs: @needs.map(drawn => drawn.need()),
+    lowest: @lowest,
+    is_hurried: @is_hurried,
   }
-
-  reached = min(hundredths(need.spots[0], main), hundredths(need.spots[1], main))
-  F64(reached) / F64(100 * need.min_lux())
 }
 
-// A test runs both with no lowest levels and with the show's own.
-fn Show.each_way(self) -> Show {
-  if each(false, true) { self } else { Show { ..self, lowest: [0, 0, 0] } }
-}
-
-fn Show.flickers(self, circuit: Int, level: Int) -> Bool { 0 < level < @lowest[circuit] }
-
-fn Show.is_steady(self, levels: [Level]) -> Bool {
-  not [0, 1, 2].any(circuit => @flickers(circuit, levels[circuit]))
-}
-
-// These levels, with the third circuit off if it would flicker. It's none if another would.
-fn Show.steady(self, first: Level, second: Level, third: Level) -> [Level; 3]? {
-  levels: [Level; 3] = [first, second, if @flickers(2, third) { 0 } else { third }]
-  if @is_steady(levels) { levels } else { none }
-}
-
-fn Show.survey(self) -> Survey {
-  plain = survey(
-    [300, 700, 500],
-    List.filled_by(
-      2,
-      at => work(
-        "w{at}",
-        Lux.units(10 * @drawings[at].max_lux),
-        @drawings[at].spot.map(lux => Int(lux)),
-      ),
-    ),
-    @needs.map(need => Goal {
-      name: "g",
-      kind: need.kind,
-      min_lux: Lux.units(10 * need.min_lux()),
-      points: need.spots.map(spot => point(spot.map(lux => Int(lux)))),
-    }),
-  )
-
-  with_lowest_levels(@lowest, plain)
-}
-
-// A search that's allowed no work stands in for one in a room that's too large for it.
-fn Show.choice(self) -> Choice {
-  if @is_hurried { dimming.choose(@survey(), max_work: 0) } else { dimming.choose(@survey()) }
-}
-
-test "a step up on a main circuit can't safely raise an underlit reading" (drawn: Show) {
-  show = drawn.each_way()
+test "a step up on a main circuit can't safely raise an underlit reading" (drawn: Drawn) {
+  show = drawn.show().each_way()
   levels = show.choice().levels
   expect show.is_safe(levels) and show.is_steady(levels)
   for circuit in 0..3 {
@@ -122,54 +40,16 @@ test "a step up on a main circuit can't safely raise an underlit reading" (drawn
   }
 }
 
-// Every safe and steady setting of the first two circuits, with the third as high as it can go.
-// More light never makes anything worse, so no others have to be tried.
-fn Show.rivals(self) -> List<[Level; 3]> {
-  var all = List<[Level; 3]>()
-  for first in 0..=100 {
-    var third = 100
-    for second in 0..=100 {
-      while third >= 0 and not @is_safe([first, second, third]) { third -= 1 }
-      if third < 0 { break }
-      all.push(@steady(first, second, third) else continue)
-    }
-  }
-
-  all
-}
-
 fn Show.met_count(self, kind: Kind, levels: [Level]) -> Int {
   @needs.count(need => need.kind == kind and need.is_met(levels))
 }
 
-// How many walkways reach their minimums, and then how near the others come.
-fn Show.walkway_score(self, levels: [Level]) -> (Int, F64) {
-  shares = @needs.sum(need => if need.kind == :walkway and not need.is_met(levels) {
-    @share(need, levels)
-  } else {
-    0.0
-  })
-
-  (@met_count(:walkway, levels), shares)
-}
-
-// Returns none if the report says that the search was cut short.
-fn Show.finished_levels(self) -> List<Level>? {
-  choice = @choice()
-  if not report.text(@survey(), choice).contains("cut short") { return choice.levels }
-  expect @is_hurried
-  none
-}
-
-// The search works to 0.11 lux, and the later steps may then take up to 0.1 lux more from each.
-fn Need.closeness(self) -> F64 { 0.21 / F64(@min_lux()) }
-
 fn Show.check_walkways_come_first(self) {
   levels = @finished_levels() else return
   underlit = @needs.filter(need => need.kind == :walkway and not need.is_met(levels))
-  (count, shares) = @walkway_score(levels)
+  (counts, shares) = @walkway_score(levels)
   for rival in @rivals() {
-    expect @walkway_score(rival) <= (count, shares + underlit.sum(need => need.closeness()))
+    expect @walkway_score(rival) <= (counts, shares + underlit.sum(need => need.closeness()))
 
     // Nor could one have had more light at the cost of just labels and works.
     spares_walkways = @needs.all(need => {
@@ -200,15 +80,15 @@ fn Show.check_the_rest_come_next(self) {
 }
 
 test "no levels do better for the walkways, unless the report says that it was cut short" (
-  show: Show,
+  drawn: Drawn,
 ) {
-  show.each_way().check_walkways_come_first()
+  drawn.show().each_way().check_walkways_come_first()
 }
 
 test "no levels that are as good for the walkways do better for the rest, unless it was cut short" (
-  show: Show,
+  drawn: Drawn,
 ) {
-  show.each_way().check_the_rest_come_next()
+  drawn.show().each_way().check_the_rest_come_next()
 }
 
 type Circuit = Int where 0 <= it <= 2
@@ -226,24 +106,23 @@ test "walkways that compete are settled first, and a tie between them is left to
     var spot: Spot = [0, 0, 0]
     spot[if at == 2 { label_circuit } else { at }] = 100
     kind = if at == 2 { Kind.label } else { Kind.walkway }
-    Need { kind, spots: [spot, spot], lux: 10 * tens_of_lux[at], is_hopeless: false }
+    Need { kind, spots: [spot, spot], lux: 10 * tens_of_lux[at] }
   })
 
-  drawing = Drawing { spot: [100, 100, 100], max_lux: 10 * limit }
-  show = Show { drawings: [drawing, drawing], needs, lowest, is_hurried: false }.each_way()
+  drawing = Cap { spot: [100, 100, 100], lux: 10 * limit }
+  show = Show { caps: [drawing, drawing], needs, lowest }.each_way()
   show.check_walkways_come_first()
   show.check_the_rest_come_next()
 }
 
-// The most that it could read with no circuit turned down, if the named drawings had no limits.
+// The most that it could read with no circuit turned down, if the named caps were lifted.
 fn Show.most_without(self, named: [Size], need: Need, levels: [Level]) -> Int {
-  kept = [0, 1].filter(at => not named.has(at)).map(at => @drawings[at])
+  kept = [0, 1].filter(at => not named.has(at)).map(at => @caps[at])
   var most = 0
   for first in levels[0]..=100 {
     var third = 100
     for second in levels[1]..=100 {
-      while third >= levels[2]
-          and kept.any(each => hundredths(each.spot, [first, second, third]) > 100 * each.max_lux) {
+      while third >= levels[2] and not kept.all(cap => cap.is_kept([first, second, third])) {
         third -= 1
       }
 
@@ -255,8 +134,8 @@ fn Show.most_without(self, named: [Size], need: Need, levels: [Level]) -> Int {
   most
 }
 
-test "the reason that's given for something underlit is true" (drawn: Show) {
-  show = drawn.each_way()
+test "the reason that's given for something underlit is true" (drawn: Drawn) {
+  show = drawn.show().each_way()
   (surveyed, choice) = (show.survey(), show.choice())
   levels = choice.levels
   for at, need in show.needs {
@@ -275,17 +154,15 @@ test "the reason that's given for something underlit is true" (drawn: Show) {
           if need.spots.any(spot => spot[circuit] > 0) { 100 } else { levels[circuit] }
         })
 
-        for number, drawing in show.drawings {
-          if named.has(number) {
-            expect hundredths(drawing.spot, turned_up) > 100 * drawing.max_lux
-          }
+        for number, cap in show.caps {
+          if named.has(number) { expect not cap.is_kept(turned_up) }
         }
       }
       none => {}
     }
 
     // Only a search that was cut short can leave it underlit with nothing in the way.
-    is_within_reach = show.most_without([], need, levels) >= 10 * need.min_lux()
+    is_within_reach = show.most_without([], need, levels) >= 10 * need.lux
     expect is_within_reach or found is not none
     expect not (is_within_reach and choice.meets_most)
   }
@@ -323,21 +200,16 @@ test "describing a flood that can't be switched on never dims anything" (
 
 // Each end of an aisle has a strong lamp, which spills onto the other end. The third is a label's.
 test "an aisle reads as high as its own lamps can safely make it, whatever a label needs" (
-  drawings: [Drawing; 2],
+  caps: [Cap; 2],
   spills: [Wanted; 2],
   label_lux: Wanted,
   lowest: [Level; 3],
 ) {
   ends: [Spot; 2] = [[400, spills[0], 0], [spills[1], 400, 0]]
-  aisle = Need { kind: :walkway, spots: ends, lux: 150, is_hopeless: false }
-  label = Need {
-    kind: :label,
-    spots: [[0, 0, 200], [0, 0, 200]],
-    lux: label_lux,
-    is_hopeless: false,
-  }
+  aisle = Need { kind: :walkway, spots: ends, lux: 150 }
+  label = Need { kind: :label, spots: [[0, 0, 200], [0, 0, 200]], lux: label_lux }
 
-  show = Show { drawings, needs: [aisle, label], lowest, is_hurried: false }.each_way()
+  show = Show { caps, needs: [aisle, label], lowest }.each_way()
   reached = aisle.tenths(show.choice().levels)
   expect show.rivals().all(rival => min(aisle.tenths(rival), 1500) <= reached + 2)
 }
