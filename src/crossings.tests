@@ -1,7 +1,7 @@
 // Stands small partitions all around a work or a label, and checks which rooms are refused. Whether
 // one touches the face is decided here in whole numbers, by walking along it.
 import ./description { Facing, FloorPosition, Gallery, Label, Mistake, Partition, Work }
-import ./room
+import ./room { Room }
 import ./rooms { partition, small_room }
 import ./survey
 
@@ -80,7 +80,7 @@ fn check(fin: Fin, backing: Backing, is_label: Bool) {
   gallery = gallery_with(fin, backing, is_label)
 
   // A fin that's outside the room, has no length or lies along the backing is refused for that.
-  _ = room.build(gallery.room, gallery.partitions) catch Mistake(_) { return }
+  _ = Room(gallery.room, gallery.partitions) catch Mistake(_) { return }
   _ = survey.of(gallery, 1).survey catch Mistake(mistake) {
     expect fin.touches_face()
     expect mistake.message.contains(`partition "fin"`)

@@ -28,21 +28,21 @@ fn shadow_across(shape: Rectangle, source: Vector, end: Vector) -> F64? {
 
 // An edge doesn't show if both its sides are hidden, or if the light passes over it. A higher point
 // sees all that a lower one does.
-fn is_showing(gallery: Room, shape: Rectangle, source: Vector, across: F64) -> Bool {
-  (view, sides) = (gallery.view_from(source), [across - beside_edge, across + beside_edge])
+fn is_showing(room: Room, shape: Rectangle, source: Vector, across: F64) -> Bool {
+  (view, sides) = (room.view_from(source), [across - beside_edge, across + beside_edge])
   sides.any(x => view.sees(shape.at(x, shape.height)))
     and sides.any(x => not view.sees(shape.at(x, 0.0)))
 }
 
-fn shadow_edges(gallery: Room, shape: Rectangle, glows: [Glow]) -> List<ShadowEdge> {
-  ends = gallery.partitions.flat_map(each => [each.origin, each.at(each.width, 0.0)])
+fn shadow_edges(room: Room, shape: Rectangle, glows: [Glow]) -> List<ShadowEdge> {
+  ends = room.partitions.flat_map(each => [each.origin, each.at(each.width, 0.0)])
   var edges = List<ShadowEdge>()
   for glow in glows {
     for end in ends {
       across = shadow_across(shape, glow.patch.center, end) else continue
       point = shape.at(across, shape.height / 2.0)
       if glow.patch.plane.has_in_front(point)
-          and is_showing(gallery, shape, glow.patch.center, across) {
+          and is_showing(room, shape, glow.patch.center, across) {
         lux = glow.exitance * geometry.form_factor(point, shape.normal(), glow.patch.corners)
         edges.push(ShadowEdge { across, lux })
       }
@@ -53,8 +53,8 @@ fn shadow_edges(gallery: Room, shape: Rectangle, glows: [Glow]) -> List<ShadowEd
 }
 
 // Returns the distances across the work, in order. Each is midway between two edges.
-pub fn columns(gallery: Room, shape: Rectangle, glows: [Glow], limit_lux: F64) -> List<F64> {
-  edges = shadow_edges(gallery, shape, glows)
+pub fn columns(room: Room, shape: Rectangle, glows: [Glow], limit_lux: F64) -> List<F64> {
+  edges = shadow_edges(room, shape, glows)
   var found = List<F64>(), changed_lux = 0.0
   for at, edge in edges {
     changed_lux += edge.lux

@@ -6,8 +6,8 @@ import ./rooms { partition, small_room_with }
 
 // The columns for a work on the north wall that faces one bright patch on the south wall.
 fn columns_behind(screens: [Partition], limit_lux: F64 = 50.0) -> List<F64> {
-  gallery = small_room_with(screens)
-  spot = placement.hang(gallery, "spot", [2.0, 0.0, 1.5], :north, [0.1, 0.1])
+  room = small_room_with(screens)
+  spot = placement.hang(room, "spot", [2.0, 0.0, 1.5], :north, [0.1, 0.1])
   patch = Patch {
     corners: copy spot.corners()[..],
     center: spot.center(),
@@ -15,8 +15,8 @@ fn columns_behind(screens: [Partition], limit_lux: F64 = 50.0) -> List<F64> {
     reflectance: 0.5,
   }
 
-  shape = placement.hang(gallery, "it", [2.0, 4.0, 1.5], :south, [0.5, 0.4])
-  columns(gallery, shape, [Glow { patch, exitance: 100_000.0 }], limit_lux)
+  shape = placement.hang(room, "it", [2.0, 4.0, 1.5], :south, [0.5, 0.4])
+  columns(room, shape, [Glow { patch, exitance: 100_000.0 }], limit_lux)
 }
 
 test "a column runs down the middle of the strip that a gap lets through, if it's bright enough" {

@@ -22,11 +22,11 @@ pub type Lamp {
 }
 
 // `number` counts from 1, and is only for messages.
-pub fn place(spotlight: Spotlight, number: Int, gallery: Room) -> Lamp {
+pub fn place(spotlight: Spotlight, number: Int, room: Room) -> Lamp {
   name = "spotlight {number}, on circuit \"{spotlight.circuit}\","
   position = in_space(spotlight.at)
-  if not gallery.contains(position) { fail Mistake { message: "{name} is outside the room" } }
-  if gallery.partitions.any(partition => partition.distance(position) < millimeter) {
+  if not room.contains(position) { fail Mistake { message: "{name} is outside the room" } }
+  if room.partitions.any(partition => partition.distance(position) < millimeter) {
     fail Mistake { message: "{name} is inside a partition: move it to one side" }
   }
 

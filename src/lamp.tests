@@ -7,8 +7,8 @@ import ./rooms { Meter, partition, small_room_with, spotlight }
 type Degrees = Int where 1 <= it <= 170
 
 fn lamp(at: Position, aim: Position, beam: Beam) -> Lamp {
-  gallery = small_room_with([partition("screen", [3.0, 0.0], [3.0, 1.0], 2.0)])
-  place(spotlight(at, aim, beam), 7, gallery)
+  room = small_room_with([partition("screen", [3.0, 0.0], [3.0, 1.0], 2.0)])
+  place(spotlight(at, aim, beam), 7, room)
 }
 
 test "a beam of 120 degrees follows the cosine and inverse square laws" {

@@ -55,14 +55,9 @@ pub fn Patch.halves(self) -> List<Patch> {
     .map(corners => Patch { ..self, center: geometry.center(corners), corners })
 }
 
-fn divide_surface(
-  surface: Surface,
-  gallery: Room,
-  panels: [Surface],
-  patch_size: F64,
-) -> List<Patch> {
+fn divide_surface(surface: Surface, room: Room, panels: [Surface], patch_size: F64) -> List<Patch> {
   var cells = grid(surface.shape, patch_size), patches = List<Patch>()
-  for partition in gallery.partitions { cells = cut_along(cells, partition, patch_size / 2.0) }
+  for partition in room.partitions { cells = cut_along(cells, partition, patch_size / 2.0) }
   for panel in panels {
     if not panel.is_hung_on(surface) { continue }
     for cell in take replace(edit cells, []) {
@@ -83,28 +78,26 @@ fn check_count(count: Int) {
 }
 
 // The side of a square, so many of which have the area of the room's surfaces.
-pub fn size_for(gallery: Room, count: PatchCount) -> F64 {
-  (gallery.surfaces.sum(surface => surface.shape.width * surface.shape.height) / F64(count)).sqrt()
+pub fn size_for(room: Room, count: PatchCount) -> F64 {
+  (room.surfaces.sum(surface => surface.shape.width * surface.shape.height) / F64(count)).sqrt()
 }
 
 // A vast or very narrow room needs more than the usual count, or one patch would span its height or
 // its width.
-pub fn is_enough(gallery: Room, count: PatchCount) -> Bool {
-  count >= usual_count
-    and size_for(gallery, count) <= min(gallery.size.x, min(gallery.size.y, gallery.size.z))
+pub fn is_enough(room: Room, count: PatchCount) -> Bool {
+  count >= usual_count and size_for(room, count) <= min(room.size.x, min(room.size.y, room.size.z))
 }
 
 // A panel is something flat that hangs on a surface, and covers it with its own reflectance.
-pub fn divide(gallery: Room, patch_size: F64, panels: [Surface] = []) -> List<Patch> {
+pub fn divide(room: Room, patch_size: F64, panels: [Surface] = []) -> List<Patch> {
   // The grids are counted first, since they might not fit in memory.
   check_count(
-    gallery.surfaces.sum(
+    room.surfaces.sum(
       surface => cell_count(surface.shape.width, patch_size)
         * cell_count(surface.shape.height, patch_size)
     )
   )
-  patches =
-    gallery.surfaces.flat_map(surface => divide_surface(surface, gallery, panels, patch_size))
+  patches = room.surfaces.flat_map(surface => divide_surface(surface, room, panels, patch_size))
   check_count(patches.size)
   patches
 }

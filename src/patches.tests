@@ -10,22 +10,22 @@ test "an empty room is divided into a grid" {
 }
 
 test "the patches have the same area as the surfaces" (screens: [Screen; 3]) {
-  gallery = screened_room(screens)
+  room = screened_room(screens)
   expect is_near(
-    divide(gallery, 0.9).sum(patch => geometry.area(patch.corners)),
-    gallery.surfaces.sum(surface => surface.shape.width * surface.shape.height),
+    divide(room, 0.9).sum(patch => geometry.area(patch.corners)),
+    room.surfaces.sum(surface => surface.shape.width * surface.shape.height),
   )
 }
 
 test "no patch is on both sides of a partition that divides the room" {
-  gallery = small_room_with([partition("slant", [1.3, 0.0], [2.9, 4.0], none)])
-  expect not divide(gallery, 1.0).any(patch => gallery.partitions[0].plane().crosses(patch.corners))
+  room = small_room_with([partition("slant", [1.3, 0.0], [2.9, 4.0], none)])
+  expect not divide(room, 1.0).any(patch => room.partitions[0].plane().crosses(patch.corners))
 }
 
 test "a panel covers its own area, on just its own side of a partition" {
-  gallery = small_room_with([partition("screen", [2.0, 1.0], [2.0, 3.0], 2.0)])
-  shape = placement.hang(gallery, "it", [2.0, 2.1, 1.2], :east, [0.7, 0.5])
-  patches = divide(gallery, 1.0, [Surface { name: "it", shape, reflectance: 0.9 }])
+  room = small_room_with([partition("screen", [2.0, 1.0], [2.0, 3.0], 2.0)])
+  shape = placement.hang(room, "it", [2.0, 2.1, 1.2], :east, [0.7, 0.5])
+  patches = divide(room, 1.0, [Surface { name: "it", shape, reflectance: 0.9 }])
   covered = patches.filter(each => each.reflectance == 0.9)
   expect is_near(covered.sum(each => geometry.area(each.corners)), 0.35)
   expect covered.all(each => each.plane.normal.x == 1.0)
@@ -39,8 +39,8 @@ test "patches that wouldn't fit in memory are refused" {
 }
 
 test "the usual count is enough, unless a patch would be wider than the room is high" {
-  gallery = small_room_with([])
-  expect is_enough(gallery, 3000) and not is_enough(gallery, 2999)
-  vast = room.build(description.Room { ..small_room(0.5), width: 200.0, depth: 100.0 }, [])
+  room = small_room_with([])
+  expect is_enough(room, 3000) and not is_enough(room, 2999)
+  vast = Room(description.Room { ..small_room(0.5), width: 200.0, depth: 100.0 }, [])
   expect not is_enough(vast, 3000) and is_enough(vast, 5000)
 }

@@ -8,7 +8,7 @@ import ./lamp
 import ./light
 import ./patches { PatchCount }
 import ./radiosity
-import ./room
+import ./room { Room }
 import ./rooms { partition, small_room }
 import ./survey
 import ./tracer { Meter }
@@ -27,9 +27,8 @@ test "radiosity agrees with traced photons, in the open and behind a screen" {
 
   screen = partition("screen", [1.0, 1.0], [3.0, 2.0], 2.0)
   gallery = Gallery { room: described, partitions: [screen], spotlights: [spotlight], works: [] }
-  space = room.build(described, [screen])
-  solution =
-    radiosity.solve(space, patches.divide(space, 0.25), [[lamp.place(spotlight, 1, space)]])
+  room = Room(described, [screen])
+  solution = radiosity.solve(room, patches.divide(room, 0.25), [[lamp.place(spotlight, 1, room)]])
   meters = [
     Meter { at: vec3(2.0, 0.0, 1.5), normal: vec3(0.0, 1.0, 0.0) },
     Meter { at: vec3(4.0, 3.0, 1.5), normal: vec3(-1.0, 0.0, 0.0) },

@@ -29,15 +29,9 @@ fn touches_face(partition: Rectangle, face: Rectangle) -> Bool {
 }
 
 // Lays a work or a label flat on the nearest wall or partition that faces the same way.
-pub fn hang(
-  gallery: Room,
-  name: Str,
-  at: Position,
-  facing: Facing,
-  size: [Length; 2],
-) -> Rectangle {
+pub fn hang(room: Room, name: Str, at: Position, facing: Facing, size: [Length; 2]) -> Rectangle {
   center = in_space(at)
-  candidates = gallery.surfaces.filter(
+  candidates = room.surfaces.filter(
     surface => surface.shape.normal().dot(facing.direction()) >= least_facing_cosine
       and surface.shape.distance(center) <= hanging_reach
   )
@@ -52,8 +46,8 @@ pub fn hang(
     fail Mistake { message: "{name} doesn't fit on {surface.name}" }
   }
 
-  for other in gallery.surfaces {
-    if gallery.partitions.has(other.shape) and touches_face(other.shape, shape) {
+  for other in room.surfaces {
+    if room.partitions.has(other.shape) and touches_face(other.shape, shape) {
       fail Mistake { message: "{other.name} touches the face of {name}" }
     }
   }
@@ -62,12 +56,12 @@ pub fn hang(
 }
 
 // A walkway is a strip of floor, whose center line is given.
-pub fn lay(gallery: Room, name: Str, walkway: Walkway) -> Rectangle {
+pub fn lay(room: Room, name: Str, walkway: Walkway) -> Rectangle {
   (start, end) = (on_floor(walkway.from), on_floor(walkway.to))
   if (end - start).length() < millimeter { fail Mistake { message: "{name} has no length" } }
   to_edge = upward.cross(end - start).normalize_or_zero().scale(walkway.width / 2.0)
   shape = Rectangle.level(start - to_edge, end - to_edge, walkway.width)
-  if not shape.corners().all(corner => gallery.contains(corner)) {
+  if not shape.corners().all(corner => room.contains(corner)) {
     fail Mistake { message: "{name} doesn't fit in the room" }
   }
 

@@ -29,8 +29,8 @@ pub data Glow { patch: read Patch, exitance: F64 }
 pub data Illuminance { direct: F64, reflected: F64 }
 
 // How much of the view each patch fills, from a point that faces along the normal.
-fn form_factors(gallery: Room, patches: [Patch], eye: Vector, normal: Vector) -> PerPatch {
-  (view, horizon) = (gallery.view_from(eye), Plane.through(eye, normal))
+fn form_factors(room: Room, patches: [Patch], eye: Vector, normal: Vector) -> PerPatch {
+  (view, horizon) = (room.view_from(eye), Plane.through(eye, normal))
   patches.map(patch => {
     if not patch.plane.has_in_front(eye) or geometry.is_plainly_outside(patch.corners, [horizon]) {
       return F32(0)
@@ -50,8 +50,8 @@ fn form_factors(gallery: Room, patches: [Patch], eye: Vector, normal: Vector) ->
 }
 
 // What each patch reflects of the light that comes straight from these lamps.
-fn first_bounce(gallery: Room, patches: [Patch], lamps: [Lamp]) -> PerPatch {
-  views = lamps.map(each => gallery.view_from(each.position))
+fn first_bounce(room: Room, patches: [Patch], lamps: [Lamp]) -> PerPatch {
+  views = lamps.map(each => room.view_from(each.position))
   parallel.map(patches, patch => {
     var lumens = 0.0
     for at, each in lamps {
@@ -81,16 +81,12 @@ fn most_to_come(bounces: [PerPatch], highest_reflectance: F64) -> F64 {
     / (1.0 - highest_reflectance)
 }
 
-pub fn solve(
-  take gallery: Room,
-  take patches: List<Patch>,
-  take circuits: List<Lamps>,
-) -> Solution {
+pub fn solve(take room: Room, take patches: List<Patch>, take circuits: List<Lamps>) -> Solution {
   factors =
-    parallel.map(patches, patch => form_factors(gallery, patches, patch.center, patch.plane.normal))
+    parallel.map(patches, patch => form_factors(room, patches, patch.center, patch.plane.normal))
   highest_reflectance =
     patches.map(patch => patch.reflectance).max() else panic("a room has patches")
-  var bounces = circuits.map(lamps => first_bounce(gallery, patches, lamps))
+  var bounces = circuits.map(lamps => first_bounce(room, patches, lamps))
   var exitances = copy bounces
   while most_to_come(bounces, highest_reflectance) > negligible_lux {
     bounces = next_bounces(patches, factors, bounces)
@@ -99,7 +95,7 @@ pub fn solve(
     }
   }
 
-  Solution { room: gallery, circuits, patches, exitances }
+  Solution { room, circuits, patches, exitances }
 }
 
 pub fn Solution.glows(self) -> List<Glow> {

@@ -23,15 +23,15 @@ type Face { shape: Rectangle, plane: Plane, reflectance: F64, panels: List<Surfa
 
 pub type Scene { faces: List<Face>, partitions: List<Face> }
 
-pub fn Scene.new(gallery: Room, panels: [Surface]) -> Scene {
-  faces = gallery.surfaces.map(surface => Face {
+pub fn Scene.new(room: Room, panels: [Surface]) -> Scene {
+  faces = room.surfaces.map(surface => Face {
     shape: surface.shape,
     plane: surface.shape.plane(),
     reflectance: surface.reflectance,
     panels: panels.filter(panel => panel.is_hung_on(surface)),
   })
 
-  Scene { partitions: faces.filter(face => gallery.partitions.has(face.shape)), faces }
+  Scene { partitions: faces.filter(face => room.partitions.has(face.shape)), faces }
 }
 
 // The point has to be in the shape's plane.

@@ -26,10 +26,10 @@ const growth = 0.25
 // A work or a label, as far as it matters to the patches.
 pub type Target { shape: Rectangle, clearance: F64, limit_lux: F64 }
 
-pub fn Target.new(gallery: Room, shape: Rectangle, max_lux: Threshold) -> Target {
+pub fn Target.new(room: Room, shape: Rectangle, max_lux: Threshold) -> Target {
   Target {
     shape,
-    clearance: gallery.clearance(shape),
+    clearance: room.clearance(shape),
     limit_lux: max(light.to_float(max_lux), least_limit_lux),
   }
 }
@@ -51,13 +51,11 @@ fn Target.share_per_lumen(self, patch: Patch, radius: F64) -> F64 {
 
 // Whether it could matter where on the patch these lumens land. In the open, moving them changes
 // only a little of what they give. Past a partition's edge, it could hide them all.
-fn Target.is_misled(self, gallery: Room, patch: Patch, lumens: F64, tolerance: F64) -> Bool {
+fn Target.is_misled(self, room: Room, patch: Patch, lumens: F64, tolerance: F64) -> Bool {
   radius = geometry.radius(patch.corners)
   share = lumens * patch.reflectance * @share_per_lumen(patch, radius)
   share * min(radius / @gap(patch, radius), 1.0) > tolerance
-    or (share > tolerance
-      and @faces(patch)
-      and gallery.partly_hides(@shape.corners(), patch.corners))
+    or (share > tolerance and @faces(patch) and room.partly_hides(@shape.corners(), patch.corners))
 }
 
 data Source { lamp: Lamp, view: View }
@@ -77,7 +75,7 @@ fn Source.uneven_lumens(self, patch: Patch) -> F64 {
 }
 
 fn smears_a_spot(
-  gallery: Room,
+  room: Room,
   patch: Patch,
   sources: [Source],
   targets: [Target],
@@ -88,9 +86,9 @@ fn smears_a_spot(
 
   // The first sum is much quicker, and rules out most patches.
   most = sources.sum(source => source.most_lumens(patch)) / 4.0
-  if not targets.any(target => target.is_misled(gallery, patch, most, tolerance)) { return false }
+  if not targets.any(target => target.is_misled(room, patch, most, tolerance)) { return false }
   uneven = sources.sum(source => source.uneven_lumens(patch))
-  targets.any(target => target.is_misled(gallery, patch, uneven, tolerance))
+  targets.any(target => target.is_misled(room, patch, uneven, tolerance))
 }
 
 data Disk { center: Vector, radius: F64 }
@@ -135,18 +133,15 @@ fn split(patches: [Patch], max_count: Int, is_coarse: pure fn(Patch) -> Bool) ->
 fn max_added(count: PatchCount) -> Int { usual_count + 4 * max(count - usual_count, 0) }
 
 fn refine_within(
-  gallery: Room,
+  room: Room,
   patches: [Patch],
   sources: [Source],
   targets: [Target],
   tolerance: F64,
   max_count: Int,
 ) -> List<Patch>? {
-  spots = try split(
-    patches,
-    max_count,
-    patch => smears_a_spot(gallery, patch, sources, targets, tolerance),
-  )
+  spots =
+    try split(patches, max_count, patch => smears_a_spot(room, patch, sources, targets, tolerance))
   parts =
     spots.parts.map(part => Disk { center: part.center, radius: geometry.radius(part.corners) })
   graded =
@@ -158,7 +153,7 @@ fn refine_within(
 pub data Refined { patches: List<Patch>, is_complete: Bool }
 
 pub fn refine(
-  gallery: Room,
+  room: Room,
   patches: [Patch],
   lamps: [Lamp],
   targets: [Target],
@@ -167,10 +162,10 @@ pub fn refine(
   require patches.size <= max_patches
 
   max_count = min(patches.size + max_added(count), max_patches)
-  sources = lamps.map(each => Source { lamp: each, view: gallery.view_from(each.position) })
+  sources = lamps.map(each => Source { lamp: each, view: room.view_from(each.position) })
   var tolerance = usual_tolerance
   loop {
-    if refine_within(gallery, patches, sources, targets, tolerance, max_count) is some(refined) {
+    if refine_within(room, patches, sources, targets, tolerance, max_count) is some(refined) {
       return Refined { patches: refined, is_complete: tolerance == usual_tolerance }
     }
 

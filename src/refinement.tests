@@ -4,7 +4,7 @@ import ./placement
 import ./rooms { Screen, screened_room, small_room_with }
 
 // A narrow beam lands on the west wall, this far from the corner beside a work.
-fn refined_for(gallery: Room, from_corner: F64, max_lux: Threshold) -> List<Patch> {
+fn refined_for(room: Room, from_corner: F64, max_lux: Threshold) -> List<Patch> {
   y = 4.0 - from_corner
   spotlight = Spotlight {
     circuit: "c",
@@ -14,33 +14,33 @@ fn refined_for(gallery: Room, from_corner: F64, max_lux: Threshold) -> List<Patc
     beam: 10.0,
   }
 
-  shape = placement.hang(gallery, "it", [0.5, 4.0, 1.5], :south, [0.5, 0.4])
+  shape = placement.hang(room, "it", [0.5, 4.0, 1.5], :south, [0.5, 0.4])
   refine(
-    gallery,
-    patches.divide(gallery, 1.0),
-    [lamp.place(spotlight, 1, gallery)],
-    [Target(gallery, shape, max_lux)],
+    room,
+    patches.divide(room, 1.0),
+    [lamp.place(spotlight, 1, room)],
+    [Target(room, shape, max_lux)],
   ).patches
 }
 
 test "patches are only split where a spot matters to a work" {
-  gallery = small_room_with([])
-  expect refined_for(gallery, 0.4, 100_000).size == 80
-  expect 80 < refined_for(gallery, 3.4, 50).size < refined_for(gallery, 0.4, 50).size
+  room = small_room_with([])
+  expect refined_for(room, 0.4, 100_000).size == 80
+  expect 80 < refined_for(room, 3.4, 50).size < refined_for(room, 0.4, 50).size
 }
 
 test "split patches cover the same area, and keep their reflectance" (screens: [Screen; 2]) {
-  gallery = screened_room(screens)
+  room = screened_room(screens)
   var total = 0.0
-  for patch in refined_for(gallery, 0.37, 200) catch _ { return } {
+  for patch in refined_for(room, 0.37, 200) catch _ { return } {
     total += geometry.area(patch.corners) * patch.reflectance
   }
 
-  expect is_near(total, gallery.surfaces.sum(each => each.shape.width * each.shape.height) / 2.0)
+  expect is_near(total, room.surfaces.sum(each => each.shape.width * each.shape.height) / 2.0)
 }
 
 test "spots that would take too many patches are split as far as they can be, and it says so" {
-  gallery = small_room_with([])
+  room = small_room_with([])
   lamps = [0.5, 1.0, 1.5, 2.0, 2.5].map(
     z => lamp.place(
       Spotlight {
@@ -51,12 +51,12 @@ test "spots that would take too many patches are split as far as they can be, an
         beam: 30.0,
       },
       1,
-      gallery,
+      room,
     )
   )
-  shape = placement.hang(gallery, "it", [0.5, 4.0, 1.5], :south, [0.5, 0.4])
-  coarse = patches.divide(gallery, 1.0)
-  expect refine(gallery, coarse, lamps, [Target(gallery, shape, 100_000)]).is_complete
-  refined = refine(gallery, coarse, lamps, [Target(gallery, shape, 5)])
+  shape = placement.hang(room, "it", [0.5, 4.0, 1.5], :south, [0.5, 0.4])
+  coarse = patches.divide(room, 1.0)
+  expect refine(room, coarse, lamps, [Target(room, shape, 100_000)]).is_complete
+  refined = refine(room, coarse, lamps, [Target(room, shape, 5)])
   expect not refined.is_complete and 1000 < refined.patches.size <= 3080
 }

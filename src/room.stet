@@ -15,14 +15,14 @@ pub data Surface { name: Text, shape: Rectangle, reflectance: Reflectance }
 // Each partition has no thickness, and both its sides are among the surfaces.
 pub data Room { size: Vector, surfaces: List<Surface>, partitions: List<Rectangle> }
 
-fn empty_room(room: description.Room) -> Room {
-  paint = room.reflectance
+fn empty_room(described: description.Room) -> Room {
+  paint = described.reflectance
   southwest = vec3(0.0, 0.0, 0.0)
-  northwest = vec3(0.0, room.depth, 0.0)
-  northeast = vec3(room.width, room.depth, 0.0)
-  southeast = vec3(room.width, 0.0, 0.0)
-  floor = Rectangle.level(southwest, southeast, room.depth)
-  ceiling = Rectangle { ..floor, origin: vec3(0.0, 0.0, room.height) }.back()
+  northwest = vec3(0.0, described.depth, 0.0)
+  northeast = vec3(described.width, described.depth, 0.0)
+  southeast = vec3(described.width, 0.0, 0.0)
+  floor = Rectangle.level(southwest, southeast, described.depth)
+  ceiling = Rectangle { ..floor, origin: vec3(0.0, 0.0, described.height) }.back()
   var surfaces: List<Surface> = [
     Surface { name: "the floor", shape: floor, reflectance: paint.floor },
     Surface { name: "the ceiling", shape: ceiling, reflectance: paint.ceiling },
@@ -33,7 +33,7 @@ fn empty_room(room: description.Room) -> Room {
     ("east", northeast, southeast, paint.east_wall),
     ("south", southeast, southwest, paint.south_wall),
   ] {
-    shape = Rectangle.upright(start, end, room.height)
+    shape = Rectangle.upright(start, end, described.height)
     surfaces.push(Surface {
       name: "the {side} wall",
       shape,
@@ -41,7 +41,7 @@ fn empty_room(room: description.Room) -> Room {
     })
   }
 
-  Room { size: vec3(room.width, room.depth, room.height), surfaces, partitions: [] }
+  Room { size: vec3(described.width, described.depth, described.height), surfaces, partitions: [] }
 }
 
 pub fn Room.contains(self, point: Vector) -> Bool {
@@ -90,10 +90,10 @@ fn Room.add_partition(edit self, partition: description.Partition) {
   }
 }
 
-pub fn build(room: description.Room, partitions: [description.Partition]) -> Room {
-  var built = empty_room(room)
-  for partition in partitions { built.add_partition(partition) }
-  built
+pub fn Room.new(described: description.Room, partitions: [description.Partition]) -> Room {
+  var room = empty_room(described)
+  for partition in partitions { room.add_partition(partition) }
+  room
 }
 
 // The region that a partition hides: behind it, and within its two ends and its top. The floor

@@ -9,7 +9,7 @@ test "every surface of an empty room faces inward" {
 test "a wall can have its own reflectance" {
   var described = small_room(0.5)
   described.reflectance.north_wall = 0.1
-  dark = build(described, []).surfaces.filter(surface => surface.reflectance == 0.1)
+  dark = Room(described, []).surfaces.filter(surface => surface.reflectance == 0.1)
   expect dark.map(surface => surface.shape.center()) == [vec3(2.0, 4.0, 1.5)]
 }
 

@@ -36,7 +36,7 @@ pub fn small_room(reflectance: Reflectance) -> description.Room {
   }
 }
 
-pub fn small_room_with(partitions: [Partition]) -> Room { room.build(small_room(0.5), partitions) }
+pub fn small_room_with(partitions: [Partition]) -> Room { Room(small_room(0.5), partitions) }
 
 // With so few positions, generated partitions often meet, cross and touch the walls.
 pub type Meter = Int where 0 <= it <= 4

@@ -105,8 +105,8 @@ fn place_of(position: Vector) -> Place {
 // gives any of the points that the work starts with. For anything else, it's the minimum.
 data Beam { lamp: Lamp, view: View, scale_lux: F64 }
 
-fn Beam.on_work(gallery: Room, take lamp: Lamp, positions: [Vector], normal: Vector) -> Beam {
-  view = gallery.view_from(lamp.position)
+fn Beam.on_work(room: Room, take lamp: Lamp, positions: [Vector], normal: Vector) -> Beam {
+  view = room.view_from(lamp.position)
   var peak_lux = 0.0
   for position in positions {
     if view.sees(position) { peak_lux = max(peak_lux, lamp.lux_at(position, normal)) }
@@ -236,7 +236,7 @@ fn lamps_on(shape: Rectangle, lamps: [Lamp]) -> List<Lamp> {
 
 // The grid gets another column at each of the given distances across the work.
 pub fn plan_work(
-  gallery: Room,
+  room: Room,
   shape: Rectangle,
   lamps: [Lamp],
   patches: [Patch],
@@ -254,20 +254,20 @@ pub fn plan_work(
 
   slack_lux = slack_per_lamp(lamps)
   beams = lamps_on(shape, lamps)
-    .map(each => Beam.on_work(gallery, each, planner.plan.positions, shape.normal()))
+    .map(each => Beam.on_work(room, each, planner.plan.positions, shape.normal()))
   cuts = columns.map(across => shape.at(across, 0.0))
   cells = smooth_cells(shape, patches).flat_map(cell => cell.cut_through(cuts))
   planner.fill(cells, cut_by_shadows(shape, beams, slack_lux), beams, :brightest, slack_lux)
   planner.plan
 }
 
-fn beams_on_goal(gallery: Room, shape: Rectangle, lamps: [Lamp], min_lux: F64) -> List<Beam> {
+fn beams_on_goal(room: Room, shape: Rectangle, lamps: [Lamp], min_lux: F64) -> List<Beam> {
   lamps_on(shape, lamps)
-    .map(lamp => Beam { view: gallery.view_from(lamp.position), lamp, scale_lux: min_lux })
+    .map(lamp => Beam { view: room.view_from(lamp.position), lamp, scale_lux: min_lux })
 }
 
-pub fn plan_label(gallery: Room, shape: Rectangle, lamps: [Lamp], min_lux: F64) -> Plan {
-  (beams, slack_lux) = (beams_on_goal(gallery, shape, lamps, min_lux), slack_per_lamp(lamps))
+pub fn plan_label(room: Room, shape: Rectangle, lamps: [Lamp], min_lux: F64) -> Plan {
+  (beams, slack_lux) = (beams_on_goal(room, shape, lamps, min_lux), slack_per_lamp(lamps))
   var planner = Planner()
   planner.fill(
     grid_cells(shape, wall_spacing),
@@ -280,8 +280,8 @@ pub fn plan_label(gallery: Room, shape: Rectangle, lamps: [Lamp], min_lux: F64) 
 }
 
 // Shadows aren't followed here, or a sliver of floor beside a partition would fail the walkway.
-pub fn plan_walkway(gallery: Room, shape: Rectangle, lamps: [Lamp], min_lux: F64) -> Plan {
-  beams = beams_on_goal(gallery, shape, lamps, min_lux)
+pub fn plan_walkway(room: Room, shape: Rectangle, lamps: [Lamp], min_lux: F64) -> Plan {
+  beams = beams_on_goal(room, shape, lamps, min_lux)
   var planner = Planner()
   planner.fill(
     grid_cells(shape, floor_spacing),

@@ -98,7 +98,7 @@ spec fn is_protected(spotlight: Spotlight, circuits: [Circuit]) -> Bool {
 }
 
 // Circuits are in the order in which the description first names them.
-fn wire(gallery: Gallery, space: Room) -> (List<Circuit>, List<Lamps>) {
+fn wire(gallery: Gallery, room: Room) -> (List<Circuit>, List<Lamps>) {
   claim if succeeds {
     every spotlight in gallery.spotlights { is_protected(spotlight, result.0) }
   }
@@ -119,19 +119,19 @@ fn wire(gallery: Gallery, space: Room) -> (List<Circuit>, List<Lamps>) {
     circuits[number].lumens += spotlight.lumens
     circuits[number].lowest_level =
       max(circuits[number].lowest_level, spotlight.lowest_level else 0)
-    lamps[number].push(lamp.place(spotlight, at + 1, space))
+    lamps[number].push(lamp.place(spotlight, at + 1, room))
   }
 
   (circuits, lamps)
 }
 
-fn lay_out(gallery: Gallery, space: Room, lamps: [Lamp]) -> Layout {
+fn lay_out(gallery: Gallery, room: Room, lamps: [Lamp]) -> Layout {
   var layout = Layout {}
   for work in gallery.works {
     title = "work \"{work.name}\""
-    shape = placement.hang(space, title, work.at, work.facing, work.size)
+    shape = placement.hang(room, title, work.at, work.facing, work.size)
     layout.add_panel(title, shape, work.reflectance)
-    layout.targets.push(Target(space, shape, work.max_lux))
+    layout.targets.push(Target(room, shape, work.max_lux))
     layout.limits.push(HungLimit {
       name: work.name,
       title,
@@ -155,15 +155,15 @@ fn lay_out(gallery: Gallery, space: Room, lamps: [Lamp]) -> Layout {
 
   for label in gallery.labels {
     title = "label \"{label.name}\""
-    shape = placement.hang(space, title, label.at, label.facing, label.size)
+    shape = placement.hang(room, title, label.at, label.facing, label.size)
     layout.add_panel(title, shape, label.reflectance)
-    if label.min_lux > 0 { layout.targets.push(Target(space, shape, label.min_lux)) }
+    if label.min_lux > 0 { layout.targets.push(Target(room, shape, label.min_lux)) }
     if label.max_lux is some(max_lux) {
-      layout.targets.push(Target(space, shape, max_lux))
+      layout.targets.push(Target(room, shape, max_lux))
       layout.limits.push(HungLimit { name: label.name, title, max_lux, shape, is_label: true })
     }
 
-    plan = sampling.plan_label(space, shape, lamps, light.to_float(label.min_lux))
+    plan = sampling.plan_label(room, shape, lamps, light.to_float(label.min_lux))
     site = Site { title, shape, plan }
     layout.goals.push(GoalSite {
       name: label.name,
@@ -177,8 +177,8 @@ fn lay_out(gallery: Gallery, space: Room, lamps: [Lamp]) -> Layout {
 
   for walkway in gallery.walkways {
     title = "walkway \"{walkway.name}\""
-    shape = placement.lay(space, title, walkway)
-    plan = sampling.plan_walkway(space, shape, lamps, light.to_float(walkway.min_lux))
+    shape = placement.lay(room, title, walkway)
+    plan = sampling.plan_walkway(room, shape, lamps, light.to_float(walkway.min_lux))
     site = Site { title, shape, plan }
     layout.goals.push(GoalSite {
       name: walkway.name,
@@ -198,17 +198,17 @@ pub fn of(gallery: Gallery, patch_count: PatchCount) -> Study {
     every spotlight in gallery.spotlights { is_protected(spotlight, result.survey.circuits) }
   }
 
-  space = room.build(gallery.room, gallery.partitions)
-  (circuits, lamps) = wire(gallery, space)
+  room = Room(gallery.room, gallery.partitions)
+  (circuits, lamps) = wire(gallery, room)
   all_lamps = lamps.flat_map(each => each)
-  layout = lay_out(gallery, space, all_lamps)
-  divided = patches.divide(space, patches.size_for(space, patch_count), layout.panels)
-  refined = refinement.refine(space, divided, all_lamps, layout.targets, patch_count)
-  solution = radiosity.solve(space, refined.patches, lamps)
+  layout = lay_out(gallery, room, all_lamps)
+  divided = patches.divide(room, patches.size_for(room, patch_count), layout.panels)
+  refined = refinement.refine(room, divided, all_lamps, layout.targets, patch_count)
+  solution = radiosity.solve(room, refined.patches, lamps)
   glows = solution.glows()
   limit_sites = layout.limits.map(each => {
-    columns = glimpses.columns(space, each.shape, glows, light.to_float(each.max_lux))
-    plan = sampling.plan_work(space, each.shape, all_lamps, refined.patches, columns)
+    columns = glimpses.columns(room, each.shape, glows, light.to_float(each.max_lux))
+    plan = sampling.plan_work(room, each.shape, all_lamps, refined.patches, columns)
     Site { title: each.title, shape: each.shape, plan }
   })
 
@@ -228,13 +228,13 @@ pub fn of(gallery: Gallery, patch_count: PatchCount) -> Study {
       priority: each.priority else :normal,
       essential_lux: each.essential_lux else 0,
     }),
-    is_rough: not (refined.is_complete and patches.is_enough(space, patch_count)),
+    is_rough: not (refined.is_complete and patches.is_enough(room, patch_count)),
   }
 
   Study {
     survey,
-    scene: Scene(space, layout.panels),
-    room: space,
+    scene: Scene(room, layout.panels),
+    room,
     lamps,
     limit_sites,
     goal_sites: layout.goals.map(each => each.site),

@@ -6,7 +6,7 @@ import ./lamp
 import ./light { Level }
 import ./patches
 import ./radiosity
-import ./room
+import ./room { Room }
 import ./rooms { small_room }
 import ./survey
 
@@ -54,10 +54,10 @@ fn gallery_with(track: [TrackLamp; 2]) -> Gallery {
 test "between its measuring points, a work is at most 2% over its limit" (track: [TrackLamp; 2]) {
   gallery = gallery_with(track)
   levels = dimming.choose(survey.of(gallery, patch_count).survey).levels
-  space = room.build(gallery.room, [])
-  circuits: List<radiosity.Lamps> = gallery.spotlights.map(each => [lamp.place(each, 1, space)])
+  room = Room(gallery.room, [])
+  circuits: List<radiosity.Lamps> = gallery.spotlights.map(each => [lamp.place(each, 1, room)])
   solution =
-    radiosity.solve(space, patches.divide(space, patches.size_for(space, patch_count)), circuits)
+    radiosity.solve(room, patches.divide(room, patches.size_for(room, patch_count)), circuits)
   for x in 180..=220 by 2 {
     for z in 135..=165 by 2 {
       lux = solution.light_at(
