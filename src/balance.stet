@@ -36,7 +36,8 @@ pub data Survey {
   limits: List<Limit>,
   goals: List<Goal>,
 
-  // The patches were too coarse for the reflected light to be relied on.
+  // The reflected light can't be relied on: the patches were too coarse, or rays couldn't bear out
+  // the readings.
   is_rough: Bool = false,
 }
 
@@ -130,7 +131,7 @@ fn dim_for_point(point: Point, max_lux: Threshold, edit levels: List<Level>) {
   while point.light(levels) > microlux(max_lux) { levels[point.strongest_circuit(levels)] -= 1 }
 }
 
-fn dim_for_work(limit: Limit, edit levels: List<Level>) {
+fn dim_for_limit(limit: Limit, edit levels: List<Level>) {
   claim is_respected(limit, levels)
   claim is_no_higher(levels, old levels)
   claim if is_respected(limit, old levels) { levels == old levels }
@@ -165,7 +166,7 @@ pub fn dim_to_limits(limits: [Limit], proposal: [Level]) -> List<Level> {
   var levels = copy proposal
   for at, limit in limits {
     spec before = levels
-    dim_for_work(limit, edit levels)
+    dim_for_limit(limit, edit levels)
     prove every done in 0..at { is_respected(limits[done], levels) } by {
       dimmer_is_respected(limits[done], levels, before)
     }

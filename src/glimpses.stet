@@ -1,12 +1,12 @@
 // A bright patch casts shadows as a lamp does, so the light that it throws past the ends of
-// partitions can lie in a strip between the columns of a work's grid. This module finds where more
+// partitions can lie in a strip between the columns of a limit's grid. This module finds where more
 // columns are needed. Partitions stand on the floor, so no such strip runs sideways.
 import ./geometry { Rectangle, Vector }
 import ./radiosity { Glow }
 import ./room { Room, millimeter }
 
-// The light that comes or goes between two columns may be this share of the work's limit, or half
-// of a reading's last digit.
+// The light that comes or goes between two columns may be this share of the limit, or half of
+// a reading's last digit.
 const allowed_change = 0.01
 const negligible_lux = 0.05
 
@@ -15,7 +15,7 @@ const least_spacing = 0.5 * millimeter
 // A shadow's edge is looked at from this many meters to each side.
 const beside_edge = 1e-6
 
-// The upright edge of a shadow, this far across a work, and the light that ends at it.
+// The upright edge of a shadow, this far across a shape, and the light that ends at it.
 data ShadowEdge { across: F64, lux: F64 }
 
 // How far across the shape a partition's end casts its shadow, if that's on the shape.
@@ -52,7 +52,7 @@ fn shadow_edges(room: Room, shape: Rectangle, glows: [Glow]) -> List<ShadowEdge>
   edges.sorted_by(edge => edge.across)
 }
 
-// Returns the distances across the work, in order. Each is midway between two edges.
+// Returns the distances across the work or the label, in order. Each is midway between two edges.
 pub fn columns(room: Room, shape: Rectangle, glows: [Glow], limit_lux: F64) -> List<F64> {
   edges = shadow_edges(room, shape, glows)
   var found = List<F64>(), changed_lux = 0.0

@@ -1,6 +1,6 @@
-// A patch spreads its light evenly, so it smears any bright spot that's on it. Near a work, that
-// could hide most of the light that's reflected onto it. This module splits such patches. It treats
-// a label as a work whose limit is the label's minimum.
+// A patch spreads its light evenly, so it smears any bright spot that's on it. Near a work or a
+// label, that could hide most of the light that's reflected onto it. This module splits such
+// patches.
 import math { pi }
 import parallel
 import ./balance { Threshold }
@@ -10,27 +10,28 @@ import ./light
 import ./patches { Patch, PatchCount, max_patches, usual_count }
 import ./room { Room, View, millimeter }
 
-// A patch is split if evening out its light might change a work's by this share of its limit. The
-// estimate is a high one, and this value comes from comparing rooms with traced photons.
+// A patch is split if evening out its light might change a target's by this share of its
+// threshold. The estimate is a high one, and this value comes from comparing rooms with traced
+// photons.
 const usual_tolerance = 0.005
 
-// A lower limit is treated as this one, since no patch is small enough for a limit of 0.
-const least_limit_lux = 1.0
+// A lower threshold is treated as this one, since no patch is small enough for a limit of 0.
+const least_threshold_lux = 1.0
 
-// Light from a surface that a work can't see needs another bounce, which loses most of it.
+// Light from a surface that a target can't see needs another bounce, which loses most of it.
 const unseen_share = 0.25
 
 // Around a bright spot, a patch's radius may grow by this much for each meter.
 const growth = 0.25
 
-// A work or a label, as far as it matters to the patches.
-pub type Target { shape: Rectangle, clearance: F64, limit_lux: F64 }
+// A work or a label, as far as it matters to the patches. The threshold is a limit or a minimum.
+pub type Target { shape: Rectangle, clearance: F64, threshold_lux: F64 }
 
-pub fn Target.new(room: Room, shape: Rectangle, max_lux: Threshold) -> Target {
+pub fn Target.new(room: Room, shape: Rectangle, threshold: Threshold) -> Target {
   Target {
     shape,
     clearance: room.clearance(shape),
-    limit_lux: max(light.to_float(max_lux), least_limit_lux),
+    threshold_lux: max(light.to_float(threshold), least_threshold_lux),
   }
 }
 
@@ -43,10 +44,10 @@ fn Target.gap(self, patch: Patch, radius: F64) -> F64 {
   max(@shape.distance(patch.center) - radius, @clearance)
 }
 
-// Roughly the most that a lumen from the patch gives the work, as a share of the limit.
+// Roughly the most that a lumen from the patch gives the target, as a share of its threshold.
 fn Target.share_per_lumen(self, patch: Patch, radius: F64) -> F64 {
   gap = @gap(patch, radius)
-  (if @faces(patch) { 1.0 } else { unseen_share }) / (pi * gap * gap * @limit_lux)
+  (if @faces(patch) { 1.0 } else { unseen_share }) / (pi * gap * gap * @threshold_lux)
 }
 
 // Whether it could matter where on the patch these lumens land. In the open, moving them changes
@@ -94,7 +95,7 @@ fn smears_a_spot(
 data Disk { center: Vector, radius: F64 }
 
 // A spot lights the surfaces around it unevenly too, so patches may only grow by degrees away from
-// its parts, and more slowly where they're close in front of a work.
+// its parts, and more slowly where they're close in front of a target.
 fn smears_a_glow(patch: Patch, parts: [Disk], targets: [Target]) -> Bool {
   radius = geometry.radius(patch.corners)
   var gap = F64.infinity()

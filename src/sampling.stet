@@ -1,6 +1,6 @@
-// Chooses where light is measured. A grid is enough where light changes slowly. A work gets more
-// points wherever it could be brighter between those of its grid, at any dimmer levels, and a label
-// or a walkway gets them wherever it could be dimmer.
+// Chooses where light is measured. A grid is enough where light changes slowly. A work's or a
+// label's limit gets more points wherever the light could be brighter between those of its grid, at
+// any dimmer levels. A label's or a walkway's minimum gets them wherever it could be dimmer.
 import ./geometry { Plane, Polygon, Rectangle, Vector }
 import ./lamp { Lamp }
 import ./patches { Patch }
@@ -21,7 +21,7 @@ const edge_margin = 1e-6
 const negligible_lux = 0.05
 
 // What's looked for. The light between two points may go that way from their mean by `allowed`,
-// which is a share of a work's reading, or of a minimum.
+// which is a share of the reading beside a limit, or of a minimum.
 pub table Extreme | sign: F64 | allowed: F64 {
   brightest       | 1.0       | 0.005
   dimmest         | -1.0      | 0.015
@@ -47,7 +47,7 @@ fn grid_cells(shape: Rectangle, spacing: F64) -> List<Rectangle> {
   inner.cells(step_count(inner.width, step), step_count(inner.height, step))
 }
 
-// Patches are small where they're unevenly bright, and the light that one gives to a work changes
+// Patches are small where they're unevenly bright, and the light that one gives to a cell changes
 // over about the distance between them.
 fn is_coarse_for(cell: Rectangle, patch: Patch) -> Bool {
   radius = geometry.radius(cell.corners())
@@ -55,7 +55,7 @@ fn is_coarse_for(cell: Rectangle, patch: Patch) -> Bool {
     and radius > geometry.radius(patch.corners)
 }
 
-// Splits a work's cells until reflected light changes slowly across each.
+// Splits a shape's cells until reflected light changes slowly across each.
 fn smooth_cells(shape: Rectangle, patches: [Patch]) -> List<Rectangle> {
   var pending = grid_cells(shape, wall_spacing)
   reach = geometry.radius(pending[0].corners()) / glow_size
@@ -101,11 +101,11 @@ fn place_of(position: Vector) -> Place {
   (nanometers(position.x), nanometers(position.y), nanometers(position.z))
 }
 
-// A lamp, and the light that its bulges are compared with. For a work, that's the most that it
-// gives any of the points that the work starts with. For anything else, it's the minimum.
+// A lamp, and the light that its bulges are compared with. For a limit, that's the most that it
+// gives any of the points that the plan starts with. Otherwise it's the minimum.
 data Beam { lamp: Lamp, view: View, scale_lux: F64 }
 
-fn Beam.on_work(room: Room, take lamp: Lamp, positions: [Vector], normal: Vector) -> Beam {
+fn Beam.on_limit(room: Room, take lamp: Lamp, positions: [Vector], normal: Vector) -> Beam {
   view = room.view_from(lamp.position)
   var peak_lux = 0.0
   for position in positions {
@@ -234,8 +234,8 @@ fn lamps_on(shape: Rectangle, lamps: [Lamp]) -> List<Lamp> {
   lamps.filter(each => each.most_lux_on(shape.corners(), shape.plane()) > slack_per_lamp(lamps))
 }
 
-// The grid gets another column at each of the given distances across the work.
-pub fn plan_work(
+// The grid gets another column at each of the given distances across the work or the label.
+pub fn plan_limit(
   room: Room,
   shape: Rectangle,
   lamps: [Lamp],
@@ -254,7 +254,7 @@ pub fn plan_work(
 
   slack_lux = slack_per_lamp(lamps)
   beams = lamps_on(shape, lamps)
-    .map(each => Beam.on_work(room, each, planner.plan.positions, shape.normal()))
+    .map(each => Beam.on_limit(room, each, planner.plan.positions, shape.normal()))
   cuts = columns.map(across => shape.at(across, 0.0))
   cells = smooth_cells(shape, patches).flat_map(cell => cell.cut_through(cuts))
   planner.fill(cells, cut_by_shadows(shape, beams, slack_lux), beams, :brightest, slack_lux)

@@ -183,7 +183,7 @@ test "in wide beams, a work that no shadow crosses has just its grid and its hot
   room = Room(small_room(0.5), [partition("aside", [0.5, 3.0], [1.0, 3.0], none)])
   shape = placement.hang(room, "it", [2.0, 4.0, 1.5], :south, [0.5, 0.4])
   wide = lamp.place(spotlight([2.02, 2.0, 2.9], [2.02, 4.0, 1.4], 40.0, 1000, "0"), 1, room)
-  plan = plan_work(room, shape, [wide], patches.divide(room, 0.2))
+  plan = plan_limit(room, shape, [wide], patches.divide(room, 0.2))
   expect plan.positions.size == 11 * 9 + 1 and plan.between.is_empty()
 }
 
@@ -191,7 +191,7 @@ test "a point between others is at the weighted mean of its neighbors" {
   room = Room(small_room(0.5), [partition("low", [1.0, 3.5], [2.1, 3.4], 1.85)])
   shape = placement.hang(room, "it", [2.0, 4.0, 1.5], :south, [0.5, 0.4])
   pin = lamp.place(spotlight([2.0, 2.0, 2.9], [2.1, 4.0, 1.5], 4.0, 10, "0"), 1, room)
-  plan = plan_work(room, shape, [pin], [])
+  plan = plan_limit(room, shape, [pin], [])
   expect plan.between.size > 20
   for point in plan.between {
     var miss = point.position

@@ -208,7 +208,7 @@ pub fn of(gallery: Gallery, patch_count: PatchCount) -> Study {
   glows = solution.glows()
   limit_sites = layout.limits.map(each => {
     columns = glimpses.columns(room, each.shape, glows, light.to_float(each.max_lux))
-    plan = sampling.plan_work(room, each.shape, all_lamps, refined.patches, columns)
+    plan = sampling.plan_limit(room, each.shape, all_lamps, refined.patches, columns)
     Site { title: each.title, shape: each.shape, plan }
   })
 
