@@ -5,12 +5,11 @@ import ./light { Level, Lux, Point, Reading, exact_gain, exact_light, exact_micr
 pub type Threshold = Lux where 0 <= it <= 1_000_000
 pub type Points = List<Point> where it.size > 0
 
-// A work or a label, and the most light that any point of it may get.
-pub data Limit { name: Text, max_lux: Threshold, points: Points, is_label: Bool = false }
+// The earlier kinds come first when goals of one priority compete.
+pub type Kind = walkway | label | work
 
-// The earlier kinds come first when goals of one priority compete. A display is a work that should
-// be seen well.
-pub type Kind = walkway | label | display
+// A work or a label, and the most light that any point of it may get.
+pub data Limit { name: Text, kind: Kind, max_lux: Threshold, points: Points } where kind != :walkway
 
 // A walkway's priority is always normal, but it comes before any label or work.
 pub type Priority = high | normal | low

@@ -10,7 +10,13 @@ test "a work that may get no light turns off only the circuits that reach it" {
 }
 
 test "every point of every work is protected" {
-  drawing = Limit { name: "drawing", max_lux: 50, points: [point([100, 0, 0]), point([0, 500, 0])] }
+  drawing = Limit {
+    name: "drawing",
+    kind: :work,
+    max_lux: 50,
+    points: [point([100, 0, 0]), point([0, 500, 0])],
+  }
+
   expect dim_to_limits([drawing, work("print", 30, [0, 0, 100])], [90, 90, 90]) == [50, 10, 30]
 }
 
@@ -26,7 +32,7 @@ test "any proposal can be made safe" (
 
 test "a work is read at its brightest point, and a goal at its dimmest" {
   points: Points = [point([20]), point([90]), point([10]), point([30])]
-  expect Limit { name: "drawing", max_lux: 50, points }.reading([50]).total == 45
+  expect Limit { name: "drawing", kind: :work, max_lux: 50, points }.reading([50]).total == 45
   expect Goal { name: "1", kind: :label, min_lux: 50, points }.reading([50]).total == 5
 }
 
@@ -47,7 +53,7 @@ test "spare light goes to a walkway before a label, and only as far as its minim
 test "spare light goes to walkways, and then by priority, with labels before works" {
   var order: List<(Kind, Priority)> = [(:walkway, :normal)]
   for priority in [Priority.high, :normal, :low] {
-    order += [(:label, priority), (:display, priority)]
+    order += [(:label, priority), (:work, priority)]
   }
 
   at = each(1..order.size)

@@ -50,9 +50,9 @@ test "two readable labels beat three that are nearly readable" {
   expect levels_for([1, 1, 1], [work("w", 100, [100, 100, 100])], labels) == [35, 35, 30]
 }
 
-test "a walkway comes before any number of labels, and a label before any display" {
+test "a walkway comes before any number of labels, and a label before any work" {
   drawing = work("w", 60, [100, 100])
-  for (first, second) in [(Kind.walkway, Kind.label), (Kind.label, Kind.display)] {
+  for (first, second) in [(Kind.walkway, Kind.label), (Kind.label, Kind.work)] {
     goals = [
       goal(second, "a", 50, [100, 0]),
       goal(second, "b", 50, [100, 0]),
@@ -181,7 +181,7 @@ test "a circuit stays off if its lowest level is too much for a work, whatever i
 }
 
 test "another circuit is turned down to make room for one's lowest level" {
-  goals = [goal(:label, "1", 5, [100, 0]), goal(:display, "w", 50, [0, 100])]
+  goals = [goal(:label, "1", 5, [100, 0]), goal(:work, "w", 50, [0, 100])]
   expect steady_levels([20, 0], survey([1, 1], [work("w", 60, [100, 100])], goals)) == [20, 40]
 }
 
@@ -277,7 +277,13 @@ fn Tie.points(self, level: Count) -> balance.Points {
 }
 
 fn tied_survey(level: Count, drawing: Tie, labels: [Tie; 2]) -> Survey {
-  limit = balance.Limit { name: "w", max_lux: drawing.lux(), points: drawing.points(level) }
+  limit = balance.Limit {
+    name: "w",
+    kind: :work,
+    max_lux: drawing.lux(),
+    points: drawing.points(level),
+  }
+
   goals = labels.map(label => Goal {
     name: "g",
     kind: :label,

@@ -84,8 +84,8 @@ fn show(seed: u64, bays: Bays) -> Show {
 
     brightest = drawing.map(spot => microlux(spot, known)).max() else panic("there are points")
     max_lux = Lux.units(brightest / 100_000 + 1 + rng.below(19))
-    limits.push(Limit { name: "w", max_lux, points: drawing })
-    goals.push(goal_for(:display, [center], known))
+    limits.push(Limit { name: "w", kind: :work, max_lux, points: drawing })
+    goals.push(goal_for(:work, [center], known))
     goals.push(goal_for(:label, label, known))
   }
 
@@ -121,7 +121,7 @@ fn dark_show(seed: u64, bays: Bays) -> Show {
 }
 
 fn lit_counts(goals: [Goal], levels: [Level]) -> List<Int> {
-  [Kind.walkway, :label, :display].map(
+  [Kind.walkway, :label, :work].map(
     kind => goals.count(goal => goal.kind == kind and is_lit(goal, levels))
   )
 }
@@ -284,7 +284,7 @@ pub fn essential_show(seed: u64, bays: Bays) -> Show {
     brightest =
       goal.points.map(spot => microlux(spot, made.known)).max() else panic("there are points")
     max_lux = max(goal.min_lux, Lux.units(brightest / 100_000 + 1))
-    made.survey.limits.push(Limit { name: "g", max_lux, points: goal.points, is_label: true })
+    made.survey.limits.push(Limit { name: "g", kind: :label, max_lux, points: goal.points })
   }
 
   made

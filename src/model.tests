@@ -130,9 +130,9 @@ pub fn Show.rivals(self) -> List<[Level; 3]> {
 pub fn Show.survey(self) -> Survey {
   limits = List.filled_by(2, at => Limit {
     name: "c",
+    kind: if at == 0 { :work } else { :label },
     max_lux: Lux.units(10 * @caps[at].lux),
     points: [point(@caps[at].spot.map(lux => Int(lux)))],
-    is_label: at == 1,
   })
 
   goals = @needs.map(need => Goal {

@@ -33,11 +33,11 @@ fn Drawn.show(self) -> Show {
 
 const six_groups: List<(Priority, Kind)> = [
   (:high, :label),
-  (:high, :display),
+  (:high, :work),
   (:normal, :label),
-  (:normal, :display),
+  (:normal, :work),
   (:low, :label),
-  (:low, :display),
+  (:low, :work),
 ]
 
 fn Show.counts(self, is_counted: fn(Need) -> Bool) -> List<Int> {
@@ -181,7 +181,7 @@ test "no circuit is on that nothing relies on, where an aisle's lamps also light
   needs: List<Need> = [
     Need { kind: :walkway, priority, spots: ends, lux: 150 },
     Need { kind: :label, priority, spots: [label_spot, label_spot], lux: 10 },
-    Need { kind: :display, priority, spots: [drawing.spot, drawing.spot], lux: 1 },
+    Need { kind: :work, priority, spots: [drawing.spot, drawing.spot], lux: 1 },
   ]
   Show {
     caps: [drawing, drawing],

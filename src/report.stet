@@ -6,13 +6,13 @@ import ./dimming { Choice }
 import ./light { Level, Reading }
 import ./obstacle { Obstacle }
 
-// The noun is for a sentence, and the rest is for the kind's table.
-data Wording { noun: Str, column: Str, heading: Str }
+// The headings of a kind's two tables, and of their first column. Walkways have no limits.
+data Wording { column: Str, limits: Str = "", minimums: Str }
 
 table wording(kind: Kind) -> Wording {
-  :display => Wording { noun: "work", column: "Work", heading: "Works that have a minimum, in lux at the center" }
-  :label   => Wording { noun: "label", column: "Label", heading: "Labels, in lux at the dimmest point" }
-  :walkway => Wording { noun: "walkway", column: "Walkway", heading: "Walkways, in lux at the dimmest point" }
+  :work    => Wording { column: "Work", limits: "Works, in lux at the brightest point", minimums: "Works that have a minimum, in lux at the center" }
+  :label   => Wording { column: "Label", limits: "Labels that have a limit, in lux at the brightest point", minimums: "Labels, in lux at the dimmest point" }
+  :walkway => Wording { column: "Walkway", minimums: "Walkways, in lux at the dimmest point" }
 }
 
 // A table with no rows is left out.
@@ -34,22 +34,16 @@ fn dimmer_section(survey: Survey, levels: [Level]) -> Text {
   section("Dimmers", ["Circuit", "Lamps", "Level"], rows)
 }
 
-fn limit_section(survey: Survey, is_label: Bool, levels: [Level]) -> Text {
-  (heading, column) = if is_label {
-    ("Labels that have a limit", "Label")
-  } else {
-    ("Works", "Work")
-  }
-
+fn limit_section(survey: Survey, kind: Kind, levels: [Level]) -> Text {
   var rows = List<List<Text>>()
   for limit in survey.limits {
-    if limit.is_label != is_label { continue }
+    if limit.kind != kind { continue }
     rows.push(reading_row(limit.name, limit.reading(levels), limit.max_lux))
   }
 
   section(
-    "{heading}, in lux at the brightest point",
-    [column, "Direct", "Reflected", "Total", "Limit"],
+    wording(kind).limits,
+    [wording(kind).column, "Direct", "Reflected", "Total", "Limit"],
     rows,
   )
 }
@@ -64,7 +58,7 @@ fn goal_section(survey: Survey, kind: Kind, levels: [Level]) -> Text {
   }
 
   section(
-    wording(kind).heading,
+    wording(kind).minimums,
     [wording(kind).column, "Direct", "Reflected", "Total", "Minimum"],
     rows,
   )
@@ -73,7 +67,7 @@ fn goal_section(survey: Survey, kind: Kind, levels: [Level]) -> Text {
 fn quoted(name: Str) -> Text { "\"{printf.replace_control_chars(name)}\"" }
 
 fn limit_title(limit: Limit) -> Text {
-  if limit.is_label { "label {quoted(limit.name)}" } else { quoted(limit.name) }
+  if limit.kind == :label { "label {quoted(limit.name)}" } else { quoted(limit.name) }
 }
 
 fn explanation(limits: [Limit], found: Obstacle?) -> Text {
@@ -88,7 +82,7 @@ fn explanation(limits: [Limit], found: Obstacle?) -> Text {
 fn underlit_line(survey: Survey, goal: Goal, levels: [Level]) -> Text {
   proved require is_steady(survey.circuits, levels)
 
-  subject = "{wording(goal.kind).noun} {quoted(goal.name)}"
+  subject = "{goal.kind.name} {quoted(goal.name)}"
   reason = explanation(survey.limits, obstacle.find(survey, goal, levels))
   mark = if goal.is_below_essential(levels) {
     ", below its essential {goal.essential_lux}"
@@ -133,10 +127,10 @@ pub fn text(survey: Survey, choice: Choice) -> Text {
   proved require is_steady(survey.circuits, choice.levels)
 
   var report = dimmer_section(survey, choice.levels)
-  report.add(limit_section(survey, is_label: false, choice.levels))
-  report.add(goal_section(survey, :display, choice.levels))
+  report.add(limit_section(survey, :work, choice.levels))
+  report.add(goal_section(survey, :work, choice.levels))
   report.add(goal_section(survey, :label, choice.levels))
-  report.add(limit_section(survey, is_label: true, choice.levels))
+  report.add(limit_section(survey, :label, choice.levels))
   report.add(goal_section(survey, :walkway, choice.levels))
   report.add(verdict(survey, choice))
   if survey.is_rough {

@@ -3,7 +3,7 @@ import ./surveys { goal, survey, work }
 
 test "each kind has its own table, and everything that's underlit is listed" {
   goals = [
-    goal(:display, "Heron", 30, [100]),
+    goal(:work, "Heron", 30, [100]),
     goal(:label, "1", 100, [201]),
     goal(:label, "2", 100, [199]),
     goal(:walkway, "aisle", 20, [15]),
@@ -39,7 +39,7 @@ test "each kind has its own table, and everything that's underlit is listed" {
 }
 
 test "a label's limit is told apart from that of a work with the same name" {
-  label_limit = Limit { ..work("Heron", 100, [200]), is_label: true }
+  label_limit = Limit { ..work("Heron", 100, [200]), kind: :label }
   (work_lux, named) = each((100, `"Heron" and label "Heron"`), (10, `label "Heron"`))
   surveyed =
     survey([500], [work("Heron", 50, [work_lux]), label_limit], [goal(:walkway, "a", 80, [100])])
@@ -128,7 +128,9 @@ test "the printed figures and the underlit list are those of a plain sum" (
     points: things[at].spots.map(spot => spot.point()),
   })
 
-  limits = [Limit { name: "w", max_lux: 120, points: drawing.map(spot => spot.point()) }]
+  limits = [
+    Limit { name: "w", kind: :work, max_lux: 120, points: drawing.map(spot => spot.point()) },
+  ]
   choice = Choice { levels: copy levels[..], meets_most: true, comes_nearest: true }
   lines =
     text(survey([1, 2], limits, goals), choice).lines().map(line => line.words().list().join(" "))

@@ -54,8 +54,8 @@ fn Progress.meet_most(edit self, survey: Survey, goals: [Goal], max_work: Size) 
   for rank in ranks {
     answer = @search_for(survey, rank, max_work / ranks.size)
     @values = answer.values
-    @keep(survey, rank.filter(goal => goal.kind != :display))
-    works = rank.filter(goal => goal.kind == :display)
+    @keep(survey, rank.filter(goal => goal.kind != :work))
+    works = rank.filter(goal => goal.kind == :work)
     if not answer.is_best {
       is_best = false
 

@@ -34,7 +34,7 @@ pub data Study {
 }
 
 // Where a limit is measured depends on the patches, and is decided after them.
-data HungLimit { name: Text, title: Text, max_lux: Threshold, shape: Rectangle, is_label: Bool }
+data HungLimit { name: Text, title: Text, max_lux: Threshold, shape: Rectangle, kind: Kind }
 
 data GoalSite {
   name: Text,
@@ -137,14 +137,14 @@ fn lay_out(gallery: Gallery, room: Room, lamps: [Lamp]) -> Layout {
       title,
       max_lux: work.max_lux,
       shape,
-      is_label: false,
+      kind: :work,
     })
 
     if work.min_lux is some(min_lux) {
       site = Site { title, shape, plan: Plan { positions: [shape.center()] } }
       layout.goals.push(GoalSite {
         name: work.name,
-        kind: :display,
+        kind: :work,
         min_lux,
         essential_lux: work.essential_lux,
         priority: work.priority,
@@ -160,7 +160,7 @@ fn lay_out(gallery: Gallery, room: Room, lamps: [Lamp]) -> Layout {
     if label.min_lux > 0 { layout.targets.push(Target(room, shape, label.min_lux)) }
     if label.max_lux is some(max_lux) {
       layout.targets.push(Target(room, shape, max_lux))
-      layout.limits.push(HungLimit { name: label.name, title, max_lux, shape, is_label: true })
+      layout.limits.push(HungLimit { name: label.name, title, max_lux, shape, kind: :label })
     }
 
     plan = sampling.plan_label(room, shape, lamps, light.to_float(label.min_lux))
@@ -218,7 +218,7 @@ pub fn of(gallery: Gallery, patch_count: PatchCount) -> Study {
       name: layout.limits[at].name,
       max_lux: layout.limits[at].max_lux,
       points: measure(solution, limit_sites[at]),
-      is_label: layout.limits[at].is_label,
+      kind: layout.limits[at].kind,
     }),
     goals: layout.goals.map(each => Goal {
       name: each.name,

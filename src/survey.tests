@@ -55,14 +55,14 @@ test "a circuit's lowest level is the highest of its lamps'" (lowest: [light.Lev
 test "every minimum becomes a goal" {
   expect of(black_gallery([]), 20).survey.goals
       .map(goal => "{goal.kind} {goal.name} {goal.min_lux}")
-    == ["display w 30.0", "label 1 100.0", "walkway aisle 20.0"]
+    == ["work w 30.0", "label 1 100.0", "walkway aisle 20.0"]
 }
 
 test "only a label with a max_lux has a limit, which comes after the works'" {
   var gallery = black_gallery([])
   gallery.labels.push(Label { ..gallery.labels[0], name: "2", max_lux: 150 })
-  expect of(gallery, 20).survey.limits.map(limit => "{limit.name} {limit.max_lux} {limit.is_label}")
-    == ["w 50.0 false", "2 150.0 true"]
+  expect of(gallery, 20).survey.limits.map(limit => "{limit.kind} {limit.name} {limit.max_lux}")
+    == ["work w 50.0", "label 2 150.0"]
 }
 
 test "a walkway is measured out to its corners" {

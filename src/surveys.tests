@@ -8,7 +8,7 @@ pub fn point(lux_at_full: [Int]) -> Point {
 }
 
 pub fn work(name: Str, max_lux: Threshold, lux_at_full: [Int]) -> Limit {
-  Limit { name, max_lux, points: [point(lux_at_full)] }
+  Limit { name, kind: :work, max_lux, points: [point(lux_at_full)] }
 }
 
 pub fn goal(kind: Kind, name: Str, min_lux: Threshold, lux_at_full: [Int]) -> Goal {

@@ -71,8 +71,8 @@ fn Show.check_the_rest_come_next(self) {
   most = underlit.sum(need => @share(need, levels) + need.closeness())
   for rival in @rivals() {
     if @walkway_score(rival) < @walkway_score(levels) { continue }
-    expect (@met_count(:label, rival), @met_count(:display, rival))
-      <= (@met_count(:label, levels), @met_count(:display, levels))
+    expect (@met_count(:label, rival), @met_count(:work, rival))
+      <= (@met_count(:label, levels), @met_count(:work, levels))
     if met.all(need => need.is_met(rival)) {
       expect underlit.sum(need => @share(need, rival)) <= most
     }
