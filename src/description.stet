@@ -3,7 +3,7 @@
 import json { Json }
 import unicode
 import vectors { vec3 }
-import ./balance { Priority, Threshold }
+import ./balance { Kind, Priority, Threshold }
 import ./geometry { Vector }
 import ./light { Level }
 
@@ -106,6 +106,23 @@ pub data Gallery {
 
 pub Gallery is Json
 
+pub type Place =
+  | hung(at: Position, facing: Facing, size: [Length; 2])
+  | laid(from: FloorPosition, to: FloorPosition, width: Length)
+
+// A work, a label or a walkway. The three differ in the JSON, so that each only takes its own
+// fields, but the rest of the program treats them alike.
+pub data Thing {
+  kind: Kind,
+  name: Name,
+  place: Place,
+  max_lux: Threshold? = none,
+  min_lux: Threshold?,
+  essential_lux: Threshold?,
+  priority: Priority? = none,
+  reflectance: Reflectance? = none,
+}
+
 // Something in a description that staff have to correct.
 pub data Mistake { message: Text }
 
@@ -114,6 +131,44 @@ pub fn Facing.direction(self) -> Vector { vec3(@x, @y, 0.0) }
 pub fn in_space(position: Position) -> Vector { vec3(position[0], position[1], position[2]) }
 
 pub fn on_floor(position: FloorPosition) -> Vector { vec3(position[0], position[1], 0.0) }
+
+// The works come first, then the labels and then the walkways.
+pub fn Gallery.things(self) -> List<Thing> {
+  works = @works.map(work => Thing {
+    kind: :work,
+    name: work.name,
+    place: :hung(work.at, work.facing, work.size),
+    max_lux: work.max_lux,
+    min_lux: work.min_lux,
+    essential_lux: work.essential_lux,
+    priority: work.priority,
+    reflectance: work.reflectance,
+  })
+
+  labels = @labels.map(label => Thing {
+    kind: :label,
+    name: label.name,
+    place: :hung(label.at, label.facing, label.size),
+    max_lux: label.max_lux,
+    min_lux: label.min_lux,
+    essential_lux: label.essential_lux,
+    priority: label.priority,
+    reflectance: label.reflectance,
+  })
+
+  walkways = @walkways.map(walkway => Thing {
+    kind: :walkway,
+    name: walkway.name,
+    place: :laid(walkway.from, walkway.to, walkway.width),
+    min_lux: walkway.min_lux,
+    essential_lux: walkway.essential_lux,
+  })
+
+  works + labels + walkways
+}
+
+// What a message calls it, such as: work "Heron"
+pub fn Thing.title(self) -> Text { "{@kind.name} \"{@name}\"" }
 
 fn check_names_differ(kind: Str, names: [Text]) {
   var seen = Set<Text>()
@@ -145,37 +200,22 @@ fn check_circuits_look_different(spotlights: [Spotlight]) {
   }
 }
 
-fn check_limit(title: Str, min_lux: Threshold?, max_lux: Threshold?) {
-  if min_lux is some(least) and max_lux is some(most) and least > most {
-    fail Mistake { message: "{title} has a min_lux that's above its max_lux" }
+fn Thing.mistake(self, fault: Str) -> Mistake { Mistake { message: "{@title()} has {fault}" } }
+
+fn Thing.check(self) {
+  wanted = @min_lux else {
+    if @essential_lux is not none { fail @mistake("an essential_lux but no min_lux") }
+    if @priority is not none { fail @mistake("a priority but no min_lux") }
+    return
   }
-}
 
-fn check_essential(title: Str, essential_lux: Threshold?, min_lux: Threshold?) {
-  essential = essential_lux else return
-  wanted = min_lux else fail Mistake { message: "{title} has an essential_lux but no min_lux" }
-  if essential > wanted {
-    fail Mistake { message: "{title} has an essential_lux that's above its min_lux" }
+  if @max_lux is some(most) and wanted > most {
+    fail @mistake("a min_lux that's above its max_lux")
   }
-}
 
-fn Work.check(self) {
-  title = "work \"{@name}\""
-  check_limit(title, @min_lux, @max_lux)
-  check_essential(title, @essential_lux, @min_lux)
-  if @min_lux is none and @priority is not none {
-    fail Mistake { message: "{title} has a priority but no min_lux" }
+  if @essential_lux is some(essential) and essential > wanted {
+    fail @mistake("an essential_lux that's above its min_lux")
   }
-}
-
-fn Label.check(self) {
-  title = "label \"{@name}\""
-  check_limit(title, @min_lux, @max_lux)
-  check_essential(title, @essential_lux, @min_lux)
-}
-
-fn Walkway.check(self) {
-  check_essential("walkway \"{@name}\"", @essential_lux, @min_lux)
 }
 
 pub fn parse(source: [u8]) -> Gallery {
@@ -185,9 +225,7 @@ pub fn parse(source: [u8]) -> Gallery {
   check_names_differ("labels", gallery.labels.map(label => label.name))
   check_names_differ("walkways", gallery.walkways.map(walkway => walkway.name))
   check_circuits_look_different(gallery.spotlights)
-  for work in gallery.works { work.check() }
-  for label in gallery.labels { label.check() }
-  for walkway in gallery.walkways { walkway.check() }
+  for thing in gallery.things() { thing.check() }
 
   gallery
 }

@@ -1,5 +1,5 @@
 // Finds the rectangle that each work, label and walkway takes up in the room.
-import ./description { Facing, Length, Mistake, Position, Walkway, in_space, on_floor }
+import ./description { Facing, FloorPosition, Length, Mistake, Position, Thing, in_space, on_floor }
 import ./geometry { Plane, Rectangle, upward }
 import ./room { Room, millimeter }
 
@@ -56,14 +56,27 @@ pub fn hang(room: Room, name: Str, at: Position, facing: Facing, size: [Length; 
 }
 
 // A walkway is a strip of floor, whose center line is given.
-pub fn lay(room: Room, name: Str, walkway: Walkway) -> Rectangle {
-  (start, end) = (on_floor(walkway.from), on_floor(walkway.to))
+pub fn lay(
+  room: Room,
+  name: Str,
+  from: FloorPosition,
+  to: FloorPosition,
+  width: Length,
+) -> Rectangle {
+  (start, end) = (on_floor(from), on_floor(to))
   if (end - start).length() < millimeter { fail Mistake { message: "{name} has no length" } }
-  to_edge = upward.cross(end - start).normalize_or_zero().scale(walkway.width / 2.0)
-  shape = Rectangle.level(start - to_edge, end - to_edge, walkway.width)
+  to_edge = upward.cross(end - start).normalize_or_zero().scale(width / 2.0)
+  shape = Rectangle.level(start - to_edge, end - to_edge, width)
   if not shape.corners().all(corner => room.contains(corner)) {
     fail Mistake { message: "{name} doesn't fit in the room" }
   }
 
   shape
+}
+
+pub fn place(room: Room, thing: Thing) -> Rectangle {
+  match thing.place {
+    :hung(at, facing, size) => hang(room, thing.title(), at, facing, size)
+    :laid(from, to, width) => lay(room, thing.title(), from, to, width)
+  }
 }

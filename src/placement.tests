@@ -12,7 +12,7 @@ fn hung(at: Position, facing: Facing) -> Rectangle {
 }
 
 fn laid(from: FloorPosition, to: FloorPosition) -> Rectangle {
-  lay(small_room_with([]), "it", Walkway { name: "aisle", from, to, width: 1.0, min_lux: 20 })
+  lay(small_room_with([]), "it", from, to, 1.0)
 }
 
 test "a work is laid flat on the wall behind it" {
@@ -51,8 +51,7 @@ test "a work may reach the end of a partition that meets a wall at a sharp angle
 
 test "a walkway may cross a partition" {
   crossed = small_room_with([partition("screen", [2.0, 1.0], [2.0, 3.0], none)])
-  aisle = Walkway { name: "aisle", from: [1.0, 2.0], to: [3.0, 2.0], width: 1.0, min_lux: 20 }
-  expect lay(crossed, "it", aisle).width == 2.0
+  expect lay(crossed, "it", [1.0, 2.0], [3.0, 2.0], 1.0).width == 2.0
 }
 
 test "a walkway lies on both sides of its center line" {

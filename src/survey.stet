@@ -1,8 +1,8 @@
 // Turns a description into a survey: what one percent of each circuit gives to each measuring point
 // of each work, label and walkway.
 import parallel
-import ./balance { Circuit, Goal, Kind, Limit, Points, Priority, Survey, Threshold }
-import ./description { Gallery, Mistake, Reflectance, Spotlight }
+import ./balance { Circuit, Goal, Limit, Points, Survey, Threshold }
+import ./description { Gallery, Mistake, Spotlight, Thing }
 import ./geometry { Rectangle }
 import ./glimpses
 import ./lamp { Lamp }
@@ -33,31 +33,30 @@ pub data Study {
   patch_count: PatchCount,
 }
 
-// Where a limit is measured depends on the patches, and is decided after them.
-data HungLimit { name: Text, title: Text, max_lux: Threshold, shape: Rectangle, kind: Kind }
+data Placed { thing: Thing, shape: Rectangle }
 
-data GoalSite {
-  name: Text,
-  kind: Kind,
-  min_lux: Threshold,
-  essential_lux: Threshold?,
-  priority: Priority? = none,
-  site: Site,
+// A work or a label that has a reflectance of its own covers the surface behind it.
+fn Placed.panel(self) -> Surface? {
+  Surface { name: @thing.title(), shape: @shape, reflectance: try @thing.reflectance }
 }
 
-data Layout {
-  limits: List<HungLimit> = [],
-  goals: List<GoalSite> = [],
+// Patches are split for a label's minimum, and for any limit.
+fn Placed.targets(self, room: Room) -> List<Target> {
+  var targets = List<Target>()
+  if @thing.kind == :label and @thing.min_lux is some(min_lux) and min_lux > 0 {
+    targets.push(Target(room, @shape, min_lux))
+  }
 
-  // The works and labels that have a reflectance of their own.
-  panels: List<Surface> = [],
-
-  // The works and labels that patches are split for.
-  targets: List<Target> = [],
+  if @thing.max_lux is some(max_lux) { targets.push(Target(room, @shape, max_lux)) }
+  targets
 }
 
-fn Layout.add_panel(edit self, name: Str, shape: Rectangle, own_reflectance: Reflectance?) {
-  if own_reflectance is some(reflectance) { @panels.push(Surface { name, shape, reflectance }) }
+fn Placed.plan_minimum(self, room: Room, lamps: [Lamp], min_lux: Threshold) -> Plan {
+  match @thing.kind {
+    :work => Plan { positions: [@shape.center()] }
+    :label => sampling.plan_label(room, @shape, lamps, light.to_float(min_lux))
+    :walkway => sampling.plan_walkway(room, @shape, lamps, light.to_float(min_lux))
+  }
 }
 
 pub fn gain(title: Str, lux: F64) -> Gain {
@@ -125,73 +124,6 @@ fn wire(gallery: Gallery, room: Room) -> (List<Circuit>, List<Lamps>) {
   (circuits, lamps)
 }
 
-fn lay_out(gallery: Gallery, room: Room, lamps: [Lamp]) -> Layout {
-  var layout = Layout {}
-  for work in gallery.works {
-    title = "work \"{work.name}\""
-    shape = placement.hang(room, title, work.at, work.facing, work.size)
-    layout.add_panel(title, shape, work.reflectance)
-    layout.targets.push(Target(room, shape, work.max_lux))
-    layout.limits.push(HungLimit {
-      name: work.name,
-      title,
-      max_lux: work.max_lux,
-      shape,
-      kind: :work,
-    })
-
-    if work.min_lux is some(min_lux) {
-      site = Site { title, shape, plan: Plan { positions: [shape.center()] } }
-      layout.goals.push(GoalSite {
-        name: work.name,
-        kind: :work,
-        min_lux,
-        essential_lux: work.essential_lux,
-        priority: work.priority,
-        site,
-      })
-    }
-  }
-
-  for label in gallery.labels {
-    title = "label \"{label.name}\""
-    shape = placement.hang(room, title, label.at, label.facing, label.size)
-    layout.add_panel(title, shape, label.reflectance)
-    if label.min_lux > 0 { layout.targets.push(Target(room, shape, label.min_lux)) }
-    if label.max_lux is some(max_lux) {
-      layout.targets.push(Target(room, shape, max_lux))
-      layout.limits.push(HungLimit { name: label.name, title, max_lux, shape, kind: :label })
-    }
-
-    plan = sampling.plan_label(room, shape, lamps, light.to_float(label.min_lux))
-    site = Site { title, shape, plan }
-    layout.goals.push(GoalSite {
-      name: label.name,
-      kind: :label,
-      min_lux: label.min_lux,
-      essential_lux: label.essential_lux,
-      priority: label.priority,
-      site,
-    })
-  }
-
-  for walkway in gallery.walkways {
-    title = "walkway \"{walkway.name}\""
-    shape = placement.lay(room, title, walkway)
-    plan = sampling.plan_walkway(room, shape, lamps, light.to_float(walkway.min_lux))
-    site = Site { title, shape, plan }
-    layout.goals.push(GoalSite {
-      name: walkway.name,
-      kind: :walkway,
-      min_lux: walkway.min_lux,
-      essential_lux: walkway.essential_lux,
-      site,
-    })
-  }
-
-  layout
-}
-
 // Everything is placed before the slow work begins, so that a mistake is reported at once.
 pub fn of(gallery: Gallery, patch_count: PatchCount) -> Study {
   claim if succeeds {
@@ -201,43 +133,54 @@ pub fn of(gallery: Gallery, patch_count: PatchCount) -> Study {
   room = Room(gallery.room, gallery.partitions)
   (circuits, lamps) = wire(gallery, room)
   all_lamps = lamps.flat_map(each => each)
-  layout = lay_out(gallery, room, all_lamps)
-  divided = patches.divide(room, patches.size_for(room, patch_count), layout.panels)
-  refined = refinement.refine(room, divided, all_lamps, layout.targets, patch_count)
+  placed = gallery.things().map(thing => Placed { shape: placement.place(room, thing), thing })
+  panels = placed.filter_map(each => each.panel())
+  targets = placed.flat_map(each => each.targets(room))
+  divided = patches.divide(room, patches.size_for(room, patch_count), panels)
+  refined = refinement.refine(room, divided, all_lamps, targets, patch_count)
   solution = radiosity.solve(room, refined.patches, lamps)
   glows = solution.glows()
-  limit_sites = layout.limits.map(each => {
-    columns = glimpses.columns(room, each.shape, glows, light.to_float(each.max_lux))
+  var limits = List<Limit>(), limit_sites = List<Site>()
+  for each in placed {
+    (thing, max_lux) = (each.thing, each.thing.max_lux else continue)
+    columns = glimpses.columns(room, each.shape, glows, light.to_float(max_lux))
     plan = sampling.plan_limit(room, each.shape, all_lamps, refined.patches, columns)
-    Site { title: each.title, shape: each.shape, plan }
-  })
+    site = Site { title: thing.title(), shape: each.shape, plan }
+    limits.push(Limit {
+      name: thing.name,
+      kind: thing.kind,
+      max_lux,
+      points: measure(solution, site),
+    })
 
-  survey = Survey {
-    circuits,
-    limits: List.filled_by(layout.limits.size, at => Limit {
-      name: layout.limits[at].name,
-      max_lux: layout.limits[at].max_lux,
-      points: measure(solution, limit_sites[at]),
-      kind: layout.limits[at].kind,
-    }),
-    goals: layout.goals.map(each => Goal {
-      name: each.name,
-      kind: each.kind,
-      min_lux: each.min_lux,
-      points: measure(solution, each.site),
-      priority: each.priority else :normal,
-      essential_lux: each.essential_lux else 0,
-    }),
-    is_rough: not (refined.is_complete and patches.is_enough(room, patch_count)),
+    limit_sites.push(site)
   }
 
+  var goals = List<Goal>(), goal_sites = List<Site>()
+  for each in placed {
+    (thing, min_lux) = (each.thing, each.thing.min_lux else continue)
+    plan = each.plan_minimum(room, all_lamps, min_lux)
+    site = Site { title: thing.title(), shape: each.shape, plan }
+    goals.push(Goal {
+      name: thing.name,
+      kind: thing.kind,
+      min_lux,
+      points: measure(solution, site),
+      priority: thing.priority else :normal,
+      essential_lux: thing.essential_lux else 0,
+    })
+
+    goal_sites.push(site)
+  }
+
+  is_rough = not (refined.is_complete and patches.is_enough(room, patch_count))
   Study {
-    survey,
-    scene: Scene(room, layout.panels),
+    survey: Survey { circuits, limits, goals, is_rough },
+    scene: Scene(room, panels),
     room,
     lamps,
     limit_sites,
-    goal_sites: layout.goals.map(each => each.site),
+    goal_sites,
     patch_count,
   }
 }
