@@ -9,7 +9,7 @@ import ./lamp { Lamp }
 import ./light { Level, Point }
 import ./rays { Estimate, Probe }
 import ./sampling { Extreme }
-import ./survey { Site, Study }
+import ./study { Site, Study }
 
 // These are shares of a thing's scale. A reading passes if rays show that it's off by less than the
 // first, which leaves 1% for the light between points. It fails if they show that it's off by more
@@ -216,7 +216,7 @@ fn corrected_points(
     nearest = own.min_by(each => each.station.remoteness(positions[at], reflected)) else break
     for circuit, edit share in point.shares {
       at_station = nearest.station.point.shares[circuit].reflected
-      share.reflected = survey.gain(
+      share.reflected = study.gain(
         site.title,
         corrected_lux(lux(100 * share.reflected), lux(100 * at_station), nearest.traced[circuit]),
       )

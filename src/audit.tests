@@ -36,7 +36,7 @@ fn washed_room(max_lux: light.Lux = 50) -> Gallery {
 }
 
 fn studied(gallery: Gallery) -> Study {
-  var study = survey.of(gallery, 400)
+  var study = Study(gallery, 400)
   (study.survey.is_rough, study.patch_count) = (false, 3000)
   study
 }

@@ -2,7 +2,7 @@
 import json
 import ./description { Gallery, Mistake, Spotlight }
 import ./rooms { small_room }
-import ./survey
+import ./study { Study }
 
 // Each is a different letter, which can be typed in these ways.
 table Letter | spellings: [Str; 3] {
@@ -48,7 +48,7 @@ fn circuits_for(names: [Text]) -> List<Text> {
   })
 
   source = json.encode(Gallery { room: small_room(0.0), spotlights, works: [] })
-  survey.of(description.parse(source), 1).survey.circuits.map(circuit => circuit.name)
+  Study(description.parse(source), 1).survey.circuits.map(circuit => circuit.name)
 }
 
 test "a circuit that's typed in two ways is refused, and both are quoted" (

@@ -3,7 +3,7 @@
 import ./description { Facing, FloorPosition, Gallery, Label, Mistake, Partition, Work }
 import ./room { Room }
 import ./rooms { partition, small_room }
-import ./survey
+import ./study { Study }
 
 // Each of these counts half millimeters. The face is 20 wide and 20 high, and `along` is from its
 // middle, `out` is from its surface and `rise` is from its bottom edge.
@@ -81,7 +81,7 @@ fn check(fin: Fin, backing: Backing, is_label: Bool) {
 
   // A fin that's outside the room, has no length or lies along the backing is refused for that.
   _ = Room(gallery.room, gallery.partitions) catch Mistake(_) { return }
-  _ = survey.of(gallery, 1).survey catch Mistake(mistake) {
+  _ = Study(gallery, 1).survey catch Mistake(mistake) {
     expect fin.touches_face()
     expect mistake.message.contains(`partition "fin"`)
     expect mistake.message.contains(if is_label { `label "it"` } else { `work "it"` })

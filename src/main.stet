@@ -10,7 +10,7 @@ import ./balance
 import ./description { Mistake }
 import ./patches { PatchCount, usual_count }
 import ./report
-import ./survey
+import ./study { Study }
 
 // Sets a gallery's dimmers so that labels and walkways are readable and no work exceeds its limit.
 data Options {
@@ -39,7 +39,7 @@ fn main() -> u8 {
   }
 
   (surveyed, choice) = audit.settle(
-    survey.of(description.parse(source), options.patches)
+    Study(description.parse(source), options.patches)
   ) catch Mistake(mistake) {
     return complain(:bad_input, mistake.message)
   }

@@ -9,12 +9,12 @@ import ./figures { between, is_near }
 import ./light { Level, Lux, Reading }
 import ./patches
 import ./rooms { partition, small_room }
-import ./survey
+import ./study { Study }
 import ./tracer { Meter }
 
 // A program that always warned would pass without the check here.
 fn solved(gallery: Gallery) -> (Survey, List<Level>) {
-  (surveyed, choice) = audit.settle(survey.of(gallery, patches.usual_count))
+  (surveyed, choice) = audit.settle(Study(gallery, patches.usual_count))
   expect not surveyed.is_rough
   (surveyed, choice.levels)
 }

@@ -4,7 +4,7 @@ import server/scenarios { CommandResult, run_command }
 import /src/description { Mistake }
 import /src/dimming
 import /src/main { alcove, gallery, run_alcove_with, run_on, with_tool }
-import /src/survey
+import /src/study { Study }
 import ./black_rooms { BlackRoom, label, wall_lamp, work }
 
 type Digit = u8 where '0' <= it <= '9'
@@ -148,7 +148,7 @@ test "a description with a wrong digit is solved or refused" (place: u8, digit: 
   var source = copy alcove.bytes
   digit_positions = List.filled_by(source.size, at => at).filter(at => source[at].is_digit())
   source[digit_positions[Int(place) % digit_positions.size]] = digit
-  surveyed = survey.of(description.parse(source), 20).survey catch Mistake(_) { return }
+  surveyed = Study(description.parse(source), 20).survey catch Mistake(_) { return }
   levels = dimming.choose(surveyed).levels
   expect surveyed.limits.all(limit => limit.reading(levels).total <= limit.max_lux)
 }

@@ -125,7 +125,7 @@ fn wire(gallery: Gallery, room: Room) -> (List<Circuit>, List<Lamps>) {
 }
 
 // Everything is placed before the slow work begins, so that a mistake is reported at once.
-pub fn of(gallery: Gallery, patch_count: PatchCount) -> Study {
+pub fn Study.new(gallery: Gallery, patch_count: PatchCount) -> Study {
   claim if succeeds {
     every spotlight in gallery.spotlights { is_protected(spotlight, result.survey.circuits) }
   }
