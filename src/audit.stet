@@ -1,8 +1,8 @@
 // Patches can misjudge light that bounces in a narrow space, such as behind a false wall, and show
 // no sign of it. So the readings at the chosen levels are checked with rays. If one is wrong, the
-// rays correct the survey, and the levels are chosen again.
+// rays correct the study, and the levels are chosen again.
 import parallel
-import ./balance { Points, Survey, Threshold, is_safe, is_steady, uses_spare_light }
+import ./balance { Survey, is_safe, is_steady, uses_spare_light }
 import ./dimming { Choice }
 import ./geometry { Rectangle, Vector }
 import ./lamp { Lamp }
@@ -71,20 +71,13 @@ fn Station.remoteness(self, position: Vector, reflected: F64) -> F64 {
   )
 }
 
-// The study's survey, as it is after so many corrections.
-data Audit { study: read Study, survey: Survey, corrections: Size = 0 }
+// A study, as it is after so many corrections.
+data Audit { study: Study, corrections: Size = 0 }
 
 // Goes from the point that gives the reading to those that are least likely to. If one correction
 // wasn't enough, the stations were too far apart, so each later one has them closer.
-fn Audit.stations_on(
-  self,
-  site: Site,
-  points: Points,
-  threshold: Threshold,
-  extreme: Extreme,
-  levels: [Level],
-) -> List<Station> {
-  (shape, positions) = (site.shape, site.plan.all_positions())
+fn Audit.stations_on(self, site: Site, levels: [Level]) -> List<Station> {
+  Site { shape, extreme, threshold, positions, points, .. } = site
   totals = points.map(point => lux(point.light(levels)))
   order = List.filled_by(points.size, at => at).sorted_by(at => -extreme.sign * totals[at])
   size = (shape.width * shape.height).sqrt()
@@ -111,13 +104,9 @@ fn Audit.stations_on(
 
 fn Audit.stations(self, levels: [Level]) -> List<Station> {
   var found = List<Station>()
-  for at, limit in @survey.limits {
-    found += @stations_on(@study.limit_sites[at], limit.points, limit.max_lux, :brightest, levels)
-  }
-
-  for at, goal in @survey.goals {
-    if goal.min_lux == 0 { continue }
-    found += @stations_on(@study.goal_sites[at], goal.points, goal.min_lux, :dimmest, levels)
+  for site in @study.sites {
+    if site.extreme == :dimmest and site.threshold == 0 { continue }
+    found += @stations_on(site, levels)
   }
 
   found
@@ -202,32 +191,23 @@ data Correction { station: Station, traced: List<F64> }
 
 // A work's center, or a label with a limit, is measured twice. So all the stations on a shape serve
 // all its points, and the two can't disagree.
-fn corrected_points(
-  site: Site,
-  points: Points,
-  corrections: [Correction],
-  levels: [Level],
-) -> Points {
+fn correct_site(edit site: Site, corrections: [Correction], levels: [Level]) {
   own = corrections.filter(each => each.station.shape == site.shape)
-  positions = site.plan.all_positions()
-  var corrected = copy points
-  for at, edit point in corrected {
+  for at, edit point in site.points {
     reflected = reflected_lux(point, levels)
-    nearest = own.min_by(each => each.station.remoteness(positions[at], reflected)) else break
+    nearest = own.min_by(each => each.station.remoteness(site.positions[at], reflected)) else break
     for circuit, edit share in point.shares {
       at_station = nearest.station.point.shares[circuit].reflected
       share.reflected = study.gain(
-        site.title,
+        site.thing,
         corrected_lux(lux(100 * share.reflected), lux(100 * at_station), nearest.traced[circuit]),
       )
     }
   }
-
-  corrected
 }
 
 fn Audit.correct(edit self, levels: [Level]) {
-  claim @survey.circuits == old @survey.circuits
+  claim @study.circuits == old @study.circuits
 
   @corrections += 1
   stations = @stations(levels)
@@ -242,45 +222,41 @@ fn Audit.correct(edit self, levels: [Level]) {
     Correction { station, traced: station.trace(@study, scale_lux, @corrections, max_work) }
   })
 
-  for at, edit limit in @survey.limits {
-    limit.points = corrected_points(@study.limit_sites[at], limit.points, corrections, levels)
-  }
-
-  for at, edit goal in @survey.goals {
-    goal.points = corrected_points(@study.goal_sites[at], goal.points, corrections, levels)
-  }
+  for edit site in @study.sites { correct_site(edit site, corrections, levels) }
 }
 
 // A circuit may be off only because its light was misjudged, which wouldn't show at these levels.
 // So if something is underlit, this tries such circuits at 100%, and returns those levels if it
 // was.
-fn Audit.misjudged_if_on(self, levels: [Level]) -> List<Level>? {
-  if not levels.has(0) or @survey.goals.all(goal => goal.is_met(levels)) { return none }
+fn Audit.misjudged_if_on(self, survey: Survey, levels: [Level]) -> List<Level>? {
+  if not levels.has(0) or survey.goals.all(goal => goal.is_met(levels)) { return none }
   raised: List<Level> = levels.map(level => if level == 0 { 100 } else { level })
   if @check(raised) == :wrong { raised } else { none }
 }
 
 // Chooses levels, and returns the survey that they were chosen by. It's marked as rough unless rays
 // bear out its readings at those levels.
-pub fn settle(study: Study) -> (Survey, Choice) {
+pub fn settle(take study: Study) -> (Survey, Choice) {
   claim if succeeds {
-    result.0.circuits == study.survey.circuits
+    result.0.circuits == old study.circuits
       and is_safe(result.0.limits, result.1.levels)
       and is_steady(result.0.circuits, result.1.levels)
       and uses_spare_light(result.0, result.1.levels)
   }
 
-  var audit = Audit { study, survey: study.survey }
+  var audit = Audit { study }
   loop {
-    choice = dimming.choose(audit.survey)
-    if audit.survey.is_rough { return (audit.survey, choice) }
+    survey = audit.study.survey()
+    choice = dimming.choose(survey)
+    if survey.is_rough { return (survey, choice) }
     verdict = audit.check(choice.levels)
     if verdict == :wrong and audit.corrections < max_corrections {
       audit.correct(choice.levels)
-    } else if audit.corrections == 0 and audit.misjudged_if_on(choice.levels) is some(raised) {
+    } else if audit.corrections == 0
+        and audit.misjudged_if_on(survey, choice.levels) is some(raised) {
       audit.correct(raised)
     } else {
-      return (Survey { ..audit.survey, is_rough: verdict != :right }, choice)
+      return (Survey { ..survey, is_rough: verdict != :right }, choice)
     }
   }
 }

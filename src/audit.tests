@@ -37,12 +37,18 @@ fn washed_room(max_lux: light.Lux = 50) -> Gallery {
 
 fn studied(gallery: Gallery) -> Study {
   var study = Study(gallery, 400)
-  (study.survey.is_rough, study.patch_count) = (false, 3000)
+  (study.is_rough, study.patch_count) = (false, 3000)
   study
 }
 
-fn misjudge(edit points: Points, percent: Int) {
-  for edit point in points {
+// The site of the limit or the minimum of the thing with this name.
+fn Study.site(self, name: Str, extreme: Extreme) -> edit Site {
+  @sites.first_where(site => site.thing.name == name and site.extreme == extreme)
+    else panic("it's in the study")
+}
+
+fn misjudge(edit site: Site, percent: Int) {
+  for edit point in site.points {
     for edit share in point.shares { share.reflected = share.reflected * percent / 100 }
   }
 }
@@ -54,7 +60,7 @@ fn readings(surveyed: Survey, levels: [Level]) -> List<F64> {
 
 test "a survey that rays bear out is left as it is" {
   study = studied(washed_room())
-  expect settle(study) == (study.survey, dimming.choose(study.survey))
+  expect settle(study) == (study.survey(), dimming.choose(study.survey()))
 }
 
 test "whichever reading is misjudged, either way, it's put right" {
@@ -62,13 +68,13 @@ test "whichever reading is misjudged, either way, it's put right" {
   study = studied(washed_room())
   (thing, percent) = (each(0..4), each(0, 90, 110, 500))
   var misled = copy study
-  if thing <= 1 { misjudge(edit misled.survey.limits[0].points, percent) }
+  if thing <= 1 { misjudge(edit misled.site("w", :brightest), percent) }
   if thing >= 1 {
-    misjudge(edit misled.survey.goals[thing - 1].points, percent)
+    misjudge(edit misled.site(["w", "1", "aisle"][thing - 1], :dimmest), percent)
   }
 
   (settled, choice) = settle(misled)
-  (shown, real) = (readings(settled, choice.levels), readings(study.survey, choice.levels))
+  (shown, real) = (readings(settled, choice.levels), readings(study.survey(), choice.levels))
   expect not settled.is_rough and 47.5 <= real[0] <= 52.5
   for at, reading in shown { expect is_near(reading, real[at], within: 2.5) }
 }
@@ -82,25 +88,26 @@ test "a bright corner that was misjudged is found, though it didn't give the rea
   (gallery.labels, gallery.walkways) = ([], [])
   study = studied(gallery)
   var misled = copy study
-  for at, position in study.limit_sites[0].plan.all_positions() {
-    if position.x > 2.5 { misled.survey.limits[0].points[at].shares[0].reflected /= 10 }
+  edit limit = misled.site("w", :brightest)
+  for at, position in limit.positions {
+    if position.x > 2.5 { limit.points[at].shares[0].reflected /= 10 }
   }
 
   (settled, choice) = settle(misled)
-  expect not settled.is_rough and 45.0 <= readings(study.survey, choice.levels)[0] <= 52.5
+  expect not settled.is_rough and 45.0 <= readings(study.survey(), choice.levels)[0] <= 52.5
 }
 
 test "a corrected work's center is still one of the points that its limit protects" {
   var misled = studied(washed_room())
-  misjudge(edit misled.survey.limits[0].points, 70)
-  misjudge(edit misled.survey.goals[0].points, 70)
+  misjudge(edit misled.site("w", :brightest), 70)
+  misjudge(edit misled.site("w", :dimmest), 70)
   (settled, _) = settle(misled)
-  expect settled != misled.survey and settled.limits[0].points.has(settled.goals[0].points[0])
+  expect settled != misled.survey() and settled.limits[0].points.has(settled.goals[0].points[0])
 }
 
 test "a work that may get no light keeps a lamp off, even if the patches missed its light" {
   var misled = studied(washed_room(max_lux: 0))
-  misjudge(edit misled.survey.limits[0].points, 0)
+  misjudge(edit misled.site("w", :brightest), 0)
   expect settle(misled).1.levels == [0]
 }
 
@@ -120,13 +127,13 @@ test "a label's minimum is corrected as exactly when it has a far higher limit" 
   gallery.walkways.clear()
   study = studied(gallery)
   var misled = copy study
-  misjudge(edit misled.survey.limits[1].points, 70)
-  misjudge(edit misled.survey.goals[0].points, 70)
+  misjudge(edit misled.site("1", :brightest), 70)
+  misjudge(edit misled.site("1", :dimmest), 70)
   (settled, choice) = settle(misled)
   expect not settled.is_rough
   expect is_near(
     readings(settled, choice.levels)[2],
-    readings(study.survey, choice.levels)[2],
+    readings(study.survey(), choice.levels)[2],
     within: 1.5,
   )
 }
@@ -138,6 +145,6 @@ test "a lamp on a plain switch isn't left off for light that it doesn't really g
   gallery.works[0].min_lux = none
   var misled = studied(gallery)
   expect settle(misled).1.levels == [100]
-  misjudge(edit misled.survey.limits[0].points, 300)
+  misjudge(edit misled.site("w", :brightest), 300)
   expect settle(misled).1.levels == [100]
 }

@@ -48,7 +48,7 @@ fn circuits_for(names: [Text]) -> List<Text> {
   })
 
   source = json.encode(Gallery { room: small_room(0.0), spotlights, works: [] })
-  Study(description.parse(source), 1).survey.circuits.map(circuit => circuit.name)
+  Study(description.parse(source), 1).survey().circuits.map(circuit => circuit.name)
 }
 
 test "a circuit that's typed in two ways is refused, and both are quoted" (

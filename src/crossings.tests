@@ -81,7 +81,7 @@ fn check(fin: Fin, backing: Backing, is_label: Bool) {
 
   // A fin that's outside the room, has no length or lies along the backing is refused for that.
   _ = Room(gallery.room, gallery.partitions) catch Mistake(_) { return }
-  _ = Study(gallery, 1).survey catch Mistake(mistake) {
+  _ = Study(gallery, 1).survey() catch Mistake(mistake) {
     expect fin.touches_face()
     expect mistake.message.contains(`partition "fin"`)
     expect mistake.message.contains(if is_label { `label "it"` } else { `work "it"` })

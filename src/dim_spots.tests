@@ -56,7 +56,7 @@ fn meters_on_walkway(gallery: Gallery, count: Int) -> List<Meter> {
 // The reading may be high by 2% of the minimum, or of itself if that's more. Circuits have to be
 // named by their positions in `levels`.
 fn check_reading(gallery: Gallery, meters: [Meter], levels: [Level]? = none) {
-  surveyed = Study(gallery, 1).survey
+  surveyed = Study(gallery, 1).survey()
   used: List<Level> = if levels is some(given) {
     copy given
   } else {
@@ -141,5 +141,5 @@ test "a shadow that's 30 cm wide is found on a walkway of any length" {
   gallery.partitions = [
     Partition { ..partition("post", [3.1, 1.0], [3.1, 3.0], 1.5), reflectance: 0.0 },
   ]
-  expect Study(gallery, 1).survey.goals[0].points.any(point => point.light([100]) == 0)
+  expect Study(gallery, 1).survey().goals[0].points.any(point => point.light([100]) == 0)
 }

@@ -80,7 +80,7 @@ fn check_against_photons(
   photons: Int = 60_000,
   percent: F64 = 2.0,
 ) {
-  surveyed = Study(gallery, patch_count).survey
+  surveyed = Study(gallery, patch_count).survey()
   levels = dimming.choose(surveyed).levels
   (spotlight, meters) = (gallery.spotlights[0], tracer.meters_on_work(gallery, columns, rows))
   reflected = tracer.reflected_lux(gallery, spotlight, meters, photons)
@@ -212,10 +212,10 @@ test "a work behind a gap reads within 5% if the partitions throw its light back
 test "a label's limit is measured just as a work's is, beside a bright spot or behind a gap" {
   seed = u64(each(0..2))
   var gallery = if each(true, false) { random_hall(seed) } else { random_glimpse(seed) }
-  as_work = Study(gallery, 100).survey.limits[0]
+  as_work = Study(gallery, 100).survey().limits[0]
   Work { name, at, facing, size, max_lux, .. } = gallery.works.remove(0)
   gallery.labels.push(Label { name, at, facing, size, min_lux: 0, max_lux })
-  expect Study(gallery, 100).survey.limits[0].points == as_work.points
+  expect Study(gallery, 100).survey().limits[0].points == as_work.points
 }
 
 // A label on the hall's north wall is lit only by a bright spot on the west wall, around the
@@ -225,7 +225,7 @@ fn check_label_against_photons(label_x: F64, spot: Position, beam: F64) {
   gallery.works.clear()
   gallery.labels = [Label { ..label_at([label_x, 15.0, 1.4], :south), min_lux: 100 }]
   gallery.spotlights[0].lumens = 3000
-  surveyed = Study(gallery, patches.usual_count).survey
+  surveyed = Study(gallery, patches.usual_count).survey()
   levels = dimming.choose(surveyed).levels
   corners = [(-1.0, -1.0), (-1.0, 1.0), (1.0, -1.0), (1.0, 1.0)].map(((x, z)) => Meter {
     at: vec3(label_x + 0.075 * x, 15.0, 1.4 + 0.05 * z),

@@ -52,7 +52,7 @@ fn brightest_lux(gallery: Gallery, levels: [Level], columns: Int, rows: Int) -> 
 }
 
 fn read_lux(gallery: Gallery, levels: [Level]) -> F64 {
-  light.to_float(Study(gallery, 1).survey.limits[0].reading(levels).total)
+  light.to_float(Study(gallery, 1).survey().limits[0].reading(levels).total)
 }
 
 test "a strip of light through a gap between two partitions is found, and kept within the limit" {
@@ -63,7 +63,7 @@ test "a strip of light through a gap between two partitions is found, and kept w
     partition("b", [2.04, 2.5], [2.3, 2.5], none),
   ]
   gallery.spotlights = [spotlight([2.025, 0.5, 2.9], [2.4, 3.0, 1.4], 30.0, 1500, "0")]
-  surveyed = Study(gallery, 100).survey
+  surveyed = Study(gallery, 100).survey()
   levels = dimming.choose(surveyed).levels
   direct = light.to_float(surveyed.limits[0].reading(levels).direct)
   expect 40.0 <= brightest_lux(gallery, levels, 251, 41) <= direct <= 50.0
@@ -111,7 +111,7 @@ test "two narrow beams that overlap don't put a work over its limit between thei
     [1.975, 2.075].map(x => spotlight([x, 1.5, 1.525], [x, 4.0, 1.525], 4.0, 5, "0")),
   )
   gallery.works[0].min_lux = 50
-  levels = dimming.choose(Study(gallery, 1).survey).levels
+  levels = dimming.choose(Study(gallery, 1).survey()).levels
   expect 45.0 <= brightest_lux(gallery, levels, 101, 81) <= 50.0
 }
 
@@ -119,7 +119,7 @@ test "two narrow beams that overlap don't put a work on a partition over its lim
   lamps = [1.975, 2.075].map(x => spotlight([x, 1.5, 1.525], [x, 4.0, 1.525], 4.0, 5, "0"))
   var gallery = hung_on_partition(black_room([], lamps))
   gallery.works[0].min_lux = 50
-  levels = dimming.choose(Study(gallery, 1).survey).levels
+  levels = dimming.choose(Study(gallery, 1).survey()).levels
   expect 45.0 <= brightest_lux(gallery, levels, 101, 81) <= 50.0
 }
 
@@ -160,7 +160,7 @@ test "a work's center isn't lit past its limit to reach its minimum" {
   )
   var gallery = black_room([], lamps)
   gallery.works[0] = Work { ..gallery.works[0], size: [0.45, 0.35], max_lux: 197.5, min_lux: 197.5 }
-  surveyed = Study(gallery, 1).survey
+  surveyed = Study(gallery, 1).survey()
   expect 190 <= surveyed.goals[0].reading(dimming.choose(surveyed).levels).total <= 197.5
 }
 
@@ -175,7 +175,7 @@ test "every point at which a work's light is reported is one that its limit prot
   gallery.room = small_room(0.6)
   gallery.works[0].size = [F64(size[0]) / 100.0, F64(size[1]) / 100.0]
   gallery.works[0].min_lux = 30
-  surveyed = Study(gallery, 1).survey
+  surveyed = Study(gallery, 1).survey()
   expect surveyed.goals[0].points.all(point => surveyed.limits[0].points.has(point))
 }
 

@@ -1,9 +1,9 @@
-// Turns a description into a survey: what one percent of each circuit gives to each measuring point
-// of each work, label and walkway.
+// Turns a description into a study: what one percent of each circuit gives to each measuring point
+// of each work, label and walkway, and where those points are.
 import parallel
 import ./balance { Circuit, Goal, Limit, Points, Survey, Threshold }
 import ./description { Gallery, Mistake, Spotlight, Thing }
-import ./geometry { Rectangle }
+import ./geometry { Rectangle, Vector }
 import ./glimpses
 import ./lamp { Lamp }
 import ./light { Gain, Point, Share }
@@ -13,27 +13,35 @@ import ./radiosity { Illuminance, Lamps, Solution }
 import ./rays { Scene }
 import ./refinement { Target }
 import ./room { Room, Surface }
-import ./sampling { Plan }
+import ./sampling { Extreme, Plan }
 
 // A dimmer's light is taken to be in proportion to its level.
 const microlux_per_percent_of_lux = 10_000.0
 
-// Where something is measured. The title is for messages.
-pub data Site { title: Text, shape: Rectangle, plan: Plan }
+data Placed { thing: Thing, shape: Rectangle }
 
-// A survey, and what it takes to check it. The lamps and sites are in the order of its circuits,
-// limits and goals.
+// A thing's limit, which is for its brightest point, or its minimum, which is for its dimmest.
+// There's a point for each position.
+pub data Site {
+  thing: Thing,
+  shape: Rectangle,
+  extreme: Extreme,
+  threshold: Threshold,
+  positions: List<Vector>,
+  points: Points,
+}
+
+// All that's in a survey, and what it takes to check it with rays. There's a list of lamps for each
+// circuit.
 pub data Study {
-  survey: Survey,
+  circuits: List<Circuit>,
+  sites: List<Site>,
+  is_rough: Bool,
   room: Room,
   scene: Scene,
   lamps: List<Lamps>,
-  limit_sites: List<Site>,
-  goal_sites: List<Site>,
   patch_count: PatchCount,
 }
-
-data Placed { thing: Thing, shape: Rectangle }
 
 // A work or a label that has a reflectance of its own covers the surface behind it.
 fn Placed.panel(self) -> Surface? {
@@ -59,19 +67,27 @@ fn Placed.plan_minimum(self, room: Room, lamps: [Lamp], min_lux: Threshold) -> P
   }
 }
 
-pub fn gain(title: Str, lux: F64) -> Gain {
+pub fn gain(thing: Thing, lux: F64) -> Gain {
   if (lux * microlux_per_percent_of_lux).ceil().to_int() is some(number)
       and Gain.of(number) is some(fits) {
     return fits
   }
 
-  fail Mistake { message: "{title} could get over 100 million lux: a lamp is too close to it" }
+  fail Mistake {
+    message: "{thing.title()} could get over 100 million lux: a lamp is too close to it",
+  }
 }
 
-fn measure(solution: Solution, site: Site) -> Points {
-  normal = site.shape.normal()
-  measured = parallel.map(site.plan.positions, position => solution.light_at(position, normal))
-  between = parallel.map(site.plan.between, point => {
+fn Placed.measure(
+  self,
+  solution: Solution,
+  plan: Plan,
+  extreme: Extreme,
+  threshold: Threshold,
+) -> Site {
+  normal = @shape.normal()
+  measured = parallel.map(plan.positions, position => solution.light_at(position, normal))
+  between = parallel.map(plan.between, point => {
     direct = solution.direct_at(point.position, normal)
     List.filled_by(direct.size, circuit => Illuminance {
       direct: direct[circuit],
@@ -81,12 +97,14 @@ fn measure(solution: Solution, site: Site) -> Points {
     })
   })
 
-  (measured + between).map(by_circuit => Point {
+  points: Points = (measured + between).map(by_circuit => Point {
     shares: by_circuit.map(lux => Share {
-      direct: gain(site.title, lux.direct),
-      reflected: gain(site.title, lux.reflected),
+      direct: gain(@thing, lux.direct),
+      reflected: gain(@thing, lux.reflected),
     }),
   })
+
+  Site { thing: @thing, shape: @shape, extreme, threshold, positions: plan.all_positions(), points }
 }
 
 // The lamp has a circuit, whose lowest level is no lower than its own.
@@ -127,7 +145,7 @@ fn wire(gallery: Gallery, room: Room) -> (List<Circuit>, List<Lamps>) {
 // Everything is placed before the slow work begins, so that a mistake is reported at once.
 pub fn Study.new(gallery: Gallery, patch_count: PatchCount) -> Study {
   claim if succeeds {
-    every spotlight in gallery.spotlights { is_protected(spotlight, result.survey.circuits) }
+    every spotlight in gallery.spotlights { is_protected(spotlight, result.circuits) }
   }
 
   room = Room(gallery.room, gallery.partitions)
@@ -140,47 +158,43 @@ pub fn Study.new(gallery: Gallery, patch_count: PatchCount) -> Study {
   refined = refinement.refine(room, divided, all_lamps, targets, patch_count)
   solution = radiosity.solve(room, refined.patches, lamps)
   glows = solution.glows()
-  var limits = List<Limit>(), limit_sites = List<Site>()
+  var sites = List<Site>()
   for each in placed {
-    (thing, max_lux) = (each.thing, each.thing.max_lux else continue)
+    max_lux = each.thing.max_lux else continue
     columns = glimpses.columns(room, each.shape, glows, light.to_float(max_lux))
     plan = sampling.plan_limit(room, each.shape, all_lamps, refined.patches, columns)
-    site = Site { title: thing.title(), shape: each.shape, plan }
-    limits.push(Limit {
-      name: thing.name,
-      kind: thing.kind,
-      max_lux,
-      points: measure(solution, site),
-    })
-
-    limit_sites.push(site)
+    sites.push(each.measure(solution, plan, :brightest, max_lux))
   }
 
-  var goals = List<Goal>(), goal_sites = List<Site>()
   for each in placed {
-    (thing, min_lux) = (each.thing, each.thing.min_lux else continue)
+    min_lux = each.thing.min_lux else continue
     plan = each.plan_minimum(room, all_lamps, min_lux)
-    site = Site { title: thing.title(), shape: each.shape, plan }
-    goals.push(Goal {
-      name: thing.name,
-      kind: thing.kind,
-      min_lux,
-      points: measure(solution, site),
-      priority: thing.priority else :normal,
-      essential_lux: thing.essential_lux else 0,
-    })
-
-    goal_sites.push(site)
+    sites.push(each.measure(solution, plan, :dimmest, min_lux))
   }
 
   is_rough = not (refined.is_complete and patches.is_enough(room, patch_count))
-  Study {
-    survey: Survey { circuits, limits, goals, is_rough },
-    scene: Scene(room, panels),
-    room,
-    lamps,
-    limit_sites,
-    goal_sites,
-    patch_count,
+  Study { circuits, sites, is_rough, scene: Scene(room, panels), room, lamps, patch_count }
+}
+
+// Just what the search and the report need.
+pub fn Study.survey(self) -> Survey {
+  claim result.circuits == @circuits
+
+  var limits = List<Limit>(), goals = List<Goal>()
+  for site in @sites {
+    (name, kind, points) = (site.thing.name, site.thing.kind, site.points)
+    match site.extreme {
+      :brightest => limits.push(Limit { name, kind, max_lux: site.threshold, points })
+      :dimmest => goals.push(Goal {
+        name,
+        kind,
+        min_lux: site.threshold,
+        points,
+        priority: site.thing.priority else :normal,
+        essential_lux: site.thing.essential_lux else 0,
+      })
+    }
   }
+
+  Survey { circuits: @circuits, limits, goals, is_rough: @is_rough }
 }

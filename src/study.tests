@@ -32,7 +32,7 @@ fn lux(point: Point, levels: [light.Level]) -> F64 { F64(point.light(levels)) / 
 test "lamps that name the same circuit share it" {
   lamps =
     ["b", "a", "b"].map(name => spotlight([2.0, 2.0, 3.0], [2.0, 2.0, 0.0], 60.0, circuit: name))
-  surveyed = Study(black_gallery(lamps), 20).survey
+  surveyed = Study(black_gallery(lamps), 20).survey()
   expect surveyed.circuits == [
     Circuit { name: "b", lamp_count: 2, lumens: 2000 },
     Circuit { name: "a", lamp_count: 1, lumens: 1000 },
@@ -53,7 +53,8 @@ test "a circuit's lowest level is the highest of its lamps'" (lowest: [light.Lev
 }
 
 test "every minimum becomes a goal" {
-  expect Study(black_gallery([]), 20).survey.goals
+  expect Study(black_gallery([]), 20)
+      .survey().goals
       .map(goal => "{goal.kind} {goal.name} {goal.min_lux}")
     == ["work w 30.0", "label 1 100.0", "walkway aisle 20.0"]
 }
@@ -61,13 +62,15 @@ test "every minimum becomes a goal" {
 test "only a label with a max_lux has a limit, which comes after the works'" {
   var gallery = black_gallery([])
   gallery.labels.push(Label { ..gallery.labels[0], name: "2", max_lux: 150 })
-  expect Study(gallery, 20).survey.limits.map(limit => "{limit.kind} {limit.name} {limit.max_lux}")
+  expect Study(gallery, 20)
+      .survey().limits
+      .map(limit => "{limit.kind} {limit.name} {limit.max_lux}")
     == ["work w 50.0", "label 2 150.0"]
 }
 
 test "a walkway is measured out to its corners" {
   downlight = spotlight([2.0, 2.0, 2.0], [2.0, 2.0, 0.0], 120.0)
-  walkway = Study(black_gallery([downlight]), 20).survey.goals[2]
+  walkway = Study(black_gallery([downlight]), 20).survey().goals[2]
 
   // A corner is √6 m from the lamp, which is 2 m above it.
   expected = 1000.0 / pi * 4.0 / 36.0
@@ -76,18 +79,18 @@ test "a walkway is measured out to its corners" {
 
 test "a beam that's narrower than the grid is still found on a work" {
   pin = spotlight([2.025, 3.5, 1.525], [2.025, 4.0, 1.525], 2.0)
-  work = Study(black_gallery([pin]), 20).survey.limits[0]
+  work = Study(black_gallery([pin]), 20).survey().limits[0]
   peak_candela = 1000.0 * (0.5.ln() / (pi / 180.0).cos().ln() + 1.0) / (2.0 * pi)
   expect is_within_percent(lux(work.brightest_point([100]), [100]), peak_candela / 0.25, 0.001)
 }
 
 test "a pale label throws light on a work, even in a black room" {
   var gallery = black_gallery([spotlight([1.0, 2.0, 1.5], [0.0, 2.0, 1.5], 1.0)])
-  expect Study(gallery, 20).survey.limits[0].reading([100]).total == 0
+  expect Study(gallery, 20).survey().limits[0].reading([100]).total == 0
 
   // All 1,000 lumens land on the label, and the work's middle is 2√2 m away, at 45 degrees to both.
   gallery.labels[0].reflectance = 0.8
-  middle = Study(gallery, 20).survey.goals[0].points[0]
+  middle = Study(gallery, 20).survey().goals[0].points[0]
   expect is_within_percent(lux(middle, [100]), 800.0 / pi * 0.5 / 8.0, 1.0)
 }
 
@@ -116,5 +119,5 @@ test "a work behind a wall of two partitions gets no light at all, however it's 
   gallery.works[0].size = [0.3, 0.2]
   gallery.labels.clear()
   gallery.walkways.clear()
-  expect Study(gallery, 50).survey.limits[0].points.all(point => point.light([100]) == 0)
+  expect Study(gallery, 50).survey().limits[0].points.all(point => point.light([100]) == 0)
 }

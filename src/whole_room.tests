@@ -53,7 +53,7 @@ fn gallery_with(track: [TrackLamp; 2]) -> Gallery {
 
 test "between its measuring points, a work is at most 2% over its limit" (track: [TrackLamp; 2]) {
   gallery = gallery_with(track)
-  levels = dimming.choose(Study(gallery, patch_count).survey).levels
+  levels = dimming.choose(Study(gallery, patch_count).survey()).levels
   room = Room(gallery.room, [])
   circuits: List<radiosity.Lamps> = gallery.spotlights.map(each => [lamp.place(each, 1, room)])
   solution =
@@ -75,7 +75,7 @@ fn readable_count(surveyed: Survey, levels: [Level]) -> Int {
 }
 
 test "no safe levels make more labels readable than the chosen ones" (track: [TrackLamp; 2]) {
-  surveyed = Study(gallery_with(track), patch_count).survey
+  surveyed = Study(gallery_with(track), patch_count).survey()
   choice = dimming.choose(surveyed)
   expect choice.meets_most
 

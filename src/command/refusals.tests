@@ -148,7 +148,7 @@ test "a description with a wrong digit is solved or refused" (place: u8, digit: 
   var source = copy alcove.bytes
   digit_positions = List.filled_by(source.size, at => at).filter(at => source[at].is_digit())
   source[digit_positions[Int(place) % digit_positions.size]] = digit
-  surveyed = Study(description.parse(source), 20).survey catch Mistake(_) { return }
+  surveyed = Study(description.parse(source), 20).survey() catch Mistake(_) { return }
   levels = dimming.choose(surveyed).levels
   expect surveyed.limits.all(limit => limit.reading(levels).total <= limit.max_lux)
 }
