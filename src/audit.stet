@@ -225,13 +225,22 @@ fn Audit.correct(edit self, levels: [Level]) {
   for edit site in @study.sites { correct_site(edit site, corrections, levels) }
 }
 
-// A circuit may be off only because its light was misjudged, which wouldn't show at these levels.
-// So if something is underlit, this tries such circuits at 100%, and returns those levels if it
-// was.
-fn Audit.misjudged_if_on(self, survey: Survey, levels: [Level]) -> List<Level>? {
-  if not levels.has(0) or survey.goals.all(goal => goal.is_met(levels)) { return none }
-  raised: List<Level> = levels.map(level => if level == 0 { 100 } else { level })
-  if @check(raised) == :wrong { raised } else { none }
+// Either the study has to be corrected at these levels, or the audit ends with this verdict.
+type Finding = misjudged(levels: List<Level>) | final(Verdict)
+
+fn Audit.examine(self, survey: Survey, levels: [Level]) -> Finding {
+  verdict = @check(levels)
+  if verdict == :wrong and @corrections < max_corrections { return :misjudged(levels) }
+
+  // A circuit may be off only because its light was misjudged, which wouldn't show at these levels.
+  // So if something is underlit, those that are off are checked at 100% too. A correction traces
+  // every circuit, so that isn't needed after one.
+  if @corrections == 0 and levels.has(0) and survey.goals.any(goal => not goal.is_met(levels)) {
+    raised: List<Level> = levels.map(level => if level == 0 { 100 } else { level })
+    if @check(raised) == :wrong { return :misjudged(raised) }
+  }
+
+  :final(verdict)
 }
 
 // Chooses levels, and returns the survey that they were chosen by. It's marked as rough unless rays
@@ -249,14 +258,9 @@ pub fn settle(take study: Study) -> (Survey, Choice) {
     survey = audit.study.survey()
     choice = dimming.choose(survey)
     if survey.is_rough { return (survey, choice) }
-    verdict = audit.check(choice.levels)
-    if verdict == :wrong and audit.corrections < max_corrections {
-      audit.correct(choice.levels)
-    } else if audit.corrections == 0
-        and audit.misjudged_if_on(survey, choice.levels) is some(raised) {
-      audit.correct(raised)
-    } else {
-      return (Survey { ..survey, is_rough: verdict != :right }, choice)
+    match audit.examine(survey, choice.levels) {
+      :misjudged(levels) => audit.correct(levels)
+      :final(verdict) => return (Survey { ..survey, is_rough: verdict != :right }, choice)
     }
   }
 }
