@@ -1,12 +1,10 @@
 // Chooses the dimmer levels, in a series of searches. Each keeps what the one before it gained.
 part quota, reserve, steps
 
-import ./balance {
-  Goal, Kind, Priority, Survey, Threshold, is_safe, is_steady, make_usable, switch_off_needless,
-  top_up, uses_spare_light,
-}
+import ./balance { Goal, Kind, Priority, Survey, Threshold, is_safe, is_steady, uses_spare_light }
 import ./branching { Answer, Problem }
 import ./light { Level, Point, microlux }
+import ./passes { make_usable, tidy }
 import ./simplex { Constraint, Term, Variable }
 
 // How many multiplications a search for the most goals may do before it's cut short, which takes
@@ -327,23 +325,6 @@ fn choose_together(survey: Survey, max_work: Size) -> Choice {
 
   (levels, comes_nearest) = finish(survey, Reserve {}, together.values, max_work)
   Choice { levels, meets_most: together.is_best, comes_nearest }
-}
-
-// A search can leave light to spare if it's cut short, or where it left out stray light. Using that
-// can make another circuit needless, and switching that off leaves more to spare. Stray light could
-// keep the two going round, so this stops at the first levels that come up again.
-fn tidy(survey: Survey, found: [Level]) -> List<Level> {
-  proved require is_safe(survey.limits, found), is_steady(survey.circuits, found)
-  claim is_safe(survey.limits, result) and is_steady(survey.circuits, result)
-  claim uses_spare_light(survey, result)
-
-  var levels = top_up(survey, found), tried = Set<List<Level>>()
-  while not tried.has(levels) {
-    tried.add(levels)
-    levels = top_up(survey, switch_off_needless(survey, levels))
-  }
-
-  levels
 }
 
 pub fn choose(survey: Survey, max_work: Size = usual_max_work) -> Choice {
