@@ -2,14 +2,15 @@
 // no sign of it. So the readings at the chosen levels are checked with rays. If one is wrong, the
 // rays correct the study, and the levels are chosen again.
 import parallel
-import ./balance { Survey, is_safe, is_steady, uses_spare_light }
 import ./dimming { Choice }
 import ./geometry { Rectangle, Vector }
 import ./lamp { Lamp }
 import ./light { Level, Point }
 import ./rays { Estimate, Probe }
+import ./rules { is_safe, is_steady, uses_spare_light }
 import ./sampling { Extreme }
 import ./study { Site, Study }
+import ./survey { Survey }
 
 // These are shares of a thing's scale. A reading passes if rays show that it's off by less than the
 // first, which leaves 1% for the light between points. It fails if they show that it's off by more

@@ -3,9 +3,9 @@
 import json { Json }
 import unicode
 import vectors { vec3 }
-import ./balance { Kind, Priority, Threshold }
 import ./geometry { Vector }
 import ./light { Level }
+import ./survey { Kind, Priority, Threshold }
 
 pub type Name = Text where not it.is_blank(), "can't be blank"
 

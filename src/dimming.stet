@@ -1,11 +1,12 @@
 // Chooses the dimmer levels, in a series of searches. Each keeps what the one before it gained.
 part quota, reserve, steps
 
-import ./balance { Goal, Kind, Priority, Survey, Threshold, is_safe, is_steady, uses_spare_light }
 import ./branching { Answer, Problem }
 import ./light { Level, Point, microlux }
 import ./passes { make_usable, tidy }
+import ./rules { is_safe, is_steady, uses_spare_light }
 import ./simplex { Constraint, Term, Variable }
+import ./survey { Goal, Kind, Priority, Survey, Threshold }
 
 // How many multiplications a search for the most goals may do before it's cut short, which takes
 // about half a minute. It's a count and not a time, so that the same room always gets the same

@@ -1,9 +1,9 @@
 import ./many_circuits { Bays, Effort, essential_show }
 import ./report
-import ./surveys { goal, point, survey, with_lowest_levels, work }
+import ./surveys { goal, point, survey_of, with_lowest_levels, work }
 
-fn levels_for(lumens: [Size], limits: [balance.Limit], goals: [Goal]) -> List<Level> {
-  steady_levels(List.filled(lumens.size, 0), survey(lumens, limits, goals))
+fn levels_for(lumens: [Size], limits: [survey.Limit], goals: [Goal]) -> List<Level> {
+  steady_levels(List.filled(lumens.size, 0), survey_of(lumens, limits, goals))
 }
 
 fn steady_levels(lowest: [Level], surveyed: Survey) -> List<Level> {
@@ -94,7 +94,7 @@ test "a search that's cut short as it brightens a walkway says so" {
     points: [point([140, 0, 0]), point([48, 184, 46])],
   }
 
-  surveyed = survey([300, 700, 500], [work("w", 2, [35, 28, 103])], [aisle])
+  surveyed = survey_of([300, 700, 500], [work("w", 2, [35, 28, 103])], [aisle])
   expect report.text(surveyed, choose(surveyed, max_work: 0))
     .ends_with("The search was cut short, so other levels might give these more light.\n")
   expect not report.text(surveyed, choose(surveyed)).contains("cut short")
@@ -107,7 +107,7 @@ test "a search that's cut short says so, and still protects the works" {
     goal(:label, "2", 59.5, [0, 100, 0]),
     goal(:label, "3", 59.5, [0, 0, 100]),
   ]
-  choice = choose(survey([1, 2, 3], [work("w", 179, [100, 100, 100])], goals), max_work: 0)
+  choice = choose(survey_of([1, 2, 3], [work("w", 179, [100, 100, 100])], goals), max_work: 0)
   expect choice.levels.sum() <= 179
   expect not choice.meets_most
 }
@@ -139,7 +139,7 @@ test "a search that's cut short as it brightens underlit labels says so" {
       points: [point([140, 0, 0]), point([48, 184, 46])],
     },
   ]
-  surveyed = survey([300, 700, 500], [work("w", 2, [35, 28, 103])], labels)
+  surveyed = survey_of([300, 700, 500], [work("w", 2, [35, 28, 103])], labels)
   expect choose(surveyed).levels == [4, 2, 0]
   expect report.text(surveyed, choose(surveyed, max_work: 0)).contains("cut short")
 }
@@ -163,26 +163,26 @@ test "a label gets all that it can, however far that is from its minimum" {
 
 test "a label that needs less than its lamp's lowest level gets that level" {
   (lowest, level) = each((0, 5), (1, 5), (5, 5), (6, 6), (10, 10), (100, 100))
-  surveyed = survey([100, 100], [], [goal(each(Kind.all), "1", 100, [2000, 0])])
+  surveyed = survey_of([100, 100], [], [goal(each(Kind.all), "1", 100, [2000, 0])])
   expect steady_levels([lowest, lowest], surveyed) == [level, 0]
 }
 
 test "a circuit stays off if another can do its job with fewer lumens" {
-  surveyed = survey([1000, 300], [], [goal(:label, "1", 100, [2000, 200])])
+  surveyed = survey_of([1000, 300], [], [goal(:label, "1", 100, [2000, 200])])
   expect steady_levels([14, 0], surveyed) == [14, 0]
   expect steady_levels([16, 0], surveyed) == [0, 50]
 }
 
 test "a circuit stays off if its lowest level is too much for a work, whatever is essential" {
   label = needing(each(0, 50), goal(each(Kind.all), "1", 100, [2000]))
-  surveyed = survey([100], [work("w", 50, [500])], [label])
+  surveyed = survey_of([100], [work("w", 50, [500])], [label])
   expect steady_levels([10], surveyed) == [10]
   expect steady_levels([11], surveyed) == [0]
 }
 
 test "another circuit is turned down to make room for one's lowest level" {
   goals = [goal(:label, "1", 5, [100, 0]), goal(:work, "w", 50, [0, 100])]
-  expect steady_levels([20, 0], survey([1, 1], [work("w", 60, [100, 100])], goals)) == [20, 40]
+  expect steady_levels([20, 0], survey_of([1, 1], [work("w", 60, [100, 100])], goals)) == [20, 40]
 }
 
 type Strength = Int where 0 <= it <= 400
@@ -266,7 +266,7 @@ data Tie { tens_of_lux: Count, first_share: Percent, miss: Microlux }
 
 fn Tie.lux(self) -> Threshold { light.Lux.units(100 * @tens_of_lux) }
 
-fn Tie.points(self, level: Count) -> balance.Points {
+fn Tie.points(self, level: Count) -> survey.Points {
   total = microlux(@lux()) + @miss
   first = total * @first_share / 100 / level
   [
@@ -277,7 +277,7 @@ fn Tie.points(self, level: Count) -> balance.Points {
 }
 
 fn tied_survey(level: Count, drawing: Tie, labels: [Tie; 2]) -> Survey {
-  limit = balance.Limit {
+  limit = survey.Limit {
     name: "w",
     kind: :work,
     max_lux: drawing.lux(),
@@ -291,7 +291,7 @@ fn tied_survey(level: Count, drawing: Tie, labels: [Tie; 2]) -> Survey {
     points: label.points(level),
   })
 
-  survey([300, 700], [limit], goals)
+  survey_of([300, 700], [limit], goals)
 }
 
 fn tie(tens_of_lux: Count, first_share: Percent, miss: Microlux) -> Tie {

@@ -6,11 +6,11 @@ import cli
 import io
 import system
 import ./audit
-import ./balance
 import ./description { Mistake }
 import ./patches { PatchCount, usual_count }
 import ./report
 import ./study { Study }
+import ./survey
 
 // Sets a gallery's dimmers so that labels and walkways are readable and no work exceeds its limit.
 data Options {
@@ -49,6 +49,6 @@ fn main() -> u8 {
   }
 
   if surveyed.has_any_below_essential(choice.levels) { return Exit.below_essential.code }
-  is_all_lit = balance.underlit_goals(surveyed.goals, choice.levels).is_empty()
+  is_all_lit = survey.underlit_goals(surveyed.goals, choice.levels).is_empty()
   if is_all_lit { Exit.all_lit.code } else { Exit.underlit.code }
 }

@@ -2,12 +2,12 @@
 // Each show is made up around levels that are known to be safe, and the search has to do as well as
 // those, or say that it was cut short. Light is added up here without the program's code.
 import random { Rng }
-import ./balance { Circuit, Goal, Kind, Limit, Survey }
 import ./dimming { Choice }
 import ./figures { between }
 import ./light { Level, Lux, Point, Share }
 import ./report
-import ./surveys { survey }
+import ./survey { Circuit, Goal, Kind, Limit, Survey }
+import ./surveys { survey_of }
 
 // Each bay has a drawing, a label and a lamp for each. The last circuit lights the aisle.
 pub type Bays = Int where 12 <= it <= 20
@@ -93,7 +93,7 @@ fn show(seed: u64, bays: Bays) -> Show {
   goals.push(goal_for(:walkway, [floor], known))
   lumens: List<Size> =
     List.filled_by(aisle + 1, at => if at == aisle { 9600 } else { 300 - at % 2 * 150 })
-  Show { survey: survey(lumens, limits, goals), known }
+  Show { survey: survey_of(lumens, limits, goals), known }
 }
 
 // Some labels now ask for 2 to 5 times as much.
@@ -279,7 +279,7 @@ pub fn essential_show(seed: u64, bays: Bays) -> Show {
     goal.essential_lux = goal.min_lux
     if goal.kind == :walkway { continue }
     goal.min_lux = Lux.units(goal.min_lux.units * 5 / 4)
-    goal.priority = balance.Priority.all[rng.below(3)]
+    goal.priority = survey.Priority.all[rng.below(3)]
     if goal.kind != :label { continue }
     brightest =
       goal.points.map(spot => microlux(spot, made.known)).max() else panic("there are points")
@@ -365,7 +365,7 @@ fn overlapping_washes(seed: u64, bays: Bays) -> Survey {
     lumens.push(100 + rng.below(900))
   }
 
-  var made = survey(lumens, [], goals)
+  var made = survey_of(lumens, [], goals)
   for edit circuit in made.circuits { circuit.lowest_level = 10 + rng.below(91) }
   made
 }

@@ -1,10 +1,10 @@
 // A model of README.md's rules, for a show of three circuits, where every set of levels can be
 // tried. Light is added up here without the program's code.
-import ./balance { Goal, Kind, Limit, Priority, Survey }
 import ./dimming { Choice }
 import ./light { Level, Lux }
 import ./report
-import ./surveys { point, survey, with_lowest_levels }
+import ./survey { Goal, Kind, Limit, Priority, Survey }
+import ./surveys { point, survey_of, with_lowest_levels }
 
 type Strength = Int where 0 <= it <= 400
 pub type Wanted = Int where 1 <= it <= 150
@@ -144,7 +144,7 @@ pub fn Show.survey(self) -> Survey {
     essential_lux: Lux.units(10 * need.essential_lux),
   })
 
-  with_lowest_levels(@lowest, survey([300, 700, 500], limits, goals))
+  with_lowest_levels(@lowest, survey_of([300, 700, 500], limits, goals))
 }
 
 pub fn Show.choice(self) -> Choice {

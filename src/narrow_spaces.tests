@@ -3,13 +3,13 @@
 import random
 import vectors { vec3 }
 import ./audit
-import ./balance { Survey }
 import ./description { Gallery, Label, Spotlight, Walkway, Work }
 import ./figures { between, is_near }
 import ./light { Level, Lux, Reading }
 import ./patches
 import ./rooms { partition, small_room }
 import ./study { Study }
+import ./survey { Survey }
 import ./tracer { Meter }
 
 // A program that always warned would pass without the check here.

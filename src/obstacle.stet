@@ -1,8 +1,7 @@
 // Says why a goal is underlit, so that staff know what to move or replace.
-import ./balance {
-  Goal, Limit, Survey, is_no_higher, is_respected, is_safe, is_steady, is_underlit, reads_higher,
-}
 import ./light { Level, Lux, exact_gain, exact_light, exact_microlux }
+import ./rules { is_no_higher, is_respected, is_safe, is_steady, is_underlit, reads_higher }
+import ./survey { Goal, Limit, Survey }
 
 pub type Obstacle =
   | weak_lamps(most: Lux)          // It's underlit even with every dimmer at 100%.

@@ -1,9 +1,9 @@
-import ./surveys { goal, point, survey, with_lowest_levels, work }
+import ./surveys { goal, point, survey_of, with_lowest_levels, work }
 
 fn obstacle_for(label_lux: [Int], levels: [Level]) -> Obstacle? {
   works = [work("near", 50, [100, 0]), work("far", 50, [0, 100]), work("twin", 25, [50, 0])]
   label = goal(:label, "1", 100, label_lux)
-  find(survey([1, 1], works, [label]), label, levels)
+  find(survey_of([1, 1], works, [label]), label, levels)
 }
 
 test "lamps that could never be enough are blamed before any work" {
@@ -30,12 +30,12 @@ test "a walkway that's held back at both ends names the work at each, and no oth
     work("east", 50, [0, 100, 0]),
     work("elsewhere", 50, [0, 0, 100]),
   ]
-  expect find(survey([1, 1, 1], works, [aisle]), aisle, [50, 50, 50]) == :limits([0, 1])
+  expect find(survey_of([1, 1, 1], works, [aisle]), aisle, [50, 50, 50]) == :limits([0, 1])
 }
 
 test "the works that a circuit's lowest level would put over their limits are named" {
   label = goal(:label, "1", 100, [2000])
-  surveyed = survey([1], [work("near", 50, [500]), work("far", 50, [100])], [label])
+  surveyed = survey_of([1], [work("near", 50, [500]), work("far", 50, [100])], [label])
   expect find(with_lowest_levels([10], surveyed), label, [0]) is none
   expect find(with_lowest_levels([11], surveyed), label, [0]) == :limits([0])
   expect find(with_lowest_levels([100], surveyed), label, [0]) == :limits([0, 1])

@@ -1,9 +1,9 @@
 // Checks the order of what gives way against every set of levels, in generated shows of three
 // circuits that have essential light and priorities.
-import ./balance { Kind, Priority }
 import ./dimming
 import ./light { Level }
 import ./model { Cap, Need, Show, Spot, Wanted, lumens }
+import ./survey { Kind, Priority }
 
 // How much of a minimum is essential.
 type Quarters = Int where 0 <= it <= 4

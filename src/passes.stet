@@ -1,10 +1,11 @@
 // The searches only propose dimmer levels. These proved passes decide which are used: they dim what
 // isn't safe, top up what's underlit and switch off what nothing needs.
-import ./balance {
-  Goal, Limit, Survey, Threshold, is_needlessly_dim, is_no_higher, is_respected, is_safe, is_steady,
-  is_underlit, lacks_essential_light, one_step_helps, underlit_goals, uses_spare_light,
-}
 import ./light { Level, Point, exact_light, exact_microlux, microlux }
+import ./rules {
+  is_needlessly_dim, is_no_higher, is_respected, is_safe, is_steady, is_underlit,
+  lacks_essential_light, one_step_helps, uses_spare_light,
+}
+import ./survey { Goal, Limit, Survey, Threshold, underlit_goals }
 
 // Lowers the circuit that gives this point the most light, a percent at a time, until it's safe.
 fn dim_for_point(point: Point, max_lux: Threshold, edit levels: List<Level>) {

@@ -3,12 +3,12 @@
 // patches.
 import math { pi }
 import parallel
-import ./balance { Threshold }
 import ./geometry { Rectangle, Vector }
 import ./lamp { Lamp }
 import ./light
 import ./patches { Patch, PatchCount, max_patches, usual_count }
 import ./room { Room, View, millimeter }
+import ./survey { Threshold }
 
 // A patch is split if evening out its light might change a target's by this share of its
 // threshold. The estimate is a high one, and this value comes from comparing rooms with traced

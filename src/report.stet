@@ -1,10 +1,11 @@
 // The text that staff read.
 import printf
 import unicode
-import ./balance { Goal, Kind, Limit, Survey, Threshold, is_safe, is_steady, underlit_goals }
 import ./dimming { Choice }
 import ./light { Level, Reading }
 import ./obstacle { Obstacle }
+import ./rules { is_safe, is_steady }
+import ./survey { Goal, Kind, Limit, Survey, Threshold, underlit_goals }
 
 // The headings of a kind's two tables, and of their first column. Walkways have no limits.
 data Wording { column: Str, limits: Str = "", minimums: Str }

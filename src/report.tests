@@ -1,5 +1,5 @@
 import ./light { Lux, Point, Share }
-import ./surveys { goal, survey, work }
+import ./surveys { goal, survey_of, work }
 
 test "each kind has its own table, and everything that's underlit is listed" {
   goals = [
@@ -8,7 +8,7 @@ test "each kind has its own table, and everything that's underlit is listed" {
     goal(:label, "2", 100, [199]),
     goal(:walkway, "aisle", 20, [15]),
   ]
-  surveyed = survey([500], [work("Heron", 50, [100])], goals)
+  surveyed = survey_of([500], [work("Heron", 50, [100])], goals)
   expect text(surveyed, Choice { levels: [50], meets_most: true, comes_nearest: true }) == """
     Dimmers
     Circuit  Lamps  Level
@@ -42,13 +42,13 @@ test "a label's limit is told apart from that of a work with the same name" {
   label_limit = Limit { ..work("Heron", 100, [200]), kind: :label }
   (work_lux, named) = each((100, `"Heron" and label "Heron"`), (10, `label "Heron"`))
   surveyed =
-    survey([500], [work("Heron", 50, [work_lux]), label_limit], [goal(:walkway, "a", 80, [100])])
+    survey_of([500], [work("Heron", 50, [work_lux]), label_limit], [goal(:walkway, "a", 80, [100])])
   expect text(surveyed, Choice { levels: [50], meets_most: true, comes_nearest: true })
     .ends_with("gets 50.0 of 80.0 lux: held back by the limit on {named}\n")
 }
 
 test "a search that was cut short is mentioned" {
-  surveyed = survey([500], [], [goal(:label, "1", 100, [50])])
+  surveyed = survey_of([500], [], [goal(:label, "1", 100, [50])])
   expect text(surveyed, Choice {
     levels: [100],
     meets_most: false,
@@ -65,7 +65,7 @@ test "a search for essential light that was cut short is mentioned, if anything 
     (Lux.units(501), true, "underlit"),
     (Lux.units(500), false, "underlit"),
   )
-  surveyed = survey([500], [], [Goal { ..goal(:label, "1", 100, [50]), essential_lux }])
+  surveyed = survey_of([500], [], [Goal { ..goal(:label, "1", 100, [50]), essential_lux }])
   choice = Choice {
     levels: [100],
     meets_most: false,
@@ -78,7 +78,7 @@ test "a search for essential light that was cut short is mentioned, if anything 
 }
 
 test "a name can't add a line or control the terminal" {
-  surveyed = survey([500], [], [goal(:label, "1\nforged\u{1b}[2J", 100, [50])])
+  surveyed = survey_of([500], [], [goal(:label, "1\nforged\u{1b}[2J", 100, [50])])
   report = text(surveyed, Choice { levels: [100], meets_most: true, comes_nearest: true })
   expect not report.contains("\nforged") and not report.contains("\u{1b}")
 }
@@ -132,8 +132,9 @@ test "the printed figures and the underlit list are those of a plain sum" (
     Limit { name: "w", kind: :work, max_lux: 120, points: drawing.map(spot => spot.point()) },
   ]
   choice = Choice { levels: copy levels[..], meets_most: true, comes_nearest: true }
-  lines =
-    text(survey([1, 2], limits, goals), choice).lines().map(line => line.words().list().join(" "))
+  lines = text(survey_of([1, 2], limits, goals), choice)
+    .lines()
+    .map(line => line.words().list().join(" "))
   expect lines[2..4] == ["1 lm 1 {levels[0]}%", "2 lm 1 {levels[1]}%"]
   brightest = max(drawing[0].light(levels).1, drawing[1].light(levels).1)
   expect drawing.any(spot => {

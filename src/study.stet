@@ -1,7 +1,6 @@
 // Turns a description into a study: what one percent of each circuit gives to each measuring point
 // of each work, label and walkway, and where those points are.
 import parallel
-import ./balance { Circuit, Goal, Limit, Points, Survey, Threshold }
 import ./description { Gallery, Mistake, Spotlight, Thing }
 import ./geometry { Rectangle, Vector }
 import ./glimpses
@@ -14,6 +13,7 @@ import ./rays { Scene }
 import ./refinement { Target }
 import ./room { Room, Surface }
 import ./sampling { Extreme, Plan }
+import ./survey { Circuit, Goal, Limit, Points, Survey, Threshold }
 
 // A dimmer's light is taken to be in proportion to its level.
 const microlux_per_percent_of_lux = 10_000.0

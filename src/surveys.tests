@@ -1,6 +1,6 @@
 // Helpers that make up a survey for a test, with no room behind it.
-import ./balance { Circuit, Goal, Kind, Limit, Survey, Threshold }
 import ./light { Level, Point, Share }
+import ./survey { Circuit, Goal, Kind, Limit, Survey, Threshold }
 
 // A point that gets this many lux from each circuit at 100%, all of it directly.
 pub fn point(lux_at_full: [Int]) -> Point {
@@ -16,7 +16,7 @@ pub fn goal(kind: Kind, name: Str, min_lux: Threshold, lux_at_full: [Int]) -> Go
 }
 
 // Has a circuit of one lamp for each number of lumens.
-pub fn survey(lumens: [Size], limits: [Limit], goals: [Goal]) -> Survey {
+pub fn survey_of(lumens: [Size], limits: [Limit], goals: [Goal]) -> Survey {
   circuits = lumens.map(each => Circuit { name: "{each} lm", lamp_count: 1, lumens: each })
   Survey { circuits, limits, goals }
 }

@@ -1,11 +1,11 @@
 // Checks how much light underlit things get, and why they get no more, in generated shows of three
 // circuits that have no essential light or priorities.
-import ./balance { Kind, Survey }
 import ./dimming
 import ./light { Level, Lux }
 import ./model { Cap, Need, Show, Spot, Wanted }
 import ./obstacle
-import ./surveys { survey, with_lowest_levels, work }
+import ./survey { Kind, Survey }
+import ./surveys { survey_of, with_lowest_levels, work }
 
 data DrawnNeed { kind: Kind, spots: [Spot; 2], lux: Wanted, is_hopeless: Bool }
 type DrawnNeeds = List<DrawnNeed> where 2 <= it.size <= 4
@@ -174,7 +174,7 @@ type Flood = Int where 0 <= it <= 5000
 fn flooded(kind: Kind, own_lux: Int, min_lux: Int, flood: [Flood; 2], lowest: Level) -> Survey {
   drawing = work("w", 50, [0, flood[0]])
   label = surveys.goal(kind, "1", Lux.units(10 * min_lux), [own_lux, flood[1]])
-  with_lowest_levels([0, lowest], survey([50, 6000], [drawing], [label]))
+  with_lowest_levels([0, lowest], survey_of([50, 6000], [drawing], [label]))
 }
 
 test "describing a flood never dims something whose own lamp gives it a quarter of its minimum" (

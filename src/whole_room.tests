@@ -1,5 +1,4 @@
 // Takes generated rooms from description to levels, and looks for harm that the steps could hide.
-import ./balance { Survey }
 import ./description { Gallery, Label, Spotlight, Work, in_space }
 import ./dimming
 import ./lamp
@@ -9,6 +8,7 @@ import ./radiosity
 import ./room { Room }
 import ./rooms { small_room }
 import ./study { Study }
+import ./survey { Survey }
 
 type Centimeters = Int where 100 <= it <= 300
 type Degrees = Int where 8 <= it <= 60
