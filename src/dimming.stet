@@ -3,6 +3,7 @@ part quota, reserve, steps
 
 import ./branching { Answer, Problem }
 import ./light { Level, Point, microlux }
+import ./main_light { MainLight }
 import ./passes { make_usable, tidy }
 import ./rules { is_safe, is_steady, uses_spare_light }
 import ./simplex { Constraint, Term, Variable }
@@ -190,11 +191,10 @@ fn meet_most_goals(
   search(survey, reserve, demands, token_lumen_cost(survey), 0.99, start, max_work)
 }
 
-// Every lamp adds a little to everything, so an underlit goal would turn up the whole room for a
-// few lux. From here on it only counts its main circuits.
+// From here on, a goal that these levels leave underlit only counts its main circuits.
 fn without_stray_light(survey: Survey, levels: [Level]) -> Survey {
   goals = survey.goals.map(goal => {
-    if goal.is_met(levels) { goal } else { survey.with_main_light_only(goal) }
+    if goal.is_met(levels) { goal } else { MainLight(survey, goal).narrowed }
   })
 
   Survey { ..survey, goals }
@@ -222,7 +222,7 @@ fn brighten_walkways(
 ) -> (Reserve, Answer) {
   levels = safe_levels(survey, start)
   wanted = Reserve {
-    walkways: walkways.map(goal => Walkway { goal, narrowed: survey.with_main_light_only(goal) }),
+    walkways: walkways.map(goal => MainLight(survey, goal)),
     least_met: walkways.count(goal => goal.is_met(levels)),
     worth: share_worth(walkways),
     quotas,

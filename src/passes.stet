@@ -1,6 +1,7 @@
 // The searches only propose dimmer levels. These proved passes decide which are used: they dim what
 // isn't safe, top up what's underlit and switch off what nothing needs.
 import ./light { Level, Point, exact_light, exact_microlux, microlux }
+import ./main_light { MainLight, main_circuits }
 import ./rules {
   is_needlessly_dim, is_no_higher, is_respected, is_safe, is_steady, is_underlit,
   lacks_essential_light, one_step_helps, uses_spare_light,
@@ -116,7 +117,7 @@ fn best_step_up(survey: Survey, goal: Goal, levels: [Level]) -> List<Level>? {
 
   if goal.is_met(levels) { return none }
   steps =
-    survey.main_circuits(goal).filter_map(circuit => one_step_up(survey, goal, levels, circuit))
+    main_circuits(survey, goal).filter_map(circuit => one_step_up(survey, goal, levels, circuit))
   steps.max_by(raised => goal.reading(raised).total)
 }
 
@@ -158,15 +159,11 @@ fn keeps_its_standing(goal: Goal, levels: [Level], lower: [Level]) -> Bool {
     and (goal.is_below_essential(levels) or not goal.is_below_essential(lower))
 }
 
-// An underlit goal, and the same with just the light of its main circuits.
-data Shortfall { goal: read Goal, narrowed: Goal, main_circuits: List<Size> }
-
-// Whether switching the circuit off would take light from it that counts.
-fn Shortfall.draws_on(self, circuit: Size, levels: [Level], without: [Level]) -> Bool {
-  if not @main_circuits.has(circuit) { return false }
-  loss =
-    @narrowed.dimmest_point(levels).light(levels) - @narrowed.dimmest_point(without).light(without)
-  loss >= least_loss or @goal.reading(without).total < @goal.reading(levels).total
+// Whether switching the circuit off would take light that counts from an underlit goal.
+fn draws_on(underlit: MainLight, circuit: Size, levels: [Level], without: [Level]) -> Bool {
+  if not underlit.circuits.has(circuit) { return false }
+  underlit.reached(levels) - underlit.reached(without) >= least_loss
+    or underlit.goal.reading(without).total < underlit.goal.reading(levels).total
 }
 
 // Switches off each circuit that nothing would miss, starting with those that use the most lumens.
@@ -180,12 +177,7 @@ fn switch_off_needless(survey: Survey, proposal: [Level]) -> List<Level> {
       and (lacks_essential_light(goal, proposal) or not lacks_essential_light(goal, result))
   }
 
-  shortfalls = underlit_goals(survey.goals, proposal).map(at => Shortfall {
-    goal: survey.goals[at],
-    narrowed: survey.with_main_light_only(survey.goals[at]),
-    main_circuits: survey.main_circuits(survey.goals[at]),
-  })
-
+  underlit = underlit_goals(survey.goals, proposal).map(at => MainLight(survey, survey.goals[at]))
   var levels = copy proposal
   circuits: List<Size> = List.filled_by(levels.size, at => at)
   for circuit in circuits.sorted_by(at => -survey.circuits[at].lumens * proposal[at]) {
@@ -193,7 +185,7 @@ fn switch_off_needless(survey: Survey, proposal: [Level]) -> List<Level> {
     var without = copy levels
     without[circuit] = 0
     if survey.goals.all(goal => keeps_its_standing(goal, levels, without))
-        and not shortfalls.any(shortfall => shortfall.draws_on(circuit, levels, without)) {
+        and not underlit.any(each => draws_on(each, circuit, levels, without)) {
       prove every limit in survey.limits { is_respected(limit, without) } by {
         dimmer_is_respected(limit, without, levels)
       }

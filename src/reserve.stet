@@ -10,32 +10,15 @@ const share_leeway = 1e-13
 // get unequal costs, which add up to less than this.
 const token_reserve_cost = 0.00001
 
-// `narrowed` is the same goal, with just the light of its main circuits.
-data Walkway { goal: Goal, narrowed: Goal }
-
 // This many of the walkways have to reach their minimums, and their shares have to add up to this
 // much. A search gains `worth` for each whole share. It also holds the quotas that earlier steps
 // have left. With no walkways and no quotas, it asks for nothing.
 data Reserve {
-  walkways: List<Walkway> = [],
+  walkways: List<MainLight> = [],
   least_met: Size = 0,
   least_shares: F64 = 0.0,
   worth: F64 = 0.0,
   quotas: List<Quota> = [],
-}
-
-fn Walkway.share_of(self, reached: Int) -> F64 { F64(reached) / F64(microlux(@goal.min_lux)) }
-
-// The share of its minimum that it gets from its main circuits, or 1 if it's met.
-fn Walkway.share(self, levels: [Level]) -> F64 {
-  if @goal.is_met(levels) { return 1.0 }
-  @share_of(@narrowed.dimmest_point(levels).light(levels))
-}
-
-// The same, rounded down to a tenth of a lux as a reading is.
-fn Walkway.rounded_share(self, levels: [Level]) -> F64 {
-  if @goal.is_met(levels) { return 1.0 }
-  @share_of(microlux(@narrowed.reading(levels).total))
 }
 
 fn Reserve.met_count(self, levels: [Level]) -> Size {
@@ -75,11 +58,11 @@ fn term(variable: Size, weight: F64) -> Term { Term { variable, weight } }
 
 // If it's met, its share is 1 and any light counts. Otherwise only its main circuits do. Being
 // partly met adds no more than its stray light could, which saves the search most of its work.
-fn Walkway.constraints(self, met: Size, share: Size) -> List<Constraint> {
-  wanted = F64(microlux(@goal.min_lux))
+fn walkway_constraints(walkway: MainLight, met: Size, share: Size) -> List<Constraint> {
+  wanted = F64(microlux(walkway.goal.min_lux))
   var all: List<Constraint> = [Constraint([term(share, 1.0), term(met, -1.0)], 0.0)]
-  for at, point in @goal.points {
-    main = @narrowed.points[at]
+  for at, point in walkway.goal.points {
+    main = walkway.narrowed.points[at]
     all_full: List<Level> = List.filled(point.shares.size, 100)
     stray = term(met, min(wanted, F64(point.light(all_full) - main.light(all_full))))
     all.push(Constraint(light_terms(point, 1.0) + [term(share, -wanted)], -leeway_microlux))
@@ -99,7 +82,7 @@ fn Reserve.add_to(self, edit posed: Problem) {
     token = token_reserve_cost / F64(@walkways.size + at)
     posed.variables.push(Variable { low: 0.0, high: 1.0, cost: token })
     posed.variables.push(Variable { low: 0.0, high: 1.0, cost: -@worth - token })
-    posed.constraints.append(walkway.constraints(met, share))
+    posed.constraints.append(walkway_constraints(walkway, met, share))
     mets.push(met)
     shares.push(share)
   }

@@ -1,6 +1,6 @@
 // What each circuit gives to each limit and goal in a room, and their readings at any levels.
 import ./light { Level, Lux, Point, Reading, exact_light, exact_microlux, microlux }
-import ./rules { is_main_circuit, is_respected, is_underlit, is_usable, lacks_essential_light }
+import ./rules { is_respected, is_underlit, lacks_essential_light }
 
 pub type Threshold = Lux where 0 <= it <= 1_000_000
 pub type Points = List<Point> where it.size > 0
@@ -112,41 +112,4 @@ pub fn underlit_goals(goals: [Goal], levels: [Level]) -> List<Size> {
   }
 
   underlit
-}
-
-fn Survey.usable_circuits(self) -> List<Size> {
-  claim every circuit in result { circuit < @circuits.size }
-  claim every circuit in 0..@circuits.size { result.has(circuit) == is_usable(self, circuit) }
-
-  var usable = List<Size>()
-  for at, circuit in @circuits {
-    lowest = circuit.level_above(0)
-    is_safe_alone = @limits.all(
-      limit => limit.points.all(
-        point => point.shares[at].total() * lowest <= microlux(limit.max_lux)
-      )
-    )
-    if is_safe_alone { usable.push(at) }
-  }
-
-  usable
-}
-
-pub fn Survey.main_circuits(self, goal: Goal) -> List<Size> {
-  claim every circuit in 0..@circuits.size {
-    result.has(circuit) == is_main_circuit(self, goal, circuit)
-  }
-
-  usable = @usable_circuits()
-  usable.filter(circuit => goal.points.any(point => {
-    gain = point.shares[circuit].total()
-    400 * gain >= microlux(goal.min_lux)
-      or usable.all(other => point.shares[other].total() <= 4 * gain)
-  }))
-}
-
-// All of a goal's main circuits count at all of its points.
-pub fn Survey.with_main_light_only(self, goal: Goal) -> Goal {
-  circuits = @main_circuits(goal)
-  Goal { ..goal, points: goal.points.map(point => point.with_only(circuits)) }
 }
