@@ -1,5 +1,5 @@
 // Chooses the dimmer levels, in a series of searches. Each keeps what the one before it gained.
-part quota, reserve, steps
+part quota, reserve, secured, steps
 
 import ./branching { Answer, Problem }
 import ./light { Level, Point, microlux }
@@ -17,6 +17,10 @@ const usual_max_work = 12_000_000_000
 // When light isn't what a search is about, all the lamps at 100% cost this much. It only breaks
 // ties.
 const token_light_cost = 0.0001
+
+// The simplex method goes in circles among variables that cost nothing. So those of a quota or a
+// reserve get unequal costs, which are small shares of this.
+const token_variable_cost = 0.00001
 
 // A search for more light on underlit goals only looks for what would save more than this.
 const least_brightening = 0.001
@@ -62,6 +66,8 @@ fn Demand.cost(self, levels: [Level]) -> F64 {
   }
 }
 
+fn term(variable: Size, weight: F64) -> Term { Term { variable, weight } }
+
 fn light_terms(point: Point, scale: F64) -> List<Term> {
   List.filled_by(point.shares.size, variable => Term {
     variable,
@@ -80,7 +86,7 @@ fn requirements(goal: Goal, lux: Threshold) -> List<Constraint> {
 // method many steps, and can make it stall.
 fn problem(
   survey: Survey,
-  reserve: Reserve,
+  secured: Secured,
   demands: [Demand],
   lumen_cost: F64,
   least_saving: F64,
@@ -118,7 +124,7 @@ fn problem(
   }
 
   var posed = Problem { variables, constraints, whole, least_saving }
-  reserve.add_to(edit posed)
+  secured.add_to(edit posed)
   for at, circuit in survey.circuits {
     posed.whole.push(at)
     if circuit.lowest_level > 1 { posed.gaps[at] = F64(circuit.lowest_level) }
@@ -139,14 +145,14 @@ fn safe_levels(survey: Survey, values: [F64]) -> List<Level> {
 
 fn search(
   survey: Survey,
-  reserve: Reserve,
+  secured: Secured,
   demands: [Demand],
   lumen_cost: F64,
   least_saving: F64,
   start: [F64],
   max_work: Size,
 ) -> Answer {
-  kept = reserve.with_quotas_at(safe_levels(survey, start))
+  kept = secured.with_quotas_at(safe_levels(survey, start))
   branching.minimize(
     problem(survey, kept, demands, lumen_cost, least_saving),
     start,
@@ -178,7 +184,7 @@ fn reward(kind: Kind, goals: [Goal]) -> F64 {
 fn meet_most_goals(
   survey: Survey,
   goals: [Goal],
-  reserve: Reserve,
+  secured: Secured,
   start: [F64],
   max_work: Size,
 ) -> Answer {
@@ -188,7 +194,7 @@ fn meet_most_goals(
     terms: :all_or_nothing(reward(goal.kind, goals)),
   })
 
-  search(survey, reserve, demands, token_lumen_cost(survey), 0.99, start, max_work)
+  search(survey, secured, demands, token_lumen_cost(survey), 0.99, start, max_work)
 }
 
 // From here on, a goal that these levels leave underlit only counts its main circuits.
@@ -219,21 +225,20 @@ fn brighten_walkways(
   quotas: [Quota],
   start: [F64],
   max_work: Size,
-) -> (Reserve, Answer) {
-  levels = safe_levels(survey, start)
-  wanted = Reserve {
+) -> (Secured, Answer) {
+  reserve = Reserve {
     walkways: walkways.map(goal => MainLight(survey, goal)),
-    least_met: walkways.count(goal => goal.is_met(levels)),
+    quota: Quota(walkways, safe_levels(survey, start)),
     worth: share_worth(walkways),
-    quotas,
   }
 
+  wanted = Secured { quotas, reserve }
   nearest = search(survey, wanted, [], token_lumen_cost(survey), least_brightening, start, max_work)
-  (wanted.fixed_at(safe_levels(survey, nearest.values)), nearest)
+  (Secured { quotas, reserve: reserve.fixed_at(safe_levels(survey, nearest.values)) }, nearest)
 }
 
 // Raises the sum of the shares that the underlit goals get of their minimums.
-fn brighten_the_rest(survey: Survey, reserve: Reserve, start: [F64], max_work: Size) -> Answer {
+fn brighten_the_rest(survey: Survey, secured: Secured, start: [F64], max_work: Size) -> Answer {
   levels = safe_levels(survey, start)
   worth = share_worth(survey.goals.filter(goal => not goal.is_met(levels)))
   demands = survey.goals.map(goal => Demand {
@@ -242,11 +247,11 @@ fn brighten_the_rest(survey: Survey, reserve: Reserve, start: [F64], max_work: S
     terms: if goal.is_met(levels) { :required } else { :in_proportion(worth) },
   })
 
-  search(survey, reserve, demands, token_lumen_cost(survey), least_brightening, start, max_work)
+  search(survey, secured, demands, token_lumen_cost(survey), least_brightening, start, max_work)
 }
 
 // Light that no goal needs only ages the works. The costs here are whole numbers too.
-fn use_least_light(survey: Survey, reserve: Reserve, start: [F64], max_work: Size) -> Answer {
+fn use_least_light(survey: Survey, secured: Secured, start: [F64], max_work: Size) -> Answer {
   levels = safe_levels(survey, start)
   demands = survey.goals.map(goal => Demand {
     goal,
@@ -254,18 +259,18 @@ fn use_least_light(survey: Survey, reserve: Reserve, start: [F64], max_work: Siz
     terms: :required,
   })
 
-  search(survey, reserve, demands, 1.0, 0.99, start, max_work)
+  search(survey, secured, demands, 1.0, 0.99, start, max_work)
 }
 
 // Goes on from levels that meet the most goals. These searches matter less, and soon get close to
 // their best. The Bool is false if other levels might give underlit goals more light.
-fn finish(survey: Survey, reserve: Reserve, start: [F64], max_work: Size) -> (List<Level>, Bool) {
+fn finish(survey: Survey, secured: Secured, start: [F64], max_work: Size) -> (List<Level>, Bool) {
   claim is_safe(survey.limits, result.0)
   claim is_steady(survey.circuits, result.0)
 
   narrowed = without_stray_light(survey, safe_levels(survey, start))
-  brightest = brighten_the_rest(narrowed, reserve, start, max_work / 8)
-  leanest = use_least_light(narrowed, reserve, brightest.values, max_work / 16)
+  brightest = brighten_the_rest(narrowed, secured, start, max_work / 8)
+  leanest = use_least_light(narrowed, secured, brightest.values, max_work / 16)
   (safe_levels(survey, leanest.values), brightest.is_best)
 }
 
@@ -291,20 +296,20 @@ fn put_walkways_first(survey: Survey, together: Answer, max_work: Size) -> Choic
   most_walkways = if together.is_best {
     together
   } else {
-    meet_most_goals(survey, walkways, Reserve {}, together.values, max_work / 8)
+    meet_most_goals(survey, walkways, Secured {}, together.values, max_work / 8)
   }
 
-  (reserve, nearest) = brighten_walkways(survey, walkways, [], most_walkways.values, max_work / 8)
+  (secured, nearest) = brighten_walkways(survey, walkways, [], most_walkways.values, max_work / 8)
 
   // The first answer still stands if it gives the walkways that much.
   rest = without_walkways(survey)
-  most_met = if reserve.is_kept(safe_levels(survey, together.values)) {
+  most_met = if secured.is_kept(safe_levels(survey, together.values)) {
     together
   } else {
-    meet_most_goals(survey, rest.goals, reserve, nearest.values, max_work)
+    meet_most_goals(survey, rest.goals, secured, nearest.values, max_work)
   }
 
-  (levels, comes_nearest) = finish(rest, reserve, most_met.values, max_work)
+  (levels, comes_nearest) = finish(rest, secured, most_met.values, max_work)
   Choice {
     levels,
     meets_most: most_walkways.is_best and most_met.is_best,
@@ -318,13 +323,13 @@ fn choose_together(survey: Survey, max_work: Size) -> Choice {
   claim is_steady(survey.circuits, result.levels)
 
   all_off = List.filled(survey.circuits.size, 0.0)
-  together = meet_most_goals(survey, survey.goals, Reserve {}, all_off, max_work)
+  together = meet_most_goals(survey, survey.goals, Secured {}, all_off, max_work)
   first_levels = safe_levels(survey, together.values)
   if survey.goals.any(goal => goal.kind == :walkway and not goal.is_met(first_levels)) {
     return put_walkways_first(survey, together, max_work)
   }
 
-  (levels, comes_nearest) = finish(survey, Reserve {}, together.values, max_work)
+  (levels, comes_nearest) = finish(survey, Secured {}, together.values, max_work)
   Choice { levels, meets_most: together.is_best, comes_nearest }
 }
 

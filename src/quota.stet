@@ -19,6 +19,11 @@ fn Quota.is_kept(self, levels: [Level]) -> Bool {
   @goals.count(goal => goal.is_met(levels)) >= @least_met
 }
 
+// `mets` has a variable for each goal, which is 1 if it's met.
+fn Quota.constraint(self, mets: [Size]) -> Constraint {
+  Constraint(mets.map(met => term(met, 1.0)), F64(@least_met))
+}
+
 // If there's a choice, each goal gets a variable for whether it's met.
 fn Quota.add_to(self, edit posed: Problem) {
   if @least_met == 0 { return }
@@ -30,7 +35,7 @@ fn Quota.add_to(self, edit posed: Problem) {
   var mets = List<Size>()
   for goal in @goals {
     met = posed.variables.size
-    posed.variables.push(Variable { low: 0.0, high: 1.0, cost: token_reserve_cost / F64(met + 1) })
+    posed.variables.push(Variable { low: 0.0, high: 1.0, cost: token_variable_cost / F64(met + 1) })
     wanted = term(met, -F64(microlux(goal.min_lux)))
     for point in goal.points {
       posed.constraints.push(Constraint(light_terms(point, 1.0) + [wanted], -leeway_microlux))
@@ -39,6 +44,6 @@ fn Quota.add_to(self, edit posed: Problem) {
     mets.push(met)
   }
 
-  posed.constraints.push(Constraint(mets.map(met => term(met, 1.0)), F64(@least_met)))
+  posed.constraints.push(@constraint(mets))
   posed.whole.append(mets)
 }

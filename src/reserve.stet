@@ -1,4 +1,4 @@
-// The light that's set aside for the walkways when some of them fall short. It's a count and a sum,
+// The light that's set aside for the walkways when some of them fall short. It's a quota and a sum,
 // and not an amount for each, so that where several ways are as good for the walkways, the labels
 // can choose among them.
 part of dimming
@@ -6,24 +6,9 @@ part of dimming
 // Sums of shares that are this close differ only by rounding.
 const share_leeway = 1e-13
 
-// The simplex method goes in circles among variables that cost nothing. So a reserve's variables
-// get unequal costs, which add up to less than this.
-const token_reserve_cost = 0.00001
-
-// This many of the walkways have to reach their minimums, and their shares have to add up to this
-// much. A search gains `worth` for each whole share. It also holds the quotas that earlier steps
-// have left. With no walkways and no quotas, it asks for nothing.
-data Reserve {
-  walkways: List<MainLight> = [],
-  least_met: Size = 0,
-  least_shares: F64 = 0.0,
-  worth: F64 = 0.0,
-  quotas: List<Quota> = [],
-}
-
-fn Reserve.met_count(self, levels: [Level]) -> Size {
-  @walkways.count(walkway => walkway.goal.is_met(levels))
-}
+// The walkways' quota has to be filled, and their shares have to add up to `least_shares`. A search
+// gains `worth` for each whole share.
+data Reserve { walkways: List<MainLight>, quota: Quota, least_shares: F64 = 0.0, worth: F64 = 0.0 }
 
 fn Reserve.shares(self, levels: [Level]) -> F64 { @walkways.sum(walkway => walkway.share(levels)) }
 
@@ -34,27 +19,17 @@ fn Reserve.fixed_at(self, levels: [Level]) -> Reserve {
   var least = @walkways.sum(walkway => walkway.rounded_share(levels))
   for walkway in @walkways { least = max(least, shares - walkway.share_of(microlux(0.1))) }
 
-  Reserve { ..self, least_met: @met_count(levels), least_shares: least - share_leeway, worth: 0.0 }
-}
-
-// After a search that was cut short, a later one may happen to meet more of its goals. That gain is
-// kept too.
-fn Reserve.with_quotas_at(self, levels: [Level]) -> Reserve {
-  Reserve { ..self, quotas: @quotas.map(quota => Quota(quota.goals, levels)) }
+  Reserve {
+    ..self,
+    quota: Quota(@quota.goals, levels),
+    least_shares: least - share_leeway,
+    worth: 0.0,
+  }
 }
 
 fn Reserve.is_kept(self, levels: [Level]) -> Bool {
-  @met_count(levels) >= @least_met
-    and @shares(levels) >= @least_shares
-    and @quotas.all(quota => quota.is_kept(levels))
+  @quota.is_kept(levels) and @shares(levels) >= @least_shares
 }
-
-// What the reserve adds to a search's cost at these levels.
-fn Reserve.cost(self, levels: [Level]) -> F64 {
-  if @is_kept(levels) { -@worth * @shares(levels) } else { F64.infinity() }
-}
-
-fn term(variable: Size, weight: F64) -> Term { Term { variable, weight } }
 
 // If it's met, its share is 1 and any light counts. Otherwise only its main circuits do. Being
 // partly met adds no more than its stray light could, which saves the search most of its work.
@@ -74,12 +49,11 @@ fn walkway_constraints(walkway: MainLight, met: Size, share: Size) -> List<Const
 
 // Each walkway gets a variable for whether it's met, and another for its share.
 fn Reserve.add_to(self, edit posed: Problem) {
-  for quota in @quotas { quota.add_to(edit posed) }
   if @walkways.is_empty() { return }
   var mets = List<Size>(), shares = List<Size>()
   for at, walkway in @walkways {
     (met, share) = (posed.variables.size, posed.variables.size + 1)
-    token = token_reserve_cost / F64(@walkways.size + at)
+    token = token_variable_cost / F64(@walkways.size + at)
     posed.variables.push(Variable { low: 0.0, high: 1.0, cost: token })
     posed.variables.push(Variable { low: 0.0, high: 1.0, cost: -@worth - token })
     posed.constraints.append(walkway_constraints(walkway, met, share))
@@ -88,8 +62,8 @@ fn Reserve.add_to(self, edit posed: Problem) {
   }
 
   // An earlier search found that no more can be met, and saying so narrows this one.
-  posed.constraints.push(Constraint(mets.map(met => term(met, 1.0)), F64(@least_met)))
-  posed.constraints.push(Constraint(mets.map(met => term(met, -1.0)), -F64(@least_met)))
+  posed.constraints.push(@quota.constraint(mets))
+  posed.constraints.push(Constraint(mets.map(met => term(met, -1.0)), -F64(@quota.least_met)))
   posed.constraints.push(Constraint(shares.map(share => term(share, 1.0)), @least_shares))
   posed.whole.append(mets)
 }

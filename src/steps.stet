@@ -3,25 +3,25 @@
 part of dimming
 
 // The best values so far, and what later searches have to keep.
-data Progress { values: List<F64>, reserve: Reserve = Reserve {} }
+data Progress { values: List<F64>, secured: Secured = Secured {} }
 
 fn Progress.keep(edit self, survey: Survey, goals: [Goal]) {
   levels = safe_levels(survey, @values)
   for kind in Kind.all {
-    @reserve.quotas.push(Quota(goals.filter(goal => goal.kind == kind), levels))
+    @secured.quotas.push(Quota(goals.filter(goal => goal.kind == kind), levels))
   }
 }
 
 // Looks only for levels that meet every goal. If there are any, that finds them far sooner than a
 // search for the most does. A search that gets lost among dim levels starts again from bright ones.
-fn meet_all(survey: Survey, goals: [Goal], reserve: Reserve, max_work: Size) -> List<F64>? {
+fn meet_all(survey: Survey, goals: [Goal], secured: Secured, max_work: Size) -> List<F64>? {
   demands = goals.map(goal => Demand { goal, lux: goal.min_lux, terms: :required })
   all_off = List.filled(survey.circuits.size, 0.0)
   for sign in [1.0, -1.0] {
-    posed = problem(survey, reserve, demands, sign * token_lumen_cost(survey), 0.99)
+    posed = problem(survey, secured, demands, sign * token_lumen_cost(survey), 0.99)
     answer = branching.minimize(posed, all_off, max_work / 2, values => {
       levels = safe_levels(survey, values)
-      if reserve.is_kept(levels) and goals.all(goal => goal.is_met(levels)) { 0.0 } else { 1.0 }
+      if secured.is_kept(levels) and goals.all(goal => goal.is_met(levels)) { 0.0 } else { 1.0 }
     })
 
     if answer.cost == 0.0 { return answer.values }
@@ -34,14 +34,13 @@ fn meet_all(survey: Survey, goals: [Goal], reserve: Reserve, max_work: Size) -> 
 // A search that has to fill quotas can be cut short before it finds any levels at all. So this
 // starts with an easier one, which leaves them filled as they are. Each may take `max_work`.
 fn Progress.search_for(self, survey: Survey, goals: [Goal], max_work: Size) -> Answer {
-  if not @reserve.quotas.any(quota => quota.has_choice()) {
-    return meet_most_goals(survey, goals, @reserve, @values, max_work)
+  if not @secured.quotas.any(quota => quota.has_choice()) {
+    return meet_most_goals(survey, goals, @secured, @values, max_work)
   }
 
-  levels = safe_levels(survey, @values)
-  pinned = Reserve { ..@reserve, quotas: @reserve.quotas.map(quota => quota.pinned_at(levels)) }
+  pinned = @secured.with_quotas_pinned_at(safe_levels(survey, @values))
   first = meet_most_goals(survey, goals, pinned, @values, max_work)
-  meet_most_goals(survey, goals, @reserve, first.values, max_work)
+  meet_most_goals(survey, goals, @secured, first.values, max_work)
 }
 
 // Meets as many of the goals as it can, by priority and then by kind. Returns false if a search was
@@ -82,8 +81,8 @@ fn Progress.bring_near(
 ) -> Bool {
   levels = safe_levels(survey, @values)
   if walkways.all(goal => goal.is_met(levels)) { return true }
-  (reserve, nearest) = brighten_walkways(survey, walkways, quotas, @values, max_work)
-  self = Progress { values: nearest.values, reserve }
+  (secured, nearest) = brighten_walkways(survey, walkways, quotas, @values, max_work)
+  self = Progress { values: nearest.values, secured }
   nearest.is_best
 }
 
@@ -99,7 +98,7 @@ fn Progress.meet_essentials(edit self, survey: Survey, goals: [Goal], max_work: 
   wanted = essentials(goals)
   if wanted.is_empty() { return true }
   @values =
-    meet_all(survey, wanted, @reserve, max_work) else return @meet_most(survey, wanted, max_work)
+    meet_all(survey, wanted, @secured, max_work) else return @meet_most(survey, wanted, max_work)
   @keep(survey, wanted)
   true
 }
@@ -111,15 +110,15 @@ fn choose_in_steps(survey: Survey, max_work: Size) -> Choice {
   (walkways, rest) = (walkways_in_reach(survey), without_walkways(survey))
   var progress = Progress { values: List.filled(survey.circuits.size, 0.0) }
   saves_most_walkways = progress.meet_essentials(survey, walkways, max_work / 8)
-  walkway_quotas = progress.reserve.quotas
+  walkway_quotas = progress.secured.quotas
   meets_most_walkways = progress.meet_most(survey, walkways, max_work / 8)
   walkways_come_nearest = progress.bring_near(survey, walkways, walkway_quotas, max_work / 8)
   saves_most_others = progress.meet_essentials(survey, rest.goals, max_work)
 
   // The last searches keep each minimum that's met, so quotas for those would only slow them down.
-  reserve = progress.reserve
+  secured = progress.secured
   meets_most_others = progress.meet_most(survey, rest.goals, max_work / 2)
-  (levels, others_come_nearest) = finish(rest, reserve, progress.values, max_work)
+  (levels, others_come_nearest) = finish(rest, secured, progress.values, max_work)
   Choice {
     levels,
     meets_most: meets_most_walkways and meets_most_others,
