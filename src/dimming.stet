@@ -1,5 +1,5 @@
 // Chooses the dimmer levels, in a series of searches. Each keeps what the one before it gained.
-part quota, reserve, secured, steps
+part budget, quota, reserve, secured, steps
 
 import ./branching { Answer, Problem }
 import ./light { Level, Point, microlux }
@@ -8,11 +8,6 @@ import ./passes { make_usable, tidy }
 import ./rules { is_safe, is_steady, uses_spare_light }
 import ./simplex { Constraint, Term, Variable }
 import ./survey { Goal, Kind, Priority, Survey, Threshold }
-
-// How many multiplications a search for the most goals may do before it's cut short, which takes
-// about half a minute. It's a count and not a time, so that the same room always gets the same
-// levels.
-const usual_max_work = 12_000_000_000
 
 // When light isn't what a search is about, all the lamps at 100% cost this much. It only breaks
 // ties.
@@ -262,15 +257,15 @@ fn use_least_light(survey: Survey, secured: Secured, start: [F64], max_work: Siz
   search(survey, secured, demands, 1.0, 0.99, start, max_work)
 }
 
-// Goes on from levels that meet the most goals. These searches matter less, and soon get close to
-// their best. The Bool is false if other levels might give underlit goals more light.
-fn finish(survey: Survey, secured: Secured, start: [F64], max_work: Size) -> (List<Level>, Bool) {
+// Goes on from levels that meet the most goals. The Bool is false if other levels might give
+// underlit goals more light.
+fn finish(survey: Survey, secured: Secured, start: [F64], budget: Budget) -> (List<Level>, Bool) {
   claim is_safe(survey.limits, result.0)
   claim is_steady(survey.circuits, result.0)
 
   narrowed = without_stray_light(survey, safe_levels(survey, start))
-  brightest = brighten_the_rest(narrowed, secured, start, max_work / 8)
-  leanest = use_least_light(narrowed, secured, brightest.values, max_work / 16)
+  brightest = brighten_the_rest(narrowed, secured, start, budget.brightening)
+  leanest = use_least_light(narrowed, secured, brightest.values, budget.saving)
   (safe_levels(survey, leanest.values), brightest.is_best)
 }
 
@@ -288,7 +283,7 @@ fn without_walkways(survey: Survey) -> Survey {
 
 // `together` meets the most goals of all kinds, but leaves a walkway underlit. So the walkways are
 // settled on their own, and the labels and works get what's left.
-fn put_walkways_first(survey: Survey, together: Answer, max_work: Size) -> Choice {
+fn put_walkways_first(survey: Survey, together: Answer, budget: Budget) -> Choice {
   claim is_safe(survey.limits, result.levels)
   claim is_steady(survey.circuits, result.levels)
 
@@ -296,20 +291,21 @@ fn put_walkways_first(survey: Survey, together: Answer, max_work: Size) -> Choic
   most_walkways = if together.is_best {
     together
   } else {
-    meet_most_goals(survey, walkways, Secured {}, together.values, max_work / 8)
+    meet_most_goals(survey, walkways, Secured {}, together.values, budget.walkways)
   }
 
-  (secured, nearest) = brighten_walkways(survey, walkways, [], most_walkways.values, max_work / 8)
+  (secured, nearest) =
+    brighten_walkways(survey, walkways, [], most_walkways.values, budget.walkways)
 
   // The first answer still stands if it gives the walkways that much.
   rest = without_walkways(survey)
   most_met = if secured.is_kept(safe_levels(survey, together.values)) {
     together
   } else {
-    meet_most_goals(survey, rest.goals, secured, nearest.values, max_work)
+    meet_most_goals(survey, rest.goals, secured, nearest.values, budget.joint)
   }
 
-  (levels, comes_nearest) = finish(rest, secured, most_met.values, max_work)
+  (levels, comes_nearest) = finish(rest, secured, most_met.values, budget)
   Choice {
     levels,
     meets_most: most_walkways.is_best and most_met.is_best,
@@ -318,18 +314,18 @@ fn put_walkways_first(survey: Survey, together: Answer, max_work: Size) -> Choic
 }
 
 // Usually every walkway is met, and then one search settles which goals are.
-fn choose_together(survey: Survey, max_work: Size) -> Choice {
+fn choose_together(survey: Survey, budget: Budget) -> Choice {
   claim is_safe(survey.limits, result.levels)
   claim is_steady(survey.circuits, result.levels)
 
   all_off = List.filled(survey.circuits.size, 0.0)
-  together = meet_most_goals(survey, survey.goals, Secured {}, all_off, max_work)
+  together = meet_most_goals(survey, survey.goals, Secured {}, all_off, budget.joint)
   first_levels = safe_levels(survey, together.values)
   if survey.goals.any(goal => goal.kind == :walkway and not goal.is_met(first_levels)) {
-    return put_walkways_first(survey, together, max_work)
+    return put_walkways_first(survey, together, budget)
   }
 
-  (levels, comes_nearest) = finish(survey, Secured {}, together.values, max_work)
+  (levels, comes_nearest) = finish(survey, Secured {}, together.values, budget)
   Choice { levels, meets_most: together.is_best, comes_nearest }
 }
 
@@ -340,9 +336,9 @@ pub fn choose(survey: Survey, max_work: Size = usual_max_work) -> Choice {
   claim is_steady(survey.circuits, result.levels)
 
   found = if survey.goals.all(goal => goal.priority == :normal and goal.essential_lux == 0) {
-    choose_together(survey, max_work)
+    choose_together(survey, Budget(max_work))
   } else {
-    choose_in_steps(survey, max_work)
+    choose_in_steps(survey, Budget(max_work))
   }
 
   levels = tidy(survey, found.levels)

@@ -431,6 +431,6 @@ test "a search that's cut short gives up nothing that an earlier step gained" (
     }
   }
 
-  (last, _) = finish(rest, progress.secured, progress.values, effort.max_work)
+  (last, _) = finish(rest, progress.secured, progress.values, Budget(effort.max_work))
   for (group, count) in gains { expect group.count(each => each.is_met(last)) >= count }
 }

@@ -17,9 +17,10 @@ fn Progress.keep(edit self, survey: Survey, goals: [Goal]) {
 fn meet_all(survey: Survey, goals: [Goal], secured: Secured, max_work: Size) -> List<F64>? {
   demands = goals.map(goal => Demand { goal, lux: goal.min_lux, terms: :required })
   all_off = List.filled(survey.circuits.size, 0.0)
-  for sign in [1.0, -1.0] {
+  signs = [1.0, -1.0]
+  for sign in signs {
     posed = problem(survey, secured, demands, sign * token_lumen_cost(survey), 0.99)
-    answer = branching.minimize(posed, all_off, max_work / 2, values => {
+    answer = branching.minimize(posed, all_off, max_work / signs.size, values => {
       levels = safe_levels(survey, values)
       if secured.is_kept(levels) and goals.all(goal => goal.is_met(levels)) { 0.0 } else { 1.0 }
     })
@@ -60,7 +61,7 @@ fn Progress.meet_most(edit self, survey: Survey, goals: [Goal], max_work: Size) 
 
       // It may have spent all its time on one more label, and never come to the works.
       if 0 < works.size < rank.size {
-        @values = @search_for(survey, works, max_work / ranks.size / 4).values
+        @values = @search_for(survey, works, second_try_work(max_work / ranks.size)).values
       }
     }
 
@@ -103,22 +104,22 @@ fn Progress.meet_essentials(edit self, survey: Survey, goals: [Goal], max_work: 
   true
 }
 
-fn choose_in_steps(survey: Survey, max_work: Size) -> Choice {
+fn choose_in_steps(survey: Survey, budget: Budget) -> Choice {
   claim is_safe(survey.limits, result.levels)
   claim is_steady(survey.circuits, result.levels)
 
   (walkways, rest) = (walkways_in_reach(survey), without_walkways(survey))
   var progress = Progress { values: List.filled(survey.circuits.size, 0.0) }
-  saves_most_walkways = progress.meet_essentials(survey, walkways, max_work / 8)
+  saves_most_walkways = progress.meet_essentials(survey, walkways, budget.walkways)
   walkway_quotas = progress.secured.quotas
-  meets_most_walkways = progress.meet_most(survey, walkways, max_work / 8)
-  walkways_come_nearest = progress.bring_near(survey, walkways, walkway_quotas, max_work / 8)
-  saves_most_others = progress.meet_essentials(survey, rest.goals, max_work)
+  meets_most_walkways = progress.meet_most(survey, walkways, budget.walkways)
+  walkways_come_nearest = progress.bring_near(survey, walkways, walkway_quotas, budget.walkways)
+  saves_most_others = progress.meet_essentials(survey, rest.goals, budget.essentials)
 
   // The last searches keep each minimum that's met, so quotas for those would only slow them down.
   secured = progress.secured
-  meets_most_others = progress.meet_most(survey, rest.goals, max_work / 2)
-  (levels, others_come_nearest) = finish(rest, secured, progress.values, max_work)
+  meets_most_others = progress.meet_most(survey, rest.goals, budget.minimums)
+  (levels, others_come_nearest) = finish(rest, secured, progress.values, budget)
   Choice {
     levels,
     meets_most: meets_most_walkways and meets_most_others,
