@@ -24,18 +24,12 @@ const least_brightening = 0.001
 // rounding could shut out levels that meet a limit or a minimum exactly.
 const leeway_microlux = 0.5
 
-pub data Choice {
-  levels: List<Level>,
+// What a search tries for: more goals with their essential light, more with their minimums, or more
+// light on those that are underlit.
+pub type Aim = essentials | minimums | nearness
 
-  // This is false if a search was cut short, so that other levels might meet more goals.
-  meets_most: Bool,
-
-  // This is false if one was cut short, so that other levels might give underlit goals more light.
-  comes_nearest: Bool,
-
-  // This is false if one was cut short, so that other levels might give more their essential light.
-  meets_most_essentials: Bool = true,
-}
+// If the search for an aim was cut short, other levels might do better by it.
+pub data Choice { levels: List<Level>, cut_short: Set<Aim> = Set() }
 
 type Terms = required | all_or_nothing(reward: F64) | in_proportion(reward: F64)
 
@@ -257,18 +251,6 @@ fn use_least_light(survey: Survey, secured: Secured, start: [F64], max_work: Siz
   search(survey, secured, demands, 1.0, 0.99, start, max_work)
 }
 
-// Goes on from levels that meet the most goals. The Bool is false if other levels might give
-// underlit goals more light.
-fn finish(survey: Survey, secured: Secured, start: [F64], budget: Budget) -> (List<Level>, Bool) {
-  claim is_safe(survey.limits, result.0)
-  claim is_steady(survey.circuits, result.0)
-
-  narrowed = without_stray_light(survey, safe_levels(survey, start))
-  brightest = brighten_the_rest(narrowed, secured, start, budget.brightening)
-  leanest = use_least_light(narrowed, secured, brightest.values, budget.saving)
-  (safe_levels(survey, leanest.values), brightest.is_best)
-}
-
 // Nothing is reserved for a walkway that asks for no light, or would read 0 with all of it.
 fn walkways_in_reach(survey: Survey) -> List<Goal> {
   all_full: List<Level> = List.filled(survey.circuits.size, 100)
@@ -287,30 +269,25 @@ fn put_walkways_first(survey: Survey, together: Answer, budget: Budget) -> Choic
   claim is_safe(survey.limits, result.levels)
   claim is_steady(survey.circuits, result.levels)
 
+  var progress = Progress { values: together.values }
   walkways = walkways_in_reach(survey)
-  most_walkways = if together.is_best {
-    together
-  } else {
-    meet_most_goals(survey, walkways, Secured {}, together.values, budget.walkways)
+  if not together.is_best {
+    most = meet_most_goals(survey, walkways, Secured {}, progress.values, budget.walkways)
+    progress.adopt(most, :minimums)
   }
 
-  (secured, nearest) =
-    brighten_walkways(survey, walkways, [], most_walkways.values, budget.walkways)
+  progress.bring_near(survey, walkways, [], budget.walkways)
 
   // The first answer still stands if it gives the walkways that much.
   rest = without_walkways(survey)
-  most_met = if secured.is_kept(safe_levels(survey, together.values)) {
+  most_met = if progress.secured.is_kept(safe_levels(survey, together.values)) {
     together
   } else {
-    meet_most_goals(survey, rest.goals, secured, nearest.values, budget.joint)
+    meet_most_goals(survey, rest.goals, progress.secured, progress.values, budget.joint)
   }
 
-  (levels, comes_nearest) = finish(rest, secured, most_met.values, budget)
-  Choice {
-    levels,
-    meets_most: most_walkways.is_best and most_met.is_best,
-    comes_nearest: nearest.is_best and comes_nearest,
-  }
+  progress.adopt(most_met, :minimums)
+  progress.finish(rest, budget)
 }
 
 // Usually every walkway is met, and then one search settles which goals are.
@@ -325,8 +302,9 @@ fn choose_together(survey: Survey, budget: Budget) -> Choice {
     return put_walkways_first(survey, together, budget)
   }
 
-  (levels, comes_nearest) = finish(survey, Secured {}, together.values, budget)
-  Choice { levels, meets_most: together.is_best, comes_nearest }
+  var progress = Progress { values: all_off }
+  progress.adopt(together, :minimums)
+  progress.finish(survey, budget)
 }
 
 pub fn choose(survey: Survey, max_work: Size = usual_max_work) -> Choice {
@@ -335,17 +313,18 @@ pub fn choose(survey: Survey, max_work: Size = usual_max_work) -> Choice {
   claim result.levels.size == survey.circuits.size
   claim is_steady(survey.circuits, result.levels)
 
-  found = if survey.goals.all(goal => goal.priority == :normal and goal.essential_lux == 0) {
+  var choice = if survey.goals.all(goal => goal.priority == :normal and goal.essential_lux == 0) {
     choose_together(survey, Budget(max_work))
   } else {
     choose_in_steps(survey, Budget(max_work))
   }
 
-  levels = tidy(survey, found.levels)
-  Choice {
-    levels,
-    meets_most: found.meets_most or survey.goals.all(goal => goal.is_met(levels)),
-    comes_nearest: found.comes_nearest,
-    meets_most_essentials: found.meets_most_essentials,
+  choice.levels = tidy(survey, choice.levels)
+
+  // No levels could meet more than all of them.
+  if survey.goals.all(goal => goal.is_met(choice.levels)) {
+    _ = choice.cut_short.swap_remove(:minimums)
   }
+
+  choice
 }

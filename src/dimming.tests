@@ -8,7 +8,7 @@ fn levels_for(lumens: [Size], limits: [survey.Limit], goals: [Goal]) -> List<Lev
 
 fn steady_levels(lowest: [Level], surveyed: Survey) -> List<Level> {
   choice = choose(with_lowest_levels(lowest, surveyed))
-  expect choice.meets_most and choice.comes_nearest
+  expect choice.cut_short.is_empty()
   choice.levels
 }
 
@@ -109,7 +109,7 @@ test "a search that's cut short says so, and still protects the works" {
   ]
   choice = choose(survey_of([1, 2, 3], [work("w", 179, [100, 100, 100])], goals), max_work: 0)
   expect choice.levels.sum() <= 179
-  expect not choice.meets_most
+  expect choice.cut_short.has(:minimums)
 }
 
 test "a label is lit when it and a work have no room to spare, and two circuits are nearly alike" {
@@ -300,7 +300,7 @@ fn tie(tens_of_lux: Count, first_share: Percent, miss: Microlux) -> Tie {
 
 test "levels that exactly meet a limit and a minimum are found, when the two are nearly in proportion" {
   expect choose(tied_survey(2, tie(2, 2, 2), [tie(1, 1, 0), tie(89, 2, 1)]))
-    == Choice { levels: [100, 0], meets_most: true, comes_nearest: true }
+    == Choice { levels: [100, 0] }
 }
 
 test "a label is lit if trading one circuit for another slowly makes up its last microlux" {
@@ -309,7 +309,7 @@ test "a label is lit if trading one circuit for another slowly makes up its last
 
 test "a small search is finished even if the simplex method stalls" {
   choice = choose(tied_survey(2, tie(1, 1, 3), [tie(2, 1, 2), tie(5, 99, 1)]))
-  expect choice.meets_most and choice.comes_nearest
+  expect choice.cut_short.is_empty()
 }
 
 test "a small search is exact, however narrowly levels meet or miss a limit or a minimum" (
@@ -424,13 +424,13 @@ test "a search that's cut short gives up nothing that an earlier step gained" (
   var progress = Progress { values: List.filled(show.circuits.size, 0.0) }
   var gains = List<(List<Goal>, Int)>()
   for goals in [walkways_in_reach(show), essentials(rest.goals), rest.goals] {
-    _ = progress.meet_most(show, goals, effort.max_work)
+    progress.meet_most(show, goals, :minimums, effort.max_work)
     levels = safe_levels(show, progress.values)
     for _, group in goals.group_by(each => (each.priority, each.kind)) {
       gains.push((group, group.count(each => each.is_met(levels))))
     }
   }
 
-  (last, _) = finish(rest, progress.secured, progress.values, Budget(effort.max_work))
+  last = progress.finish(rest, Budget(effort.max_work)).levels
   for (group, count) in gains { expect group.count(each => each.is_met(last)) >= count }
 }

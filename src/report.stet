@@ -107,13 +107,13 @@ fn verdict(survey: Survey, choice: Choice) -> Text {
     lines.add(underlit_line(survey, survey.goals[at], choice.levels))
   }
 
-  if not choice.meets_most_essentials and survey.has_any_below_essential(choice.levels) {
+  if choice.cut_short.has(:essentials) and survey.has_any_below_essential(choice.levels) {
     lines.add(
       "The search was cut short, so other levels might leave fewer below their essential light.\n"
     )
-  } else if not choice.meets_most {
+  } else if choice.cut_short.has(:minimums) {
     lines.add("The search was cut short, so other levels might leave fewer underlit.\n")
-  } else if not choice.comes_nearest {
+  } else if choice.cut_short.has(:nearness) {
     lines.add("The search was cut short, so other levels might give these more light.\n")
   }
 

@@ -1,3 +1,4 @@
+import ./dimming { Aim }
 import ./light { Lux, Point, Share }
 import ./surveys { goal, survey_of, work }
 
@@ -9,7 +10,7 @@ test "each kind has its own table, and everything that's underlit is listed" {
     goal(:walkway, "aisle", 20, [15]),
   ]
   surveyed = survey_of([500], [work("Heron", 50, [100])], goals)
-  expect text(surveyed, Choice { levels: [50], meets_most: true, comes_nearest: true }) == """
+  expect text(surveyed, Choice { levels: [50] }) == """
     Dimmers
     Circuit  Lamps  Level
     500 lm       1    50%
@@ -43,19 +44,18 @@ test "a label's limit is told apart from that of a work with the same name" {
   (work_lux, named) = each((100, `"Heron" and label "Heron"`), (10, `label "Heron"`))
   surveyed =
     survey_of([500], [work("Heron", 50, [work_lux]), label_limit], [goal(:walkway, "a", 80, [100])])
-  expect text(surveyed, Choice { levels: [50], meets_most: true, comes_nearest: true })
+  expect text(surveyed, Choice { levels: [50] })
     .ends_with("gets 50.0 of 80.0 lux: held back by the limit on {named}\n")
 }
 
 test "a search that was cut short is mentioned" {
   surveyed = survey_of([500], [], [goal(:label, "1", 100, [50])])
-  expect text(surveyed, Choice {
-    levels: [100],
-    meets_most: false,
-    comes_nearest: each(true, false),
-  }).ends_with("The search was cut short, so other levels might leave fewer underlit.\n")
+  var choice = Choice { levels: [100], cut_short: Set.of([Aim.minimums]) }
+  if each(true, false) { choice.cut_short.add(:nearness) }
+  expect text(surveyed, choice)
+    .ends_with("The search was cut short, so other levels might leave fewer underlit.\n")
 
-  expect text(surveyed, Choice { levels: [100], meets_most: true, comes_nearest: false })
+  expect text(surveyed, Choice { levels: [100], cut_short: Set.of([Aim.nearness]) })
     .ends_with("The search was cut short, so other levels might give these more light.\n")
 }
 
@@ -66,20 +66,15 @@ test "a search for essential light that was cut short is mentioned, if anything 
     (Lux.units(500), false, "underlit"),
   )
   surveyed = survey_of([500], [], [Goal { ..goal(:label, "1", 100, [50]), essential_lux }])
-  choice = Choice {
-    levels: [100],
-    meets_most: false,
-    comes_nearest: false,
-    meets_most_essentials: is_finished,
-  }
-
+  var choice = Choice { levels: [100], cut_short: Set.of([Aim.minimums, :nearness]) }
+  if not is_finished { choice.cut_short.add(:essentials) }
   expect text(surveyed, choice).lines().filter(line => line.contains("cut short"))
     == ["The search was cut short, so other levels might leave fewer {ending}."]
 }
 
 test "a name can't add a line or control the terminal" {
   surveyed = survey_of([500], [], [goal(:label, "1\nforged\u{1b}[2J", 100, [50])])
-  report = text(surveyed, Choice { levels: [100], meets_most: true, comes_nearest: true })
+  report = text(surveyed, Choice { levels: [100] })
   expect not report.contains("\nforged") and not report.contains("\u{1b}")
 }
 
@@ -131,7 +126,7 @@ test "the printed figures and the underlit list are those of a plain sum" (
   limits = [
     Limit { name: "w", kind: :work, max_lux: 120, points: drawing.map(spot => spot.point()) },
   ]
-  choice = Choice { levels: copy levels[..], meets_most: true, comes_nearest: true }
+  choice = Choice { levels: copy levels[..] }
   lines = text(survey_of([1, 2], limits, goals), choice)
     .lines()
     .map(line => line.words().list().join(" "))

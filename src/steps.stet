@@ -2,8 +2,13 @@
 // each other within a float's precision, so each priority gets its own, and leaves a quota.
 part of dimming
 
-// The best values so far, and what later searches have to keep.
-data Progress { values: List<F64>, secured: Secured = Secured {} }
+// The best values so far, what later searches have to keep, and which aims were cut short.
+data Progress { values: List<F64>, secured: Secured = Secured {}, cut_short: Set<Aim> = Set() }
+
+fn Progress.adopt(edit self, answer: Answer, aim: Aim) {
+  @values = answer.values
+  if not answer.is_best { @cut_short.add(aim) }
+}
 
 fn Progress.keep(edit self, survey: Survey, goals: [Goal]) {
   levels = safe_levels(survey, @values)
@@ -44,47 +49,38 @@ fn Progress.search_for(self, survey: Survey, goals: [Goal], max_work: Size) -> A
   meet_most_goals(survey, goals, @secured, first.values, max_work)
 }
 
-// Meets as many of the goals as it can, by priority and then by kind. Returns false if a search was
-// cut short.
-fn Progress.meet_most(edit self, survey: Survey, goals: [Goal], max_work: Size) -> Bool {
+// Meets as many of the goals as it can, by priority and then by kind.
+fn Progress.meet_most(edit self, survey: Survey, goals: [Goal], aim: Aim, max_work: Size) {
   ranks = Priority.all
     .map(priority => goals.filter(goal => goal.priority == priority))
     .filter(rank => not rank.is_empty())
-  var is_best = true
   for rank in ranks {
     answer = @search_for(survey, rank, max_work / ranks.size)
-    @values = answer.values
+    @adopt(answer, aim)
     @keep(survey, rank.filter(goal => goal.kind != :work))
     works = rank.filter(goal => goal.kind == :work)
-    if not answer.is_best {
-      is_best = false
 
-      // It may have spent all its time on one more label, and never come to the works.
-      if 0 < works.size < rank.size {
-        @values = @search_for(survey, works, second_try_work(max_work / ranks.size)).values
-      }
+    // It may have spent all its time on one more label, and never come to the works.
+    if not answer.is_best and 0 < works.size < rank.size {
+      @adopt(@search_for(survey, works, second_try_work(max_work / ranks.size)), aim)
     }
 
     @keep(survey, works)
   }
-
-  is_best
 }
 
 // Brings any underlit walkways near their minimums. That counts the met ones itself, so it only
-// needs the quotas for essential light. Returns false if the search was cut short.
+// needs the quotas for essential light.
 fn Progress.bring_near(
   edit self,
   survey: Survey,
   walkways: [Goal],
   quotas: [Quota],
   max_work: Size,
-) -> Bool {
-  levels = safe_levels(survey, @values)
-  if walkways.all(goal => goal.is_met(levels)) { return true }
+) {
   (secured, nearest) = brighten_walkways(survey, walkways, quotas, @values, max_work)
-  self = Progress { values: nearest.values, secured }
-  nearest.is_best
+  @secured = secured
+  @adopt(nearest, :nearness)
 }
 
 // Each is met when its original has its essential light.
@@ -94,14 +90,28 @@ fn essentials(goals: [Goal]) -> List<Goal> {
     .map(goal => Goal { ..goal, min_lux: goal.essential_lux })
 }
 
-// Returns false if a search was cut short.
-fn Progress.meet_essentials(edit self, survey: Survey, goals: [Goal], max_work: Size) -> Bool {
+fn Progress.meet_essentials(edit self, survey: Survey, goals: [Goal], max_work: Size) {
   wanted = essentials(goals)
-  if wanted.is_empty() { return true }
-  @values =
-    meet_all(survey, wanted, @secured, max_work) else return @meet_most(survey, wanted, max_work)
-  @keep(survey, wanted)
-  true
+  if wanted.is_empty() { return }
+  if meet_all(survey, wanted, @secured, max_work) is some(values) {
+    @values = values
+    @keep(survey, wanted)
+  } else {
+    @meet_most(survey, wanted, :essentials, max_work)
+  }
+}
+
+// Goes on from levels that meet the most of the survey's goals.
+fn Progress.finish(edit self, survey: Survey, budget: Budget) -> Choice {
+  claim is_safe(survey.limits, result.levels)
+  claim is_steady(survey.circuits, result.levels)
+
+  narrowed = without_stray_light(survey, safe_levels(survey, @values))
+  @adopt(brighten_the_rest(narrowed, @secured, @values, budget.brightening), :nearness)
+
+  // If this search is cut short, that only costs lumens, which the report doesn't mention.
+  leanest = use_least_light(narrowed, @secured, @values, budget.saving)
+  Choice { levels: safe_levels(survey, leanest.values), cut_short: @cut_short }
 }
 
 fn choose_in_steps(survey: Survey, budget: Budget) -> Choice {
@@ -110,20 +120,19 @@ fn choose_in_steps(survey: Survey, budget: Budget) -> Choice {
 
   (walkways, rest) = (walkways_in_reach(survey), without_walkways(survey))
   var progress = Progress { values: List.filled(survey.circuits.size, 0.0) }
-  saves_most_walkways = progress.meet_essentials(survey, walkways, budget.walkways)
+  progress.meet_essentials(survey, walkways, budget.walkways)
   walkway_quotas = progress.secured.quotas
-  meets_most_walkways = progress.meet_most(survey, walkways, budget.walkways)
-  walkways_come_nearest = progress.bring_near(survey, walkways, walkway_quotas, budget.walkways)
-  saves_most_others = progress.meet_essentials(survey, rest.goals, budget.essentials)
+  progress.meet_most(survey, walkways, :minimums, budget.walkways)
+  levels = safe_levels(survey, progress.values)
+  if not walkways.all(goal => goal.is_met(levels)) {
+    progress.bring_near(survey, walkways, walkway_quotas, budget.walkways)
+  }
+
+  progress.meet_essentials(survey, rest.goals, budget.essentials)
 
   // The last searches keep each minimum that's met, so quotas for those would only slow them down.
   secured = progress.secured
-  meets_most_others = progress.meet_most(survey, rest.goals, budget.minimums)
-  (levels, others_come_nearest) = finish(rest, secured, progress.values, budget)
-  Choice {
-    levels,
-    meets_most: meets_most_walkways and meets_most_others,
-    comes_nearest: walkways_come_nearest and others_come_nearest,
-    meets_most_essentials: saves_most_walkways and saves_most_others,
-  }
+  progress.meet_most(survey, rest.goals, :minimums, budget.minimums)
+  progress.secured = secured
+  progress.finish(rest, budget)
 }

@@ -164,7 +164,7 @@ test "the reason that's given for something underlit is true" (drawn: Drawn) {
     // Only a search that was cut short can leave it underlit with nothing in the way.
     is_within_reach = show.most_without([], need, levels) >= 10 * need.lux
     expect is_within_reach or found is not none
-    expect not (is_within_reach and choice.meets_most)
+    expect not is_within_reach or choice.cut_short.has(:minimums)
   }
 }
 

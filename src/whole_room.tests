@@ -77,7 +77,7 @@ fn readable_count(surveyed: Survey, levels: [Level]) -> Int {
 test "no safe levels make more labels readable than the chosen ones" (track: [TrackLamp; 2]) {
   surveyed = Study(gallery_with(track), patch_count).survey()
   choice = dimming.choose(surveyed)
-  expect choice.meets_most
+  expect not choice.cut_short.has(:minimums)
 
   // For each level of the first circuit, only the highest safe level of the second has to be tried.
   var second = 100
