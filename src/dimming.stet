@@ -122,6 +122,8 @@ fn problem(
   posed
 }
 
+fn all_off(survey: Survey) -> List<F64> { List.filled(survey.circuits.size, 0.0) }
+
 // The only way from a search's numbers to dimmer levels.
 fn safe_levels(survey: Survey, values: [F64]) -> List<Level> {
   claim is_safe(survey.limits, result)
@@ -263,62 +265,50 @@ fn without_walkways(survey: Survey) -> Survey {
   Survey { ..survey, goals: survey.goals.filter(goal => goal.kind != :walkway) }
 }
 
-// `together` meets the most goals of all kinds, but leaves a walkway underlit. So the walkways are
-// settled on their own, and the labels and works get what's left.
-fn put_walkways_first(survey: Survey, together: Answer, budget: Budget) -> Choice {
-  claim is_safe(survey.limits, result.levels)
-  claim is_steady(survey.circuits, result.levels)
-
-  var progress = Progress { values: together.values }
-  walkways = walkways_in_reach(survey)
-  if not together.is_best {
-    most = meet_most_goals(survey, walkways, Secured {}, progress.values, budget.walkways)
-    progress.adopt(most, :minimums)
-  }
-
-  progress.bring_near(survey, walkways, [], budget.walkways)
-
-  // The first answer still stands if it gives the walkways that much.
-  rest = without_walkways(survey)
-  most_met = if progress.secured.is_kept(safe_levels(survey, together.values)) {
-    together
-  } else {
-    meet_most_goals(survey, rest.goals, progress.secured, progress.values, budget.joint)
-  }
-
-  progress.adopt(most_met, :minimums)
-  progress.finish(rest, budget)
+// The steps can be taken in two ways. Unless staff have said what gives way, the goals fall into
+// just three groups, which one search can weigh against each other. That joint search usually
+// settles steps 2 to 5 by itself, and so it's the quicker way. With essential light or priorities
+// there are too many groups for a float's precision. This then returns none, and each step searches
+// for its groups in turn.
+fn joint_search(survey: Survey, budget: Budget) -> Answer? {
+  if survey.goals.any(goal => goal.priority != :normal or goal.essential_lux > 0) { return none }
+  meet_most_goals(survey, survey.goals, Secured {}, all_off(survey), budget.joint)
 }
 
-// Usually every walkway is met, and then one search settles which goals are.
-fn choose_together(survey: Survey, budget: Budget) -> Choice {
+fn meets_every_walkway(survey: Survey, values: [F64]) -> Bool {
+  levels = safe_levels(survey, values)
+  survey.goals.all(goal => goal.kind != :walkway or goal.is_met(levels))
+}
+
+// The steps are numbered as in README.md. Step 1, the limits, is part of every search.
+fn take_steps(survey: Survey, budget: Budget) -> Choice {
   claim is_safe(survey.limits, result.levels)
   claim is_steady(survey.circuits, result.levels)
 
-  all_off = List.filled(survey.circuits.size, 0.0)
-  together = meet_most_goals(survey, survey.goals, Secured {}, all_off, budget.joint)
-  first_levels = safe_levels(survey, together.values)
-  if survey.goals.any(goal => goal.kind == :walkway and not goal.is_met(first_levels)) {
-    return put_walkways_first(survey, together, budget)
+  var progress = Progress { values: all_off(survey) }
+  joint = joint_search(survey, budget)
+
+  // A joint search only counts what's met. So it can't settle an underlit walkway's light, which
+  // comes before any label or work.
+  if joint is some(answer) and meets_every_walkway(survey, answer.values) {
+    progress.adopt(answer, :minimums)
+    return progress.finish(survey, budget)
   }
 
-  var progress = Progress { values: all_off }
-  progress.adopt(together, :minimums)
-  progress.finish(survey, budget)
+  (walkways, rest) = (walkways_in_reach(survey), without_walkways(survey))
+  progress.meet_essentials(survey, walkways, budget.walkways)        // Step 2
+  progress.light_walkways(survey, walkways, joint, budget.walkways)  // Step 3
+  progress.meet_essentials(survey, rest.goals, budget.essentials)    // Step 4
+  progress.meet_minimums(survey, rest.goals, joint, budget)          // Step 5
+  progress.finish(rest, budget)                                      // Steps 6 and 7
 }
 
 pub fn choose(survey: Survey, max_work: Size = usual_max_work) -> Choice {
   claim is_safe(survey.limits, result.levels)
   claim uses_spare_light(survey, result.levels)
-  claim result.levels.size == survey.circuits.size
   claim is_steady(survey.circuits, result.levels)
 
-  var choice = if survey.goals.all(goal => goal.priority == :normal and goal.essential_lux == 0) {
-    choose_together(survey, Budget(max_work))
-  } else {
-    choose_in_steps(survey, Budget(max_work))
-  }
-
+  var choice = take_steps(survey, Budget(max_work))
   choice.levels = tidy(survey, choice.levels)
 
   // No levels could meet more than all of them.

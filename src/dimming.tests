@@ -421,7 +421,7 @@ test "a search that's cut short gives up nothing that an earlier step gained" (
   var show = essential_show(seed, bays).survey
   for at in 0..show.goals.size by 5 { show.goals[at].essential_lux = show.goals[at].min_lux }
   rest = without_walkways(show)
-  var progress = Progress { values: List.filled(show.circuits.size, 0.0) }
+  var progress = Progress { values: all_off(show) }
   var gains = List<(List<Goal>, Int)>()
   for goals in [walkways_in_reach(show), essentials(rest.goals), rest.goals] {
     progress.meet_most(show, goals, :minimums, effort.max_work)

@@ -1,5 +1,5 @@
-// Chooses levels when staff have said what gives way. One search can't weigh so many groups against
-// each other within a float's precision, so each priority gets its own, and leaves a quota.
+// The steps of the search. Where there's no joint search to go on from, each priority gets a search
+// of its own, and leaves a quota for the later ones.
 part of dimming
 
 // The best values so far, what later searches have to keep, and which aims were cut short.
@@ -10,6 +10,7 @@ fn Progress.adopt(edit self, answer: Answer, aim: Aim) {
   if not answer.is_best { @cut_short.add(aim) }
 }
 
+// Secures as many of each kind of these goals as are met now.
 fn Progress.keep(edit self, survey: Survey, goals: [Goal]) {
   levels = safe_levels(survey, @values)
   for kind in Kind.all {
@@ -21,11 +22,10 @@ fn Progress.keep(edit self, survey: Survey, goals: [Goal]) {
 // search for the most does. A search that gets lost among dim levels starts again from bright ones.
 fn meet_all(survey: Survey, goals: [Goal], secured: Secured, max_work: Size) -> List<F64>? {
   demands = goals.map(goal => Demand { goal, lux: goal.min_lux, terms: :required })
-  all_off = List.filled(survey.circuits.size, 0.0)
   signs = [1.0, -1.0]
   for sign in signs {
     posed = problem(survey, secured, demands, sign * token_lumen_cost(survey), 0.99)
-    answer = branching.minimize(posed, all_off, max_work / signs.size, values => {
+    answer = branching.minimize(posed, all_off(survey), max_work / signs.size, values => {
       levels = safe_levels(survey, values)
       if secured.is_kept(levels) and goals.all(goal => goal.is_met(levels)) { 0.0 } else { 1.0 }
     })
@@ -69,20 +69,6 @@ fn Progress.meet_most(edit self, survey: Survey, goals: [Goal], aim: Aim, max_wo
   }
 }
 
-// Brings any underlit walkways near their minimums. That counts the met ones itself, so it only
-// needs the quotas for essential light.
-fn Progress.bring_near(
-  edit self,
-  survey: Survey,
-  walkways: [Goal],
-  quotas: [Quota],
-  max_work: Size,
-) {
-  (secured, nearest) = brighten_walkways(survey, walkways, quotas, @values, max_work)
-  @secured = secured
-  @adopt(nearest, :nearness)
-}
-
 // Each is met when its original has its essential light.
 fn essentials(goals: [Goal]) -> List<Goal> {
   goals
@@ -90,6 +76,7 @@ fn essentials(goals: [Goal]) -> List<Goal> {
     .map(goal => Goal { ..goal, min_lux: goal.essential_lux })
 }
 
+// Gives as many of the goals as it can their essential light.
 fn Progress.meet_essentials(edit self, survey: Survey, goals: [Goal], max_work: Size) {
   wanted = essentials(goals)
   if wanted.is_empty() { return }
@@ -101,7 +88,57 @@ fn Progress.meet_essentials(edit self, survey: Survey, goals: [Goal], max_work: 
   }
 }
 
-// Goes on from levels that meet the most of the survey's goals.
+// Meets as many of the walkways as it can, and brings the others near their minimums.
+fn Progress.light_walkways(
+  edit self,
+  survey: Survey,
+  walkways: [Goal],
+  joint: Answer?,
+  max_work: Size,
+) {
+  // The reserve counts the met walkways itself, so it only needs the quotas for essential light.
+  quotas = @secured.quotas
+  if joint is some(answer) {
+    // A walkway outweighs everything else there, so a joint search that finished has met the most.
+    @values = answer.values
+    if not answer.is_best {
+      @adopt(meet_most_goals(survey, walkways, @secured, @values, max_work), :minimums)
+    }
+  } else {
+    @meet_most(survey, walkways, :minimums, max_work)
+    levels = safe_levels(survey, @values)
+    if walkways.all(goal => goal.is_met(levels)) { return }
+  }
+
+  (secured, nearest) = brighten_walkways(survey, walkways, quotas, @values, max_work)
+  @secured = secured
+  @adopt(nearest, :nearness)
+}
+
+// Meets as many of the labels and works as it can.
+fn Progress.meet_minimums(
+  edit self,
+  survey: Survey,
+  goals: [Goal],
+  joint: Answer?,
+  budget: Budget,
+) {
+  if joint is some(answer) {
+    // That answer still stands if it gives the walkways all that's reserved for them.
+    if @secured.is_kept(safe_levels(survey, answer.values)) {
+      @adopt(answer, :minimums)
+    } else {
+      @adopt(meet_most_goals(survey, goals, @secured, @values, budget.joint), :minimums)
+    }
+  } else {
+    // The last searches keep each minimum that's met, so these quotas would only slow them down.
+    secured = @secured
+    @meet_most(survey, goals, :minimums, budget.minimums)
+    @secured = secured
+  }
+}
+
+// Keeps each of the survey's goals that's met, brings the others near, and then saves lumens.
 fn Progress.finish(edit self, survey: Survey, budget: Budget) -> Choice {
   claim is_safe(survey.limits, result.levels)
   claim is_steady(survey.circuits, result.levels)
@@ -112,27 +149,4 @@ fn Progress.finish(edit self, survey: Survey, budget: Budget) -> Choice {
   // If this search is cut short, that only costs lumens, which the report doesn't mention.
   leanest = use_least_light(narrowed, @secured, @values, budget.saving)
   Choice { levels: safe_levels(survey, leanest.values), cut_short: @cut_short }
-}
-
-fn choose_in_steps(survey: Survey, budget: Budget) -> Choice {
-  claim is_safe(survey.limits, result.levels)
-  claim is_steady(survey.circuits, result.levels)
-
-  (walkways, rest) = (walkways_in_reach(survey), without_walkways(survey))
-  var progress = Progress { values: List.filled(survey.circuits.size, 0.0) }
-  progress.meet_essentials(survey, walkways, budget.walkways)
-  walkway_quotas = progress.secured.quotas
-  progress.meet_most(survey, walkways, :minimums, budget.walkways)
-  levels = safe_levels(survey, progress.values)
-  if not walkways.all(goal => goal.is_met(levels)) {
-    progress.bring_near(survey, walkways, walkway_quotas, budget.walkways)
-  }
-
-  progress.meet_essentials(survey, rest.goals, budget.essentials)
-
-  // The last searches keep each minimum that's met, so quotas for those would only slow them down.
-  secured = progress.secured
-  progress.meet_most(survey, rest.goals, :minimums, budget.minimums)
-  progress.secured = secured
-  progress.finish(rest, budget)
 }
