@@ -21,13 +21,14 @@ Here "levels" are only those that the circuits can take, and a thing's "reading"
 
 ## Other rules
 - A limit gets no margin for error in the calculation, so staff who want one should give a lower limit.
-- If rays find one reading wrong, they correct the reflected light on everything in the room. They aren't used when the patches already bring the warning, or for a minimum of 0. They're random, but the same on every run.
+- Up to 3,000 patches are added around bright spots near works and labels, or more if more are asked for, to 20,000 in all. `--patches 6000` leaves the most room for them, and the rays may work longer in proportion to that number.
+- Rays check a few points of every work, label and walkway, and have to show that its reading is right to within 4% of its limit or minimum, or of itself if that's more. If they find one wrong, they correct the reflected light on everything in the room, and the levels are chosen again. They aren't used when the patches already bring the warning, or for a minimum of 0. They're random, but the same on every run.
 - A dimmer's light is in proportion to its level. The levels have to be converted for a real dimmer that follows a curve.
 - A circuit with no `lowest_level` is judged at 1%, so it's nothing's main circuit if that much would break a limit.
 - Works and labels are measured at points at most 5 cm apart, and walkways at floor level at most 25 cm apart, edges included. A grid has about 10,000 points at most, so the gaps are wider on a work or a label of over 25 square meters, or a walkway of over 625. All three are measured more finely in narrow beams, and works and labels on both sides of a shadow's edge. A work, or a label that has a limit, is also measured at its center, as near as it gets to each lamp's hot spot, and more finely beside bright spots and where it sees one past a partition. A strip of light or shadow that's under 2 micrometers wide is ignored.
 - What one percent of a circuit gives a point is rounded up to a millionth of a lux, and all later sums are exact. So a work or a label whose limit is 0 turns off every circuit that reaches it at all.
 - Circuits other than a thing's main ones are turned up to give it its minimum or its essential light, but not to make it a little less underlit.
-- "Held back by" names the works and labels that go over their limits as the circuits that give a thing the most light are turned up, a step at a time, once it reads higher. That includes a circuit that can't be on. One across the room is named if it's so near its limit that stray light puts it over. Others may be in the way after those.
+- "Held back by" names the works and labels that go over their limits as the circuits that give a thing the most light are turned up, a step at a time, once it reads higher. That includes a circuit that can't be on. One across the room is named if it's so near its limit that stray light puts it over. Others may be in the way after those. Works are named before labels.
 - A circuit isn't kept on for an underlit thing if it adds under 0.01 lux and doesn't change the reading.
 - Light that the search leaves to spare goes to underlit walkways first, and then by README.md's six groups, each in the description's order.
 - If several sets of walkways are equally large, the one is lit that leaves the others nearest their minimums. Labels only choose among ways that are as good for the walkways.
@@ -38,7 +39,7 @@ Here "levels" are only those that the circuits can take, and a thing's "reading"
 - A work or a label is laid flat on the nearest surface that faces its way, to within 45 degrees, and has to fit on it. With no `reflectance`, it reflects as that surface does. Where two that have one overlap, the first counts, with works before labels.
 - A partition that meets the edge of a work or a label, and runs across its face at under 45 degrees, touches that face and is refused.
 - A partition that pokes through a work or a label from behind, by 1 mm or less, is accepted.
-- An `essential_lux`, a `priority` or a label's `max_lux` that's `null` counts as left out.
+- An `essential_lux`, a `priority`, a `lowest_level` or a label's `max_lux` that's `null` counts as left out.
 - `lumens` and `lowest_level` are written without a point or an exponent, so `10.0` is refused.
 - Names can't be blank, and have to differ within each list, though only case or a space may tell them apart. Circuits are reported as they're typed, in the order in which they first appear.
 - When circuits' names are checked for look-alikes, zero-width spaces are white space too, ß is ss, the Turkish ı and İ are i, and an accented letter is the same whether it's typed as one character or two. Accents count, so "étude" and "etude" are separate circuits.
